@@ -1,0 +1,122 @@
+// Works out what a set of facts about the distances between points forces, and which of them can't
+// hold together. It knows nothing of the drawing, so the height of a box can't affect it.
+import ./amounts { Amount }
+
+// The point `to` is between `least` and `most` bytes above the point `from`.
+pub data Fact { from: Size, to: Size, least: Amount, most: Amount }
+
+pub fn Fact.is_exact(self) -> Bool { @least == @most }
+
+// Half of a fact, which says that `to` is at least `rise` above `from`. A fact's lower limit is a
+// step forward, and its upper limit is a step back with a negative rise.
+pub data Step { fact: Size, is_forward: Bool, from: Size, to: Size, rise: i128 }
+
+fn step_of(facts: [Fact], index: Size, is_forward: Bool) -> Step {
+  Fact { from, to, least, most } = facts[index]
+  if is_forward {
+    Step { fact: index, is_forward, from, to, rise: least }
+  } else {
+    Step { fact: index, is_forward, from: to, to: from, rise: -most }
+  }
+}
+
+// A loop of steps that ends higher than it began. The first is from the fact that was set aside.
+pub data Conflict { steps: List<Step> } where steps.size > 0
+
+pub fn Conflict.set_aside(self) -> Size { @steps[0].fact }
+
+// By how many bytes the facts miss each other.
+pub fn Conflict.excess(self) -> i128 { @steps.sum(step => step.rise) }
+
+// The steps accepted so far, listed by the point that they leave, and positions that satisfy them.
+type Network { leaving: List<List<Step>>, positions: List<i128> }
+
+// Adds a step and raises the points that it pushes up. If that would raise the step's own start, it
+// changes nothing and returns the loop that rises most.
+fn Network.add(edit self, added: Step) -> Conflict? {
+  var raised = Map<Size, (i128, Step)>(), pending = Deque<Step>()
+  pending.push_back(added)
+  while pending.pop_front() is some(step) {
+    start = if step == added { @positions[step.from] } else { raised[step.from].0 }
+    current = raised.get(step.to)?.0 else @positions[step.to]
+    if start + step.rise <= current { continue }
+    raised[step.to] = (start + step.rise, step)
+    if step.to == added.from { continue }
+    for next in @leaving[step.to] { pending.push_back(next) }
+  }
+
+  if raised.has(added.from) {
+    var steps: List<Step> = [raised[added.from].1], point = raised[added.from].1.from
+    while point != added.from {
+      steps.push(raised[point].1)
+      point = raised[point].1.from
+    }
+
+    return Conflict { steps: steps.reversed() }
+  }
+
+  for point, (position, _) in raised { @positions[point] = position }
+  @leaving[added.from].push(added)
+  none
+}
+
+fn Network.add_fact(edit self, facts: [Fact], index: Size) -> Conflict? {
+  if @add(step_of(facts, index, true)) is some(conflict) { return conflict }
+  conflict = try @add(step_of(facts, index, false))
+  _ = @leaving[facts[index].from].pop()
+  conflict
+}
+
+pub data Sifted {
+  kept: List<Fact>,
+  conflicts: List<Conflict>,
+  positions: List<i128>,  // One of the layouts that satisfy the kept facts.
+}
+
+// Takes the facts in the given order, and sets aside each that contradicts those before it.
+fn sift_in_order(point_count: Size, facts: [Fact], order: [Size]) -> Sifted {
+  var network = Network {
+    leaving: List.filled(point_count, List<Step>()),
+    positions: List.filled(point_count, i128(0)),
+  }
+
+  var kept = List<Fact>(), conflicts = List<Conflict>()
+  for index in order {
+    match network.add_fact(facts, index) {
+      some(conflict) => conflicts.push(conflict)
+      none => kept.push(facts[index])
+    }
+  }
+
+  Sifted { kept, conflicts, positions: network.positions }
+}
+
+// Returns the kept fact that the most conflicts rest on, if several do.
+fn prime_suspect(conflicts: [Conflict], trusted_count: Size) -> Size? {
+  var mentions = Map<Size, Int>()
+  for conflict in conflicts {
+    for step in conflict.steps[1..] {
+      if step.fact >= trusted_count { mentions.increment(step.fact) }
+    }
+  }
+
+  most = try mentions.entry_list().max_by(entry => entry.value)
+  if most.value > 1 { most.key } else { none }
+}
+
+// Sets aside facts until the rest can all hold. Earlier facts win, except that one mistyped number
+// is blamed in place of the several that it contradicts. The first `trusted_count` are never blamed
+// in that way.
+pub fn sift(point_count: Size, facts: [Fact], trusted_count: Size) -> Sifted {
+  var order = List.filled_by(facts.size, index => Size(index))
+  var best = sift_in_order(point_count, facts, order)
+  while prime_suspect(best.conflicts, trusted_count) is some(suspect) {
+    order.retain(index => index != suspect)
+    order.push(suspect)
+    retried = sift_in_order(point_count, facts, order)
+    if retried.conflicts.size >= best.conflicts.size { break }
+    best = retried
+  }
+
+  best
+}

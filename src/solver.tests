@@ -1,0 +1,64 @@
+fn exactly(from: Size, to: Size, distance: Amount) -> Fact {
+  Fact { from, to, least: distance, most: distance }
+}
+
+test "facts that agree are all kept" {
+  sifted = sift(3, [exactly(0, 1, 4), exactly(1, 2, 6), exactly(0, 2, 10)], 0)
+  expect sifted.conflicts.is_empty()
+  expect sifted.positions == [0, 4, 10]
+}
+
+test "the later fact is set aside, with the facts that it contradicts" {
+  sifted = sift(3, [exactly(0, 1, 4), exactly(1, 2, 6), exactly(0, 2, 13)], 0)
+  [conflict] = sifted.conflicts else panic("expected one conflict")
+  expect conflict.steps.map(step => step.fact) == [2, 1, 0]
+  expect conflict.excess() == 3
+}
+
+test "one wrong fact is blamed in place of the two that it contradicts" {
+  facts = [
+    exactly(0, 1, 10),
+    exactly(0, 2, 99),
+    exactly(0, 3, 30),
+    exactly(1, 2, 10),
+    exactly(2, 3, 10),
+  ]
+  expect sift(4, facts, 0).conflicts.map(conflict => conflict.set_aside()) == [1]
+  expect sift(4, facts, 3).conflicts.map(conflict => conflict.set_aside()) == [3, 4]
+}
+
+type Point = Int where 0 <= it <= 3
+type Small = Int where 0 <= it <= 3
+data Drawn { from: Point, to: Point, least: Small, slack: Small }
+
+// The first facts keep every point within 4 of point 0, so that all layouts can be listed.
+fn small_facts(drawn: [Drawn]) -> List<Fact> {
+  var facts = List.filled_by(3, point => Fact { from: 0, to: point + 1, least: 0, most: 4 })
+  for fact in drawn.first_items(8) {
+    facts.push(Fact {
+      from: fact.from,
+      to: fact.to,
+      least: fact.least,
+      most: fact.least + fact.slack / 2,
+    })
+  }
+
+  facts
+}
+
+fn layouts_of(facts: [Fact]) -> List<[Int; 4]> {
+  List.filled_by(125, code => [0, code % 5, code / 5 % 5, code / 25]).filter(layout => {
+    facts.all(fact => fact.least <= layout[fact.to] - layout[fact.from] <= fact.most)
+  })
+}
+
+test "finds a conflict exactly when no layout fits" (drawn: List<Drawn>) {
+  facts = small_facts(drawn)
+  sifted = sift(4, facts, 3)
+  expect sifted.conflicts.is_empty() == not layouts_of(facts).is_empty()
+  expect sifted.kept.size + sifted.conflicts.size == facts.size
+  expect not layouts_of(sifted.kept).is_empty()
+  for conflict in sifted.conflicts {
+    expect layouts_of(conflict.steps.map(step => facts[step.fact])).is_empty()
+  }
+}
