@@ -62,3 +62,21 @@ test "finds a conflict exactly when no layout fits" (drawn: List<Drawn>) {
     expect layouts_of(conflict.steps.map(step => facts[step.fact])).is_empty()
   }
 }
+
+test "a distance is known exactly when all layouts agree on it" (drawn: List<Drawn>) {
+  sifted = sift(4, small_facts(drawn), 3)
+  layouts = layouts_of(sifted.kept)
+  solution = solve(sifted)
+  for from in 0..4 {
+    for to in 0..4 {
+      distances = Set.of(layouts.map(layout => i128(layout[to] - layout[from]))).keys()
+      expect solution.distance(from, to) == if distances is [only] { some(only) } else { none }
+    }
+  }
+}
+
+test "two gaps with no room between them are both empty" {
+  gaps = [Fact { from: 0, to: 1, least: 0, most: 99 }, Fact { from: 2, to: 3, least: 0, most: 99 }]
+  expect solve(sift(4, gaps + [exactly(1, 2, 8), exactly(0, 3, 8)], 0)).distance(2, 3) == 0
+  expect solve(sift(4, gaps + [exactly(1, 2, 8), exactly(0, 3, 9)], 0)).distance(2, 3) is none
+}
