@@ -1,0 +1,57 @@
+// Each tower's left column, and the first row of each of its borders.
+fn outline(text: Str) -> List<(Int, List<Int>)> {
+  find_towers(Grid(text)).towers.map(tower => (tower.left, tower.borders.map(border => border.top)))
+}
+
+test "finds borders in each style" {
+  text = """
+    Memory map
+      +-----+  ┌─────┐
+      | A   |  │ D   │
+      |-----|  │     │
+      : ... :  ├─────┤
+      +- - -+  │ E   │
+      ~ C   ~  └─────┘
+      +=====+
+    """
+  expect outline(text) == [(2, [1, 3, 5, 7]), (11, [1, 4, 6])]
+}
+
+test "the space between two level lines isn't a box" {
+  text = """
+    +---+-----+---+
+    | A |     | B |
+    +---+-----+---+
+    """
+  expect outline(text) == [(0, [0, 2]), (10, [0, 2])]
+}
+
+test "boxes that touch share a border, and dots between boxes are a box" {
+  text = """
+    +-----+
+    | A   |
+    +-----+
+    +-----+
+    | B   |
+    +-----+
+      ...
+    +-----+
+    | C   |
+    +-----+
+      ...
+    """
+  expect outline(text) == [(0, [0, 2, 5, 7, 9])]
+}
+
+test "a crooked or open tower is refused" {
+  expect outline("+---+\n| A |\n+---+\n| B  |\n+---+") fails Unreadable { line: some(4), .. }
+  expect outline("+---+\n| A |\n+---+\n | B |\n+---+\n| C |\n+---+") fails Unreadable {
+    line: some(4),
+    ..,
+  }
+
+  expect outline("+---+\n| A  |\n+---+\n| B |\n+---+") fails Unreadable { line: some(2), .. }
+  expect outline("+---+\n| A |\n+---+\n| B |") fails Unreadable { line: some(4), .. }
+  expect outline("+---+\n| A |") fails Unreadable { line: some(2), .. }
+  expect outline("no boxes") fails Unreadable { line: none, .. }
+}
