@@ -1,0 +1,39 @@
+import ./grid { Unreadable }
+
+fn kinds(text: Str) -> List<Kind> { tokens_in(Grid(text), 0, 0, 999).map(token => token.kind) }
+fn texts(text: Str) -> List<Text> { tokens_in(Grid(text), 0, 0, 999).map(token => token.text) }
+
+test "addresses in each spelling" {
+  text = each(
+    "0x0800C000",
+    "0x0800_c000",
+    "0x0800 C000",
+    "0x0800'C000",
+    "0X800C000UL",
+    "$800C000",
+    "800C000h",
+  )
+  expect kinds(text) == [:hex(0x800_C000)]
+}
+
+test "sizes in each spelling" {
+  text = each("1.5K", "1.5 KiB", "1.5kB", "1,536 bytes", "1536B", "0x600 B", "1.50 Kbytes")
+  expect kinds(text) == [:size(1536)]
+}
+
+expect kinds("0x1_0000_0000_0000_0000") == [:hex(0x1_0000_0000_0000_0000)]
+expect kinds("FFFF 0800_0000") == [:bare(0xFFFF), :bare(0x800_0000)]
+expect kinds("each face 24C02x 512 Kbit").all(kind => kind is :word)
+expect kinds("<-- a --> -") == [:arrow(:left), :word, :arrow(:right), :mark]
+expect texts("0x1000 4096 bytes") == ["0x1000", "4096 bytes"]
+expect texts("0x1000 ADC1") == ["0x1000", "ADC1"]
+expect texts("0x0F-0xFF C000-FFFF") == ["0x0F", "-", "0xFF", "C000", "-", "FFFF"]
+expect texts("4x16K") == ["4", "x", "16K"]
+
+expect texts(".text,__stack R/W __0x10__")
+  == [".text", ",", "__stack", "R/W", "_", "_", "0x10", "_", "_"]
+
+test "a number that's mistyped, too large or not whole is refused" {
+  text = each("0x08O0", "0x", "0x1_0000_0000_0000_0001", "1.3K", "1,5 KB", "99999999999 TB")
+  expect kinds(text) fails Unreadable { line: some(1), .. }
+}
