@@ -1,0 +1,178 @@
+// Reads what's written inside a box: its name, its size and any addresses.
+import ./amounts { Amount }
+import ./grid { Grid, unreadable_at }
+import ./labels { Address, Bound, Byte, Extent, Label, Meaning, Note, range_at, range_of }
+import ./tokens { Token, tokens_in }
+import ./towers { Tower }
+
+pub data Contents { name: Text, is_gap: Bool, labels: List<Label>, notes: List<Note> }
+
+const first_words: List<Text> = [
+  "at", "base", "start", "from", "first", "origin", "addr", "address",
+]
+
+const last_words: List<Text> = ["last", "end", "to"]
+const size_words: List<Text> = ["size", "length", "len"]
+
+// A size before one of these is the size of something in the box, as in "2K pages".
+const piece_words: List<Text> = [
+  "pages", "sectors", "blocks", "banks", "each", "per", "aligned", "x",
+]
+
+const gap_words: List<Text> = ["gap", "hole", "reserved", "rsvd", "unused", "unmapped"]
+
+// "Reserved 2" is a gap, but "Reserved for the radio" is a region that a build may use.
+fn is_gap_name(name: Str) -> Bool {
+  words = name.lower_ascii().words().map(word => Text(word))
+  words == ["not", "used"]
+    or (words is [first, ..]
+      and gap_words.has(first)
+      and words[1..].all(
+        word => gap_words.has(word) or word is "space" | "area" or word.to_int() is not none
+      ))
+}
+
+// Reads one row of a box. `words` collects the box's name.
+type Reader { box: Size, words: List<Text> = [], meanings: List<(Text, Meaning)> = [] }
+
+// Takes a word that introduces a number, such as "size", off the end of the name.
+fn Reader.take_word(edit self, choices: [Text]) -> Bool {
+  is_there = @words.last() is some(word) and choices.has(word.lower_ascii())
+  if is_there { _ = @words.pop() }
+  is_there
+}
+
+fn Reader.take_phrase(edit self, first: Str, second: Str) -> Bool {
+  is_there = @words.last_items(2).join(" ").lower_ascii() == "{first} {second}"
+  if is_there { @words.truncate(@words.size - 2) }
+  is_there
+}
+
+fn Reader.take_bound(edit self, before: [Token], after: [Token]) -> Bound {
+  signs =
+    before.last_items(2).filter(token => token.kind is :mark).map(token => token.text).join("")
+  suffix = after.first()
+  if signs.ends_with(">=")
+      or signs.ends_with("≥")
+      or suffix?.is_word(["min"]) == true
+      or @take_word(["min", "minimum"])
+      or @take_phrase("at", "least") {
+    return :at_least
+  }
+
+  if signs.ends_with("<=")
+      or signs.ends_with("≤")
+      or suffix?.is_word(["max"]) == true
+      or @take_word(["max", "maximum"])
+      or @take_phrase("at", "most")
+      or @take_phrase("up", "to") {
+    return :at_most
+  }
+
+  :exactly
+}
+
+// Reads a count before a size, as in "4 x 16K".
+fn Reader.take_count(edit self, before: [Token]) -> Int? {
+  [count, times] = before.last_items(2) else return none
+  if not (times.is_mark("x×*") or times.is_word(["x"])) { return none }
+  number = try count.text.to_int()
+  _ = @take_word(["x"])
+  _ = @take_word([count.text])
+  number
+}
+
+fn Reader.take_byte(edit self, before: [Token]) -> Byte? {
+  if before.last()?.is_mark("@") == true or @take_word(first_words) { return :first }
+  if @take_word(last_words) { :last } else { none }
+}
+
+type TooLarge {}
+
+fn Reader.read_size(edit self, bytes: Amount, before: [Token], token: Token, after: [Token]) {
+  count = @take_count(before)
+  is_rough = before.last()?.is_mark("~≈<>") == true
+  is_piece = after.first() is some(next) and (next.is_word(piece_words) or next.is_mark("x×"))
+  if is_rough or (is_piece and count is none) {
+    @words.push(token.text)
+    return
+  }
+
+  total = Amount.of(bytes.checked_mul(count else 1) else fail TooLarge {}) else fail TooLarge {}
+  bound = @take_bound(before, after)
+  _ = @take_word(size_words)
+  text = if count is some(times) { "{times} x {token.text}" } else { token.text }
+  @meanings.push((text, :size(Extent { box: @box, bytes: total, bound })))
+}
+
+fn Reader.read_row(edit self, tokens: [Token]) {
+  var at = 0
+  while at < tokens.size {
+    (before, token, after) = (tokens[..at], tokens[at], tokens[at + 1..])
+    if range_at(tokens[at..]) is some((one, other, length)) {
+      _ = @take_byte(before)
+      text = "{token.text} - {tokens[at + length - 1].text}"
+      for address in range_of(@box, one, other) { @meanings.push((text, :address(address))) }
+      at += length
+      continue
+    }
+
+    match token.kind {
+      :hex(value) => if @take_byte(before) is some(byte) {
+        @meanings.push((token.text, :address(Address { value, level: :box(@box), byte })))
+      } else {
+        @read_size(value, before, token, after)
+      }
+      :size(bytes) => @read_size(bytes, before, token, after)
+      :word | :bare(_) => {
+        is_bound = token.is_word(["min", "max"]) and before.last()?.kind is some(:size(_))
+        if not is_bound and not is_decoration(token, tokens) { @words.push(token.text) }
+      }
+      :mark | :arrow(_) => {}
+    }
+
+    at += 1
+  }
+}
+
+// Hatching, or the head of an arrow that shows which way a stack grows.
+fn is_decoration(token: Token, row: [Token]) -> Bool {
+  is_hatching(token) or (token.is_word(["v"]) and row.all(other => other.is_word(["v"])))
+}
+
+fn is_hatching(token: Token) -> Bool {
+  token.is_mark("./\\#:~⋮…·░▒▓")
+    or (token.text.size >= 3 and token.text.bytes.all(c => c is 'x' | 'X'))
+}
+
+// A hex number alone in a box is a size, though one this long is often meant as an address.
+fn looks_like_address(text: Str, row: [Token]) -> Bool {
+  text.starts_with("0x")
+    and text.bytes[2..].count(c => c.to_digit(16) is not none) >= 8
+    and not row.any(token => token.is_word(size_words) or token.kind is :size(_))
+}
+
+pub fn read_box(grid: Grid, tower: Tower, tower_index: Size, box: Size) -> Contents {
+  var words = List<Text>(), labels = List<Label>(), notes = List<Note>()
+  var is_marked = tower.is_broken(grid, box)
+  (first_row, last_row) = tower.rows_of(box)
+  for row in first_row..=last_row {
+    tokens = tokens_in(grid, row, tower.left + 1, tower.right)
+    if tokens.any(token => is_hatching(token)) { is_marked = true }
+    var reader = Reader { box }
+    reader.read_row(tokens) catch _ { fail unreadable_at(row, "this size is above 2^64") }
+    words.extend(reader.words)
+    for (text, meaning) in reader.meanings {
+      labels.push(Label { tower: tower_index, row, text, meaning })
+      if meaning is :size(_) and looks_like_address(text, tokens) {
+        notes.push(Note {
+          row,
+          message: "{text} is read as a size. If it's an address, put @ before it",
+        })
+      }
+    }
+  }
+
+  name = words.join(" ")
+  Contents { name, is_gap: is_gap_name(name) or (name.is_empty() and is_marked), labels, notes }
+}

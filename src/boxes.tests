@@ -1,0 +1,45 @@
+import ./grid { Unreadable }
+import ./towers { find_towers }
+
+fn contents(text: Str) -> Contents {
+  rule = "+{"-".repeat(40)}+"
+  grid = Grid(([rule] + text.lines().map(line => "|{line.pad_end(40)}|") + [rule]).join("\n"))
+  read_box(grid, find_towers(grid).towers[0], 0, 0)
+}
+
+fn meanings(text: Str) -> List<Meaning> { contents(text).labels.map(label => label.meaning) }
+
+fn size(bytes: Amount, bound: Bound) -> Meaning { :size(Extent { box: 0, bytes, bound }) }
+
+test "a size is told apart from the name" {
+  text = each("Bank 1 (64K)", "Bank 1\nsize: 0x10000", "Bank 1, 4 x 16 KB", "Bank 1 4x16K\n v")
+  expect contents(text).name == "Bank 1"
+  expect meanings(text) == [size(65_536, :exactly)]
+}
+
+test "a limit isn't an exact size" {
+  expect meanings(each("Heap >= 1K", "Heap min 1K", "Heap 1K min", "Heap, at least 1K"))
+    == [size(1024, :at_least)]
+  expect meanings(each("Heap <= 1K", "Heap (max: 1K)", "Heap up to 1K")) == [size(1024, :at_most)]
+  expect meanings(each("Heap ~1K", "Flash, 2K pages", "SRAM 32K x 8")) == []
+}
+
+test "addresses inside a box" {
+  text = each(
+    "App 0x100-0x1FF",
+    "App 0x1FF..0x100",
+    "App @ 0x100\nend: 0x1FF",
+    "App from 0x100 to 0x1FF",
+  )
+  expect contents(text).name == "App"
+  expect meanings(text) == range_of(0, 0x100, 0x1FF).map(address => Meaning.address(address))
+}
+
+test "gaps are marked by a word or by hatching" {
+  expect contents(each("...", "(Reserved)", "reserved 2\n4K", "////", "XXXX", "not used")).is_gap
+  expect not contents(each(" ", "4K", "Free", "Reserved for the radio", "App ...")).is_gap
+}
+
+expect contents("App 0x08000000").notes.size == 1
+expect contents("App size 0x00008000").notes.is_empty()
+expect contents("99999999 x 9 TB") fails Unreadable { .. }
