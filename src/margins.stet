@@ -1,0 +1,227 @@
+// Reads what's written beside the towers, and attaches each number to a border or a box.
+import ./amounts { Amount }
+import ./grid { Grid }
+import ./labels { Address, Byte, Extent, Label, Meaning, Note, marker_at, range_at, range_of }
+import ./tokens { Kind, Side, Token, tokens_in }
+import ./towers { Drawing, Level }
+
+// The part of a row that's between two towers, or between one and the edge of the page.
+pub data Margin { row: Int, left: Size?, right: Size?, tokens: List<Token> }
+
+// The margins of every row that has a tower on it or next to it.
+pub fn find_margins(grid: Grid, drawing: Drawing) -> List<Margin> {
+  var margins = List<Margin>()
+  for row, cells in grid.rows {
+    if [row - 1, row, row + 1].all(near => drawing.towers_on(near).is_empty()) { continue }
+    var left: Size? = none, start = 0
+    for right in drawing.towers_on(row) {
+      tower = drawing.towers[right]
+      margins.push(Margin { row, left, right, tokens: tokens_in(grid, row, start, tower.left) })
+      left = right
+      start = tower.right + 1
+    }
+
+    margins.push(Margin { row, left, right: none, tokens: tokens_in(grid, row, start, cells.size) })
+  }
+
+  margins
+}
+
+type Value = address(Amount) | range(Amount, Amount) | size(Amount)
+
+// A number in a margin, with the tokens on each side of it.
+type Number { value: Value, text: Text, start: Int, end: Int, before: [Token], after: [Token] }
+
+// Hex digits with no prefix are addresses only in a drawing that never uses a prefix, and where
+// some of them can't be decimal.
+fn uses_bare_hex(margins: [Margin]) -> Bool {
+  not margins.any(margin => margin.tokens.any(token => token.kind is :hex(_)))
+    and margins.any(margin => margin.tokens.any(token => {
+      token.kind is :bare(_) and (token.text[0] == '0' or token.text.bytes.any(c => c.is_letter()))
+    }))
+}
+
+fn numbers_in(tokens: [Token], is_bare_hex: Bool) -> List<Number> {
+  var numbers = List<Number>(), at = 0
+  while at < tokens.size {
+    token = tokens[at]
+    var length = 1
+    value: Value? = match token.kind {
+      :bare(_) if not is_bare_hex => none
+      :hex(one) | :bare(one) => if range_at(tokens[at..]) is some((_, other, count)) {
+        length = count
+        :range(one, other)
+      } else {
+        :address(one)
+      }
+      :size(bytes) => :size(bytes)
+      :word if token.text == "0" and tokens.count(other => other.kind is :word) == 1 => :address(0)
+      :word | :mark | :arrow(_) => none
+    }
+
+    last = tokens[at + length - 1]
+    if value is some(found) {
+      numbers.push(Number {
+        value: found,
+        text: if length == 1 { token.text } else { "{token.text} - {last.text}" },
+        start: token.start,
+        end: last.end,
+        before: tokens[..at],
+        after: tokens[at + length..],
+      })
+    }
+
+    at += length
+  }
+
+  numbers
+}
+
+fn is_number(token: Token) -> Bool { token.kind is :hex(_) | :bare(_) | :size(_) }
+fn is_prose(token: Token) -> Bool { token.kind is :word and not token.is_word(["first", "last"]) }
+
+// The tokens from a number to the wall on one side of it.
+fn Number.toward(self, side: Side) -> List<Token> {
+  match side {
+    :left => @before.reversed()
+    :right => copy @after
+  }
+}
+
+fn Number.has_arrow(self, side: Side) -> Bool {
+  @toward(side).first_where(token => is_number(token) or token.kind is :arrow(_))?.kind
+    == Kind.arrow(side)
+}
+
+// Whether it's one term of something like BASE + 0x100, whose value isn't known.
+fn Number.is_in_sum(self) -> Bool {
+  (@before.last_items(2) is [term, sign]
+      and sign.is_mark("+-")
+      and term.kind is not :mark | :arrow(_)
+      and sign.start - term.end <= 1
+      and @start - sign.end <= 1)
+    or (@after is [sign, term, ..]
+      and sign.is_mark("+-")
+      and term.text[0].is_digit()
+      and sign.start - @end <= 1
+      and term.start - sign.end <= 1)
+}
+
+fn Number.touches_prose(self) -> Bool {
+  (@before.last() is some(word) and is_prose(word) and @start - word.end <= 1)
+    or (@after.first() is some(word) and is_prose(word) and word.start - @end <= 1)
+}
+
+fn columns_between(drawing: Drawing, tower: Size, start: Int, end: Int) -> Int {
+  max(0, max(drawing.towers[tower].left - end, start - drawing.towers[tower].right - 1))
+}
+
+// A tower that a number may belong to, and the side of the number that it's on.
+data Owner { tower: Size, side: Side, level: Level, distance: Int }
+
+// A number belongs to the tower that its arrow points at, or else to the nearer one. Halfway
+// between, a border wins over a box, and two borders share it.
+fn owners_of(number: Number, margin: Margin, drawing: Drawing) -> List<Owner> {
+  var owners = List<Owner>()
+  for (neighbor, side) in [(margin.left, Side.left), (margin.right, Side.right)] {
+    tower = neighbor else continue
+    level = drawing.towers[tower].level_at(margin.row) else panic("a margin is beside its towers")
+    distance = columns_between(drawing, tower, number.start, number.end)
+    owners.push(Owner { tower, side, level, distance })
+  }
+
+  if owners.any(owner => number.has_arrow(owner.side)) {
+    return owners.filter(owner => number.has_arrow(owner.side))
+  }
+
+  nearest = owners.map(owner => owner.distance).min() else return []
+
+  // A number just past the end of one tower doesn't belong to another that's farther away.
+  for row in [margin.row - 1, margin.row + 1] {
+    if drawing.towers_on(row)
+        .any(tower => columns_between(drawing, tower, number.start, number.end) < nearest) {
+      return []
+    }
+  }
+
+  owners.retain(owner => owner.distance == nearest)
+  if owners.size > 1 { owners.retain(owner => owner.level is :border(_)) }
+  owners
+}
+
+// What a number says about its owner. It says nothing if it seems to be part of a comment.
+fn meanings_of(number: Number, owner: Owner, drawing: Drawing, row: Int) -> List<Meaning> {
+  between = number.toward(owner.side)
+  if number.is_in_sum() or between.any(token => token.is_mark(`{}`)) { return [] }
+  is_alone = not number.touches_prose() and not between.any(token => is_prose(token))
+  address = Address {
+    value: 0,
+    level: owner.level,
+    byte: marker_at(number.after),
+    is_offset: number.before.last()?.is_mark("+") == true,
+  }
+
+  match (owner.level, number.value) {
+    // Words around a border's address name it. Words between two addresses comment on the second.
+    (:border(_), :address(value)) => {
+      inner = between.find_where(token => token.kind is :hex(_))
+      is_comment = inner is some(at) and between[..at].any(token => is_prose(token))
+      if is_comment { [] } else { [:address(Address { ..address, value })] }
+    }
+    // As in a PC's map, where 640K is an address.
+    (:border(_), :size(value))
+      if is_alone
+        and not number.before.any(token => is_number(token))
+        and not number.after.any(token => is_number(token)) => [
+          :address(Address { ..address, value }),
+        ]
+    (:box(box), :address(value))
+      if is_alone and is_end_or_middle(drawing, owner.tower, box, row) => [
+        :address(Address { ..address, value }),
+      ]
+    (:box(box), :range(one, other)) if is_alone =>
+      range_of(box, one, other).map(end => Meaning.address(end))
+    (:box(box), :size(bytes)) if is_alone => [:size(Extent { box, bytes, bound: :exactly })]
+    else => []
+  }
+}
+
+// An address beside any other row points at something inside the box.
+fn is_end_or_middle(drawing: Drawing, tower: Size, box: Size, row: Int) -> Bool {
+  (first, last) = drawing.towers[tower].rows_of(box)
+  row == first or row == last or row * 2 == first + last
+}
+
+pub data Attached { labels: List<Label>, notes: List<Note> }
+
+pub fn attach_numbers(margins: [Margin], drawing: Drawing) -> Attached {
+  var labels = List<Label>(), notes = List<Note>()
+  is_bare_hex = uses_bare_hex(margins)
+  for margin in margins {
+    row = margin.row
+    for number in numbers_in(margin.tokens, is_bare_hex) {
+      count_before = labels.size
+      for owner in owners_of(number, margin, drawing) {
+        for meaning in meanings_of(number, owner, drawing, row) {
+          labels.push(Label { tower: owner.tower, row, text: number.text, meaning })
+        }
+      }
+
+      if labels.size == count_before {
+        message = "{number.text} isn't used, since it doesn't clearly belong to a border or a box"
+        notes.push(Note { row, message })
+      }
+    }
+
+    for token in margin.tokens {
+      if not is_bare_hex and token.kind is :bare(_) and token.text[0].is_digit() {
+        notes.push(Note {
+          row,
+          message: "{token.text} isn't used. If it's an address, put 0x before it",
+        })
+      }
+    }
+  }
+
+  Attached { labels, notes }
+}

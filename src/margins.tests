@@ -1,0 +1,76 @@
+import ./towers { find_towers }
+
+fn attached(text: Str) -> Attached {
+  grid = Grid(text)
+  drawing = find_towers(grid)
+  attach_numbers(find_margins(grid, drawing), drawing)
+}
+
+// The tower, the place and the value of each address.
+fn addresses(text: Str) -> List<(Int, Level, i128)> {
+  attached(text).labels.filter_map(label => {
+    :address(address) = label.meaning else return none
+    (Int(label.tower), address.level, i128(address.value))
+  })
+}
+
+test "a number goes to the nearer tower, unless an arrow says otherwise" {
+  text = """
+    top of RAM = 0x30 +---+ 0x31       0x32 +---+
+                      | A | <------- 0x21   | C |
+                      +---+       0x20      +---+ 0x22 (an alias of 0x99)
+                 0x10 | B |
+                    0 +---+
+    """
+  expect addresses(text) == [
+    (0, :border(0), 0x30),
+    (0, :border(0), 0x31),
+    (1, :border(0), 0x32),
+    (0, :box(0), 0x21),
+    (1, :border(1), 0x20),
+    (1, :border(1), 0x22),
+    (0, :box(1), 0x10),
+    (0, :border(2), 0),
+  ]
+  expect attached(text).notes.map(note => note.row) == [2]
+}
+
+test "halfway between two towers" {
+  text = """
+    +---+ 0x30 +---+
+    | A | 0x21 | B |
+    |   | 0x20 +---+
+    +---+
+    """
+  expect addresses(text) == [(0, :border(0), 0x30), (1, :border(0), 0x30), (1, :border(1), 0x20)]
+}
+
+test "numbers in comments and sums are left out, with a note for each" {
+  text = """
+    +---+ BASE + 0x100
+    | A | vectors at 0x4
+    |   | 0x8
+    |   | \} 64K
+    |   |                 0x50
+    +---+ 0x200 - 1            +---+
+                               | B |
+                               +---+
+    """
+  expect attached(text).labels.is_empty()
+  expect attached(text).notes.map(note => note.row) == [0, 1, 2, 3, 4, 5]
+}
+
+test "bare digits are hex only where the drawing shows it" {
+  expect addresses("+---+ 8000\n| A |\n+---+ 0000").map(address => address.2) == [0x8000, 0]
+  expect addresses("+---+ 2048\n| A |\n+---+ 1024").is_empty()
+  expect attached("+---+ 2048\n| A |\n+---+ 1024").notes.size == 2
+  expect addresses("+---+\n| A |\n+---+ ADC1 0x40").map(address => address.2) == [0x40]
+}
+
+test "a size is an address on a border, and a size beside a box" {
+  expect attached("+---+ 640K\n| A | 1K\n+---+ +0x7 (last)").labels.map(label => label.meaning) == [
+    :address(Address { value: 655_360, level: :border(0), byte: none }),
+    :size(Extent { box: 0, bytes: 1024, bound: :exactly }),
+    :address(Address { value: 7, level: :border(1), byte: :last, is_offset: true }),
+  ]
+}
