@@ -225,3 +225,30 @@ pub fn attach_numbers(margins: [Margin], drawing: Drawing) -> Attached {
 
   Attached { labels, notes }
 }
+
+// Words such as "high addresses" near one end of a tower.
+pub data Hint { tower: Size, is_high_at_top: Bool }
+
+pub fn find_hints(margins: [Margin], drawing: Drawing) -> List<Hint> {
+  var hints = List<Hint>()
+  for margin in margins {
+    for at in 1..margin.tokens.size {
+      (adjective, noun) = (margin.tokens[at - 1], margin.tokens[at])
+      is_high = adjective.is_word(["high", "higher", "highest"])
+      if not is_high and not adjective.is_word(["low", "lower", "lowest"]) { continue }
+      if not noun.is_word(["address", "addresses", "addr", "memory"]) { continue }
+      near =
+        [margin.row, margin.row - 1, margin.row + 1].flat_map(row => copy drawing.towers_on(row))
+      index = near.min_by(tower => columns_between(drawing, tower, adjective.start, noun.end))
+        else continue
+      tower = drawing.towers[index]
+      is_at_top = margin.row <= tower.top() + 1
+      is_at_bottom = margin.row >= tower.bottom() - 1
+      if is_at_top != is_at_bottom {
+        hints.push(Hint { tower: index, is_high_at_top: is_high == is_at_top })
+      }
+    }
+  }
+
+  hints
+}

@@ -1,0 +1,61 @@
+// All that a drawing says, before any arithmetic.
+import ./boxes { read_box }
+import ./grid { Grid }
+import ./labels { Label, Note }
+import ./margins { Hint, attach_numbers, find_hints, find_margins }
+import ./towers { Tower, find_towers }
+import ./views { View, find_views }
+
+pub data Box { name: Text, is_gap: Bool }
+
+// `boxes` has a list for each tower.
+pub data Diagram {
+  towers: List<Tower>,
+  boxes: List<List<Box>>,
+  labels: List<Label>,
+  hints: List<Hint>,
+  views: List<View>,
+  notes: List<Note>,
+}
+
+pub fn read_diagram(text: Str) -> Diagram {
+  grid = Grid(text)
+  drawing = find_towers(grid)
+  margins = find_margins(grid, drawing)
+  attached = attach_numbers(margins, drawing)
+  linked = find_views(grid, drawing, margins)
+  var labels = attached.labels, notes = attached.notes + linked.notes, boxes = List<List<Box>>()
+  for index, tower in drawing.towers {
+    var column = List<Box>()
+    for box in 0..tower.box_count() {
+      contents = read_box(grid, tower, index, box)
+      labels.extend(contents.labels)
+      notes.extend(contents.notes)
+      unnamed = if contents.is_gap { "(gap)" } else { "(unnamed)" }
+      name = if contents.name.is_empty() { unnamed } else { contents.name }
+      column.push(Box { name, is_gap: contents.is_gap })
+    }
+
+    boxes.push(column)
+  }
+
+  // Whatever a box is called, its view says which parts of it are gaps.
+  for view in linked.views {
+    for box in view.top..view.bottom { boxes[view.parent][box].is_gap = false }
+  }
+
+  labels.sort_by(label => label.row)
+  Diagram {
+    towers: drawing.towers,
+    boxes,
+    labels,
+    hints: find_hints(margins, drawing),
+    views: linked.views,
+    notes,
+  }
+}
+
+// The name of what a view enlarges.
+pub fn Diagram.enlarged_name(self, view: View) -> Text {
+  @boxes[view.parent][view.top..view.bottom].map(box => box.name).join(" + ")
+}

@@ -1,0 +1,190 @@
+// Follows the lines that lead from a region to an enlarged view of it.
+import ./grid { Grid, unreadable_at }
+import ./labels { Note }
+import ./margins { Margin }
+import ./towers { Drawing, Level }
+
+// The tower `view` enlarges what lies between two borders of the tower `parent`.
+pub data View { view: Size, parent: Size, top: Size, bottom: Size } where top < bottom
+
+// Heights count half rows down the page, so row r has its middle at 2r and its edges at 2r - 1 and
+// 2r + 1. A stroke's heights are given from its middle, at its left end and at its right.
+data Stroke { left: Int, right: Int }
+
+table stroke_of(glyph: Char) -> Stroke? {
+  '/' or '\u{2571}'        => Stroke { left: 1, right: -1 }
+  '\\' or '\u{2572}'       => Stroke { left: -1, right: 1 }
+  '-' or '─' or '┄' or '╌' => Stroke { left: 0, right: 0 }
+  '_' or '.' or ','        => Stroke { left: 1, right: 1 }
+  '\'' or '`' or '‾'       => Stroke { left: -1, right: -1 }
+  else                     => none
+}
+
+data Cell { row: Int, column: Int }
+
+// A line may be dashed, or stop short of a tower, by this many blank columns.
+const widest_break = 2
+
+// The strokes in the margins, and the cells of the text that a line may pass behind.
+type Page { drawing: read Drawing, strokes: Map<Cell, Stroke>, text: Set<Cell> }
+
+fn Page.new(grid: Grid, drawing: Drawing, margins: [Margin]) -> Page {
+  var strokes = Map<Cell, Stroke>(), text = Set<Cell>()
+  for margin in margins {
+    for token in margin.tokens {
+      if token.kind is :mark and stroke_of(grid.at(margin.row, token.start)) is some(stroke) {
+        strokes[Cell { row: margin.row, column: token.start }] = stroke
+      } else {
+        for column in token.start..token.end { text.add(Cell { row: margin.row, column }) }
+      }
+    }
+  }
+
+  Page { drawing, strokes, text }
+}
+
+type Found = stroke(Cell) | wall(tower: Size, level: Level)
+
+// Looks along a row for the next stroke or wall, and returns it with how many columns away it is.
+// `heading` is 1 for rightward and -1 for leftward.
+fn Page.look(self, from: Cell, heading: Int) -> (Found, Int)? {
+  var cell = from, blanks = 0
+  while blanks <= widest_break {
+    cell.column += heading
+    distance = (cell.column - from.column).abs()
+    if @drawing.tower_at(cell.row, cell.column) is some(tower) {
+      return (:wall(tower, try @drawing.towers[tower].level_at(cell.row)), distance)
+    }
+
+    if @strokes.has(cell) { return (:stroke(cell), distance) }
+    blanks = if @text.has(cell) { 0 } else { blanks + 1 }
+  }
+
+  none
+}
+
+// Finds how a line goes on from a column, at a height. The nearest stroke or border wins, and then
+// the best match. The side of a box is a last resort.
+fn Page.continuation(self, column: Int, height: Int, stroke: Stroke?, heading: Int) -> Found? {
+  var choices = List<((Bool, Int, Int, Bool), Found)>()
+  for row in (height - 2).floor_div(2)..=(height + 2).floor_div(2) {
+    (found, distance) = @look(Cell { row, column }, heading) else continue
+    next = if found is :stroke(cell) { @strokes[cell] } else { Stroke { left: 0, right: 0 } }
+    mismatch = (2 * row + (if heading > 0 { next.left } else { next.right }) - height).abs()
+    is_box = found is :wall(_, :box(_))
+    if mismatch <= 1 {
+      choices.push(((is_box, distance, mismatch, stroke != next), found))
+    }
+  }
+
+  choices.min_by(choice => choice.0)?.1
+}
+
+// Where a line ends, and the strokes on the way there.
+data Line { tower: Size, level: Level, cells: List<Cell> }
+
+fn Page.follow(self, corner: Cell, heading: Int) -> Line? {
+  var cells = List<Cell>(), next = @continuation(corner.column, 2 * corner.row, none, heading)
+  while next is some(:stroke(cell)) {
+    cells.push(cell)
+    stroke = @strokes[cell]
+    exit = if heading > 0 { stroke.right } else { stroke.left }
+
+    // A steep line has strokes right above each other.
+    stacked = Cell { row: cell.row + exit, column: cell.column }
+    next = if stroke.left != stroke.right and @strokes.get(stacked) == stroke {
+      :stroke(stacked)
+    } else {
+      @continuation(cell.column, 2 * cell.row + exit, stroke, heading)
+    }
+  }
+
+  :wall(tower, level) = try next else return none
+  if cells.is_empty() { none } else { Line { tower, level, cells } }
+}
+
+// Two lines enlarge what's between the borders that they end on, or else the one box that they
+// both touch.
+fn view_between(view: Size, upper: Line, lower: Line) -> View? {
+  if upper.tower != lower.tower { return none }
+  (top, bottom) = match (upper.level, lower.level) {
+    (:border(top), :border(bottom)) => (top, bottom)
+    (:box(box), :box(other)) if other == box => (box, box + 1)
+    (:box(box), :border(bottom)) if bottom == box + 1 => (box, bottom)
+    (:border(top), :box(box)) if top == box => (top, box + 1)
+    else => return none
+  }
+
+  if top < bottom { View { view, parent: upper.tower, top, bottom } } else { none }
+}
+
+// Two towers may each look like a view of the other. A part of a tower can only be a parent. If the
+// lines join both towers' ends, the view has more boxes, or else is taller, or else is on the
+// right.
+fn likelihood(view: View, drawing: Drawing) -> (Bool, Int, Int, Int) {
+  tower = drawing.towers[view.view]
+  is_of_part = view.bottom - view.top < drawing.towers[view.parent].box_count()
+  (is_of_part, tower.box_count(), tower.bottom() - tower.top(), tower.left)
+}
+
+pub data Views { views: List<View>, notes: List<Note> }
+
+// Any tower may be a view, so this follows the lines from the four outer corners of each.
+pub fn find_views(grid: Grid, drawing: Drawing, margins: [Margin]) -> Views {
+  page = Page(grid, drawing, margins)
+  var views = List<View>(), used = Set<Cell>(), unpaired = List<(Size, Line)>()
+  for index, tower in drawing.towers {
+    for (column, heading) in [(tower.left, -1), (tower.right, 1)] {
+      lines =
+        [tower.top(), tower.bottom()].filter_map(row => page.follow(Cell { row, column }, heading))
+      if lines is [upper, lower] and view_between(index, upper, lower) is some(view) {
+        views.push(view)
+        used.extend(upper.cells + lower.cells)
+      } else {
+        for line in lines { unpaired.push((index, line)) }
+      }
+    }
+  }
+
+  // A view's line may also begin at its parent's own corner, or pass close to another tower's.
+  for (index, line) in unpaired {
+    is_to_view = views.any(view => view.parent == index and view.view == line.tower)
+    if not is_to_view and not line.cells.all(cell => used.has(cell)) {
+      fail unreadable_at(
+        line.cells[0].row,
+        "an enlarged view needs a line from each of its ends to a border of the same tower",
+      )
+    }
+  }
+
+  Views {
+    views: views.filter(view => {
+      opposite = views.first_where(other => other.view == view.parent and other.parent == view.view)
+        else return true
+      likelihood(view, drawing) > likelihood(opposite, drawing)
+    }),
+    notes: page.stray_slants(used),
+  }
+}
+
+// A note for each run of slanted strokes that's among the towers but isn't part of a view's lines.
+fn Page.stray_slants(self, used: Set<Cell>) -> List<Note> {
+  left = @drawing.towers.map(tower => tower.right).min() else return []
+  right = @drawing.towers.map(tower => tower.left).max() else return []
+  var notes = List<Note>()
+  for cell, stroke in @strokes {
+    if stroke.left == stroke.right or used.has(cell) or not (left < cell.column < right) {
+      continue
+    }
+
+    above = Cell { row: cell.row - 1, column: cell.column + stroke.left }
+    if @strokes.get(above) != stroke or used.has(above) {
+      notes.push(Note {
+        row: cell.row,
+        message: "this slanted line doesn't join a view to a region",
+      })
+    }
+  }
+
+  notes
+}

@@ -1,0 +1,103 @@
+import ./grid { Unreadable }
+import ./margins { find_margins }
+import ./towers { find_towers }
+
+fn found(text: Str) -> Views {
+  grid = Grid(text)
+  drawing = find_towers(grid)
+  find_views(grid, drawing, find_margins(grid, drawing))
+}
+
+const fan = `
+            +---+
+           /| X |
+  +---+   / |   |
+  | A |  /  +---+
+  +---+-'   | Y |
+  | B |     |   |
+  +---+     |   |
+  | C |\    |   |
+  +---+ \___|   |
+            +---+
+  `
+
+test "lines fan out from a region to its view" {
+  expect found(fan) == Views { views: [View { view: 0, parent: 1, top: 1, bottom: 2 }], notes: [] }
+}
+
+test "a view may be on the left" {
+  mirrored = fan.lines().map(line => {
+    var flipped = ""
+    for c in line.pad_end(15).char_list().reversed() {
+      flipped.push_char(if c == '/' { '\\' } else if c == '\\' { '/' } else { c })
+    }
+
+    flipped
+  })
+
+  expect found(mirrored.join("\n")).views == [View { view: 0, parent: 1, top: 1, bottom: 2 }]
+}
+
+test "lines may be dashed or steep, and pass behind addresses" {
+  text = `
+    +---+
+    | A |
+    +---+ 0x2000 - - - +---+
+    | B |              | X |
+    +---+ 0x1000 --.   |   |
+                    \  +---+
+                    \  | Y |
+                     \ |   |
+                      \+---+
+    `
+  expect found(text) == Views { views: [View { view: 1, parent: 0, top: 1, bottom: 2 }], notes: [] }
+}
+
+test "two regions that share a border each have a view, and a view has one too" {
+  text = `
+            +---+---+---+
+           /| X |   | P |
+          / +---+   |   |
+         /  | Y |\  |   |
+    +---+ __+---+ \ |   |
+    | A |/         \+---+
+    +---+
+    | B |\__
+    +---+   +---+
+         \  | Z |
+          \ |   |
+           \+---+
+    `
+  expect found(text).views == [
+    View { view: 0, parent: 2, top: 0, bottom: 1 },
+    View { view: 1, parent: 0, top: 0, bottom: 1 },
+    View { view: 3, parent: 2, top: 1, bottom: 2 },
+  ]
+}
+
+test "when both towers' ends are joined, the one with more boxes is the view" {
+  text = `
+    +---+---+---+
+    | X |   | A |
+    +---+   |   |
+    | Y |   |   |
+    +---+---+---+
+    `
+  expect found(text).views == [View { view: 0, parent: 1, top: 0, bottom: 1 }]
+}
+
+test "towers that only stand side by side aren't linked" {
+  text = `
+    +---+ <-- 0x10 --> +---+
+    | A |              | B |
+    +---+     0x00     +---+
+    `
+  expect found(text) == Views { views: [], notes: [] }
+}
+
+test "half a view is refused, and lines that lead nowhere get a note" {
+  expect found(fan.replace("\\___", "    ")) fails Unreadable { line: some(2), .. }
+  broken = found(fan.replace("\\___", "    ").replace("-'", "  ").replace("/  +", "   +"))
+  expect broken.views.is_empty()
+  expect broken.notes.map(note => note.row) == [1, 7]
+}
