@@ -1,0 +1,158 @@
+// Works out which way each tower runs.
+import graph
+import ./diagram { Diagram }
+import ./facts { Points, gather }
+import ./grid { unreadable_at }
+import ./labels { Address, Byte }
+import ./readings { Direction, suggested_byte }
+import ./towers { Level }
+
+// From the strongest to the weakest.
+pub table Basis | text: Str {
+  addresses     | "by its addresses"
+  words         | "by the words beside it"
+  link          | "like the tower that it's linked to"
+  option        | "by --direction"
+  arithmetic    | "since its numbers add up better that way"
+  neighbors     | "like the other towers"
+  base          | "assuming that its lone address is its base"
+  irrelevant    | "though nothing depends on that"
+}
+
+pub data Course { direction: Direction, basis: Basis }
+
+// The addresses of a tower, each with its row.
+data Placed { row: Int, address: Address }
+
+fn rank(level: Level) -> Int {
+  match level {
+    :border(border) => 2 * border
+    :box(box) => 2 * box + 1
+  }
+}
+
+// Each step from one value to the next down the page is a vote, so one mistyped address among
+// several can't turn a tower over. The first and last values break a tie.
+fn trend(values: [i128]) -> Direction? {
+  var votes: i128 = 0
+  for at in 1..values.size { votes += (values[at] - values[at - 1]).sign() }
+  if votes == 0 { votes = try values.last() - try values.first() }
+  if votes == 0 { none } else if votes > 0 { :downward } else { :upward }
+}
+
+// Addresses of different borders and boxes are compared first, since a box may list its start
+// before its end whichever way the tower runs.
+fn by_addresses(all: [Placed]) -> Direction? {
+  for is_offset in [false, true] {
+    placed = all.filter(item => item.address.is_offset == is_offset)
+    by_level = placed.sorted_by(item => (rank(item.address.level), item.address.value))
+    var lowest = by_level
+    lowest.dedup_by(item => rank(item.address.level))
+    if trend(lowest.map(item => i128(item.address.value))) is some(direction) { return direction }
+  }
+
+  beside = all.filter(item => item.address.level is :box(_) and item.address.byte is none)
+  if beside is [upper, lower] and upper.row < lower.row {
+    return trend([upper.address.value, lower.address.value])
+  }
+
+  none
+}
+
+fn only_direction(directions: [Direction]) -> Direction? {
+  first = try directions.first()
+  if directions.all(direction => direction == first) { first } else { none }
+}
+
+fn own_course(diagram: Diagram, tower: Size, placed: [Placed]) -> Course? {
+  if by_addresses(placed) is some(direction) { return Course { direction, basis: :addresses } }
+  hinted = diagram.hints
+    .filter(hint => hint.tower == tower)
+    .map(hint => if hint.is_high_at_top { Direction.upward } else { Direction.downward })
+  Course { direction: try only_direction(hinted), basis: :words }
+}
+
+// Lines don't cross, so a view runs like its parent unless it says otherwise.
+fn spread_along_links(diagram: Diagram, edit courses: List<Course?>) {
+  var has_spread = true
+  while has_spread {
+    has_spread = false
+    for view in diagram.views {
+      for (from, to) in [(view.parent, view.view), (view.view, view.parent)] {
+        if courses[from] is some(course) and courses[to] is none {
+          courses[to] = Course { direction: course.direction, basis: :link }
+          has_spread = true
+        }
+      }
+    }
+  }
+}
+
+// The sets of towers that are linked to each other.
+fn families(diagram: Diagram) -> List<List<Size>> {
+  var sets = graph.UnionFind()
+  for view in diagram.views { _ = sets.union(view.view, view.parent) }
+  var members = Map<Size, List<Size>>()
+  for tower in 0..diagram.towers.size { members.get_or_insert(sets.find(tower), []).push(tower) }
+  members.values()
+}
+
+fn by_arithmetic(diagram: Diagram, points: Points, family: [Size]) -> Direction? {
+  counts = [Direction.upward, Direction.downward].map(direction => {
+    gather(diagram, points, Map.of(family, tower => (tower, direction)))
+      .sifted(points).conflicts.size
+  })
+
+  if counts[0] < counts[1] { :upward } else if counts[1] < counts[0] { :downward } else { none }
+}
+
+// The direction in which an address at one end of a tower is the tower's first byte, or for a last
+// byte, its last.
+fn as_base(address: Address, box_count: Size) -> Direction? {
+  is_top = address.level == :border(0) or address.level == :box(0)
+  is_bottom = address.level == :border(box_count) or address.level == :box(box_count - 1)
+  if not is_top and not is_bottom { return none }
+  is_last = (address.byte else suggested_byte(address.value)) == Byte.last
+  if is_top == is_last { :upward } else { :downward }
+}
+
+// `preferred` is for the towers whose own addresses, words and links don't settle it.
+pub fn find_courses(diagram: Diagram, points: Points, preferred: Direction?) -> List<Course> {
+  var placed = List.filled(diagram.towers.size, List<Placed>())
+  for label in diagram.labels {
+    if label.meaning is :address(address) {
+      placed[label.tower].push(Placed { row: label.row, address })
+    }
+  }
+
+  var courses = List.filled_by(placed.size, tower => own_course(diagram, tower, placed[tower]))
+  spread_along_links(diagram, edit courses)
+  usual = only_direction(courses.filter_map(course => course?.direction))
+  for family in families(diagram) {
+    if courses[family[0]] is not none { continue }
+    bases = family.flat_map(tower => {
+      placed[tower].map(item => as_base(item.address, diagram.towers[tower].box_count()))
+    })
+
+    course = if preferred is some(direction) {
+      Course { direction, basis: :option }
+    } else if by_arithmetic(diagram, points, family) is some(direction) {
+      Course { direction, basis: :arithmetic }
+    } else if usual is some(direction) {
+      Course { direction, basis: :neighbors }
+    } else if bases.is_empty() {
+      Course { direction: :upward, basis: :irrelevant }
+    } else if bases[0] is some(direction) and bases.all(base => base == direction) {
+      Course { direction, basis: :base }
+    } else {
+      fail unreadable_at(
+        diagram.towers[family[0]].top(),
+        "this tower could run either way: write a second address, or pass --direction",
+      )
+    }
+
+    for tower in family { courses[tower] = course }
+  }
+
+  courses.map(course => course else panic("every tower is in a family"))
+}

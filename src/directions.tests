@@ -1,0 +1,55 @@
+import ./diagram { read_diagram }
+import ./grid { Unreadable }
+
+fn courses(text: Str, preferred: Direction? = none) -> List<(Direction, Basis)> {
+  diagram = read_diagram(text)
+  find_courses(diagram, Points(diagram), preferred).map(course => (course.direction, course.basis))
+}
+
+// A tower of 4K boxes, with these labels on its borders.
+fn tower(labels: [Text]) -> Text { labels.map(label => "+----+ {label}\n").join("| 4K |\n") }
+
+test "addresses decide, even against the option or with one mistyped" {
+  expect courses(tower(["0x3000", "", "0x1000"]), :downward) == [(:upward, :addresses)]
+  expect courses(tower(["0x1000", "", "0x3000"])) == [(:downward, :addresses)]
+  expect courses(tower(["0x400", "0x3000", "0x2000", "0x1000"])) == [(:upward, :addresses)]
+  expect courses(tower(["0x3000", "0x200", "0x1000"])) == [(:upward, :addresses)]
+  expect courses(tower(["+0x1000", "+0x0"])) == [(:upward, :addresses)]
+}
+
+test "a box may list its start before its end in an upward tower" {
+  text = `
+    +---+
+    | A | 0x100
+    |   | 0x1FF
+    +---+
+    | B | 0x000
+    |   | 0x0FF
+    +---+
+    `
+  expect courses(text) == [(:upward, :addresses)]
+}
+
+test "weaker evidence, in order" {
+  lone = tower(["", "0x8000", ""])
+  expect courses(tower(["low addresses", "0x8000", ""])) == [(:downward, :words)]
+  expect courses(lone, :downward) == [(:downward, :option)]
+  expect courses(tower(["", "0x1000", "", ""])) == [(:downward, :arithmetic)]
+  expect courses(lone + "\n" + tower(["0x0", "0x1000"]))[0] == (:downward, :neighbors)
+  expect courses(tower(["", "", "0x8000"])) == [(:upward, :base)]
+  expect courses(tower(["0x8000", "", ""])) == [(:downward, :base)]
+  expect courses(tower(["0x7FFF", "", ""])) == [(:upward, :base)]
+  expect courses(tower(["", ""])) == [(:upward, :irrelevant)]
+  expect courses(lone) fails Unreadable { line: some(1), .. }
+}
+
+test "a view runs like its parent" {
+  text = `
+    0x000 +---+---+---+
+          | A |   | X |
+    0x100 +---+-. +---+
+          | B |  \| Y |
+          +---+   +---+
+    `
+  expect courses(text) == [(:downward, :addresses), (:downward, :link)]
+}
