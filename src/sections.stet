@@ -1,0 +1,153 @@
+// Reads the list of a build's sections: a plain list, or what `objdump -h` or `size -A` prints.
+import ./amounts { Amount }
+import ./grid { Unreadable, unreadable_at }
+import ./tokens { parse_digits }
+
+// `end` is one past the last byte. A section that's stored in one place and runs in another, as
+// .data does, takes room in both, so it's listed a second time as its load image.
+pub data Section { name: Text, start: Amount, end: Amount, is_load_image: Bool = false }
+  where start < end
+
+pub fn Section.title(self) -> Text {
+  if @is_load_image { "{@name} (load image)" } else { @name }
+}
+
+// A line of the list, in any of its formats.
+data Entry { row: Int, name: Text, start: Amount, size: Amount, load_start: Amount? = none }
+
+// Digits with a leading zero are refused, since they're more likely hex than decimal.
+fn parse_number(word: Str, row: Int) -> Amount {
+  digits = word.replace("_", "").lower_ascii()
+  number = if digits.strip_prefix("0x") is some(hex) {
+    parse_digits(hex, 16)
+  } else if digits.size > 1 and digits.starts_with("0") {
+    none
+  } else {
+    parse_digits(digits, 10)
+  }
+
+  number else fail unreadable_at(row, "{word} isn't a 64-bit number in decimal, or in hex with 0x")
+}
+
+fn read_plain(lines: [Str]) -> List<Entry> {
+  var entries = List<Entry>()
+  for row, line in lines {
+    words = line.cut('#').0.words().list()
+    if words.is_empty() { continue }
+    if words.size != 3 and words.size != 4 {
+      fail unreadable_at(row, "expected a name, a start, a size and perhaps a load address")
+    }
+
+    entries.push(Entry {
+      row,
+      name: words[0],
+      start: parse_number(words[1], row),
+      size: parse_number(words[2], row),
+      load_start: if words.size == 4 { parse_number(words[3], row) } else { none },
+    })
+  }
+
+  entries
+}
+
+// `size -A` doesn't say which sections take no memory, so they have to be known by name.
+fn takes_no_memory(name: Str, start: Amount) -> Bool {
+  is_for_tools = [".debug", ".zdebug", ".stab", ".comment", ".gnu.build"].any(
+    prefix => name.starts_with(prefix)
+  ) or name.ends_with(".attributes")
+  name == ".tbss" or (start == 0 and is_for_tools)
+}
+
+fn is_size_heading(line: Str) -> Bool { line.words().list() is ["section", "size", "addr"] }
+
+fn read_size_table(lines: [Str]) -> List<Entry> {
+  var entries = List<Entry>()
+  for row, line in lines {
+    if line.is_blank() or line.trim_end().ends_with(":") or is_size_heading(line) { continue }
+    match line.words().list() {
+      ["Total", _] => {}
+      [name, size, address] => {
+        start = parse_number(address, row)
+        if takes_no_memory(name, start) { continue }
+        entries.push(Entry { row, name, start, size: parse_number(size, row) })
+      }
+      else => fail unreadable_at(row, "expected a name, a size and an address")
+    }
+  }
+
+  entries
+}
+
+fn is_objdump_heading(line: Str) -> Bool {
+  line.words().list() is ["Idx", "Name", "Size", "VMA", "LMA", ..]
+}
+
+fn read_objdump(lines: [Str]) -> List<Entry> {
+  var entries = List<Entry>()
+  for row, line in lines {
+    words = line.words().list()
+    if words.first()?.to_int() is none { continue }
+    [_, name, size, start, load_start, _, _, ..] =
+      words else fail unreadable_at(row, "this row of objdump's table is incomplete")
+
+    // The flags are on the next line, unless objdump was given -w.
+    flag_text = if words.size > 7 { words[7..].join(" ") } else { Text(lines.get(row + 1) else "") }
+    flags = flag_text.split(',').map(flag => Text(flag.trim()))
+    if flags.any(flag => flag.is_empty() or not flag[0].is_letter()) {
+      fail unreadable_at(row, "the flags of {name} are missing")
+    }
+
+    is_loaded = flags.has("LOAD")
+
+    // Thread-local zeros are only a pattern for each thread, and take no room where they're listed.
+    if not flags.has("ALLOC") or (flags.has("THREAD_LOCAL") and not is_loaded) { continue }
+    entries.push(Entry {
+      row,
+      name,
+      start: parse_number("0x{start}", row),
+      size: parse_number("0x{size}", row),
+      load_start: if is_loaded { parse_number("0x{load_start}", row) } else { none },
+    })
+  }
+
+  entries
+}
+
+fn Entry.section_at(self, start: Amount, is_load_image: Bool) -> Section {
+  require @size > 0
+
+  end = Amount.of(start + @size)
+    else fail unreadable_at(@row, "{@name} runs past the last 64-bit address")
+  Section { name: @name, start, end, is_load_image }
+}
+
+// `lacks_load_addresses` says that the list's format has no way to give them.
+pub data Build { sections: List<Section>, lacks_load_addresses: Bool }
+
+pub fn read_build(text: Str) -> Build {
+  lines = text.trim_prefix("\u{FEFF}").lines()
+  is_size_table = lines.any(line => is_size_heading(line))
+  entries = if is_size_table {
+    read_size_table(lines)
+  } else if lines.any(line => is_objdump_heading(line)) {
+    read_objdump(lines)
+  } else {
+    read_plain(lines)
+  }
+
+  // A failed step earlier in a pipeline mustn't look like a build that fits.
+  if entries.is_empty() {
+    fail Unreadable { line: none, message: "it lists no sections" }
+  }
+
+  var sections = List<Section>()
+  for entry in entries {
+    if entry.size == 0 { continue }
+    sections.push(entry.section_at(entry.start, false))
+    if entry.load_start is some(start) and start != entry.start {
+      sections.push(entry.section_at(start, true))
+    }
+  }
+
+  Build { sections, lacks_load_addresses: is_size_table }
+}

@@ -1,0 +1,55 @@
+const code = Section { name: ".text", start: 0, end: 0x20 }
+const variables = Section { name: ".data", start: 0x2000, end: 0x2010 }
+const image = Section { name: ".data", start: 0x20, end: 0x30, is_load_image: true }
+const zeros = Section { name: ".bss", start: 0x2010, end: 0x2018 }
+
+test "a plain list" {
+  text = """
+    # name  start   size  load
+    .text   0       0x20  0
+    .empty  0x20    0
+
+    .data   0x20_00 16    32  # copied at reset
+    """
+  expect read_build(text).sections == [code, variables, image]
+}
+
+test "objdump -h, narrow or wide" {
+  text = """
+    a.elf:     file format elf32-littlearm
+
+    Sections:
+    Idx Name          Size      VMA       LMA       File off  Algn
+      0 .text         00000020  00000000  00000000  00001000  2**0
+                      CONTENTS, ALLOC, LOAD, READONLY, CODE
+      1 .data         00000010  00002000  00000020  00002000  2**5
+                      CONTENTS, ALLOC, LOAD, DATA
+      2 .tbss         00000004  00002010  00000030  00002010  2**2
+                      ALLOC, THREAD_LOCAL
+      3 .bss          00000008  00002010  00000030  00002010  2**5
+                      ALLOC
+      4 .comment      00000027  00000000  00000000  000023e5  2**0
+                      CONTENTS, READONLY
+    """
+  wide = text.replace("\n                  ", "  ")
+  expect read_build(each(text, wide)).sections == [code, variables, image, zeros]
+  expect read_build(text.cut_last('\n').0) fails Unreadable { line: some(13), .. }
+}
+
+test "size -A" {
+  text = """
+    a.elf  :
+    section      size   addr
+    .text          32      0
+    .bss            8   8208
+    .debug_info   226      0
+    Total         266
+    """
+  expect read_build(text) == Build { sections: [code, zeros], lacks_load_addresses: true }
+}
+
+test "a list that's empty, unclear or out of range is refused" {
+  expect read_build("# nothing\n") fails Unreadable { line: none, .. }
+  line = each("a 1", "a 08000000 4", "a 0x 4", "a -1 4", "a 0xFFFFFFFFFFFFFFFF 2", "a 1 2 3 4")
+  expect read_build("ok 0 1\n{line}") fails Unreadable { line: some(2), .. }
+}
