@@ -1,24 +1,32 @@
-// memmap DIAGRAM
+// memmap DIAGRAM [SECTIONS]
 //
 // Exits with 0 if all is well, 1 if it found a problem, 2 for input that it can't read, and 3 if
 // its output was lost.
 import cli
 import io
+import printf
 import system
+import ./comparison { compare }
 import ./diagram { read_diagram }
 import ./grid { Unreadable }
 import ./memory_map { deduce }
 import ./readings { Direction }
 import ./report
+import ./sections { read_build }
 
-// Reads a memory map that's drawn as towers of boxes, and deduces its missing numbers.
+// Reads a memory map that's drawn as towers of boxes, deduces its missing numbers, and checks a
+// build's sections against it.
 data Options {
   diagram: cli.FileOrDash,  // the drawing, as text
-  direction: Direction?,    // which way addresses grow, where the drawing doesn't say
-  explain: Bool,            // list how each number in the drawing was read
+  // lines of NAME START SIZE [LOAD], or what objdump -h or size -A prints
+  sections: cli.FileOrDash?,
+  direction: Direction?,  // which way addresses grow, where the drawing doesn't say
+  explain: Bool,          // list how each number in the drawing was read
 }
 
-Options is cli.Cli { diagram as "DIAGRAM", direction as "--direction" }
+Options is cli.Cli {
+  diagram as "DIAGRAM", sections as "SECTIONS", direction as "--direction"
+}
 
 type BadInput { message: Text }
 
@@ -37,12 +45,28 @@ fn load<T: Owned>(file: cli.FileOrDash, parse: fn(Str) -> T fails Unreadable) ->
 }
 
 fn run(options: Options) -> u8 {
+  if options.diagram.file() is none and options.sections is some(file) and file.file() is none {
+    fail BadInput { message: "only one of DIAGRAM and SECTIONS can be standard input" }
+  }
+
   map = load(options.diagram, text => deduce(read_diagram(text), options.direction))
-  io.with_stdout(add => add(report.render(map, options.explain))) catch e {
+  comparison = if options.sections is some(file) {
+    some(compare(map, load(file, text => read_build(text))))
+  } else {
+    none
+  }
+
+  // A section's name could hold anything.
+  output = report.render(map, comparison, options.explain)
+    .lines()
+    .map(line => "{printf.replace_control_chars(line)}\n")
+    .join("")
+  io.with_stdout(add => add(output)) catch e {
     return io.report(3, "memmap: the output is incomplete: {e}")
   }
 
-  if map.contradictions.is_empty() { 0 } else { 1 }
+  has_problems = comparison is some(found) and not found.problems.is_empty()
+  if has_problems or not map.contradictions.is_empty() { 1 } else { 0 }
 }
 
 fn main() -> u8 {

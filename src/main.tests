@@ -2,6 +2,7 @@
 import server/scenarios { CommandResult, run_command, start_command }
 
 const board: [u8] = embed "../examples/board.txt"
+const section_list: [u8] = embed "../examples/sections.txt"
 
 fn with_tool(scene: fn()) {
   scenarios.run(main, autostart: false, files: [("board", board.utf8_lossy())], scene)
@@ -75,5 +76,45 @@ test "a reader that goes away ends the tool with 141" with scenarios {
     process = start_command("board")
     process.close_output()
     expect process.wait_for_exit(1m) == 141
+  })
+}
+
+test "a build's overrun is reported, with the room left in each region" with scenarios {
+  expected = """
+      region             first          last      size      used   left
+      Settings     0x0807_E000*  0x0807_FFFF*    8 KiB       0 B  8 KiB
+      (gap)        0x0807_0000   0x0807_DFFF*   56 KiB*    1 KiB
+      Application  0x0800_8000*  0x0806_FFFF*  416 KiB*  416 KiB    0 B  overrun
+      Bootloader   0x0800_0000*  0x0800_7FFF*   32 KiB    24 KiB  8 KiB
+
+    * deduced
+
+    overrun: .data (load image) at 0x0806_FC00 to 0x0807_03FF runs 1 KiB past the end of Application
+
+    The diagram adds up.
+    The build has 1 problem.
+
+    """
+  with_tool(() => {
+    run = run_command("board -", input: section_list.utf8_lossy())
+    expect run.exit_code == 1 and run.stdout.ends_with(expected)
+
+    smaller = run_command("board -", input: section_list.utf8_lossy().replace("0x800 ", "0x400 "))
+    expect smaller.exit_code == 0 and smaller.stdout.ends_with("The build fits.\n")
+  })
+}
+
+test "a bad list of sections is refused" with scenarios {
+  with_tool(() => {
+    expect run_command("board -", input: "")
+      == CommandResult { exit_code: 2, stderr: "memmap: standard input: it lists no sections\n" }
+    expect run_command("- -", input: "").exit_code == 2
+  })
+}
+
+test "a section's name can't send codes to the terminal" with scenarios {
+  with_tool(() => {
+    run = run_command("board -", input: "\u{1b}[2J 0 1")
+    expect run.exit_code == 1 and not run.stdout.contains("\u{1b}")
   })
 }

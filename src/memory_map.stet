@@ -35,6 +35,20 @@ pub data MemoryMap {
   contradictions: List<Contradiction>,
   notes: List<Note>,
   readings: List<Reason>,  // How each written number was understood.
+  address_digits: Int,     // How many hex digits the highest address needs.
+}
+
+fn digits_for(stacks: [Stack]) -> Int {
+  var digits = 4
+  for stack in stacks {
+    for region in stack.regions {
+      for address in [region.start?.value else 0, (region.end?.value else 0) - 1] {
+        while address >> (4 * digits) > 0 { digits += 4 }
+      }
+    }
+  }
+
+  digits
 }
 
 fn explain(conflict: Conflict, evidence: Evidence) -> Contradiction {
@@ -93,6 +107,7 @@ pub fn deduce(diagram: Diagram, preferred: Direction?) -> MemoryMap {
   }
 
   MemoryMap {
+    address_digits: digits_for(stacks),
     stacks,
     contradictions: sifted.conflicts
       .map(conflict => explain(conflict, evidence))

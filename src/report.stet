@@ -1,27 +1,15 @@
 // Words the results for a terminal.
 import unicode
 import ./amounts { address_text, size_text }
+import ./comparison { Comparison, Usage }
 import ./facts { Reason }
+import ./fit { Span }
 import ./memory_map { Contradiction, Known, MemoryMap, Region, Stack }
 
 // A cell of a table. A star follows a number that was deduced.
 fn cell(known: Known?, text: fn(i128) -> Text) -> Text {
   number = known else return "? "
   text(number.value) + if number.is_written { " " } else { "*" }
-}
-
-// All addresses are as wide as the highest.
-fn address_digits(map: MemoryMap) -> Int {
-  var digits = 4
-  for stack in map.stacks {
-    for region in stack.regions {
-      for address in [region.start?.value else 0, (region.end?.value else 0) - 1] {
-        while address >> (4 * digits) > 0 { digits += 4 }
-      }
-    }
-  }
-
-  digits
 }
 
 fn region_cells(region: Region, digits: Int) -> List<Text> {
@@ -47,8 +35,46 @@ fn heading(stack: Stack) -> Text {
 }
 
 fn table_of(rows: [List<Text>]) -> Text {
-  table = unicode.format_table(rows, [:left, :right, :right, :right, :right, :right])
+  table = unicode.format_table(rows, [:left, :right, :right, :right, :right, :right, :left])
   table.lines().map(line => "{line.trim_end()}\n").join("")
+}
+
+fn usage_cells(usage: Usage) -> List<Text> {
+  if usage.area.span.is_gap {
+    return if usage.used == 0 { [] } else { [size_text(usage.used)] }
+  }
+
+  [size_text(usage.used), size_text(usage.left), if usage.is_overrun { "overrun" } else { "" }]
+}
+
+// Regions with no known border between them have a row of their own, for the room that they share.
+fn shared_row(usage: Usage, digits: Int) -> List<Text> {
+  Span { start, end, is_gap } = usage.area.span
+  region = Region {
+    name: usage.area.name(),
+    is_gap,
+    start: Known { value: start, is_written: usage.area.regions[0].start?.is_written == true },
+    end: Known { value: end, is_written: usage.area.regions.last()?.end?.is_written == true },
+    size: Known { value: end - start, is_written: false },
+  }
+
+  region_cells(region, digits) + usage_cells(usage)
+}
+
+// `usages` are those of this stack, if there's a build.
+fn stack_text(stack: Stack, usages: [Usage]?, digits: Int) -> Text {
+  var titles: List<Text> = ["  region", "first ", "last ", "size "]
+  if usages is not none { titles += ["used", "left"] }
+  var rows = stack.regions.map(region => region_cells(region, digits))
+  for usage in usages else [] {
+    if usage.area.regions.size == 1 {
+      rows[usage.area.position].append(usage_cells(usage))
+    } else {
+      rows.push(shared_row(usage, digits))
+    }
+  }
+
+  heading(stack) + table_of([titles] + rows)
 }
 
 fn reason_line(reason: Reason) -> Text { "line {reason.row + 1}: {reason.text}" }
@@ -92,22 +118,58 @@ fn verdict(map: MemoryMap) -> Text {
   }
 }
 
-pub fn render(map: MemoryMap, explains: Bool) -> Text {
-  digits = address_digits(map)
+fn build_notes(comparison: Comparison) -> Text {
+  var text = ""
+  for usage in comparison.usages {
+    if usage.area.regions.size > 1 and usage.used > 0 {
+      text.add(
+        "note: the borders within {usage.area.name()} aren't known, so it's checked as a whole\n"
+      )
+    }
+  }
+
+  if comparison.build.lacks_load_addresses {
+    text.add(
+      "note: size -A has no load addresses, so load images aren't counted. objdump -h has them\n"
+    )
+  }
+
+  text
+}
+
+fn build_verdict(comparison: Comparison, map: MemoryMap) -> Text {
+  count = comparison.problems.size
+  if count > 0 {
+    return "The build has {count.with_noun("problem", "problems")}.\n"
+  }
+
+  if map.contradictions.is_empty() {
+    "The build fits.\n"
+  } else {
+    "The build fits the numbers that are left.\n"
+  }
+}
+
+pub fn render(map: MemoryMap, comparison: Comparison?, explains: Bool) -> Text {
   var paragraphs = List<Text>()
   if explains {
     paragraphs.push(map.readings.map(reason => "{reason_line(reason)}\n").join(""))
   }
 
-  for stack in map.stacks {
-    var rows: List<List<Text>> = [["  region", "first ", "last ", "size "]]
-    for region in stack.regions { rows.push(region_cells(region, digits)) }
-    paragraphs.push(heading(stack) + table_of(rows))
+  for index, stack in map.stacks {
+    usages = comparison.map(found => found.usages.filter(usage => usage.area.stack == index))
+    paragraphs.push(stack_text(stack, usages, map.address_digits))
   }
 
-  paragraphs.push("* deduced\n")
-  paragraphs.push(map.notes.map(note => "note: line {note.row + 1}: {note.message}\n").join(""))
-  paragraphs.push(map.contradictions.map(found => contradiction_text(found)).join(""))
-  paragraphs.push(verdict(map))
+  var notes = map.notes.map(note => "note: line {note.row + 1}: {note.message}\n").join("")
+  var problems = map.contradictions.map(found => contradiction_text(found)).join("")
+  var verdicts = verdict(map)
+  if comparison is some(found) {
+    notes.add(build_notes(found))
+    for problem in found.problems { problems.add("{problem.kind.name}: {problem.message}\n") }
+    verdicts.add(build_verdict(found, map))
+  }
+
+  paragraphs += ["* deduced\n", notes, problems, verdicts]
   paragraphs.filter(paragraph => not paragraph.is_empty()).join("\n")
 }
