@@ -118,3 +118,58 @@ test "a section's name can't send codes to the terminal" with scenarios {
     expect run.exit_code == 1 and not run.stdout.contains("\u{1b}")
   })
 }
+
+const damage: List<Text> = [
+  " ",
+  "+",
+  "-",
+  "|",
+  "/",
+  "\\",
+  ".",
+  "\n",
+  "0",
+  "F",
+  "K",
+  "x",
+  "闪",
+  "\t",
+  "(last)",
+  " 0x0 ",
+  " 0 B ",
+  "$",
+  "@",
+  "0xFFFFFFFFFFFFFFFF ",
+  "+---+",
+]
+
+fn damaged(text: Str, edits: [(u16, u8, Bool)]) -> Text {
+  var pieces = text.char_list().map(c => "{c}")
+  for (position, choice, is_inserted) in edits.first_items(6) {
+    edit piece = pieces[Int(position) * 7919 % pieces.size]
+    piece = damage[Int(choice) % damage.size] + if is_inserted { piece } else { "" }
+  }
+
+  pieces.join("")
+}
+
+fn report_on(drawing: Str, list: Str) -> Text {
+  map = deduce(read_diagram(drawing), none)
+  report.render(map, compare(map, read_build(list)), true)
+}
+
+test "damaged input is reported on or refused, with no panic" (
+  edits: List<(u16, u8, Bool)>,
+  is_list: Bool,
+) {
+  (drawing, list) = (board.utf8_lossy(), section_list.utf8_lossy())
+  output = (if is_list {
+    report_on(drawing, damaged(list, edits))
+  } else {
+    report_on(damaged(drawing, edits), list)
+  }) catch e {
+    e.message
+  }
+
+  expect not output.is_empty()
+}

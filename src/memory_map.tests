@@ -72,3 +72,112 @@ test "a map may fill all 64 bits, but no more" {
     "+----+\n| 1K |\n+----+ 0xFFFF_FFFF_FFFF_FF00\n|    |\n+----+ 0x0"
   ).contradictions.size == 1
 }
+
+// The rest draws a known layout as a parent with a view, and checks what's read back.
+type Units = Int where 1 <= it <= 40
+type Height = Int where 1 <= it <= 4
+
+// How the border above a part is labeled, in the order of addresses.
+type Style = unlabeled | first_on_border | last_on_border | last_beside_box
+
+data Part { units: Units, height: Height, shows_size: Bool, is_gap: Bool, style: Style }
+
+const base = 0x800_0000
+
+fn hex(address: Int) -> Text { "0x{address.hex(8)}" }
+
+// The address of each border, from the lowest.
+fn true_borders(parts: [Part]) -> List<Int> {
+  List.filled_by(parts.size + 1, count => base + parts[..count].sum(part => part.units * 256))
+}
+
+// The rows of the view, from the lowest address.
+fn view_rows(parts: [Part]) -> List<Text> {
+  var rows: List<Text> = ["+------------+"]
+  for index, part in parts {
+    end = true_borders(parts)[index + 1]
+    size = if part.shows_size { "{part.units * 256}B" } else { "" }
+    rows.push("| {if part.is_gap { "..." } else { "App" }} {size.pad_end(6)} |")
+    rows.grow_by(part.height - 1, "|            |")
+    if part.style == :last_beside_box { rows[rows.size - 1].add(" {hex(end - 1)}") }
+    rows.push(match part.style {
+      :first_on_border => "+------------+ {hex(end)}"
+      :last_on_border => "+------------+ {hex(end - 1)}"
+      :unlabeled | :last_beside_box => "+------------+"
+    })
+  }
+
+  rows
+}
+
+// The parent is level with the view's low end, and a slanted line leads to its high end.
+fn drawing(parts: [Part], parent_size: Int, direction: Direction) -> Text {
+  view = view_rows(parts)
+  width = view.size
+  slant = if direction == :upward { "/" } else { "\\" }
+  var rows = List<Text>()
+  for row, text in view {
+    parent = match row {
+      0 => "{hex(base)} +-----+{"-".repeat(width - 1)}"
+      1 => "           | ROM |"
+      2 => "{hex(base + parent_size)} +-----+{if view.size == 3 { "--" } else { "-" }}"
+      else => "{" ".repeat(16 + row)}{slant}"
+    }
+
+    rows.push(parent.pad_end(17 + width) + text)
+  }
+
+  (if direction == :upward { rows.reversed() } else { rows }).join("\n")
+}
+
+// Whether each border follows from the labels, by spreading along the sizes that are shown.
+fn fixed_borders(parts: [Part]) -> List<Bool> {
+  var is_fixed = [true] + parts.map(part => part.style != :unlabeled)
+  is_fixed[parts.size] = true
+  for _ in 0..parts.size {
+    for index, part in parts {
+      if part.shows_size and (is_fixed[index] or is_fixed[index + 1]) {
+        is_fixed[index] = true
+        is_fixed[index + 1] = true
+      }
+    }
+  }
+
+  is_fixed
+}
+
+fn view_in(map: MemoryMap) -> Stack {
+  map.stacks.first_where(stack => stack.enlarges == ["ROM"]) else panic("no view was found")
+}
+
+test "a drawn layout is read back, whatever its boxes' heights" (
+  first: Part,
+  rest: List<Part>,
+  direction: Direction,
+) {
+  parts = [first] + rest.first_items(6)
+  borders = true_borders(parts)
+  is_fixed = fixed_borders(parts)
+  map = map_of(drawing(parts, borders[parts.size] - base, direction))
+  expect map.contradictions.is_empty() and map.notes.is_empty()
+  expect map.stacks.all(stack => stack.course.direction == direction)
+  for index, region in view_in(map).ascending() {
+    (start, end) = (i128(borders[index]), i128(borders[index + 1]))
+    has_size = parts[index].shows_size or (is_fixed[index] and is_fixed[index + 1])
+    expect region.is_gap == parts[index].is_gap
+    expect region.start?.value == if is_fixed[index] { some(start) } else { none }
+    expect region.end?.value == if is_fixed[index + 1] { some(end) } else { none }
+    expect region.size?.value == if has_size { some(end - start) } else { none }
+  }
+}
+
+test "a parent that's one byte larger than its parts is a contradiction" (
+  first: Part,
+  rest: List<Part>,
+  direction: Direction,
+) {
+  parts = ([first] + rest.first_items(6)).map(part => Part { ..part, shows_size: true })
+  total = true_borders(parts)[parts.size] - base
+  found = map_of(drawing(parts, total + 1, direction)).contradictions
+  expect not found.is_empty() and found.all(contradiction => contradiction.excess == 1)
+}

@@ -202,7 +202,7 @@ pub fn tokens_in(grid: Grid, row: Int, start: Size, end: Int) -> List<Token> {
   scanner = Scanner { cells: grid.cells(row, start, end) }
   var tokens = List<Token>(), at = 0
   while at < scanner.cells.size {
-    if scanner.cells[at] == ' ' {
+    if scanner.cells[at] == ' ' or scanner.cells[at] == filler {
       at += 1
       continue
     }

@@ -29,6 +29,7 @@ expect texts("0x1000 4096 bytes") == ["0x1000", "4096 bytes"]
 expect texts("0x1000 ADC1") == ["0x1000", "ADC1"]
 expect texts("0x0F-0xFF C000-FFFF") == ["0x0F", "-", "0xFF", "C000", "-", "FFFF"]
 expect texts("4x16K") == ["4", "x", "16K"]
+expect texts("🔒 闪存") == ["🔒", "闪存"]
 
 expect texts(".text,__stack R/W __0x10__")
   == [".text", ",", "__stack", "R/W", "_", "_", "0x10", "_", "_"]
@@ -36,4 +37,9 @@ expect texts(".text,__stack R/W __0x10__")
 test "a number that's mistyped, too large or not whole is refused" {
   text = each("0x08O0", "0x", "0x1_0000_0000_0000_0001", "1.3K", "1,5 KB", "99999999999 TB")
   expect kinds(text) fails Unreadable { line: some(1), .. }
+}
+
+test "any text is split or refused, with no panic" (text: Text) {
+  tokens = tokens_in(Grid(text), 0, 0, 999) catch _ { return }
+  expect tokens.all(token => token.start < token.end)
 }
