@@ -8,6 +8,17 @@ pub data Fact { from: Size, to: Size, least: Amount, most: Amount }
 
 pub fn Fact.is_exact(self) -> Bool { @least == @most }
 
+// A layout gives each point a position.
+pub spec fn holds(fact: Fact, layout: [i128]) -> Bool {
+  fact.from < layout.size
+    and fact.to < layout.size
+    and fact.least <= layout[fact.to] - layout[fact.from] <= fact.most
+}
+
+pub spec fn all_hold(facts: [Fact], layout: [i128]) -> Bool {
+  every fact in facts { holds(fact, layout) }
+}
+
 // Half of a fact, which says that `to` is at least `rise` above `from`. A fact's lower limit is a
 // step forward, and its upper limit is a step back with a negative rise.
 pub data Step { fact: Size, is_forward: Bool, from: Size, to: Size, rise: i128 }
@@ -28,6 +39,37 @@ pub fn Conflict.set_aside(self) -> Size { @steps[0].fact }
 
 // By how many bytes the facts miss each other.
 pub fn Conflict.excess(self) -> i128 { @steps.sum(step => step.rise) }
+
+// No layout satisfies all the facts that a conflict cites.
+spec fn is_real(conflict: Conflict, facts: [Fact]) -> Bool {
+  every layout: [i128] { not cited_hold(conflict.steps, facts, layout) }
+}
+
+spec fn cited_hold(steps: [Step], facts: [Fact], layout: [i128]) -> Bool {
+  every step in steps { step.fact < facts.size and holds(facts[step.fact], layout) }
+}
+
+// Checks that the steps come from the facts, join up into a loop, and rise.
+fn Conflict.is_rising_loop(self, facts: [Fact]) -> Bool {
+  claim if result { is_real(self, facts) }
+
+  start = @steps[0].from
+  var point = start, rise: i128 = 0
+  for index, step in @steps {
+    invariant if index == 0 { point == start and rise == 0 }
+    invariant every layout: [i128] {
+      if index > 0 and cited_hold(@steps, facts, layout) {
+        start < layout.size and point < layout.size and layout[point] - layout[start] >= rise
+      }
+    }
+
+    if step.from != point or step != step_of(facts, step.fact, step.is_forward) { return false }
+    point = step.to
+    rise += step.rise
+  }
+
+  point == start and rise > 0
+}
 
 // The steps accepted so far, listed by the point that they leave, and positions that satisfy them.
 type Network { leaving: List<List<Step>>, positions: List<i128> }
@@ -68,28 +110,21 @@ fn Network.add_fact(edit self, facts: [Fact], index: Size) -> Conflict? {
   conflict
 }
 
-pub data Sifted {
-  kept: List<Fact>,
-  conflicts: List<Conflict>,
-  positions: List<i128>,  // One of the layouts that satisfy the kept facts.
-}
+data Attempt { conflicts: List<Conflict>, positions: List<i128> }
 
 // Takes the facts in the given order, and sets aside each that contradicts those before it.
-fn sift_in_order(point_count: Size, facts: [Fact], order: [Size]) -> Sifted {
+fn sift_in_order(point_count: Size, facts: [Fact], order: [Size]) -> Attempt {
   var network = Network {
     leaving: List.filled(point_count, List<Step>()),
     positions: List.filled(point_count, i128(0)),
   }
 
-  var kept = List<Fact>(), conflicts = List<Conflict>()
+  var conflicts = List<Conflict>()
   for index in order {
-    match network.add_fact(facts, index) {
-      some(conflict) => conflicts.push(conflict)
-      none => kept.push(facts[index])
-    }
+    if network.add_fact(facts, index) is some(conflict) { conflicts.push(conflict) }
   }
 
-  Sifted { kept, conflicts, positions: network.positions }
+  Attempt { conflicts, positions: network.positions }
 }
 
 // Returns the kept fact that the most conflicts rest on, if several do.
@@ -108,7 +143,7 @@ fn prime_suspect(conflicts: [Conflict], trusted_count: Size) -> Size? {
 // Sets aside facts until the rest can all hold. Earlier facts win, except that one mistyped number
 // is blamed in place of the several that it contradicts. The first `trusted_count` are never blamed
 // in that way.
-pub fn sift(point_count: Size, facts: [Fact], trusted_count: Size) -> Sifted {
+fn best_attempt(point_count: Size, facts: [Fact], trusted_count: Size) -> Attempt {
   var order = List.filled_by(facts.size, index => Size(index))
   var best = sift_in_order(point_count, facts, order)
   while prime_suspect(best.conflicts, trusted_count) is some(suspect) {
@@ -120,6 +155,49 @@ pub fn sift(point_count: Size, facts: [Fact], trusted_count: Size) -> Sifted {
   }
 
   best
+}
+
+// `positions` is one of the layouts that satisfy the kept facts.
+pub data Sifted { kept: List<Fact>, conflicts: List<Conflict>, positions: List<i128> }
+
+fn Fact.is_met_by(self, positions: [i128]) -> Bool {
+  claim if result { holds(self, positions) }
+
+  @least <= positions[@to] - positions[@from] <= @most
+}
+
+// Splits the facts into those that can all hold and those that are set aside. The search isn't
+// proved, so its answer is checked.
+pub fn sift(point_count: Size, facts: [Fact], trusted_count: Size) -> Sifted {
+  claim all_hold(result.kept, result.positions)
+  claim every conflict in result.conflicts { is_real(conflict, facts) }
+  claim every fact in result.kept { facts.has(fact) }
+  claim if result.conflicts.is_empty() { result.kept == facts }
+
+  Attempt { conflicts, positions } = best_attempt(point_count, facts, trusted_count)
+  var is_set_aside = List.filled(facts.size, false)
+  for done, conflict in conflicts {
+    invariant every earlier in conflicts[..done] { is_real(earlier, facts) }
+    invariant if done == 0 {
+      every flag in is_set_aside { not flag }
+    }
+
+    if not conflict.is_rising_loop(facts) { panic("the search reported a conflict that isn't one") }
+    is_set_aside[conflict.set_aside()] = true
+  }
+
+  var kept = List<Fact>()
+  for index, fact in facts {
+    invariant all_hold(kept, positions)
+    invariant every earlier in kept { facts.has(earlier) }
+    invariant if conflicts.is_empty() { kept == facts[..index] }
+
+    if is_set_aside[index] { continue }
+    if not fact.is_met_by(positions) { panic("the search kept a fact that its layout breaks") }
+    kept.push(fact)
+  }
+
+  Sifted { kept, conflicts, positions }
 }
 
 // For each point, the points that would have to rise if it did.
