@@ -5,7 +5,8 @@ import ./directions { Course, find_courses }
 import ./facts { Evidence, Points, Reason, Source, gather, zero }
 import ./labels { Note }
 import ./readings { Direction }
-import ./solver { Conflict, Solution, solve }
+import ./solution { Solution, solve }
+import ./solver { Conflict }
 
 // A number that's known, and whether the diagram gives it outright.
 pub data Known { value: Amount, is_written: Bool }

@@ -1,6 +1,5 @@
-// Works out what a set of facts about the distances between points forces, and which of them can't
-// hold together. It knows nothing of the drawing, so the height of a box can't affect it.
-import graph
+// Works out which facts about the distances between points can't hold together.
+// It knows nothing of the drawing, so the height of a box can't affect it.
 import ./amounts { Amount }
 
 // The point `to` is between `least` and `most` bytes above the point `from`.
@@ -198,38 +197,4 @@ pub fn sift(point_count: Size, facts: [Fact], trusted_count: Size) -> Sifted {
   }
 
   Sifted { kept, conflicts, positions }
-}
-
-// For each point, the points that would have to rise if it did.
-fn pushes(facts: [Fact], positions: [i128]) -> List<List<Size>> {
-  var pushed = List.filled(positions.size, List<Size>())
-  for fact in facts {
-    distance = positions[fact.to] - positions[fact.from]
-    if distance == fact.least { pushed[fact.from].push(fact.to) }
-    if distance == fact.most { pushed[fact.to].push(fact.from) }
-  }
-
-  pushed
-}
-
-// Points in one group can only move together, so the distances between them are known.
-pub type Solution { positions: List<i128>, groups: List<Size> }
-
-// Two points are in one group if each pushes the other. That also finds a distance that's only
-// fixed because the limits around it leave no slack.
-pub fn solve(sifted: Sifted) -> Solution {
-  pushed = pushes(sifted.kept, sifted.positions)
-  components = graph.Graph
-    .filled_by(pushed.size, (edit edges, point) => {
-      for other in pushed[point] { edges.add(other) }
-    })
-    .strongly_connected_components()
-  groups = List.filled_by(pushed.size, point => Size(components.root_of(point)))
-  Solution { positions: sifted.positions, groups }
-}
-
-// Returns how far `to` is above `from`, if the facts leave only one answer.
-pub fn Solution.distance(self, from: Size, to: Size) -> i128? {
-  if @groups[from] != @groups[to] { return none }
-  @positions[to] - @positions[from]
 }

@@ -1,3 +1,5 @@
+import ./solution { solve }
+
 fn exactly(from: Size, to: Size, distance: Amount) -> Fact {
   Fact { from, to, least: distance, most: distance }
 }
