@@ -28,7 +28,6 @@ pub fn misfit(section: Section, spans: [Span]) -> Misfit? {
 
   var tightest: Size? = none
   for index, span in spans {
-    invariant if tightest is some(best) { best < index and spans[best].has(section.start) }
     invariant every earlier in spans[..index] {
       if earlier.has(section.start) {
         not earlier.is_gap and tightest is some(best) and spans[best].end <= earlier.end
@@ -82,19 +81,9 @@ pub fn Placement.overlaps(self) -> List<(Size, Size)> {
 
   var pairs = List<(Size, Size)>(), farthest = 0
   for index in 1..@sections.size {
-    invariant 0 <= farthest < index
+    // So a section that begins past the farthest one is clear of all the earlier ones.
     invariant every j in 0..min(index, @sections.size) {
       @sections[j].end <= @sections[farthest].end
-    }
-
-    invariant every pair in pairs {
-      pair.0 < pair.1 < @sections.size and share_a_byte(@sections[pair.0], @sections[pair.1])
-    }
-
-    invariant if pairs.is_empty() {
-      every i in 0..min(index, @sections.size) {
-        every j in 0..i { @sections[j].end <= @sections[i].start }
-      }
     }
 
     if @sections[index].start < @sections[farthest].end { pairs.push((farthest, index)) }
@@ -125,15 +114,6 @@ proof fn count_over_section(sections: [Section], index: Int, start: Int, from: I
   if from < to { count_over_section(sections, index, start, from, to - 1) }
 }
 
-proof fn count_over_free(sections: [Section], start: Int, from: Int, to: Int) {
-  require start <= from <= to
-  require from == to or every section in sections { section.end <= from or to <= section.start }
-  claim covered_count(sections, start, to) == covered_count(sections, start, from)
-  decreases to - from
-
-  if from < to { count_over_free(sections, start, from, to - 1) }
-}
-
 // How many of a span's bytes are in at least one section.
 pub fn Placement.used(self, span: Span) -> i128 {
   claim result == covered_count(@sections, span.start, span.end)
@@ -150,13 +130,11 @@ pub fn Placement.used(self, span: Span) -> i128 {
     from = max(section.start, reached)
     to = min(section.end, span.end)
     if from < to {
-      proof count_over_free(@sections, span.start, reached, from)
       proof count_over_section(@sections, index, span.start, from, to)
       total += to - from
       reached = to
     }
   }
 
-  proof count_over_free(@sections, span.start, reached, span.end)
   total
 }

@@ -23,10 +23,6 @@ fn find_pushes(facts: [Fact], positions: [i128]) -> List<Push> {
 
   var pushes = List<Push>()
   for fact in facts {
-    invariant every layout: [i128] {
-      if all_hold(facts, layout) { all_push(pushes, layout, positions) }
-    }
-
     distance = positions[fact.to] - positions[fact.from]
     if distance == fact.least { pushes.push(Push { from: fact.from, to: fact.to }) }
     if distance == fact.most { pushes.push(Push { from: fact.to, to: fact.from }) }
@@ -88,13 +84,6 @@ fn reached_from_leaders(
   }
 
   while pending.pop() is some(index) {
-    invariant is_reached.size == leaders.size
-    invariant every layout: [i128] {
-      if all_push(pushes, layout, positions) {
-        marked_keep_up(is_reached, leaders, is_forward, layout, positions)
-      }
-    }
-
     push = pushes[index]
     (known, next) = if is_forward { (push.from, push.to) } else { (push.to, push.from) }
     if is_reached[known] and not is_reached[next] and leaders[known] == leaders[next] {

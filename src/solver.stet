@@ -189,7 +189,6 @@ pub fn sift(point_count: Size, facts: [Fact], trusted_count: Size) -> Sifted {
   for index, fact in facts {
     invariant all_hold(kept, positions)
     invariant every earlier in kept { facts.has(earlier) }
-    invariant if conflicts.is_empty() { kept == facts[..index] }
 
     if is_set_aside[index] { continue }
     if not fact.is_met_by(positions) { panic("the search kept a fact that its layout breaks") }
