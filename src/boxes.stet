@@ -1,7 +1,9 @@
 // Reads what's written inside a box: its name, its size and any addresses.
 import ./amounts { Amount }
 import ./grid { Grid, unreadable_at }
-import ./labels { Address, Bound, Byte, Extent, Label, Meaning, Note, range_at, range_of }
+import ./labels {
+  Address, Bound, Byte, Extent, Label, Meaning, Note, marker_at, range_at, range_of,
+}
 import ./tokens { Token, tokens_in }
 import ./towers { Tower }
 
@@ -118,7 +120,7 @@ fn Reader.read_row(edit self, tokens: [Token]) {
     }
 
     match token.kind {
-      :hex(value) => if @take_byte(before) is some(byte) {
+      :hex(value) => if (marker_at(after) else @take_byte(before)) is some(byte) {
         @meanings.push((token.text, :address(Address { value, level: :box(@box), byte })))
       } else {
         @read_size(value, before, token, after)
@@ -126,7 +128,11 @@ fn Reader.read_row(edit self, tokens: [Token]) {
       :size(bytes) => @read_size(bytes, before, token, after)
       :word | :bare(_) => {
         is_bound = token.is_word(["min", "max"]) and before.last()?.kind is some(:size(_))
-        if not is_bound and not is_decoration(token, tokens) { @words.push(token.text) }
+        is_marker =
+          at > 1 and tokens[at - 2].kind is :hex(_) and marker_at(tokens[at - 1..]) is not none
+        if not is_bound and not is_marker and not is_decoration(token, tokens) {
+          @words.push(token.text)
+        }
       }
       :mark | :arrow(_) => {}
     }

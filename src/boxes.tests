@@ -28,6 +28,7 @@ test "addresses inside a box" {
   text = each(
     "App 0x100-0x1FF",
     "App 0x1FF..0x100",
+    "App 0x100 (first)\n0x1FF (last)",
     "App @ 0x100\nend: 0x1FF",
     "App from 0x100 to 0x1FF",
   )

@@ -153,6 +153,9 @@ fn owners_of(number: Number, margin: Margin, drawing: Drawing) -> List<Owner> {
 fn meanings_of(number: Number, owner: Owner, drawing: Drawing, row: Int) -> List<Meaning> {
   between = number.toward(owner.side)
   if number.is_in_sum() or between.any(token => token.is_mark(`{}`)) { return [] }
+
+  // As in ~4K, >= 4K or 4x16K, the number isn't the whole story.
+  if number.value is :size(_) and number.before.last()?.is_mark("~≈<>=≥≤x×*") == true { return [] }
   is_alone = not number.touches_prose() and not between.any(token => is_prose(token))
   address = Address {
     value: 0,

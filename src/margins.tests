@@ -74,3 +74,8 @@ test "a size is an address on a border, and a size beside a box" {
     :address(Address { value: 7, level: :border(1), byte: :last, is_offset: true }),
   ]
 }
+
+test "a rough size beside a box isn't taken for an exact one" {
+  found = attached("+---+\n| A | {each("~4K", ">= 4K", "4x16K", "max 4K")}\n+---+")
+  expect found.labels.is_empty() and found.notes.size == 1
+}
