@@ -119,6 +119,186 @@ test "a section's name can't send codes to the terminal" with scenarios {
   })
 }
 
+// Runs the tool on a drawing, and on a list of sections if there is one.
+fn expect_run(drawing: Str, list: Str?, expected: CommandResult) {
+  scenarios.run(main, autostart: false, files: [("map", drawing)], () => {
+    expect run_command(if list is none { "map" } else { "map -" }, input: list else "") == expected
+  })
+}
+
+const fixed_heap = `
+  0x2000_8000 +---------+
+              | Stack   |
+              +---------+
+              | Heap 8K |
+              +---------+
+              | .bss    |
+  0x2000_0000 +---------+
+  `
+
+test "a .bss that leaves no room for the heap fails" with scenarios {
+  expected = """
+    The tower at line 1 runs upward, by its addresses.
+      region                     first          last     size     used   left
+      Stack                          ?   0x2000_7FFF*       ?
+      Heap                           ?             ?    8 KiB
+      .bss                 0x2000_0000             ?        ?
+      .bss + Heap + Stack  0x2000_0000   0x2000_7FFF*  32 KiB*  31 KiB  1 KiB  overrun
+
+    * deduced
+
+    note: the borders within .bss + Heap + Stack aren't known, so it's checked as a whole
+
+    overrun: .bss at 0x2000_0000 to 0x2000_7BFF runs at least 7,169 B past the end of .bss
+
+    The diagram adds up, but doesn't fix the numbers marked ?.
+    The build has 1 problem.
+
+    """
+  expect_run(fixed_heap, ".bss 0x20000000 0x7C00", CommandResult { exit_code: 1, stdout: expected })
+}
+
+test "a section that no box names may span boxes that are checked as one" with scenarios {
+  expected = """
+    The tower at line 1 runs upward, by its addresses.
+      region                     first          last     size     used  left
+      Stack                          ?   0x2000_7FFF*       ?
+      Heap                           ?             ?    8 KiB
+      .bss                 0x2000_0000             ?        ?
+      .bss + Heap + Stack  0x2000_0000   0x2000_7FFF*  32 KiB*  32 KiB   0 B
+
+    * deduced
+
+    note: the borders within .bss + Heap + Stack aren't known, so it's checked as a whole
+
+    The diagram adds up, but doesn't fix the numbers marked ?.
+    The build fits.
+
+    """
+  expect_run(
+    fixed_heap,
+    ".bss 0x20000000 0x4000\n._user_heap_stack 0x20004000 0x4000",
+    CommandResult { stdout: expected },
+  )
+}
+
+const least_heap = `
+  0x2000_8000 +-------------+
+              | Stack 4K    |
+              +-------------+
+              | Heap min 8K |
+              +-------------+
+              | .bss        |
+              +-------------+
+              | .data       |
+  0x2000_0000 +-------------+
+  `
+
+test "a .bss may leave the heap just its least size" with scenarios {
+  expected = """
+    The tower at line 1 runs upward, by its addresses.
+      region                     first          last     size     used   left
+      Stack                0x2000_7000*  0x2000_7FFF*   4 KiB      0 B  4 KiB
+      Heap                           ?   0x2000_6FFF*       ?
+      .bss                           ?             ?        ?
+      .data                0x2000_0000             ?        ?
+      .data + .bss + Heap  0x2000_0000   0x2000_6FFF*  28 KiB*  20 KiB  8 KiB
+
+    * deduced
+
+    note: the borders within .data + .bss + Heap aren't known, so it's checked as a whole
+
+    The diagram adds up, but doesn't fix the numbers marked ?.
+    The build fits.
+
+    """
+  expect_run(least_heap, ".data 0x20000000 0x400\n.bss 0x20000400 0x4C00", CommandResult {
+    stdout: expected,
+  })
+}
+
+test "a .bss that takes one byte of the heap fails" with scenarios {
+  expected = """
+    The tower at line 1 runs upward, by its addresses.
+      region                     first          last     size       used     left
+      Stack                0x2000_7000*  0x2000_7FFF*   4 KiB        0 B    4 KiB
+      Heap                           ?   0x2000_6FFF*       ?
+      .bss                           ?             ?        ?
+      .data                0x2000_0000             ?        ?
+      .data + .bss + Heap  0x2000_0000   0x2000_6FFF*  28 KiB*  20,481 B  8,191 B  overrun
+
+    * deduced
+
+    note: the borders within .data + .bss + Heap aren't known, so it's checked as a whole
+
+    overrun: .bss at 0x2000_0400 to 0x2000_5000 runs at least 1 B past the end of .bss
+
+    The diagram adds up, but doesn't fix the numbers marked ?.
+    The build has 1 problem.
+
+    """
+  expect_run(least_heap, ".data 0x20000000 0x400\n.bss 0x20000400 0x4C01", CommandResult {
+    exit_code: 1,
+    stdout: expected,
+  })
+}
+
+const bss_over_data = `
+  0x2000_8000 +-------+
+              | .bss  |
+              +-------+
+              | .data |
+  0x2000_0000 +-------+
+  `
+
+test "a section that leaves no room for the box below it is misplaced" with scenarios {
+  expected = """
+    The tower at line 1 runs upward, by its addresses.
+      region              first          last     size    used    left
+      .bss                    ?   0x2000_7FFF*       ?
+      .data         0x2000_0000             ?        ?
+      .data + .bss  0x2000_0000   0x2000_7FFF*  32 KiB*  2 KiB  30 KiB
+
+    * deduced
+
+    note: the borders within .data + .bss aren't known, so it's checked as a whole
+
+    misplaced: .bss at 0x2000_0000 to 0x2000_03FF isn't in the box named .bss
+
+    The diagram adds up, but doesn't fix the numbers marked ?.
+    The build has 1 problem.
+
+    """
+  expect_run(bss_over_data, ".bss 0x20000000 0x400\n.data 0x20001000 0x400", CommandResult {
+    exit_code: 1,
+    stdout: expected,
+  })
+}
+
+test "of two sections in the wrong order, the higher is misplaced" with scenarios {
+  expected = """
+    The tower at line 1 runs upward, by its addresses.
+      region              first          last     size    used    left
+      .bss                    ?   0x2000_7FFF*       ?
+      .data         0x2000_0000             ?        ?
+      .data + .bss  0x2000_0000   0x2000_7FFF*  32 KiB*  2 KiB  30 KiB
+
+    * deduced
+
+    note: the borders within .data + .bss aren't known, so it's checked as a whole
+
+    misplaced: .data at 0x2000_1000 to 0x2000_13FF isn't in the box named .data
+
+    The diagram adds up, but doesn't fix the numbers marked ?.
+    The build has 1 problem.
+
+    """
+  expect_run(bss_over_data, ".data 0x20001000 0x400\n.bss 0x20000100 0x400", CommandResult {
+    exit_code: 1,
+    stdout: expected,
+  })
+}
+
 const damage: List<Text> = [
   " ",
   "+",
