@@ -159,7 +159,7 @@ fn best_attempt(point_count: Size, facts: [Fact], trusted_count: Size) -> Attemp
 // `positions` is one of the layouts that satisfy the kept facts.
 pub data Sifted { kept: List<Fact>, conflicts: List<Conflict>, positions: List<i128> }
 
-fn Fact.is_met_by(self, positions: [i128]) -> Bool {
+pub fn Fact.is_met_by(self, positions: [i128]) -> Bool {
   claim if result { holds(self, positions) }
 
   @least <= positions[@to] - positions[@from] <= @most
