@@ -1,25 +1,15 @@
 # Notes
 
 ## Open questions about the spec
-SPEC.md is a short brief, so these were decided here.
-
-- **Which addresses on a border name a last byte?** Those that end in hex F, or say `(last)`. The
-  arithmetic never chooses the reading, since that would hide the off-by-one mistakes that the
-  command is meant to find.
-- **May the direction be assumed?** If a tower's only address is at one end, and nothing else settles
-  it, that address is taken as the base, and the tower's heading says so. A lone stack top would be
-  misread, and needs `--direction`. This is the one exception to rule 1.
-- **What if borders can't be deduced,** as between a heap and a stack? They're shown as `?`, which
-  isn't an error, and the regions between two known borders are checked as one. So a section can pass
-  there although it may reach a gap whose place is unknown. The report has a note for each such case.
-- **What form do the inputs take?** The diagram is text art, and the sections are a plain list or
-  the output of `objdump -h` or `size -A`.
-- **Is a KB 1,000 bytes?** No. K, M, G and T are powers of 1,024 however they're spelled, as in
-  firmware documents.
+- **Is a section held to a box that's outside its tower's known borders?** A view may have one end
+  unknown, so that its `.bss` box isn't between two known borders, though its parent is. The ticket
+  holds a section to a box only if that's one of "the boxes checked as one", so this one isn't
+  held, and is checked against the parent's tower alone.
 
 ## Rules that must always hold
 1. No number is invented. An address or a size is shown only if the written numbers force it, and
-   how tall a box is drawn never counts.
+   how tall a box is drawn never counts. A build never fills in a `?`. The one exception is that a
+   tower's lone address may be assumed to be its base, which its heading then says.
 2. A region's last byte is never taken for the next region's first.
 3. The parts of an enlarged view, with its gaps, add up to their parent exactly, or I'm told.
 4. A diagram is called consistent only if all its numbers can hold at once, and every contradiction
@@ -27,16 +17,22 @@ SPEC.md is a short brief, so these were decided here.
 5. A build never passes with a section that crosses a known border, lies in a gap or outside the
    map, or shares a byte with another section.
 6. The room left in a region is its size less the bytes that sections cover, each counted once.
+7. A build passes only if the unknown borders can be placed so that every written number holds and
+   every section that's held to a box lies in it, all at once.
+8. Holding sections to their boxes never fails a build for which the borders can be so placed.
 
 ## Other rules
 - The direction comes from the first of these that settles it: the tower's addresses, words like
   "high addresses" at one end, a linked tower, `--direction`, the way with fewer contradictions, the
   other towers, and a lone base address. Otherwise the diagram is refused, unless the tower has no
-  address at all.
+  address at all. A lone stack top would be misread as a base, and needs `--direction`.
 - A view whose own addresses run the other way from its parent's is still matched low end to low end.
 - A lone address beside a box is its last byte if it ends in F, and its first if it ends in 0.
   Otherwise the nearer end of the box decides. Of two, the lower is the first byte.
+- The arithmetic never chooses whether an address is a first byte or a last, since that would hide
+  the off-by-one mistakes that the command is meant to find.
 - Two addresses on one border that differ by one are a last byte and a first.
+- K, M, G and T are powers of 1,024 however they're spelled.
 - A size on a border, such as 640K, is an address. A hex number in a box is a size, unless it's in a
   range, is marked `(first)` or `(last)`, or follows `@` or a word like "start" or "end".
 - Hex digits with no prefix are addresses only if no margin has a prefixed one, and one of them has
@@ -50,8 +46,18 @@ SPEC.md is a short brief, so these were decided here.
   one number is blamed if leaving it out settles several.
 - Addresses have at most 64 bits, and all towers share one address space. Towers with no lines
   between them may overlap, and a section has to fit each that it touches.
+- A border that can't be deduced is shown as `?`, which isn't an error. The regions between two known
+  borders are checked as one, with a note. So a section that isn't held to a box can pass there
+  although it may reach a gap whose place is unknown.
 - A section that's beyond a tower's last known border can't be checked, which fails the build.
 - A section has to be in a box that names it, if one does, where it runs or as its load image.
+- Sections and load images are held to their boxes in order of address, and then in the order they're
+  listed. One that can't lie in its box is reported once, and doesn't limit those after it. Nor does
+  one that has another overrun or misplaced line, and it keeps just that. An overlap doesn't count.
+- A section is misplaced if its first byte can't be in its box. Otherwise its overrun is measured
+  from the highest end that the box can have while it holds that byte, and marks the shared row.
+- A section that's named in several towers, as in a parent and its view, is held to all those boxes
+  at once. Its overrun names the one that has to end first.
 - Sections that overlap are a problem, even if they're overlays. Empty sections are ignored, and a
   list with no sections is refused.
 - A parent's room includes the gaps in its view. Regions that are checked as one share their room,

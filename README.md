@@ -66,12 +66,23 @@ output of `objdump -h` or `size -A` works too, and `-` is standard input, so a b
 `objdump -h firmware.elf | memmap map.txt -`. Prefer objdump, since only it shows the copy of .data
 that's stored in flash.
 
+A box names a section if it has the same name, in any case, or lists it as in `.text + .rodata`.
+Regions with no known border between them are checked as one. If just one of them names a section
+that starts there, the section is held to that box: it has to be able to lie wholly in it, given the
+diagram's numbers and the sections below it. So a .bss fails if it leaves no room for a `Heap 8K`.
+Where a section and its load image start between the same known borders, only the place where it
+runs is held.
+
 ## What's proved, and what's tested
 Proved, for the facts and ranges that were read from the inputs:
 - Any address or size that the solver deduces is the same in every layout that satisfies the numbers
   it kept. That it finds all such numbers is only tested.
 - A section passes the test of fit exactly when a stretch between known borders holds all of it, no
   known border cuts it, and none of it is in a stretch that's all gap.
+- The sections that are held to boxes all pass exactly when the unknown borders can be placed so that
+  every kept number holds and each lies in its box, all at once. Given the sections accepted before
+  it, one that's refused can't start in its box, or overruns it by at least the amount shown. That
+  the amount is the largest that's true is only tested.
 - Each overlap that's found is real, and if none is found, no two sections share a byte.
 - The bytes used in a region are exactly those that some section covers, each counted once.
 
@@ -81,5 +92,6 @@ borders that deduction rests on is checked in the same way. A failed check stops
 
 Only tested: reading the drawing and the list, the direction, telling first bytes from last, turning
 views and sizes into facts (so that a view's parts add up and heights don't count), finding the
-stretches between known borders, matching sections to boxes by name, and the report. Tests draw
-generated layouts and read them back, and compare the solver with trying every small layout.
+stretches between known borders, matching sections to boxes by name, choosing which are held, and
+the report. Tests draw generated layouts and read them back, and compare the solver and the verdicts
+on builds with trying every small layout.

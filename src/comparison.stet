@@ -1,13 +1,15 @@
 // Compares a build's sections with a memory map.
 import ./amounts { address_text, size_text }
 import ./fit { Misfit, Placement, Span, misfit }
+import ./leeway { Ends, Held, hold_in_order }
 import ./memory_map { MemoryMap, Region, Stack }
 import ./sections { Build, Section }
 
 // The regions of a tower between two borders whose addresses are known, in ascending order. There
 // are several if the borders between them aren't known, as with a heap that grows toward a stack.
-// `position` is where the lowest is drawn in its stack.
-pub data Area { stack: Size, position: Size, regions: List<Region>, span: Span }
+// `position` is where the lowest is drawn in its stack, and `points` are the solver's for its
+// borders.
+pub data Area { stack: Size, position: Size, regions: List<Region>, points: List<Size>, span: Span }
 
 pub fn Area.name(self) -> Text { @regions.map(region => region.name).join(" + ") }
 
@@ -28,6 +30,7 @@ fn areas_of(stack: Stack, index: Size) -> List<Area> {
         stack: index,
         position: if stack.course.direction == :upward { regions.size - 1 - first } else { first },
         regions: members,
+        points: stack.points[first..at + 2],
         span: Span {
           start: start.value,
           end: end.value,
@@ -43,7 +46,9 @@ fn areas_of(stack: Stack, index: Size) -> List<Area> {
 }
 
 pub type Kind = overrun | overlap | misplaced | unchecked
-pub data Problem { kind: Kind, message: Text }
+
+// `section` is the one section or load image that's at fault, if there is one.
+pub data Problem { kind: Kind, message: Text, section: Section? = none }
 
 // `left` is negative if an area's sections can't all fit beside its gaps.
 pub data Usage { area: Area, used: i128, left: i128, is_overrun: Bool }
@@ -81,7 +86,7 @@ fn misfit_problem(found: Misfit, section: Section, areas: [Area], map: MemoryMap
     }
   }
 
-  Problem { kind, message: "{subject} {what}" }
+  Problem { kind, message: "{subject} {what}", section }
 }
 
 // A box is meant for a section if it has the section's name, or lists it as in ".text + .rodata".
@@ -90,38 +95,120 @@ fn names_in(region: Region) -> Set<Text> {
   Set.of(name.words().filter(word => word.starts_with(".")).map(word => Text(word)) + [name])
 }
 
-// A section that the diagram names has to be in a box with that name, either where it runs or as
-// its load image.
-fn named_problems(sections: [Section], areas: [Area], digits: Int) -> List<Problem> {
-  var homes = Map<Text, List<(Size, Region)>>()
+// A box, by the index of its area and its place among that area's regions.
+data Home { area: Size, member: Size }
+
+// The boxes that have each name, in the order of their areas.
+type Homes = Map<Text, List<Home>>
+
+fn find_homes(areas: [Area]) -> Homes {
+  var homes = Map<Text, List<Home>>()
   for index, area in areas {
-    for region in area.regions {
-      for name in names_in(region) { homes.get_or_insert(name, []).push((index, region)) }
+    for member, region in area.regions {
+      for name in names_in(region) {
+        homes.get_or_insert(name, []).push(Home { area: index, member })
+      }
     }
   }
 
+  homes
+}
+
+fn Home.region(self, areas: [Area]) -> read Region { areas[@area].regions[@member] }
+
+fn Home.ends(self, areas: [Area]) -> Ends {
+  Ends { low: areas[@area].points[@member], high: areas[@area].points[@member + 1] }
+}
+
+fn misplaced_problem(section: Section, box: Region, digits: Int) -> Problem {
+  message = "{describe(section, digits)} isn't in the box named {box.name}"
+  Problem { kind: :misplaced, message, section }
+}
+
+// A section that the diagram names has to be in a box with that name, either where it runs or as
+// its load image.
+fn named_problems(sections: [Section], areas: [Area], homes: Homes, digits: Int) -> List<Problem> {
   var problems = List<Problem>()
   for name, copies in sections.group_by(section => section.name.lower_ascii()) {
     boxes = homes.get(name) else continue
     var is_home = false
     for section in copies {
-      here = boxes.filter(((index, _)) => areas[index].span.has(section.start))
+      here = boxes.filter(home => areas[home.area].span.has(section.start))
       if here.is_empty() { continue }
       is_home = true
 
       // A box's size may be known although its place isn't, and then no border would catch this.
-      [(index, region)] = here else continue
+      [home] = here else continue
+      region = home.region(areas)
       size = region.size else continue
       excess = section.end - section.start - size.value
-      if areas[index].regions.size > 1 and excess > 0 {
+      if areas[home.area].regions.size > 1 and excess > 0 {
         message = "{describe(section, digits)} is {size_text(excess)} larger than {region.name}"
-        problems.push(Problem { kind: :overrun, message })
+        problems.push(Problem { kind: :overrun, message, section })
       }
     }
 
     if not is_home {
-      message = "{describe(copies[0], digits)} isn't in the box named {boxes[0].1.name}"
-      problems.push(Problem { kind: :misplaced, message })
+      problems.push(misplaced_problem(copies[0], boxes[0].region(areas), digits))
+    }
+  }
+
+  problems
+}
+
+// The boxes with an unknown border that a section is held to, from the innermost. Each is the only
+// one of its area to name the section. A load image isn't held in the area where its section runs.
+fn holders_of(section: Section, areas: [Area], homes: Homes) -> List<Home> {
+  boxes = homes.get(section.name.lower_ascii()) else return []
+  var holders = List<Home>()
+  for namers in boxes.chunks_by(home => home.area) {
+    [home] = namers else continue
+    area = areas[home.area]
+    runs_here = section.runs_at is some(start) and area.span.has(start)
+    if area.regions.size > 1 and area.span.has(section.start) and not runs_here {
+      holders.push(home)
+    }
+  }
+
+  holders.sorted_by(home => areas[home.area].span.end - areas[home.area].span.start)
+}
+
+// A problem for each section that can't lie in its box however the unknown borders are placed, with
+// the index of that box's area. The sections are in order of address.
+fn leeway_problems(
+  sections: [Section],
+  areas: [Area],
+  homes: Homes,
+  map: MemoryMap,
+) -> List<(Problem, Size)> {
+  var named = List<(Section, List<Home>)>(), held = List<Held>()
+  for section in sections {
+    holders = holders_of(section, areas, homes)
+    if holders.is_empty() { continue }
+    held.push(Held {
+      start: section.start,
+      end: section.end,
+      boxes: holders.map(home => home.ends(areas)),
+    })
+
+    named.push((section, holders))
+  }
+
+  if held.is_empty() { return [] }
+  var problems = List<(Problem, Size)>()
+  for index, refusal in hold_in_order(map.point_count, map.kept, held) {
+    (section, holders) = named[index]
+    match refusal {
+      none => {}
+      some(:misplaced(box)) => {
+        problem = misplaced_problem(section, holders[box].region(areas), map.address_digits)
+        problems.push((problem, holders[box].area))
+      }
+      some(:overrun(box, excess)) => {
+        (subject, name) = (describe(section, map.address_digits), holders[box].region(areas).name)
+        message = "{subject} runs at least {size_text(excess)} past the end of {name}"
+        problems.push((Problem { kind: :overrun, message, section }, holders[box].area))
+      }
     }
   }
 
@@ -151,7 +238,15 @@ pub fn compare(map: MemoryMap, build: Build) -> Comparison {
     })
   }
 
-  problems.append(named_problems(build.sections, areas, digits))
+  homes = find_homes(areas)
+  problems.append(named_problems(build.sections, areas, homes, digits))
+  reported = Set.of(problems.filter_map(problem => problem.section))
+  unreported = placement.sections.filter(section => not reported.has(section))
+  for (problem, area) in leeway_problems(unreported, areas, homes, map) {
+    if problem.kind == :overrun { overrun.add(area) }
+    problems.push(problem)
+  }
+
   var usages = List<Usage>()
   for index, area in areas {
     used = placement.used(area.span)

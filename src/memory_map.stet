@@ -6,7 +6,7 @@ import ./facts { Evidence, Points, Reason, Source, gather, zero }
 import ./labels { Note }
 import ./readings { Direction }
 import ./solution { Solution, solve }
-import ./solver { Conflict }
+import ./solver { Conflict, Fact }
 
 // A number that's known, and whether the diagram gives it outright.
 pub data Known { value: Amount, is_written: Bool }
@@ -14,8 +14,15 @@ pub data Known { value: Amount, is_written: Bool }
 // `end` is one past the last byte, and it counts as written only if the last byte is.
 pub data Region { name: Text, is_gap: Bool, start: Known?, end: Known?, size: Known? }
 
-// A tower, with its regions in the order that they're drawn.
-pub data Stack { row: Int, course: Course, enlarges: List<Text>, regions: List<Region> }
+// A tower, with its regions in the order that they're drawn. `points` are the solver's points for
+// its borders, from the lowest address.
+pub data Stack {
+  row: Int,
+  course: Course,
+  enlarges: List<Text>,
+  regions: List<Region>,
+  points: List<Size>,
+}
 
 pub fn Stack.ascending(self) -> List<Region> {
   if @course.direction == :upward { @regions.reversed() } else { @regions }
@@ -37,6 +44,8 @@ pub data MemoryMap {
   notes: List<Note>,
   readings: List<Reason>,  // How each written number was understood.
   address_digits: Int,     // How many hex digits the highest address needs.
+  point_count: Size,
+  kept: List<Fact>,  // These also limit the borders that aren't known.
 }
 
 fn digits_for(stacks: [Stack]) -> Int {
@@ -104,11 +113,20 @@ pub fn deduce(diagram: Diagram, preferred: Direction?) -> MemoryMap {
 
     enlarges =
       diagram.views.filter(view => view.view == tower).map(view => diagram.enlarged_name(view))
-    stacks.push(Stack { row: diagram.towers[tower].top(), course, enlarges, regions })
+    borders = List.filled_by(regions.size + 1, border => points.of_border(tower, border))
+    stacks.push(Stack {
+      row: diagram.towers[tower].top(),
+      course,
+      enlarges,
+      regions,
+      points: if course.direction == :upward { borders.reversed() } else { borders },
+    })
   }
 
   MemoryMap {
     address_digits: digits_for(stacks),
+    point_count: points.count,
+    kept: sifted.kept,
     stacks,
     contradictions: sifted.conflicts
       .map(conflict => explain(conflict, evidence))

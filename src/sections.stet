@@ -4,12 +4,13 @@ import ./grid { Unreadable, unreadable_at }
 import ./tokens { parse_digits }
 
 // `end` is one past the last byte. A section that's stored in one place and runs in another, as
-// .data does, takes room in both, so it's listed a second time as its load image.
-pub data Section { name: Text, start: Amount, end: Amount, is_load_image: Bool = false }
+// .data does, takes room in both, so it's listed a second time as its load image. Only that
+// has `runs_at`, which is where its section starts.
+pub data Section { name: Text, start: Amount, end: Amount, runs_at: Amount? = none }
   where start < end
 
 pub fn Section.title(self) -> Text {
-  if @is_load_image { "{@name} (load image)" } else { @name }
+  if @runs_at is none { @name } else { "{@name} (load image)" }
 }
 
 // A line of the list, in any of its formats.
@@ -113,12 +114,12 @@ fn read_objdump(lines: [Str]) -> List<Entry> {
   entries
 }
 
-fn Entry.section_at(self, start: Amount, is_load_image: Bool) -> Section {
+fn Entry.section_at(self, start: Amount, runs_at: Amount?) -> Section {
   require @size > 0
 
   end = Amount.of(start + @size)
     else fail unreadable_at(@row, "{@name} runs past the last 64-bit address")
-  Section { name: @name, start, end, is_load_image }
+  Section { name: @name, start, end, runs_at }
 }
 
 // `lacks_load_addresses` says that the list's format has no way to give them.
@@ -143,9 +144,9 @@ pub fn read_build(text: Str) -> Build {
   var sections = List<Section>()
   for entry in entries {
     if entry.size == 0 { continue }
-    sections.push(entry.section_at(entry.start, false))
+    sections.push(entry.section_at(entry.start, none))
     if entry.load_start is some(start) and start != entry.start {
-      sections.push(entry.section_at(start, true))
+      sections.push(entry.section_at(start, entry.start))
     }
   }
 

@@ -1,6 +1,6 @@
 const code = Section { name: ".text", start: 0, end: 0x20 }
 const variables = Section { name: ".data", start: 0x2000, end: 0x2010 }
-const image = Section { name: ".data", start: 0x20, end: 0x30, is_load_image: true }
+const image = Section { name: ".data", start: 0x20, end: 0x30, runs_at: 0x2000 }
 const zeros = Section { name: ".bss", start: 0x2010, end: 0x2018 }
 
 test "a plain list" {

@@ -13,3 +13,18 @@ awk 'BEGIN { for (n = 0; n < 100000; n++) print "s" n, 134217728 + n * 128, 96 }
 grep -q '^  R0 .* 6 KiB  *2 KiB$' out
 grep -q '^  R1999 *0x08F9_E000\*  0x08F9_FFFF\* .* 0 B  *8 KiB$' out
 grep -q '^The build fits\.$' out
+
+# The same sections, each named by its box, where no border but the tower's two ends is known.
+awk 'BEGIN {
+  print "+--------+ 0x08000000"
+  for (box = 0; box < 2000; box++) printf "| .R%-4d |\n+--------+%s\n", box, box < 1999 ? "" : " 0x08FA0000"
+}' > open
+awk '{ print ".R" int((NR - 1) / 64), $2, $3 }' sections > named
+"$PROGRAM" open named > out
+grep -q '^The build fits\.$' out
+
+# This leaves 32 bytes for the 436 boxes above it.
+echo '.R1563 0x08F9FE00 480' >> named
+"$PROGRAM" open named > out && exit 1
+grep -q '^overrun: .R1563 .* runs at least 404 B past the end of .R1563$' out
+grep -q '^The build has 1 problem\.$' out
