@@ -299,6 +299,56 @@ test "of two sections in the wrong order, the higher is misplaced" with scenario
   })
 }
 
+test "a count of pages or sectors is multiplied by their size" with scenarios {
+  drawing = """
+    0x0801_0000 +--------------------------+
+                | EEPROM (2 pages of 2 KB) |
+                +--------------------------+
+                | App                      |
+                +--------------------------+
+                | Boot 2 sectors x 8K      |
+    0x0800_0000 +--------------------------+
+    """
+  expected = """
+    The tower at line 1 runs upward, by its addresses.
+      region        first          last     size
+      EEPROM  0x0800_F000*  0x0800_FFFF*   4 KiB
+      App     0x0800_4000*  0x0800_EFFF*  44 KiB*
+      Boot    0x0800_0000   0x0800_3FFF*  16 KiB
+
+    * deduced
+
+    The diagram adds up.
+
+    """
+  expect_run(drawing, none, CommandResult { stdout: expected })
+}
+
+test "a page's size, or a size in words, isn't the box's size" with scenarios {
+  drawing = """
+    0x0801_0000 +------------------+
+                | Log, pages of 2K |
+                +------------------+
+                | App 32K          |
+                +------------------+
+                | Boot 4K words    |
+    0x0800_0000 +------------------+
+    """
+  expected = """
+    The tower at line 1 runs upward, by its addresses.
+      region                 first          last     size
+      Log pages of 2K            ?   0x0800_FFFF*       ?
+      App                        ?             ?   32 KiB
+      Boot 4K words    0x0800_0000             ?        ?
+
+    * deduced
+
+    The diagram adds up, but doesn't fix the numbers marked ?.
+
+    """
+  expect_run(drawing, none, CommandResult { stdout: expected })
+}
+
 const damage: List<Text> = [
   " ",
   "+",
