@@ -1,3 +1,5 @@
+import ./labels { Bound, Extent, Meaning }
+
 test "gathers names, gaps, numbers, hints and views" {
   diagram = read_diagram(`
     high addresses
@@ -14,4 +16,103 @@ test "gathers names, gaps, numbers, hints and views" {
   expect diagram.labels.map(label => label.text) == ["1K", "0x400"]
   expect diagram.hints == [Hint { tower: 0, is_high_at_top: true }]
   expect diagram.views.map(view => diagram.enlarged_name(view)) == ["Reserved"]
+}
+
+// The rest words a size in generated ways, and puts it in or beside a box.
+type Count = Int where 1 <= it <= 2048
+type Noun = page | pages | sector | sectors | block | blocks | bank | banks
+type Place = inside | left | right
+
+table Link | text: Str {
+  of       | "of"
+  letter   | "x"
+  sign     | "×"
+}
+
+table Prefix | text: Str | bound: Bound? {
+  nothing    | ""        | :exactly
+  least_word | "min "    | :at_least
+  least_sign | ">= "     | :at_least
+  most       | "up to "  | :at_most
+  rough      | "~"       | none
+}
+
+// As in "2 pages of", "pages of" and "2 x".
+type Group = counted(Count, Noun, Link) | uncounted(Noun, Link) | times(Count)
+
+type Unit = word | words
+
+data Wording {
+  prefix: Prefix,
+  outer: Group?,
+  inner: Group?,
+  kibibytes: Count,
+  unit: Unit?,
+  has_commas: Bool,
+  is_spread: Bool,
+}
+
+fn Wording.groups(self) -> List<Group> { [@outer, @inner].filter_map(group => group) }
+
+fn Wording.number(self, count: Count) -> Text {
+  if @has_commas { count.with_commas() } else { "{count}" }
+}
+
+fn Wording.text(self) -> Text {
+  var words = List<Text>()
+  for group in @groups() {
+    words += match group {
+      :counted(count, noun, link) => [@number(count), noun.name, link.text]
+      :uncounted(noun, link) => [noun.name, link.text]
+      :times(count) => [@number(count), "x"]
+    }
+  }
+
+  words.push("{@kibibytes} KB")
+  if @unit is some(unit) { words.push(unit.name) }
+  "{@prefix.text}{words.join(if @is_spread { "  " } else { " " })}"
+}
+
+// What the wording tells a person about the size of the whole box.
+fn Wording.extent(self) -> Extent? {
+  if @unit is not none { return none }
+  var bytes: i128 = @kibibytes * 1024
+  for group in @groups() {
+    (:counted(count, _, _) | :times(count)) = group else return none
+    bytes *= count
+  }
+
+  Extent { box: 0, bytes, bound: try @prefix.bound }
+}
+
+test "a box gets the size that its wording gives to the whole of it, or none" (
+  wording: Wording,
+  place: Place,
+) {
+  text = wording.text()
+  (left, inside, right) = match place {
+    :left => (text, "", "")
+    :inside => ("", text, "")
+    :right => ("", "", text)
+  }
+
+  rule = "{" ".repeat(71)}+{"-".repeat(75)}+"
+  diagram = read_diagram("{rule}\n{left.pad_start(70)} | Log {inside.pad_end(70)}| {right}\n{rule}")
+
+  // Limits, and counts with no noun, are only read inside a box.
+  is_readable = place == :inside
+    or (wording.prefix == :nothing and wording.groups().last() is not some(:times(_)))
+  sizes: List<Meaning> = if is_readable and wording.extent() is some(extent) {
+    [:size(extent)]
+  } else {
+    []
+  }
+
+  expect diagram.labels.map(label => label.meaning) == sizes
+  expect diagram.notes.is_empty() == (place == :inside or not sizes.is_empty())
+
+  // A name has no marks.
+  unread = if sizes.is_empty() { inside } else { "" }
+  words = "Log {unread}".replace("~", "").replace(">=", "").replace("×", "").words().list()
+  expect diagram.boxes[0][0].name == words.join(" ")
 }
