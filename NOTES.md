@@ -5,6 +5,9 @@
   unknown, so that its `.bss` box isn't between two known borders, though its parent is. The ticket
   holds a section to a box only if that's one of "the boxes checked as one", so this one isn't
   held, and is checked against the parent's tower alone.
+- **May "2 pages of 2K" be split over two lines?** Like every other form, it's read a line at a time,
+  since `Bank 1` above `sectors of 16K` mustn't become a count. So a line with just `of 2K` gives the
+  box 2 KiB.
 
 ## Rules that must always hold
 1. No number is invented. An address or a size is shown only if the written numbers force it, and
@@ -35,6 +38,9 @@
 - K, M, G and T are powers of 1,024 however they're spelled.
 - A size on a border, such as 640K, is an address. A hex number in a box is a size, unless it's in a
   range, is marked `(first)` or `(last)`, or follows `@` or a word like "start" or "end".
+- A count is a whole number in decimal, such as 4 or 1,024. Counts multiply, as in `2 banks of 4 x 8K`,
+  and a limit or a `~` before them applies to the total. `2 banks of 2K pages` and `2 pages of 2K per
+  bank` give no size. Beside a box, a phrase that touches other words isn't used, like any size.
 - Hex digits with no prefix are addresses only if no margin has a prefixed one, and one of them has
   a letter or a leading zero.
 - A number beside a tower that can't be attached, and a slanted line that leads nowhere, get a note

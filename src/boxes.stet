@@ -1,9 +1,10 @@
 // Reads what's written inside a box: its name, its size and any addresses.
 import ./amounts { Amount }
-import ./grid { Grid, unreadable_at }
+import ./grid { Grid }
 import ./labels {
   Address, Bound, Byte, Extent, Label, Meaning, Note, marker_at, range_at, range_of,
 }
+import ./pieces { counts_for, is_of_piece }
 import ./tokens { Token, tokens_in }
 import ./towers { Tower }
 
@@ -15,11 +16,6 @@ const first_words: List<Text> = [
 
 const last_words: List<Text> = ["last", "end", "to"]
 const size_words: List<Text> = ["size", "length", "len"]
-
-// A size before one of these is the size of something in the box, as in "2K pages".
-const piece_words: List<Text> = [
-  "pages", "sectors", "blocks", "banks", "each", "per", "aligned", "x",
-]
 
 const gap_words: List<Text> = ["gap", "hole", "reserved", "rsvd", "unused", "unmapped"]
 
@@ -35,7 +31,7 @@ fn is_gap_name(name: Str) -> Bool {
 }
 
 // Reads one row of a box. `words` collects the box's name.
-type Reader { box: Size, words: List<Text> = [], meanings: List<(Text, Meaning)> = [] }
+type Reader { box: Size, row: Int, words: List<Text> = [], meanings: List<(Text, Meaning)> = [] }
 
 // Takes a word that introduces a number, such as "size", off the end of the name.
 fn Reader.take_word(edit self, choices: [Text]) -> Bool {
@@ -74,36 +70,23 @@ fn Reader.take_bound(edit self, before: [Token], after: [Token]) -> Bound {
   :exactly
 }
 
-// Reads a count before a size, as in "4 x 16K".
-fn Reader.take_count(edit self, before: [Token]) -> Int? {
-  [count, times] = before.last_items(2) else return none
-  if not (times.is_mark("x×*") or times.is_word(["x"])) { return none }
-  number = try count.text.to_int()
-  _ = @take_word(["x"])
-  _ = @take_word([count.text])
-  number
-}
-
 fn Reader.take_byte(edit self, before: [Token]) -> Byte? {
   if before.last()?.is_mark("@") == true or @take_word(first_words) { return :first }
   if @take_word(last_words) { :last } else { none }
 }
 
-type TooLarge {}
-
+// A size that isn't the box's own stays in the name, with any words around it.
 fn Reader.read_size(edit self, bytes: Amount, before: [Token], token: Token, after: [Token]) {
-  count = @take_count(before)
-  is_rough = before.last()?.is_mark("~≈<>") == true
-  is_piece = after.first() is some(next) and (next.is_word(piece_words) or next.is_mark("x×"))
-  if is_rough or (is_piece and count is none) {
-    @words.push(token.text)
-    return
-  }
+  counts = counts_for(before, after) else return @words.push(token.text)
+  (lead, phrase) = (before[..counts.first], before[counts.first..])
+  is_rough = lead.last()?.is_mark("~≈<>") == true
+  if is_rough or (phrase.is_empty() and is_of_piece(after)) { return @words.push(token.text) }
 
-  total = Amount.of(bytes.checked_mul(count else 1) else fail TooLarge {}) else fail TooLarge {}
-  bound = @take_bound(before, after)
+  total = counts.total(bytes, @row)
+  @words.truncate(@words.size - phrase.count(part => part.kind is not :mark))
+  bound = @take_bound(lead, after)
   _ = @take_word(size_words)
-  text = if count is some(times) { "{times} x {token.text}" } else { token.text }
+  text = (phrase.map(part => part.text) + [token.text]).join(" ")
   @meanings.push((text, :size(Extent { box: @box, bytes: total, bound })))
 }
 
@@ -165,8 +148,8 @@ pub fn read_box(grid: Grid, tower: Tower, tower_index: Size, box: Size) -> Conte
   for row in first_row..=last_row {
     tokens = tokens_in(grid, row, tower.left + 1, tower.right)
     if tokens.any(token => is_hatching(token)) { is_marked = true }
-    var reader = Reader { box }
-    reader.read_row(tokens) catch _ { fail unreadable_at(row, "this size is above 2^64") }
+    var reader = Reader { box, row }
+    reader.read_row(tokens)
     words.extend(reader.words)
     for (text, meaning) in reader.meanings {
       labels.push(Label { tower: tower_index, row, text, meaning })

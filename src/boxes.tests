@@ -24,6 +24,41 @@ test "a limit isn't an exact size" {
   expect meanings(each("Heap ~1K", "Flash, 2K pages", "SRAM 32K x 8")) == []
 }
 
+test "a count of pieces is multiplied by their size" {
+  text = each(
+    "Bank 1 (32 pages of 2K)",
+    "Bank 1 4 Sectors×16K",
+    "Bank 1, 1 block of 0x10000",
+    "Bank 1 size: 2 banks of 4x8K",
+    "Bank 1 1,024 pages of 64 bytes",
+  )
+  expect contents(text).name == "Bank 1"
+  expect meanings(text) == [size(65_536, :exactly)]
+}
+
+test "a piece's size is no size unless the pieces are counted" {
+  text = each(
+    "Bank 1, pages of 2K",
+    "two pages of 2K",
+    "1.5 pages of 2K",
+    "0x10 pages of 2K",
+    "4 flash pages of 2K",
+    "2 banks of 2K pages",
+    "2 pages of 2K per bank",
+    "4x16K words",
+    "0x1000 Words",
+  )
+  expect meanings(text) == []
+}
+
+expect meanings("2 pages of 2K each") == [size(4096, :exactly)]
+expect meanings("2 pages of 2K max") == [size(4096, :at_most)]
+expect meanings("64K, pages of 2K") == [size(65_536, :exactly)]
+expect meanings("4K, word aligned") == [size(4096, :exactly)]
+expect meanings("0000-1000 pages of 2K").all(meaning => meaning is :address(_))
+expect contents("reserved, 2 pages of 2K").is_gap
+expect contents("99999999 banks of 9 TB") fails Unreadable { .. }
+
 test "addresses inside a box" {
   text = each(
     "App 0x100-0x1FF",

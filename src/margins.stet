@@ -2,6 +2,7 @@
 import ./amounts { Amount }
 import ./grid { Grid }
 import ./labels { Address, Byte, Extent, Label, Meaning, Note, marker_at, range_at, range_of }
+import ./pieces { counts_for, names_pieces }
 import ./tokens { Kind, Side, Token, tokens_in }
 import ./towers { Drawing, Level }
 
@@ -149,6 +150,38 @@ fn owners_of(number: Number, margin: Margin, drawing: Drawing) -> List<Owner> {
   owners
 }
 
+// Whether a size is all of a box's, and not a piece's or a number of words.
+fn Number.is_whole(self) -> Bool {
+  counts_for(@before, @after) is some(counts) and counts.factors.is_empty()
+}
+
+// A size beside a box together with its count, as in "2 pages of 2K".
+fn Number.counted(self, margin: Margin, drawing: Drawing) -> Number? {
+  :size(bytes) = @value else return none
+  if not names_pieces(@before) { return none }
+  counts = try counts_for(@before, @after)
+  phrase = Number { ..self, start: @before[counts.first].start, before: @before[..counts.first] }
+  if owners_of(phrase, margin, drawing).any(owner => owner.level is :border(_)) { return none }
+  Number { ..phrase, value: :size(counts.total(bytes, margin.row)) }
+}
+
+// Makes one number of each size and its count. Where addresses have no prefix, a count such as 1024
+// looks like one, and it stays an address if it stands apart from the words after it.
+fn join_counts(numbers: [Number], margin: Margin, drawing: Drawing) -> List<Number> {
+  var joined = List<Number>()
+  for number in numbers {
+    if number.counted(margin, drawing) is some(whole)
+        and joined.all(earlier => earlier.start < whole.start or earlier.touches_prose()) {
+      joined.retain(earlier => earlier.start < whole.start)
+      joined.push(whole)
+    } else {
+      joined.push(number)
+    }
+  }
+
+  joined
+}
+
 // What a number says about its owner. It says nothing if it seems to be part of a comment.
 fn meanings_of(number: Number, owner: Owner, drawing: Drawing, row: Int) -> List<Meaning> {
   between = number.toward(owner.side)
@@ -184,7 +217,9 @@ fn meanings_of(number: Number, owner: Owner, drawing: Drawing, row: Int) -> List
       ]
     (:box(box), :range(one, other)) if is_alone =>
       range_of(box, one, other).map(end => Meaning.address(end))
-    (:box(box), :size(bytes)) if is_alone => [:size(Extent { box, bytes, bound: :exactly })]
+    (:box(box), :size(bytes)) if is_alone and number.is_whole() => [
+      :size(Extent { box, bytes, bound: :exactly }),
+    ]
     else => []
   }
 }
@@ -202,7 +237,8 @@ pub fn attach_numbers(margins: [Margin], drawing: Drawing) -> Attached {
   is_bare_hex = uses_bare_hex(margins)
   for margin in margins {
     row = margin.row
-    for number in numbers_in(margin.tokens, is_bare_hex) {
+    numbers = join_counts(numbers_in(margin.tokens, is_bare_hex), margin, drawing)
+    for number in numbers {
       count_before = labels.size
       for owner in owners_of(number, margin, drawing) {
         for meaning in meanings_of(number, owner, drawing, row) {
@@ -217,7 +253,10 @@ pub fn attach_numbers(margins: [Margin], drawing: Drawing) -> Attached {
     }
 
     for token in margin.tokens {
-      if not is_bare_hex and token.kind is :bare(_) and token.text[0].is_digit() {
+      if is_bare_hex or token.kind is not :bare(_) or not token.text[0].is_digit() { continue }
+      is_count =
+        numbers.any(number => number.value is :size(_) and number.start <= token.start < number.end)
+      if not is_count {
         notes.push(Note {
           row,
           message: "{token.text} isn't used. If it's an address, put 0x before it",

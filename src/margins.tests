@@ -1,3 +1,4 @@
+import ./grid { Unreadable }
 import ./towers { find_towers }
 
 fn attached(text: Str) -> Attached {
@@ -79,3 +80,33 @@ test "a rough size beside a box isn't taken for an exact one" {
   found = attached("+---+\n| A | {each("~4K", ">= 4K", "4x16K", "max 4K")}\n+---+")
   expect found.labels.is_empty() and found.notes.size == 1
 }
+
+test "a count of pieces belongs to the tower that the whole phrase is nearer" {
+  found = attached("""
+    +---+                    +---+
+    | A | 2 pages of 2K      | B |
+    +---+                    +---+
+    """)
+  expect found.labels.map(label => (label.tower, label.meaning))
+    == [(0, :size(Extent { box: 0, bytes: 4096, bound: :exactly }))]
+}
+
+test "a count of pieces isn't a size on a border, or in a comment" {
+  found = attached(
+    each("+---+ 2 pages of 2K\n| A |\n+---+", "+---+\n| A | erased in 2 pages of 2K\n+---+")
+  )
+  expect found.labels.is_empty() and found.notes.size == 1
+}
+
+test "a count is told apart from an address with no prefix" {
+  counted = attached("+---+ C000\n| A | 1024 blocks of 16B\n+---+")
+  expect counted.labels[1].meaning == :size(Extent { box: 0, bytes: 16_384, bound: :exactly })
+  expect counted.labels.size == 2 and counted.notes.is_empty()
+
+  text =
+    each("+---+ C000\n| A | 8000   pages of 2K\n+---+", "+---+ C000\n| A |\n+---+ 8000 pages of 2K")
+  expect addresses(text).map(address => address.2) == [0xC000, 0x8000]
+  expect attached(text).labels.size == 2
+}
+
+expect attached("+---+\n| A | 99999999 banks of 9 TB\n+---+") fails Unreadable { .. }

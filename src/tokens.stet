@@ -74,6 +74,11 @@ fn parse_scaled(number: Str, unit: i128) -> Amount? {
   Amount.of(units * unit + numerator * unit / denominator) else fail NotAnAmount {}
 }
 
+// Reads a whole number in decimal, such as 4 or 1,024.
+pub fn parse_count(word: Str) -> Amount? {
+  parse_scaled(word, 1) catch _ { none }
+}
+
 fn parse_hex(digits: Str) -> Amount { parse_digits(digits, 16) else fail NotAnAmount {} }
 
 fn classify(word: Str) -> Kind {

@@ -1,0 +1,67 @@
+// Reads the words around a size that make it the size of a piece of a box, as in "2 pages of 2K".
+import ./amounts { Amount }
+import ./grid { unreadable_at }
+import ./labels { range_at }
+import ./tokens { Token, parse_count }
+
+const plurals: List<Text> = ["pages", "sectors", "blocks", "banks"]
+const nouns: List<Text> = plurals + ["page", "sector", "block", "bank"]
+
+// Whether the tokens before a size end as in "pages of" or "bank x".
+pub fn names_pieces(before: [Token]) -> Bool {
+  [noun, link] = before.last_items(2) else return false
+  noun.is_word(nouns) and (link.is_word(["of", "x"]) or link.is_mark("x×"))
+}
+
+// Whether the tokens after a size begin as in "2K pages", "2K per bank" or "32K x 8".
+fn divides_further(after: [Token]) -> Bool {
+  next = after.first() else return false
+  next.is_word(plurals) or next.is_word(["per", "x"]) or next.is_mark("x×")
+}
+
+// Whether the tokens after a size make it that of something in the box.
+pub fn is_of_piece(after: [Token]) -> Bool {
+  divides_further(after) or after.first()?.is_word(["each", "aligned"]) == true
+}
+
+// The last token, if it's a count and isn't the end of a range such as 0000-1000.
+fn final_count(tokens: [Token]) -> Amount? {
+  if [3, 4].any(length => range_at(tokens.last_items(length))?.2 == length) { return none }
+  parse_count(try tokens.last()?.text)
+}
+
+// What a size is multiplied by. Its phrase begins at the token `first`.
+pub data Counts { factors: List<Amount>, first: Size }
+
+// Reads the counts before a size, as in "4 x 16K" or "2 banks of 4 sectors of 16K". Returns none if
+// the size doesn't say how many bytes a box has, as in "pages of 2K" or "4K words".
+pub fn counts_for(before: [Token], after: [Token]) -> Counts? {
+  if after.first()?.is_word(["word", "words"]) == true { return none }
+  if names_pieces(before) and divides_further(after) { return none }
+  var factors = List<Amount>(), rest = before
+  while rest.last() is some(link) {
+    if names_pieces(rest) {
+      factors.push(try final_count(rest[..rest.size - 2]))
+      rest = rest[..rest.size - 3]
+    } else if (link.is_mark("x×*") or link.is_word(["x"]))
+        and final_count(rest[..rest.size - 1]) is some(count) {
+      factors.push(count)
+      rest = rest[..rest.size - 2]
+    } else {
+      break
+    }
+  }
+
+  Counts { factors, first: rest.size }
+}
+
+fn times(one: Amount, other: Amount) -> Amount? { Amount.of(try one.checked_mul(other)) }
+
+pub fn Counts.total(self, piece: Amount, row: Int) -> Amount {
+  var total = piece
+  for factor in @factors {
+    total = times(total, factor) else fail unreadable_at(row, "this size is above 2^64")
+  }
+
+  total
+}
