@@ -85,10 +85,10 @@ Proved, for the facts and ranges that were read from the inputs:
   it kept. That it finds all such numbers is only tested.
 - A section passes the test of fit exactly when a stretch between known borders holds all of it, no
   known border cuts it, and none of it is in a stretch that's all gap.
-- The sections that are held to boxes all pass exactly when the unknown borders can be placed so that
-  every kept number holds and each lies in its box, all at once. Given the sections accepted before
-  it, one that's refused can't start in its box, or overruns it by at least the amount shown. That
-  the amount is the largest that's true is only tested.
+- The sections that are held to boxes with unknown borders all pass that test exactly when the borders
+  can be placed so that every kept number holds and each lies in its box, all at once. Given the
+  sections accepted before it, one that's refused can't start in its boxes, or overruns one by at least
+  the amount shown. That the amount is the largest that's true is only tested.
 - Each overlap that's found is real, and if none is found, no two sections share a byte.
 - The bytes used in a region are exactly those that some section covers, each counted once.
 
