@@ -3,7 +3,7 @@
 import ./amounts { Amount }
 
 // The point `to` is between `least` and `most` bytes above the point `from`.
-pub data Fact { from: Size, to: Size, least: Amount, most: Amount }
+pub data Fact { from: Size, to: Size, least: Amount, most: Amount } where least <= most
 
 pub fn Fact.is_exact(self) -> Bool { @least == @most }
 
@@ -165,30 +165,71 @@ pub fn Fact.is_met_by(self, positions: [i128]) -> Bool {
   @least <= positions[@to] - positions[@from] <= @most
 }
 
-// Splits the facts into those that can all hold and those that are set aside. The search isn't
-// proved, so its answer is checked.
+// Marks the facts that the conflicts set aside. The search isn't proved, so they're checked.
+fn mark_set_aside(conflicts: [Conflict], facts: [Fact]) -> List<Bool> {
+  claim result.size == facts.size and result.count(mark => mark) == conflicts.size
+  claim every conflict in conflicts {
+    is_real(conflict, facts) and rests_on_unmarked(conflict, result)
+  }
+
+  claim every index, mark in result {
+    mark == any conflict in conflicts { conflict.set_aside() == index }
+  }
+
+  var marks = List.filled(facts.size, false)
+  for done, conflict in conflicts {
+    invariant marks.size == facts.size and marks.count(mark => mark) == done
+    invariant every earlier in conflicts[..done] { is_real(earlier, facts) }
+    invariant every index, mark in marks {
+      mark == any earlier in conflicts[..done] { earlier.set_aside() == index }
+    }
+
+    if not conflict.is_rising_loop(facts) { panic("the search reported a conflict that isn't one") }
+    if marks[conflict.set_aside()] { panic("the search set a fact aside twice") }
+    marks[conflict.set_aside()] = true
+  }
+
+  for conflict in conflicts {
+    for at in 1..conflict.steps.size {
+      if marks[conflict.steps[at].fact] { panic("a conflict rests on a fact that was set aside") }
+    }
+  }
+
+  marks
+}
+
+// Apart from the fact that it sets aside, a conflict cites only those that aren't marked.
+spec fn rests_on_unmarked(conflict: Conflict, marks: [Bool]) -> Bool {
+  every at in 1..conflict.steps.size { marks.get(conflict.steps[at].fact) == false }
+}
+
+// Splits the facts into those that can all hold and those that are set aside.
 pub fn sift(point_count: Size, facts: [Fact], trusted_count: Size) -> Sifted {
-  claim all_hold(result.kept, result.positions)
+  claim result.positions.size == point_count and all_hold(result.kept, result.positions)
   claim every conflict in result.conflicts { is_real(conflict, facts) }
   claim every fact in result.kept { facts.has(fact) }
   claim if result.conflicts.is_empty() { result.kept == facts }
 
-  Attempt { conflicts, positions } = best_attempt(point_count, facts, trusted_count)
-  var is_set_aside = List.filled(facts.size, false)
-  for done, conflict in conflicts {
-    invariant every earlier in conflicts[..done] { is_real(earlier, facts) }
-    invariant if done == 0 {
-      every flag in is_set_aside { not flag }
-    }
-
-    if not conflict.is_rising_loop(facts) { panic("the search reported a conflict that isn't one") }
-    is_set_aside[conflict.set_aside()] = true
+  // Each fact is either kept, or is the one that a conflict sets aside.
+  claim result.kept.size + result.conflicts.size == facts.size
+  claim every index, fact in facts {
+    result.kept.has(fact) or any conflict in result.conflicts { conflict.set_aside() == index }
   }
 
+  // No fact is dropped that could have held beside the kept ones.
+  claim every fact in facts {
+    result.kept.has(fact)
+      or every layout: [i128] { not (all_hold(result.kept, layout) and holds(fact, layout)) }
+  }
+
+  Attempt { conflicts, positions } = best_attempt(point_count, facts, trusted_count)
+  is_set_aside = mark_set_aside(conflicts, facts)
   var kept = List<Fact>()
   for index, fact in facts {
     invariant all_hold(kept, positions)
     invariant every earlier in kept { facts.has(earlier) }
+    invariant every at in 0..index { is_set_aside[at] or kept.has(facts[at]) }
+    invariant kept.size + is_set_aside[..index].count(mark => mark) == index
 
     if is_set_aside[index] { continue }
     if not fact.is_met_by(positions) { panic("the search kept a fact that its layout breaks") }

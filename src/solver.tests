@@ -62,6 +62,20 @@ test "finds a conflict exactly when no layout fits" (drawn: List<Drawn>) {
   expect not layouts_of(sifted.kept).is_empty()
   for conflict in sifted.conflicts {
     expect layouts_of(conflict.steps.map(step => facts[step.fact])).is_empty()
+    expect layouts_of(sifted.kept + [facts[conflict.set_aside()]]).is_empty()
+  }
+}
+
+test "a conflict is out by the least amount that the facts it cites allow" (drawn: List<Drawn>) {
+  facts = small_facts(drawn)
+  for conflict in sift(4, facts, 3).conflicts {
+    Fact { from, to, least, most } = facts[conflict.set_aside()]
+    misses = layouts_of(conflict.steps[1..].map(step => facts[step.fact])).map(layout => {
+      distance = layout[to] - layout[from]
+      if conflict.steps[0].is_forward { least - distance } else { distance - most }
+    })
+
+    expect misses.min() == conflict.excess()
   }
 }
 
