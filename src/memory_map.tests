@@ -60,6 +60,12 @@ test "a last byte and the next first byte fix the same border" {
     == [("A", 0x100, 0x100), ("B", 0, 0x100)]
 }
 
+test "two addresses in a row on a border agree, whatever their last digits" {
+  border = each(0x100..0x110)
+  map = map_of("+---+ 0x1FF\n| A |\n+---+ {hex(border - 1)} {hex(border)}\n| B |\n+---+ 0x0")
+  expect map.contradictions.is_empty() and map.stacks[0].regions[0].start?.value == i128(border)
+}
+
 test "a first byte that's also called a last byte is a contradiction" {
   text = "+---+ 0x1FF\n| A |\n+---+ 0x100 (last) 0x100 (first)\n| B |\n+---+ 0x0"
   expect map_of(text).contradictions.map(found => found.excess) == [1]

@@ -30,6 +30,31 @@ fn byte_at_row(tower: Tower, box: Size, row: Int, direction: Direction) -> Byte?
 // bytes.
 pub data Reading { border: Size, byte: Byte, is_doubtful: Bool }
 
+// The rules for which byte an address names, from the strongest. `row` only counts beside a box.
+pub spec fn byte_named(
+  address: Address,
+  row: Int,
+  neighbors: [Amount],
+  tower: Tower,
+  direction: Direction,
+) -> Byte {
+  if address.byte is some(marked) { return marked }
+  value = address.value
+  :box(box) = address.level else {
+    if any other in neighbors { other == value + 1 } { return :last }
+    if any other in neighbors { other == value - 1 } { return :first }
+    return if value % 16 == 15 { :last } else { :first }
+  }
+
+  if any other in neighbors { other < value } { return :last }
+  if any other in neighbors { other > value } { return :first }
+  if value % 16 == 15 { return :last }
+  if value % 16 == 0 or box >= tower.box_count() { return :first }
+  (to_top, to_bottom) = (row - tower.borders[box].bottom, tower.borders[box + 1].top - row)
+  is_nearer_high_end = if direction == :upward { to_top < to_bottom } else { to_bottom < to_top }
+  if is_nearer_high_end { :last } else { :first }
+}
+
 // `neighbors` are the values of all the addresses at the same level of the tower.
 pub fn read_address(
   address: Address,
@@ -38,12 +63,19 @@ pub fn read_address(
   tower: Tower,
   direction: Direction,
 ) -> Reading {
+  claim result.byte == byte_named(address, row, neighbors, tower, direction)
+
+  // Beside a box, a first byte fixes its low border and a last byte its high one.
+  claim match address.level {
+    :border(border) => result.border == border
+    :box(box) => result.border
+      == if (result.byte == :last) == (direction == :upward) { Int(box) } else { box + 1 }
+  }
+
   suggested = suggested_byte(address.value)
   match address.level {
     :border(border) => {
-      // Two addresses in a row on one border are the bytes on each side of it.
-      is_before_next = neighbors.any(other => other == address.value + 1)
-      byte = address.byte else (if is_before_next { Byte.last } else { suggested else :first })
+      byte = address.byte else side_among(address.value, neighbors) else suggested else :first
       Reading { border, byte, is_doubtful: false }
     }
     :box(box) => {
@@ -60,6 +92,12 @@ pub fn read_address(
       Reading { border: if byte == :first { low } else { high }, byte, is_doubtful }
     }
   }
+}
+
+// Two addresses in a row on one border are the bytes on each side of it.
+fn side_among(value: Amount, neighbors: [Amount]) -> Byte? {
+  if neighbors.any(other => other == value + 1) { return :last }
+  if neighbors.any(other => other == value - 1) { :first } else { none }
 }
 
 // Of two addresses beside one box, the lower is its first byte and the higher its last.

@@ -27,6 +27,11 @@ test "on a border, an address is a first byte unless it ends in F or comes befor
   expect read(0x103, :border(0), 0, direction, [0x104]) == sure(0, :last)
 }
 
+test "the higher of two addresses in a row on a border is a first byte, even if it ends in F" {
+  expect read(0x10E, :border(0), 0, :upward, [0x10E, 0x10F]) == sure(0, :last)
+  expect read(0x10F, :border(0), 0, :upward, [0x10E, 0x10F]) == sure(0, :first)
+}
+
 test "a marker overrides the digits" {
   first = Address { value: 0xF, level: :border(1), byte: :first }
   expect read_address(first, 4, [], tower, :upward) == sure(1, :first)
