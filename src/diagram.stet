@@ -1,7 +1,7 @@
 // All that a drawing says, before any arithmetic.
 import ./boxes { read_box }
 import ./grid { Grid }
-import ./labels { Label, Note }
+import ./labels { Address, Extent, Label, Note }
 import ./margins { Hint, attach_numbers, find_hints, find_margins }
 import ./towers { Tower, find_towers }
 import ./views { View, find_views }
@@ -16,6 +16,25 @@ pub data Diagram {
   hints: List<Hint>,
   views: List<View>,
   notes: List<Note>,
+}
+  where boxes.size == towers.size
+    and (every index, tower in towers { boxes[index].size == tower.box_count() })
+    and (every label in labels { is_on_a_tower(label, towers) })
+    and every view in views { joins_towers(view, towers) }
+
+fn is_on_a_tower(label: Label, towers: [Tower]) -> Bool {
+  tower = towers.get(label.tower) else return false
+  match label.meaning {
+    :address(Address { level: :border(border), .. }) => border <= tower.box_count()
+    :address(Address { level: :box(box), .. }) | :size(Extent { box, .. }) =>
+      box < tower.box_count()
+  }
+}
+
+fn joins_towers(view: View, towers: [Tower]) -> Bool {
+  view.view < towers.size
+    and towers.get(view.parent) is some(parent)
+    and view.bottom <= parent.box_count()
 }
 
 pub fn read_diagram(text: Str) -> Diagram {

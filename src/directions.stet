@@ -99,7 +99,7 @@ fn families(diagram: Diagram) -> List<List<Size>> {
 
 fn by_arithmetic(diagram: Diagram, points: Points, family: [Size]) -> Direction? {
   counts = [Direction.upward, Direction.downward].map(direction => {
-    gather(diagram, points, Map.of(family, tower => (tower, direction)))
+    gather(diagram, points, List.filled(diagram.towers.size, direction), Set.of(family))
       .sifted(points).conflicts.size
   })
 

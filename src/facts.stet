@@ -3,8 +3,9 @@ import ./amounts { Amount, address_space, size_text }
 import ./diagram { Diagram }
 import ./grid { unreadable_at }
 import ./labels { Address, Byte, Extent, Label, Note }
+import ./meaning { Placing, first_point, is_said_to_be_empty, neighbors_of, point_count }
 import ./readings { Direction, border_position, read_address }
-import ./solver { Fact, Sifted, sift }
+import ./solver { Fact, Sifted, all_hold, sift }
 import ./towers { Level }
 import ./views { View }
 
@@ -13,9 +14,26 @@ pub const zero: Size = 0
 
 pub type Points { pub readonly count: Size, firsts: List<Size> }
 
+// Each border has its own point, where a layout has it.
+pub spec fn Points.are_of(self, diagram: Diagram) -> Bool {
+  @count == point_count(diagram)
+    and @firsts.size == diagram.towers.size
+    and every tower, first in @firsts {
+      first == first_point(diagram, tower) and first + diagram.towers[tower].borders.size <= @count
+    }
+}
+
 pub fn Points.new(diagram: Diagram) -> Points {
+  claim result.are_of(diagram)
+
   var firsts = List<Size>(), count = 1
-  for tower in diagram.towers {
+  for done, tower in diagram.towers {
+    invariant count == first_point(diagram, done) and firsts.size == done
+    invariant every earlier, first in firsts {
+      first == first_point(diagram, earlier)
+        and first + diagram.towers[earlier].borders.size <= count
+    }
+
     firsts.push(count)
     count += tower.borders.size
   }
@@ -53,9 +71,19 @@ pub fn Evidence.sifted(self, points: Points) -> Sifted {
 type Gatherer {
   diagram: read Diagram,
   points: read Points,
-  directions: read Map<Size, Direction>,
+  directions: [Direction],
   evidence: Evidence = Evidence {},
 }
+
+spec fn Gatherer.placing(self, layout: [i128]) -> Placing {
+  Placing { diagram: @diagram, directions: @directions, layout }
+}
+
+spec fn Gatherer.is_sized_for(self, layout: [i128]) -> Bool {
+  @points.are_of(@diagram) and layout.size == @points.count
+}
+
+spec fn Gatherer.allows(self, layout: [i128]) -> Bool { all_hold(@evidence.facts, layout) }
 
 fn Gatherer.add(edit self, fact: Fact, source: Source, row: Int, text: Str) {
   @evidence.facts.push(fact)
@@ -73,6 +101,13 @@ fn Gatherer.outer_ends(self, tower: Size) -> (Size, Size) {
 // Boxes follow each other in order, within the address space. A region has at least one byte unless
 // it's said to have none, while a gap may turn out to be empty.
 fn Gatherer.add_order(edit self, index: Size, empty_boxes: Set<(Size, Size)>) {
+  proved require are_the_empty_boxes(empty_boxes, @diagram.labels)
+  claim every layout: [i128] {
+    if @is_sized_for(layout) {
+      @allows(layout) == ((old self).allows(layout) and @placing(layout).is_in_order(index))
+    }
+  }
+
   tower = @diagram.towers[index]
   (low, high) = @outer_ends(index)
   @add(
@@ -81,8 +116,21 @@ fn Gatherer.add_order(edit self, index: Size, empty_boxes: Set<(Size, Size)>) {
     tower.top(),
     "no address is below 0",
   )
-  boxes = List.filled_by(tower.box_count(), box => Size(box))
-  for box in if @directions[index] == :upward { boxes.reversed() } else { boxes } {
+  spec before = self
+  for done in 0..tower.box_count() {
+    invariant every layout: [i128] {
+      if @is_sized_for(layout) {
+        @allows(layout)
+          == (before.allows(layout) and every box in 0..tower.box_count() {
+            if (if @directions[index] == :upward { tower.box_count() - 1 - box } else { box })
+                < done {
+              @placing(layout).has_room_for(index, box)
+            }
+          })
+      }
+    }
+
+    box = if @directions[index] == :upward { tower.box_count() - 1 - done } else { done }
     (from, to) = @ends(index, box, box + 1)
     drawn = @diagram.boxes[index][box]
     may_be_empty = drawn.is_gap or empty_boxes.has((index, box))
@@ -108,6 +156,13 @@ pub fn view_facts(view: (Size, Size), parent: (Size, Size)) -> [Fact; 2] {
 }
 
 fn Gatherer.add_view(edit self, view: View) {
+  proved require @diagram.views.has(view)
+  claim every layout: [i128] {
+    if @is_sized_for(layout) {
+      @allows(layout) == ((old self).allows(layout) and @placing(layout).agrees_with_view(view))
+    }
+  }
+
   tower = @diagram.towers[view.view]
   name = @diagram.enlarged_name(view)
   (low, high) = @directions[view.view].ends_of(0, tower.box_count())
@@ -126,6 +181,15 @@ fn Gatherer.describe_byte(self, tower: Size, border: Size, byte: Byte) -> Text {
 }
 
 fn Gatherer.add_address(edit self, label: Label, address: Address, neighbors: [Amount]) {
+  proved require @diagram.labels.has(label) and label.meaning == :address(address)
+  proved require neighbors == neighbors_of(@diagram.labels, label.tower, address)
+  claim every layout: [i128] {
+    if succeeds and @is_sized_for(layout) {
+      @allows(layout)
+        == ((old self).allows(layout) and @placing(layout).agrees_with_address(label, address))
+    }
+  }
+
   tower = @diagram.towers[label.tower]
   reading = read_address(address, label.row, neighbors, tower, @directions[label.tower])
   position = border_position(address.value, reading.byte)
@@ -148,6 +212,14 @@ fn Gatherer.add_address(edit self, label: Label, address: Address, neighbors: [A
 }
 
 fn Gatherer.add_size(edit self, label: Label, extent: Extent) {
+  proved require @diagram.labels.has(label) and label.meaning == :size(extent)
+  claim every layout: [i128] {
+    if @is_sized_for(layout) {
+      @allows(layout)
+        == ((old self).allows(layout) and @placing(layout).agrees_with_size(label, extent))
+    }
+  }
+
   (from, to) = @ends(label.tower, extent.box, extent.box + 1)
   (least, most, limit) = match extent.bound {
     :exactly => (extent.bytes, extent.bytes, "")
@@ -164,33 +236,133 @@ fn Gatherer.add_size(edit self, label: Label, extent: Extent) {
   )
 }
 
-// Gathers the facts about the towers in `directions`, which has every tower that's linked to them.
-pub fn gather(diagram: Diagram, points: Points, directions: Map<Size, Direction>) -> Evidence {
-  labels = diagram.labels.filter(label => directions.has(label.tower))
-  var empty_boxes = Set<(Size, Size)>(), neighbors = Map<(Size, Level, Bool), List<Amount>>()
-  for label in labels {
-    match label.meaning {
-      :size(extent) => if extent.bytes == 0 { empty_boxes.add((label.tower, extent.box)) }
-      :address(address) => neighbors.get_or_insert(
-        (label.tower, address.level, address.is_offset),
-        [],
-      ).push(address.value)
+spec fn are_the_empty_boxes(boxes: Set<(Size, Size)>, labels: [Label]) -> Bool {
+  every key: (Size, Size) { boxes.has(key) == is_said_to_be_empty(labels, key.0, key.1) }
+}
+
+fn find_empty_boxes(labels: [Label]) -> Set<(Size, Size)> {
+  claim are_the_empty_boxes(result, labels)
+
+  var boxes = Set<(Size, Size)>()
+  for done, label in labels {
+    invariant are_the_empty_boxes(boxes, labels[..done])
+
+    if label.meaning is :size(extent) and extent.bytes == 0 { boxes.add((label.tower, extent.box)) }
+  }
+
+  boxes
+}
+
+// The addresses at each level of each tower. Offsets are kept apart.
+fn find_neighbors(labels: [Label]) -> Map<(Size, Level, Bool), List<Amount>> {
+  claim every tower: Size {
+    every address: Address {
+      (result.get((tower, address.level, address.is_offset)) else [])
+        == neighbors_of(labels, tower, address)
     }
   }
 
-  var gatherer = Gatherer { diagram, points, directions }
-  for tower, _ in directions { gatherer.add_order(tower, empty_boxes) }
-  for view in diagram.views {
-    if directions.has(view.view) { gatherer.add_view(view) }
-  }
+  var neighbors = Map<(Size, Level, Bool), List<Amount>>()
+  for done, label in labels {
+    invariant every tower: Size {
+      every address: Address {
+        (neighbors.get((tower, address.level, address.is_offset)) else [])
+          == neighbors_of(labels[..done], tower, address)
+      }
+    }
 
-  for label in labels {
     :address(address) = label.meaning else continue
-    gatherer.add_address(label, address, neighbors[(label.tower, address.level, address.is_offset)])
+    neighbors.get_or_insert((label.tower, address.level, address.is_offset), []).push(address.value)
   }
 
-  for label in labels {
-    if label.meaning is :size(extent) { gatherer.add_size(label, extent) }
+  neighbors
+}
+
+fn is_wanted(tower: Size, family: Set<Size>?) -> Bool {
+  family is not some(towers) or towers.has(tower)
+}
+
+// Gathers the facts about all the towers, or about one `family` of those that are linked.
+pub fn gather(
+  diagram: Diagram,
+  points: Points,
+  directions: [Direction],
+  family: Set<Size>? = none,
+) -> Evidence {
+  // The facts about all the towers say just what the diagram does, no more and no less.
+  spec is_whole = points.are_of(diagram) and family is none
+  claim every layout: [i128] {
+    if succeeds and is_whole and layout.size == points.count {
+      all_hold(result.facts, layout) == Placing { diagram, directions, layout }.is_valid()
+    }
+  }
+
+  empty_boxes = find_empty_boxes(diagram.labels)
+  neighbors = find_neighbors(diagram.labels)
+  var gatherer = Gatherer { diagram, points, directions }
+  for tower in 0..diagram.towers.size {
+    invariant every layout: [i128] {
+      if is_whole and layout.size == points.count {
+        gatherer.allows(layout)
+          == every done in 0..tower { gatherer.placing(layout).is_in_order(done) }
+      }
+    }
+
+    if is_wanted(tower, family) { gatherer.add_order(tower, empty_boxes) }
+  }
+
+  spec with_order = gatherer
+  for at, view in diagram.views {
+    invariant every layout: [i128] {
+      if is_whole and layout.size == points.count {
+        gatherer.allows(layout)
+          == (with_order.allows(layout) and every done in diagram.views[..at] {
+            gatherer.placing(layout).agrees_with_view(done)
+          })
+      }
+    }
+
+    if is_wanted(view.view, family) { gatherer.add_view(view) }
+  }
+
+  spec with_views = gatherer
+  for at, label in diagram.labels {
+    invariant every layout: [i128] {
+      if is_whole and layout.size == points.count {
+        gatherer.allows(layout)
+          == (with_views.allows(layout) and every done in diagram.labels[..at] {
+            if done.meaning is :address(address) {
+              gatherer.placing(layout).agrees_with_address(done, address)
+            }
+          })
+      }
+    }
+
+    if is_wanted(label.tower, family) and label.meaning is :address(address) {
+      gatherer.add_address(
+        label,
+        address,
+        neighbors[(label.tower, address.level, address.is_offset)],
+      )
+    }
+  }
+
+  spec with_addresses = gatherer
+  for at, label in diagram.labels {
+    invariant every layout: [i128] {
+      if is_whole and layout.size == points.count {
+        gatherer.allows(layout)
+          == (with_addresses.allows(layout) and every done in diagram.labels[..at] {
+            if done.meaning is :size(extent) {
+              gatherer.placing(layout).agrees_with_size(done, extent)
+            }
+          })
+      }
+    }
+
+    if is_wanted(label.tower, family) and label.meaning is :size(extent) {
+      gatherer.add_size(label, extent)
+    }
   }
 
   gatherer.evidence

@@ -2,11 +2,7 @@ import ./diagram { read_diagram }
 
 fn evidence(text: Str, direction: Direction) -> Evidence {
   diagram = read_diagram(text)
-  gather(
-    diagram,
-    Points(diagram),
-    Map.of_pairs(List.filled_by(diagram.towers.size, tower => (Size(tower), direction))),
-  )
+  gather(diagram, Points(diagram), List.filled(diagram.towers.size, direction))
 }
 
 fn written(text: Str, direction: Direction) -> List<Text> {

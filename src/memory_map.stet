@@ -84,8 +84,7 @@ fn Numbers.between(self, from: Size, to: Size, source: Source) -> Known? {
 pub fn deduce(diagram: Diagram, preferred: Direction?) -> MemoryMap {
   points = Points(diagram)
   courses = find_courses(diagram, points, preferred)
-  var directions = Map<Size, Direction>()
-  for tower, course in courses { directions[tower] = course.direction }
+  directions = courses.map(course => course.direction)
   evidence = gather(diagram, points, directions)
   sifted = evidence.sifted(points)
 
