@@ -118,6 +118,8 @@ fn as_base(address: Address, box_count: Size) -> Direction? {
 
 // `preferred` is for the towers whose own addresses, words and links don't settle it.
 pub fn find_courses(diagram: Diagram, points: Points, preferred: Direction?) -> List<Course> {
+  claim if succeeds { result.size == diagram.towers.size }
+
   var placed = List.filled(diagram.towers.size, List<Placed>())
   for label in diagram.labels {
     if label.meaning is :address(address) {

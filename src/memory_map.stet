@@ -4,9 +4,11 @@ import ./diagram { Diagram }
 import ./directions { Course, find_courses }
 import ./facts { Evidence, Points, Reason, Source, gather, zero }
 import ./labels { Note }
+import ./meaning { Bytes, Placing, first_point, point_count }
 import ./readings { Direction }
 import ./solution { Solution, solve }
-import ./solver { Conflict, Fact }
+import ./solver { Conflict, Fact, all_hold }
+import ./views { View }
 
 // A number that's known, and whether the diagram gives it outright.
 pub data Known { value: Amount, is_written: Bool }
@@ -81,7 +83,147 @@ fn Numbers.between(self, from: Size, to: Size, source: Source) -> Known? {
   Known { value, is_written: @written.has((from, to, source)) }
 }
 
+// Each number that a region shows is true of these bytes.
+spec fn Region.agrees_with(self, bytes: Bytes) -> Bool {
+  (if @start is some(start) { start.value == bytes.start })
+    and (if @end is some(end) { end.value == bytes.end })
+    and (if @size is some(size) { size.value == bytes.size() })
+}
+
+// A stack has a region for each box of its tower, and a point for each border.
+spec fn Stack.is_of(self, diagram: Diagram, tower: Int) -> Bool {
+  boxes = diagram.boxes.get(tower) else return false
+  @regions.size == boxes.size
+    and (every box, region in @regions {
+      region.name == boxes[box].name and region.is_gap == boxes[box].is_gap
+    })
+    and @points.size == boxes.size + 1
+    and every rank, point in @points {
+      point
+        == first_point(diagram, tower)
+          + if @course.direction == :upward { boxes.size - rank } else { rank }
+    }
+}
+
+spec fn Stack.agrees_with(self, placing: Placing, tower: Int) -> Bool {
+  every box, region in @regions { region.agrees_with(placing.box(tower, box)) }
+}
+
+fn Numbers.stack(self, diagram: Diagram, points: Points, tower: Size, course: Course) -> Stack {
+  proved require points.are_of(diagram)
+  claim result.course == course and result.is_of(diagram, tower)
+  claim every layout: [i128] {
+    every directions: [Direction] {
+      if layout.size == points.count
+          and all_hold(@solution.facts, layout)
+          and directions.get(tower) == course.direction {
+        result.agrees_with(Placing { diagram, directions, layout }, tower)
+      }
+    }
+  }
+
+  var regions = List<Region>()
+  for index, box in diagram.boxes[tower] {
+    (low, high) = points.ends(tower, index, index + 1, course.direction)
+    regions.push(Region {
+      name: box.name,
+      is_gap: box.is_gap,
+      start: @between(zero, low, :address(:first)),
+      end: @between(zero, high, :address(:last)),
+      size: @between(low, high, :size),
+    })
+  }
+
+  enlarges =
+    diagram.views.filter(view => view.view == tower).map(view => diagram.enlarged_name(view))
+  borders = List.filled_by(regions.size + 1, border => points.of_border(tower, border))
+  Stack {
+    row: diagram.towers[tower].top(),
+    course,
+    enlarges,
+    regions,
+    points: if course.direction == :upward { borders.reversed() } else { borders },
+  }
+}
+
+spec fn MemoryMap.placing(self, diagram: Diagram, layout: [i128]) -> Placing {
+  Placing { diagram, directions: @stacks.map(stack => stack.course.direction), layout }
+}
+
+spec fn shown_total(regions: [Region]) -> Int { regions.sum(region => region.size?.value else 0) }
+
+// If all their sizes are shown, a view's parts add up to the boxes that it enlarges.
+spec fn adds_up(view: View, stacks: [Stack]) -> Bool {
+  parts = stacks.get(view.view)?.regions else return false
+  parent = stacks.get(view.parent)?.regions else return false
+  if view.bottom > parent.size { return false }
+  enlarged = parent[view.top..view.bottom]
+  if (every part in parts { part.size is not none })
+      and (every box in enlarged { box.size is not none }) {
+    shown_total(parts) == shown_total(enlarged)
+  } else {
+    true
+  }
+}
+
+proof fn boxes_add_up(stack: Stack, placing: Placing, tower: Int, top: Int, bottom: Int) {
+  require stack.agrees_with(placing, tower) and 0 <= top <= bottom <= stack.regions.size
+  claim if every region in stack.regions[top..bottom] { region.size is not none } {
+    shown_total(stack.regions[top..bottom]) == placing.between(tower, top, bottom).size()
+  }
+
+  decreases bottom - top
+
+  if top < bottom { boxes_add_up(stack, placing, tower, top, bottom - 1) }
+}
+
+proof fn view_adds_up(view: View, stacks: [Stack], placing: Placing) {
+  require placing.diagram.views.has(view) and placing.agrees_with_view(view)
+  require stacks.size == placing.diagram.towers.size
+  require every tower, stack in stacks {
+    stack.is_of(placing.diagram, tower) and stack.agrees_with(placing, tower)
+  }
+
+  claim adds_up(view, stacks)
+
+  boxes_add_up(stacks[view.view], placing, view.view, 0, stacks[view.view].regions.size)
+  boxes_add_up(stacks[view.parent], placing, view.parent, view.top, view.bottom)
+}
+
 pub fn deduce(diagram: Diagram, preferred: Direction?) -> MemoryMap {
+  claim if succeeds {
+    result.point_count == point_count(diagram)
+      and result.stacks.size == diagram.towers.size
+      and every tower, stack in result.stacks { stack.is_of(diagram, tower) }
+  }
+
+  // No number is invented: each is true wherever the kept facts let the borders be.
+  claim every layout: [i128] {
+    if succeeds and layout.size == result.point_count and all_hold(result.kept, layout) {
+      every tower, stack in result.stacks {
+        stack.agrees_with(result.placing(diagram, layout), tower)
+      }
+    }
+  }
+
+  // With no contradiction, the kept facts are just what the diagram says.
+  claim every layout: [i128] {
+    if succeeds and result.contradictions.is_empty() {
+      result.placing(diagram, layout).is_valid()
+        == (layout.size == result.point_count and all_hold(result.kept, layout))
+    }
+  }
+
+  // There's no contradiction just when all that the diagram says can be true at once.
+  claim if succeeds {
+    result.contradictions.is_empty()
+      == any layout: [i128] { result.placing(diagram, layout).is_valid() }
+  }
+
+  claim every view in diagram.views {
+    if succeeds and result.contradictions.is_empty() { adds_up(view, result.stacks) }
+  }
+
   points = Points(diagram)
   courses = find_courses(diagram, points, preferred)
   directions = courses.map(course => course.direction)
@@ -97,29 +239,14 @@ pub fn deduce(diagram: Diagram, preferred: Direction?) -> MemoryMap {
   }
 
   var stacks = List<Stack>()
-  for tower, course in courses {
-    var regions = List<Region>()
-    for index, box in diagram.boxes[tower] {
-      (low, high) = points.ends(tower, index, index + 1, course.direction)
-      regions.push(Region {
-        name: box.name,
-        is_gap: box.is_gap,
-        start: numbers.between(zero, low, :address(:first)),
-        end: numbers.between(zero, high, :address(:last)),
-        size: numbers.between(low, high, :size),
-      })
-    }
-
-    enlarges =
-      diagram.views.filter(view => view.view == tower).map(view => diagram.enlarged_name(view))
-    borders = List.filled_by(regions.size + 1, border => points.of_border(tower, border))
-    stacks.push(Stack {
-      row: diagram.towers[tower].top(),
-      course,
-      enlarges,
-      regions,
-      points: if course.direction == :upward { borders.reversed() } else { borders },
-    })
+  for tower, course in courses { stacks.push(numbers.stack(diagram, points, tower, course)) }
+  prove stacks.map(stack => stack.course.direction) == directions
+  spec placing = Placing { diagram, directions, layout: sifted.positions }
+  prove if sifted.conflicts.is_empty() { placing.is_valid() }
+  prove every view in diagram.views {
+    if sifted.conflicts.is_empty() { adds_up(view, stacks) }
+  } by {
+    view_adds_up(view, stacks, placing)
   }
 
   MemoryMap {

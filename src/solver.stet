@@ -209,6 +209,9 @@ pub fn sift(point_count: Size, facts: [Fact], trusted_count: Size) -> Sifted {
   claim every conflict in result.conflicts { is_real(conflict, facts) }
   claim every fact in result.kept { facts.has(fact) }
   claim if result.conflicts.is_empty() { result.kept == facts }
+  claim every layout: [i128] {
+    if all_hold(facts, layout) { result.conflicts.is_empty() }
+  }
 
   // Each fact is either kept, or is the one that a conflict sets aside.
   claim result.kept.size + result.conflicts.size == facts.size
@@ -224,6 +227,10 @@ pub fn sift(point_count: Size, facts: [Fact], trusted_count: Size) -> Sifted {
 
   Attempt { conflicts, positions } = best_attempt(point_count, facts, trusted_count)
   is_set_aside = mark_set_aside(conflicts, facts)
+  prove every layout: [i128] {
+    if conflicts.first() is some(conflict) { not cited_hold(conflict.steps, facts, layout) }
+  }
+
   var kept = List<Fact>()
   for index, fact in facts {
     invariant all_hold(kept, positions)
