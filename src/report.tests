@@ -1,0 +1,85 @@
+import ./diagram { read_diagram }
+import ./memory_map { deduce }
+import ./sketches { Bounds, Family, Scene }
+
+fn address_cell(address: i128?) -> Text {
+  digits = Int(address else return "?").hex(8).upper_ascii()
+  "0x{digits[..4]}_{digits[4..]}"
+}
+
+// A tower's rows from the lowest address, with no stars and single spaces.
+fn expected_rows(scene: Scene, index: Int, bounds: Bounds) -> List<Text> {
+  tower = scene.towers[index]
+  List.filled_by(tower.parts.size, box => {
+    (low, high) = (tower.point(box), tower.point(box + 1))
+    first = address_cell(bounds.distance(0, low))
+    last = address_cell(bounds.distance(0, high).map(end => end - 1))
+    size = bounds.distance(low, high).map(size => size_text(size)) else "?"
+    "{tower.name(box)} {if size == "0 B" { "- -" } else { "{first} {last}" }} {size}"
+  })
+}
+
+fn expected_subject(scene: Scene, index: Int) -> Text {
+  link = scene.towers[index].link else return "The tower"
+  names =
+    List.filled_by(link.to - link.from, step => scene.towers[link.parent].name(link.from + step))
+  "The view of {(if scene.family.direction == :upward { names.reversed() } else { names }).join(" + ")}"
+}
+
+fn expect_tables(output: Str, scene: Scene, bounds: Bounds) {
+  tables = output.split_text("\n\n").list()
+  direction = scene.family.direction
+  for at, index in scene.reading_order() {
+    lines = tables[at].replace("*", "").lines().map(line => line.words().list().join(" "))
+    expect lines[0].starts_with("{expected_subject(scene, index)} at line")
+    expect lines[0].contains("runs {direction.name}")
+    rows = expected_rows(scene, index, bounds)
+    expect lines[2..] == if direction == :upward { rows.reversed() } else { rows }
+  }
+
+  expect tables[scene.towers.size] == "* deduced"
+}
+
+// A last byte beside a box gets a note if it ends in 0.
+fn doubtful_count(scene: Scene) -> Int {
+  var count = 0
+  for tower in scene.towers {
+    for box, part in tower.parts {
+      if part.marked is some(:last_beside | :range) and tower.borders[box + 1] % 16 == 1 {
+        count += 1
+      }
+    }
+  }
+
+  count
+}
+
+fn map_of(scene: Scene, mistaken: Int? = none) -> MemoryMap {
+  deduce(read_diagram(scene.drawing(mistaken)), scene.family.direction)
+}
+
+test "the tables of views on either side, of several boxes and of views show just what follows" (
+  family: Family,
+  is_round: Bool,
+) {
+  scene = Scene(family, 0x800_0000, if is_round { 256 } else { 1 })
+  map = map_of(scene)
+  expect map.contradictions.is_empty()
+  expect map.notes.size == doubtful_count(scene)
+  expect_tables(render(map, none, false), scene, scene.bounds())
+}
+
+test "a size that's one byte out is a contradiction just when the rest of the family shows it" (
+  family: Family,
+  choice: u8,
+) {
+  scene = Scene(family, 0x800_0000, 256)
+  points = scene.towers.flat_map(tower => List.filled_by(tower.parts.size, box => tower.point(box)))
+  mistaken = points[Int(choice) % points.size]
+  (map, bounds) = (map_of(scene, mistaken), scene.bounds(mistaken))
+  output = render(map, none, false)
+  expect output.contains("The diagram adds up") == bounds.can_hold
+  expect output.contains("contradiction: ") == not bounds.can_hold
+  expect map.contradictions.all(found => found.excess == 1)
+  if bounds.can_hold { expect_tables(output, scene, bounds) }
+}
