@@ -3,6 +3,7 @@ import ./amounts { address_text, size_text }
 import ./fit { Misfit, Placement, Span, misfit }
 import ./leeway { Ends, Held, hold_in_order }
 import ./memory_map { MemoryMap, Region, Stack }
+import ./obstacles { Obstacle, find_obstacles }
 import ./sections { Build, Section }
 
 // The regions of a tower between two borders whose addresses are known, in ascending order. There
@@ -61,10 +62,10 @@ fn describe(section: Section, digits: Int) -> Text {
 
 // Whether an address may be in a region at the end of a tower, past its last known border.
 fn is_past_known_borders(stack: Stack, address: i128) -> Bool {
-  regions = stack.ascending()
-  borders = regions.flat_map(region => [region.start, region.end].filter_map(known => known?.value))
-  (regions[0].start is none and borders.all(border => address < border))
-    or (regions[regions.size - 1].end is none and borders.all(border => border <= address))
+  borders = stack.borders()
+  known = borders.filter_map(border => border)
+  (borders[0] is none and known.all(border => address < border))
+    or (borders[borders.size - 1] is none and known.all(border => border <= address))
 }
 
 fn misfit_problem(found: Misfit, section: Section, areas: [Area], map: MemoryMap) -> Problem {
@@ -87,6 +88,17 @@ fn misfit_problem(found: Misfit, section: Section, areas: [Area], map: MemoryMap
   }
 
   Problem { kind, message: "{subject} {what}", section }
+}
+
+fn obstacle_problem(obstacle: Obstacle, section: Section, digits: Int) -> Problem {
+  (kind, what): (Kind, Text) = match obstacle.part {
+    :start =>
+      (:overrun, "starts {size_text(obstacle.start - section.start)} before {obstacle.name}")
+    :end =>
+      (:overrun, "runs {size_text(section.end - obstacle.end)} past the end of {obstacle.name}")
+  }
+
+  Problem { kind, message: "{describe(section, digits)} {what}", section }
 }
 
 // A box is meant for a section if it has the section's name, or lists it as in ".text + .rodata".
@@ -215,6 +227,11 @@ fn leeway_problems(
   problems
 }
 
+fn unreported(sections: [Section], problems: [Problem]) -> List<Section> {
+  reported = Set.of(problems.filter_map(problem => problem.section))
+  sections.filter(section => not reported.has(section))
+}
+
 pub fn compare(map: MemoryMap, build: Build) -> Comparison {
   var areas = List<Area>()
   for index, stack in map.stacks { areas.append(areas_of(stack, index)) }
@@ -240,11 +257,20 @@ pub fn compare(map: MemoryMap, build: Build) -> Comparison {
 
   homes = find_homes(areas)
   problems.append(named_problems(build.sections, areas, homes, digits))
-  reported = Set.of(problems.filter_map(problem => problem.section))
-  unreported = placement.sections.filter(section => not reported.has(section))
-  for (problem, area) in leeway_problems(unreported, areas, homes, map) {
+  for (problem, area) in leeway_problems(
+    unreported(placement.sections, problems),
+    areas,
+    homes,
+    map,
+  ) {
     if problem.kind == :overrun { overrun.add(area) }
     problems.push(problem)
+  }
+
+  obstacles = find_obstacles(map)
+  for section in unreported(placement.sections, problems) {
+    obstacle = obstacles.first_where(obstacle => obstacle.is_hit_by(section)) else continue
+    problems.push(obstacle_problem(obstacle, section, digits))
   }
 
   var usages = List<Usage>()

@@ -130,6 +130,30 @@ test "a number that's set aside limits no section" {
   expect problems(".bss 0 0xFFE", drawing).is_empty()
 }
 
+const lone_border = `
+  0x8000 +-------+
+         | Stack |
+         +-------+-----+------+
+         | Data  |     | Heap |
+         |       |     +------+ 0x4000
+         |       |     | Log  |
+         +-------+-----+------+
+         | Low   |
+  0x0000 +-------+
+  `
+
+test "a section can't cross the only known border of a view" {
+  expect problems("a 0x3F00 0x100\nb 0x4000 1", lone_border).is_empty()
+  expect problems("a 0x3F00 0x101", lone_border)
+    == ["overrun: a at 0x3F00 to 0x4000 runs 1 B past the end of Log"]
+}
+
+test "a section can't cross the only known border of a tower that overlaps another" {
+  drawing = "+-----+ 0x200\n| RAM |\n+-----+ 0x0\n\n+-----+\n| DMA |\n+-----+ 0x100"
+  expect problems("a 0xFF 1\nb 0x100 1", drawing).is_empty()
+  expect problems("a 0xFF 2", drawing) == ["overrun: a at 0x00FF to 0x0100 starts 1 B before DMA"]
+}
+
 // The rest draws small towers and builds, and judges them by trying every place for every border.
 type Few = Int where 0 <= it <= 3
 type Offset = Int where 0 <= it <= 11

@@ -30,6 +30,12 @@ pub fn Stack.ascending(self) -> List<Region> {
   if @course.direction == :upward { @regions.reversed() } else { @regions }
 }
 
+// The address of each border that has a known one, from the lowest.
+pub fn Stack.borders(self) -> List<Amount?> {
+  regions = @ascending()
+  [regions[0].start?.value] + regions.map(region => region.end?.value)
+}
+
 // `set_aside` can't hold beside `others`, since it's out by `excess` bytes. If all of them are
 // exact numbers and not limits, so is the mistake.
 pub data Contradiction {
