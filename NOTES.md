@@ -54,8 +54,12 @@
   between them may overlap, and a section has to fit each that it touches.
 - A border that can't be deduced is shown as `?`, which isn't an error. The regions between two known
   borders are checked as one, with a note. So a section that isn't held to a box can pass there
-  although it may reach a gap whose place is unknown.
-- A section that's beyond a tower's last known border can't be checked, which fails the build.
+  although it may reach a gap whose place is unknown. It fails if one of its bytes is in a gap
+  wherever the borders are, as past `App max 4K` with `reserved` above it.
+- A section that's beyond a tower's last known border can't be checked, which fails the build unless
+  it's between the known borders of another tower, such as a view's parent.
+- Crossing a tower's only known border, and reaching a gap that has an unknown one, are looked for
+  last, in the sections that have no overrun or misplaced line. They mark no row.
 - A section has to be in a box that names it, if one does, where it runs or as its load image.
 - Sections and load images are held to their boxes in order of address, and then in the order they're
   listed. One that can't lie in its box is reported once, and doesn't limit those after it. Nor does

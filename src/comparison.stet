@@ -96,6 +96,7 @@ fn obstacle_problem(obstacle: Obstacle, section: Section, digits: Int) -> Proble
       (:overrun, "starts {size_text(obstacle.start - section.start)} before {obstacle.name}")
     :end =>
       (:overrun, "runs {size_text(section.end - obstacle.end)} past the end of {obstacle.name}")
+    :gap => (:misplaced, "has to reach a gap, which is drawn as {obstacle.name}")
   }
 
   Problem { kind, message: "{describe(section, digits)} {what}", section }

@@ -154,6 +154,45 @@ test "a section can't cross the only known border of a tower that overlaps anoth
   expect problems("a 0xFF 2", drawing) == ["overrun: a at 0x00FF to 0x0100 starts 1 B before DMA"]
 }
 
+const loose_gap = `
+  0x8000 +-------------+
+         | Data max 4K |
+         +-------------+
+         | reserved    |
+         +-------------+
+         | App max 4K  |
+  0x0000 +-------------+
+  `
+
+test "a section can't have a byte that's in a gap wherever the borders are" {
+  expect problems("a 0 0x1000\nb 0x7000 0x1000", loose_gap).is_empty()
+  expect problems("a 0 0x1001\nb 0x6FFF 2", loose_gap) == [
+    "misplaced: a at 0x0000 to 0x1000 has to reach a gap, which is drawn as reserved",
+    "misplaced: b at 0x6FFF to 0x7000 has to reach a gap, which is drawn as reserved",
+  ]
+}
+
+test "neighboring gaps count as one" {
+  drawing = """
+    0x8000 +-------------+
+           | Data max 4K |
+           +-------------+
+           | unused      |
+           +-------------+
+           | reserved    |
+           +-------------+
+           | App max 4K  |
+    0x0000 +-------------+
+    """
+  expect problems("a 0x4000 1", drawing)
+    == ["misplaced: a at 0x4000 to 0x4000 has to reach a gap, which is drawn as unused"]
+}
+
+test "a section that overruns its box into a gap keeps just that line" {
+  expect problems("app 0 0x1001", loose_gap)
+    == ["overrun: app at 0x0000 to 0x1000 runs at least 1 B past the end of App"]
+}
+
 // The rest draws small towers and builds, and judges them by trying every place for every border.
 type Few = Int where 0 <= it <= 3
 type Offset = Int where 0 <= it <= 11

@@ -40,7 +40,7 @@ spec fn is_true_of(refusal: Refusal, section: Held, layout: [i128]) -> Bool {
 }
 
 // The addresses that each point has to stay between.
-data Limits { lowest: List<i128>, highest: List<i128> } where lowest.size == highest.size
+pub data Limits { lowest: List<i128>, highest: List<i128> } where lowest.size == highest.size
 
 spec fn allows(limits: Limits, facts: [Fact], layout: [i128]) -> Bool {
   all_hold(facts, layout) and layout.size == limits.highest.size and every point in 0..layout.size {
@@ -73,6 +73,27 @@ fn Limits.settle(edit self, facts: [Fact]) -> Bool {
     if facts.all(fact => fact.is_met_by(@highest)) { return true }
     for fact in facts { @lower_for(fact) }
     for fact in reverse facts { @lower_for(fact) }
+  }
+}
+
+// Raises whichever of a fact's points is too low for the other.
+fn Limits.raise_for(edit self, fact: Fact) {
+  @lowest[fact.to] = max(@lowest[fact.to], @lowest[fact.from] + fact.least)
+  @lowest[fact.from] = max(@lowest[fact.from], @lowest[fact.to] - fact.most)
+}
+
+// Raises the lowest addresses until they're a layout too. They can't pass the highest, so it ends.
+fn Limits.lift(edit self, facts: [Fact]) {
+  proved require allows(self, facts, @highest)
+  claim every layout: [i128] {
+    allows(self, facts, layout) == allows(old self, facts, layout)
+  }
+
+  claim allows(self, facts, @highest) and allows(self, facts, @lowest)
+
+  while not facts.all(fact => fact.is_met_by(@lowest)) {
+    for fact in facts { @raise_for(fact) }
+    for fact in reverse facts { @raise_for(fact) }
   }
 }
 
@@ -134,10 +155,48 @@ fn Limits.hold(edit self, facts: [Fact], section: Held) -> Refusal? {
 }
 
 // A layout gives each point an address, and satisfies every fact.
-spec fn is_layout(point_count: Int, facts: [Fact], layout: [i128]) -> Bool {
+pub spec fn is_layout(point_count: Int, facts: [Fact], layout: [i128]) -> Bool {
   all_hold(facts, layout) and layout.size == point_count and every point in 0..layout.size {
     0 <= layout[point] <= if point == zero { 0 } else { address_space }
   }
+}
+
+// With the facts in the order of their borders, one sweep carries a limit along a whole tower.
+fn in_sweep_order(facts: [Fact]) -> List<Fact> { facts.sorted_by(fact => fact.to) }
+
+// Allows every layout. The facts have to agree with each other.
+fn Limits.new(point_count: Size, facts: [Fact]) -> Limits {
+  claim allows(result, facts, result.highest)
+  claim every layout: [i128] {
+    allows(result, facts, layout) == is_layout(point_count, facts, layout)
+  }
+
+  var limits = Limits {
+    lowest: List.filled(point_count, i128(0)),
+    highest: List.filled(point_count, address_space),
+  }
+
+  limits.highest[zero] = 0
+  if not limits.settle(facts) { panic("the facts that were kept agree with each other") }
+  limits
+}
+
+// The lowest and the highest address that each point can have.
+pub fn find_extremes(point_count: Size, facts: [Fact]) -> Limits {
+  claim is_layout(point_count, facts, result.lowest)
+    and is_layout(point_count, facts, result.highest)
+  claim every layout: [i128] {
+    if is_layout(point_count, facts, layout) {
+      every point in 0..point_count {
+        result.lowest[point] <= layout[point] <= result.highest[point]
+      }
+    }
+  }
+
+  ordered = in_sweep_order(facts)
+  var limits = Limits(point_count, ordered)
+  limits.lift(ordered)
+  limits
 }
 
 // The first `count` sections lie in their boxes, apart from those that were refused.
@@ -172,16 +231,8 @@ pub fn hold_in_order(point_count: Size, facts: [Fact], sections: [Held]) -> List
 
   claim are_true(point_count, facts, sections, result)
 
-  // With the facts in the order of their borders, one sweep carries a limit along a whole tower.
-  ordered = facts.sorted_by(fact => fact.to)
-  var limits = Limits {
-    lowest: List.filled(point_count, i128(0)),
-    highest: List.filled(point_count, address_space),
-  }
-
-  limits.highest[zero] = 0
-  if not limits.settle(ordered) { panic("the facts that were kept agree with each other") }
-  var refusals = List<Refusal?>()
+  ordered = in_sweep_order(facts)
+  var limits = Limits(point_count, ordered), refusals = List<Refusal?>()
   for done, section in sections {
     invariant refusals.size == done and allows(limits, ordered, limits.highest)
     invariant every layout: [i128] {

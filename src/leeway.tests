@@ -39,3 +39,5 @@ test "a section has to lie in all its boxes at once" {
   expect refusals([held(0, 25, [lower_two, bottom])]) == [:overrun(1, 2)]
   expect refusals([held(10, 11, [bottom, middle])]) == [:misplaced(1)]
 }
+
+expect find_extremes(5, tower) == Limits { lowest: [0, 0, 1, 9, 32], highest: [0, 0, 23, 31, 32] }
