@@ -253,6 +253,9 @@ fn Bounds.fix(edit self, from: Int, to: Int, distance: i128) {
   @limit(to, from, -distance)
 }
 
+pub fn Bounds.lowest(self, point: Int) -> i128 { -@most[point][0] }
+pub fn Bounds.highest(self, point: Int) -> i128 { @most[0][point] }
+
 pub fn Bounds.distance(self, from: Int, to: Int) -> i128? {
   if @most[from][to] == -@most[to][from] { @most[from][to] } else { none }
 }

@@ -1,0 +1,165 @@
+// Judges generated builds against generated families of towers, by the rules in NOTES.md.
+import ./comparison { compare }
+import ./diagram { read_diagram }
+import ./memory_map { deduce }
+import ./sections { read_build }
+import ./sketches { Bounds, Family, Few, Scene }
+
+type Choice = Int where 0 <= it <= 15
+type Nudge = Int where -2 <= it <= 4
+
+// A section that starts `nudge` bytes above a box. It's called .sn, or else has that box's name.
+data Listed { box: Choice, nudge: Nudge, extra: Few, name: Few?, load_box: Choice? }
+
+// A section or a load image. `run` is where the section runs.
+data Piece { name: Text, start: Int, end: Int, run: Int }
+
+// The boxes of a tower from one known border to the next.
+data Stretch { tower: Int, from: Int, to: Int, start: Int, end: Int }
+
+fn Stretch.has(self, address: Int) -> Bool { @start <= address < @end }
+fn Stretch.boxes(self) -> List<Int> { List.filled_by(@to - @from, step => @from + step) }
+
+type Model { scene: Scene, bounds: Bounds }
+
+fn Model.known_borders(self, index: Int) -> List<Int> {
+  tower = @scene.towers[index]
+  List
+    .filled_by(tower.borders.size, border => Int(border))
+    .filter(border => @bounds.distance(0, tower.point(border)) is not none)
+}
+
+fn Model.stretches(self) -> List<Stretch> {
+  var stretches = List<Stretch>()
+  for tower in @scene.reading_order() {
+    (known, borders) = (@known_borders(tower), @scene.towers[tower].borders)
+    for at in 1..known.size {
+      (from, to) = (known[at - 1], known[at])
+      stretches.push(Stretch { tower, from, to, start: borders[from], end: borders[to] })
+    }
+  }
+
+  stretches
+}
+
+fn Model.crosses_a_border(self, piece: Piece) -> Bool {
+  @scene.reading_order().any(tower => {
+    @known_borders(tower)
+      .any(border => piece.start < @scene.towers[tower].borders[border] < piece.end)
+  })
+}
+
+// Whether one of its bytes is in some neighboring gaps wherever the borders are.
+fn Model.reaches_a_gap(self, piece: Piece) -> Bool {
+  for index, tower in @scene.towers {
+    for from in 0..tower.parts.size {
+      for box in from..tower.parts.size {
+        if not @scene.is_gap(index, box) { break }
+        start = max(@bounds.highest(tower.point(from)), piece.start)
+        if start < min(@bounds.lowest(tower.point(box + 1)), piece.end) { return true }
+      }
+    }
+  }
+
+  false
+}
+
+fn Model.namers(self, stretch: Stretch, piece: Piece) -> List<Int> {
+  stretch.boxes().filter(box => @scene.towers[stretch.tower].name(box) == piece.name)
+}
+
+fn Model.is_away_from_home(self, piece: Piece, pieces: [Piece]) -> Bool {
+  homes = @stretches().filter(stretch => not @namers(stretch, piece).is_empty())
+  not homes.is_empty()
+    and not pieces.any(
+      other => other.name == piece.name and homes.any(home => home.has(other.start))
+    )
+}
+
+fn Model.can_hold(self, pieces: [Piece]) -> Bool {
+  var bounds = copy @bounds
+  for stretch in @stretches() {
+    for piece in pieces {
+      [box] = @namers(stretch, piece) else continue
+      if not stretch.has(piece.start) or (piece.start != piece.run and stretch.has(piece.run)) {
+        continue
+      }
+
+      bounds.limit(0, @scene.towers[stretch.tower].point(box), piece.start)
+      bounds.limit(@scene.towers[stretch.tower].point(box + 1), 0, -piece.end)
+    }
+  }
+
+  bounds.can_hold
+}
+
+fn owner_count(byte: Int, pieces: [Piece]) -> Int {
+  pieces.count(piece => piece.start <= byte < piece.end)
+}
+
+// The bytes used, and the room left.
+fn Model.usage(self, stretch: Stretch, pieces: [Piece]) -> (i128, i128) {
+  tower = @scene.towers[stretch.tower]
+  var used: i128 = 0, room: i128 = stretch.end - stretch.start
+  for byte in stretch.start..stretch.end {
+    if owner_count(byte, pieces) > 0 { used += 1 }
+  }
+
+  for box in stretch.boxes() {
+    if @scene.is_gap(stretch.tower, box) {
+      room -= @bounds.distance(tower.point(box), tower.point(box + 1)) else 0
+    }
+  }
+
+  (used, room - used)
+}
+
+fn Model.passes(self, pieces: [Piece]) -> Bool {
+  stretches = @stretches()
+  for piece in pieces {
+    if not stretches.any(stretch => stretch.has(piece.start)) { return false }
+    if @crosses_a_border(piece) or @reaches_a_gap(piece) { return false }
+    if owner_count(piece.start, pieces) > 1 or @is_away_from_home(piece, pieces) { return false }
+  }
+
+  @can_hold(pieces) and stretches.all(stretch => @usage(stretch, pieces).1 >= 0)
+}
+
+// Lists each section in turn, and keeps it if the build still passes.
+fn expect_verdicts(scene: Scene, sections: [Listed]) {
+  model = Model { scene, bounds: scene.bounds() }
+  map = deduce(read_diagram(scene.drawing()), scene.family.direction)
+  boxes = scene.towers.flat_map(tower => {
+    List.filled_by(
+      tower.parts.size,
+      box => (tower.name(box).words().list().join("_"), tower.borders[box]),
+    )
+  })
+
+  var accepted = List<Piece>(), accepted_lines = ""
+  for listed in sections {
+    (box_name, base) = boxes[listed.box % boxes.size]
+    name = if listed.name is some(number) { ".s{number}" } else { box_name }
+    (run, size) = (base + listed.nudge, listed.extra + 1)
+    load = boxes[(listed.load_box else listed.box) % boxes.size].1 + listed.nudge
+    lines = "{accepted_lines}{name} {run} {size} {load}\n"
+    pieces =
+      accepted + Set.of([run, load]).map(start => Piece { name, start, end: start + size, run })
+
+    comparison = compare(map, read_build(lines))
+    expect comparison.problems.is_empty() == model.passes(pieces)
+    expect comparison.usages.map(usage => (usage.used, usage.left))
+      == model.stretches().map(stretch => model.usage(stretch, pieces))
+    if comparison.problems.is_empty() {
+      accepted = pieces
+      accepted_lines = lines
+    }
+  }
+}
+
+test "a build passes just when the rules allow, with views, gaps and unknown ends" (
+  family: Family,
+  sections: [Listed; 8],
+) {
+  expect_verdicts(Scene(family, 2, 1), sections)
+}
