@@ -1,50 +1,11 @@
 // Compares a build's sections with a memory map.
 import ./amounts { address_text, size_text }
+import ./areas { Area, find_areas }
 import ./fit { Misfit, Placement, Span, misfit }
 import ./leeway { Ends, Held, hold_in_order }
 import ./memory_map { MemoryMap, Region, Stack }
 import ./obstacles { Obstacle, find_obstacles }
 import ./sections { Build, Section }
-
-// The regions of a tower between two borders whose addresses are known, in ascending order. There
-// are several if the borders between them aren't known, as with a heap that grows toward a stack.
-// `position` is where the lowest is drawn in its stack, and `points` are the solver's for its
-// borders.
-pub data Area { stack: Size, position: Size, regions: List<Region>, points: List<Size>, span: Span }
-
-pub fn Area.name(self) -> Text { @regions.map(region => region.name).join(" + ") }
-
-// Gaps of known size are no use to a build, even if it isn't known where they lie.
-fn Area.capacity(self) -> i128 {
-  gaps = @regions.filter(region => region.is_gap).sum(region => i128(region.size?.value else 0))
-  @span.end - @span.start - gaps
-}
-
-fn areas_of(stack: Stack, index: Size) -> List<Area> {
-  var areas = List<Area>(), first = 0
-  regions = stack.ascending()
-  for at, region in regions {
-    end = region.end else continue
-    if regions[first].start is some(start) {
-      members = regions[first..at + 1]
-      areas.push(Area {
-        stack: index,
-        position: if stack.course.direction == :upward { regions.size - 1 - first } else { first },
-        regions: members,
-        points: stack.points[first..at + 2],
-        span: Span {
-          start: start.value,
-          end: end.value,
-          is_gap: members.all(member => member.is_gap),
-        },
-      })
-    }
-
-    first = at + 1
-  }
-
-  areas
-}
 
 pub type Kind = overrun | overlap | misplaced | unchecked
 
@@ -234,8 +195,7 @@ fn unreported(sections: [Section], problems: [Problem]) -> List<Section> {
 }
 
 pub fn compare(map: MemoryMap, build: Build) -> Comparison {
-  var areas = List<Area>()
-  for index, stack in map.stacks { areas.append(areas_of(stack, index)) }
+  areas = find_areas(map)
   spans = areas.map(area => area.span)
   placement = Placement(build.sections)
   digits = map.address_digits

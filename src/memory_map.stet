@@ -25,13 +25,37 @@ pub data Stack {
   regions: List<Region>,
   points: List<Size>,
 }
+  where regions.size > 0 and points.size == regions.size + 1 and every box in 1..regions.size {
+    if course.direction == :upward {
+      regions[box].end?.value == regions[box - 1].start?.value
+    } else {
+      regions[box - 1].end?.value == regions[box].start?.value
+    }
+  }
+
+// Ranks count a tower's regions and borders from the lowest address.
+pub spec fn Stack.region(self, rank: Int) -> Region {
+  inside = max(0, min(rank, @regions.size - 1))
+  @regions[if @course.direction == :upward { @regions.size - 1 - inside } else { inside }]
+}
+
+pub spec fn Stack.border(self, rank: Int) -> Amount? {
+  claim if 0 <= rank < @regions.size { result == @region(rank).start?.value }
+
+  if rank <= 0 { @region(0).start?.value } else { @region(rank - 1).end?.value }
+}
 
 pub fn Stack.ascending(self) -> List<Region> {
+  claim result.size == @regions.size and every rank, region in result { region == @region(rank) }
+
   if @course.direction == :upward { @regions.reversed() } else { @regions }
 }
 
 // The address of each border that has a known one, from the lowest.
 pub fn Stack.borders(self) -> List<Amount?> {
+  claim result.size == @regions.size + 1
+    and every rank, border in result { border == @border(rank) }
+
   regions = @ascending()
   [regions[0].start?.value] + regions.map(region => region.end?.value)
 }

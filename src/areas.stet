@@ -1,0 +1,108 @@
+// Divides a map's towers at the borders whose addresses are known.
+import ./fit { Span }
+import ./memory_map { MemoryMap, Region, Stack }
+
+// The regions of a tower between two borders whose addresses are known, in ascending order. There
+// are several if the borders between them aren't known, as with a heap that grows toward a stack.
+// `position` is where the lowest is drawn in its stack, and `points` are the solver's for its
+// borders.
+pub data Area { stack: Size, position: Size, regions: List<Region>, points: List<Size>, span: Span }
+
+pub fn Area.name(self) -> Text { @regions.map(region => region.name).join(" + ") }
+
+// Gaps of known size are no use to a build, even if it isn't known where they lie.
+pub fn Area.capacity(self) -> i128 {
+  gaps = @regions.filter(region => region.is_gap).sum(region => i128(region.size?.value else 0))
+  @span.end - @span.start - gaps
+}
+
+// The rank of its lowest region.
+spec fn Area.rank(self, stack: Stack) -> Int {
+  if stack.course.direction == :upward {
+    stack.regions.size - 1 - @position
+  } else {
+    Int(@position)
+  }
+}
+
+// An area is all that lies between two known borders of a tower, with no known border inside it.
+pub spec fn Area.is_of(self, stack: Stack) -> Bool {
+  (first, last) = (@rank(stack), @rank(stack) + @regions.size)
+  0 <= first < last <= stack.regions.size
+    and (every member, region in @regions { region == stack.region(first + member) })
+    and @points == stack.points[first..last + 1]
+    and stack.border(first) == @span.start
+    and stack.border(last) == @span.end
+    and (every inner in first + 1..last { stack.border(inner) is none })
+    and @span.is_gap == every region in @regions { region.is_gap }
+}
+
+pub spec fn Area.has_rank(self, stack: Stack, rank: Int) -> Bool {
+  @is_of(stack) and @rank(stack) <= rank < @rank(stack) + @regions.size
+}
+
+// Every region that's between two known borders is in one of the areas.
+pub spec fn cover(areas: [Area], stack: Stack) -> Bool {
+  every rank in 0..stack.regions.size {
+    if (any low in 0..rank + 1 { stack.border(low) is not none })
+        and (any high in rank + 1..stack.regions.size + 1 { stack.border(high) is not none }) {
+      any area in areas { area.has_rank(stack, rank) }
+    }
+  }
+}
+
+fn areas_of(stack: Stack, index: Size) -> List<Area> {
+  claim every area in result { area.stack == index and area.is_of(stack) }
+  claim cover(result, stack)
+
+  var areas = List<Area>(), first = 0
+  regions = stack.ascending()
+  for at, region in regions {
+    invariant 0 <= first <= at and (first == 0 or stack.border(first) is not none)
+    invariant every inner in first + 1..at + 1 { stack.border(inner) is none }
+    invariant every area in areas { area.stack == index and area.is_of(stack) }
+    invariant every rank in 0..first {
+      if any low in 0..rank + 1 { stack.border(low) is not none } {
+        any area in areas { area.has_rank(stack, rank) }
+      }
+    }
+
+    end = region.end else continue
+    if regions[first].start is some(start) {
+      members = regions[first..at + 1]
+      areas.push(Area {
+        stack: index,
+        position: if stack.course.direction == :upward { regions.size - 1 - first } else { first },
+        regions: members,
+        points: stack.points[first..at + 2],
+        span: Span {
+          start: start.value,
+          end: end.value,
+          is_gap: members.all(member => member.is_gap),
+        },
+      })
+    }
+
+    first = at + 1
+  }
+
+  areas
+}
+
+pub spec fn are_areas_of(areas: [Area], stacks: [Stack]) -> Bool {
+  (every area in areas { stacks.get(area.stack) is some(stack) and area.is_of(stack) })
+    and every stack in stacks { cover(areas, stack) }
+}
+
+pub fn find_areas(map: MemoryMap) -> List<Area> {
+  claim are_areas_of(result, map.stacks)
+
+  var areas = List<Area>()
+  for index, stack in map.stacks {
+    invariant are_areas_of(areas, map.stacks[..index])
+
+    areas.append(areas_of(stack, index))
+  }
+
+  areas
+}
