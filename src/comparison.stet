@@ -1,10 +1,13 @@
 // Compares a build's sections with a memory map.
 import ./amounts { address_text, size_text }
 import ./areas { Area, find_areas }
-import ./fit { Misfit, Placement, Span, misfit }
-import ./leeway { Ends, Held, hold_in_order }
+import ./clearance { is_clear, what_fits_is_clear }
+import ./fit {
+  Misfit, Placement, Span, are_apart, covered_count, fits, misfit, order_is_not_counted,
+}
+import ./leeway { Ends, Held, has_all, hold_in_order, is_layout, lies_in }
 import ./memory_map { MemoryMap, Region, Stack }
-import ./obstacles { Obstacle, find_obstacles }
+import ./obstacles { Obstacle, find_obstacles, misses_all }
 import ./sections { Build, Section }
 
 pub type Kind = overrun | overlap | misplaced | unchecked
@@ -61,6 +64,21 @@ fn obstacle_problem(obstacle: Obstacle, section: Section, digits: Int) -> Proble
   }
 
   Problem { kind, message: "{describe(section, digits)} {what}", section }
+}
+
+fn obstacle_problems(sections: [Section], obstacles: [Obstacle], digits: Int) -> List<Problem> {
+  claim result.is_empty() == every section in sections { misses_all(section, obstacles) }
+
+  var problems = List<Problem>()
+  for done, section in sections {
+    invariant problems.is_empty()
+      == every earlier in sections[..done] { misses_all(earlier, obstacles) }
+
+    obstacle = obstacles.first_where(obstacle => obstacle.is_hit_by(section)) else continue
+    problems.push(obstacle_problem(obstacle, section, digits))
+  }
+
+  problems
 }
 
 // A box is meant for a section if it has the section's name, or lists it as in ".text + .rodata".
@@ -147,6 +165,15 @@ fn holders_of(section: Section, areas: [Area], homes: Homes) -> List<Home> {
   holders.sorted_by(home => areas[home.area].span.end - areas[home.area].span.start)
 }
 
+spec fn lies_in_all(section: Section, boxes: [Home], areas: [Area], layout: [i128]) -> Bool {
+  every box in boxes {
+    areas.get(box.area) is some(area)
+      and area.points.get(box.member) is some(low)
+      and area.points.get(box.member + 1) is some(high)
+      and lies_in(section.start, section.end, Ends { low, high }, layout)
+  }
+}
+
 // A problem for each section that can't lie in its box however the unknown borders are placed, with
 // the index of that box's area. The sections are in order of address.
 fn leeway_problems(
@@ -155,8 +182,22 @@ fn leeway_problems(
   homes: Homes,
   map: MemoryMap,
 ) -> List<(Problem, Size)> {
+  claim if any layout: [i128] { is_layout(map.point_count, map.kept, layout) } {
+    result.is_empty() == any layout: [i128] {
+      is_layout(map.point_count, map.kept, layout) and every section in sections {
+        lies_in_all(section, holders_of(section, areas, homes), areas, layout)
+      }
+    }
+  }
+
   var named = List<(Section, List<Home>)>(), held = List<Held>()
-  for section in sections {
+  for done, section in sections {
+    invariant every layout: [i128] {
+      (every one in held { has_all(one, layout) }) == every earlier in sections[..done] {
+        lies_in_all(earlier, holders_of(earlier, areas, homes), areas, layout)
+      }
+    }
+
     holders = holders_of(section, areas, homes)
     if holders.is_empty() { continue }
     held.push(Held {
@@ -170,7 +211,10 @@ fn leeway_problems(
 
   if held.is_empty() { return [] }
   var problems = List<(Problem, Size)>()
-  for index, refusal in hold_in_order(map.point_count, map.kept, held) {
+  refusals = hold_in_order(map.point_count, map.kept, held)
+  for index, refusal in refusals {
+    invariant problems.is_empty() == every earlier in refusals[..index] { earlier is none }
+
     (section, holders) = named[index]
     match refusal {
       none => {}
@@ -190,18 +234,56 @@ fn leeway_problems(
 }
 
 fn unreported(sections: [Section], problems: [Problem]) -> List<Section> {
+  claim if problems.is_empty() { result == sections }
+
   reported = Set.of(problems.filter_map(problem => problem.section))
   sections.filter(section => not reported.has(section))
 }
 
+// The room left is the size, less the gaps of known size, less each byte that's covered.
+spec fn Usage.is_of(self, area: Area, sections: [Section]) -> Bool {
+  gaps = area.regions.filter(region => region.is_gap).sum(gap => gap.size?.value else 0)
+  @area == area
+    and @used == covered_count(sections, area.span.start, area.span.end)
+    and @left == area.span.end - area.span.start - gaps - @used
+}
+
 pub fn compare(map: MemoryMap, build: Build) -> Comparison {
+  // No build passes with a section that crosses a known border, is in a gap or outside the map, or
+  // shares a byte with another.
+  claim if result.problems.is_empty() {
+    are_apart(build.sections) and every section in build.sections { is_clear(section, map) }
+  }
+
+  spec all_areas = find_areas(map)
+  spec all_homes = find_homes(all_areas)
+  claim result.usages.size == all_areas.size
+    and every index, usage in result.usages { usage.is_of(all_areas[index], build.sections) }
+
+  // A build passes just when it breaks none of the rules.
+  claim result.problems.is_empty()
+    == (are_apart(build.sections)
+      and (every section in build.sections {
+        fits(section, all_areas.map(area => area.span)) and misses_all(section, find_obstacles(map))
+      })
+      and (every usage in result.usages { usage.left >= 0 or usage.area.span.is_gap })
+      and named_problems(build.sections, all_areas, all_homes, map.address_digits).is_empty()
+      and any layout: [i128] {
+        is_layout(map.point_count, map.kept, layout) and every section in build.sections {
+          lies_in_all(section, holders_of(section, all_areas, all_homes), all_areas, layout)
+        }
+      })
+
   areas = find_areas(map)
   spans = areas.map(area => area.span)
   placement = Placement(build.sections)
   digits = map.address_digits
 
   var problems = List<Problem>(), overrun = Set<Size>()
-  for section in placement.sections {
+  for done, section in placement.sections {
+    invariant problems.is_empty()
+      == every earlier in placement.sections[..done] { fits(earlier, spans) }
+
     found = misfit(section, spans) else continue
     if found is :runs_past(index) { overrun.add(index) }
     problems.push(misfit_problem(found, section, areas, map))
@@ -218,6 +300,11 @@ pub fn compare(map: MemoryMap, build: Build) -> Comparison {
 
   homes = find_homes(areas)
   problems.append(named_problems(build.sections, areas, homes, digits))
+  spec placed = problems.is_empty()
+  prove placed
+    == (are_apart(build.sections)
+      and (every section in build.sections { fits(section, spans) })
+      and named_problems(build.sections, areas, homes, digits).is_empty())
   for (problem, area) in leeway_problems(
     unreported(placement.sections, problems),
     areas,
@@ -229,13 +316,32 @@ pub fn compare(map: MemoryMap, build: Build) -> Comparison {
   }
 
   obstacles = find_obstacles(map)
-  for section in unreported(placement.sections, problems) {
-    obstacle = obstacles.first_where(obstacle => obstacle.is_hit_by(section)) else continue
-    problems.push(obstacle_problem(obstacle, section, digits))
+  spec held = problems.is_empty()
+  prove held
+    == (placed and any layout: [i128] {
+      is_layout(map.point_count, map.kept, layout) and every section in build.sections {
+        lies_in_all(section, holders_of(section, areas, homes), areas, layout)
+      }
+    })
+
+  problems.append(obstacle_problems(unreported(placement.sections, problems), obstacles, digits))
+
+  spec passed = problems.is_empty()
+  prove passed == (held and every section in build.sections { misses_all(section, obstacles) })
+  prove every section in build.sections {
+    if passed { is_clear(section, map) }
+  } by {
+    what_fits_is_clear(section, areas, map)
   }
 
   var usages = List<Usage>()
   for index, area in areas {
+    invariant usages.size == index
+      and every done, usage in usages { usage.is_of(areas[done], build.sections) }
+    invariant problems.is_empty()
+      == (passed and every usage in usages { usage.left >= 0 or usage.area.span.is_gap })
+
+    proof order_is_not_counted(placement.sections, build.sections, area.span.start, area.span.end)
     used = placement.used(area.span)
     left = area.capacity() - used
     is_crowded = left < 0 and not area.span.is_gap

@@ -12,7 +12,7 @@ pub fn Span.has(self, address: Amount) -> Bool { @start <= address < @end }
 pub type Misfit = in_gap(Size) | runs_past(Size) | starts_before(Size) | outside
 
 // Some region holds all of the section, no border cuts it, and none of it is in a gap.
-spec fn fits(section: Section, spans: [Span]) -> Bool {
+pub spec fn fits(section: Section, spans: [Span]) -> Bool {
   (any span in spans { span.start <= section.start and section.end <= span.end })
     and every span in spans {
       not (section.start < span.start < section.end)
@@ -58,12 +58,19 @@ pub type Placement { pub readonly sections: List<Section> }
 
 pub fn Placement.new(sections: [Section]) -> Placement {
   claim is_permutation(result.sections, sections)
+  claim are_apart(result.sections) == are_apart(sections)
 
   Placement { sections: sections.sorted_by(section => section.start) }
 }
 
 spec fn share_a_byte(one: Section, other: Section) -> Bool {
   max(one.start, other.start) < min(one.end, other.end)
+}
+
+pub spec fn are_apart(sections: [Section]) -> Bool {
+  every i in 0..sections.size {
+    every j in 0..i { not share_a_byte(sections[j], sections[i]) }
+  }
 }
 
 // Pairs each section that begins inside earlier ones with the one of those that reaches farthest.
@@ -73,11 +80,7 @@ pub fn Placement.overlaps(self) -> List<(Size, Size)> {
     pair.0 < pair.1 < @sections.size and share_a_byte(@sections[pair.0], @sections[pair.1])
   }
 
-  claim if result.is_empty() {
-    every i in 0..@sections.size {
-      every j in 0..i { not share_a_byte(@sections[j], @sections[i]) }
-    }
-  }
+  claim result.is_empty() == are_apart(@sections)
 
   var pairs = List<(Size, Size)>(), farthest = 0
   for index in 1..@sections.size {
@@ -98,7 +101,7 @@ spec fn is_covered(sections: [Section], byte: Int) -> Bool {
 }
 
 // Counts, one at a time, the bytes from `start` up to `end` that are in some section.
-spec fn covered_count(sections: [Section], start: Int, end: Int) -> Int {
+pub spec fn covered_count(sections: [Section], start: Int, end: Int) -> Int {
   decreases max(end - start, 0)
 
   if end <= start { return 0 }
@@ -112,6 +115,14 @@ proof fn count_over_section(sections: [Section], index: Int, start: Int, from: I
   decreases to - from
 
   if from < to { count_over_section(sections, index, start, from, to - 1) }
+}
+
+pub proof fn order_is_not_counted(one: [Section], other: [Section], start: Int, end: Int) {
+  require is_permutation(one, other)
+  claim covered_count(one, start, end) == covered_count(other, start, end)
+  decreases max(end - start, 0)
+
+  if start < end { order_is_not_counted(one, other, start, end - 1) }
 }
 
 // How many of a span's bytes are in at least one section.

@@ -12,7 +12,7 @@ pub data Held { start: Amount, end: Amount, boxes: List<Ends> } where start < en
 // `box` is an index into a section's boxes.
 pub type Refusal = misplaced(box: Size) | overrun(box: Size, excess: i128)
 
-spec fn lies_in(start: Int, end: Int, box: Ends, layout: [i128]) -> Bool {
+pub spec fn lies_in(start: Int, end: Int, box: Ends, layout: [i128]) -> Bool {
   box.low < layout.size
     and box.high < layout.size
     and layout[box.low] <= start
@@ -23,7 +23,7 @@ spec fn has_first_byte(section: Held, layout: [i128]) -> Bool {
   every box in section.boxes { lies_in(section.start, section.start + 1, box, layout) }
 }
 
-spec fn has_all(section: Held, layout: [i128]) -> Bool {
+pub spec fn has_all(section: Held, layout: [i128]) -> Bool {
   every box in section.boxes { lies_in(section.start, section.end, box, layout) }
 }
 

@@ -103,6 +103,7 @@ pub spec fn is_unobstructed(section: Section, stack: Stack, map: MemoryMap) -> B
 }
 
 pub fn find_obstacles(map: MemoryMap) -> List<Obstacle> {
+  claim any layout: [i128] { is_layout(map.point_count, map.kept, layout) }
   claim every section: Section {
     if misses_all(section, result) {
       every stack in map.stacks { is_unobstructed(section, stack, map) }

@@ -1,0 +1,130 @@
+// Where a section may be, in terms of the numbers that the tables show. Only claims use this.
+import ./areas { Area, are_areas_of, cover }
+import ./fit { fits }
+import ./memory_map { MemoryMap, Stack }
+import ./obstacles { can_be_outside, is_unobstructed }
+import ./sections { Section }
+
+// The section is between two known borders of some tower.
+spec fn is_in_map(section: Section, map: MemoryMap) -> Bool {
+  any stack in map.stacks {
+    any low in 0..stack.regions.size {
+      any high in low + 1..stack.regions.size + 1 {
+        stack.border(low) is some(start)
+          and start <= section.start
+          and stack.border(high) is some(end)
+          and section.end <= end
+      }
+    }
+  }
+}
+
+spec fn crosses_no_border(section: Section, stack: Stack) -> Bool {
+  every rank in 0..stack.regions.size + 1 {
+    if stack.border(rank) is some(border) { not (section.start < border < section.end) }
+  }
+}
+
+// None of its bytes is in a gap whose borders are known, or in another wherever its borders are.
+spec fn is_in_no_gap(section: Section, stack: Stack, map: MemoryMap) -> Bool {
+  every rank in 0..stack.regions.size {
+    if stack.region(rank).is_gap {
+      if stack.border(rank) is some(start) and stack.border(rank + 1) is some(end) {
+        section.end <= start or end <= section.start
+      } else {
+        every byte in section.start..section.end { can_be_outside(byte, stack, rank, map) }
+      }
+    }
+  }
+}
+
+pub spec fn is_clear(section: Section, map: MemoryMap) -> Bool {
+  is_in_map(section, map) and every stack in map.stacks {
+    crosses_no_border(section, stack) and is_in_no_gap(section, stack, map)
+  }
+}
+
+spec fn respects(section: Section, areas: [Area]) -> Bool {
+  every area in areas {
+    not (section.start < area.span.start < section.end)
+      and not (section.start < area.span.end < section.end)
+      and (if area.span.is_gap {
+        area.span.end <= section.start or section.end <= area.span.start
+      })
+  }
+}
+
+// A known border is at one end of an area, unless it's its tower's only one.
+proof fn border_is_respected(section: Section, areas: [Area], stack: Stack, rank: Int, other: Int) {
+  require cover(areas, stack) and respects(section, areas)
+  require 0 <= rank <= stack.regions.size and 0 <= other <= stack.regions.size
+  claim if other != rank
+      and stack.border(other) is not none
+      and stack.border(rank) is some(border) {
+    not (section.start < border < section.end)
+  }
+
+  prove if other != rank and stack.border(other) is not none and stack.border(rank) is not none {
+    any area in areas {
+      area.has_rank(stack, if other < rank { rank - 1 } else { rank })
+    }
+  }
+}
+
+// A gap whose borders are both known is an area by itself.
+proof fn gap_is_respected(section: Section, areas: [Area], stack: Stack, rank: Int) {
+  require cover(areas, stack) and respects(section, areas) and 0 <= rank < stack.regions.size
+  claim if stack.region(rank).is_gap
+      and stack.border(rank) is some(start)
+      and stack.border(rank + 1) is some(end) {
+    section.end <= start or end <= section.start
+  }
+
+  prove if stack.border(rank) is not none and stack.border(rank + 1) is not none {
+    any area in areas { area.has_rank(stack, rank) }
+  }
+}
+
+proof fn tower_is_respected(section: Section, areas: [Area], stack: Stack, map: MemoryMap) {
+  require cover(areas, stack) and respects(section, areas) and is_unobstructed(section, stack, map)
+  claim crosses_no_border(section, stack) and is_in_no_gap(section, stack, map)
+
+  prove every rank in 0..stack.regions.size + 1 {
+    every other in 0..stack.regions.size + 1 {
+      if other != rank and stack.border(other) is not none and stack.border(rank) is some(border) {
+        not (section.start < border < section.end)
+      }
+    }
+  } by {
+    border_is_respected(section, areas, stack, rank, other)
+  }
+
+  prove every rank in 0..stack.regions.size {
+    if stack.region(rank).is_gap
+        and stack.border(rank) is some(start)
+        and stack.border(rank + 1) is some(end) {
+      section.end <= start or end <= section.start
+    }
+  } by {
+    gap_is_respected(section, areas, stack, rank)
+  }
+}
+
+pub proof fn what_fits_is_clear(section: Section, areas: [Area], map: MemoryMap) {
+  require are_areas_of(areas, map.stacks) and fits(section, areas.map(area => area.span))
+  require every stack in map.stacks { is_unobstructed(section, stack, map) }
+  claim is_clear(section, map)
+
+  prove every index, area in areas { areas.map(each => each.span)[index] == area.span }
+  prove respects(section, areas)
+  prove any area in areas {
+    area.span.start <= section.start and section.end <= area.span.end
+  }
+
+  prove is_in_map(section, map)
+  prove every stack in map.stacks {
+    crosses_no_border(section, stack) and is_in_no_gap(section, stack, map)
+  } by {
+    tower_is_respected(section, areas, stack, map)
+  }
+}
