@@ -44,7 +44,37 @@ fn load<T: Owned>(file: cli.FileOrDash, parse: fn(Str) -> T fails Unreadable) ->
   }
 }
 
+spec fn found_nothing_wrong() -> Bool {
+  (every deduce(_, _) returned map { map.contradictions.is_empty() })
+    and every compare(_, _) returned found { found.problems.is_empty() }
+}
+
 fn run(options: Options) -> u8 {
+  // It exits with 0 or 1 only once the map is worked out, and any build is compared with it.
+  claim before deduce(diagram, _) {
+    any read_diagram(_) returned read { identical(read, diagram) }
+  }
+
+  claim before compare(map, build) {
+    (any deduce(_, _) returned deduced { identical(deduced, map) })
+      and any read_build(_) returned read { identical(read, build) }
+  }
+
+  claim if succeeds {
+    deduce returned _ and (compare returned _) == (options.sections is not none)
+  }
+
+  // The report is of what was found.
+  claim before report.render(map, comparison, _) {
+    (every deduce(_, _) returned deduced { identical(deduced, map) })
+      and every compare(_, _) returned found { identical(some(found), comparison) }
+  }
+
+  // It exits with 0 only if there's no contradiction and no problem, and with 1 only if there is.
+  claim if succeeds {
+    result == 3 or result == if found_nothing_wrong() { 0 } else { 1 }
+  }
+
   if options.diagram.file() is none and options.sections is some(file) and file.file() is none {
     fail BadInput { message: "only one of DIAGRAM and SECTIONS can be standard input" }
   }
@@ -70,6 +100,9 @@ fn run(options: Options) -> u8 {
 }
 
 fn main() -> u8 {
+  claim every run(_) returned code { result == code }
+  claim if run failed _ { result == 2 }
+
   options = cli.read<Options>("memmap") catch e { return cli.report(e) }
   run(options) catch e { io.report(2, "memmap: {system.unquoted_line(e.message)}") }
 }

@@ -102,6 +102,8 @@ fn contradiction_text(found: Contradiction) -> Text {
 }
 
 fn verdict(map: MemoryMap) -> Text {
+  claim result.starts_with("The diagram adds up") == map.contradictions.is_empty()
+
   if not map.contradictions.is_empty() {
     count = map.contradictions.size.with_noun("contradiction", "contradictions")
     return "The diagram has {count}. The tables leave out the number that each begins with.\n"
@@ -138,6 +140,10 @@ fn build_notes(comparison: Comparison) -> Text {
 }
 
 fn build_verdict(comparison: Comparison, map: MemoryMap) -> Text {
+  claim result.starts_with("The build fits") == comparison.problems.is_empty()
+  claim (result == "The build fits.\n")
+    == (comparison.problems.is_empty() and map.contradictions.is_empty())
+
   count = comparison.problems.size
   if count > 0 {
     return "The build has {count.with_noun("problem", "problems")}.\n"
@@ -151,6 +157,11 @@ fn build_verdict(comparison: Comparison, map: MemoryMap) -> Text {
 }
 
 pub fn render(map: MemoryMap, comparison: Comparison?, explains: Bool) -> Text {
+  // The report ends with the verdicts.
+  claim result.ends_with(
+    verdict(map) + if comparison is some(found) { build_verdict(found, map) } else { "" }
+  )
+
   var paragraphs = List<Text>()
   if explains {
     paragraphs.push(map.readings.map(reason => "{reason_line(reason)}\n").join(""))
