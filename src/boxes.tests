@@ -79,3 +79,6 @@ test "gaps are marked by a word or by hatching" {
 expect contents("App 0x08000000").notes.size == 1
 expect contents("App size 0x00008000").notes.is_empty()
 expect contents("99999999 x 9 TB") fails Unreadable { .. }
+
+expect contents(each("reserved space", "Unused area", "reserved / unused", "XXX")).is_gap
+expect contents("Boot v 2").name == "Boot v 2"

@@ -193,6 +193,43 @@ test "a section that overruns its box into a gap keeps just that line" {
     == ["overrun: app at 0x0000 to 0x1000 runs at least 1 B past the end of App"]
 }
 
+test "a gap with one known border has at least its least size" {
+  drawing =
+    "+-------------+ 0x2000\n| App         |\n+-------------+\n| gap, min 1K |\n+-------------+ 0x0"
+  expect problems("a 0x400 1", drawing).is_empty()
+  expect problems("a 0x3FF 1", drawing)
+    == ["misplaced: a at 0x03FF to 0x03FF has to reach a gap, which is drawn as gap"]
+}
+
+test "only what's past a tower's unknown end is unchecked" {
+  drawing = "+---+ 0x300\n| C |\n+---+ 0x200\n| B |\n+---+"
+  expect problems("a 0x1FF 1\nb 0x300 1", drawing) == [
+    "unchecked: a at 0x01FF to 0x01FF isn't between two borders that the diagram fixes",
+    "misplaced: b at 0x0300 to 0x0300 is outside the map",
+  ]
+}
+
+test "a section that's too large for a box with known borders is reported once" {
+  expect problems("boot 0x100 0x301")
+    == ["overrun: boot at 0x0100 to 0x0400 runs 1 B past the end of Boot"]
+}
+
+// These two are open questions in NOTES.md.
+test "of several sections with one name, only one has to be in a box that names it" {
+  expect problems(".text 0x400 4\n.text 0x100 4").is_empty()
+}
+
+test "a section may be in the wrong part of a view if the parent names it too" {
+  drawing = """
+    0x200 +---------+-----+---------+
+          | .text   |     | .rodata |
+          | .rodata |     +---------+ 0x100
+          |         |     | .text   |
+    0x000 +---------+-----+---------+
+    """
+  expect problems(".text 0x100 4", drawing).is_empty()
+}
+
 // The rest draws small towers and builds, and judges them by trying every place for every border.
 type Few = Int where 0 <= it <= 3
 type Offset = Int where 0 <= it <= 11

@@ -53,3 +53,35 @@ test "a view runs like its parent" {
     `
   expect courses(text) == [(:downward, :addresses), (:downward, :link)]
 }
+
+test "addresses decide before offsets do" {
+  expect courses(tower(["0x3000  +0x0", "", "0x1000  +0x2000"])) == [(:upward, :addresses)]
+}
+
+test "an address beside a box is compared with the one on its border" {
+  expect courses("+---+ 0x100\n| A | 0x1FF\n+---+") == [(:downward, :addresses)]
+}
+
+test "words count up to one row from an end of the tower" {
+  (row, direction) = each(
+    (0, Direction.upward),
+    (1, :upward),
+    (2, :upward),
+    (4, :downward),
+    (5, :downward),
+    (6, :downward),
+  )
+  var rows: List<Text> = ["", "+---+", "| A |", "+---+ 0x100", "| B |", "+---+", ""]
+  rows[row].add(" high addresses")
+  expect courses(rows.join("\n")) == [(direction, :words)]
+}
+
+test "words or towers that disagree settle nothing" {
+  expect courses(tower(["high addresses", "0x8000", "high addresses"])) fails Unreadable { .. }
+  others = tower(["0x0", "0x1000"]) + "\n" + tower(["0x1000", "0x0"])
+  expect courses(others + "\n" + tower(["", "0x8000", ""])) fails Unreadable { .. }
+}
+
+test "a lone address beside the bottom box is its base" {
+  expect courses("+---+\n| A |\n+---+\n| B | 0x8000\n+---+") == [(:upward, :base)]
+}

@@ -110,3 +110,13 @@ test "a count is told apart from an address with no prefix" {
 }
 
 expect attached("+---+\n| A | 99999999 banks of 9 TB\n+---+") fails Unreadable { .. }
+
+test "a number just below a tower doesn't belong to one that's farther away" {
+  text = """
+    +---+            +---+
+    | A |            | B |
+    +---+            |   |
+          0x50       +---+
+    """
+  expect attached(text).labels.is_empty() and attached(text).notes.size == 1
+}

@@ -2,6 +2,42 @@ import ./diagram { read_diagram }
 import ./memory_map { deduce }
 import ./sketches { Bounds, Family, Scene }
 
+fn report_on(drawing: Str) -> Text { render(deduce(read_diagram(drawing), none), none, false) }
+
+fn has_row(drawing: Str, row: Str) -> Bool {
+  report_on(drawing).lines().any(line => line.words().list().join(" ") == row)
+}
+
+test "a number that's only a limit, or was set aside, has a star" {
+  size = each("min 256B", "max 256B", "255B")
+  expect has_row(
+    "+------------+ 0x1FF\n| A {size.pad_end(8)} |\n+------------+ 0x100",
+    "A 0x0100 0x01FF 256 B*",
+  )
+}
+
+test "addresses have just the digits that the last byte needs" {
+  expect has_row("+---+ 0xFFFF\n| A |\n+---+ 0x0", "A 0x0000 0xFFFF 64 KiB*")
+}
+
+test "only exact numbers with an address, one byte out, hint at a mixed-up last byte" {
+  (top, size, has_hint) = each(
+    ("0x200", "257B", true),
+    ("0x200", "258B", false),
+    ("0x200", "min 257B", false),
+    ("", "1B, 2B", false),
+  )
+  output = report_on("+------------+ {top}\n| A {size.pad_end(8)} |\n+------------+ 0x100")
+  expect output.contains("contradiction: ")
+  expect output.contains("A last byte may be mixed up") == has_hint
+}
+
+test "the verdict says so if any tower has an unknown number" {
+  expect report_on("+---+ 0xFF\n| A |\n+---+ 0x0\n\n+---+\n| B |\n+---+")
+    .ends_with("doesn't fix the numbers marked ?.\n")
+}
+
+// The rest draws generated families of towers, and reads their tables back.
 fn address_cell(address: i128?) -> Text {
   digits = Int(address else return "?").hex(8).upper_ascii()
   "0x{digits[..4]}_{digits[4..]}"

@@ -53,3 +53,8 @@ test "a list that's empty, unclear or out of range is refused" {
   line = each("a 1", "a 08000000 4", "a 0x 4", "a -1 4", "a 0xFFFFFFFFFFFFFFFF 2", "a 1 2 3 4")
   expect read_build("ok 0 1\n{line}") fails Unreadable { line: some(2), .. }
 }
+
+test "a row that's cut short is refused, and not skipped" {
+  text = each("section size addr\n.text 32 0\n.bss 8", "Idx Name Size VMA LMA\n\n0 .text 20 0 0")
+  expect read_build(text) fails Unreadable { line: some(3), .. }
+}

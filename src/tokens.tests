@@ -43,3 +43,6 @@ test "any text is split or refused, with no panic" (text: Text) {
   tokens = tokens_in(Grid(text), 0, 0, 999) catch _ { return }
   expect tokens.all(token => token.start < token.end)
 }
+
+expect kinds("FFFFh 10h") == [:hex(0xFFFF), :hex(0x10)]
+expect kinds(each("0xFFFF_FFFF_FFFF_FFFF KB", "99999999999999999999999 B")) fails Unreadable { .. }

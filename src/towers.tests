@@ -55,3 +55,16 @@ test "a crooked or open tower is refused" {
   expect outline("+---+\n| A |") fails Unreadable { line: some(2), .. }
   expect outline("no boxes") fails Unreadable { line: none, .. }
 }
+
+test "a top border may be dashed, or have a joint in it" {
+  expect outline("{each("+- - -+", "+--+--+")}\n| A   |\n+-----+") == [(0, [0, 2])]
+}
+
+test "a piece of wall at either end of a tower is refused" {
+  expect outline("| A |\n+---+\n| B |\n+---+") fails Unreadable { line: some(1), .. }
+  expect outline("+---+\n| A |\n+---+\n     |") fails Unreadable { line: some(4), .. }
+}
+
+test "a row with corners and words isn't a border" {
+  expect outline("+---+\n| A |\n+ B +\n| C |\n+---+") fails Unreadable { .. }
+}

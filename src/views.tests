@@ -101,3 +101,69 @@ test "half a view is refused, and lines that lead nowhere get a note" {
   expect broken.views.is_empty()
   expect broken.notes.map(note => note.row) == [1, 7]
 }
+
+// A view of B or of the boxes around it, whose level lines end on these rows of the parent.
+fn linked_at(upper: Int, lower: Int) -> List<View> {
+  parent = ["+---+", "| A |", "+---+", "| B |", "|   |", "|   |", "+---+", "| C |", "+---+"]
+  rows = List.filled_by(parent.size, row => {
+    parent[row]
+      + if row == upper or row == lower {
+        "-----+---+"
+      } else if upper < row < lower {
+        "     | X |"
+      } else {
+        ""
+      }
+  })
+
+  found(rows.join("\n")).views
+}
+
+test "a line may end on the side of the one box that's enlarged" {
+  (upper, lower) = each((3, 5), (2, 5), (3, 6))
+  expect linked_at(upper, lower) == [View { view: 1, parent: 0, top: 1, bottom: 2 }]
+}
+
+test "lines that end on the side of a box and past it are refused" {
+  (upper, lower) = each((1, 4), (1, 6), (2, 7))
+  expect linked_at(upper, lower) fails Unreadable { .. }
+}
+
+test "half a view is refused though its parent has a whole one" {
+  text = `
+    +---+-----+---+
+    | A |     | X |
+    +---+-----+---+
+    | B |
+    |   |     +---+
+    |   |     | Y |
+    +---+-----+---+
+    `
+  expect found(text) fails Unreadable { line: some(7), .. }
+}
+
+test "half a view of a view is refused" {
+  text = `
+    +---+-----+---+
+    | A |     | X |
+    |   |     +---+-----+---+
+    |   |     | Y |     | Z |
+    |   |     |   |     +---+
+    |   |     |   |
+    +---+-----+---+
+    `
+  expect found(text) fails Unreadable { line: some(3), .. }
+}
+
+test "lines to two different towers aren't a view" {
+  text = `
+    +---+
+    | A |
+    +---+-----+---+
+              | X |
+    +---+-----+---+
+    | B |
+    +---+
+    `
+  expect found(text) fails Unreadable { .. }
+}
