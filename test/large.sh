@@ -28,3 +28,20 @@ echo '.R1563 0x08F9FE00 480' >> named
 "$PROGRAM" open named > out && exit 1
 grep -q '^overrun: .R1563 .* runs at least 404 B past the end of .R1563$' out
 grep -q '^The build has 1 problem\.$' out
+
+# 1,000 gaps, each with one unknown border and 4 KiB that are always in it.
+awk 'BEGIN {
+  print "+--------------+ 0x08000000"
+  for (pair = 1; pair <= 1000; pair++) {
+    print "| App max 12K  |\n+--------------+\n| reserved     |"
+    printf "+--------------+ 0x%08X\n", 134217728 + pair * 16384
+  }
+}' > gaps
+awk '(NR - 1) % 128 < 96' sections > clear
+"$PROGRAM" gaps clear > out
+grep -q '^The build fits\.$' out
+
+echo 'last 0x08F9EFFF 2' >> clear
+"$PROGRAM" gaps clear > out && exit 1
+grep -q '^misplaced: last .* has to reach a gap, which is drawn as reserved$' out
+grep -q '^The build has 1 problem\.$' out
