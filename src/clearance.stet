@@ -54,59 +54,17 @@ spec fn respects(section: Section, areas: [Area]) -> Bool {
   }
 }
 
-// A known border is at one end of an area, unless it's its tower's only one.
-proof fn border_is_respected(section: Section, areas: [Area], stack: Stack, rank: Int, other: Int) {
-  require cover(areas, stack) and respects(section, areas)
-  require 0 <= rank <= stack.regions.size and 0 <= other <= stack.regions.size
-  claim if other != rank
-      and stack.border(other) is not none
-      and stack.border(rank) is some(border) {
-    not (section.start < border < section.end)
-  }
-
-  prove if other != rank and stack.border(other) is not none and stack.border(rank) is not none {
-    any area in areas {
-      area.has_rank(stack, if other < rank { rank - 1 } else { rank })
-    }
-  }
-}
-
-// A gap whose borders are both known is an area by itself.
-proof fn gap_is_respected(section: Section, areas: [Area], stack: Stack, rank: Int) {
-  require cover(areas, stack) and respects(section, areas) and 0 <= rank < stack.regions.size
-  claim if stack.region(rank).is_gap
-      and stack.border(rank) is some(start)
-      and stack.border(rank + 1) is some(end) {
-    section.end <= start or end <= section.start
-  }
-
-  prove if stack.border(rank) is not none and stack.border(rank + 1) is not none {
-    any area in areas { area.has_rank(stack, rank) }
-  }
-}
-
 proof fn tower_is_respected(section: Section, areas: [Area], stack: Stack, map: MemoryMap) {
   require cover(areas, stack) and respects(section, areas) and is_unobstructed(section, stack, map)
   claim crosses_no_border(section, stack) and is_in_no_gap(section, stack, map)
 
+  // A known border is at one end of an area, unless it's its tower's only one.
   prove every rank in 0..stack.regions.size + 1 {
     every other in 0..stack.regions.size + 1 {
       if other != rank and stack.border(other) is not none and stack.border(rank) is some(border) {
         not (section.start < border < section.end)
       }
     }
-  } by {
-    border_is_respected(section, areas, stack, rank, other)
-  }
-
-  prove every rank in 0..stack.regions.size {
-    if stack.region(rank).is_gap
-        and stack.border(rank) is some(start)
-        and stack.border(rank + 1) is some(end) {
-      section.end <= start or end <= section.start
-    }
-  } by {
-    gap_is_respected(section, areas, stack, rank)
   }
 }
 
@@ -115,13 +73,6 @@ pub proof fn what_fits_is_clear(section: Section, areas: [Area], map: MemoryMap)
   require every stack in map.stacks { is_unobstructed(section, stack, map) }
   claim is_clear(section, map)
 
-  prove every index, area in areas { areas.map(each => each.span)[index] == area.span }
-  prove respects(section, areas)
-  prove any area in areas {
-    area.span.start <= section.start and section.end <= area.span.end
-  }
-
-  prove is_in_map(section, map)
   prove every stack in map.stacks {
     crosses_no_border(section, stack) and is_in_no_gap(section, stack, map)
   } by {

@@ -70,10 +70,7 @@ fn obstacle_problems(sections: [Section], obstacles: [Obstacle], digits: Int) ->
   claim result.is_empty() == every section in sections { misses_all(section, obstacles) }
 
   var problems = List<Problem>()
-  for done, section in sections {
-    invariant problems.is_empty()
-      == every earlier in sections[..done] { misses_all(earlier, obstacles) }
-
+  for section in sections {
     obstacle = obstacles.first_where(obstacle => obstacle.is_hit_by(section)) else continue
     problems.push(obstacle_problem(obstacle, section, digits))
   }

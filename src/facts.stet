@@ -27,13 +27,7 @@ pub fn Points.new(diagram: Diagram) -> Points {
   claim result.are_of(diagram)
 
   var firsts = List<Size>(), count = 1
-  for done, tower in diagram.towers {
-    invariant count == first_point(diagram, done) and firsts.size == done
-    invariant every earlier, first in firsts {
-      first == first_point(diagram, earlier)
-        and first + diagram.towers[earlier].borders.size <= count
-    }
-
+  for tower in diagram.towers {
     firsts.push(count)
     count += tower.borders.size
   }
@@ -244,9 +238,7 @@ fn find_empty_boxes(labels: [Label]) -> Set<(Size, Size)> {
   claim are_the_empty_boxes(result, labels)
 
   var boxes = Set<(Size, Size)>()
-  for done, label in labels {
-    invariant are_the_empty_boxes(boxes, labels[..done])
-
+  for label in labels {
     if label.meaning is :size(extent) and extent.bytes == 0 { boxes.add((label.tower, extent.box)) }
   }
 

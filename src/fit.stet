@@ -132,7 +132,6 @@ pub fn Placement.used(self, span: Span) -> i128 {
 
   var total: i128 = 0, reached: i128 = span.start
   for index, section in @sections {
-    invariant span.start <= reached <= span.end and 0 <= total <= reached - span.start
     invariant total == covered_count(@sections, span.start, reached)
     invariant every j in 0..index {
       reached == span.end or @sections[j].end <= reached or span.end <= @sections[j].start

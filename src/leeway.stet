@@ -131,7 +131,6 @@ fn Limits.hold(edit self, facts: [Fact], section: Held) -> Refusal? {
 
   var trial = copy self
   for index, box in section.boxes {
-    invariant allows(trial, facts, trial.highest)
     invariant every layout: [i128] {
       allows(trial, facts, layout)
         == (allows(self, facts, layout) and every done in section.boxes[..index] {

@@ -216,6 +216,7 @@ proof fn view_adds_up(view: View, stacks: [Stack], placing: Placing) {
 
   claim adds_up(view, stacks)
 
+  // Each total is the distance between the same two addresses.
   boxes_add_up(stacks[view.view], placing, view.view, 0, stacks[view.view].regions.size)
   boxes_add_up(stacks[view.parent], placing, view.parent, view.top, view.bottom)
 }
@@ -272,6 +273,8 @@ pub fn deduce(diagram: Diagram, preferred: Direction?) -> MemoryMap {
   for tower, course in courses { stacks.push(numbers.stack(diagram, points, tower, course)) }
   prove stacks.map(stack => stack.course.direction) == directions
   spec placing = Placing { diagram, directions, layout: sifted.positions }
+
+  // With no conflict, the solver's own positions show that the diagram can be true.
   prove if sifted.conflicts.is_empty() { placing.is_valid() }
   prove every view in diagram.views {
     if sifted.conflicts.is_empty() { adds_up(view, stacks) }

@@ -56,8 +56,6 @@ fn sure_gaps(stack: Stack, extremes: Limits) -> List<Obstacle> {
 
   var gaps = List<Obstacle>(), start = address_space
   for rank, region in stack.ascending() {
-    invariant every done in 0..rank { includes_gap(gaps, stack, done, extremes) }
-
     if not region.is_gap or (region.start is not none and region.end is not none) {
       start = address_space
       continue

@@ -177,13 +177,7 @@ fn mark_set_aside(conflicts: [Conflict], facts: [Fact]) -> List<Bool> {
   }
 
   var marks = List.filled(facts.size, false)
-  for done, conflict in conflicts {
-    invariant marks.size == facts.size and marks.count(mark => mark) == done
-    invariant every earlier in conflicts[..done] { is_real(earlier, facts) }
-    invariant every index, mark in marks {
-      mark == any earlier in conflicts[..done] { earlier.set_aside() == index }
-    }
-
+  for conflict in conflicts {
     if not conflict.is_rising_loop(facts) { panic("the search reported a conflict that isn't one") }
     if marks[conflict.set_aside()] { panic("the search set a fact aside twice") }
     marks[conflict.set_aside()] = true
@@ -233,8 +227,6 @@ pub fn sift(point_count: Size, facts: [Fact], trusted_count: Size) -> Sifted {
 
   var kept = List<Fact>()
   for index, fact in facts {
-    invariant all_hold(kept, positions)
-    invariant every earlier in kept { facts.has(earlier) }
     invariant every at in 0..index { is_set_aside[at] or kept.has(facts[at]) }
     invariant kept.size + is_set_aside[..index].count(mark => mark) == index
 
