@@ -8,6 +8,15 @@
 - **May "2 pages of 2K" be split over two lines?** Like every other form, it's read a line at a time,
   since `Bank 1` above `sectors of 16K` mustn't become a count. So a line with just `of 2K` gives the
   box 2 KiB.
+- **Does every section with a box's name have to be in it?** Lines of the list with the same name
+  count as one section, as they would if someone listed a load image by hand. So with two `.text`
+  lines, it's enough that one is in the `.text` box.
+- **Does a section have to be in both a parent and its view, if their borders are known?** One box
+  that names it is enough. So where the parent says `.text + .rodata`, a .text that lies in the
+  view's `.rodata` box passes.
+- **Should a section fail if it can't avoid a gap, though no one byte of it is always in the gap?**
+  With `A`, `gap 1K` and `B` between two known borders, a section may leave too little room for the
+  gap on each side of it. It passes unless it's held to a box, or the room left is negative.
 
 ## Rules that must always hold
 1. No number is invented. An address or a size is shown only if the written numbers force it, and
@@ -60,13 +69,14 @@
   it's between the known borders of another tower, such as a view's parent.
 - Crossing a tower's only known border, and reaching a gap that has an unknown one, are looked for
   last, in the sections that have no overrun or misplaced line. They mark no row.
-- A section has to be in a box that names it, if one does, where it runs or as its load image.
+- A section has to be in a box that names it, if one between known borders does, where it runs or as
+  its load image.
 - Sections and load images are held to their boxes in order of address, and then in the order they're
   listed. One that can't lie in its box is reported once, and doesn't limit those after it. Nor does
   one that has another overrun or misplaced line, and it keeps just that. An overlap doesn't count.
 - A section is misplaced if its first byte can't be in its box. Otherwise its overrun is measured
   from the highest end that the box can have while it holds that byte, and marks the shared row.
-- A section that's named in several towers, as in a parent and its view, is held to all those boxes
+- A section that's held in several towers, as in a parent and its view, is held to all those boxes
   at once. Its overrun names the one that has to end first.
 - Sections that overlap are a problem, even if they're overlays. Empty sections are ignored, and a
   list with no sections is refused.

@@ -77,27 +77,56 @@ Regions with no known border between them are checked as one. If just one of the
 that starts there, the section is held to that box: it has to be able to lie wholly in it, given the
 diagram's numbers and the sections below it. So a .bss fails if it leaves no room for a `Heap 8K`.
 Where a section and its load image start between the same known borders, only the place where it
-runs is held.
+runs is held. Any section fails if it crosses a known border, or has a byte that's in a gap wherever
+the unknown borders are.
 
 ## What's proved, and what's tested
-Proved, for the facts and ranges that were read from the inputs:
-- Any address or size that the solver deduces is the same in every layout that satisfies the numbers
-  it kept. That it finds all such numbers is only tested.
-- A section passes the test of fit exactly when a stretch between known borders holds all of it, no
-  known border cuts it, and none of it is in a stretch that's all gap.
-- The sections that are held to boxes with unknown borders all pass that test exactly when the borders
-  can be placed so that every kept number holds and each lies in its box, all at once. Given the
-  sections accepted before it, one that's refused can't start in its boxes, or overruns one by at least
-  the amount shown. That the amount is the largest that's true is only tested.
-- Each overlap that's found is real, and if none is found, no two sections share a byte.
-- The bytes used in a region are exactly those that some section covers, each counted once.
+The proofs start from what was read: the towers, their numbers, views and directions, and the list's
+ranges. They stop at the numbers and verdicts that are handed to the report. They say nothing about
+a run that panics.
 
-Checked on every run, by checks that are themselves proved: the facts behind each contradiction
-can't all hold, and if there's no contradiction, some layout satisfies every fact. The grouping of
-borders that deduction rests on is checked in the same way. A failed check stops the program.
+Proved of a diagram, where src/meaning.stet says what it means for one to be true:
+- Each address is taken for a first or a last byte by the rules above and in NOTES.md, and a last
+  byte is one below its border. That's the only use of where a number is drawn within a box, and no
+  size comes from a box's height.
+- The facts that the solver is given say just what the diagram does: boxes follow each other, a view
+  has the same bytes as its parent, and every address and size holds.
+- Every address and size in the tables is the same wherever the kept facts let the borders be. With
+  no contradiction, those are all the facts. That every such number is found is only tested.
+- With no contradiction, a view's parts and gaps add up to the boxes that it enlarges, wherever
+  their sizes are all shown.
 
-Only tested: reading the drawing and the list, the direction, telling first bytes from last, turning
-views and sizes into facts (so that a view's parts add up and heights don't count), finding the
-stretches between known borders, matching sections to boxes by name, choosing which are held, and
-the report. Tests draw generated layouts and read them back, and compare the solver and the verdicts
-on builds with trying every small layout.
+Checked on every run, by checks that are themselves proved. A failed check stops the program, and
+that none fails is only tested. The proofs above rest on these.
+- There's no contradiction just when all that the diagram says can be true at once.
+- The facts behind each contradiction can't all hold. Each contradiction sets one fact aside, which
+  can't hold beside the kept ones, and no other fact is dropped.
+- Borders that are taken to move together really do.
+
+Proved of a build:
+- If it has no problem, each section is between two known borders of a tower, crosses no known
+  border, and shares no byte with another. None of its bytes is in a gap whose borders are known, or
+  in another gap wherever its borders are placed. That neighboring gaps with unknown borders count
+  as one, and that a section is never wrongly said to reach one or to cross a tower's only known
+  border, is only tested.
+- It has no problem exactly when those tests pass, it passes the test of names, no stretch between
+  known borders has less than no room left, and the borders can be placed so that every kept number
+  holds and each held section lies in its boxes, all at once. The test of names, which matches
+  sections to boxes, and the choice of which are held, are only tested.
+- Given the sections accepted before it, a held section that's refused can't start in its boxes, or
+  overruns one by at least the amount found. That the amount is the largest that's true is only
+  tested.
+- Each overlap that's found is real.
+- The bytes used in a stretch between known borders are exactly those that some section covers, each
+  counted once. The room left is its size, less those and its gaps of known size.
+
+Proved of the command: once its inputs are read, it exits with 0 if there's no contradiction and no
+problem, and with 1 if there is, unless it exits with 3. The report ends with verdicts that begin
+"The diagram adds up" just when there's no contradiction, and "The build fits" just when there's no
+problem. That the report is what's printed is only tested.
+
+Only tested: reading the drawing and the list, following a view's lines, the direction, which number
+a contradiction blames and by how much, and the report's tables, stars and messages. Tests draw
+generated families of towers, with views on either side, views of several boxes, views of views,
+gaps and unknown ends. They compare the printed tables, and the verdicts on generated builds, with
+a separate model. Others compare the solver and the held sections with trying every small layout.
