@@ -100,6 +100,7 @@ fn run(options: Options) -> u8 {
 }
 
 fn main() -> u8 {
+  claim run called or cli.read failed _
   claim every run(_) returned code { result == code }
   claim if run failed _ { result == 2 }
 

@@ -49,7 +49,7 @@ pub spec fn byte_named(
   if any other in neighbors { other < value } { return :last }
   if any other in neighbors { other > value } { return :first }
   if value % 16 == 15 { return :last }
-  if value % 16 == 0 or box >= tower.box_count() { return :first }
+  if value % 16 == 0 or box + 1 >= tower.borders.size { return :first }
   (to_top, to_bottom) = (row - tower.borders[box].bottom, tower.borders[box + 1].top - row)
   is_nearer_high_end = if direction == :upward { to_top < to_bottom } else { to_bottom < to_top }
   if is_nearer_high_end { :last } else { :first }

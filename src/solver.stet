@@ -160,7 +160,7 @@ fn best_attempt(point_count: Size, facts: [Fact], trusted_count: Size) -> Attemp
 pub data Sifted { kept: List<Fact>, conflicts: List<Conflict>, positions: List<i128> }
 
 pub fn Fact.is_met_by(self, positions: [i128]) -> Bool {
-  claim if result { holds(self, positions) }
+  claim result == holds(self, positions)
 
   @least <= positions[@to] - positions[@from] <= @most
 }
