@@ -24,6 +24,18 @@ test "a limit isn't an exact size" {
   expect meanings(each("Heap ~1K", "Flash, 2K pages", "SRAM 32K x 8")) == []
 }
 
+test "a box may have both limits" {
+  text = "Heap min 1K max 8K"
+  expect contents(text).name == "Heap"
+  expect meanings(text) == [size(1024, :at_least), size(8192, :at_most)]
+}
+
+test "a limit may be in brackets, spelled out, or beside a hex number" {
+  text = each("Heap 1K (min)", "Heap 1K minimum", "Heap min size 1K", "Heap 0x400 min")
+  expect contents(text).name == "Heap"
+  expect meanings(text) == [size(1024, :at_least)]
+}
+
 test "a count of pieces is multiplied by their size" {
   text = each(
     "Bank 1 (32 pages of 2K)",
