@@ -85,11 +85,8 @@ fn Wording.extent(self) -> Extent? {
   Extent { box: 0, bytes, bound: try @prefix.bound }
 }
 
-test "a box gets the size that its wording gives to the whole of it, or none" (
-  wording: Wording,
-  place: Place,
-) {
-  text = wording.text()
+// A box called Log, with some text in or beside it.
+fn box_with(text: Str, place: Place) -> Diagram {
   (left, inside, right) = match place {
     :left => (text, "", "")
     :inside => ("", text, "")
@@ -97,7 +94,14 @@ test "a box gets the size that its wording gives to the whole of it, or none" (
   }
 
   rule = "{" ".repeat(71)}+{"-".repeat(75)}+"
-  diagram = read_diagram("{rule}\n{left.pad_start(70)} | Log {inside.pad_end(70)}| {right}\n{rule}")
+  read_diagram("{rule}\n{left.pad_start(70)} | Log {inside.pad_end(70)}| {right}\n{rule}")
+}
+
+test "a box gets the size that its wording gives to the whole of it, or none" (
+  wording: Wording,
+  place: Place,
+) {
+  diagram = box_with(wording.text(), place)
 
   // Limits, and counts with no noun, are only read inside a box.
   is_readable = place == :inside
@@ -112,7 +116,46 @@ test "a box gets the size that its wording gives to the whole of it, or none" (
   expect diagram.notes.is_empty() == (place == :inside or not sizes.is_empty())
 
   // A name has no marks.
-  unread = if sizes.is_empty() { inside } else { "" }
+  unread = if sizes.is_empty() and place == :inside { wording.text() } else { "" }
   words = "Log {unread}".replace("~", "").replace(">=", "").replace("×", "").words().list()
   expect diagram.boxes[0][0].name == words.join(" ")
+}
+
+// The ways to say that the size # is a least one.
+const least_forms: List<Text> = [
+  "min #", "Min. #", "minimum: #", "min size #", "size min #", "at least #", ">= #", "(min #)",
+  "# min", "# minimum", "# (min)", "# (Min.)",
+]
+
+fn limit_forms(bound: Bound) -> List<Text> {
+  match bound {
+    :exactly => ["#"]
+    :at_least => least_forms
+    :at_most => least_forms.map(form => {
+      form
+        .replace("inimum", "aximum")
+        .replace("in", "ax")
+        .replace("least", "most")
+        .replace(">", "<")
+    }) + ["up to #"]
+  }
+}
+
+test "each limit goes with its own size, and isn't part of the name" {
+  (first, second) =
+    each((Bound.at_least, Bound.at_most), (:at_most, :at_least), (:exactly, :at_most))
+  one = each(limit_forms(first)).replace("#", "1K")
+  other = each(limit_forms(second)).replace("#", each("8K", "0x2000", "4 x 2K"))
+  diagram = box_with("{one}{each(" ", ", ")}{other}", :inside)
+  expect diagram.boxes[0][0].name == "Log"
+  expect diagram.labels.map(label => label.meaning) == [
+    :size(Extent { box: 0, bytes: 1024, bound: first }),
+    :size(Extent { box: 0, bytes: 8192, bound: second }),
+  ]
+}
+
+test "a limit beside a box gets a note, and is never an exact size" {
+  text = each(limit_forms(each(Bound.at_least, :at_most))).replace("#", "1K")
+  diagram = box_with(text.replace(" ", each(" ", "  ")), each(Place.left, :right))
+  expect diagram.labels.is_empty() and diagram.notes.size == 1
 }
