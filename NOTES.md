@@ -50,6 +50,8 @@
 - A count is a whole number in decimal, such as 4 or 1,024. Counts multiply, as in `2 banks of 4 x 8K`,
   and a limit or a `~` before them applies to the total. `2 banks of 2K pages` and `2 pages of 2K per
   bank` give no size. Beside a box, a phrase that touches other words isn't used, like any size.
+- A `min` or `max` between two sizes is for the second, unless that has a limit of its own or a
+  comma or a bracket comes first. A size beside a box isn't used if its margin has a limit's word.
 - Hex digits with no prefix are addresses only if no margin has a prefixed one, and one of them has
   a letter or a leading zero.
 - A number beside a tower that can't be attached, and a slanted line that leads nowhere, get a note

@@ -56,7 +56,7 @@ that it can't read. `--explain` lists how each number was read, and `--direction
   that ends in F is the last byte of the lower. Beside a box, it's that box's first or last byte.
   Write `(first)` or `(last)` after one to be sure. A box may also have a range, `0x100 - 0x1FF`.
 - **Sizes** go in or beside a box, as in `32K`, `1.5 MiB` or `256 bytes`. Inside a box you can also
-  write `0x400`, `4 x 16K`, `min 1K` or `max 8K`.
+  write `0x400`, `4 x 16K`, or limits such as `min 1K`, `8K (max)` and `min 1K max 8K`.
 - **Pages, sectors, blocks and banks.** In or beside a box, a count, one of those words (singular or
   plural), then `of`, `x` or `×` and a size, means the count times the size. So `2 pages of 2 KB` is
   4 KiB, and `2 sectors x 8K` is 16 KiB. The phrase has to be on one line, and isn't part of the name.

@@ -1,10 +1,11 @@
 // Reads what's written inside a box: its name, its size and any addresses.
 import ./amounts { Amount }
+import ./bounds { least_words, most_words, suffix_at }
 import ./grid { Grid }
 import ./labels {
   Address, Bound, Byte, Extent, Label, Meaning, Note, marker_at, range_at, range_of,
 }
-import ./pieces { counts_for, is_of_piece }
+import ./pieces { Counts, counts_for, is_of_piece }
 import ./tokens { Token, tokens_in }
 import ./towers { Tower }
 
@@ -46,28 +47,25 @@ fn Reader.take_phrase(edit self, first: Str, second: Str) -> Bool {
   is_there
 }
 
-fn Reader.take_bound(edit self, before: [Token], after: [Token]) -> Bound {
+fn Reader.take_bound(edit self, before: [Token]) -> Bound? {
   signs =
     before.last_items(2).filter(token => token.kind is :mark).map(token => token.text).join("")
-  suffix = after.first()
   if signs.ends_with(">=")
       or signs.ends_with("≥")
-      or suffix?.is_word(["min"]) == true
-      or @take_word(["min", "minimum"])
+      or @take_word(least_words)
       or @take_phrase("at", "least") {
     return :at_least
   }
 
   if signs.ends_with("<=")
       or signs.ends_with("≤")
-      or suffix?.is_word(["max"]) == true
-      or @take_word(["max", "maximum"])
+      or @take_word(most_words)
       or @take_phrase("at", "most")
       or @take_phrase("up", "to") {
     return :at_most
   }
 
-  :exactly
+  none
 }
 
 fn Reader.take_byte(edit self, before: [Token]) -> Byte? {
@@ -75,19 +73,37 @@ fn Reader.take_byte(edit self, before: [Token]) -> Byte? {
   if @take_word(last_words) { :last } else { none }
 }
 
-// A size that isn't the box's own stays in the name, with any words around it.
-fn Reader.read_size(edit self, bytes: Amount, before: [Token], token: Token, after: [Token]) {
-  counts = counts_for(before, after) else return @words.push(token.text)
-  (lead, phrase) = (before[..counts.first], before[counts.first..])
-  is_rough = lead.last()?.is_mark("~≈<>") == true
-  if is_rough or (phrase.is_empty() and is_of_piece(after)) { return @words.push(token.text) }
+// The counts before a size, unless it's rough or isn't that of the whole box.
+fn whole_counts(before: [Token], after: [Token]) -> Counts? {
+  counts = try counts_for(before, after)
+  is_rough = before[..counts.first].last()?.is_mark("~≈<>") == true
+  if is_rough or (counts.factors.is_empty() and is_of_piece(after)) { none } else { counts }
+}
 
+// A size that isn't the box's own stays in the name, with any words around it. Returns how many of
+// the tokens after it were read too.
+fn Reader.read_size(
+  edit self,
+  bytes: Amount,
+  before: [Token],
+  token: Token,
+  after: [Token],
+) -> Size {
+  counts = whole_counts(before, after) else {
+    @words.push(token.text)
+    return 0
+  }
+
+  (lead, phrase) = (before[..counts.first], before[counts.first..])
   total = counts.total(bytes, @row)
   @words.truncate(@words.size - phrase.count(part => part.kind is not :mark))
-  bound = @take_bound(lead, after)
+  _ = @take_word(size_words)
+  suffix = suffix_at(after)
+  bound = @take_bound(lead) else suffix?.bound else :exactly
   _ = @take_word(size_words)
   text = (phrase.map(part => part.text) + [token.text]).join(" ")
   @meanings.push((text, :size(Extent { box: @box, bytes: total, bound })))
+  if suffix is some(found) and found.bound == bound { found.length } else { 0 }
 }
 
 fn Reader.read_row(edit self, tokens: [Token]) {
@@ -106,16 +122,13 @@ fn Reader.read_row(edit self, tokens: [Token]) {
       :hex(value) => if (marker_at(after) else @take_byte(before)) is some(byte) {
         @meanings.push((token.text, :address(Address { value, level: :box(@box), byte })))
       } else {
-        @read_size(value, before, token, after)
+        at += @read_size(value, before, token, after)
       }
-      :size(bytes) => @read_size(bytes, before, token, after)
+      :size(bytes) => at += @read_size(bytes, before, token, after)
       :word | :bare(_) => {
-        is_bound = token.is_word(["min", "max"]) and before.last()?.kind is some(:size(_))
         is_marker =
           at > 1 and tokens[at - 2].kind is :hex(_) and marker_at(tokens[at - 1..]) is not none
-        if not is_bound and not is_marker and not is_decoration(token, tokens) {
-          @words.push(token.text)
-        }
+        if not is_marker and not is_decoration(token, tokens) { @words.push(token.text) }
       }
       :mark | :arrow(_) => {}
     }

@@ -1,5 +1,6 @@
 // Reads what's written beside the towers, and attaches each number to a border or a box.
 import ./amounts { Amount }
+import ./bounds { has_limit_words }
 import ./grid { Grid }
 import ./labels { Address, Byte, Extent, Label, Meaning, Note, marker_at, range_at, range_of }
 import ./pieces { counts_for, names_pieces }
@@ -150,9 +151,12 @@ fn owners_of(number: Number, margin: Margin, drawing: Drawing) -> List<Owner> {
   owners
 }
 
-// Whether a size is all of a box's, and not a piece's or a number of words.
+// Whether a size is all of a box's, and not a limit, a piece's or a number of words.
 fn Number.is_whole(self) -> Bool {
-  counts_for(@before, @after) is some(counts) and counts.factors.is_empty()
+  counts_for(@before, @after) is some(counts)
+    and counts.factors.is_empty()
+    and not has_limit_words(@before)
+    and not has_limit_words(@after)
 }
 
 // A size beside a box together with its count, as in "2 pages of 2K".
