@@ -83,6 +83,12 @@ test "addresses inside a box" {
   expect meanings(text) == range_of(0, 0x100, 0x1FF).map(address => Meaning.address(address))
 }
 
+test "an end address is a last byte" {
+  text = "App start address 0x100\nend address 0x1FF"
+  expect meanings(text) == range_of(0, 0x100, 0x1FF).map(address => Meaning.address(address))
+  expect contents(text).name == "App"
+}
+
 test "gaps are marked by a word or by hatching" {
   expect contents(each("...", "(Reserved)", "reserved 2\n4K", "////", "XXXX", "not used")).is_gap
   expect not contents(each(" ", "4K", "Free", "Reserved for the radio", "App ...")).is_gap

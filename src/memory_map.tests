@@ -71,6 +71,11 @@ test "a first byte that's also called a last byte is a contradiction" {
   expect map_of(text).contradictions.map(found => found.excess) == [1]
 }
 
+test "the first byte of the last page isn't a last byte" {
+  expect layout("+---+ 0x1000\n| A |\n+---+ 0x800 (last page)\n| B |\n+---+ 0x0")
+    == [("A", 0x800, 0x800), ("B", 0, 0x800)]
+}
+
 test "a map may fill all 64 bits, but no more" {
   expect layout("+---+ 0xFFFF_FFFF_FFFF_FFFF\n| A |\n+---+ 0x0")
     == [("A", 0, 0x1_0000_0000_0000_0000)]
