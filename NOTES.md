@@ -46,7 +46,8 @@
 - Two addresses on one border that differ by one are a last byte and a first.
 - K, M, G and T are powers of 1,024 however they're spelled.
 - A size on a border, such as 640K, is an address. A hex number in a box is a size, unless it's in a
-  range, is marked `(first)` or `(last)`, or follows `@` or a word like "start" or "end".
+  range, is marked `(first)` or `(last)`, or follows `@` or words like "start", "end address" or
+  "up to". `(last byte)` and `(last address)` mark an address too, but `(last page)` doesn't.
 - A count is a whole number in decimal, such as 4 or 1,024. Counts multiply, as in `2 banks of 4 x 8K`,
   and a limit or a `~` before them applies to the total. `2 banks of 2K pages` and `2 pages of 2K per
   bank` give no size. Beside a box, a phrase that touches other words isn't used, like any size.

@@ -3,7 +3,7 @@ import ./amounts { Amount }
 import ./bounds { least_words, most_words, suffix_at }
 import ./grid { Grid }
 import ./labels {
-  Address, Bound, Byte, Extent, Label, Meaning, Note, marker_at, range_at, range_of,
+  Address, Bound, Byte, Extent, Label, Meaning, Note, address_words, marker_at, range_at, range_of,
 }
 import ./pieces { Counts, counts_for, is_of_piece }
 import ./tokens { Token, tokens_in }
@@ -11,11 +11,8 @@ import ./towers { Tower }
 
 pub data Contents { name: Text, is_gap: Bool, labels: List<Label>, notes: List<Note> }
 
-const first_words: List<Text> = [
-  "at", "base", "start", "from", "first", "origin", "addr", "address",
-]
-
-const last_words: List<Text> = ["last", "end", "to"]
+const first_words: List<Text> = ["base", "start", "from", "first", "origin"]
+const last_words: List<Text> = ["last", "end", "ends", "to"]
 const size_words: List<Text> = ["size", "length", "len"]
 
 const gap_words: List<Text> = ["gap", "hole", "reserved", "rsvd", "unused", "unmapped"]
@@ -68,9 +65,20 @@ fn Reader.take_bound(edit self, before: [Token]) -> Bound? {
   none
 }
 
+// Takes the words that make a number an address. "At" and "address" mean a first byte only if no
+// word before them says otherwise.
 fn Reader.take_byte(edit self, before: [Token]) -> Byte? {
-  if before.last()?.is_mark("@") == true or @take_word(first_words) { return :first }
-  if @take_word(last_words) { :last } else { none }
+  is_address = @take_word(address_words)
+  is_place = before.last()?.is_mark("@") == true or @take_word(["at"])
+  if @take_phrase("up", "to") or @take_phrase("last", "byte") or @take_word(last_words) {
+    return :last
+  }
+
+  // In "Cold start @ 0x100", "start" is part of the name.
+  is_first = @take_phrase("first", "byte")
+    or @take_word(["starts"])
+    or (not is_place and @take_word(first_words))
+  if is_first or is_address or is_place { :first } else { none }
 }
 
 // The counts before a size, unless it's rough or isn't that of the whole box.
@@ -119,17 +127,17 @@ fn Reader.read_row(edit self, tokens: [Token]) {
     }
 
     match token.kind {
-      :hex(value) => if (marker_at(after) else @take_byte(before)) is some(byte) {
-        @meanings.push((token.text, :address(Address { value, level: :box(@box), byte })))
-      } else {
-        at += @read_size(value, before, token, after)
+      :hex(value) => {
+        marker = marker_at(after)
+        if (marker?.byte else @take_byte(before)) is some(byte) {
+          @meanings.push((token.text, :address(Address { value, level: :box(@box), byte })))
+          at += marker?.length else 0
+        } else {
+          at += @read_size(value, before, token, after)
+        }
       }
       :size(bytes) => at += @read_size(bytes, before, token, after)
-      :word | :bare(_) => {
-        is_marker =
-          at > 1 and tokens[at - 2].kind is :hex(_) and marker_at(tokens[at - 1..]) is not none
-        if not is_marker and not is_decoration(token, tokens) { @words.push(token.text) }
-      }
+      :word | :bare(_) => if not is_decoration(token, tokens) { @words.push(token.text) }
       :mark | :arrow(_) => {}
     }
 

@@ -39,8 +39,17 @@ pub fn range_at(tokens: [Token]) -> (Amount, Amount, Size)? {
   (one, other, between + 2)
 }
 
-// Reads (first) or (last) at the start of `tokens`.
-pub fn marker_at(tokens: [Token]) -> Byte? {
+pub const address_words: List<Text> = ["addr", "address"]
+
+// Says which byte an address is. `length` counts its tokens, up to the closing bracket.
+pub data Marker { byte: Byte, length: Size }
+
+// Reads (first), (last) or (last byte) at the start of `tokens`. In (last page), it's the page
+// that's last.
+pub fn marker_at(tokens: [Token]) -> Marker? {
   [open, word, ..] = tokens else return none
-  if open.is_mark("(") { Byte.from_name(word.text.lower_ascii()) } else { none }
+  if not open.is_mark("(") { return none }
+  byte = try Byte.from_name(word.text.lower_ascii())
+  if tokens.get(2) is not some(next) or next.kind is :mark { return Marker { byte, length: 2 } }
+  if tokens[2].is_word(address_words + ["byte"]) { Marker { byte, length: 3 } } else { none }
 }

@@ -197,7 +197,7 @@ fn meanings_of(number: Number, owner: Owner, drawing: Drawing, row: Int) -> List
   address = Address {
     value: 0,
     level: owner.level,
-    byte: marker_at(number.after),
+    byte: marker_at(number.after)?.byte,
     is_offset: number.before.last()?.is_mark("+") == true,
   }
 
