@@ -76,6 +76,13 @@ test "the first byte of the last page isn't a last byte" {
     == [("A", 0x800, 0x800), ("B", 0, 0x800)]
 }
 
+test "an offset in a box counts from the start of the tower" {
+  place = each("@ +0x400", "at +0x400", "+0x400 - 0xFFF")
+  text = "+------------------+ 0x9000\n| A {place.pad_end(15)}|\n+------------------+\n| B                |\n+------------------+ 0x8000"
+  expect map_of(text).contradictions.is_empty()
+  expect layout(text) == [("A", 0x8400, 0xC00), ("B", 0x8000, 0x400)]
+}
+
 test "a map may fill all 64 bits, but no more" {
   expect layout("+---+ 0xFFFF_FFFF_FFFF_FFFF\n| A |\n+---+ 0x0")
     == [("A", 0, 0x1_0000_0000_0000_0000)]
