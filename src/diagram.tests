@@ -194,3 +194,24 @@ test "first or last marks an address on a border only if it's said of a byte" {
   expect marked_bytes(diagram)
     == [if noun is "" | " byte" | " address" { some(byte) } else { none }]
 }
+
+test "an address is an offset just when it has a plus sign, wherever it's written" {
+  (place, sign) = (each(Place.all), each("", "+"))
+  (text, values): (Str, List<i128>) = each(
+    ("#0x400 (first)", [0x400]),
+    ("#0x400 - 0x7FF", [0x400, 0x7FF]),
+    ("#0x400..#0x7FF", [0x400, 0x7FF]),
+    ("@ #0x400", [0x400]),
+  )
+  found = box_with(text.replace("#", sign), place).labels.map(label => {
+    :address(address) = label.meaning else panic("expected an address")
+    (i128(address.value), address.is_offset)
+  })
+
+  expect found == values.map(value => (value, sign == "+"))
+}
+
+test "a hex number that's added to something is neither an address nor a size" {
+  expect box_with("{each("", "@ ", "at ")}BASE{each("+", " + ")}0x400", each(Place.all)).labels
+    .is_empty()
+}
