@@ -47,7 +47,8 @@
 - K, M, G and T are powers of 1,024 however they're spelled.
 - A size on a border, such as 640K, is an address. A hex number in a box is a size, unless it's in a
   range, is marked `(first)` or `(last)`, or follows `@` or words like "start", "end address" or
-  "up to". `(last byte)` and `(last address)` mark an address too, but `(last page)` doesn't.
+  "up to". `(last byte)` and `(last address)` mark an address too, but `(last page)` doesn't. One
+  with a `+` right before it is an offset, and one in a sum, as in `BASE + 0x400`, is left in the name.
 - A count is a whole number in decimal, such as 4 or 1,024. Counts multiply, as in `2 banks of 4 x 8K`,
   and a limit or a `~` before them applies to the total. `2 banks of 2K pages` and `2 pages of 2K per
   bank` give no size. Beside a box, a phrase that touches other words isn't used, like any size.

@@ -114,29 +114,51 @@ fn Reader.read_size(
   if suffix is some(found) and found.bound == bound { found.length } else { 0 }
 }
 
+// What a plus sign before a number does, as in "+0x400" and "BASE + 0x400".
+type Plus = absent | offset | sum
+
+fn plus_before(before: [Token], number: Token) -> Plus {
+  sign = before.last() else return :absent
+  if not sign.is_mark("+") { return :absent }
+  has_term = before.last_items(2) is [term, _] and term.kind is not :mark and term.end == sign.start
+  if has_term or sign.end < number.start { :sum } else { :offset }
+}
+
+// Reads a range, or else one hex number, and returns how many of the tokens after it were read too.
+fn Reader.read_hex(edit self, value: Amount, tokens: [Token], at: Size) -> Size {
+  (before, token, after) = (tokens[..at], tokens[at], tokens[at + 1..])
+  range = range_at(tokens[at..])
+  extra = (range?.2 else 1) - 1
+  text = if range is none { token.text } else { "{token.text} - {tokens[at + extra].text}" }
+  plus = plus_before(before, token)
+  if plus == :sum {
+    @words.push(text)
+    return extra
+  }
+
+  is_offset = plus == :offset
+  lead = if is_offset { before[..at - 1] } else { before }
+  if range is some((one, other, _)) {
+    _ = @take_byte(lead)
+    for end in range_of(@box, one, other, is_offset) { @meanings.push((text, :address(end))) }
+    return extra
+  }
+
+  marker = marker_at(after)
+  byte = marker?.byte else @take_byte(lead)
+  if byte is none and not is_offset { return @read_size(value, before, token, after) }
+  @meanings.push((text, :address(Address { value, level: :box(@box), byte, is_offset })))
+  marker?.length else 0
+}
+
 fn Reader.read_row(edit self, tokens: [Token]) {
   var at = 0
   while at < tokens.size {
-    (before, token, after) = (tokens[..at], tokens[at], tokens[at + 1..])
-    if range_at(tokens[at..]) is some((one, other, length)) {
-      _ = @take_byte(before)
-      text = "{token.text} - {tokens[at + length - 1].text}"
-      for address in range_of(@box, one, other) { @meanings.push((text, :address(address))) }
-      at += length
-      continue
-    }
-
+    token = tokens[at]
     match token.kind {
-      :hex(value) => {
-        marker = marker_at(after)
-        if (marker?.byte else @take_byte(before)) is some(byte) {
-          @meanings.push((token.text, :address(Address { value, level: :box(@box), byte })))
-          at += marker?.length else 0
-        } else {
-          at += @read_size(value, before, token, after)
-        }
-      }
-      :size(bytes) => at += @read_size(bytes, before, token, after)
+      :hex(value) => at += @read_hex(value, tokens, at)
+      :bare(value) if range_at(tokens[at..]) is not none => at += @read_hex(value, tokens, at)
+      :size(bytes) => at += @read_size(bytes, tokens[..at], token, tokens[at + 1..])
       :word | :bare(_) => if not is_decoration(token, tokens) { @words.push(token.text) }
       :mark | :arrow(_) => {}
     }

@@ -19,10 +19,10 @@ pub data Label { tower: Size, row: Int, text: Text, meaning: Meaning }
 pub data Note { row: Int, message: Text }
 
 // Two addresses of one box are its first and last bytes, in whichever order they're written.
-pub fn range_of(box: Size, one: Amount, other: Amount) -> List<Address> {
+pub fn range_of(box: Size, one: Amount, other: Amount, is_offset: Bool = false) -> List<Address> {
   [
-    Address { value: min(one, other), level: :box(box), byte: :first },
-    Address { value: max(one, other), level: :box(box), byte: :last },
+    Address { value: min(one, other), level: :box(box), byte: :first, is_offset },
+    Address { value: max(one, other), level: :box(box), byte: :last, is_offset },
   ]
 }
 

@@ -220,7 +220,7 @@ fn meanings_of(number: Number, owner: Owner, drawing: Drawing, row: Int) -> List
         :address(Address { ..address, value }),
       ]
     (:box(box), :range(one, other)) if is_alone =>
-      range_of(box, one, other).map(end => Meaning.address(end))
+      range_of(box, one, other, address.is_offset).map(end => Meaning.address(end))
     (:box(box), :size(bytes)) if is_alone and number.is_whole() => [
       :size(Extent { box, bytes, bound: :exactly }),
     ]
