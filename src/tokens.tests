@@ -46,3 +46,11 @@ test "any text is split or refused, with no panic" (text: Text) {
 
 expect kinds("FFFFh 10h") == [:hex(0xFFFF), :hex(0x10)]
 expect kinds(each("0xFFFF_FFFF_FFFF_FFFF KB", "99999999999999999999999 B")) fails Unreadable { .. }
+
+test "an 8051's addresses, and a range that ends in letters" {
+  expect kinds("FFh 80h") == [:hex(0xFF), :hex(0x80)]
+  expect kinds("8000h-BFFFh") == [:hex(0x8000), :mark, :hex(0xBFFF)]
+}
+
+expect kinds("0X0800 0000") == [:hex(0x800_0000)]
+expect kinds(each("0x0800 00O0", "0x0800 000", "0x2001 FFF")) fails Unreadable { .. }
