@@ -54,3 +54,28 @@ test "an 8051's addresses, and a range that ends in letters" {
 
 expect kinds("0X0800 0000") == [:hex(0x800_0000)]
 expect kinds(each("0x0800 00O0", "0x0800 000", "0x2001 FFF")) fails Unreadable { .. }
+
+// Eight digits are spelled in each way, and two in those that can't be a word.
+fn spellings(value: u32) -> List<Text> {
+  (lower, byte) = (Int(value).hex(8), Int(value % 256).hex(2).upper_ascii())
+  upper = lower.upper_ascii()
+  if value < 256 { return ["0x{byte}", "${byte}", "{byte}h", "{upper}H"] }
+  ["0x{lower}", "0X{upper}", "${upper}", "{upper}h", "{upper}H", "0X{upper[..4]} {upper[4..]}"]
+}
+
+test "an address reads back in every spelling, alone or in a range" (
+  one: u32,
+  other: u32,
+  shift: u8,
+) {
+  (first, last) = (one >> (8 * (shift % 4)), ~other >> (8 * (shift / 4 % 4)))
+  for start in spellings(first) {
+    expect kinds(start) == [:hex(i128(first))]
+    for end in spellings(last) {
+      expect kinds("{start}-{end}") == [:hex(i128(first)), :mark, :hex(i128(last))]
+    }
+  }
+}
+
+expect kinds("ffffffff bfffh FFH") == [:bare(0xFFFF_FFFF), :hex(0xBFFF), :hex(0xFF)]
+expect kinds("EACH Ah ADCH beh facade read-only Bach-data") == List.filled(7, Kind.word)
