@@ -56,6 +56,8 @@
   comma or a bracket comes first. A size beside a box isn't used if its margin has a limit's word.
 - Hex digits with no prefix are addresses only if no margin has a prefixed one, and one of them has
   a letter or a leading zero.
+- Letters alone before an `h`, as in `ABh`, have to be capitals, and before an `H` there have to be
+  four, so that "each" and "EACH" are words. `FFH`, and anything with `fff`, is a number.
 - A number beside a tower that can't be attached, and a slanted line that leads nowhere, get a note
   and don't change the exit code. A mistyped number, an open or crooked box, and a view with only one
   line are refused.

@@ -55,7 +55,8 @@ fn unit_size(unit: Str) -> i128? {
   none
 }
 
-type NotAnAmount {}
+// `end` is the column past it, if it's more than one word.
+type NotAnAmount { end: Int? = none }
 
 // Reads a number such as 1,024 or 1.5, in a unit. Returns none if it isn't a number.
 fn parse_scaled(number: Str, unit: i128) -> Amount? {
@@ -95,12 +96,22 @@ fn classify(word: Str) -> Kind {
   }
 
   stem = digits.trim_suffix("h").trim_suffix("H")
-  looks_numeric = word[0] != '_'
-    and is_hex(stem)
-    and (stem.bytes.any(c => c.is_digit()) or stem == stem.upper_ascii())
-  if not looks_numeric { return :word }
-  if stem != digits and (stem.size >= 4 or stem[0].is_digit()) { return :hex(parse_hex(stem)) }
+  if word[0] == '_' or not is_hex(stem) { return :word }
+
+  // Words such as "face", EACH and Ah are hex digits too, but FFH and ABh are no words.
+  is_no_word =
+    stem.bytes.any(c => c.is_digit()) or stem == "FF" or stem.lower_ascii().contains("fff")
+  if not is_no_word and stem != stem.upper_ascii() { return :word }
+  if stem != digits and (is_no_word or stem.size >= (if digits.ends_with("h") { 2 } else { 4 })) {
+    return :hex(parse_hex(stem))
+  }
+
   if stem.size >= 4 and parse_digits(stem, 16) is some(value) { :bare(value) } else { :word }
+}
+
+// A dash after this begins the rest of a range, and isn't a hyphen.
+fn may_begin_range(word: Str) -> Bool {
+  is_hex(word.replace("_", "")) or (classify(word) catch _ { Kind.word }) is :hex(_)
 }
 
 // These peripherals' names happen to be hex digits.
@@ -137,8 +148,7 @@ fn Scanner.word_end(self, start: Int) -> Int {
     joins = match c {
       '_' | '.' | '\'' => is_word_char(after)
       ',' => before.is_digit() and after.is_digit()
-      '-' | '/' => unicode.is_letter(after)
-        and not is_hex(text_of(@cells[start..end]).trim_prefix("0x").replace("_", ""))
+      '-' | '/' => unicode.is_letter(after) and not may_begin_range(text_of(@cells[start..end]))
       else => is_word_char(c) and not is_times
     }
 
@@ -158,10 +168,13 @@ fn Scanner.word_after(self, end: Int) -> Text {
 fn Scanner.word(self, start: Int) -> (Int, Kind) {
   var end = @word_end(start)
   first = text_of(@cells[start..end])
-  if first.size == 6 and first.starts_with("0x") {
+  if first.size == 6 and first.lower_ascii().starts_with("0x") {
     loop {
       group = @word_after(end)
       is_group = group.size == 4 and is_hex(group) and not is_converter_name(group)
+      is_mistyped =
+        (group.starts_with("00") or group.starts_with("FFF")) and classify(group) == :word
+      if is_mistyped { fail NotAnAmount { end: @word_end(end + 1) } }
       if not is_group or unit_size(@word_after(end + 5)) is not none { break }
       end += 5
     }
@@ -212,8 +225,8 @@ pub fn tokens_in(grid: Grid, row: Int, start: Size, end: Int) -> List<Token> {
       continue
     }
 
-    (next, kind) = scanner.next(at) catch _ {
-      number = text_of(scanner.cells[at..scanner.word_end(at)])
+    (next, kind) = scanner.next(at) catch e {
+      number = text_of(scanner.cells[at..(e.end else scanner.word_end(at))])
       fail unreadable_at(row, "{number} isn't a whole number of bytes from 0 to 2^64")
     }
 
