@@ -71,6 +71,18 @@ test "a section has to be in the box that names it" {
     == ["overrun: .bss at 0x2000 to 0x2100 is 1 B larger than .bss"]
 }
 
+test "a box may name a section that begins with a dot and an underscore" {
+  drawing = """
+    0x200 +-------------------+
+          | ._user_heap_stack |
+    0x100 +-------------------+
+          | Data              |
+    0x000 +-------------------+
+    """
+  expect problems("._user_heap_stack 0 4", drawing)
+    == ["misplaced: ._user_heap_stack at 0x0000 to 0x0003 isn't in the box named ._user_heap_stack"]
+}
+
 test "a section with an overrun keeps just that line, and limits no other section" {
   expect problems(".bss 0x2000 257\nheap 0x2101 1")
     == ["overrun: .bss at 0x2000 to 0x2100 is 1 B larger than .bss"]
