@@ -100,3 +100,10 @@ expect contents("99999999 x 9 TB") fails Unreadable { .. }
 
 expect contents(each("reserved space", "Unused area", "reserved / unused", "XXX")).is_gap
 expect contents("Boot v 2").name == "Boot v 2"
+
+test "a section's name is kept whole, alone or in a list" {
+  start = each("", ".", "_", "__", "._", ".__")
+  name = "{start}ram{each("", "2")}{each(".", "_", "__", "._", ".__", "-")}code"
+  expect contents("{name} 4K").name == name
+  expect contents(".text{each(" + ", ", ", "+")}{name}").name == ".text {name}"
+}
