@@ -125,19 +125,24 @@ type Scanner { cells: [Char] }
 
 fn Scanner.at(self, column: Int) -> Char { @cells.get(column) else ' ' }
 
+// Whether a name goes on at a column, with a dot, up to two underscores, or both, and then a
+// letter.
+fn Scanner.has_name_part(self, at: Int) -> Bool {
+  first = if @at(at) == '.' { at + 1 } else { at }
+  underscores = if @at(first) != '_' { 0 } else if @at(first + 1) != '_' { 1 } else { 2 }
+  unicode.is_letter(@at(first + underscores))
+}
+
 // Names such as .text, __stack and $C000 begin with punctuation. A line of dots or underscores
 // doesn't begin one.
 fn Scanner.begins_word(self, at: Int) -> Bool {
   is_word_char(@at(at))
     or (@at(at) == '$' and is_word_char(@at(at + 1)))
-    or (@at(at) is '.' | '_' and @at(at - 1) != @at(at) and unicode.is_letter(@at(at + 1)))
-    or (@at(at - 1) != '_'
-      and @at(at) == '_'
-      and @at(at + 1) == '_'
-      and unicode.is_letter(@at(at + 2)))
+    or (@at(at - 1) != @at(at) and @has_name_part(at))
 }
 
 fn Scanner.word_end(self, start: Int) -> Int {
+  is_name = not @at(start).is_digit() and @at(start) != '$'
   var end = start + 1
   loop {
     (before, c, after) = (@at(end - 1), @at(end), @at(end + 1))
@@ -146,7 +151,8 @@ fn Scanner.word_end(self, start: Int) -> Int {
       and @at(start) != '0'
       and @cells[start..end].all(digit => digit.is_digit())
     joins = match c {
-      '_' | '.' | '\'' => is_word_char(after)
+      '_' | '.' => is_word_char(after) or (is_name and @has_name_part(end))
+      '\'' => is_word_char(after)
       ',' => before.is_digit() and after.is_digit()
       '-' | '/' => unicode.is_letter(after) and not may_begin_range(text_of(@cells[start..end]))
       else => is_word_char(c) and not is_times
