@@ -107,3 +107,8 @@ test "a section's name is kept whole, alone or in a list" {
   expect contents("{name} 4K").name == name
   expect contents(".text{each(" + ", ", ", "+")}{name}").name == ".text {name}"
 }
+
+test "a gap is still one if its size is rough, and a number's own marks aren't hatching" {
+  expect contents(each("Reserved ~4K", "<unused> 4K", "~~~ 4K ~~~")).is_gap
+  expect not contents(each("size: 4K", "0x100..0x1FF")).is_gap
+}
