@@ -215,3 +215,23 @@ test "a hex number that's added to something is neither an address nor a size" {
   expect box_with("{each("", "@ ", "at ")}BASE{each("+", " + ")}0x400", each(Place.all)).labels
     .is_empty()
 }
+
+test "whether a box is a gap doesn't depend on how its numbers are written" (wording: Wording) {
+  others = ["size: 4K", "max. 4K", "4K (min.)", "0x100 .. 0x1FF", "start: 0x100", "2K pages"]
+  for (name, is_gap) in [
+    ("Reserved", true),
+    ("<unused>", true),
+    ("reserved/unused", true),
+    ("...", true),
+    ("~~~", true),
+    ("", false),
+    ("Free", false),
+    ("Reserved for the radio", false),
+  ] {
+    for numbers in [wording.text()] + others.map(text => Text(text)) {
+      rule = "+{"-".repeat(100)}+"
+      diagram = read_diagram("{rule}\n|{"{name} {numbers}".pad_end(100)}|\n{rule}")
+      expect diagram.boxes[0][0].is_gap == is_gap
+    }
+  }
+}
