@@ -62,7 +62,8 @@
   and don't change the exit code. A mistyped number, an open or crooked box, and a view with only one
   line are refused.
 - A region has at least one byte unless its size says 0. A gap may be empty. A box with a view is
-  never a gap, and nor is one with a purpose, like "Reserved for the radio".
+  never a gap, and nor is one with a purpose, like "Reserved for the radio". A size that isn't
+  read, as in `Reserved ~4K`, is no purpose, and a mark in a phrase, as in `size: 4K`, is no hatching.
 - In a contradiction a size gives way to an address, and a later line to an earlier one, except that
   one number is blamed if leaving it out settles several.
 - Addresses have at most 64 bits, and all towers share one address space. Towers with no lines

@@ -5,7 +5,7 @@ import ./grid { Grid }
 import ./labels {
   Address, Bound, Byte, Extent, Label, Meaning, Note, address_words, marker_at, range_at, range_of,
 }
-import ./pieces { Counts, counts_for, is_of_piece }
+import ./pieces { Counts, counts_for, is_of_piece, phrase_around }
 import ./tokens { Token, tokens_in }
 import ./towers { Tower }
 
@@ -19,7 +19,7 @@ const gap_words: List<Text> = ["gap", "hole", "reserved", "rsvd", "unused", "unm
 
 // "Reserved 2" is a gap, but "Reserved for the radio" is a region that a build may use.
 fn is_gap_name(name: Str) -> Bool {
-  words = name.lower_ascii().words().map(word => Text(word))
+  words = name.lower_ascii().replace("/", " ").words().map(word => Text(word))
   words == ["not", "used"]
     or (words is [first, ..]
       and gap_words.has(first)
@@ -28,18 +28,28 @@ fn is_gap_name(name: Str) -> Bool {
       ))
 }
 
-// Reads one row of a box. `words` collects the box's name.
-type Reader { box: Size, row: Int, words: List<Text> = [], meanings: List<(Text, Meaning)> = [] }
+// Reads one row of a box. `words` collects the box's name, which includes any size that isn't the
+// box's own. `unread` has the columns of those words that are just about such a size.
+type Reader {
+  box: Size,
+  row: Int,
+  words: List<Token> = [],
+  unread: Set<Int> = Set(),
+  meanings: List<(Text, Meaning)> = [],
+  is_hatched: Bool = false,
+}
+
+fn joined(tokens: [Token]) -> Text { tokens.map(token => token.text).join(" ") }
 
 // Takes a word that introduces a number, such as "size", off the end of the name.
 fn Reader.take_word(edit self, choices: [Text]) -> Bool {
-  is_there = @words.last() is some(word) and choices.has(word.lower_ascii())
+  is_there = @words.last() is some(word) and choices.has(word.text.lower_ascii())
   if is_there { _ = @words.pop() }
   is_there
 }
 
 fn Reader.take_phrase(edit self, first: Str, second: Str) -> Bool {
-  is_there = @words.last_items(2).join(" ").lower_ascii() == "{first} {second}"
+  is_there = joined(@words.last_items(2)).lower_ascii() == "{first} {second}"
   if is_there { @words.truncate(@words.size - 2) }
   is_there
 }
@@ -81,36 +91,50 @@ fn Reader.take_byte(edit self, before: [Token]) -> Byte? {
   if is_first or is_address or is_place { :first } else { none }
 }
 
+// Whether the tokens before a size end as in "~" or ">", though not as in "<App>".
+fn is_rough(lead: [Token]) -> Bool {
+  sign = lead.last() else return false
+  is_unopened = lead.count(token => token.is_mark(">")) > lead.count(token => token.is_mark("<"))
+  sign.is_mark("~≈<") or (sign.is_mark(">") and is_unopened)
+}
+
 // The counts before a size, unless it's rough or isn't that of the whole box.
 fn whole_counts(before: [Token], after: [Token]) -> Counts? {
   counts = try counts_for(before, after)
-  is_rough = before[..counts.first].last()?.is_mark("~≈<>") == true
-  if is_rough or (counts.factors.is_empty() and is_of_piece(after)) { none } else { counts }
+  if counts.factors.is_empty() and is_of_piece(after) { return none }
+  if is_rough(before[..counts.first]) { none } else { counts }
 }
 
-// A size that isn't the box's own stays in the name, with any words around it. Returns how many of
-// the tokens after it were read too.
-fn Reader.read_size(
-  edit self,
-  bytes: Amount,
-  before: [Token],
-  token: Token,
-  after: [Token],
-) -> Size {
-  counts = whole_counts(before, after) else {
-    @words.push(token.text)
+// Takes the words that lead up to a size off the name. Its phrase begins at the token `first`.
+fn Reader.take_lead(edit self, tokens: [Token], first: Size) -> Bound? {
+  @words.retain(word => word.start < tokens[first].start)
+  _ = @take_word(size_words)
+  bound = @take_bound(tokens[..first])
+  _ = @take_word(size_words)
+  bound
+}
+
+// A size that isn't the box's own stays in the name, with any words around it.
+fn Reader.leave_size(edit self, tokens: [Token], at: Size) {
+  (first, end) = phrase_around(tokens, at)
+  words = @words + [tokens[at]]
+  _ = @take_lead(tokens, first)
+  end_of_limit = end + (suffix_at(tokens[end..])?.length else 0)
+  for word in words[@words.size..] + tokens[at + 1..end_of_limit] { @unread.add(word.start) }
+  @words = words
+}
+
+// Reads a size, and returns how many of the tokens after it were read too.
+fn Reader.read_size(edit self, bytes: Amount, tokens: [Token], at: Size) -> Size {
+  counts = whole_counts(tokens[..at], tokens[at + 1..]) else {
+    @leave_size(tokens, at)
     return 0
   }
 
-  (lead, phrase) = (before[..counts.first], before[counts.first..])
-  total = counts.total(bytes, @row)
-  @words.truncate(@words.size - phrase.count(part => part.kind is not :mark))
-  _ = @take_word(size_words)
-  suffix = suffix_at(after)
-  bound = @take_bound(lead) else suffix?.bound else :exactly
-  _ = @take_word(size_words)
-  text = (phrase.map(part => part.text) + [token.text]).join(" ")
-  @meanings.push((text, :size(Extent { box: @box, bytes: total, bound })))
+  suffix = suffix_at(tokens[at + 1..])
+  bound = @take_lead(tokens, counts.first) else suffix?.bound else :exactly
+  extent = Extent { box: @box, bytes: counts.total(bytes, @row), bound }
+  @meanings.push((joined(tokens[counts.first..at + 1]), :size(extent)))
   if suffix is some(found) and found.bound == bound { found.length } else { 0 }
 }
 
@@ -132,7 +156,7 @@ fn Reader.read_hex(edit self, value: Amount, tokens: [Token], at: Size) -> Size 
   text = if range is none { token.text } else { "{token.text} - {tokens[at + extra].text}" }
   plus = plus_before(before, token)
   if plus == :sum {
-    @words.push(text)
+    @words.push(Token { ..token, text })
     return extra
   }
 
@@ -146,7 +170,7 @@ fn Reader.read_hex(edit self, value: Amount, tokens: [Token], at: Size) -> Size 
 
   marker = marker_at(after)
   byte = marker?.byte else @take_byte(lead)
-  if byte is none and not is_offset { return @read_size(value, before, token, after) }
+  if byte is none and not is_offset { return @read_size(value, tokens, at) }
   @meanings.push((text, :address(Address { value, level: :box(@box), byte, is_offset })))
   marker?.length else 0
 }
@@ -155,11 +179,12 @@ fn Reader.read_row(edit self, tokens: [Token]) {
   var at = 0
   while at < tokens.size {
     token = tokens[at]
+    if is_hatching(token) and not is_punctuation(tokens, at) { @is_hatched = true }
     match token.kind {
       :hex(value) => at += @read_hex(value, tokens, at)
       :bare(value) if range_at(tokens[at..]) is not none => at += @read_hex(value, tokens, at)
-      :size(bytes) => at += @read_size(bytes, tokens[..at], token, tokens[at + 1..])
-      :word | :bare(_) => if not is_decoration(token, tokens) { @words.push(token.text) }
+      :size(bytes) => at += @read_size(bytes, tokens, at)
+      :word | :bare(_) => if not is_decoration(token, tokens) { @words.push(token) }
       :mark | :arrow(_) => {}
     }
 
@@ -177,6 +202,16 @@ fn is_hatching(token: Token) -> Bool {
     or (token.text.size >= 3 and token.text.bytes.all(c => c is 'x' | 'X'))
 }
 
+// Whether a mark stands alone in a phrase, as in "size: 4K" or "~4K".
+fn is_punctuation(tokens: [Token], at: Size) -> Bool {
+  (mark, previous, next) = (tokens[at], tokens.get(at - 1), tokens.get(at + 1))
+  if not mark.is_mark(".:~/") or previous?.text == mark.text or next?.text == mark.text {
+    return false
+  }
+
+  previous?.end == mark.start or (next is some(word) and word.kind is not :mark)
+}
+
 // A hex number alone in a box is a size, though one this long is often meant as an address.
 fn looks_like_address(text: Str, row: [Token]) -> Bool {
   text.starts_with("0x")
@@ -185,15 +220,16 @@ fn looks_like_address(text: Str, row: [Token]) -> Bool {
 }
 
 pub fn read_box(grid: Grid, tower: Tower, tower_index: Size, box: Size) -> Contents {
-  var words = List<Text>(), labels = List<Label>(), notes = List<Note>()
+  var words = List<Token>(), purpose = List<Token>(), labels = List<Label>(), notes = List<Note>()
   var is_marked = tower.is_broken(grid, box)
   (first_row, last_row) = tower.rows_of(box)
   for row in first_row..=last_row {
     tokens = tokens_in(grid, row, tower.left + 1, tower.right)
-    if tokens.any(token => is_hatching(token)) { is_marked = true }
     var reader = Reader { box, row }
     reader.read_row(tokens)
+    if reader.is_hatched { is_marked = true }
     words.extend(reader.words)
+    purpose.extend(reader.words.filter(word => not reader.unread.has(word.start)))
     for (text, meaning) in reader.meanings {
       labels.push(Label { tower: tower_index, row, text, meaning })
       if meaning is :size(_) and looks_like_address(text, tokens) {
@@ -205,6 +241,6 @@ pub fn read_box(grid: Grid, tower: Tower, tower_index: Size, box: Size) -> Conte
     }
   }
 
-  name = words.join(" ")
-  Contents { name, is_gap: is_gap_name(name) or (name.is_empty() and is_marked), labels, notes }
+  is_gap = is_gap_name(joined(purpose)) or (purpose.is_empty() and is_marked)
+  Contents { name: joined(words), is_gap, labels, notes }
 }

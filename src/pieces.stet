@@ -7,6 +7,8 @@ import ./tokens { Token, parse_count }
 const plurals: List<Text> = ["pages", "sectors", "blocks", "banks"]
 const nouns: List<Text> = plurals + ["page", "sector", "block", "bank"]
 
+fn is_times(token: Token) -> Bool { token.is_mark("x×*") or token.is_word(["x"]) }
+
 // Whether the tokens before a size end as in "pages of" or "bank x".
 pub fn names_pieces(before: [Token]) -> Bool {
   [noun, link] = before.last_items(2) else return false
@@ -43,8 +45,7 @@ pub fn counts_for(before: [Token], after: [Token]) -> Counts? {
     if names_pieces(rest) {
       factors.push(try final_count(rest[..rest.size - 2]))
       rest = rest[..rest.size - 3]
-    } else if (link.is_mark("x×*") or link.is_word(["x"]))
-        and final_count(rest[..rest.size - 1]) is some(count) {
+    } else if is_times(link) and final_count(rest[..rest.size - 1]) is some(count) {
       factors.push(count)
       rest = rest[..rest.size - 2]
     } else {
@@ -53,6 +54,23 @@ pub fn counts_for(before: [Token], after: [Token]) -> Counts? {
   }
 
   Counts { factors, first: rest.size }
+}
+
+// Where the words about a size begin and end, even if they don't give that of the box.
+pub fn phrase_around(tokens: [Token], at: Size) -> (Size, Size) {
+  var first = at
+  while first > 0 and (names_pieces(tokens[..first]) or is_times(tokens[first - 1])) {
+    first -= if names_pieces(tokens[..first]) { 2 } else { 1 }
+    if final_count(tokens[..first]) is not none { first -= 1 }
+  }
+
+  after = tokens[at + 1..]
+  words = nouns + ["per", "each", "aligned", "word", "words"]
+  length = after.find_where(token => {
+    not token.is_word(words) and not is_times(token) and parse_count(token.text) is none
+  })
+
+  (first, at + 1 + (length else after.size))
 }
 
 fn times(one: Amount, other: Amount) -> Amount? { Amount.of(try one.checked_mul(other)) }
