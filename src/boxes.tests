@@ -112,3 +112,7 @@ test "a gap is still one if its size is rough, and a number's own marks aren't h
   expect contents(each("Reserved ~4K", "<unused> 4K", "~~~ 4K ~~~")).is_gap
   expect not contents(each("size: 4K", "0x100..0x1FF")).is_gap
 }
+
+test "a piece's size is no size if its count is on another line, or can't be read" {
+  expect meanings(each("EEPROM, 2 pages\nof 2K", "4 x\n16K", "N x 4K", "16K*2")) == []
+}

@@ -77,7 +77,8 @@ test "a size is an address on a border, and a size beside a box" {
 }
 
 test "a rough size beside a box isn't taken for an exact one" {
-  found = attached("+---+\n| A | {each("~4K", ">= 4K", "4x16K", "max 4K", "4K (max)")}\n+---+")
+  found =
+    attached("+---+\n| A | {each("~4K", ">= 4K", "4x16K", "max 4K", "4K (max)", "4K × 8")}\n+---+")
   expect found.labels.is_empty() and found.notes.size == 1
 }
 
