@@ -235,3 +235,18 @@ test "whether a box is a gap doesn't depend on how its numbers are written" (wor
     }
   }
 }
+
+test "a phrase that's split over lines never gives the size of a piece" (wording: Wording) {
+  words = Wording { ..wording, prefix: :nothing, unit: none }.text().words().list()
+  rule = "+{"-".repeat(70)}+"
+  for split in 1..words.size - 1 {
+    rows = [words[..split], words[split..]].map(row => "|{row.join(" ").pad_end(70)}|")
+    expect read_diagram("{rule}\n{rows.join("\n")}\n{rule}").labels.is_empty()
+  }
+}
+
+test "a size that's multiplied by something unread is no size" {
+  sign = each("x", "×")
+  text = each("{each("N", "0x10", "1.5")} {sign} 4K", "4K {each(sign, "*")} 8")
+  expect box_with(text, each(Place.all)).labels.all(label => label.meaning is not :size(_))
+}
