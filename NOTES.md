@@ -5,9 +5,6 @@
   unknown, so that its `.bss` box isn't between two known borders, though its parent is. The ticket
   holds a section to a box only if that's one of "the boxes checked as one", so this one isn't
   held, and is checked against the parent's tower alone.
-- **May "2 pages of 2K" be split over two lines?** Like every other form, it's read a line at a time,
-  since `Bank 1` above `sectors of 16K` mustn't become a count. So a line with just `of 2K` gives the
-  box 2 KiB.
 - **Does every section with a box's name have to be in it?** Lines of the list with the same name
   count as one section, as they would if someone listed a load image by hand. So with two `.text`
   lines, it's enough that one is in the `.text` box.

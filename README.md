@@ -60,9 +60,10 @@ that it can't read. `--explain` lists how each number was read, and `--direction
 - **Pages, sectors, blocks and banks.** In or beside a box, a count, one of those words (singular or
   plural), then `of`, `x` or `×` and a size, means the count times the size. So `2 pages of 2 KB` is
   4 KiB, and `2 sectors x 8K` is 16 KiB. The phrase has to be on one line, and isn't part of the name.
-- **What gives no size:** `pages of 2K` with no count, `2K pages`, and `4K words` or `4K word`. Inside
-  a box these stay in the name. Other prose around a size isn't understood, so `page size 2K` in a box
-  makes the box 2 KiB. `--explain` shows how each size was read.
+- **What gives no size:** `pages of 2K` with no count, `N x 2K`, `2K pages`, `4K words` or `4K word`,
+  and a phrase such as `2 pages of 2K` that's split over lines. Inside a box these stay in the name.
+  Other prose around a size isn't understood, so `page size 2K` in a box makes the box 2 KiB.
+  `--explain` shows how each size was read.
 - **An enlarged view** stands to the left or right, with a line of `/ \ - _` from each of its ends to
   a border of its parent. A view may have views of its own.
 

@@ -5,7 +5,7 @@ import ./grid { Grid }
 import ./labels {
   Address, Bound, Byte, Extent, Label, Meaning, Note, address_words, marker_at, range_at, range_of,
 }
-import ./pieces { Counts, counts_for, is_of_piece, phrase_around }
+import ./pieces { Counts, counts_for, is_of_piece, is_unfinished, phrase_around }
 import ./tokens { Token, tokens_in }
 import ./towers { Tower }
 
@@ -33,6 +33,7 @@ fn is_gap_name(name: Str) -> Bool {
 type Reader {
   box: Size,
   row: Int,
+  above: [Token],  // The tokens of the rows before.
   words: List<Token> = [],
   unread: Set<Int> = Set(),
   meanings: List<(Text, Meaning)> = [],
@@ -99,10 +100,11 @@ fn is_rough(lead: [Token]) -> Bool {
 }
 
 // The counts before a size, unless it's rough or isn't that of the whole box.
-fn whole_counts(before: [Token], after: [Token]) -> Counts? {
+fn Reader.whole_counts(self, before: [Token], after: [Token]) -> Counts? {
   counts = try counts_for(before, after)
   if counts.factors.is_empty() and is_of_piece(after) { return none }
-  if is_rough(before[..counts.first]) { none } else { counts }
+  lead = before[..counts.first]
+  if is_rough(lead) or is_unfinished(@above + lead) { none } else { counts }
 }
 
 // Takes the words that lead up to a size off the name. Its phrase begins at the token `first`.
@@ -126,7 +128,7 @@ fn Reader.leave_size(edit self, tokens: [Token], at: Size) {
 
 // Reads a size, and returns how many of the tokens after it were read too.
 fn Reader.read_size(edit self, bytes: Amount, tokens: [Token], at: Size) -> Size {
-  counts = whole_counts(tokens[..at], tokens[at + 1..]) else {
+  counts = @whole_counts(tokens[..at], tokens[at + 1..]) else {
     @leave_size(tokens, at)
     return 0
   }
@@ -221,11 +223,11 @@ fn looks_like_address(text: Str, row: [Token]) -> Bool {
 
 pub fn read_box(grid: Grid, tower: Tower, tower_index: Size, box: Size) -> Contents {
   var words = List<Token>(), purpose = List<Token>(), labels = List<Label>(), notes = List<Note>()
-  var is_marked = tower.is_broken(grid, box)
+  var is_marked = tower.is_broken(grid, box), above = List<Token>()
   (first_row, last_row) = tower.rows_of(box)
   for row in first_row..=last_row {
     tokens = tokens_in(grid, row, tower.left + 1, tower.right)
-    var reader = Reader { box, row }
+    var reader = Reader { box, row, above }
     reader.read_row(tokens)
     if reader.is_hatched { is_marked = true }
     words.extend(reader.words)
@@ -239,6 +241,8 @@ pub fn read_box(grid: Grid, tower: Tower, tower_index: Size, box: Size) -> Conte
         })
       }
     }
+
+    above.extend(tokens)
   }
 
   is_gap = is_gap_name(joined(purpose)) or (purpose.is_empty() and is_marked)

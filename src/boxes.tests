@@ -117,5 +117,6 @@ test "a piece's size is no size if its count is on another line, or can't be rea
   expect meanings(each("EEPROM, 2 pages\nof 2K", "4 x\n16K", "N x 4K", "16K*2")) == []
 }
 
-expect meanings(each("Bank 1\n4 x 16K", "Bank X\n64K", "Region X 64K", "Boot* 64K*", "64K\npages of 2K"))
-  == [size(65_536, :exactly)]
+expect meanings(
+  each("Bank 1\n4 x 16K", "Bank X\n64K", "Region X 64K", "Boot* 64K*", "64K\npages of 2K")
+) == [size(65_536, :exactly)]

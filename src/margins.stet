@@ -3,7 +3,7 @@ import ./amounts { Amount }
 import ./bounds { has_limit_words }
 import ./grid { Grid }
 import ./labels { Address, Byte, Extent, Label, Meaning, Note, marker_at, range_at, range_of }
-import ./pieces { counts_for, names_pieces }
+import ./pieces { counts_for, is_of_piece, names_pieces }
 import ./tokens { Kind, Side, Token, tokens_in }
 import ./towers { Drawing, Level }
 
@@ -155,6 +155,7 @@ fn owners_of(number: Number, margin: Margin, drawing: Drawing) -> List<Owner> {
 fn Number.is_whole(self) -> Bool {
   counts_for(@before, @after) is some(counts)
     and counts.factors.is_empty()
+    and not is_of_piece(@after)
     and not has_limit_words(@before)
     and not has_limit_words(@after)
 }

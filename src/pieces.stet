@@ -18,7 +18,10 @@ pub fn names_pieces(before: [Token]) -> Bool {
 // Whether the tokens after a size begin as in "2K pages", "2K per bank" or "32K x 8".
 fn divides_further(after: [Token]) -> Bool {
   next = after.first() else return false
-  next.is_word(plurals) or next.is_word(["per", "x"]) or next.is_mark("x×")
+  next.is_word(plurals)
+    or next.is_word(["per", "x"])
+    or next.is_mark("x×")
+    or (next.is_mark("*") and after.get(1) is some(count) and parse_count(count.text) is not none)
 }
 
 // Whether the tokens after a size make it that of something in the box.
@@ -36,7 +39,7 @@ fn final_count(tokens: [Token]) -> Amount? {
 pub data Counts { factors: List<Amount>, first: Size }
 
 // Reads the counts before a size, as in "4 x 16K" or "2 banks of 4 sectors of 16K". Returns none if
-// the size doesn't say how many bytes a box has, as in "pages of 2K" or "4K words".
+// the size doesn't say how many bytes a box has, as in "pages of 2K", "N x 2K" or "4K words".
 pub fn counts_for(before: [Token], after: [Token]) -> Counts? {
   if after.first()?.is_word(["word", "words"]) == true { return none }
   if names_pieces(before) and divides_further(after) { return none }
@@ -48,12 +51,20 @@ pub fn counts_for(before: [Token], after: [Token]) -> Counts? {
     } else if is_times(link) and final_count(rest[..rest.size - 1]) is some(count) {
       factors.push(count)
       rest = rest[..rest.size - 2]
+    } else if link.text is "x" | "×" {
+      return none
     } else {
       break
     }
   }
 
   Counts { factors, first: rest.size }
+}
+
+// Whether tokens end in the middle of a phrase, as in "pages of" or "4 x". "Bank X" is a name.
+pub fn is_unfinished(tokens: [Token]) -> Bool {
+  counts = counts_for(tokens, []) else return tokens.last()?.text != "X"
+  not counts.factors.is_empty()
 }
 
 // Where the words about a size begin and end, even if they don't give that of the box.
