@@ -68,3 +68,16 @@ test "a piece of wall at either end of a tower is refused" {
 test "a row with corners and words isn't a border" {
   expect outline("+---+\n| A |\n+ B +\n| C |\n+---+") fails Unreadable { .. }
 }
+
+test "a crooked gap doesn't cut a tower in two" {
+  text = """
+    +----------+
+    | B        |
+    +----------+
+    : reserved  :
+    +----------+
+    | A        |
+    +----------+
+    """
+  expect outline(text) fails Unreadable { line: some(4), .. }
+}
