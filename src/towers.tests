@@ -81,3 +81,26 @@ test "a crooked gap doesn't cut a tower in two" {
     """
   expect outline(text) fails Unreadable { line: some(4), .. }
 }
+
+test "a tower with one row out of line is refused, whatever its walls" {
+  wall = each("|", ":", "~", "⋮", "┊", "≈")
+  (rule, box) = ("  +-------+", "  {wall} A     {wall}")
+  var rows = List.filled_by(7, row => if row % 2 == 0 { Text(rule) } else { box })
+  expect outline(rows.join("\n")) == [(2, [0, 2, 4, 6])]
+
+  edit row = rows[each(0..7)]
+  row = each(
+    " {row}",
+    Text(row[1..]),
+    row.replace("A", "AA").replace("+-", "+--"),
+    row.replace("A", "AAAAA").replace("+-", "+-----"),
+    row.replace("A ", "A").replace("+-", "+"),
+  )
+  expect outline(rows.join("\n")) fails Unreadable { .. }
+}
+
+test "a title or a break between towers isn't a crooked box, and nor are walls that trail off" {
+  tower = "+---+\n| A |\n+---+"
+  expect outline("{tower}\n{each("Next:", "RAM:", "... more ...")}\n{tower}").size == 2
+  expect outline(":   :\n{tower}\n:   :").size == 1
+}
