@@ -113,10 +113,35 @@ fn crooked(row: Int) -> Unreadable {
   unreadable_at(row, "this box isn't closed, or its walls and corners don't line up")
 }
 
+// Whether a row has a broken wall in or next to the column of one of a tower's walls. A slant may
+// be a view's line, and other marks may be part of a title or of a run of dots.
+fn has_broken_wall(grid: Grid, row: Int, tower: Tower) -> Bool {
+  for wall in [tower.left, tower.right] {
+    for column in wall - 1..=wall + 1 {
+      c = grid.at(row, column)
+      is_alone = grid.at(row, column - 1) == ' ' and grid.at(row, column + 1) != c
+      if broken_walls.has(c) and is_alone and (column == wall or c is not '/' | '\\') {
+        return true
+      }
+    }
+  }
+
+  false
+}
+
+// Whether broken walls go on from a tower's end to another border. `step` is 1 for down the page.
+fn is_cut_short(grid: Grid, tower: Tower, first_row: Int, step: Int) -> Bool {
+  var row = first_row
+  while has_broken_wall(grid, row, tower) { row += step }
+  cells = grid.cells(row, tower.left, tower.right + 1)
+  row != first_row and cells.any(c => corners.has(c)) and cells.any(c => rules.has(c))
+}
+
 // A wall that's out of line would cut a tower short, and its other boxes would be lost unnoticed.
 // So a piece of wall that touches a tower's end is refused.
 fn Drawing.check_ends(self, grid: Grid, tower: Tower) {
-  for row in [tower.top() - 1, tower.bottom() + 1] {
+  for (row, step) in [(tower.top() - 1, -1), (tower.bottom() + 1, 1)] {
+    if is_cut_short(grid, tower, row, step) { fail crooked(row) }
     for column in tower.left - 1..=tower.right + 1 {
       if solid_walls.has(grid.at(row, column)) and @tower_at(row, column) is none {
         fail crooked(row)
