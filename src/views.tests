@@ -167,3 +167,12 @@ test "lines to two different towers aren't a view" {
     `
   expect found(text) fails Unreadable { .. }
 }
+
+test "the dash in a label doesn't make one tower a view of another" {
+  text = `
+    +-------+ 0x2000 - end  +-----+ 0x9000
+    | Flash |               | RAM |
+    +-------+ 0x0000 - base +-----+ 0x8000
+    `
+  expect found(text) == Views { views: [], notes: [] }
+}
