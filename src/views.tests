@@ -176,3 +176,17 @@ test "the dash in a label doesn't make one tower a view of another" {
     `
   expect found(text) == Views { views: [], notes: [] }
 }
+
+test "labels neither make a line between two towers nor break one" {
+  label = each("0x2000 - end", "0x2000, end", "0x100-0x1FF", "0x100..0x1FF", "0x0 (reset) - base")
+  (is_linked, row) = (each(false, true), each(0..3))
+  var rows = List<Text>()
+  for at, wall in ["+---+", "| A |", "+---+"] {
+    fill = if is_linked and at != 1 { "-" } else { " " }
+    middle = if at == row { Text(label) } else { fill.repeat(label.size) }
+    rows.push("{wall}{fill}{fill}{middle}{fill}{fill}{wall}")
+  }
+
+  views: List<View> = if is_linked { [View { view: 1, parent: 0, top: 0, bottom: 1 }] } else { [] }
+  expect found(rows.join("\n")) == Views { views, notes: [] }
+}
