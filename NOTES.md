@@ -58,6 +58,7 @@
 - A number beside a tower that can't be attached, and a slanted line that leads nowhere, get a note
   and don't change the exit code. A mistyped number, an open or crooked box, and a view with only one
   line are refused.
+- One dash, comma or apostrophe, or one or two dots, between the words of a label is no part of a line.
 - A region has at least one byte unless its size says 0. A gap may be empty. A box with a view is
   never a gap, and nor is one with a purpose, like "Reserved for the radio". A size that isn't
   read, as in `Reserved ~4K`, is no purpose, and a mark in a phrase, as in `size: 4K`, is no hatching.

@@ -2,6 +2,7 @@
 import ./grid { Grid, unreadable_at }
 import ./labels { Note }
 import ./margins { Margin }
+import ./tokens { Token }
 import ./towers { Drawing, Level }
 
 // The tower `view` enlarges what lies between two borders of the tower `parent`.
@@ -28,11 +29,26 @@ const widest_break = 2
 // The strokes in the margins, and the cells of the text that a line may pass behind.
 type Page { drawing: read Drawing, strokes: Map<Cell, Stroke>, text: Set<Cell> }
 
+// Whether a level stroke, or two dots, has the text of a label on both sides, as in "0x20 - end"
+// or "0x10..0x1F".
+fn is_punctuation(tokens: [Token], at: Size) -> Bool {
+  is_dot = tokens[at].is_mark(".")
+  first = if is_dot and tokens.get(at - 1)?.is_mark(".") == true { at - 1 } else { Int(at) }
+  last = if is_dot and tokens.get(at + 1)?.is_mark(".") == true { at + 1 } else { Int(at) }
+  (some(before), some(after)) = (tokens.get(first - 1), tokens.get(last + 1)) else return false
+  tokens[at].is_mark("-.,'")
+    and [before, after].all(token => token.kind is not :mark or token.is_mark("()"))
+    and tokens[first].start - before.end <= 1
+    and after.start - tokens[last].end <= 1
+}
+
 fn Page.new(grid: Grid, drawing: Drawing, margins: [Margin]) -> Page {
   var strokes = Map<Cell, Stroke>(), text = Set<Cell>()
   for margin in margins {
-    for token in margin.tokens {
-      if token.kind is :mark and stroke_of(grid.at(margin.row, token.start)) is some(stroke) {
+    for at, token in margin.tokens {
+      if token.kind is :mark
+          and not is_punctuation(margin.tokens, at)
+          and stroke_of(grid.at(margin.row, token.start)) is some(stroke) {
         strokes[Cell { row: margin.row, column: token.start }] = stroke
       } else {
         for column in token.start..token.end { text.add(Cell { row: margin.row, column }) }
