@@ -43,6 +43,9 @@ test "size -A" {
     .text          32      0
     .bss            8   8208
     .debug_info   226      0
+    .gnu_debugaltlink   73   0
+    .gnu_debuglink   52   0
+    .gdb_index     90      0
     Total         266
     """
   expect read_build(text) == Build { sections: [code, zeros], lacks_load_addresses: true }
