@@ -53,9 +53,9 @@ fn read_plain(lines: [Str]) -> List<Entry> {
 
 // `size -A` doesn't say which sections take no memory, so they have to be known by name.
 fn takes_no_memory(name: Str, start: Amount) -> Bool {
-  is_for_tools = [".debug", ".zdebug", ".stab", ".comment", ".gnu.build"].any(
-    prefix => name.starts_with(prefix)
-  ) or name.ends_with(".attributes")
+  is_for_tools = [
+    ".debug", ".zdebug", ".stab", ".comment", ".gnu.build", ".gnu_debug", ".gdb_index",
+  ].any(prefix => name.starts_with(prefix)) or name.ends_with(".attributes")
   name == ".tbss" or (start == 0 and is_for_tools)
 }
 
