@@ -32,6 +32,12 @@ test "only exact numbers with an address, one byte out, hint at a mixed-up last 
   expect output.contains("A last byte may be mixed up") == has_hint
 }
 
+test "a contradiction cites a written 0x0, and gives its hint" {
+  output = report_on("+----+ 0x3FE (last)\n| 1K |\n+----+ 0x0")
+  expect output.contains("line 3: 0x0 is the first byte")
+  expect output.contains("A last byte may be mixed up")
+}
+
 test "the verdict says so if any tower has an unknown number" {
   expect report_on("+---+ 0xFF\n| A |\n+---+ 0x0\n\n+---+\n| B |\n+---+")
     .ends_with("doesn't fix the numbers marked ?.\n")
