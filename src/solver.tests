@@ -79,6 +79,20 @@ test "a conflict is out by the least amount that the facts it cites allow" (draw
   }
 }
 
+test "a conflict cites no limit where exact facts alone show as much" (drawn: List<Drawn>) {
+  kept = sift(4, small_facts(drawn), 3).kept
+  for distance in 0..=5 {
+    for (from, to) in [(0, 1), (1, 2), (2, 0), (3, 1)] {
+      wrong = exactly(Size(from), Size(to), distance)
+      [plain] = sift(4, kept.filter(fact => fact.is_exact()) + [wrong], 0).conflicts else continue
+      facts = kept + [wrong]
+      [conflict] = sift(4, facts, 0).conflicts else panic("expected one conflict")
+      expect conflict.excess() == plain.excess()
+      expect conflict.steps.all(step => facts[step.fact].is_exact())
+    }
+  }
+}
+
 test "a distance is known exactly when all layouts agree on it" (drawn: List<Drawn>) {
   sifted = sift(4, small_facts(drawn), 3)
   layouts = layouts_of(sifted.kept)
