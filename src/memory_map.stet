@@ -101,7 +101,7 @@ fn explain(conflict: Conflict, evidence: Evidence) -> Contradiction {
       .sorted_by(reason => reason.row),
     is_too_large: conflict.steps[0].is_forward,
     excess: conflict.excess(),
-    is_exact: conflict.steps.all(step => evidence.facts[step.fact].is_exact()),
+    is_exact: conflict.steps.all(step => step.is_exact),
   }
 }
 

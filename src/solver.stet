@@ -20,14 +20,15 @@ pub spec fn all_hold(facts: [Fact], layout: [i128]) -> Bool {
 
 // Half of a fact, which says that `to` is at least `rise` above `from`. A fact's lower limit is a
 // step forward, and its upper limit is a step back with a negative rise.
-pub data Step { fact: Size, is_forward: Bool, from: Size, to: Size, rise: i128 }
+pub data Step { fact: Size, is_forward: Bool, from: Size, to: Size, rise: i128, is_exact: Bool }
 
 fn step_of(facts: [Fact], index: Size, is_forward: Bool) -> Step {
   Fact { from, to, least, most } = facts[index]
+  is_exact = least == most
   if is_forward {
-    Step { fact: index, is_forward, from, to, rise: least }
+    Step { fact: index, is_forward, from, to, rise: least, is_exact }
   } else {
-    Step { fact: index, is_forward, from: to, to: from, rise: -most }
+    Step { fact: index, is_forward, from: to, to: from, rise: -most, is_exact }
   }
 }
 
@@ -73,31 +74,46 @@ fn Conflict.is_rising_loop(self, facts: [Fact]) -> Bool {
 // The steps accepted so far, listed by the point that they leave, and positions that satisfy them.
 type Network { leaving: List<List<Step>>, positions: List<i128> }
 
+// Where a point is pushed to, by which step, and how many of the steps that led there are limits.
+data Raised { position: i128, step: Step, limit_count: Int }
+
 // Adds a step and raises the points that it pushes up. If that would raise the step's own start, it
-// changes nothing and returns the loop that rises most.
+// changes nothing and returns the loop that rises most, and of those, the one with the fewest
+// limits.
 fn Network.add(edit self, added: Step) -> Conflict? {
-  var raised = Map<Size, (i128, Step)>(), pending = Deque<Step>()
+  var raised = Map<Size, Raised>(), pending = Deque<Step>()
   pending.push_back(added)
   while pending.pop_front() is some(step) {
-    start = if step == added { @positions[step.from] } else { raised[step.from].0 }
-    current = raised.get(step.to)?.0 else @positions[step.to]
-    if start + step.rise <= current { continue }
-    raised[step.to] = (start + step.rise, step)
+    (start, earlier_limits) = if step == added {
+      (@positions[step.from], 0)
+    } else {
+      (raised[step.from].position, raised[step.from].limit_count)
+    }
+
+    position = start + step.rise
+    limit_count = earlier_limits + if step.is_exact { 0 } else { 1 }
+    is_better = match raised.get(step.to) {
+      some(best) => (position, -limit_count) > (best.position, -best.limit_count)
+      none => position > @positions[step.to]
+    }
+
+    if not is_better { continue }
+    raised[step.to] = Raised { position, step, limit_count }
     if step.to == added.from { continue }
     for next in @leaving[step.to] { pending.push_back(next) }
   }
 
   if raised.has(added.from) {
-    var steps: List<Step> = [raised[added.from].1], point = raised[added.from].1.from
+    var steps: List<Step> = [raised[added.from].step], point = raised[added.from].step.from
     while point != added.from {
-      steps.push(raised[point].1)
-      point = raised[point].1.from
+      steps.push(raised[point].step)
+      point = raised[point].step.from
     }
 
     return Conflict { steps: steps.reversed() }
   }
 
-  for point, (position, _) in raised { @positions[point] = position }
+  for point, found in raised { @positions[point] = found.position }
   @leaving[added.from].push(added)
   none
 }
