@@ -226,12 +226,12 @@ test "a section that's too large for a box with known borders is reported once" 
     == ["overrun: boot at 0x0100 to 0x0400 runs 1 B past the end of Boot"]
 }
 
-// These two are open questions in NOTES.md.
+// This is an open question in NOTES.md.
 test "of several sections with one name, only one has to be in a box that names it" {
   expect problems(".text 0x400 4\n.text 0x100 4").is_empty()
 }
 
-test "a section may be in the wrong part of a view if the parent names it too" {
+test "a section has to be in the right part of a view, though the parent names it too" {
   drawing = """
     0x200 +---------+-----+---------+
           | .text   |     | .rodata |
@@ -239,7 +239,9 @@ test "a section may be in the wrong part of a view if the parent names it too" {
           |         |     | .text   |
     0x000 +---------+-----+---------+
     """
-  expect problems(".text 0x100 4", drawing).is_empty()
+  expect problems(".text 0xFC 4", drawing).is_empty()
+  expect problems(".text 0x100 4", drawing)
+    == ["misplaced: .text at 0x0100 to 0x0103 isn't in the box named .text"]
 }
 
 // The rest draws small towers and builds, and judges them by trying every place for every border.
