@@ -68,8 +68,24 @@ fn Model.namers(self, stretch: Stretch, piece: Piece) -> List<Int> {
   stretch.boxes().filter(box => @scene.towers[stretch.tower].name(box) == piece.name)
 }
 
+// Whether a tower is a view of a box, or of part of such a view.
+fn Model.enlarges(self, view: Int, tower: Int, box: Int) -> Bool {
+  link = @scene.towers[view].link else return false
+  if link.parent == tower { link.from <= box < link.to } else { @enlarges(link.parent, tower, box) }
+}
+
+// A box leaves a section to a view of it that names the section too.
+fn Model.homes(self, piece: Piece) -> List<Stretch> {
+  naming = @stretches().filter(stretch => not @namers(stretch, piece).is_empty())
+  naming.filter(outer => {
+    overlapping = naming.filter(inner => max(inner.start, outer.start) < min(inner.end, outer.end))
+    @namers(outer, piece)
+      .any(box => not overlapping.any(inner => @enlarges(inner.tower, outer.tower, box)))
+  })
+}
+
 fn Model.is_away_from_home(self, piece: Piece, pieces: [Piece]) -> Bool {
-  homes = @stretches().filter(stretch => not @namers(stretch, piece).is_empty())
+  homes = @homes(piece)
   not homes.is_empty()
     and not pieces.any(
       other => other.name == piece.name and homes.any(home => home.has(other.start))
@@ -162,4 +178,20 @@ test "a build passes just when the rules allow, with views, gaps and unknown end
   sections: [Listed; 8],
 ) {
   expect_verdicts(Scene(family, 2, 1), sections)
+}
+
+// With every box named and every border known, a parent and its view often name the same section.
+test "a build passes just when the rules allow, where views name what their parents do" (
+  family: Family,
+  sections: [Listed; 8],
+) {
+  var scene = Scene(family, 2, 1)
+  for edit tower in scene.towers {
+    for edit part in tower.parts {
+      part.name = (part.name else part.height) % 2
+      part.marked = :range
+    }
+  }
+
+  expect_verdicts(scene, sections)
 }
