@@ -8,9 +8,6 @@
 - **Does every section with a box's name have to be in it?** Lines of the list with the same name
   count as one section, as they would if someone listed a load image by hand. So with two `.text`
   lines, it's enough that one is in the `.text` box.
-- **Does a section have to be in both a parent and its view, if their borders are known?** One box
-  that names it is enough. So where the parent says `.text + .rodata`, a .text that lies in the
-  view's `.rodata` box passes.
 - **Should a section fail if it can't avoid a gap, though no one byte of it is always in the gap?**
   With `A`, `gap 1K` and `B` between two known borders, a section may leave too little room for the
   gap on each side of it. It passes unless it's held to a box, or the room left is negative.
@@ -75,7 +72,7 @@
 - Crossing a tower's only known border, and reaching a gap that has an unknown one, are looked for
   last, in the sections that have no overrun or misplaced line. They mark no row.
 - A section has to be in a box that names it, if one between known borders does, where it runs or as
-  its load image.
+  its load image. If a box and a view of it both name the section, it has to be in the view's box.
 - Sections and load images are held to their boxes in order of address, and then in the order they're
   listed. One that can't lie in its box is reported once, and doesn't limit those after it. Nor does
   one that has another overrun or misplaced line, and it keeps just that. An overlap doesn't count.

@@ -109,6 +109,25 @@ fn Home.ends(self, areas: [Area]) -> Ends {
   Ends { low: areas[@area].points[@member], high: areas[@area].points[@member + 1] }
 }
 
+// Whether this box is in a view of the other, and may have some of its bytes.
+fn Home.refines(self, outer: Home, areas: [Area], map: MemoryMap) -> Bool {
+  inner_area = areas[@area]
+  outer_area = areas[outer.area]
+  is_upward = map.stacks[outer_area.stack].course.direction == :upward
+  box = outer_area.position + if is_upward { -outer.member } else { Int(outer.member) }
+  inner_area.stack != outer_area.stack
+    and inner_area.span.start < outer_area.span.end
+    and outer_area.span.start < inner_area.span.end
+    and map.enlarges(inner_area.stack, outer_area.stack, box)
+}
+
+// A box leaves a section to any view of it that names the section too. If views enlarge each other
+// in a ring, none is innermost.
+fn innermost(boxes: [Home], areas: [Area], map: MemoryMap) -> List<Home> {
+  inner = boxes.filter(box => not boxes.any(other => other.refines(box, areas, map)))
+  if inner.is_empty() { copy boxes } else { inner }
+}
+
 fn misplaced_problem(section: Section, box: Region, digits: Int) -> Problem {
   message = "{describe(section, digits)} isn't in the box named {box.name}"
   Problem { kind: :misplaced, message, section }
@@ -116,18 +135,19 @@ fn misplaced_problem(section: Section, box: Region, digits: Int) -> Problem {
 
 // A section that the diagram names has to be in a box with that name, either where it runs or as
 // its load image.
-fn named_problems(sections: [Section], areas: [Area], homes: Homes, digits: Int) -> List<Problem> {
+fn named_problems(
+  sections: [Section],
+  areas: [Area],
+  homes: Homes,
+  map: MemoryMap,
+) -> List<Problem> {
+  digits = map.address_digits
   var problems = List<Problem>()
   for name, copies in sections.group_by(section => section.name.lower_ascii()) {
     boxes = homes.get(name) else continue
-    var is_home = false
     for section in copies {
-      here = boxes.filter(home => areas[home.area].span.has(section.start))
-      if here.is_empty() { continue }
-      is_home = true
-
       // A box's size may be known although its place isn't, and then no border would catch this.
-      [home] = here else continue
+      [home] = boxes.filter(box => areas[box.area].span.has(section.start)) else continue
       region = home.region(areas)
       size = region.size else continue
       excess = section.end - section.start - size.value
@@ -137,8 +157,9 @@ fn named_problems(sections: [Section], areas: [Area], homes: Homes, digits: Int)
       }
     }
 
-    if not is_home {
-      problems.push(misplaced_problem(copies[0], boxes[0].region(areas), digits))
+    inner = innermost(boxes, areas, map)
+    if not copies.any(section => inner.any(box => areas[box.area].span.has(section.start))) {
+      problems.push(misplaced_problem(copies[0], inner[0].region(areas), digits))
     }
   }
 
@@ -264,7 +285,7 @@ pub fn compare(map: MemoryMap, build: Build) -> Comparison {
         fits(section, all_areas.map(area => area.span)) and misses_all(section, find_obstacles(map))
       })
       and (every usage in result.usages { usage.left >= 0 or usage.area.span.is_gap })
-      and named_problems(build.sections, all_areas, all_homes, map.address_digits).is_empty()
+      and named_problems(build.sections, all_areas, all_homes, map).is_empty()
       and any layout: [i128] {
         is_layout(map.point_count, map.kept, layout) and every section in build.sections {
           lies_in_all(section, holders_of(section, all_areas, all_homes), all_areas, layout)
@@ -296,12 +317,12 @@ pub fn compare(map: MemoryMap, build: Build) -> Comparison {
   }
 
   homes = find_homes(areas)
-  problems.append(named_problems(build.sections, areas, homes, digits))
+  problems.append(named_problems(build.sections, areas, homes, map))
   spec placed = problems.is_empty()
   prove placed
     == (are_apart(build.sections)
       and (every section in build.sections { fits(section, spans) })
-      and named_problems(build.sections, areas, homes, digits).is_empty())
+      and named_problems(build.sections, areas, homes, map).is_empty())
   for (problem, area) in leeway_problems(
     unreported(placement.sections, problems),
     areas,

@@ -72,12 +72,27 @@ pub data Contradiction {
 
 pub data MemoryMap {
   stacks: List<Stack>,
+  views: List<View>,
   contradictions: List<Contradiction>,
   notes: List<Note>,
   readings: List<Reason>,  // How each written number was understood.
   address_digits: Int,     // How many hex digits the highest address needs.
   point_count: Size,
   kept: List<Fact>,  // These also limit the borders that aren't known.
+}
+
+// Whether a tower is a view of a box, or a view of such a view.
+pub fn MemoryMap.enlarges(self, view: Size, tower: Size, box: Int) -> Bool {
+  var pending = List.filled(1, view), seen = Set.of([view])
+  while pending.pop() is some(inner) {
+    for link in @views {
+      if link.view != inner { continue }
+      if link.parent == tower and link.top <= box < link.bottom { return true }
+      if seen.add(link.parent) { pending.push(link.parent) }
+    }
+  }
+
+  false
 }
 
 fn digits_for(stacks: [Stack]) -> Int {
@@ -287,6 +302,7 @@ pub fn deduce(diagram: Diagram, preferred: Direction?) -> MemoryMap {
     point_count: points.count,
     kept: sifted.kept,
     stacks,
+    views: diagram.views,
     contradictions: sifted.conflicts
       .map(conflict => explain(conflict, evidence))
       .sorted_by(found => found.set_aside.row),
