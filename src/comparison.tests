@@ -137,6 +137,31 @@ test "the numbers in a view limit its parent's borders" {
     == ["overrun: .bss at 0x0000 to 0x5FFF runs at least 1 B past the end of .bss"]
 }
 
+const open_view = `
+  0x8000 +-------+
+         | Stack |
+         +-------+-----+---------+
+         | Data  |     | Heap 8K |
+         |       |     +---------+
+         |       |     | .bss    |
+         +-------+-----+---------+
+         | Low   |
+  0x0000 +-------+
+  `
+
+test "a section is held to its box in a view whose ends are unknown" {
+  expect problems(".bss 0x10 0x5FEF", open_view).is_empty()
+  expect problems(".bss 0x10 0x7C00", open_view)
+    == ["overrun: .bss at 0x0010 to 0x7C0F runs at least 7,185 B past the end of .bss"]
+  expect compared(".bss 0x10 0x7C00", open_view).usages.map(usage => usage.is_overrun) == [true]
+  expect problems(".bss 0 4", open_view)
+    == ["misplaced: .bss at 0x0000 to 0x0003 isn't in the box named .bss"]
+}
+
+test "a section isn't held to such a box if it could be in another that names it" {
+  expect problems(".bss 0x10 0x7C00", open_view.replace("Low ", ".bss")).is_empty()
+}
+
 test "a number that's set aside limits no section" {
   drawing = "+----------+ 0x1000\n| Stack    |\n+----------+\n| Heap 8K  |\n+----------+\n| .bss     |\n+----------+ 0x0"
   expect problems(".bss 0 0xFFE", drawing).is_empty()
