@@ -14,8 +14,8 @@ data Listed { box: Choice, nudge: Nudge, extra: Few, name: Few?, load_box: Choic
 // A section or a load image. `run` is where the section runs.
 data Piece { name: Text, start: Int, end: Int, run: Int }
 
-// The boxes of a tower from one known border to the next.
-data Stretch { tower: Int, from: Int, to: Int, start: Int, end: Int }
+// The boxes of a tower from one known border to the next, or to a view's unknown end.
+data Stretch { tower: Int, from: Int, to: Int, start: Int, end: Int, is_open: Bool = false }
 
 fn Stretch.has(self, address: Int) -> Bool { @start <= address < @end }
 fn Stretch.boxes(self) -> List<Int> { List.filled_by(@to - @from, step => @from + step) }
@@ -36,6 +36,34 @@ fn Model.stretches(self) -> List<Stretch> {
     for at in 1..known.size {
       (from, to) = (known[at - 1], known[at])
       stretches.push(Stretch { tower, from, to, start: borders[from], end: borders[to] })
+    }
+  }
+
+  stretches
+}
+
+// Besides the stretches, a view's boxes past its known borders name sections, if they're in the
+// map.
+fn Model.naming_stretches(self) -> List<Stretch> {
+  closed = @stretches()
+  var stretches = copy closed
+  for index, tower in @scene.towers {
+    if tower.link is none { continue }
+    cuts = Set.of([0] + @known_borders(index) + [tower.parts.size]).keys()
+    for at in 1..cuts.size {
+      (from, to) = (cuts[at - 1], cuts[at])
+      (start, end) = (@bounds.lowest(tower.point(from)), @bounds.highest(tower.point(to)))
+      if not closed.any(other => other.tower == index and other.from == from)
+          and [start, end - 1].all(byte => closed.any(other => other.start <= byte < other.end)) {
+        stretches.push(Stretch {
+          tower: index,
+          from,
+          to,
+          start: Int(start),
+          end: Int(end),
+          is_open: true,
+        })
+      }
     }
   }
 
@@ -76,7 +104,7 @@ fn Model.enlarges(self, view: Int, tower: Int, box: Int) -> Bool {
 
 // A box leaves a section to a view of it that names the section too.
 fn Model.homes(self, piece: Piece) -> List<Stretch> {
-  naming = @stretches().filter(stretch => not @namers(stretch, piece).is_empty())
+  naming = @naming_stretches().filter(stretch => not @namers(stretch, piece).is_empty())
   naming.filter(outer => {
     overlapping = naming.filter(inner => max(inner.start, outer.start) < min(inner.end, outer.end))
     @namers(outer, piece)
@@ -92,15 +120,27 @@ fn Model.is_away_from_home(self, piece: Piece, pieces: [Piece]) -> Bool {
     )
 }
 
+// Whether a piece may start in another box that names it, which isn't a view or a parent of this
+// one.
+fn Model.has_rival(self, tower: Int, box: Int, piece: Piece) -> Bool {
+  @naming_stretches().any(other => {
+    other.tower != tower
+      and other.has(piece.start)
+      and not @enlarges(other.tower, tower, box)
+      and @namers(other, piece).any(rival => not @enlarges(tower, other.tower, rival))
+  })
+}
+
 fn Model.can_hold(self, pieces: [Piece]) -> Bool {
   var bounds = copy @bounds
-  for stretch in @stretches() {
+  for stretch in @naming_stretches() {
     for piece in pieces {
       [box] = @namers(stretch, piece) else continue
       if not stretch.has(piece.start) or (piece.start != piece.run and stretch.has(piece.run)) {
         continue
       }
 
+      if stretch.is_open and @has_rival(stretch.tower, box, piece) { continue }
       bounds.limit(0, @scene.towers[stretch.tower].point(box), piece.start)
       bounds.limit(@scene.towers[stretch.tower].point(box + 1), 0, -piece.end)
     }
@@ -193,5 +233,21 @@ test "a build passes just when the rules allow, where views name what their pare
     }
   }
 
+  expect_verdicts(scene, sections)
+}
+
+test "a build passes just when the rules allow, where only the ends of the root are written" (
+  family: Family,
+  sections: [Listed; 8],
+) {
+  var scene = Scene(family, 2, 1)
+  for edit tower in scene.towers {
+    for edit part in tower.parts { part.marked = none }
+  }
+
+  // A lone box needs a range, since it has just one address.
+  edit root = scene.towers[0].parts
+  root[0].marked = :first_on_border
+  root[root.size - 1].marked = if root.size == 1 { :range } else { :next_on_border }
   expect_verdicts(scene, sections)
 }
