@@ -1,10 +1,6 @@
 # Notes
 
 ## Open questions about the spec
-- **Is a section held to a box that's outside its tower's known borders?** A view may have one end
-  unknown, so that its `.bss` box isn't between two known borders, though its parent is. The ticket
-  holds a section to a box only if that's one of "the boxes checked as one", so this one isn't
-  held, and is checked against the parent's tower alone.
 - **Does every section with a box's name have to be in it?** Lines of the list with the same name
   count as one section, as they would if someone listed a load image by hand. So with two `.text`
   lines, it's enough that one is in the `.text` box.
@@ -73,6 +69,9 @@
   last, in the sections that have no overrun or misplaced line. They mark no row.
 - A section has to be in a box that names it, if one between known borders does, where it runs or as
   its load image. If a box and a view of it both name the section, it has to be in the view's box.
+- A view's boxes that are past its known borders name sections too, if they can't lie outside the map. They're
+  checked as one, and an overrun marks the narrowest row that the section starts in. A section isn't
+  held to one if it may start in another box that names it, other than in a parent or a view of that.
 - Sections and load images are held to their boxes in order of address, and then in the order they're
   listed. One that can't lie in its box is reported once, and doesn't limit those after it. Nor does
   one that has another overrun or misplaced line, and it keeps just that. An overlap doesn't count.

@@ -1,5 +1,6 @@
 // Divides a map's towers at the borders whose addresses are known.
 import ./fit { Span }
+import ./leeway { Limits, find_extremes }
 import ./memory_map { MemoryMap, Region, Stack }
 
 // The regions of a tower between two borders whose addresses are known, in ascending order. There
@@ -105,4 +106,46 @@ pub fn find_areas(map: MemoryMap) -> List<Area> {
   }
 
   areas
+}
+
+// Whether it's one of the open ends, and not between known borders.
+pub fn Area.is_open(self) -> Bool {
+  @regions.first()?.start is none or @regions.last()?.end is none
+}
+
+// The regions that are past a tower's known borders. Each span has all the bytes that they may
+// have.
+fn open_ends_of(stack: Stack, index: Size, extremes: Limits) -> List<Area> {
+  (borders, count) = (stack.borders(), stack.regions.size)
+  lowest_known = borders.find_where(border => border is not none) else count
+  highest_known = borders.find_last_where(border => border is not none) else count
+  [(0, lowest_known), (highest_known, count)].filter_map(((first, last)) => {
+    if first == last { return none }
+    regions = copy stack.ascending()[first..last]
+    span = Span {
+      start: extremes.lowest[stack.points[first]],
+      end: extremes.highest[stack.points[last]],
+      is_gap: regions.all(region => region.is_gap),
+    }
+
+    position = if stack.course.direction == :upward { count - 1 - first } else { first }
+    Area { stack: index, position, regions, points: stack.points[first..last + 1], span }
+  })
+}
+
+// The areas, and after them the open ends of views, where those can't reach outside the areas.
+pub fn with_open_ends(areas: [Area], map: MemoryMap) -> List<Area> {
+  extremes = find_extremes(map.point_count, map.kept)
+  var all = copy areas
+  for index, stack in map.stacks {
+    if stack.enlarges.is_empty() { continue }
+    for open in open_ends_of(stack, index, extremes) {
+      ends: [i128; 2] = [open.span.start, open.span.end - 1]
+      if ends.all(byte => areas.any(area => area.span.start <= byte < area.span.end)) {
+        all.push(open)
+      }
+    }
+  }
+
+  all
 }

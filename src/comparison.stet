@@ -1,6 +1,6 @@
 // Compares a build's sections with a memory map.
 import ./amounts { address_text, size_text }
-import ./areas { Area, find_areas }
+import ./areas { Area, find_areas, with_open_ends }
 import ./clearance { is_clear, what_fits_is_clear }
 import ./fit {
   Misfit, Placement, Span, are_apart, covered_count, fits, misfit, order_is_not_counted,
@@ -147,7 +147,9 @@ fn named_problems(
     boxes = homes.get(name) else continue
     for section in copies {
       // A box's size may be known although its place isn't, and then no border would catch this.
-      [home] = boxes.filter(box => areas[box.area].span.has(section.start)) else continue
+      [home] = boxes.filter(
+        box => areas[box.area].span.has(section.start) and not areas[box.area].is_open()
+      ) else continue
       region = home.region(areas)
       size = region.size else continue
       excess = section.end - section.start - size.value
@@ -166,18 +168,34 @@ fn named_problems(
   problems
 }
 
+// Whether a section may start in another box that names it, which isn't in a view or a parent of
+// this one.
+fn Home.has_rival(self, section: Section, boxes: [Home], areas: [Area], map: MemoryMap) -> Bool {
+  boxes.any(other => {
+    other != self
+      and areas[other.area].span.has(section.start)
+      and not @refines(other, areas, map)
+      and not other.refines(self, areas, map)
+  })
+}
+
 // The boxes with an unknown border that a section is held to, from the innermost. Each is the only
 // one of its area to name the section. A load image isn't held in the area where its section runs.
-fn holders_of(section: Section, areas: [Area], homes: Homes) -> List<Home> {
+fn holders_of(section: Section, areas: [Area], homes: Homes, map: MemoryMap) -> List<Home> {
   boxes = homes.get(section.name.lower_ascii()) else return []
   var holders = List<Home>()
   for namers in boxes.chunks_by(home => home.area) {
     [home] = namers else continue
     area = areas[home.area]
     runs_here = section.runs_at is some(start) and area.span.has(start)
-    if area.regions.size > 1 and area.span.has(section.start) and not runs_here {
-      holders.push(home)
+    if not area.span.has(section.start) or runs_here { continue }
+    is_held = if area.is_open() {
+      not home.has_rival(section, boxes, areas, map)
+    } else {
+      area.regions.size > 1
     }
+
+    if is_held { holders.push(home) }
   }
 
   holders.sorted_by(home => areas[home.area].span.end - areas[home.area].span.start)
@@ -192,8 +210,16 @@ spec fn lies_in_all(section: Section, boxes: [Home], areas: [Area], layout: [i12
   }
 }
 
+// The area whose row is marked for a section's overrun of a box. An open end has no row of its own.
+fn Home.marked_area(self, section: Section, areas: [Area]) -> Size {
+  if not areas[@area].is_open() { return @area }
+  areas.find_min_by(
+    area => (area.is_open(), not area.span.has(section.start), area.span.end - area.span.start)
+  ) else panic("a box is in one of the areas")
+}
+
 // A problem for each section that can't lie in its box however the unknown borders are placed, with
-// the index of that box's area. The sections are in order of address.
+// the index of the area to mark. The sections are in order of address.
 fn leeway_problems(
   sections: [Section],
   areas: [Area],
@@ -203,7 +229,7 @@ fn leeway_problems(
   claim if any layout: [i128] { is_layout(map.point_count, map.kept, layout) } {
     result.is_empty() == any layout: [i128] {
       is_layout(map.point_count, map.kept, layout) and every section in sections {
-        lies_in_all(section, holders_of(section, areas, homes), areas, layout)
+        lies_in_all(section, holders_of(section, areas, homes, map), areas, layout)
       }
     }
   }
@@ -212,11 +238,11 @@ fn leeway_problems(
   for done, section in sections {
     invariant every layout: [i128] {
       (every one in held { has_all(one, layout) }) == every earlier in sections[..done] {
-        lies_in_all(earlier, holders_of(earlier, areas, homes), areas, layout)
+        lies_in_all(earlier, holders_of(earlier, areas, homes, map), areas, layout)
       }
     }
 
-    holders = holders_of(section, areas, homes)
+    holders = holders_of(section, areas, homes, map)
     if holders.is_empty() { continue }
     held.push(Held {
       start: section.start,
@@ -238,12 +264,14 @@ fn leeway_problems(
       none => {}
       some(:misplaced(box)) => {
         problem = misplaced_problem(section, holders[box].region(areas), map.address_digits)
-        problems.push((problem, holders[box].area))
+        problems.push((problem, holders[box].marked_area(section, areas)))
       }
       some(:overrun(box, excess)) => {
         (subject, name) = (describe(section, map.address_digits), holders[box].region(areas).name)
         message = "{subject} runs at least {size_text(excess)} past the end of {name}"
-        problems.push((Problem { kind: :overrun, message, section }, holders[box].area))
+        problems.push(
+          (Problem { kind: :overrun, message, section }, holders[box].marked_area(section, areas))
+        )
       }
     }
   }
@@ -274,7 +302,8 @@ pub fn compare(map: MemoryMap, build: Build) -> Comparison {
   }
 
   spec all_areas = find_areas(map)
-  spec all_homes = find_homes(all_areas)
+  spec all_places = with_open_ends(all_areas, map)
+  spec all_homes = find_homes(all_places)
   claim result.usages.size == all_areas.size
     and every index, usage in result.usages { usage.is_of(all_areas[index], build.sections) }
 
@@ -285,10 +314,10 @@ pub fn compare(map: MemoryMap, build: Build) -> Comparison {
         fits(section, all_areas.map(area => area.span)) and misses_all(section, find_obstacles(map))
       })
       and (every usage in result.usages { usage.left >= 0 or usage.area.span.is_gap })
-      and named_problems(build.sections, all_areas, all_homes, map).is_empty()
+      and named_problems(build.sections, all_places, all_homes, map).is_empty()
       and any layout: [i128] {
         is_layout(map.point_count, map.kept, layout) and every section in build.sections {
-          lies_in_all(section, holders_of(section, all_areas, all_homes), all_areas, layout)
+          lies_in_all(section, holders_of(section, all_places, all_homes, map), all_places, layout)
         }
       })
 
@@ -316,16 +345,17 @@ pub fn compare(map: MemoryMap, build: Build) -> Comparison {
     })
   }
 
-  homes = find_homes(areas)
-  problems.append(named_problems(build.sections, areas, homes, map))
+  places = with_open_ends(areas, map)
+  homes = find_homes(places)
+  problems.append(named_problems(build.sections, places, homes, map))
   spec placed = problems.is_empty()
   prove placed
     == (are_apart(build.sections)
       and (every section in build.sections { fits(section, spans) })
-      and named_problems(build.sections, areas, homes, map).is_empty())
+      and named_problems(build.sections, places, homes, map).is_empty())
   for (problem, area) in leeway_problems(
     unreported(placement.sections, problems),
-    areas,
+    places,
     homes,
     map,
   ) {
@@ -338,7 +368,7 @@ pub fn compare(map: MemoryMap, build: Build) -> Comparison {
   prove held
     == (placed and any layout: [i128] {
       is_layout(map.point_count, map.kept, layout) and every section in build.sections {
-        lies_in_all(section, holders_of(section, areas, homes), areas, layout)
+        lies_in_all(section, holders_of(section, places, homes, map), places, layout)
       }
     })
 

@@ -159,7 +159,7 @@ test "a section is held to its box in a view whose ends are unknown" {
 }
 
 test "a section isn't held to such a box if it could be in another that names it" {
-  expect problems(".bss 0x10 0x7C00", open_view.replace("Low ", ".bss")).is_empty()
+  expect problems(".bss 0x10 4", open_view.replace("Low ", ".bss")).is_empty()
 }
 
 test "a number that's set aside limits no section" {
