@@ -238,6 +238,23 @@ test "a gap with one known border has at least its least size" {
     == ["misplaced: a at 0x03FF to 0x03FF has to reach a gap, which is drawn as gap"]
 }
 
+test "a section has to leave room for a gap on one side of it" {
+  drawing = """
+    0x2000 +------------+
+           | Data       |
+           +------------+
+           | gap min 1K |
+           +------------+
+           | App        |
+    0x0000 +------------+
+    """
+  expect problems(each("a 0 0x1BFF", "a 0x401 0x1BFF"), drawing).is_empty()
+  expect problems("a 0 0x2000", drawing)
+    == ["misplaced: a at 0x0000 to 0x1FFF has to reach a gap, which is drawn as gap"]
+  expect problems("a 0x400 0x1800", drawing.replace("min", "   ")).size == 1
+  expect problems("a 0 0x2000", drawing.replace("min 1K", "      ")).is_empty()
+}
+
 test "only what's past a tower's unknown end is unchecked" {
   drawing = "+---+ 0x300\n| C |\n+---+ 0x200\n| B |\n+---+"
   expect problems("a 0x1FF 1\nb 0x300 1", drawing) == [
