@@ -3,7 +3,7 @@ import ./comparison { compare }
 import ./diagram { read_diagram }
 import ./memory_map { deduce }
 import ./sections { read_build }
-import ./sketches { Bounds, Family, Few, Scene }
+import ./sketches { Bounds, Family, Few, Part, Scene, Sketch }
 
 type Choice = Int where 0 <= it <= 15
 type Nudge = Int where -2 <= it <= 4
@@ -77,14 +77,20 @@ fn Model.crosses_a_border(self, piece: Piece) -> Bool {
   })
 }
 
-// Whether one of its bytes is in some neighboring gaps wherever the borders are.
+// Whether some neighboring gaps can be neither below it, nor above it, nor empty.
 fn Model.reaches_a_gap(self, piece: Piece) -> Bool {
   for index, tower in @scene.towers {
     for from in 0..tower.parts.size {
       for box in from..tower.parts.size {
         if not @scene.is_gap(index, box) { break }
-        start = max(@bounds.highest(tower.point(from)), piece.start)
-        if start < min(@bounds.lowest(tower.point(box + 1)), piece.end) { return true }
+        (low, high) = (tower.point(from), tower.point(box + 1))
+        var empty = copy @bounds
+        empty.limit(low, high, 0)
+        if piece.start < @bounds.lowest(high)
+            and @bounds.highest(low) < piece.end
+            and not empty.can_hold {
+          return true
+        }
       }
     }
   }
@@ -181,8 +187,9 @@ fn Model.passes(self, pieces: [Piece]) -> Bool {
   @can_hold(pieces) and stretches.all(stretch => @usage(stretch, pieces).1 >= 0)
 }
 
-// Lists each section in turn, and keeps it if the build still passes.
-fn expect_verdicts(scene: Scene, sections: [Listed]) {
+// Lists each section in turn, and keeps it if the build still passes. Sizes are multiples of
+// `unit`.
+fn expect_verdicts(scene: Scene, sections: [Listed], unit: Int = 1) {
   model = Model { scene, bounds: scene.bounds() }
   map = deduce(read_diagram(scene.drawing()), scene.family.direction)
   boxes = scene.towers.flat_map(tower => {
@@ -196,7 +203,7 @@ fn expect_verdicts(scene: Scene, sections: [Listed]) {
   for listed in sections {
     (box_name, base) = boxes[listed.box % boxes.size]
     name = if listed.name is some(number) { ".s{number}" } else { box_name }
-    (run, size) = (base + listed.nudge, listed.extra + 1)
+    (run, size) = (base + listed.nudge, (listed.extra + 1) * unit)
     load = boxes[(listed.load_box else listed.box) % boxes.size].1 + listed.nudge
     lines = "{accepted_lines}{name} {run} {size} {load}\n"
     pieces =
@@ -250,4 +257,26 @@ test "a build passes just when the rules allow, where only the ends of the root 
   root[0].marked = :first_on_border
   root[root.size - 1].marked = if root.size == 1 { :range } else { :next_on_border }
   expect_verdicts(scene, sections)
+}
+
+test "a build passes just when the rules allow, around a gap that may be anywhere" (
+  family: Family,
+  sections: [Listed; 8],
+) {
+  var scene = Scene(Family { ..family, root: Sketch { ..family.root, left_out: 0 } }, 2, 1)
+  for edit tower in scene.towers {
+    for box, edit part in tower.parts {
+      part = Part {
+        ..part,
+        name: if box == 1 or (box == 2 and part.height < 2) { 3 } else { none },
+        marked: none,
+      }
+
+      if part.name is none { part.sized = :nothing }
+    }
+  }
+
+  scene.towers[0].parts[0].marked = :first_on_border
+  scene.towers[0].parts[3].marked = :next_on_border
+  expect_verdicts(scene, sections, unit: 4)
 }

@@ -2,7 +2,7 @@
 import ./areas { Area, are_areas_of, cover }
 import ./fit { fits }
 import ./memory_map { MemoryMap, Stack }
-import ./obstacles { can_be_outside, is_unobstructed }
+import ./obstacles { can_avoid, is_unobstructed }
 import ./sections { Section }
 
 // The section is between two known borders of some tower.
@@ -25,14 +25,14 @@ spec fn crosses_no_border(section: Section, stack: Stack) -> Bool {
   }
 }
 
-// None of its bytes is in a gap whose borders are known, or in another wherever its borders are.
+// None of its bytes is in a gap whose borders are known, and each other gap can be clear of it.
 spec fn is_in_no_gap(section: Section, stack: Stack, map: MemoryMap) -> Bool {
   every rank in 0..stack.regions.size {
     if stack.region(rank).is_gap {
       if stack.border(rank) is some(start) and stack.border(rank + 1) is some(end) {
         section.end <= start or end <= section.start
       } else {
-        every byte in section.start..section.end { can_be_outside(byte, stack, rank, map) }
+        can_avoid(section, stack, rank, map)
       }
     }
   }

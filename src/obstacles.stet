@@ -34,6 +34,10 @@ fn lone_border(stack: Stack) -> Obstacle? {
   Obstacle { name: stack.ascending()[region].name, part, start: address, end: address }
 }
 
+spec fn position(stack: Stack, rank: Int, layout: [i128]) -> Int {
+  layout.get(stack.points.get(rank) else 0) else 0
+}
+
 spec fn is_loose_gap(region: Region) -> Bool {
   region.is_gap and (region.start is none or region.end is none)
 }
@@ -77,13 +81,11 @@ pub spec fn misses_all(section: Section, obstacles: [Obstacle]) -> Bool {
   }
 }
 
-// The borders can be placed so that this byte isn't in a region.
-pub spec fn can_be_outside(byte: Int, stack: Stack, rank: Int, map: MemoryMap) -> Bool {
+// The borders can be placed so that a region has no byte of a section.
+pub spec fn can_avoid(section: Section, stack: Stack, rank: Int, map: MemoryMap) -> Bool {
   any layout: [i128] {
     is_layout(map.point_count, map.kept, layout)
-      and not ((layout.get(stack.points.get(rank) else 0) else 0)
-        <= byte
-        < (layout.get(stack.points.get(rank + 1) else 0) else 0))
+      and min(section.end, position(stack, rank + 1, layout)) <= max(section.start, position(stack, rank, layout))
   }
 }
 
@@ -95,7 +97,7 @@ pub spec fn is_unobstructed(section: Section, stack: Stack, map: MemoryMap) -> B
   })
     and every rank in 0..stack.regions.size {
       if is_loose_gap(stack.region(rank)) {
-        every byte in section.start..section.end { can_be_outside(byte, stack, rank, map) }
+        can_avoid(section, stack, rank, map)
       }
     }
 }
