@@ -4,9 +4,10 @@
 - **Does every section with a box's name have to be in it?** Lines of the list with the same name
   count as one section, as they would if someone listed a load image by hand. So with two `.text`
   lines, it's enough that one is in the `.text` box.
-- **Should a section fail if it can't avoid a gap, though no one byte of it is always in the gap?**
-  With `A`, `gap 1K` and `B` between two known borders, a section may leave too little room for the
-  gap on each side of it. It passes unless it's held to a box, or the room left is negative.
+- **Should a build fail if its sections can each avoid a gap, but not all at once?** With `A`,
+  `gap 1K` and `B` between two known borders, two sections may leave only holes of 512 bytes. That
+  passes unless they're held to boxes, or the room left is negative. The alternative is to place
+  all the gaps around all the sections, as is done for held sections.
 
 ## Rules that must always hold
 1. No number is invented. An address or a size is shown only if the written numbers force it, and
@@ -61,12 +62,13 @@
   between them may overlap, and a section has to fit each that it touches.
 - A border that can't be deduced is shown as `?`, which isn't an error. The regions between two known
   borders are checked as one, with a note. So a section that isn't held to a box can pass there
-  although it may reach a gap whose place is unknown. It fails if one of its bytes is in a gap
-  wherever the borders are, as past `App max 4K` with `reserved` above it.
+  although it may reach a gap whose place is unknown. It fails if it reaches one wherever the borders
+  are, as past `App max 4K` with `reserved` above it, or if it leaves `gap 1K` no room on either side.
 - A section that's beyond a tower's last known border can't be checked, which fails the build unless
   it's between the known borders of another tower, such as a view's parent.
 - Crossing a tower's only known border, and reaching a gap that has an unknown one, are looked for
-  last, in the sections that have no overrun or misplaced line. They mark no row.
+  last, in the sections that have no overrun or misplaced line, and don't start where the room left
+  is negative. They mark no row.
 - A section has to be in a box that names it, if one between known borders does, where it runs or as
   its load image. If a box and a view of it both name the section, it has to be in the view's box.
 - A view's boxes that are past its known borders name sections too, if they can't lie outside the map. They're

@@ -78,8 +78,8 @@ Regions with no known border between them are checked as one. If just one of the
 that starts there, the section is held to that box: it has to be able to lie wholly in it, given the
 diagram's numbers and the sections below it. So a .bss fails if it leaves no room for a `Heap 8K`.
 Where a section and its load image start between the same known borders, only the place where it
-runs is held. Any section fails if it crosses a known border, or has a byte that's in a gap wherever
-the unknown borders are.
+runs is held. Any section fails if it crosses a known border, or reaches a gap wherever the
+unknown borders are.
 
 ## What's proved, and what's tested
 The proofs start from what was read: the towers, their numbers, views and directions, and the list's
@@ -106,10 +106,10 @@ that none fails is only tested. The proofs above rest on these.
 
 Proved of a build:
 - If it has no problem, each section is between two known borders of a tower, crosses no known
-  border, and shares no byte with another. None of its bytes is in a gap whose borders are known, or
-  in another gap wherever its borders are placed. That neighboring gaps with unknown borders count
-  as one, and that a section is never wrongly said to reach one or to cross a tower's only known
-  border, is only tested.
+  border, and shares no byte with another. None of its bytes is in a gap whose borders are known,
+  and each other gap can be placed clear of it. That's for one section and one gap at a time. That
+  neighboring gaps with unknown borders count as one, and that a section is never wrongly said to
+  reach one or to cross a tower's only known border, is only tested.
 - It has no problem exactly when those tests pass, it passes the test of names, no stretch between
   known borders has less than no room left, and the borders can be placed so that every kept number
   holds and each held section lies in its boxes, all at once. The test of names, which matches

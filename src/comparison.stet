@@ -363,7 +363,6 @@ pub fn compare(map: MemoryMap, build: Build) -> Comparison {
     problems.push(problem)
   }
 
-  obstacles = find_obstacles(map)
   spec held = problems.is_empty()
   prove held
     == (placed and any layout: [i128] {
@@ -372,22 +371,12 @@ pub fn compare(map: MemoryMap, build: Build) -> Comparison {
       }
     })
 
-  problems.append(obstacle_problems(unreported(placement.sections, problems), obstacles, digits))
-
-  spec passed = problems.is_empty()
-  prove passed == (held and every section in build.sections { misses_all(section, obstacles) })
-  prove every section in build.sections {
-    if passed { is_clear(section, map) }
-  } by {
-    what_fits_is_clear(section, areas, map)
-  }
-
   var usages = List<Usage>()
   for index, area in areas {
     invariant usages.size == index
       and every done, usage in usages { usage.is_of(areas[done], build.sections) }
     invariant problems.is_empty()
-      == (passed and every usage in usages { usage.left >= 0 or usage.area.span.is_gap })
+      == (held and every usage in usages { usage.left >= 0 or usage.area.span.is_gap })
 
     proof order_is_not_counted(placement.sections, build.sections, area.span.start, area.span.end)
     used = placement.used(area.span)
@@ -399,6 +388,23 @@ pub fn compare(map: MemoryMap, build: Build) -> Comparison {
     }
 
     usages.push(Usage { area, used, left, is_overrun: is_crowded or overrun.has(index) })
+  }
+
+  // The sections of a crowded area can't miss its gaps, which has been said.
+  crowded = usages.filter(usage => usage.left < 0 and not usage.area.span.is_gap)
+  rest = unreported(placement.sections, problems)
+    .filter(section => not crowded.any(usage => usage.area.span.has(section.start)))
+  obstacles = find_obstacles(map)
+  spec has_room = problems.is_empty()
+  prove if has_room { rest == placement.sections }
+  problems.append(obstacle_problems(rest, obstacles, digits))
+
+  spec passed = problems.is_empty()
+  prove passed == (has_room and every section in build.sections { misses_all(section, obstacles) })
+  prove every section in build.sections {
+    if passed { is_clear(section, map) }
+  } by {
+    what_fits_is_clear(section, areas, map)
   }
 
   Comparison { usages, problems, build }

@@ -161,7 +161,7 @@ pub spec fn is_layout(point_count: Int, facts: [Fact], layout: [i128]) -> Bool {
 }
 
 // With the facts in the order of their borders, one sweep carries a limit along a whole tower.
-fn in_sweep_order(facts: [Fact]) -> List<Fact> { facts.sorted_by(fact => fact.to) }
+pub fn in_sweep_order(facts: [Fact]) -> List<Fact> { facts.sorted_by(fact => fact.to) }
 
 // Allows every layout. The facts have to agree with each other.
 fn Limits.new(point_count: Size, facts: [Fact]) -> Limits {
@@ -196,6 +196,34 @@ pub fn find_extremes(point_count: Size, facts: [Fact]) -> Limits {
   var limits = Limits(point_count, ordered)
   limits.lift(ordered)
   limits
+}
+
+// Whether some borders, from the lowest, can all be at one address, so that the boxes between them
+// are empty. If they can, they can at the highest address of the first.
+pub fn can_meet(point_count: Size, facts: [Fact], extremes: Limits, points: [Size]) -> Bool {
+  proved require is_layout(point_count, facts, extremes.lowest)
+    and is_layout(point_count, facts, extremes.highest)
+  claim if result {
+    any layout: [i128] {
+      is_layout(point_count, facts, layout)
+        and every point in points { layout.get(point) == layout.get(points.first() else 0) }
+    }
+  }
+
+  var trial = copy extremes
+  address = extremes.highest[points[0]]
+  for point in points {
+    invariant trial.lowest == extremes.lowest
+      and every other in 0..point_count { trial.highest[other] <= extremes.highest[other] }
+
+    trial.highest[point] = min(trial.highest[point], address)
+  }
+
+  spec lowered = trial
+  if not trial.settle(facts) { return false }
+  prove allows(lowered, facts, trial.highest)
+  prove is_layout(point_count, facts, trial.highest)
+  points.all(point => trial.highest[point] == address)
 }
 
 // The first `count` sections lie in their boxes, apart from those that were refused.

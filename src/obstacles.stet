@@ -1,13 +1,15 @@
 // Finds what a section has to stay clear of, besides the stretches between known borders.
 import ./amounts { Amount, address_space }
-import ./leeway { Limits, find_extremes, is_layout }
+import ./leeway { Limits, can_meet, find_extremes, in_sweep_order, is_layout }
 import ./memory_map { MemoryMap, Region, Stack }
 import ./sections { Section }
+import ./solver { Fact }
 
 // Which part of the region `name` is in the way.
 pub type Part = start | end | gap
 
-// `end` is one past its last byte. A border has no bytes, so it starts where it ends.
+// A section has to end by `start`, or else begin at `end` or later. So a border starts where it
+// ends, and a gap that can move farther than its own size starts above its end.
 pub data Obstacle { name: Text, part: Part, start: Amount, end: Amount }
 
 pub fn Obstacle.is_hit_by(self, section: Section) -> Bool {
@@ -42,32 +44,42 @@ spec fn is_loose_gap(region: Region) -> Bool {
   region.is_gap and (region.start is none or region.end is none)
 }
 
-// If a gap with an unknown border has bytes that are always in it, they're in an obstacle.
-spec fn includes_gap(obstacles: [Obstacle], stack: Stack, rank: Int, extremes: Limits) -> Bool {
-  start = extremes.highest.get(stack.points.get(rank) else 0) else 0
-  end = extremes.lowest.get(stack.points.get(rank + 1) else 0) else 0
-  if is_loose_gap(stack.region(rank)) and start < end {
-    any obstacle in obstacles { obstacle.start <= start and end <= obstacle.end }
-  } else {
-    true
+spec fn can_be_empty(stack: Stack, rank: Int, point_count: Int, facts: [Fact]) -> Bool {
+  any layout: [i128] {
+    is_layout(point_count, facts, layout)
+      and position(stack, rank, layout) == position(stack, rank + 1, layout)
   }
 }
 
-// The bytes that are in a gap wherever its unknown borders are. A byte that's always in one or
-// another of some neighboring gaps counts too.
-fn sure_gaps(stack: Stack, extremes: Limits) -> List<Obstacle> {
-  claim every rank in 0..stack.regions.size { includes_gap(result, stack, rank, extremes) }
+// An obstacle reaches from the highest start that a region can have to its lowest end.
+spec fn includes(obstacles: [Obstacle], stack: Stack, rank: Int, extremes: Limits) -> Bool {
+  any obstacle in obstacles {
+    obstacle.start <= position(stack, rank, extremes.highest)
+      and position(stack, rank + 1, extremes.lowest) <= obstacle.end
+  }
+}
 
-  var gaps = List<Obstacle>(), start = address_space
+// A gap that can't be empty has to lie on one side of a section. Neighboring gaps count as one.
+fn loose_gaps(stack: Stack, point_count: Size, facts: [Fact], extremes: Limits) -> List<Obstacle> {
+  proved require is_layout(point_count, facts, extremes.lowest)
+    and is_layout(point_count, facts, extremes.highest)
+  claim every rank in 0..stack.regions.size {
+    if is_loose_gap(stack.region(rank)) {
+      can_be_empty(stack, rank, point_count, facts) or includes(result, stack, rank, extremes)
+    }
+  }
+
+  var gaps = List<Obstacle>(), first = 0, start = address_space
   for rank, region in stack.ascending() {
     if not region.is_gap or (region.start is not none and region.end is not none) {
+      first = rank + 1
       start = address_space
       continue
     }
 
     start = min(start, extremes.highest[stack.points[rank]])
-    end = extremes.lowest[stack.points[rank + 1]]
-    if start < end {
+    if not can_meet(point_count, facts, extremes, stack.points[first..rank + 2]) {
+      end = extremes.lowest[stack.points[rank + 1]]
       gaps.push(Obstacle { name: region.name, part: :gap, start, end })
     }
   }
@@ -85,7 +97,8 @@ pub spec fn misses_all(section: Section, obstacles: [Obstacle]) -> Bool {
 pub spec fn can_avoid(section: Section, stack: Stack, rank: Int, map: MemoryMap) -> Bool {
   any layout: [i128] {
     is_layout(map.point_count, map.kept, layout)
-      and min(section.end, position(stack, rank + 1, layout)) <= max(section.start, position(stack, rank, layout))
+      and min(section.end, position(stack, rank + 1, layout))
+        <= max(section.start, position(stack, rank, layout))
   }
 }
 
@@ -96,9 +109,7 @@ pub spec fn is_unobstructed(section: Section, stack: Stack, map: MemoryMap) -> B
     }
   })
     and every rank in 0..stack.regions.size {
-      if is_loose_gap(stack.region(rank)) {
-        can_avoid(section, stack, rank, map)
-      }
+      if is_loose_gap(stack.region(rank)) { can_avoid(section, stack, rank, map) }
     }
 }
 
@@ -111,6 +122,7 @@ pub fn find_obstacles(map: MemoryMap) -> List<Obstacle> {
   }
 
   extremes = find_extremes(map.point_count, map.kept)
+  facts = in_sweep_order(map.kept)
   var obstacles = List<Obstacle>()
   for done, stack in map.stacks {
     invariant every section: Section {
@@ -120,7 +132,7 @@ pub fn find_obstacles(map: MemoryMap) -> List<Obstacle> {
     }
 
     if lone_border(stack) is some(border) { obstacles.push(border) }
-    obstacles.append(sure_gaps(stack, extremes))
+    obstacles.append(loose_gaps(stack, map.point_count, facts, extremes))
   }
 
   obstacles
