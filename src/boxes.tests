@@ -120,3 +120,6 @@ test "a piece's size is no size if its count is on another line, or can't be rea
 expect meanings(
   each("Bank 1\n4 x 16K", "Bank X\n64K", "Region X 64K", "Boot* 64K*", "64K\npages of 2K")
 ) == [size(65_536, :exactly)]
+
+expect meanings(each("Heap < 8K, > 1K", "Heap <8K >1K", "<Heap> > 1K")) == []
+expect meanings(each("<App> 64K", "<Bank 1> 64K")) == [size(65_536, :exactly)]
