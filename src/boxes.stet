@@ -95,8 +95,11 @@ fn Reader.take_byte(edit self, before: [Token]) -> Byte? {
 // Whether the tokens before a size end as in "~" or ">", though not as in "<App>".
 fn is_rough(lead: [Token]) -> Bool {
   sign = lead.last() else return false
-  is_unopened = lead.count(token => token.is_mark(">")) > lead.count(token => token.is_mark("<"))
-  sign.is_mark("~≈<") or (sign.is_mark(">") and is_unopened)
+  closes_name = lead.last_items(2) is [word, _]
+    and word.kind is :word
+    and word.end == sign.start
+    and lead.any(token => token.is_mark("<"))
+  sign.is_mark("~≈<") or (sign.is_mark(">") and not closes_name)
 }
 
 // The counts before a size, unless it's rough or isn't that of the whole box.
