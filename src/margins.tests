@@ -121,3 +121,11 @@ test "a number just below a tower doesn't belong to one that's farther away" {
     """
   expect attached(text).labels.is_empty() and attached(text).notes.size == 1
 }
+
+test "a peripheral's name that could be the rest of an address gets a note" {
+  name = "{each("ADC", "DAC")}{each("0", "1", "A")}"
+  expect addresses("+---+ 0x4000 {name}\n| A |\n+---+") == [(0, :border(0), 0x4000)]
+  expect attached("+---+ 0x4000 {name}\n| A |\n+---+").notes.map(note => note.message)
+    == ["{name} is read as a name. If it's the rest of the address, join them with _"]
+  expect attached("+---+ {each("0x4000_0000", "0x4000 ")} {name}\n| A |\n+---+").notes.is_empty()
+}

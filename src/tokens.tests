@@ -80,3 +80,4 @@ test "an address reads back in every spelling, alone or in a range" (
 expect kinds("ffffffff bfffh FFH") == [:bare(0xFFFF_FFFF), :hex(0xBFFF), :hex(0xFF)]
 expect kinds("EACH Ah ADCH beh facade read-only Bach-data") == List.filled(7, Kind.word)
 expect texts("0x10__end App...end") == ["0x10", "__end", "App", ".", ".", ".", "end"]
+expect kinds("0x7A25 DACF") == [:hex(0x7A25_DACF)]
