@@ -47,6 +47,8 @@
   comma or a bracket comes first. A size beside a box isn't used if its margin has a limit's word.
 - Hex digits with no prefix are addresses only if no margin has a prefixed one, and one of them has
   a letter or a leading zero.
+- In `0x4000 ADC1` or `0x4000 DAC0`, the last part is a name unless it ends in F. In a margin it gets
+  a note.
 - Letters alone before an `h`, as in `ABh`, have to be capitals, and before an `H` there have to be
   four, so that "each" and "EACH" are words. `FFH`, and anything with `fff`, is a number.
 - A number beside a tower that can't be attached, and a slanted line that leads nowhere, get a note

@@ -4,7 +4,7 @@ import ./bounds { has_limit_words }
 import ./grid { Grid }
 import ./labels { Address, Byte, Extent, Label, Meaning, Note, marker_at, range_at, range_of }
 import ./pieces { counts_for, is_of_piece, names_pieces }
-import ./tokens { Kind, Side, Token, tokens_in }
+import ./tokens { Kind, Side, Token, is_converter_name, is_first_group, tokens_in }
 import ./towers { Drawing, Level }
 
 // The part of a row that's between two towers, or between one and the edge of the page.
@@ -235,6 +235,21 @@ fn is_end_or_middle(drawing: Drawing, tower: Size, box: Size, row: Int) -> Bool 
   row == first or row == last or row * 2 == first + last
 }
 
+// Only the writer knows whether 0x4000 ADC0 is one address.
+fn converter_notes(margin: Margin) -> List<Note> {
+  var notes = List<Note>()
+  for at in 1..margin.tokens.size {
+    (group, name) = (margin.tokens[at - 1], margin.tokens[at])
+    is_next = is_first_group(group.text) and name.start == group.end + 1
+    if is_next and name.text.size == 4 and name.kind is :bare(_) and is_converter_name(name.text) {
+      message = "{name.text} is read as a name. If it's the rest of the address, join them with _"
+      notes.push(Note { row: margin.row, message })
+    }
+  }
+
+  notes
+}
+
 pub data Attached { labels: List<Label>, notes: List<Note> }
 
 pub fn attach_numbers(margins: [Margin], drawing: Drawing) -> Attached {
@@ -257,6 +272,7 @@ pub fn attach_numbers(margins: [Margin], drawing: Drawing) -> Attached {
       }
     }
 
+    notes.append(converter_notes(margin))
     for token in margin.tokens {
       if is_bare_hex or token.kind is not :bare(_) or not token.text[0].is_digit() { continue }
       is_count =

@@ -114,8 +114,13 @@ fn may_begin_range(word: Str) -> Bool {
   is_hex(word.replace("_", "")) or (classify(word) catch _ { Kind.word }) is :hex(_)
 }
 
-// These peripherals' names happen to be hex digits.
-fn is_converter_name(word: Str) -> Bool { word.starts_with("ADC") or word.starts_with("DAC") }
+// These peripherals' names happen to be hex digits. One that ends in F is likelier a last byte.
+pub fn is_converter_name(word: Str) -> Bool {
+  (word.starts_with("ADC") or word.starts_with("DAC")) and not word.ends_with("F")
+}
+
+// Whether an address may go on after a space, as 0x0800 0000 does.
+pub fn is_first_group(word: Str) -> Bool { word.size == 6 and word.lower_ascii().starts_with("0x") }
 
 fn is_word_char(c: Char) -> Bool { c.is_digit() or unicode.is_letter(c) or c == filler }
 
@@ -173,8 +178,7 @@ fn Scanner.word_after(self, end: Int) -> Text {
 // with more digits.
 fn Scanner.word(self, start: Int) -> (Int, Kind) {
   var end = @word_end(start)
-  first = text_of(@cells[start..end])
-  if first.size == 6 and first.lower_ascii().starts_with("0x") {
+  if is_first_group(text_of(@cells[start..end])) {
     loop {
       group = @word_after(end)
       is_group = group.size == 4 and is_hex(group) and not is_converter_name(group)

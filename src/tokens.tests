@@ -60,7 +60,17 @@ fn spellings(value: u32) -> List<Text> {
   (lower, byte) = (Int(value).hex(8), Int(value % 256).hex(2).upper_ascii())
   upper = lower.upper_ascii()
   if value < 256 { return ["0x{byte}", "${byte}", "{byte}h", "{upper}H"] }
-  ["0x{lower}", "0X{upper}", "${upper}", "{upper}h", "{upper}H", "0X{upper[..4]} {upper[4..]}"]
+
+  // After a space, ADC1 is a peripheral, so it has to be joined on.
+  joint = if upper[4..7] is "ADC" | "DAC" and upper[7] != 'F' { "_" } else { " " }
+  [
+    "0x{lower}",
+    "0X{upper}",
+    "${upper}",
+    "{upper}h",
+    "{upper}H",
+    "0X{upper[..4]}{joint}{upper[4..]}",
+  ]
 }
 
 test "an address reads back in every spelling, alone or in a range" (
