@@ -8,6 +8,19 @@
   `gap 1K` and `B` between two known borders, two sections may leave only holes of 512 bytes. That
   passes unless they're held to boxes, or the room left is negative. The alternative is to place
   all the gaps around all the sections, as is done for held sections.
+- **Is a section held to a box past the known borders of a tower that isn't a view?** It isn't, so a
+  .bss in Flash passes if its box is above the last known border, or in a tower with no address. The
+  alternative would let a legend with no address name any section anywhere.
+- **Is `reserved` still a gap if a view enlarges it along with its neighbors?** It isn't, so a
+  section there passes unless the view marks the gap too. The alternative is to keep it one in that
+  case.
+- **Should a list whose sections are all empty be refused?** It fits. It may be a link that dropped
+  everything, and a list with no lines is refused for that reason.
+- **How much prose should be understood?** Each of these is misread, and only `--explain` or the
+  heading shows it: `.5K` as 5 KiB, `4-8K` as 8 KiB, `1 024 bytes` as 24, `min` above `8K` or `4K`
+  above `words` as exact sizes, `0x100 ~ 0x1FF` in a box as a size, `-0x400` as 0x400, a `| 64K` that
+  spans several boxes as the size of one, and the title `Low memory map` as the low end. The
+  alternative is to take no number that has unknown words or marks next to it, and give a note.
 
 ## Rules that must always hold
 1. No number is invented. An address or a size is shown only if the written numbers force it, and
@@ -37,12 +50,13 @@
 - Two addresses on one border that differ by one are a last byte and a first.
 - K, M, G and T are powers of 1,024 however they're spelled.
 - A size on a border, such as 640K, is an address. A hex number in a box is a size, unless it's in a
-  range, is marked `(first)` or `(last)`, or follows `@` or words like "start", "end address" or
-  "up to". `(last byte)` and `(last address)` mark an address too, but `(last page)` doesn't. One
-  with a `+` right before it is an offset, and one in a sum, as in `BASE + 0x400`, is left in the name.
-- A count is a whole number in decimal, such as 4 or 1,024. Counts multiply, as in `2 banks of 4 x 8K`,
-  and a limit or a `~` before them applies to the total. `2 banks of 2K pages` and `2 pages of 2K per
-  bank` give no size. Beside a box, a phrase that touches other words isn't used, like any size.
+  range, is marked `(first)` or `(last)`, or follows `@` or words like "start", "end address" or "up
+  to". `(last byte)` and `(last address)` mark an address too, but `(last page)` doesn't. One with a
+  `+` right before it is an offset, and one in a sum, as in `BASE + 0x400`, is left in the name.
+- A count is a whole number in decimal, such as 4 or 1,024. Counts multiply, as in `2 banks of 4 x
+  8K`, and a limit or a `~` before them applies to the total. `2 banks of 2K pages` and `2 pages of
+  2K per bank` give no size. Beside a box, a phrase that touches other words isn't used, like any
+  size.
 - A `min` or `max` between two sizes is for the second, unless that has a limit of its own or a
   comma or a bracket comes first. A size beside a box isn't used if its margin has a limit's word.
 - Hex digits with no prefix are addresses only if no margin has a prefixed one, and one of them has
@@ -54,18 +68,20 @@
 - A number beside a tower that can't be attached, and a slanted line that leads nowhere, get a note
   and don't change the exit code. A mistyped number, an open or crooked box, and a view with only one
   line are refused.
-- One dash, comma or apostrophe, or one or two dots, between the words of a label is no part of a line.
+- One dash, comma or apostrophe, or one or two dots, between the words of a label is no part of a
+  line.
 - A region has at least one byte unless its size says 0. A gap may be empty. A box with a view is
-  never a gap, and nor is one with a purpose, like "Reserved for the radio". A size that isn't
-  read, as in `Reserved ~4K`, is no purpose, and a mark in a phrase, as in `size: 4K`, is no hatching.
+  never a gap, and nor is one with a purpose, like "Reserved for the radio". A size that isn't read,
+  as in `Reserved ~4K`, is no purpose, and a mark in a phrase, as in `size: 4K`, is no hatching.
 - In a contradiction a size gives way to an address, and a later line to an earlier one, except that
   one number is blamed if leaving it out settles several.
 - Addresses have at most 64 bits, and all towers share one address space. Towers with no lines
   between them may overlap, and a section has to fit each that it touches.
-- A border that can't be deduced is shown as `?`, which isn't an error. The regions between two known
-  borders are checked as one, with a note. So a section that isn't held to a box can pass there
-  although it may reach a gap whose place is unknown. It fails if it reaches one wherever the borders
-  are, as past `App max 4K` with `reserved` above it, or if it leaves `gap 1K` no room on either side.
+- A border that can't be deduced is shown as `?`, which isn't an error. The regions between two
+  known borders are checked as one, with a note. So a section that isn't held to a box can pass
+  there although it may reach a gap whose place is unknown. It fails if it reaches one wherever the
+  borders are, as past `App max 4K` with `reserved` above it, or if it leaves `gap 1K` no room on
+  either side.
 - A section that's beyond a tower's last known border can't be checked, which fails the build unless
   it's between the known borders of another tower, such as a view's parent.
 - Crossing a tower's only known border, and reaching a gap that has an unknown one, are looked for
@@ -73,9 +89,10 @@
   is negative. They mark no row.
 - A section has to be in a box that names it, if one between known borders does, where it runs or as
   its load image. If a box and a view of it both name the section, it has to be in the view's box.
-- A view's boxes that are past its known borders name sections too, if they can't lie outside the map. They're
-  checked as one, and an overrun marks the narrowest row that the section starts in. A section isn't
-  held to one if it may start in another box that names it, other than in a parent or a view of that.
+- A view's boxes that are past its known borders name sections too, if they can't lie outside the
+  map. They're checked as one, and an overrun marks the narrowest row that the section starts in. A
+  section isn't held to one if it may start in another box that names it, other than in a parent or
+  a view of that.
 - Sections and load images are held to their boxes in order of address, and then in the order they're
   listed. One that can't lie in its box is reported once, and doesn't limit those after it. Nor does
   one that has another overrun or misplaced line, and it keeps just that. An overlap doesn't count.

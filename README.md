@@ -59,7 +59,8 @@ that it can't read. `--explain` lists how each number was read, and `--direction
   write `0x400`, `4 x 16K`, or limits such as `min 1K`, `8K (max)` and `min 1K max 8K`.
 - **Pages, sectors, blocks and banks.** In or beside a box, a count, one of those words (singular or
   plural), then `of`, `x` or `×` and a size, means the count times the size. So `2 pages of 2 KB` is
-  4 KiB, and `2 sectors x 8K` is 16 KiB. The phrase has to be on one line, and isn't part of the name.
+  4 KiB, and `2 sectors x 8K` is 16 KiB. The phrase has to be on one line, and isn't part of the
+  name.
 - **What gives no size:** `pages of 2K` with no count, `N x 2K`, `2K pages`, `4K words` or `4K word`,
   and a phrase such as `2 pages of 2K` that's split over lines. Inside a box these stay in the name.
   Other prose around a size isn't understood, so `page size 2K` in a box makes the box 2 KiB.
@@ -77,9 +78,9 @@ A box names a section if it has the same name, in any case, or lists it as in `.
 Regions with no known border between them are checked as one. If just one of them names a section
 that starts there, the section is held to that box: it has to be able to lie wholly in it, given the
 diagram's numbers and the sections below it. So a .bss fails if it leaves no room for a `Heap 8K`.
-Where a section and its load image start between the same known borders, only the place where it
-runs is held. Any section fails if it crosses a known border, or reaches a gap wherever the
-unknown borders are.
+That goes for a view's boxes too, even if the view's ends are unknown. Where a section and its load
+image start between the same known borders, only the place where it runs is held. Any section fails
+if it crosses a known border, or reaches a gap wherever the unknown borders are.
 
 ## What's proved, and what's tested
 The proofs start from what was read: the towers, their numbers, views and directions, and the list's
@@ -126,7 +127,8 @@ problem, and with 1 if there is, unless it exits with 3. The report ends with ve
 "The diagram adds up" just when there's no contradiction, and "The build fits" just when there's no
 problem. That the report is what's printed is only tested.
 
-Only tested: reading the drawing and the list, following a view's lines, the direction, which number
+Only tested: reading the drawing and the list, including which boxes are gaps and which words mark a
+limit, an offset or a last byte. So are following a view's lines, the direction, which number
 a contradiction blames and by how much, and the report's tables, stars and messages. Tests draw
 generated families of towers, with views on either side, views of several boxes, views of views,
 gaps and unknown ends. They compare the printed tables, and the verdicts on generated builds, with
