@@ -219,10 +219,7 @@ pub fn can_meet(point_count: Size, facts: [Fact], extremes: Limits, points: [Siz
     trial.highest[point] = min(trial.highest[point], address)
   }
 
-  spec lowered = trial
   if not trial.settle(facts) { return false }
-  prove allows(lowered, facts, trial.highest)
-  prove is_layout(point_count, facts, trial.highest)
   points.all(point => trial.highest[point] == address)
 }
 

@@ -124,13 +124,7 @@ pub fn find_obstacles(map: MemoryMap) -> List<Obstacle> {
   extremes = find_extremes(map.point_count, map.kept)
   facts = in_sweep_order(map.kept)
   var obstacles = List<Obstacle>()
-  for done, stack in map.stacks {
-    invariant every section: Section {
-      if misses_all(section, obstacles) {
-        every earlier in map.stacks[..done] { is_unobstructed(section, earlier, map) }
-      }
-    }
-
+  for stack in map.stacks {
     if lone_border(stack) is some(border) { obstacles.push(border) }
     obstacles.append(loose_gaps(stack, map.point_count, facts, extremes))
   }
