@@ -349,6 +349,37 @@ test "a page's size, or a size in words, isn't the box's size" with scenarios {
   expect_run(drawing, none, CommandResult { stdout: expected })
 }
 
+test "a contradiction is out by what all the kept numbers leave" with scenarios {
+  drawing = """
+    0x0808_0000 +-------------+
+                | Settings 8K |
+                +-------------+
+                | App 512K    |
+                +-------------+
+                | Boot 32K    |
+    0x0800_0000 +-------------+
+    """
+  expected = """
+    The tower at line 1 runs upward, by its addresses.
+      region          first          last      size
+      Settings  0x0807_E000*  0x0807_FFFF*    8 KiB
+      App       0x0800_8000*  0x0807_DFFF*  472 KiB*
+      Boot      0x0800_0000   0x0800_7FFF*   32 KiB
+
+    * deduced
+
+    contradiction: line 4: App is 512 KiB, which is 40 KiB too large, given that
+        line 1: 0x0808_0000 is the first byte after Settings
+        line 2: Settings is 8 KiB
+        line 6: Boot is 32 KiB
+        line 7: 0x0800_0000 is the first byte of Boot
+
+    The diagram has 1 contradiction. The tables leave out the number that each begins with.
+
+    """
+  expect_run(drawing, none, CommandResult { exit_code: 1, stdout: expected })
+}
+
 const damage: List<Text> = [
   " ",
   "+",
