@@ -199,3 +199,22 @@ test "a parent that's one byte larger than its parts is a contradiction" (
   found = map_of(drawing(parts, total + 1, direction)).contradictions
   expect not found.is_empty() and found.all(contradiction => contradiction.excess == 1)
 }
+
+// A tower of 64 KiB, with a size in each box that has one.
+fn sized_tower(sizes: [Int?]) -> Text {
+  boxes = sizes.map(size => "| {(size.map(bytes => "{bytes}B") else "").pad_end(8)} |")
+  "+----------+ 0x10000\n{boxes.join("\n+----------+\n")}\n+----------+ 0x0"
+}
+
+test "a size that's changed as its contradiction says adds up, and not with a smaller change" (
+  drawn: [Units?; 4],
+) {
+  var sizes = drawn.map(units => units.map(count => count * 1024))
+  [found] = map_of(sized_tower(sizes)).contradictions else return
+  box = found.set_aside.row / 2
+  written = sizes[box] else panic("only a size can be blamed")
+  for change in [found.excess - 1, found.excess] {
+    sizes[box] = written + Int(if found.is_too_large { -change } else { change })
+    expect map_of(sized_tower(sizes)).contradictions.is_empty() == (change == found.excess)
+  }
+}

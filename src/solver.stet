@@ -49,6 +49,23 @@ spec fn cited_hold(steps: [Step], facts: [Fact], layout: [i128]) -> Bool {
   every step in steps { step.fact < facts.size and holds(facts[step.fact], layout) }
 }
 
+// How much the number that a conflict sets aside would have to change, to hold in this layout.
+spec fn Conflict.change_for(self, facts: [Fact], layout: [i128]) -> Int? {
+  fact = try facts.get(@set_aside())
+  distance = (try layout.get(fact.to)) - (try layout.get(fact.from))
+  if @steps[0].is_forward { fact.least - distance } else { distance - fact.most }
+}
+
+// The other facts that a conflict cites call for all of its excess.
+spec fn needs_excess(conflict: Conflict, facts: [Fact]) -> Bool {
+  every layout: [i128] {
+    if cited_hold(conflict.steps[1..], facts, layout)
+        and conflict.change_for(facts, layout) is some(change) {
+      change >= conflict.excess()
+    }
+  }
+}
+
 // Checks that the steps come from the facts, join up into a loop, and rise.
 fn Conflict.is_rising_loop(self, facts: [Fact]) -> Bool {
   claim if result { is_real(self, facts) }
@@ -233,6 +250,20 @@ pub fn sift(point_count: Size, facts: [Fact], trusted_count: Size) -> Sifted {
   claim every fact in facts {
     result.kept.has(fact)
       or every layout: [i128] { not (all_hold(result.kept, layout) and holds(fact, layout)) }
+  }
+
+  // A number that's changed by its excess can hold beside the kept facts. No smaller change will
+  // do, as the facts that are cited show, and those are all kept.
+  claim every conflict in result.conflicts {
+    any layout: [i128] {
+      all_hold(result.kept, layout) and conflict.change_for(facts, layout) == Int(conflict.excess())
+    }
+  }
+
+  claim every conflict in result.conflicts {
+    needs_excess(conflict, facts) and every step in conflict.steps[1..] {
+      facts.get(step.fact) is some(fact) and result.kept.has(fact)
+    }
   }
 
   Attempt { conflicts, positions } = best_attempt(point_count, facts, trusted_count)

@@ -66,16 +66,21 @@ test "finds a conflict exactly when no layout fits" (drawn: List<Drawn>) {
   }
 }
 
-test "a conflict is out by the least amount that the facts it cites allow" (drawn: List<Drawn>) {
+test "a conflict is out by the least amount that the kept facts allow, as those it cites show" (
+  drawn: List<Drawn>,
+) {
   facts = small_facts(drawn)
-  for conflict in sift(4, facts, 3).conflicts {
+  sifted = sift(4, facts, 3)
+  for conflict in sifted.conflicts {
     Fact { from, to, least, most } = facts[conflict.set_aside()]
-    misses = layouts_of(conflict.steps[1..].map(step => facts[step.fact])).map(layout => {
-      distance = layout[to] - layout[from]
-      if conflict.steps[0].is_forward { least - distance } else { distance - most }
-    })
+    for given in [conflict.steps[1..].map(step => facts[step.fact]), sifted.kept] {
+      misses = layouts_of(given).map(layout => {
+        distance = layout[to] - layout[from]
+        if conflict.steps[0].is_forward { least - distance } else { distance - most }
+      })
 
-    expect misses.min() == conflict.excess()
+      expect misses.min() == conflict.excess()
+    }
   }
 }
 
