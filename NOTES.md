@@ -36,6 +36,8 @@
 7. A build passes only if the unknown borders can be placed so that every written number holds and
    every section that's held to a box lies in it, all at once.
 8. Holding sections to their boxes never fails a build for which the borders can be so placed.
+9. Changing a blamed number by the amount given lets it hold beside the kept numbers, and no smaller
+   change does. The lines that are cited give that amount.
 
 ## Other rules
 - The direction comes from the first of these that settles it: the tower's addresses, words like
@@ -74,7 +76,8 @@
   never a gap, and nor is one with a purpose, like "Reserved for the radio". A size that isn't read,
   as in `Reserved ~4K`, is no purpose, and a mark in a phrase, as in `size: 4K`, is no hatching.
 - In a contradiction a size gives way to an address, and a later line to an earlier one, except that
-  one number is blamed if leaving it out settles several.
+  one number is blamed if leaving it out settles several. The amount is for the number as it was
+  read, so an address that's changed by it may need `(first)` or `(last)` to be read the same way.
 - Addresses have at most 64 bits, and all towers share one address space. Towers with no lines
   between them may overlap, and a section has to fit each that it touches.
 - A border that can't be deduced is shown as `?`, which isn't an error. The regions between two

@@ -103,6 +103,8 @@ that none fails is only tested. The proofs above rest on these.
 - There's no contradiction just when all that the diagram says can be true at once.
 - The facts behind each contradiction can't all hold. Each contradiction sets one fact aside, which
   can't hold beside the kept ones, and no other fact is dropped.
+- Changing that fact by the contradiction's amount lets it hold beside all the kept ones. No smaller
+  change does, as the facts that it cites show.
 - Borders that are taken to move together really do.
 
 Proved of a build:
@@ -129,7 +131,7 @@ problem. That the report is what's printed is only tested.
 
 Only tested: reading the drawing and the list, including which boxes are gaps and which words mark a
 limit, an offset or a last byte. So are following a view's lines, the direction, which number
-a contradiction blames and by how much, and the report's tables, stars and messages. Tests draw
+a contradiction blames, and the report's tables, stars and messages. Tests draw
 generated families of towers, with views on either side, views of several boxes, views of views,
 gaps and unknown ends. They compare the printed tables, and the verdicts on generated builds, with
 a separate model. Others compare the solver and the held sections with trying every small layout.

@@ -38,7 +38,13 @@ pub data Conflict { steps: List<Step> } where steps.size > 0
 pub fn Conflict.set_aside(self) -> Size { @steps[0].fact }
 
 // By how many bytes the facts miss each other.
-pub fn Conflict.excess(self) -> i128 { @steps.sum(step => step.rise) }
+pub fn Conflict.excess(self) -> i128 {
+  claim result == total_rise(@steps)
+
+  @steps.sum(step => step.rise)
+}
+
+spec fn total_rise(steps: [Step]) -> Int { steps.sum(step => step.rise) }
 
 // No layout satisfies all the facts that a conflict cites.
 spec fn is_real(conflict: Conflict, facts: [Fact]) -> Bool {
@@ -61,14 +67,14 @@ spec fn needs_excess(conflict: Conflict, facts: [Fact]) -> Bool {
   every layout: [i128] {
     if cited_hold(conflict.steps[1..], facts, layout)
         and conflict.change_for(facts, layout) is some(change) {
-      change >= conflict.excess()
+      change >= total_rise(conflict.steps)
     }
   }
 }
 
 // Checks that the steps come from the facts, join up into a loop, and rise.
 fn Conflict.is_rising_loop(self, facts: [Fact]) -> Bool {
-  claim if result { is_real(self, facts) }
+  claim if result { is_real(self, facts) and needs_excess(self, facts) }
 
   start = @steps[0].from
   var point = start, rise: i128 = 0
@@ -77,6 +83,17 @@ fn Conflict.is_rising_loop(self, facts: [Fact]) -> Bool {
     invariant every layout: [i128] {
       if index > 0 and cited_hold(@steps, facts, layout) {
         start < layout.size and point < layout.size and layout[point] - layout[start] >= rise
+      }
+    }
+
+    invariant rise == total_rise(@steps[..index])
+    invariant if index > 0 {
+      @steps[0] == step_of(facts, @set_aside(), @steps[0].is_forward)
+    }
+
+    invariant every layout: [i128] {
+      if index > 0 and cited_hold(@steps[1..], facts, layout) and @steps[0].to < layout.size {
+        point < layout.size and layout[point] - layout[@steps[0].to] >= rise - @steps[0].rise
       }
     }
 
@@ -142,7 +159,19 @@ fn Network.add_fact(edit self, facts: [Fact], index: Size) -> Conflict? {
   conflict
 }
 
-data Attempt { conflicts: List<Conflict>, positions: List<i128> }
+// The facts that were added after a conflict may show that it's out by more.
+fn Network.widest(edit self, conflict: Conflict) -> Conflict {
+  again = @add(conflict.steps[0]) else panic("more facts can't settle a conflict")
+  if again.excess() > conflict.excess() { again } else { conflict }
+}
+
+// Moves the points to where a conflict's first step would hold, if it rose less by the excess.
+fn Network.move_to_suit(edit self, conflict: Conflict) {
+  eased = Step { ..conflict.steps[0], rise: conflict.steps[0].rise - conflict.excess() }
+  if @add(eased) is none { _ = @leaving[eased.from].pop() }
+}
+
+data Attempt { conflicts: List<Conflict>, network: Network }
 
 // Takes the facts in the given order, and sets aside each that contradicts those before it.
 fn sift_in_order(point_count: Size, facts: [Fact], order: [Size]) -> Attempt {
@@ -156,7 +185,7 @@ fn sift_in_order(point_count: Size, facts: [Fact], order: [Size]) -> Attempt {
     if network.add_fact(facts, index) is some(conflict) { conflicts.push(conflict) }
   }
 
-  Attempt { conflicts, positions: network.positions }
+  Attempt { conflicts, network }
 }
 
 // Returns the kept fact that the most conflicts rest on, if several do.
@@ -198,11 +227,24 @@ pub fn Fact.is_met_by(self, positions: [i128]) -> Bool {
   @least <= positions[@to] - positions[@from] <= @most
 }
 
+// Whether some positions meet the kept facts, and miss the one set aside by just the excess.
+fn Conflict.is_settled_at(self, facts: [Fact], kept: [Fact], positions: [i128]) -> Bool {
+  claim if result {
+    all_hold(kept, positions) and @change_for(facts, positions) == total_rise(@steps)
+  }
+
+  Step { from, to, rise, .. } = step_of(facts, @set_aside(), @steps[0].is_forward)
+  positions[to] - positions[from] == rise - @excess()
+    and kept.all(fact => fact.is_met_by(positions))
+}
+
 // Marks the facts that the conflicts set aside. The search isn't proved, so they're checked.
 fn mark_set_aside(conflicts: [Conflict], facts: [Fact]) -> List<Bool> {
   claim result.size == facts.size and result.count(mark => mark) == conflicts.size
   claim every conflict in conflicts {
-    is_real(conflict, facts) and rests_on_unmarked(conflict, result)
+    is_real(conflict, facts)
+      and needs_excess(conflict, facts)
+      and rests_on_unmarked(conflict, result)
   }
 
   claim every index, mark in result {
@@ -256,7 +298,8 @@ pub fn sift(point_count: Size, facts: [Fact], trusted_count: Size) -> Sifted {
   // do, as the facts that are cited show, and those are all kept.
   claim every conflict in result.conflicts {
     any layout: [i128] {
-      all_hold(result.kept, layout) and conflict.change_for(facts, layout) == Int(conflict.excess())
+      all_hold(result.kept, layout)
+        and conflict.change_for(facts, layout) == total_rise(conflict.steps)
     }
   }
 
@@ -266,7 +309,10 @@ pub fn sift(point_count: Size, facts: [Fact], trusted_count: Size) -> Sifted {
     }
   }
 
-  Attempt { conflicts, positions } = best_attempt(point_count, facts, trusted_count)
+  attempt = best_attempt(point_count, facts, trusted_count)
+  var network = attempt.network
+  positions = copy network.positions
+  conflicts = attempt.conflicts.map(conflict => network.widest(conflict))
   is_set_aside = mark_set_aside(conflicts, facts)
   prove every layout: [i128] {
     if conflicts.first() is some(conflict) { not cited_hold(conflict.steps, facts, layout) }
@@ -280,6 +326,17 @@ pub fn sift(point_count: Size, facts: [Fact], trusted_count: Size) -> Sifted {
     if is_set_aside[index] { continue }
     if not fact.is_met_by(positions) { panic("the search kept a fact that its layout breaks") }
     kept.push(fact)
+  }
+
+  prove every conflict in conflicts {
+    every step in conflict.steps[1..] { facts.get(step.fact) is some(fact) and kept.has(fact) }
+  }
+
+  for conflict in conflicts {
+    network.move_to_suit(conflict)
+    if not conflict.is_settled_at(facts, kept, network.positions) {
+      panic("the search found a conflict's excess too small")
+    }
   }
 
   Sifted { kept, conflicts, positions }

@@ -115,3 +115,9 @@ test "two gaps with no room between them are both empty" {
   expect solve(sift(4, gaps + [exactly(1, 2, 8), exactly(0, 3, 8)], 0)).distance(2, 3) == 0
   expect solve(sift(4, gaps + [exactly(1, 2, 8), exactly(0, 3, 9)], 0)).distance(2, 3) is none
 }
+
+test "a conflict keeps the facts that it first cited, unless later ones show more" {
+  facts = [exactly(0, 1, 4), exactly(1, 2, 6), exactly(0, 2, 13), exactly(0, 2, 10)]
+  expect sift(3, facts, 3).conflicts.map(conflict => conflict.steps.map(step => step.fact))
+    == [[2, 1, 0]]
+}
