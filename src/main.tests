@@ -380,6 +380,23 @@ test "a contradiction is out by what all the kept numbers leave" with scenarios 
   expect_run(drawing, none, CommandResult { exit_code: 1, stdout: expected })
 }
 
+const least_gap = `
+  0x2000_8000 +--------------+
+              | Stack        |
+              +--------------+
+              | gap min 4K   |
+              +--------------+
+              | Variables    |
+  0x2000_0000 +--------------+
+  `
+
+test "a list whose sections are all empty is refused" with scenarios {
+  expect_run(least_gap, ".text 0x20000000 0\n.bss 0x20000000 0", CommandResult {
+    exit_code: 2,
+    stderr: "memmap: standard input: its sections are all empty\n",
+  })
+}
+
 const damage: List<Text> = [
   " ",
   "+",
