@@ -126,6 +126,8 @@ fn Entry.section_at(self, start: Amount, runs_at: Amount?) -> Section {
 pub data Build { sections: List<Section>, lacks_load_addresses: Bool }
 
 pub fn read_build(text: Str) -> Build {
+  claim if succeeds { not result.sections.is_empty() }
+
   lines = text.trim_prefix("\u{FEFF}").lines()
   is_size_table = lines.any(line => is_size_heading(line))
   entries = if is_size_table {

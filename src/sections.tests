@@ -61,3 +61,22 @@ test "a row that's cut short is refused, and not skipped" {
   text = each("section size addr\n.text 32 0\n.bss 8", "Idx Name Size VMA LMA\n\n0 .text 20 0 0")
   expect read_build(text) fails Unreadable { line: some(3), .. }
 }
+
+test "a list in any format is read just if some section takes memory" {
+  (code_size, zeros_size) = (each(0, 8), each(0, 8))
+  text = each(
+    ".text 0 {code_size} 0x40\n.bss 0x20 {zeros_size}",
+    "section size addr\n.text {code_size} 0\n.bss {zeros_size} 32\n.comment 39 0",
+    """
+      Idx Name Size VMA LMA
+      0 .text {code_size} 0 0 0 2**0 ALLOC, LOAD
+      1 .bss {zeros_size} 20 20 0 2**0 ALLOC
+      2 .comment 27 0 0 0 2**0 CONTENTS
+      """,
+  )
+  if code_size + zeros_size == 0 {
+    expect read_build(text) fails Unreadable { line: none, message: "its sections are all empty" }
+  } else {
+    expect read_build(text) succeeds
+  }
+}
