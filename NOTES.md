@@ -14,8 +14,6 @@
 - **Is `reserved` still a gap if a view enlarges it along with its neighbors?** It isn't, so a
   section there passes unless the view marks the gap too. The alternative is to keep it one in that
   case.
-- **Should a list whose sections are all empty be refused?** It fits. It may be a link that dropped
-  everything, and a list with no lines is refused for that reason.
 - **How much prose should be understood?** Each of these is misread, and only `--explain` or the
   heading shows it: `.5K` as 5 KiB, `4-8K` as 8 KiB, `1 024 bytes` as 24, `min` above `8K` or `4K`
   above `words` as exact sizes, `0x100 ~ 0x1FF` in a box as a size, `-0x400` as 0x400, a `| 64K` that
@@ -104,7 +102,7 @@
 - A section that's held in several towers, as in a parent and its view, is held to all those boxes
   at once. Its overrun names the one that has to end first.
 - Sections that overlap are a problem, even if they're overlays. Empty sections are ignored, and a
-  list with no sections is refused.
+  list with no sections, or only empty ones, is refused.
 - A parent's room includes the gaps in its view. Regions that are checked as one share their room,
   less their gaps of known size.
 - The exit code is 3 if the output couldn't be written.

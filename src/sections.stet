@@ -152,5 +152,9 @@ pub fn read_build(text: Str) -> Build {
     }
   }
 
+  if sections.is_empty() {
+    fail Unreadable { line: none, message: "its sections are all empty" }
+  }
+
   Build { sections, lacks_load_addresses: is_size_table }
 }
