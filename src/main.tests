@@ -397,6 +397,39 @@ test "a list whose sections are all empty is refused" with scenarios {
   })
 }
 
+test "a gap is still one if a view enlarges it with its neighbors" with scenarios {
+  drawing = """
+    0x0801_0000 +-------------+-----+---------+
+                | reserved 4K |     | Data    |
+                +-------------+     +---------+
+                | App 44K     |     | Code 8K |
+                +-------------+-----+---------+
+                | Boot 16K    |
+    0x0800_0000 +-------------+
+    """
+  expected = """
+    The tower at line 1 runs upward, by its addresses.
+      region          first          last     size    used    left
+      reserved  0x0800_F000*  0x0800_FFFF*   4 KiB   256 B
+      App       0x0800_4000*  0x0800_EFFF*  44 KiB     0 B  44 KiB
+      Boot      0x0800_0000   0x0800_3FFF*  16 KiB     0 B  16 KiB
+
+    The view of reserved + App at line 1 runs upward, like the tower that it's linked to.
+      region        first          last     size    used      left
+      Data    0x0800_6000*  0x0800_FFFF*  40 KiB*  256 B  40,704 B
+      Code    0x0800_4000*  0x0800_5FFF*   8 KiB     0 B     8 KiB
+
+    * deduced
+
+    misplaced: .log at 0x0800_F000 to 0x0800_F0FF starts in a gap, which is drawn as reserved
+
+    The diagram adds up.
+    The build has 1 problem.
+
+    """
+  expect_run(drawing, ".log 0x0800F000 0x100", CommandResult { exit_code: 1, stdout: expected })
+}
+
 const damage: List<Text> = [
   " ",
   "+",
