@@ -104,11 +104,11 @@ pub fn Scene.new(family: Family, base: Int, unit: Int) -> Scene {
   scene
 }
 
-// A box with a view is never a gap.
+// A box with a view of its own is never a gap.
 pub fn Scene.is_gap(self, tower: Int, box: Int) -> Bool {
   @towers[tower].parts[box].name == 3
     and not @towers.any(
-      view => view.link is some(link) and link.parent == tower and link.from <= box < link.to
+      view => view.link is some(link) and link == Link { parent: tower, from: box, to: box + 1 }
     )
 }
 
