@@ -11,9 +11,6 @@
 - **Is a section held to a box past the known borders of a tower that isn't a view?** It isn't, so a
   .bss in Flash passes if its box is above the last known border, or in a tower with no address. The
   alternative would let a legend with no address name any section anywhere.
-- **Is `reserved` still a gap if a view enlarges it along with its neighbors?** It isn't, so a
-  section there passes unless the view marks the gap too. The alternative is to keep it one in that
-  case.
 - **How much prose should be understood?** Each of these is misread, and only `--explain` or the
   heading shows it: `.5K` as 5 KiB, `4-8K` as 8 KiB, `1 024 bytes` as 24, `min` above `8K` or `4K`
   above `words` as exact sizes, `0x100 ~ 0x1FF` in a box as a size, `-0x400` as 0x400, a `| 64K` that
@@ -70,9 +67,10 @@
   line are refused.
 - One dash, comma or apostrophe, or one or two dots, between the words of a label is no part of a
   line.
-- A region has at least one byte unless its size says 0. A gap may be empty. A box with a view is
-  never a gap, and nor is one with a purpose, like "Reserved for the radio". A size that isn't read,
-  as in `Reserved ~4K`, is no purpose, and a mark in a phrase, as in `size: 4K`, is no hatching.
+- A region has at least one byte unless its size says 0. A gap may be empty. A box that a view
+  enlarges alone is never a gap, and nor is one with a purpose, like "Reserved for the radio". A
+  size that isn't read, as in `Reserved ~4K`, is no purpose, and a mark in a phrase, as in
+  `size: 4K`, is no hatching.
 - In a contradiction a size gives way to an address, and a later line to an earlier one, except that
   one number is blamed if leaving it out settles several. The amount is for the number as it was
   read, so an address that's changed by it may need `(first)` or `(last)` to be read the same way.

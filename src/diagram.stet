@@ -58,9 +58,9 @@ pub fn read_diagram(text: Str) -> Diagram {
     boxes.push(column)
   }
 
-  // Whatever a box is called, its view says which parts of it are gaps.
+  // Whatever a box is called, a view of it alone says which parts of it are gaps.
   for view in linked.views {
-    for box in view.top..view.bottom { boxes[view.parent][box].is_gap = false }
+    if view.bottom == view.top + 1 { boxes[view.parent][view.top].is_gap = false }
   }
 
   labels.sort_by(label => label.row)
