@@ -430,6 +430,34 @@ test "a gap is still one if a view enlarges it with its neighbors" with scenario
   expect_run(drawing, ".log 0x0800F000 0x100", CommandResult { exit_code: 1, stdout: expected })
 }
 
+test "a .bss in Flash fails if its box is above the last known border" with scenarios {
+  drawing = """
+                +---------+
+                | .bss    |
+    0x2000_0000 +---------+
+                :   ...   :
+    0x0801_0000 +---------+
+                | Flash   |
+    0x0800_0000 +---------+
+    """
+  expected = """
+    The tower at line 1 runs upward, by its addresses.
+      region        first          last          size    used      left
+      .bss    0x2000_0000             ?             ?
+      (gap)   0x0801_0000   0x1FFF_FFFF*  393,152 KiB*
+      Flash   0x0800_0000   0x0800_FFFF*       64 KiB*  256 B  65,280 B
+
+    * deduced
+
+    misplaced: .bss at 0x0800_0000 to 0x0800_00FF isn't in the box named .bss
+
+    The diagram adds up, but doesn't fix the numbers marked ?.
+    The build has 1 problem.
+
+    """
+  expect_run(drawing, ".bss 0x08000000 0x100", CommandResult { exit_code: 1, stdout: expected })
+}
+
 const damage: List<Text> = [
   " ",
   "+",
