@@ -118,12 +118,31 @@ fn Model.homes(self, piece: Piece) -> List<Stretch> {
   })
 }
 
+// The root's boxes that name a piece and are past its known borders, if it has any.
+fn Model.outlying_namers(self, piece: Piece) -> List<Int> {
+  (root, known) = (@scene.towers[0], @known_borders(0))
+  (some(lowest), some(highest)) = (known.first(), known.last()) else return []
+  List
+    .filled_by(root.parts.size, box => Int(box))
+    .filter(box => (box < lowest or box >= highest) and root.name(box) == piece.name)
+}
+
+fn Model.can_start_in(self, box: Int, piece: Piece) -> Bool {
+  var bounds = copy @bounds
+  bounds.limit(0, @scene.towers[0].point(box), piece.start)
+  bounds.limit(@scene.towers[0].point(box + 1), 0, -piece.start - 1)
+  bounds.can_hold
+}
+
 fn Model.is_away_from_home(self, piece: Piece, pieces: [Piece]) -> Bool {
+  copies = pieces.filter(other => other.name == piece.name)
   homes = @homes(piece)
-  not homes.is_empty()
-    and not pieces.any(
-      other => other.name == piece.name and homes.any(home => home.has(other.start))
-    )
+  if not homes.is_empty() {
+    return not copies.any(one => homes.any(home => home.has(one.start)))
+  }
+
+  boxes = @outlying_namers(piece)
+  not boxes.is_empty() and not copies.any(one => boxes.any(box => @can_start_in(box, one)))
 }
 
 // Whether a piece may start in another box that names it, which isn't a view or a parent of this
@@ -279,4 +298,18 @@ test "a build passes just when the rules allow, around a gap that may be anywher
   scene.towers[0].parts[0].marked = :first_on_border
   scene.towers[0].parts[3].marked = :next_on_border
   expect_verdicts(scene, sections, unit: 4)
+}
+
+// A view with known borders lets a section pass that's beyond the root's.
+test "a build passes just when the rules allow, where the root's ends are unknown" (
+  family: Family,
+  sections: [Listed; 8],
+) {
+  var scene = Scene(Family { ..family, root: Sketch { ..family.root, left_out: 0 } }, 2, 1)
+  for box, edit part in scene.towers[0].parts {
+    part.name = part.name else part.height
+    part.marked = if box == 1 { :range } else { none }
+  }
+
+  expect_verdicts(scene, sections)
 }

@@ -268,7 +268,50 @@ test "a section that's too large for a box with known borders is reported once" 
     == ["overrun: boot at 0x0100 to 0x0400 runs 1 B past the end of Boot"]
 }
 
-// This is an open question in NOTES.md.
+const open_top = `
+  +--------------+
+  | .bss         |
+  +--------------+
+  | .data max 1K |
+  +--------------+ 0x2000
+  | Flash        |
+  +--------------+ 0x0000
+
+  +-----+ 0x8000
+  | RAM |
+  +-----+ 0x2000
+  `
+
+test "a section has to be able to start in its box, if that's past the known borders" {
+  expect problems(".data 0x23FF 0x10 0x100\n.bss 0x2001 1", open_top).is_empty()
+  expect problems(".data 0x2400 1 0x100\n.bss 0x2000 1", open_top) == [
+    "misplaced: .data at 0x2400 to 0x2400 isn't in the box named .data",
+    "misplaced: .bss at 0x2000 to 0x2000 isn't in the box named .bss",
+  ]
+}
+
+test "it's enough that a load image, or another line of that name, can start there" {
+  expect problems(each(".data 0x100 4 0x2000", ".data 0x100 4\n.data 0x2000 4"), open_top)
+    .is_empty()
+}
+
+test "no section starts in an empty box, wherever that is" {
+  drawing = open_top.replace(".bss   ", ".bss 0B")
+  expect problems(".bss 0x2100 1", drawing)
+    == ["misplaced: .bss at 0x2100 to 0x2100 isn't in the box named .bss"]
+}
+
+test "a box between known borders outranks one that's past them" {
+  drawing = open_top.replace("Flash", ".bss ")
+  expect problems(".bss 0x100 4", drawing).is_empty()
+  expect problems(".bss 0x3000 4", drawing).size == 1
+}
+
+test "a tower with no known border names nothing" {
+  legend = "+------+\n| .bss |\n+------+\n| A 4K |\n+------+"
+  expect problems(".bss 0 4", "+-----+ 0x8000\n| RAM |\n+-----+ 0x0\n\n{legend}").is_empty()
+}
+
 test "of several sections with one name, only one has to be in a box that names it" {
   expect problems(".text 0x400 4\n.text 0x100 4").is_empty()
 }
