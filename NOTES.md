@@ -1,16 +1,10 @@
 # Notes
 
 ## Open questions about the spec
-- **Does every section with a box's name have to be in it?** Lines of the list with the same name
-  count as one section, as they would if someone listed a load image by hand. So with two `.text`
-  lines, it's enough that one is in the `.text` box.
 - **Should a build fail if its sections can each avoid a gap, but not all at once?** With `A`,
   `gap 1K` and `B` between two known borders, two sections may leave only holes of 512 bytes. That
   passes unless they're held to boxes, or the room left is negative. The alternative is to place
   all the gaps around all the sections, as is done for held sections.
-- **Is a section held to a box past the known borders of a tower that isn't a view?** It isn't, so a
-  .bss in Flash passes if its box is above the last known border, or in a tower with no address. The
-  alternative would let a legend with no address name any section anywhere.
 - **How much prose should be understood?** Each of these is misread, and only `--explain` or the
   heading shows it: `.5K` as 5 KiB, `4-8K` as 8 KiB, `1 024 bytes` as 24, `min` above `8K` or `4K`
   above `words` as exact sizes, `0x100 ~ 0x1FF` in a box as a size, `-0x400` as 0x400, a `| 64K` that
@@ -88,10 +82,14 @@
   is negative. They mark no row.
 - A section has to be in a box that names it, if one between known borders does, where it runs or as
   its load image. If a box and a view of it both name the section, it has to be in the view's box.
+  Lines of the list with the same name count as one section, so it's enough that one is there.
 - A view's boxes that are past its known borders name sections too, if they can't lie outside the
   map. They're checked as one, and an overrun marks the narrowest row that the section starts in. A
   section isn't held to one if it may start in another box that names it, other than in a parent or
   a view of that.
+- If no such box names a section, the boxes past the known borders of towers that aren't views do.
+  It or its load image has to be able to start in one of them, going by the diagram's numbers alone,
+  and it isn't held there. A tower that has no known border and isn't a view names nothing.
 - Sections and load images are held to their boxes in order of address, and then in the order they're
   listed. One that can't lie in its box is reported once, and doesn't limit those after it. Nor does
   one that has another overrun or misplaced line, and it keeps just that. An overlap doesn't count.

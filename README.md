@@ -79,8 +79,10 @@ Regions with no known border between them are checked as one. If just one of the
 that starts there, the section is held to that box: it has to be able to lie wholly in it, given the
 diagram's numbers and the sections below it. So a .bss fails if it leaves no room for a `Heap 8K`.
 That goes for a view's boxes too, even if the view's ends are unknown. Where a section and its load
-image start between the same known borders, only the place where it runs is held. Any section fails
-if it crosses a known border, or reaches a gap wherever the unknown borders are.
+image start between the same known borders, only the place where it runs is held. A section that's
+named only past a tower's known borders has to be able to start in such a box, so a .bss in Flash
+fails even if RAM has no known end. Any section fails if it crosses a known border, or reaches a gap
+wherever the unknown borders are.
 
 ## What's proved, and what's tested
 The proofs start from what was read: the towers, their numbers, views and directions, and the list's

@@ -1,4 +1,5 @@
 // Divides a map's towers at the borders whose addresses are known.
+import ./amounts { Amount }
 import ./fit { Span }
 import ./leeway { Limits, find_extremes }
 import ./memory_map { MemoryMap, Region, Stack }
@@ -148,4 +149,28 @@ pub fn with_open_ends(areas: [Area], map: MemoryMap) -> List<Area> {
   }
 
   all
+}
+
+// A box that's past its tower's known borders, with its lowest start and its highest end.
+pub data Outlier { region: Region, start: Amount, end: Amount }
+
+pub fn Outlier.may_have(self, address: Amount) -> Bool {
+  @start <= address < @end and @region.size?.value != 0
+}
+
+// Leaves out views, and any tower with no known border, which may be just a legend.
+pub fn find_outliers(map: MemoryMap) -> List<Outlier> {
+  extremes = find_extremes(map.point_count, map.kept)
+  var outliers = List<Outlier>()
+  for index, stack in map.stacks {
+    if not stack.enlarges.is_empty() or stack.borders().all(border => border is none) { continue }
+    for open in open_ends_of(stack, index, extremes) {
+      for member, region in open.regions {
+        (low, high) = (open.points[member], open.points[member + 1])
+        outliers.push(Outlier { region, start: extremes.lowest[low], end: extremes.highest[high] })
+      }
+    }
+  }
+
+  outliers
 }

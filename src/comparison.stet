@@ -1,6 +1,6 @@
 // Compares a build's sections with a memory map.
 import ./amounts { address_text, size_text }
-import ./areas { Area, find_areas, with_open_ends }
+import ./areas { Area, Outlier, find_areas, find_outliers, with_open_ends }
 import ./clearance { is_clear, what_fits_is_clear }
 import ./fit {
   Misfit, Placement, Span, are_apart, covered_count, fits, misfit, order_is_not_counted,
@@ -133,8 +133,17 @@ fn misplaced_problem(section: Section, box: Region, digits: Int) -> Problem {
   Problem { kind: :misplaced, message, section }
 }
 
+fn outliers_by_name(map: MemoryMap) -> Map<Text, List<Outlier>> {
+  var named = Map<Text, List<Outlier>>()
+  for outlier in find_outliers(map) {
+    for name in names_in(outlier.region) { named.get_or_insert(name, []).push(outlier) }
+  }
+
+  named
+}
+
 // A section that the diagram names has to be in a box with that name, either where it runs or as
-// its load image.
+// its load image. If only outliers name it, it has to be able to start in one.
 fn named_problems(
   sections: [Section],
   areas: [Area],
@@ -142,9 +151,18 @@ fn named_problems(
   map: MemoryMap,
 ) -> List<Problem> {
   digits = map.address_digits
+  outliers = outliers_by_name(map)
   var problems = List<Problem>()
   for name, copies in sections.group_by(section => section.name.lower_ascii()) {
-    boxes = homes.get(name) else continue
+    boxes = homes.get(name) else {
+      if outliers.get(name) is some(namers)
+          and not copies.any(section => namers.any(box => box.may_have(section.start))) {
+        problems.push(misplaced_problem(copies[0], namers[0].region, digits))
+      }
+
+      continue
+    }
+
     for section in copies {
       // A box's size may be known although its place isn't, and then no border would catch this.
       [home] = boxes.filter(

@@ -260,6 +260,7 @@ test "only what's past a tower's unknown end is unchecked" {
   expect problems("a 0x1FF 1\nb 0x300 1", drawing) == [
     "unchecked: a at 0x01FF to 0x01FF isn't between two borders that the diagram fixes",
     "misplaced: b at 0x0300 to 0x0300 is outside the map",
+    "misplaced: b at 0x0300 to 0x0300 isn't in the box named B",
   ]
 }
 
