@@ -458,6 +458,56 @@ test "a .bss in Flash fails if its box is above the last known border" with scen
   expect_run(drawing, ".bss 0x08000000 0x100", CommandResult { exit_code: 1, stdout: expected })
 }
 
+test "sections that squeeze out a gap fail" with scenarios {
+  expected = """
+    The tower at line 1 runs upward, by its addresses.
+      region                         first          last     size     used   left
+      Stack                              ?   0x2000_7FFF*       ?
+      gap                                ?             ?        ?
+      Variables                0x2000_0000             ?        ?
+      Variables + gap + Stack  0x2000_0000   0x2000_7FFF*  32 KiB*  29 KiB  3 KiB
+
+    * deduced
+
+    note: the borders within Variables + gap + Stack aren't known, so it's checked as a whole
+
+    misplaced: .stack at 0x2000_7000 to 0x2000_7FFF has to reach a gap, which is drawn as gap
+
+    The diagram adds up, but doesn't fix the numbers marked ?.
+    The build has 1 problem.
+
+    """
+  expect_run(
+    least_gap,
+    ".data 0x20000000 0x2000\n.bss 0x20002000 0x4400\n.stack 0x20007000 0x1000",
+    CommandResult { exit_code: 1, stdout: expected },
+  )
+}
+
+test "sections may leave a gap just its least size" with scenarios {
+  expected = """
+    The tower at line 1 runs upward, by its addresses.
+      region                         first          last     size     used   left
+      Stack                              ?   0x2000_7FFF*       ?
+      gap                                ?             ?        ?
+      Variables                0x2000_0000             ?        ?
+      Variables + gap + Stack  0x2000_0000   0x2000_7FFF*  32 KiB*  28 KiB  4 KiB
+
+    * deduced
+
+    note: the borders within Variables + gap + Stack aren't known, so it's checked as a whole
+
+    The diagram adds up, but doesn't fix the numbers marked ?.
+    The build fits.
+
+    """
+  expect_run(
+    least_gap,
+    ".data 0x20000000 0x2000\n.bss 0x20002000 0x4000\n.stack 0x20007000 0x1000",
+    CommandResult { stdout: expected },
+  )
+}
+
 const damage: List<Text> = [
   " ",
   "+",
