@@ -77,25 +77,35 @@ fn Model.crosses_a_border(self, piece: Piece) -> Bool {
   })
 }
 
-// Whether some neighboring gaps can be neither below it, nor above it, nor empty.
-fn Model.reaches_a_gap(self, piece: Piece) -> Bool {
+// The points at the ends of each gap.
+fn Model.gaps(self) -> List<(Int, Int)> {
+  var gaps = List<(Int, Int)>()
   for index, tower in @scene.towers {
-    for from in 0..tower.parts.size {
-      for box in from..tower.parts.size {
-        if not @scene.is_gap(index, box) { break }
-        (low, high) = (tower.point(from), tower.point(box + 1))
-        var empty = copy @bounds
-        empty.limit(low, high, 0)
-        if piece.start < @bounds.lowest(high)
-            and @bounds.highest(low) < piece.end
-            and not empty.can_hold {
-          return true
-        }
-      }
+    for box in 0..tower.parts.size {
+      if @scene.is_gap(index, box) { gaps.push((tower.point(box), tower.point(box + 1))) }
     }
   }
 
-  false
+  gaps
+}
+
+// Tries each gap empty, and in each hole that the pieces leave.
+fn can_place(gaps: [(Int, Int)], pieces: [Piece], bounds: Bounds) -> Bool {
+  if not bounds.can_hold { return false }
+  (low, high) = gaps.first() else return true
+  var empty = copy bounds
+  empty.limit(low, high, 0)
+  if can_place(gaps[1..], pieces, empty) { return true }
+  ([0] + pieces.map(piece => piece.end)).any(start => {
+    var placed = copy bounds
+    placed.limit(low, 0, -start)
+    placed.limit(high, low, -1)
+    for piece in pieces {
+      if piece.end > start { placed.limit(0, high, piece.start) }
+    }
+
+    can_place(gaps[1..], pieces, placed)
+  })
 }
 
 fn Model.namers(self, stretch: Stretch, piece: Piece) -> List<Int> {
@@ -156,7 +166,8 @@ fn Model.has_rival(self, tower: Int, box: Int, piece: Piece) -> Bool {
   })
 }
 
-fn Model.can_hold(self, pieces: [Piece]) -> Bool {
+// What the numbers allow, with the held pieces in their boxes.
+fn Model.holding(self, pieces: [Piece]) -> Bounds {
   var bounds = copy @bounds
   for stretch in @naming_stretches() {
     for piece in pieces {
@@ -171,7 +182,22 @@ fn Model.can_hold(self, pieces: [Piece]) -> Bool {
     }
   }
 
-  bounds.can_hold
+  bounds
+}
+
+// Where each piece starts that can't miss the gaps, beside those below it that can.
+fn Model.squeezers(self, pieces: [Piece]) -> List<i128> {
+  bounds = @holding(pieces)
+  var accepted = List<Piece>(), refused = List<i128>()
+  for piece in pieces.sorted_by(piece => piece.start) {
+    if can_place(@gaps(), accepted + [piece], bounds) {
+      accepted.push(piece)
+    } else {
+      refused.push(piece.start)
+    }
+  }
+
+  refused
 }
 
 fn owner_count(byte: Int, pieces: [Piece]) -> Int {
@@ -199,11 +225,12 @@ fn Model.passes(self, pieces: [Piece]) -> Bool {
   stretches = @stretches()
   for piece in pieces {
     if not stretches.any(stretch => stretch.has(piece.start)) { return false }
-    if @crosses_a_border(piece) or @reaches_a_gap(piece) { return false }
+    if @crosses_a_border(piece) { return false }
     if owner_count(piece.start, pieces) > 1 or @is_away_from_home(piece, pieces) { return false }
   }
 
-  @can_hold(pieces) and stretches.all(stretch => @usage(stretch, pieces).1 >= 0)
+  can_place(@gaps(), pieces, @holding(pieces))
+    and stretches.all(stretch => @usage(stretch, pieces).1 >= 0)
 }
 
 // Lists each section in turn, and keeps it if the build still passes. Sizes are multiples of
@@ -235,6 +262,9 @@ fn expect_verdicts(scene: Scene, sections: [Listed], unit: Int = 1) {
     if comparison.problems.is_empty() {
       accepted = pieces
       accepted_lines = lines
+    } else if comparison.problems.all(problem => problem.message.contains("has to reach a gap")) {
+      expect comparison.problems.filter_map(problem => problem.section.map(one => i128(one.start)))
+        == model.squeezers(pieces)
     }
   }
 }

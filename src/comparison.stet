@@ -7,7 +7,7 @@ import ./fit {
 }
 import ./leeway { Ends, Held, has_all, hold_in_order, is_layout, lies_in }
 import ./memory_map { MemoryMap, Region, Stack }
-import ./obstacles { Obstacle, find_obstacles, misses_all }
+import ./obstacles { Obstacle, find_obstacles, misses_all, misses_gaps }
 import ./sections { Build, Section }
 
 pub type Kind = overrun | overlap | misplaced | unchecked
@@ -324,6 +324,17 @@ pub fn compare(map: MemoryMap, build: Build) -> Comparison {
   spec all_homes = find_homes(all_places)
   claim result.usages.size == all_areas.size
     and every index, usage in result.usages { usage.is_of(all_areas[index], build.sections) }
+
+  // One placing of the borders keeps every number, every held section in its boxes and every
+  // section out of every gap.
+  spec can_be_placed = any layout: [i128] {
+    is_layout(map.point_count, map.kept, layout) and every section in build.sections {
+      lies_in_all(section, holders_of(section, all_places, all_homes, map), all_places, layout)
+        and misses_gaps(section, map.stacks, layout)
+    }
+  }
+
+  claim if result.problems.is_empty() { can_be_placed }
 
   // A build passes just when it breaks none of the rules.
   claim result.problems.is_empty()

@@ -102,6 +102,18 @@ pub spec fn can_avoid(section: Section, stack: Stack, rank: Int, map: MemoryMap)
   }
 }
 
+// With the borders placed like this, no gap of any tower has a byte of a section.
+pub spec fn misses_gaps(section: Section, stacks: [Stack], layout: [i128]) -> Bool {
+  every stack in stacks {
+    every rank in 0..stack.regions.size {
+      if stack.region(rank).is_gap {
+        min(section.end, position(stack, rank + 1, layout))
+          <= max(section.start, position(stack, rank, layout))
+      }
+    }
+  }
+}
+
 pub spec fn is_unobstructed(section: Section, stack: Stack, map: MemoryMap) -> Bool {
   (every rank in 0..stack.regions.size + 1 {
     if is_lone(stack, rank) and stack.border(rank) is some(border) {
