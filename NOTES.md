@@ -1,10 +1,9 @@
 # Notes
 
 ## Open questions about the spec
-- **Should a build fail if its sections can each avoid a gap, but not all at once?** With `A`,
-  `gap 1K` and `B` between two known borders, two sections may leave only holes of 512 bytes. That
-  passes unless they're held to boxes, or the room left is negative. The alternative is to place
-  all the gaps around all the sections, as is done for held sections.
+- **If a held section has to reach a gap, does it still hold its box's borders?** It does, since the
+  gaps are tested "given the held sections". Only its bytes stop counting for the sections after it.
+  The build fails either way, but the alternative could spare a later section its line.
 - **How much prose should be understood?** Each of these is misread, and only `--explain` or the
   heading shows it: `.5K` as 5 KiB, `4-8K` as 8 KiB, `1 024 bytes` as 24, `min` above `8K` or `4K`
   above `words` as exact sizes, `0x100 ~ 0x1FF` in a box as a size, `-0x400` as 0x400, a `| 64K` that
@@ -22,9 +21,10 @@
 5. A build never passes with a section that crosses a known border, lies in a gap or outside the
    map, or shares a byte with another section.
 6. The room left in a region is its size less the bytes that sections cover, each counted once.
-7. A build passes only if the unknown borders can be placed so that every written number holds and
-   every section that's held to a box lies in it, all at once.
-8. Holding sections to their boxes never fails a build for which the borders can be so placed.
+7. A build passes only if one placing of the unknown borders keeps every written number, every held
+   section in its box and every section out of every gap.
+8. Neither holding sections to their boxes nor the test of gaps ever fails a build for which there's
+   such a placing.
 9. Changing a blamed number by the amount given lets it hold beside the kept numbers, and no smaller
    change does. The lines that are cited give that amount.
 
@@ -72,14 +72,17 @@
   between them may overlap, and a section has to fit each that it touches.
 - A border that can't be deduced is shown as `?`, which isn't an error. The regions between two
   known borders are checked as one, with a note. So a section that isn't held to a box can pass
-  there although it may reach a gap whose place is unknown. It fails if it reaches one wherever the
-  borders are, as past `App max 4K` with `reserved` above it, or if it leaves `gap 1K` no room on
-  either side.
+  there although it may reach a gap whose place is unknown. A gap that can be empty is in no
+  section's way.
 - A section that's beyond a tower's last known border can't be checked, which fails the build unless
   it's between the known borders of another tower, such as a view's parent.
 - Crossing a tower's only known border, and reaching a gap that has an unknown one, are looked for
   last, in the sections that have no overrun or misplaced line, and don't start where the room left
-  is negative. They mark no row.
+  is negative. They mark no row. The sections are taken in order of address, given the held sections
+  and those accepted before, and one that's refused doesn't limit those after it.
+- Such a section's line names the first border or gap that can't be kept clear of it along with the
+  ones before, going through the towers in order and each from its lowest address. One that's in
+  its way even with no other section, apart from the held ones, is named if there is one.
 - A section has to be in a box that names it, if one between known borders does, where it runs or as
   its load image. If a box and a view of it both name the section, it has to be in the view's box.
   Lines of the list with the same name count as one section, so it's enough that one is there.

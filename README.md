@@ -81,8 +81,8 @@ diagram's numbers and the sections below it. So a .bss fails if it leaves no roo
 That goes for a view's boxes too, even if the view's ends are unknown. Where a section and its load
 image start between the same known borders, only the place where it runs is held. A section that's
 named only past a tower's known borders has to be able to start in such a box, so a .bss in Flash
-fails even if RAM has no known end. Any section fails if it crosses a known border, or reaches a gap
-wherever the unknown borders are.
+fails even if RAM has no known end. Any section fails if it crosses a known border. All the gaps have
+to be able to miss all the sections at once, so sections that leave only 3 KiB for `gap min 4K` fail.
 
 ## What's proved, and what's tested
 The proofs start from what was read: the towers, their numbers, views and directions, and the list's
@@ -111,14 +111,14 @@ that none fails is only tested. The proofs above rest on these.
 
 Proved of a build:
 - If it has no problem, each section is between two known borders of a tower, crosses no known
-  border, and shares no byte with another. None of its bytes is in a gap whose borders are known,
-  and each other gap can be placed clear of it. That's for one section and one gap at a time. That
-  neighboring gaps with unknown borders count as one, and that a section is never wrongly said to
-  reach one or to cross a tower's only known border, is only tested.
+  border, shares no byte with another, and has none in a gap whose borders are known.
 - It has no problem exactly when those tests pass, it passes the test of names, no stretch between
-  known borders has less than no room left, and the borders can be placed so that every kept number
-  holds and each held section lies in its boxes, all at once. The test of names, which matches
-  sections to boxes, and the choice of which are held, are only tested.
+  known borders has less than no room left, and one placing of the borders keeps every kept number,
+  every held section in its boxes and every section out of every gap. That the search's own placing
+  does so is checked on every run, and that this check never stops the program is only tested. The
+  test of names, which matches sections to boxes, and the choice of which are held, are only tested.
+- A section that's refused for a gap or for a tower's only known border can't miss them all, given
+  the held sections and those accepted before it. Which gap is named is only tested.
 - Given the sections accepted before it, a held section that's refused can't start in its boxes, or
   overruns one by at least the amount found. That the amount is the largest that's true is only
   tested.
@@ -136,4 +136,5 @@ limit, an offset or a last byte. So are following a view's lines, the direction,
 a contradiction blames, and the report's tables, stars and messages. Tests draw
 generated families of towers, with views on either side, views of several boxes, views of views,
 gaps and unknown ends. They compare the printed tables, and the verdicts on generated builds, with
-a separate model. Others compare the solver and the held sections with trying every small layout.
+a separate model. Others compare the solver, the held sections and the gaps with trying every small
+layout.

@@ -2,7 +2,7 @@
 import ./areas { Area, are_areas_of, cover }
 import ./fit { fits }
 import ./memory_map { MemoryMap, Stack }
-import ./obstacles { can_avoid, is_unobstructed }
+import ./obstacles { crosses_no_lone_border }
 import ./sections { Section }
 
 // The section is between two known borders of some tower.
@@ -25,22 +25,20 @@ spec fn crosses_no_border(section: Section, stack: Stack) -> Bool {
   }
 }
 
-// None of its bytes is in a gap whose borders are known, and each other gap can be clear of it.
-spec fn is_in_no_gap(section: Section, stack: Stack, map: MemoryMap) -> Bool {
+// None of its bytes is in a gap whose borders are known.
+spec fn is_in_no_gap(section: Section, stack: Stack) -> Bool {
   every rank in 0..stack.regions.size {
-    if stack.region(rank).is_gap {
-      if stack.border(rank) is some(start) and stack.border(rank + 1) is some(end) {
-        section.end <= start or end <= section.start
-      } else {
-        can_avoid(section, stack, rank, map)
-      }
+    if stack.region(rank).is_gap
+        and stack.border(rank) is some(start)
+        and stack.border(rank + 1) is some(end) {
+      section.end <= start or end <= section.start
     }
   }
 }
 
 pub spec fn is_clear(section: Section, map: MemoryMap) -> Bool {
   is_in_map(section, map) and every stack in map.stacks {
-    crosses_no_border(section, stack) and is_in_no_gap(section, stack, map)
+    crosses_no_border(section, stack) and is_in_no_gap(section, stack)
   }
 }
 
@@ -54,9 +52,11 @@ spec fn respects(section: Section, areas: [Area]) -> Bool {
   }
 }
 
-proof fn tower_is_respected(section: Section, areas: [Area], stack: Stack, map: MemoryMap) {
-  require cover(areas, stack) and respects(section, areas) and is_unobstructed(section, stack, map)
-  claim crosses_no_border(section, stack) and is_in_no_gap(section, stack, map)
+proof fn tower_is_respected(section: Section, areas: [Area], stack: Stack) {
+  require cover(areas, stack)
+    and respects(section, areas)
+    and crosses_no_lone_border(section, stack)
+  claim crosses_no_border(section, stack) and is_in_no_gap(section, stack)
 
   // A known border is at one end of an area, unless it's its tower's only one.
   prove every rank in 0..stack.regions.size + 1 {
@@ -70,12 +70,12 @@ proof fn tower_is_respected(section: Section, areas: [Area], stack: Stack, map: 
 
 pub proof fn what_fits_is_clear(section: Section, areas: [Area], map: MemoryMap) {
   require are_areas_of(areas, map.stacks) and fits(section, areas.map(area => area.span))
-  require every stack in map.stacks { is_unobstructed(section, stack, map) }
+  require every stack in map.stacks { crosses_no_lone_border(section, stack) }
   claim is_clear(section, map)
 
   prove every stack in map.stacks {
-    crosses_no_border(section, stack) and is_in_no_gap(section, stack, map)
+    crosses_no_border(section, stack) and is_in_no_gap(section, stack)
   } by {
-    tower_is_respected(section, areas, stack, map)
+    tower_is_respected(section, areas, stack)
   }
 }

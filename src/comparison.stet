@@ -1,13 +1,14 @@
 // Compares a build's sections with a memory map.
 import ./amounts { address_text, size_text }
 import ./areas { Area, Outlier, find_areas, find_outliers, with_open_ends }
+import ./avoidance { find_hits }
 import ./clearance { is_clear, what_fits_is_clear }
 import ./fit {
   Misfit, Placement, Span, are_apart, covered_count, fits, misfit, order_is_not_counted,
 }
-import ./leeway { Ends, Held, has_all, hold_in_order, is_layout, lies_in }
+import ./leeway { Ends, Held, Holding, Limits, allows, has_all, hold_in_order, is_layout, lies_in }
 import ./memory_map { MemoryMap, Region, Stack }
-import ./obstacles { Obstacle, find_obstacles, misses_all, misses_gaps }
+import ./obstacles { Obstacle, find_obstacles, is_unobstructed }
 import ./sections { Build, Section }
 
 pub type Kind = overrun | overlap | misplaced | unchecked
@@ -56,23 +57,33 @@ fn misfit_problem(found: Misfit, section: Section, areas: [Area], map: MemoryMap
 
 fn obstacle_problem(obstacle: Obstacle, section: Section, digits: Int) -> Problem {
   (kind, what): (Kind, Text) = match obstacle.part {
-    :start =>
-      (:overrun, "starts {size_text(obstacle.start - section.start)} before {obstacle.name}")
-    :end =>
-      (:overrun, "runs {size_text(section.end - obstacle.end)} past the end of {obstacle.name}")
-    :gap => (:misplaced, "has to reach a gap, which is drawn as {obstacle.name}")
+    :start(border) =>
+      (:overrun, "starts {size_text(border - section.start)} before {obstacle.name}")
+    :end(border) =>
+      (:overrun, "runs {size_text(section.end - border)} past the end of {obstacle.name}")
+    :gap(_) => (:misplaced, "has to reach a gap, which is drawn as {obstacle.name}")
   }
 
   Problem { kind, message: "{describe(section, digits)} {what}", section }
 }
 
-fn obstacle_problems(sections: [Section], obstacles: [Obstacle], digits: Int) -> List<Problem> {
-  claim result.is_empty() == every section in sections { misses_all(section, obstacles) }
+// The sections are in order of address.
+fn obstacle_problems(sections: [Section], limits: Limits, map: MemoryMap) -> List<Problem> {
+  proved require allows(limits, map.kept, limits.highest)
+  claim result.is_empty() == any layout: [i128] {
+    allows(limits, map.kept, layout)
+      and every section in sections { is_unobstructed(section, map.stacks, layout) }
+  }
 
+  obstacles = find_obstacles(map.stacks)
+  hits = find_hits(limits, map.kept, obstacles, sections)
   var problems = List<Problem>()
-  for section in sections {
-    obstacle = obstacles.first_where(obstacle => obstacle.is_hit_by(section)) else continue
-    problems.push(obstacle_problem(obstacle, section, digits))
+  for index, hit in hits {
+    invariant problems.is_empty() == every earlier in hits[..index] { earlier is none }
+
+    if hit is some(obstacle) {
+      problems.push(obstacle_problem(obstacles[obstacle], sections[index], map.address_digits))
+    }
   }
 
   problems
@@ -236,19 +247,32 @@ fn Home.marked_area(self, section: Section, areas: [Area]) -> Size {
   ) else panic("a box is in one of the areas")
 }
 
-// A problem for each section that can't lie in its box however the unknown borders are placed, with
-// the index of the area to mark. The sections are in order of address.
-fn leeway_problems(
+// The kept numbers hold, and each section lies in the boxes that it's held to.
+spec fn holds_all(
   sections: [Section],
   areas: [Area],
   homes: Homes,
   map: MemoryMap,
-) -> List<(Problem, Size)> {
-  claim if any layout: [i128] { is_layout(map.point_count, map.kept, layout) } {
-    result.is_empty() == any layout: [i128] {
-      is_layout(map.point_count, map.kept, layout) and every section in sections {
-        lies_in_all(section, holders_of(section, areas, homes, map), areas, layout)
-      }
+  layout: [i128],
+) -> Bool {
+  is_layout(map.point_count, map.kept, layout) and every section in sections {
+    lies_in_all(section, holders_of(section, areas, homes, map), areas, layout)
+  }
+}
+
+// Each problem comes with the index of the area to mark. `limits` are what the other sections leave
+// to the borders.
+data Leeway { problems: List<(Problem, Size)>, limits: Limits }
+
+// Finds the sections that can't lie in their boxes however the unknown borders are placed. The
+// sections are in order of address.
+fn find_leeway(sections: [Section], areas: [Area], homes: Homes, map: MemoryMap) -> Leeway {
+  claim allows(result.limits, map.kept, result.limits.highest)
+  claim result.problems.is_empty()
+    == any layout: [i128] { holds_all(sections, areas, homes, map, layout) }
+  claim every layout: [i128] {
+    if result.problems.is_empty() {
+      allows(result.limits, map.kept, layout) == holds_all(sections, areas, homes, map, layout)
     }
   }
 
@@ -271,9 +295,8 @@ fn leeway_problems(
     named.push((section, holders))
   }
 
-  if held.is_empty() { return [] }
   var problems = List<(Problem, Size)>()
-  refusals = hold_in_order(map.point_count, map.kept, held)
+  Holding { refusals, limits } = hold_in_order(map.point_count, map.kept, held)
   for index, refusal in refusals {
     invariant problems.is_empty() == every earlier in refusals[..index] { earlier is none }
 
@@ -294,7 +317,7 @@ fn leeway_problems(
     }
   }
 
-  problems
+  Leeway { problems, limits }
 }
 
 fn unreported(sections: [Section], problems: [Problem]) -> List<Section> {
@@ -325,29 +348,16 @@ pub fn compare(map: MemoryMap, build: Build) -> Comparison {
   claim result.usages.size == all_areas.size
     and every index, usage in result.usages { usage.is_of(all_areas[index], build.sections) }
 
-  // One placing of the borders keeps every number, every held section in its boxes and every
-  // section out of every gap.
-  spec can_be_placed = any layout: [i128] {
-    is_layout(map.point_count, map.kept, layout) and every section in build.sections {
-      lies_in_all(section, holders_of(section, all_places, all_homes, map), all_places, layout)
-        and misses_gaps(section, map.stacks, layout)
-    }
-  }
-
-  claim if result.problems.is_empty() { can_be_placed }
-
-  // A build passes just when it breaks none of the rules.
+  // A build passes just when it breaks none of the rules. The last is that one placing of the
+  // borders keeps every number, every held section in its boxes and every section out of every gap.
   claim result.problems.is_empty()
     == (are_apart(build.sections)
-      and (every section in build.sections {
-        fits(section, all_areas.map(area => area.span)) and misses_all(section, find_obstacles(map))
-      })
+      and (every section in build.sections { fits(section, all_areas.map(area => area.span)) })
       and (every usage in result.usages { usage.left >= 0 or usage.area.span.is_gap })
       and named_problems(build.sections, all_places, all_homes, map).is_empty()
       and any layout: [i128] {
-        is_layout(map.point_count, map.kept, layout) and every section in build.sections {
-          lies_in_all(section, holders_of(section, all_places, all_homes, map), all_places, layout)
-        }
+        holds_all(build.sections, all_places, all_homes, map, layout)
+          and every section in build.sections { is_unobstructed(section, map.stacks, layout) }
       })
 
   areas = find_areas(map)
@@ -382,23 +392,21 @@ pub fn compare(map: MemoryMap, build: Build) -> Comparison {
     == (are_apart(build.sections)
       and (every section in build.sections { fits(section, spans) })
       and named_problems(build.sections, places, homes, map).is_empty())
-  for (problem, area) in leeway_problems(
-    unreported(placement.sections, problems),
-    places,
-    homes,
-    map,
-  ) {
+  leeway = find_leeway(unreported(placement.sections, problems), places, homes, map)
+  for (problem, area) in leeway.problems {
     if problem.kind == :overrun { overrun.add(area) }
     problems.push(problem)
   }
 
   spec held = problems.is_empty()
   prove held
-    == (placed and any layout: [i128] {
-      is_layout(map.point_count, map.kept, layout) and every section in build.sections {
-        lies_in_all(section, holders_of(section, places, homes, map), places, layout)
-      }
-    })
+    == (placed and any layout: [i128] { holds_all(build.sections, places, homes, map, layout) })
+  prove every layout: [i128] {
+    if held {
+      allows(leeway.limits, map.kept, layout)
+        == holds_all(build.sections, places, homes, map, layout)
+    }
+  }
 
   var usages = List<Usage>()
   for index, area in areas {
@@ -423,13 +431,17 @@ pub fn compare(map: MemoryMap, build: Build) -> Comparison {
   crowded = usages.filter(usage => usage.left < 0 and not usage.area.span.is_gap)
   rest = unreported(placement.sections, problems)
     .filter(section => not crowded.any(usage => usage.area.span.has(section.start)))
-  obstacles = find_obstacles(map)
   spec has_room = problems.is_empty()
   prove if has_room { rest == placement.sections }
-  problems.append(obstacle_problems(rest, obstacles, digits))
+  problems.append(obstacle_problems(rest, leeway.limits, map))
 
   spec passed = problems.is_empty()
-  prove passed == (has_room and every section in build.sections { misses_all(section, obstacles) })
+  prove passed
+    == (has_room and any layout: [i128] {
+      holds_all(build.sections, places, homes, map, layout)
+        and every section in build.sections { is_unobstructed(section, map.stacks, layout) }
+    })
+
   prove every section in build.sections {
     if passed { is_clear(section, map) }
   } by {

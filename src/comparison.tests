@@ -255,6 +255,49 @@ test "a section has to leave room for a gap on one side of it" {
   expect problems("a 0 0x2000", drawing.replace("min 1K", "      ")).is_empty()
 }
 
+const guarded = `
+  0x4000 +------------+
+         | .stack     |
+         +------------+
+         | gap min 4K |
+         +------------+
+         | .bss       |
+  0x0000 +------------+
+  `
+
+test "a section that squeezes out a gap doesn't limit those after it, and marks no row" {
+  list = "d 0x3000 0x100\nc 0x2000 0x100\nb 0x1800 0x1800\na 0 0x1000"
+  expect problems(list, guarded) == [
+    "overlap: c at 0x2000 to 0x20FF shares 256 B with b",
+    "misplaced: b at 0x1800 to 0x2FFF has to reach a gap, which is drawn as gap",
+  ]
+  expect compared(list, guarded).usages.map(usage => usage.is_overrun) == [false]
+}
+
+test "a gap has to miss the sections while the held ones lie in their boxes" {
+  expect problems("a 0x800 1\nb 0x1800 1", guarded).is_empty()
+  expect problems("a 0x800 1\n.stack 0x1800 1", guarded)
+    == ["misplaced: a at 0x0800 to 0x0800 has to reach a gap, which is drawn as gap"]
+}
+
+test "the gap that's named is in the way, and isn't one that could be empty" {
+  drawing = """
+    0x4000 +------------+
+           | Top        |
+           +------------+
+           | gap min 4K |
+           +------------+
+           | Middle     |
+           +------------+
+           | reserved   |
+           +------------+
+           | Low        |
+    0x0000 +------------+
+    """
+  expect problems("a 0 0x2000\nb 0x2800 0x1000", drawing)
+    == ["misplaced: b at 0x2800 to 0x37FF has to reach a gap, which is drawn as gap"]
+}
+
 test "only what's past a tower's unknown end is unchecked" {
   drawing = "+---+ 0x300\n| C |\n+---+ 0x200\n| B |\n+---+"
   expect problems("a 0x1FF 1\nb 0x300 1", drawing) == [

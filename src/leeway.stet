@@ -42,10 +42,21 @@ spec fn is_true_of(refusal: Refusal, section: Held, layout: [i128]) -> Bool {
 // The addresses that each point has to stay between.
 pub data Limits { lowest: List<i128>, highest: List<i128> } where lowest.size == highest.size
 
-spec fn allows(limits: Limits, facts: [Fact], layout: [i128]) -> Bool {
+pub spec fn allows(limits: Limits, facts: [Fact], layout: [i128]) -> Bool {
   all_hold(facts, layout) and layout.size == limits.highest.size and every point in 0..layout.size {
     limits.lowest[point] <= layout[point] <= limits.highest[point]
   }
+}
+
+pub fn Limits.admits(self, facts: [Fact], layout: [i128]) -> Bool {
+  claim result == allows(self, facts, layout)
+
+  if layout.size != @highest.size { return false }
+  for point, address in layout {
+    if not (@lowest[point] <= address <= @highest[point]) { return false }
+  }
+
+  facts.all(fact => fact.is_met_by(layout))
 }
 
 // Lowers whichever of a fact's points is too high for the other.
@@ -161,7 +172,7 @@ pub spec fn is_layout(point_count: Int, facts: [Fact], layout: [i128]) -> Bool {
 }
 
 // With the facts in the order of their borders, one sweep carries a limit along a whole tower.
-pub fn in_sweep_order(facts: [Fact]) -> List<Fact> { facts.sorted_by(fact => fact.to) }
+fn in_sweep_order(facts: [Fact]) -> List<Fact> { facts.sorted_by(fact => fact.to) }
 
 // Allows every layout. The facts have to agree with each other.
 fn Limits.new(point_count: Size, facts: [Fact]) -> Limits {
@@ -198,31 +209,6 @@ pub fn find_extremes(point_count: Size, facts: [Fact]) -> Limits {
   limits
 }
 
-// Whether some borders, from the lowest, can all be at one address, so that the boxes between them
-// are empty. If they can, they can at the highest address of the first.
-pub fn can_meet(point_count: Size, facts: [Fact], extremes: Limits, points: [Size]) -> Bool {
-  proved require is_layout(point_count, facts, extremes.lowest)
-    and is_layout(point_count, facts, extremes.highest)
-  claim if result {
-    any layout: [i128] {
-      is_layout(point_count, facts, layout)
-        and every point in points { layout.get(point) == layout.get(points.first() else 0) }
-    }
-  }
-
-  var trial = copy extremes
-  address = extremes.highest[points[0]]
-  for point in points {
-    invariant trial.lowest == extremes.lowest
-      and every other in 0..point_count { trial.highest[other] <= extremes.highest[other] }
-
-    trial.highest[point] = min(trial.highest[point], address)
-  }
-
-  if not trial.settle(facts) { return false }
-  points.all(point => trial.highest[point] == address)
-}
-
 // The first `count` sections lie in their boxes, apart from those that were refused.
 spec fn has_accepted(sections: [Held], refusals: [Refusal?], count: Int, layout: [i128]) -> Bool {
   every index in 0..min(count, min(sections.size, refusals.size)) {
@@ -243,17 +229,27 @@ spec fn are_true(point_count: Int, facts: [Fact], sections: [Held], refusals: [R
   }
 }
 
+// `limits` allow just the layouts in which the accepted sections lie in their boxes.
+pub data Holding { refusals: List<Refusal?>, limits: Limits }
+
 // Refuses each section that can't lie in its boxes, given the facts and the sections that were
 // accepted before it. The facts have to agree with each other.
-pub fn hold_in_order(point_count: Size, facts: [Fact], sections: [Held]) -> List<Refusal?> {
-  claim result.size == sections.size
+pub fn hold_in_order(point_count: Size, facts: [Fact], sections: [Held]) -> Holding {
+  claim result.refusals.size == sections.size
 
   // Nothing is refused just when the borders can be placed around all the sections at once.
-  claim (every refusal in result { refusal is none }) == any layout: [i128] {
+  claim (every refusal in result.refusals { refusal is none }) == any layout: [i128] {
     is_layout(point_count, facts, layout) and every section in sections { has_all(section, layout) }
   }
 
-  claim are_true(point_count, facts, sections, result)
+  claim are_true(point_count, facts, sections, result.refusals)
+  claim allows(result.limits, facts, result.limits.lowest)
+    and allows(result.limits, facts, result.limits.highest)
+  claim every layout: [i128] {
+    allows(result.limits, facts, layout)
+      == (is_layout(point_count, facts, layout)
+        and has_accepted(sections, result.refusals, sections.size, layout))
+  }
 
   ordered = in_sweep_order(facts)
   var limits = Limits(point_count, ordered), refusals = List<Refusal?>()
@@ -270,5 +266,6 @@ pub fn hold_in_order(point_count: Size, facts: [Fact], sections: [Held]) -> List
     refusals.push(limits.hold(ordered, section))
   }
 
-  refusals
+  limits.lift(ordered)
+  Holding { refusals, limits }
 }

@@ -16,7 +16,7 @@ const middle = Ends { low: 2, high: 3 }
 const top = Ends { low: 3, high: 4 }
 
 fn held(start: Amount, end: Amount, boxes: [Ends]) -> Held { Held { start, end, boxes } }
-fn refusals(sections: [Held]) -> List<Refusal?> { hold_in_order(5, tower, sections) }
+fn refusals(sections: [Held]) -> List<Refusal?> { hold_in_order(5, tower, sections).refusals }
 
 test "a section has to leave room for the boxes on each side" {
   expect refusals([held(0, 23, [bottom]), held(31, 32, [top])]) == [none, none]

@@ -45,3 +45,19 @@ echo 'last 0x08F9EFFF 2' >> clear
 "$PROGRAM" gaps clear > out && exit 1
 grep -q '^misplaced: last .* has to reach a gap, which is drawn as reserved$' out
 grep -q '^The build has 1 problem\.$' out
+
+# The sections leave holes of 32 bytes, so 1,000 gaps of 1 KiB all have to go above them.
+awk 'BEGIN {
+  print "+------------+ 0x08000000"
+  for (pair = 1; pair <= 1000; pair++) {
+    print "| App        |\n+------------+\n| gap min 1K |"
+    printf "+------------+%s\n", pair < 1000 ? "" : " 0x08FA0000"
+  }
+}' > adrift
+"$PROGRAM" adrift sections > out
+grep -q '^The build fits\.$' out
+
+echo 'last 0x08C35000 0x300000' | cat sections - > crowding
+"$PROGRAM" adrift crowding > out && exit 1
+grep -q '^misplaced: last .* has to reach a gap, which is drawn as gap$' out
+grep -q '^The build has 1 problem\.$' out
