@@ -508,6 +508,70 @@ test "sections may leave a gap just its least size" with scenarios {
   )
 }
 
+test "part of a number isn't taken for an exact size" with scenarios {
+  drawing = """
+    0x2001_0000 +-------------+
+                | Stack min   |
+                | 2K          |
+                +-------------+
+                | Heap 4-8K   |
+                +-------------+
+                | Log         | 8K+
+                +-------------+
+                | Trace .5K   |
+                +-------------+
+                | Slot 0 - 8K |
+    0x2000_0000 +-------------+
+    """
+  expected = """
+    The tower at line 1 runs upward, by its addresses.
+      region           first          last    size
+      Stack min            ?   0x2000_FFFF*      ?
+      Heap                 ?             ?       ?
+      Log                  ?             ?       ?
+      Trace      0x2000_2000*            ?       ?
+      Slot 0     0x2000_0000   0x2000_1FFF*  8 KiB
+
+    * deduced
+
+    note: line 3: 2K isn't used, since it may not be this box's exact size
+    note: line 5: 4-8K isn't used, since it may not be this box's exact size
+    note: line 7: 8K+ isn't used, since it may not be this box's exact size
+    note: line 9: .5K isn't used, since it may not be this box's exact size
+
+    The diagram adds up, but doesn't fix the numbers marked ?.
+
+    """
+  expect_run(drawing, none, CommandResult { stdout: expected })
+}
+
+test "a size that spans several boxes isn't that of one" with scenarios {
+  drawing = """
+    0x2001_0000 +---------+  ^
+                | Stack   |  |
+                +---------+  |
+                | Heap    |  | 64K
+                +---------+  |
+                | Vars 8K |  |
+    0x2000_0000 +---------+  v
+    """
+  expected = """
+    The tower at line 1 runs upward, by its addresses.
+      region        first          last    size
+      Stack             ?   0x2000_FFFF*      ?
+      Heap    0x2000_2000*            ?       ?
+      Vars    0x2000_0000   0x2000_1FFF*  8 KiB
+
+    * deduced
+
+    note: line 4: 64K isn't used, since it may not be this box's exact size
+
+    The diagram adds up, but doesn't fix the numbers marked ?.
+
+    """
+  expect_run(drawing, none, CommandResult { stdout: expected })
+}
+
 const damage: List<Text> = [
   " ",
   "+",
