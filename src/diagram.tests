@@ -250,3 +250,155 @@ test "a size that's multiplied by something unread is no size" {
   text = each("{each("N", "0x10", "1.5")} {sign} 4K", "4K {each(sign, "*")} 8")
   expect box_with(text, each(Place.all)).labels.all(label => label.meaning is not :size(_))
 }
+
+// The rest writes sizes that may not be exact.
+fn inexact_note(text: Str) -> Text {
+  "{text} isn't used, since it may not be this box's exact size"
+}
+
+fn messages(diagram: Diagram) -> List<Text> { diagram.notes.map(note => note.message) }
+
+table Joint | text: Str {
+  dash      | "-"
+  slash     | "/"
+  plus      | "+"
+}
+
+// One of the numbers of something like 4-8K.
+table Term | text: Str       | is_size: Bool {
+  digit    | "4"             | false
+  zero     | "0"             | false
+  digits   | "1024"          | false
+  grouped  | "1,024"         | false
+  decimal  | "1.5"           | false
+  short    | "8K"            | true
+  spaced   | "1.5 MiB"       | true
+  product  | "2x8K"          | true
+  pages    | "2 pages of 2K" | true
+}
+
+data Chain { has_dot: Bool, first: Term, rest: [(Joint, Term)?; 2], has_plus: Bool }
+
+test "a size with a dot, a plus or another number stuck to it is just quoted in a note" (
+  chain: Chain,
+  place: Place,
+  is_bracketed: Bool,
+) {
+  rest = chain.rest.filter_map(link => link)
+  if not chain.first.is_size and not rest.any(link => link.1.is_size) { return }
+  if rest.is_empty() and not chain.has_dot and not chain.has_plus { return }
+  var text = "{if chain.has_dot { "." } else { "" }}{chain.first.text}"
+  for (joint, term) in rest { text.add("{joint.text}{term.text}") }
+  if chain.has_plus { text.add("+") }
+  if text.contains("1024-1024") { return }  // That's a range of addresses.
+  diagram = box_with(if is_bracketed { "({text})" } else { text }, place)
+  expect diagram.labels.is_empty() and diagram.boxes[0][0].name == "Log"
+  expect messages(diagram) == [inexact_note(text)]
+}
+
+test "in a box, a hex number may be such a size" {
+  text = each("0x400+", "0x400/0x800", "4K-0x2000", "0x400+0x100", "1K-.5K")
+  diagram = box_with(text, :inside)
+  expect diagram.labels.is_empty() and messages(diagram) == [inexact_note(text)]
+}
+
+test "a size is still used if nothing is stuck to it" {
+  text = each("0 - 8K", "Bank1-8K", "...8K", "8K.", "8K + guard", "0x0-0x1FFF/8K", "8K/0x0-0x1FFF")
+  diagram = box_with(text, :inside)
+  expect diagram.labels.filter(label => label.meaning is :size(_)).map(label => label.meaning)
+    == [:size(Extent { box: 0, bytes: 8192, bound: :exactly })]
+  expect diagram.notes.is_empty()
+}
+
+test "a size on a border is read as an address, or not, whatever is stuck to it" {
+  diagram = read_diagram("+---+ 640K+\n| A |\n+---+ 4-8K")
+  expect diagram.labels.map(label => label.text) == ["640K"]
+  expect messages(diagram)
+    == ["8K isn't used, since it doesn't clearly belong to a border or a box"]
+}
+
+// A box with some lines of text.
+fn box_of(lines: [Text]) -> Diagram {
+  rule = "+{"-".repeat(70)}+"
+  read_diagram(([rule] + lines.map(line => "|{line.pad_end(70)}|") + [rule]).join("\n"))
+}
+
+test "a gap is still one if its size isn't exact" {
+  words = each("#", "min #", "# (max)", "size: #", "~#", "# words", "pages of #")
+  text = words.replace("#", each("4-8K", "8K+", ".5K", "32/64K"))
+  expect box_of(["{each("Reserved", "...")} {text}"]).boxes[0][0].is_gap
+}
+
+test "no size in a box is used if a limit's word is on a line with no size" {
+  word = each("min", "Max.", "(minimum)", "max @ 0x100")
+  size = each("2K", "2 KiB", "0x800", "2x1K", "2 pages of 1K")
+  (limited, sized) = ("Log {word}", "{each("", "size ", "max ")}{size}")
+  diagram = box_of(each([limited, sized], [sized, "", limited]))
+  expect diagram.labels.all(label => label.meaning is :address(_))
+  expect messages(diagram) == [inexact_note(size)]
+  expect diagram.boxes[0][0].name == box_of([limited]).boxes[0][0].name
+}
+
+test "a limit's word beside any size leaves the other lines alone" {
+  diagram = box_of(["Log 2K", each("min 1K", "max 0x1000", "max ~4K", "min 1-2K")])
+  expect diagram.labels.first()?.meaning == :size(Extent { box: 0, bytes: 2048, bound: :exactly })
+}
+
+// Where a size is written, from a column of bars that's beside a tower.
+type Stance = beyond | within | across | on_a_tick
+type Row = Int where 0 <= it <= 9
+
+test "a size beside a column of bars is a box's just if the column stays beside that box" (
+  ends: [Row; 3],
+  stance: Stance,
+  has_heads: Bool,
+  is_on_left: Bool,
+) {
+  [top, at, bottom] = ends.sorted() else panic("there are three")
+  is_clear_of_ends =
+    top + (if has_heads { 1 } else { 0 }) < at < bottom - (if has_heads { 1 } else { 0 })
+  if at % 3 == 0 or not is_clear_of_ends { return }
+  rows = List.filled_by(10, row => {
+    bar = if row < top or row > bottom {
+      " "
+    } else if not has_heads or top < row < bottom {
+      "|"
+    } else if row == top {
+      "^"
+    } else {
+      "v"
+    }
+
+    parts: List<Text> = match stance {
+      _ if row != at => ["     ", bar, "      "]
+      :beyond => ["     ", bar, " ", "64K", "  "]
+      :within => [" ", "64K", " ", bar, "      "]
+      :across => ["    ", "64K", "     "]
+      :on_a_tick => ["     ", "+", "- ", "64K", " "]
+    }
+
+    tower = if row % 3 == 0 { "+---+" } else { "|   |" }
+    if is_on_left { parts.reversed().join("") + tower } else { tower + parts.join("") }
+  })
+
+  diagram = read_diagram(rows.join("\n"))
+  boxes = Set.of(
+    List
+      .filled_by(bottom + 1 - top, step => top + step)
+      .filter(row => row % 3 != 0)
+      .map(row => row / 3)
+  )
+  if boxes.size > 1 {
+    expect diagram.labels.is_empty() and messages(diagram) == [inexact_note("64K")]
+  } else {
+    expect diagram.labels.size == 1 and diagram.notes.is_empty()
+  }
+}
+
+test "another tower's wall, or a line far beyond a size, takes no size from a box" {
+  drawing = each(
+    "+---+     +---+\n| A | 8K  | C |\n+---+     |   |\n| B |     |   |\n+---+     +---+",
+    "+---+         |\n| A | 8K      |\n+---+         |\n| B |         |\n+---+         |",
+  )
+  expect read_diagram(drawing).labels.map(label => label.text) == ["8K"]
+}
