@@ -4,11 +4,9 @@
 - **If a held section has to reach a gap, does it still hold its box's borders?** It does, since the
   gaps are tested "given the held sections". Only its bytes stop counting for the sections after it.
   The build fails either way, but the alternative could spare a later section its line.
-- **How much prose should be understood?** Each of these is misread, and only `--explain` or the
-  heading shows it: `.5K` as 5 KiB, `4-8K` as 8 KiB, `1 024 bytes` as 24, `min` above `8K` or `4K`
-  above `words` as exact sizes, `0x100 ~ 0x1FF` in a box as a size, `-0x400` as 0x400, a `| 64K` that
-  spans several boxes as the size of one, and the title `Low memory map` as the low end. The
-  alternative is to take no number that has unknown words or marks next to it, and give a note.
+- **Does a `min` on a line with no size also spoil a size that's beside the box?** It doesn't, since
+  the rule is about "a size in a box". So `| Stack min | 2K` is exactly 2 KiB. Nor does `at least`
+  or `up to` count as such a word, though `minimum` and `maximum` do.
 
 ## Rules that must always hold
 1. No number is invented. An address or a size is shown only if the written numbers force it, and
@@ -50,6 +48,12 @@
   size.
 - A `min` or `max` between two sizes is for the second, unless that has a limit of its own or a
   comma or a bracket comes first. A size beside a box isn't used if its margin has a limit's word.
+- A size that may not be exact is quoted with its counts, as in `2-4 pages of 2K`, and a word such as
+  `size` or `min` on its line is left out of the name too. In a box, a hex number counts as a size
+  for this, as in `0x400+`. A dot is lone unless it follows another.
+- A size is beside a column of bars if no word or number is between them, and the column is at most
+  two blanks away or no farther than the box's wall. A size that interrupts the column counts too.
+  The column runs past each box that it or its arrowhead is level with.
 - Hex digits with no prefix are addresses only if no margin has a prefixed one, and one of them has
   a letter or a leading zero.
 - In `0x4000 ADC1` or `0x4000 DAC0`, the last part is a name unless it ends in F. In a margin it gets

@@ -63,8 +63,16 @@ that it can't read. `--explain` lists how each number was read, and `--direction
   name.
 - **What gives no size:** `pages of 2K` with no count, `N x 2K`, `2K pages`, `4K words` or `4K word`,
   and a phrase such as `2 pages of 2K` that's split over lines. Inside a box these stay in the name.
-  Other prose around a size isn't understood, so `page size 2K` in a box makes the box 2 KiB.
-  `--explain` shows how each size was read.
+- **What may not be exact** isn't used. It's left out of the name, and quoted in a note. That's `.5K`,
+  `8K+`, `4-8K`, `4K-8K` and `32/64K`, any size in a box that has `min` or `max` on a line with no
+  size, and a size beside a column of `|` that runs past several boxes. `Slot 0 - 8K` is 8 KiB.
+- **Limits.** Other prose isn't understood, and these are misread with no note. `--explain` shows how
+  each number was read, and a tower's heading gives its direction.
+  - `page size 2K` in a box makes the box 2 KiB, and `1 024 bytes` is 24 bytes.
+  - `4K` above `words`, and `8K` below `at least`, are exact sizes in bytes.
+  - `0x100 ~ 0x1FF` in a box gives a size, and not a range.
+  - `-0x400` is 0x400.
+  - The title `Low memory map` marks the low end of a tower that it's next to.
 - **An enlarged view** stands to the left or right, with a line of `/ \ - _` from each of its ends to
   a border of its parent. A view may have views of its own.
 

@@ -5,7 +5,7 @@ import ./tokens { Token }
 pub const least_words: List<Text> = ["min", "minimum"]
 pub const most_words: List<Text> = ["max", "maximum"]
 
-fn bound_named(token: Token) -> Bound? {
+pub fn bound_named(token: Token) -> Bound? {
   if token.is_word(least_words) { return :at_least }
   if token.is_word(most_words) { :at_most } else { none }
 }

@@ -1,12 +1,13 @@
 // Reads what's written inside a box: its name, its size and any addresses.
 import ./amounts { Amount }
-import ./bounds { least_words, most_words, suffix_at }
+import ./bounds { bound_named, least_words, most_words, suffix_at }
 import ./grid { Grid }
+import ./inexact { inexact_note, whole_around }
 import ./labels {
   Address, Bound, Byte, Extent, Label, Meaning, Note, address_words, marker_at, range_at, range_of,
 }
 import ./pieces { Counts, counts_for, is_of_piece, is_unfinished, phrase_around }
-import ./tokens { Token, tokens_in }
+import ./tokens { Token, as_written, tokens_in }
 import ./towers { Tower }
 
 pub data Contents { name: Text, is_gap: Bool, labels: List<Label>, notes: List<Note> }
@@ -37,6 +38,8 @@ type Reader {
   words: List<Token> = [],
   unread: Set<Int> = Set(),
   meanings: List<(Text, Meaning)> = [],
+  notes: List<Note> = [],
+  has_size: Bool = false,  // Even one that isn't used.
   is_hatched: Bool = false,
 }
 
@@ -129,8 +132,28 @@ fn Reader.leave_size(edit self, tokens: [Token], at: Size) {
   @words = words
 }
 
+// Quotes something like 4-8K in a note, and keeps it out of the name. The words around it are
+// treated as they are around any size. Returns how many of the tokens after it were read too.
+fn Reader.drop_size(edit self, tokens: [Token], first: Size, end: Size) -> Size {
+  @notes.push(inexact_note(@row, as_written(tokens[first..end])))
+  @words.retain(word => word.start < tokens[first].start)
+  if @whole_counts(tokens[..first], tokens[end..]) is none {
+    @leave_size(tokens[..first + 1] + tokens[end..], first)
+    _ = @words.pop()
+    return 0
+  }
+
+  _ = @take_lead(tokens, first)
+  suffix_at(tokens[end..])?.length else 0
+}
+
 // Reads a size, and returns how many of the tokens after it were read too.
 fn Reader.read_size(edit self, bytes: Amount, tokens: [Token], at: Size) -> Size {
+  @has_size = true
+  if whole_around(tokens, at, is_in_box: true) is some((first, end)) {
+    return end - at - 1 + @drop_size(tokens, first, end)
+  }
+
   counts = @whole_counts(tokens[..at], tokens[at + 1..]) else {
     @leave_size(tokens, at)
     return 0
@@ -139,7 +162,7 @@ fn Reader.read_size(edit self, bytes: Amount, tokens: [Token], at: Size) -> Size
   suffix = suffix_at(tokens[at + 1..])
   bound = @take_lead(tokens, counts.first) else suffix?.bound else :exactly
   extent = Extent { box: @box, bytes: counts.total(bytes, @row), bound }
-  @meanings.push((joined(tokens[counts.first..at + 1]), :size(extent)))
+  @meanings.push((as_written(tokens[counts.first..at + 1]), :size(extent)))
   if suffix is some(found) and found.bound == bound { found.length } else { 0 }
 }
 
@@ -225,27 +248,43 @@ fn looks_like_address(text: Str, row: [Token]) -> Bool {
 }
 
 pub fn read_box(grid: Grid, tower: Tower, tower_index: Size, box: Size) -> Contents {
-  var words = List<Token>(), purpose = List<Token>(), labels = List<Label>(), notes = List<Note>()
-  var is_marked = tower.is_broken(grid, box), above = List<Token>()
+  var words = List<Token>(), purpose = List<Token>(), notes = List<Note>()
+  var numbers = List<(Label, Bool)>()  // Each with whether it's a size that looks like an address.
+  var is_marked = tower.is_broken(grid, box), has_stray_limit = false, above = List<Token>()
   (first_row, last_row) = tower.rows_of(box)
   for row in first_row..=last_row {
     tokens = tokens_in(grid, row, tower.left + 1, tower.right)
     var reader = Reader { box, row, above }
     reader.read_row(tokens)
     if reader.is_hatched { is_marked = true }
+    if not reader.has_size and tokens.any(token => bound_named(token) is not none) {
+      has_stray_limit = true
+    }
+
     words.extend(reader.words)
     purpose.extend(reader.words.filter(word => not reader.unread.has(word.start)))
+    notes.extend(reader.notes)
     for (text, meaning) in reader.meanings {
-      labels.push(Label { tower: tower_index, row, text, meaning })
-      if meaning is :size(_) and looks_like_address(text, tokens) {
-        notes.push(Note {
-          row,
-          message: "{text} is read as a size. If it's an address, put @ before it",
-        })
-      }
+      is_doubtful = meaning is :size(_) and looks_like_address(text, tokens)
+      numbers.push((Label { tower: tower_index, row, text, meaning }, is_doubtful))
     }
 
     above.extend(tokens)
+  }
+
+  // A "min" or "max" on a line with no size may be meant for any of them.
+  var labels = List<Label>()
+  for (label, is_doubtful) in numbers {
+    if has_stray_limit and label.meaning is :size(_) {
+      notes.push(inexact_note(label.row, label.text))
+      continue
+    }
+
+    labels.push(label)
+    if is_doubtful {
+      message = "{label.text} is read as a size. If it's an address, put @ before it"
+      notes.push(Note { row: label.row, message })
+    }
   }
 
   is_gap = is_gap_name(joined(purpose)) or (purpose.is_empty() and is_marked)

@@ -41,7 +41,7 @@ pub fn read_diagram(text: Str) -> Diagram {
   grid = Grid(text)
   drawing = find_towers(grid)
   margins = find_margins(grid, drawing)
-  attached = attach_numbers(margins, drawing)
+  attached = attach_numbers(margins, grid, drawing)
   linked = find_views(grid, drawing, margins)
   var labels = attached.labels, notes = attached.notes + linked.notes, boxes = List<List<Box>>()
   for index, tower in drawing.towers {

@@ -374,7 +374,7 @@ test "a size beside a column of bars is a box's just if the column stays beside 
       :beyond => ["     ", bar, " ", "64K", "  "]
       :within => [" ", "64K", " ", bar, "      "]
       :across => ["    ", "64K", "     "]
-      :on_a_tick => ["     ", "+", "- ", "64K", " "]
+      :on_a_tick => ["     ", "+", "  ", "64K", " "]
     }
 
     tower = if row % 3 == 0 { "+---+" } else { "|   |" }

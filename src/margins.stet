@@ -2,9 +2,10 @@
 import ./amounts { Amount }
 import ./bounds { has_limit_words }
 import ./grid { Grid }
+import ./inexact { Column, inexact_note, start_of_counts, whole_around }
 import ./labels { Address, Byte, Extent, Label, Meaning, Note, marker_at, range_at, range_of }
 import ./pieces { counts_for, is_of_piece, names_pieces }
-import ./tokens { Kind, Side, Token, is_converter_name, is_first_group, tokens_in }
+import ./tokens { Kind, Side, Token, as_written, is_converter_name, is_first_group, tokens_in }
 import ./towers { Drawing, Level }
 
 // The part of a row that's between two towers, or between one and the edge of the page.
@@ -187,6 +188,31 @@ fn join_counts(numbers: [Number], margin: Margin, drawing: Drawing) -> List<Numb
   joined
 }
 
+// The columns that a number is beside: as far on each side as its wall is, or two blanks away, with
+// no word or other number between.
+fn Number.nearby_columns(self, owner: Owner) -> (Int, Int) {
+  reach = max(owner.distance, 2) + 1
+  before = @before.last_where(token => token.kind is not :mark | :arrow(_))
+  after = @after.first_where(token => token.kind is not :mark | :arrow(_))
+  (max(@start - reach, before?.end else 0), min(@end + reach, after?.start else @end + reach))
+}
+
+// If a size beside a box may not be its exact size, returns the tokens to quote.
+fn Number.inexact_part(self, margin: Margin, grid: Grid, drawing: Drawing) -> (Size, Size)? {
+  if @value is not :size(_) { return none }
+  owner = try owners_of(self, margin, drawing).first_where(owner => owner.level is :box(_))
+  at = margin.tokens.size - @after.size - 1
+  if whole_around(margin.tokens, at, is_in_box: false) is some(whole) { return whole }
+  (from, to) = @nearby_columns(owner)
+  for column in from..to {
+    if (Column { grid, drawing, column }).spans_boxes(margin.row, owner.tower) {
+      return (start_of_counts(margin.tokens, at), at + 1)
+    }
+  }
+
+  none
+}
+
 // What a number says about its owner. It says nothing if it seems to be part of a comment.
 fn meanings_of(number: Number, owner: Owner, drawing: Drawing, row: Int) -> List<Meaning> {
   between = number.toward(owner.side)
@@ -252,13 +278,20 @@ fn converter_notes(margin: Margin) -> List<Note> {
 
 pub data Attached { labels: List<Label>, notes: List<Note> }
 
-pub fn attach_numbers(margins: [Margin], drawing: Drawing) -> Attached {
+pub fn attach_numbers(margins: [Margin], grid: Grid, drawing: Drawing) -> Attached {
   var labels = List<Label>(), notes = List<Note>()
   is_bare_hex = uses_bare_hex(margins)
   for margin in margins {
     row = margin.row
     numbers = join_counts(numbers_in(margin.tokens, is_bare_hex), margin, drawing)
+    var quoted = Set<Int>()  // The columns of the tokens that a note has covered.
+    for (first, end) in Set.of(numbers.filter_map(one => one.inexact_part(margin, grid, drawing))) {
+      notes.push(inexact_note(row, as_written(margin.tokens[first..end])))
+      for token in margin.tokens[first..end] { quoted.add(token.start) }
+    }
+
     for number in numbers {
+      if quoted.has(number.start) { continue }
       count_before = labels.size
       for owner in owners_of(number, margin, drawing) {
         for meaning in meanings_of(number, owner, drawing, row) {
@@ -277,7 +310,7 @@ pub fn attach_numbers(margins: [Margin], drawing: Drawing) -> Attached {
       if is_bare_hex or token.kind is not :bare(_) or not token.text[0].is_digit() { continue }
       is_count =
         numbers.any(number => number.value is :size(_) and number.start <= token.start < number.end)
-      if not is_count {
+      if not is_count and not quoted.has(token.start) {
         notes.push(Note {
           row,
           message: "{token.text} isn't used. If it's an address, put 0x before it",

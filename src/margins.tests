@@ -4,7 +4,7 @@ import ./towers { find_towers }
 fn attached(text: Str) -> Attached {
   grid = Grid(text)
   drawing = find_towers(grid)
-  attach_numbers(find_margins(grid, drawing), drawing)
+  attach_numbers(find_margins(grid, drawing), grid, drawing)
 }
 
 // The tower, the place and the value of each address.

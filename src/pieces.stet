@@ -29,9 +29,13 @@ pub fn is_of_piece(after: [Token]) -> Bool {
   divides_further(after) or after.first()?.is_word(["each", "aligned"]) == true
 }
 
+pub fn ends_with_range(tokens: [Token]) -> Bool {
+  [3, 4].any(length => range_at(tokens.last_items(length))?.2 == length)
+}
+
 // The last token, if it's a count and isn't the end of a range such as 0000-1000.
 fn final_count(tokens: [Token]) -> Amount? {
-  if [3, 4].any(length => range_at(tokens.last_items(length))?.2 == length) { return none }
+  if ends_with_range(tokens) { return none }
   parse_count(try tokens.last()?.text)
 }
 

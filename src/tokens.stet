@@ -22,6 +22,17 @@ pub fn Token.is_word(self, choices: [Text]) -> Bool {
   @kind is :word and choices.has(@text.lower_ascii())
 }
 
+// Some tokens in a row, spaced as they're written.
+pub fn as_written(tokens: [Token]) -> Text {
+  var text = ""
+  for at, token in tokens {
+    if at > 0 { text.add(" ".repeat(token.start - tokens[at - 1].end)) }
+    text.add(token.text)
+  }
+
+  text
+}
+
 // Returns none if there's something other than digits, or the number is above 2^64.
 pub fn parse_digits(digits: Str, radix: Int) -> Amount? {
   require 2 <= radix <= 16

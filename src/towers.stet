@@ -27,7 +27,7 @@ pub fn Tower.level_at(self, row: Int) -> Level? {
 
 const corners = "+┌┐└┘├┤┬┴┼╭╮╰╯┏┓┗┛┣┫╔╗╚╝╠╣╟╢╞╡".char_list()
 const rules = "-=~─━═┄┈╌".char_list()
-const solid_walls = "|│┃║".char_list()
+pub const solid_walls = "|│┃║".char_list()
 const broken_walls = ":.~/\\⋮┊┆╎≈".char_list()
 const dots = ".:~⋮…·".char_list()
 
