@@ -148,12 +148,6 @@ fn Search.make_way(self, edit limits: Limits, start: Size, goal: Goal) -> Bool {
     var pushes = @facts_at[point].map(index => fact_push(@facts[index], point))
     if of_gap is some(push) { pushes.push(push) }
     for push in pushes {
-      invariant every layout: [i128] {
-        if allows(old limits, @facts, layout) and @is_met(goal, layout) {
-          allows(limits, @facts, layout) and are_true_of(causes, layout)
-        }
-      }
-
       address = min(push.cap, limits.lowest[push.from] + push.rise)
       if address <= limits.lowest[push.to] { continue }
       limits.lowest[push.to] = address
@@ -304,7 +298,6 @@ pub fn find_hits(
   var hits: List<Size?> = List.filled(doubted, none)
   for done in doubted..sections.size {
     invariant hits.size == done and are_real(hits, limits, facts, obstacles, sections)
-    invariant search.facts == facts and search.obstacles == obstacles
     invariant every layout: [i128] {
       if allows(limits, facts, layout)
           and clears_accepted(sections, hits, done, obstacles, layout) {

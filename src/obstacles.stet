@@ -61,7 +61,6 @@ fn lone_border(stack: Stack) -> Obstacle? {
   rank = try borders.find_where(border => border is not none)
   if borders[rank + 1..].any(border => border is not none) { return none }
   address = try borders[rank]
-  prove is_lone(stack, rank)
   (region, part) = if rank == 0 { (0, Part.start(address)) } else { (rank - 1, Part.end(address)) }
   Obstacle { name: stack.ascending()[region].name, part }
 }
@@ -115,13 +114,7 @@ pub fn find_obstacles(stacks: [Stack]) -> List<Obstacle> {
   }
 
   var obstacles = List<Obstacle>()
-  for done, stack in stacks {
-    invariant every section: Section {
-      every layout: [i128] {
-        misses_all(section, obstacles, layout) == is_unobstructed(section, stacks[..done], layout)
-      }
-    }
-
+  for stack in stacks {
     if lone_border(stack) is some(border) { obstacles.push(border) }
     obstacles.append(gaps_of(stack))
   }

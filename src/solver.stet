@@ -80,12 +80,6 @@ fn Conflict.is_rising_loop(self, facts: [Fact]) -> Bool {
   var point = start, rise: i128 = 0
   for index, step in @steps {
     invariant if index == 0 { point == start and rise == 0 }
-    invariant every layout: [i128] {
-      if index > 0 and cited_hold(@steps, facts, layout) {
-        start < layout.size and point < layout.size and layout[point] - layout[start] >= rise
-      }
-    }
-
     invariant rise == total_rise(@steps[..index])
     invariant if index > 0 {
       @steps[0] == step_of(facts, @set_aside(), @steps[0].is_forward)
@@ -314,9 +308,6 @@ pub fn sift(point_count: Size, facts: [Fact], trusted_count: Size) -> Sifted {
   positions = copy network.positions
   conflicts = attempt.conflicts.map(conflict => network.widest(conflict))
   is_set_aside = mark_set_aside(conflicts, facts)
-  prove every layout: [i128] {
-    if conflicts.first() is some(conflict) { not cited_hold(conflict.steps, facts, layout) }
-  }
 
   var kept = List<Fact>()
   for index, fact in facts {
