@@ -48,9 +48,9 @@
   size.
 - A `min` or `max` between two sizes is for the second, unless that has a limit of its own or a
   comma or a bracket comes first. A size beside a box isn't used if its margin has a limit's word.
-- A size that may not be exact is quoted with its counts, as in `2-4 pages of 2K`, and a word such as
-  `size` or `min` on its line is left out of the name too. In a box, a hex number counts as a size
-  for this, as in `0x400+`. A dot is lone unless it follows another.
+- A size that may not be exact is quoted with its counts, as in `2-4 pages of 2K`, and a word such
+  as `size` or `min` on its line is left out of the name too. In a box, a hex number counts as a
+  size for this, as in `0x400+`. A dot is lone unless it follows another.
 - A size is beside a column of bars if no word or number is between them, and the column is at most
   two blanks away or no farther than the box's wall. A size that interrupts the column counts too.
   The column runs past each box that it or its arrowhead is level with.

@@ -63,11 +63,12 @@ that it can't read. `--explain` lists how each number was read, and `--direction
   name.
 - **What gives no size:** `pages of 2K` with no count, `N x 2K`, `2K pages`, `4K words` or `4K word`,
   and a phrase such as `2 pages of 2K` that's split over lines. Inside a box these stay in the name.
-- **What may not be exact** isn't used. It's left out of the name, and quoted in a note. That's `.5K`,
-  `8K+`, `4-8K`, `4K-8K` and `32/64K`, any size in a box that has `min` or `max` on a line with no
-  size, and a size beside a column of `|` that runs past several boxes. `Slot 0 - 8K` is 8 KiB.
-- **Limits.** Other prose isn't understood, and these are misread with no note. `--explain` shows how
-  each number was read, and a tower's heading gives its direction.
+- **What may not be exact** isn't used. It's left out of the name, and quoted in a note. That's
+  `.5K`, `8K+`, `4-8K`, `4K-8K` and `32/64K`, any size in a box that has `min` or `max` on a line
+  with no size, and a size beside a column of `|` that runs past several boxes. `Slot 0 - 8K` is 8
+  KiB.
+- **Limits.** Other prose isn't understood, and these are misread with no note. `--explain` shows
+  how each number was read, and a tower's heading gives its direction.
   - `page size 2K` in a box makes the box 2 KiB, and `1 024 bytes` is 24 bytes.
   - `4K` above `words`, and `8K` below `at least`, are exact sizes in bytes.
   - `0x100 ~ 0x1FF` in a box gives a size, and not a range.
@@ -89,8 +90,9 @@ diagram's numbers and the sections below it. So a .bss fails if it leaves no roo
 That goes for a view's boxes too, even if the view's ends are unknown. Where a section and its load
 image start between the same known borders, only the place where it runs is held. A section that's
 named only past a tower's known borders has to be able to start in such a box, so a .bss in Flash
-fails even if RAM has no known end. Any section fails if it crosses a known border. All the gaps have
-to be able to miss all the sections at once, so sections that leave only 3 KiB for `gap min 4K` fail.
+fails even if RAM has no known end. Any section fails if it crosses a known border. All the gaps
+have to be able to miss all the sections at once, so sections that leave only 3 KiB for `gap min 4K`
+fail.
 
 ## What's proved, and what's tested
 The proofs start from what was read: the towers, their numbers, views and directions, and the list's
@@ -114,7 +116,8 @@ that none fails is only tested. The proofs above rest on these.
 - The facts behind each contradiction can't all hold. Each contradiction sets one fact aside, which
   can't hold beside the kept ones, and no other fact is dropped.
 - Changing that fact by the contradiction's amount lets it hold beside all the kept ones. No smaller
-  change does, as the facts that it cites show.
+  change does, as the facts that it cites show. That the report gets this amount and those lines is
+  only tested.
 - Borders that are taken to move together really do.
 
 Proved of a build:
@@ -126,7 +129,8 @@ Proved of a build:
   does so is checked on every run, and that this check never stops the program is only tested. The
   test of names, which matches sections to boxes, and the choice of which are held, are only tested.
 - A section that's refused for a gap or for a tower's only known border can't miss them all, given
-  the held sections and those accepted before it. Which gap is named is only tested.
+  the held sections and those accepted before it. That's proved of the search. Which gap it names,
+  and what it's given when the build has other problems, is only tested.
 - Given the sections accepted before it, a held section that's refused can't start in its boxes, or
   overruns one by at least the amount found. That the amount is the largest that's true is only
   tested.
@@ -140,9 +144,8 @@ problem, and with 1 if there is, unless it exits with 3. The report ends with ve
 problem. That the report is what's printed is only tested.
 
 Only tested: reading the drawing and the list, including which boxes are gaps and which words mark a
-limit, an offset or a last byte. So are following a view's lines, the direction, which number
-a contradiction blames, and the report's tables, stars and messages. Tests draw
-generated families of towers, with views on either side, views of several boxes, views of views,
-gaps and unknown ends. They compare the printed tables, and the verdicts on generated builds, with
-a separate model. Others compare the solver, the held sections and the gaps with trying every small
-layout.
+limit, an offset or a last byte. So are following a view's lines, the direction, which number a
+contradiction blames, and the report's tables, stars and messages. Tests draw generated families of
+towers, with views on either side, views of several boxes, views of views, gaps and unknown ends.
+They compare the printed tables, and the verdicts on generated builds, with a separate model. Others
+compare the solver, the held sections and the gaps with trying every small layout.
