@@ -1,12 +1,7 @@
 # Notes
 
 ## Open questions about the spec
-- **If a held section has to reach a gap, does it still hold its box's borders?** It does, since the
-  gaps are tested "given the held sections". Only its bytes stop counting for the sections after it.
-  The build fails either way, but the alternative could spare a later section its line.
-- **Does a `min` on a line with no size also spoil a size that's beside the box?** It doesn't, since
-  the rule is about "a size in a box". So `| Stack min | 2K` is exactly 2 KiB. Nor does `at least`
-  or `up to` count as such a word, though `minimum` and `maximum` do.
+None.
 
 ## Rules that must always hold
 1. No number is invented. An address or a size is shown only if the written numbers force it, and
@@ -25,6 +20,10 @@
    such a placing.
 9. Changing a blamed number by the amount given lets it hold beside the kept numbers, and no smaller
    change does. The lines that are cited give that amount.
+10. If I grow a section by its figure, or by any less, the build passes. With one byte more it fails.
+11. The build passes with all the accepted requests grown at once, and a request is refused only if
+    it can't be met beside those accepted before it.
+12. A build that fails without `--room` and `--spare` never passes with them.
 
 ## Other rules
 - The direction comes from the first of these that settles it: the tower's addresses, words like
@@ -48,6 +47,8 @@
   size.
 - A `min` or `max` between two sizes is for the second, unless that has a limit of its own or a
   comma or a bracket comes first. A size beside a box isn't used if its margin has a limit's word.
+- A `min` or `max` on a line with no size spoils only the sizes inside its box. `minimum` and
+  `maximum` count as such words, and `at least` and `up to` don't.
 - A size that may not be exact is quoted with its counts, as in `2-4 pages of 2K`, and a word such
   as `size` or `min` on its line is left out of the name too. In a box, a hex number counts as a
   size for this, as in `0x400+`. A dot is lone unless it follows another.
@@ -83,7 +84,8 @@
 - Crossing a tower's only known border, and reaching a gap that has an unknown one, are looked for
   last, in the sections that have no overrun or misplaced line, and don't start where the room left
   is negative. They mark no row. The sections are taken in order of address, given the held sections
-  and those accepted before, and one that's refused doesn't limit those after it.
+  and those accepted before. The bytes of one that's refused don't limit those after it, but if it's
+  held, it still holds its box's borders.
 - Such a section's line names the first border or gap that can't be kept clear of it along with the
   ones before, going through the towers in order and each from its lowest address. One that's in
   its way even with no other section, apart from the held ones, is named if there is one.
@@ -108,4 +110,12 @@
   list with no sections, or only empty ones, is refused.
 - A parent's room includes the gaps in its view. Regions that are checked as one share their room,
   less their gaps of known size.
+- A section's end, for what follows it, is one past its last byte. One that follows several keeps its
+  distance from the nearest, so what follows both a section and its load image is pushed by twice
+  the growth. A section that's pushed leaves its load image where it is, unless that's pushed too,
+  and the two are never merged if they meet.
+- If one byte more would take a section past the last 64-bit address, that's the problem in its row.
+- A request is cut at its last `=`. Its K, M or G may be in either case, and a SIZE of 0 is always
+  met. Two names that differ only in case are the same name asked for twice.
+- A bad request is refused even if the diagram or the build has a problem.
 - The exit code is 3 if the output couldn't be written.

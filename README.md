@@ -71,6 +71,7 @@ that it can't read. `--explain` lists how each number was read, and `--direction
   how each number was read, and a tower's heading gives its direction.
   - `page size 2K` in a box makes the box 2 KiB, and `1 024 bytes` is 24 bytes.
   - `4K` above `words`, and `8K` below `at least`, are exact sizes in bytes.
+  - `| Stack min | 2K`, with the size beside the box, is exactly 2 KiB.
   - `0x100 ~ 0x1FF` in a box gives a size, and not a range.
   - `-0x400` is 0x400.
   - The title `Low memory map` marks the low end of a tower that it's next to.
