@@ -122,6 +122,7 @@ fn Entry.section_at(self, start: Amount, runs_at: Amount?) -> Section {
   Section { name: @name, start, end, runs_at }
 }
 
+// The sections are in the list's order, with each load image right after its section.
 // `lacks_load_addresses` says that the list's format has no way to give them.
 pub data Build { sections: List<Section>, lacks_load_addresses: Bool }
 

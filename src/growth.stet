@@ -1,0 +1,69 @@
+// Grows a section of a build, and pushes up what follows it, as a linker would.
+import ./amounts { Amount }
+import ./memory_map { MemoryMap }
+import ./sections { Build, Section }
+
+// A section follows another if there are at most this many bytes between them.
+const max_padding = 63
+
+// The known borders of all towers, from the lowest.
+pub fn known_borders(map: MemoryMap) -> List<Amount> {
+  map.stacks.flat_map(stack => stack.borders().filter_map(border => border)).sorted()
+}
+
+fn follows(later: Section, earlier: Section, borders: [Amount]) -> Bool {
+  next_border = borders.get(borders.partition_point(border => border < earlier.end))
+  later.start - earlier.end <= max_padding
+    and (next_border is not some(border) or later.start < border)
+}
+
+// The indexes of some sections, in order of address.
+pub fn by_address(sections: [Section]) -> List<Size> {
+  List.filled_by(sections.size, index => Size(index)).sorted_by(index => sections[index].start)
+}
+
+// How far the ends of a section or a load image rise for each byte of growth. That's 2 bytes if it
+// follows both the growing section and its load image.
+pub data Speed { start: Size = 0, end: Size = 0 }
+
+// The speed of each section when the one at `growing` grows. They mustn't overlap, so one that
+// follows any other also follows its neighbor.
+pub fn find_speeds(sections: [Section], growing: Size, map: MemoryMap) -> List<Speed> {
+  borders = known_borders(map)
+  var speeds = List.filled(sections.size, Speed {}), below: Size? = none
+  for index in by_address(sections) {
+    section = sections[index]
+    start = if below is some(neighbor) and follows(section, sections[neighbor], borders) {
+      speeds[neighbor].end
+    } else {
+      0
+    }
+
+    grows = index == growing or section.runs_at == sections[growing].start
+    speeds[index] = Speed { start, end: if grows { start + 1 } else { start } }
+    below = index
+  }
+
+  speeds
+}
+
+// The named section, or its load image, would pass the last 64-bit address.
+pub data OutOfAddresses { name: Text }
+
+pub fn grow(build: Build, speeds: [Speed], growth: i128) -> Build {
+  require growth >= 0
+
+  var sections = List<Section>()
+  for index, section in build.sections {
+    end = Amount.of(section.end + growth * speeds[index].end)
+      else fail OutOfAddresses { name: section.name }
+    sections.push(Section {
+      name: section.name,
+      start: section.start + growth * speeds[index].start,
+      end,
+      runs_at: if section.runs_at is none { none } else { sections[index - 1].start },
+    })
+  }
+
+  Build { ..build, sections }
+}
