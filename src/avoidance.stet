@@ -258,6 +258,9 @@ spec fn are_real(
   }
 }
 
+// `layout` places the borders around the sections that hit nothing.
+pub data Avoidance { hits: List<Size?>, layout: List<i128> }
+
 // For each section that can't miss the obstacles, given the sections that were accepted before it,
 // finds the index of one in its way, and if it can, one that would be with no other section. The
 // sections are in order of address.
@@ -266,25 +269,23 @@ pub fn find_hits(
   facts: [Fact],
   obstacles: [Obstacle],
   sections: [Section],
-) -> List<Size?> {
+) -> Avoidance {
   proved require allows(limits, facts, limits.highest)
-  claim result.size == sections.size
+  claim result.hits.size == sections.size
 
   // Nothing is hit just when one placing of the borders suits all the sections.
-  claim (every hit in result { hit is none }) == any layout: [i128] {
+  claim (every hit in result.hits { hit is none }) == any layout: [i128] {
     allows(limits, facts, layout)
       and every section in sections { misses_all(section, obstacles, layout) }
   }
 
-  claim are_real(result, limits, facts, obstacles, sections)
-  claim any layout: [i128] {
-    allows(limits, facts, layout)
-      and clears_accepted(sections, result, sections.size, obstacles, layout)
-  }
+  claim are_real(result.hits, limits, facts, obstacles, sections)
+  claim allows(limits, facts, result.layout)
+    and clears_accepted(sections, result.hits, sections.size, obstacles, result.layout)
 
   // Moving the gaps for one section at a time is slow, so it waits for the first that's in doubt.
   doubted = sections.find_where(section => is_hit(section, obstacles, limits.highest))
-    else return List.filled(sections.size, none)
+    else return Avoidance { hits: List.filled(sections.size, none), layout: limits.highest }
   alone = Search(limits.lowest.size, facts, obstacles)
   var search = copy alone, raised = copy limits
   for section in sections[..doubted] { search.accept(section) }
@@ -322,5 +323,5 @@ pub fn find_hits(
     panic("the search left an obstacle in a section's way")
   }
 
-  hits
+  Avoidance { hits, layout: raised.lowest }
 }

@@ -13,7 +13,7 @@ fn sized(from: Size, to: Size, least: Amount, most: Amount) -> Fact {
 }
 
 fn hits(facts: [Fact], gaps: [Obstacle], sections: [Section]) -> List<Size?> {
-  find_hits(find_extremes(5, facts), facts, gaps, sections)
+  find_hits(find_extremes(5, facts), facts, gaps, sections).hits
 }
 
 const far: Amount = 1 << 60
@@ -109,7 +109,7 @@ fn expect_search_to_end(ties: [Tie], listed: [Listed]) {
     .sorted_by(one => one.start)
 
   // The answer is checked as it's found.
-  expect find_hits(find_extremes(9, facts), facts, gaps, sections).size == listed.size
+  expect find_hits(find_extremes(9, facts), facts, gaps, sections).hits.size == listed.size
 }
 
 test "the search ends soon however the gaps are tied" (ties: [Tie; 8], listed: [Listed; 4]) {

@@ -1,7 +1,7 @@
 // Compares a build's sections with a memory map.
 import ./amounts { address_text, size_text }
 import ./areas { Area, Outlier, find_areas, find_outliers, with_open_ends }
-import ./avoidance { find_hits }
+import ./avoidance { Avoidance, find_hits }
 import ./clearance { is_clear, what_fits_is_clear }
 import ./fit {
   Misfit, Placement, Span, are_apart, covered_count, fits, misfit, order_is_not_counted,
@@ -19,7 +19,13 @@ pub data Problem { kind: Kind, message: Text, section: Section? = none }
 // `left` is negative if an area's sections can't all fit beside its gaps.
 pub data Usage { area: Area, used: i128, left: i128, is_overrun: Bool }
 
-pub data Comparison { usages: List<Usage>, problems: List<Problem>, build: Build }
+// If there's no problem, `layout` is a placing of the borders that suits the build.
+pub data Comparison {
+  usages: List<Usage>,
+  problems: List<Problem>,
+  build: Build,
+  layout: List<i128>,
+}
 
 fn describe(section: Section, digits: Int) -> Text {
   "{section.title()} at {address_text(section.start, digits)} to {address_text(section.end - 1, digits)}"
@@ -67,16 +73,24 @@ fn obstacle_problem(obstacle: Obstacle, section: Section, digits: Int) -> Proble
   Problem { kind, message: "{describe(section, digits)} {what}", section }
 }
 
+// `layout` places the borders around the sections that have none of these problems.
+data Obstructions { problems: List<Problem>, layout: List<i128> }
+
 // The sections are in order of address.
-fn obstacle_problems(sections: [Section], limits: Limits, map: MemoryMap) -> List<Problem> {
+fn find_obstructions(sections: [Section], limits: Limits, map: MemoryMap) -> Obstructions {
   proved require allows(limits, map.kept, limits.highest)
-  claim result.is_empty() == any layout: [i128] {
+  claim result.problems.is_empty() == any layout: [i128] {
     allows(limits, map.kept, layout)
       and every section in sections { is_unobstructed(section, map.stacks, layout) }
   }
 
+  claim if result.problems.is_empty() {
+    allows(limits, map.kept, result.layout)
+      and every section in sections { is_unobstructed(section, map.stacks, result.layout) }
+  }
+
   obstacles = find_obstacles(map.stacks)
-  hits = find_hits(limits, map.kept, obstacles, sections)
+  Avoidance { hits, layout: placed } = find_hits(limits, map.kept, obstacles, sections)
   var problems = List<Problem>()
   for index, hit in hits {
     invariant problems.is_empty() == every earlier in hits[..index] { earlier is none }
@@ -86,7 +100,7 @@ fn obstacle_problems(sections: [Section], limits: Limits, map: MemoryMap) -> Lis
     }
   }
 
-  problems
+  Obstructions { problems, layout: placed }
 }
 
 // A box is meant for a section if it has the section's name, or lists it as in ".text + .rodata".
@@ -360,6 +374,11 @@ pub fn compare(map: MemoryMap, build: Build) -> Comparison {
           and every section in build.sections { is_unobstructed(section, map.stacks, layout) }
       })
 
+  claim if result.problems.is_empty() {
+    holds_all(build.sections, all_places, all_homes, map, result.layout)
+      and every section in build.sections { is_unobstructed(section, map.stacks, result.layout) }
+  }
+
   areas = find_areas(map)
   spans = areas.map(area => area.span)
   placement = Placement(build.sections)
@@ -433,7 +452,8 @@ pub fn compare(map: MemoryMap, build: Build) -> Comparison {
     .filter(section => not crowded.any(usage => usage.area.span.has(section.start)))
   spec has_room = problems.is_empty()
   prove if has_room { rest == placement.sections }
-  problems.append(obstacle_problems(rest, leeway.limits, map))
+  obstructions = find_obstructions(rest, leeway.limits, map)
+  problems.append(obstructions.problems)
 
   spec passed = problems.is_empty()
   prove passed
@@ -448,5 +468,5 @@ pub fn compare(map: MemoryMap, build: Build) -> Comparison {
     what_fits_is_clear(section, areas, map)
   }
 
-  Comparison { usages, problems, build }
+  Comparison { usages, problems, build, layout: obstructions.layout }
 }
