@@ -22,9 +22,11 @@ pub fn by_address(sections: [Section]) -> List<Size> {
   List.filled_by(sections.size, index => Size(index)).sorted_by(index => sections[index].start)
 }
 
-// How far the ends of a section or a load image rise for each byte of growth. That's 2 bytes if it
-// follows both the growing section and its load image.
-pub data Speed { start: Size = 0, end: Size = 0 }
+// How far an address rises for each byte of growth. That's 2 bytes if it's pushed by both the
+// growing section and its load image.
+pub type Rate = Int where 0 <= it <= 2
+
+pub data Speed { start: Rate = 0, end: Rate = 0 }
 
 // The speed of each section when the one at `growing` grows. They mustn't overlap, so one that
 // follows any other also follows its neighbor.

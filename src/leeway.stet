@@ -209,6 +209,15 @@ pub fn find_extremes(point_count: Size, facts: [Fact]) -> Limits {
   limits
 }
 
+// The highest layout in which some points are at or below some addresses. There has to be one.
+pub fn highest_under(point_count: Size, facts: [Fact], ceilings: [(Size, Amount)]) -> List<i128> {
+  ordered = in_sweep_order(facts)
+  var limits = Limits(point_count, ordered)
+  for (point, address) in ceilings { limits.highest[point] = min(limits.highest[point], address) }
+  if not limits.settle(ordered) { panic("some layout is under the ceilings") }
+  limits.highest
+}
+
 // The first `count` sections lie in their boxes, apart from those that were refused.
 spec fn has_accepted(sections: [Held], refusals: [Refusal?], count: Int, layout: [i128]) -> Bool {
   every index in 0..min(count, min(sections.size, refusals.size)) {
