@@ -1,5 +1,5 @@
 // Compares a build's sections with a memory map.
-import ./amounts { address_text, size_text }
+import ./amounts { Amount, address_space, address_text, size_text }
 import ./areas { Area, Outlier, find_areas, find_outliers, with_open_ends }
 import ./avoidance { Avoidance, find_hits }
 import ./clearance { is_clear, what_fits_is_clear }
@@ -242,6 +242,36 @@ fn holders_of(section: Section, areas: [Area], homes: Homes, map: MemoryMap) -> 
   }
 
   holders.sorted_by(home => areas[home.area].span.end - areas[home.area].span.start)
+}
+
+// The boxes that name sections, for asking what would change if a section moved.
+pub type Naming { places: List<Area>, homes: Homes, outliers: Map<Text, List<Outlier>> }
+
+pub fn Naming.new(map: MemoryMap) -> Naming {
+  places = with_open_ends(find_areas(map), map)
+  Naming { homes: find_homes(places), places, outliers: outliers_by_name(map) }
+}
+
+pub fn Naming.boxes_holding(self, section: Section, map: MemoryMap) -> List<Ends> {
+  holders_of(section, @places, @homes, map).map(home => home.ends(@places))
+}
+
+// A section's start can rise to this address without changing which boxes hold it or its load
+// image, and without leaving the boxes that name it.
+pub fn Naming.last_like_start(self, section: Section) -> Amount {
+  name = section.name.lower_ascii()
+  change = if @homes.get(name) is some(boxes) {
+    boxes
+      .flat_map(box => [@places[box.area].span.start, @places[box.area].span.end])
+      .filter(address => address > section.start)
+      .min()
+  } else if @outliers.get(name) is some(boxes) {
+    boxes.filter(box => box.may_have(section.start)).map(box => box.end).max()
+  } else {
+    none
+  }
+
+  (change else address_space) - 1
 }
 
 spec fn lies_in_all(section: Section, boxes: [Home], areas: [Area], layout: [i128]) -> Bool {

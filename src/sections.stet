@@ -114,11 +114,12 @@ fn read_objdump(lines: [Str]) -> List<Entry> {
   entries
 }
 
+pub fn out_of_addresses(name: Str) -> Text { "{name} runs past the last 64-bit address" }
+
 fn Entry.section_at(self, start: Amount, runs_at: Amount?) -> Section {
   require @size > 0
 
-  end = Amount.of(start + @size)
-    else fail unreadable_at(@row, "{@name} runs past the last 64-bit address")
+  end = Amount.of(start + @size) else fail unreadable_at(@row, out_of_addresses(@name))
   Section { name: @name, start, end, runs_at }
 }
 

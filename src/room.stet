@@ -1,0 +1,52 @@
+// Works out how far a build's sections can grow.
+import ./amounts { address_space }
+import ./comparison { Comparison, compare }
+import ./growth { Speed, find_speeds, grow }
+import ./memory_map { MemoryMap }
+import ./sections { Build, Section, out_of_addresses }
+import ./stride { Survey }
+
+// `blocked` has the first problem.
+type Trial = passed(Comparison) | blocked(Text)
+
+fn try_growth(map: MemoryMap, build: Build, speeds: [Speed], growth: i128) -> Trial {
+  grown = grow(build, speeds, growth) catch e { return :blocked(out_of_addresses(e.name)) }
+  found = compare(map, grown)
+  if found.problems.first() is some(problem) { :blocked(problem.message) } else { :passed(found) }
+}
+
+// `grown` is the build with that growth. `problem` is the first that one byte more would cause,
+// unless no more was wanted.
+data Reach { growth: i128, grown: Comparison, problem: Text? }
+
+// Grows a build that has passed, by up to `wanted` bytes, until the next would make it fail.
+fn find_reach(survey: Survey, given: Comparison, speeds: [Speed], wanted: i128) -> Reach {
+  var growth = min(survey.stride(given, speeds), wanted), problem: Text? = none
+  while growth < wanted and problem is none {
+    match try_growth(survey.map, given.build, speeds, growth + 1) {
+      :passed(next) => growth = min(growth + 1 + survey.stride(next, speeds), wanted)
+      :blocked(message) => problem = message
+    }
+  }
+
+  :passed(grown) = try_growth(survey.map, given.build, speeds, growth)
+    else panic("a build passes all through its stride")
+  Reach { growth, grown, problem }
+}
+
+// How far a section can grow alone, and the first problem that one byte more would cause.
+pub data Figure { section: Section, growth: i128, problem: Text }
+
+// Load images have no figures of their own.
+fn find_figures(survey: Survey, given: Comparison) -> List<Figure> {
+  var figures = List<Figure>()
+  for index, section in given.build.sections {
+    if section.runs_at is not none { continue }
+    speeds = find_speeds(given.build.sections, index, survey.map)
+    reach = find_reach(survey, given, speeds, address_space)
+    problem = reach.problem else panic("no section can grow by the whole address space")
+    figures.push(Figure { section, growth: reach.growth, problem })
+  }
+
+  figures
+}

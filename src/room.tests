@@ -1,0 +1,72 @@
+import ./diagram { read_diagram }
+import ./memory_map { deduce }
+import ./sections { read_build }
+
+fn figures_of(drawing: Str, list: Str) -> List<Text> {
+  map = deduce(read_diagram(drawing), none)
+  given = compare(map, read_build(list))
+  expect given.problems.is_empty()
+  find_figures(Survey(map), given).map(figure => "{figure.growth}: {figure.problem}")
+}
+
+fn passes(drawing: Str, list: Str) -> Bool {
+  compare(deduce(read_diagram(drawing), none), read_build(list)).problems.is_empty()
+}
+
+const halves = `
+  0x000 +------+
+        | Low  |
+  0x100 +------+
+        | High |
+  0x200 +------+
+  `
+
+test "growth stops where a pushed section meets a border, though it would pass beyond it" {
+  expect figures_of(halves, "a 0 0x10\nb 0x40 4")[0]
+    == "188: b at 0x00FD to 0x0100 runs 1 B past the end of Low"
+  expect passes(halves, "a 0 0xD0\nb 0x100 4")
+}
+
+test "a section of one byte is pushed right over a border" {
+  expect figures_of(halves, "a 0 0x10\nb 0x40 1")[0]
+    == "240: a at 0x0000 to 0x0100 runs 1 B past the end of Low"
+}
+
+test "a section that's pushed over a border has to stay in the box that names it" {
+  expect figures_of(halves, "a 0 0x10\nlow 0x40 1")[0]
+    == "191: low at 0x0100 to 0x0100 isn't in the box named Low"
+}
+
+// The gap is somewhere from 0x80 to 0x90.
+const guarded = `
+  0x000 +-----------------------+
+        | Low min 128B max 136B |
+        +-----------------------+
+        | gap 8B                |
+        +-----------------------+
+        | High                  |
+  0x200 +-----------------------+
+  `
+
+test "growth stops where a gap first has no place, though it has one in later padding" {
+  expect figures_of(guarded, "a 0 0x10\nb 0x40 0x20")[0]
+    == "40: b at 0x0069 to 0x0088 has to reach a gap, which is drawn as gap"
+  expect passes(guarded, "a 0 0x70\nb 0xA0 0x20")
+}
+
+test "a gap moves into the padding, if it can get there before it's squeezed" {
+  expect figures_of(guarded, "a 0 0x10\nb 0x40 1")[0]
+    == "120: a at 0x0000 to 0x0088 has to reach a gap, which is drawn as gap"
+}
+
+test "held sections that are pushed together take their borders along" {
+  drawing = "0x0 +----+\n    | .a |\n    +----+\n    | .b |\n    +----+\n    | .c |\n    +----+ 0x4000_0000_0000"
+  expect figures_of(drawing, ".a 0 8\n.b 8 8")[0]
+    == "{0x4000_0000_0000 - 17}: .b at 0x3FFF_FFFF_FFF8 to 0x3FFF_FFFF_FFFF runs at least 1 B past the end of .b"
+}
+
+test "a section may grow to the last address of all" {
+  drawing = "+-----+ 0xFFFF_FFFF_FFFF_FFFF\n| All |\n+-----+ 0x0"
+  expect figures_of(drawing, "a 0 1")
+    == ["18446744073709551615: a runs past the last 64-bit address"]
+}
