@@ -1,4 +1,4 @@
-// memmap DIAGRAM [SECTIONS]
+// memmap DIAGRAM [SECTIONS] [--room]
 //
 // Exits with 0 if all is well, 1 if it found a problem, 2 for input that it can't read, and 3 if
 // its output was lost.
@@ -12,6 +12,7 @@ import ./grid { Unreadable }
 import ./memory_map { deduce }
 import ./readings { Direction }
 import ./report
+import ./room { Room, find_room }
 import ./sections { read_build }
 
 // Reads a memory map that's drawn as towers of boxes, deduces its missing numbers, and checks a
@@ -22,6 +23,7 @@ data Options {
   sections: cli.FileOrDash?,
   direction: Direction?,  // which way addresses grow, where the drawing doesn't say
   explain: Bool,          // list how each number in the drawing was read
+  room: Bool,             // list how far each section can grow
 }
 
 Options is cli.Cli {
@@ -79,6 +81,10 @@ fn run(options: Options) -> u8 {
     fail BadInput { message: "only one of DIAGRAM and SECTIONS can be standard input" }
   }
 
+  if options.room and options.sections is none {
+    fail BadInput { message: "--room needs a list of sections" }
+  }
+
   map = load(options.diagram, text => deduce(read_diagram(text), options.direction))
   comparison = if options.sections is some(file) {
     some(compare(map, load(file, text => read_build(text))))
@@ -86,8 +92,10 @@ fn run(options: Options) -> u8 {
     none
   }
 
+  room = if comparison is some(found) { find_room(map, found, options.room) } else { Room {} }
+
   // A section's name could hold anything.
-  output = report.render(map, comparison, options.explain)
+  output = report.render(map, comparison, options.explain, room)
     .lines()
     .map(line => "{printf.replace_control_chars(line)}\n")
     .join("")

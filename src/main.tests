@@ -120,9 +120,10 @@ test "a section's name can't send codes to the terminal" with scenarios {
 }
 
 // Runs the tool on a drawing, and on a list of sections if there is one.
-fn expect_run(drawing: Str, list: Str?, expected: CommandResult) {
+fn expect_run(drawing: Str, list: Str?, expected: CommandResult, options: Str = "") {
   scenarios.run(main, autostart: false, files: [("map", drawing)], () => {
-    expect run_command(if list is none { "map" } else { "map -" }, input: list else "") == expected
+    operands = if list is none { "map" } else { "map -" }
+    expect run_command("{operands} {options}", input: list else "") == expected
   })
 }
 
@@ -570,6 +571,184 @@ test "a size that spans several boxes isn't that of one" with scenarios {
 
     """
   expect_run(drawing, none, CommandResult { stdout: expected })
+}
+
+const ram_and_flash = `
+  0x2000_8000 +--------------+
+              | Stack min 2K |
+              +--------------+
+              | Heap 8K      |
+              +--------------+
+              | .bss         |
+              +--------------+
+              | .data        |
+  0x2000_0000 +--------------+
+
+  0x0801_0000 +--------------+
+              | Settings 4K  |
+              +--------------+
+              | App          |
+              +--------------+
+              | Boot 16K     |
+  0x0800_0000 +--------------+
+  `
+
+test "--room gives how far each section can grow" with scenarios {
+  list = """
+    fw.elf:     file format elf32-littlearm
+
+    Sections:
+    Idx Name          Size      VMA       LMA       File off  Algn
+      0 .isr_vector   00000188  08004000  08004000  00004000  2**0
+                      CONTENTS, ALLOC, LOAD, READONLY, DATA
+      1 .text         0000a7f0  08004190  08004190  00004190  2**4
+                      CONTENTS, ALLOC, LOAD, READONLY, CODE
+      2 .data         00000080  20000000  0800e980  00010000  2**2
+                      CONTENTS, ALLOC, LOAD, DATA
+      3 .bss          00004e20  20000080  0800ea00  00010080  2**2
+                      ALLOC
+      4 .comment      00000043  00000000  00000000  00010080  2**0
+                      CONTENTS, READONLY
+    """
+  expected = """
+    The tower at line 1 runs upward, by its addresses.
+      region                             first          last     size       used      left
+      Stack                                  ?   0x2000_7FFF*       ?
+      Heap                                   ?             ?    8 KiB
+      .bss                                   ?             ?        ?
+      .data                        0x2000_0000             ?        ?
+      .data + .bss + Heap + Stack  0x2000_0000   0x2000_7FFF*  32 KiB*  20,128 B  12,640 B
+
+    The tower at line 11 runs upward, by its addresses.
+      region          first          last     size       used     left
+      Settings  0x0800_F000*  0x0800_FFFF*   4 KiB        0 B    4 KiB
+      App       0x0800_4000*  0x0800_EFFF*  44 KiB*  43,512 B  1,544 B
+      Boot      0x0800_0000   0x0800_3FFF*  16 KiB        0 B   16 KiB
+
+    * deduced
+
+    Room to grow, one section at a time:
+      section          size  can grow  with one byte more
+      .isr_vector     392 B   1,536 B  .data (load image) at 0x0800_EF81 to 0x0800_F000 runs 1 B past the end of App
+      .text        42,992 B   1,536 B  .data (load image) at 0x0800_EF81 to 0x0800_F000 runs 1 B past the end of App
+      .data           128 B   1,536 B  .data (load image) at 0x0800_E980 to 0x0800_F000 runs 1 B past the end of App
+      .bss         20,000 B   2,400 B  .bss at 0x2000_0080 to 0x2000_5800 runs at least 1 B past the end of .bss
+
+    note: the borders within .data + .bss + Heap + Stack aren't known, so it's checked as a whole
+
+    The diagram adds up, but doesn't fix the numbers marked ?.
+    The build fits.
+
+    """
+  expect_run(ram_and_flash, list, CommandResult { stdout: expected }, "--room")
+}
+
+test "--room has a row for each line, and pushes just what follows closely" with scenarios {
+  drawing = `
+    0x1000 +---------+
+           | Low     |
+    0x1400 +---------+
+           | Middle  |
+    0x1800 +---------+
+           | High    |
+    0x1C00 +---------+
+    `
+  list = """
+    .crc 0x1A20 4
+    .a 0x1000 256
+    .b 0x113F 65
+    .c 0x11C0 560
+    .none 0x1400 0
+    .d 0x1400 256
+    .d 0x1520 4
+    .e 0x1900 256
+    """
+  expected = """
+    The tower at line 1 runs downward, by its addresses.
+      region   first     last    size    used   left
+      Low     0x1000   0x13FF*  1 KiB*  881 B  143 B
+      Middle  0x1400   0x17FF*  1 KiB*  260 B  764 B
+      High    0x1800   0x1BFF*  1 KiB*  260 B  764 B
+
+    * deduced
+
+    Room to grow, one section at a time:
+      section   size  can grow  with one byte more
+      .crc       4 B     476 B  .crc at 0x1A20 to 0x1C00 runs 1 B past the end of High
+      .a       256 B      64 B  .c at 0x11C0 to 0x13EF shares 1 B with .b
+      .b        65 B      64 B  .c at 0x11C0 to 0x13EF shares 1 B with .b
+      .c       560 B      16 B  .c at 0x11C0 to 0x1400 runs 1 B past the end of Low
+      .d       256 B     732 B  .d at 0x17FD to 0x1800 runs 1 B past the end of Middle
+      .d         4 B     732 B  .d at 0x1520 to 0x1800 runs 1 B past the end of Middle
+      .e       256 B     476 B  .crc at 0x1BFD to 0x1C00 runs 1 B past the end of High
+
+    The diagram adds up.
+    The build fits.
+
+    """
+  expect_run(drawing, list, CommandResult { stdout: expected }, "--room")
+}
+
+test "--room leaves a gap its least size, and counts a load image's push" with scenarios {
+  drawing = `
+    0x2000_8000 +------------+-----+------------+
+                |            |     | .stack     |
+                |            |     +------------+
+                | SRAM       |     | gap min 4K |
+                |            |     +------------+
+                |            |     | Variables  |
+    0x2000_0000 +------------+-----+------------+
+    `
+  list = """
+    .ramfunc 0x20000000 1024 0x20000400
+    .bss 0x20000800 20480
+    .stack 0x20007000 3840
+    """
+  expected = """
+    The tower at line 1 runs upward, by its addresses.
+      region        first          last     size       used     left
+      SRAM    0x2000_0000   0x2000_7FFF*  32 KiB*  26,368 B  6,400 B
+
+    The view of SRAM at line 1 runs upward, like the tower that it's linked to.
+      region                          first          last     size       used     left
+      .stack                              ?   0x2000_7FFF*       ?
+      gap                                 ?             ?        ?
+      Variables                 0x2000_0000*            ?        ?
+      Variables + gap + .stack  0x2000_0000*  0x2000_7FFF*  32 KiB*  26,368 B  6,400 B
+
+    * deduced
+
+    Room to grow, one section at a time:
+      section      size  can grow  with one byte more
+      .ramfunc    1 KiB     1 KiB  .bss at 0x2000_1002 to 0x2000_6001 has to reach a gap, which is drawn as gap
+      .bss       20 KiB     2 KiB  .bss at 0x2000_0800 to 0x2000_6000 has to reach a gap, which is drawn as gap
+      .stack    3,840 B     256 B  .stack at 0x2000_7000 to 0x2000_8000 runs 1 B past the end of Variables + gap + .stack
+
+    note: the borders within Variables + gap + .stack aren't known, so it's checked as a whole
+
+    The diagram adds up, but doesn't fix the numbers marked ?.
+    The build fits.
+
+    """
+  expect_run(drawing, list, CommandResult { stdout: expected }, "--room")
+}
+
+test "--room needs a list of sections" with scenarios {
+  stderr = "memmap: --room needs a list of sections\n"
+  expect_run(ram_and_flash, none, CommandResult { exit_code: 2, stderr }, "--room")
+}
+
+test "--room gives no figures beside a contradiction" with scenarios {
+  drawing = "+----+ 0x0800\n| 1K |\n+----+ 0x0000"
+  note = "note: the room to grow isn't worked out, since the diagram or the build has a problem"
+  scenarios.run(main, autostart: false, files: [("map", drawing)], () => {
+    plain = run_command("map -", input: "a 0 1")
+    expect plain.exit_code == 1
+    expect run_command("map - --room", input: "a 0 1") == CommandResult {
+      ..plain,
+      stdout: plain.stdout.replace("* deduced\n", "* deduced\n\n{note}\n"),
+    }
+  })
 }
 
 const damage: List<Text> = [

@@ -5,6 +5,7 @@ import ./comparison { Comparison, Usage }
 import ./facts { Reason }
 import ./fit { Span }
 import ./memory_map { Contradiction, Known, MemoryMap, Region, Stack }
+import ./room { Figure, Room }
 
 // A cell of a table. A star follows a number that was deduced.
 fn cell(known: Known?, text: fn(i128) -> Text) -> Text {
@@ -75,6 +76,22 @@ fn stack_text(stack: Stack, usages: [Usage]?, digits: Int) -> Text {
   }
 
   heading(stack) + table_of([titles] + rows)
+}
+
+fn figures_text(figures: [Figure]) -> Text {
+  if figures.is_empty() { return "" }
+  var rows: List<List<Text>> = [["  section", "size", "can grow", "with one byte more"]]
+  for Figure { section, growth, problem } in figures {
+    rows.push([
+      "  {section.name}",
+      size_text(section.end - section.start),
+      size_text(growth),
+      problem,
+    ])
+  }
+
+  "Room to grow, one section at a time:\n"
+    + unicode.format_table(rows, [:left, :right, :right, :left])
 }
 
 fn reason_line(reason: Reason) -> Text { "line {reason.row + 1}: {reason.text}" }
@@ -156,7 +173,12 @@ fn build_verdict(comparison: Comparison, map: MemoryMap) -> Text {
   }
 }
 
-pub fn render(map: MemoryMap, comparison: Comparison?, explains: Bool) -> Text {
+pub fn render(
+  map: MemoryMap,
+  comparison: Comparison?,
+  explains: Bool,
+  room: Room = Room {},
+) -> Text {
   // The report ends with the verdicts.
   claim result.ends_with(
     verdict(map) + if comparison is some(found) { build_verdict(found, map) } else { "" }
@@ -181,6 +203,12 @@ pub fn render(map: MemoryMap, comparison: Comparison?, explains: Bool) -> Text {
     verdicts.add(build_verdict(found, map))
   }
 
-  paragraphs += ["* deduced\n", notes, problems, verdicts]
+  if room.is_withheld {
+    notes.add(
+      "note: the room to grow isn't worked out, since the diagram or the build has a problem\n"
+    )
+  }
+
+  paragraphs += ["* deduced\n", figures_text(room.figures), notes, problems, verdicts]
   paragraphs.filter(paragraph => not paragraph.is_empty()).join("\n")
 }

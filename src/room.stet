@@ -50,3 +50,15 @@ fn find_figures(survey: Survey, given: Comparison) -> List<Figure> {
 
   figures
 }
+
+// `is_withheld` says that something was asked, but the diagram or the build has a problem.
+pub data Room { figures: List<Figure> = [], is_withheld: Bool = false }
+
+pub fn find_room(map: MemoryMap, given: Comparison, wants_figures: Bool) -> Room {
+  if not wants_figures { return Room {} }
+  if not map.contradictions.is_empty() or not given.problems.is_empty() {
+    return Room { is_withheld: true }
+  }
+
+  Room { figures: find_figures(Survey(map), given) }
+}
