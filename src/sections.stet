@@ -17,17 +17,20 @@ pub fn Section.title(self) -> Text {
 data Entry { row: Int, name: Text, start: Amount, size: Amount, load_start: Amount? = none }
 
 // Digits with a leading zero are refused, since they're more likely hex than decimal.
-fn parse_number(word: Str, row: Int) -> Amount {
+pub fn to_number(word: Str) -> Amount? {
   digits = word.replace("_", "").lower_ascii()
-  number = if digits.strip_prefix("0x") is some(hex) {
+  if digits.strip_prefix("0x") is some(hex) {
     parse_digits(hex, 16)
   } else if digits.size > 1 and digits.starts_with("0") {
     none
   } else {
     parse_digits(digits, 10)
   }
+}
 
-  number else fail unreadable_at(row, "{word} isn't a 64-bit number in decimal, or in hex with 0x")
+fn parse_number(word: Str, row: Int) -> Amount {
+  to_number(word)
+    else fail unreadable_at(row, "{word} isn't a 64-bit number in decimal, or in hex with 0x")
 }
 
 fn read_plain(lines: [Str]) -> List<Entry> {
