@@ -1,4 +1,4 @@
-// memmap DIAGRAM [SECTIONS] [--room]
+// memmap DIAGRAM [SECTIONS] [--room] [--spare NAME=SIZE]...
 //
 // Exits with 0 if all is well, 1 if it found a problem, 2 for input that it can't read, and 3 if
 // its output was lost.
@@ -12,6 +12,7 @@ import ./grid { Unreadable }
 import ./memory_map { deduce }
 import ./readings { Direction }
 import ./report
+import ./requests { read_requests }
 import ./room { Room, find_room }
 import ./sections { read_build }
 
@@ -24,10 +25,14 @@ data Options {
   direction: Direction?,  // which way addresses grow, where the drawing doesn't say
   explain: Bool,          // list how each number in the drawing was read
   room: Bool,             // list how far each section can grow
+  spare: List<Text>,      // fail unless the section NAME can grow by SIZE, as in .bss=2K
 }
 
 Options is cli.Cli {
-  diagram as "DIAGRAM", sections as "SECTIONS", direction as "--direction"
+  diagram as "DIAGRAM",
+  sections as "SECTIONS",
+  direction as "--direction",
+  spare as "--spare NAME=SIZE"
 }
 
 type BadInput { message: Text }
@@ -81,10 +86,12 @@ fn run(options: Options) -> u8 {
     fail BadInput { message: "only one of DIAGRAM and SECTIONS can be standard input" }
   }
 
-  if options.room and options.sections is none {
-    fail BadInput { message: "--room needs a list of sections" }
+  if options.sections is none and (options.room or not options.spare.is_empty()) {
+    option = if options.room { "--room" } else { "--spare" }
+    fail BadInput { message: "{option} needs a list of sections" }
   }
 
+  requests = read_requests(options.spare) catch e { fail BadInput { message: e.message } }
   map = load(options.diagram, text => deduce(read_diagram(text), options.direction))
   comparison = if options.sections is some(file) {
     some(compare(map, load(file, text => read_build(text))))
@@ -92,7 +99,11 @@ fn run(options: Options) -> u8 {
     none
   }
 
-  room = if comparison is some(found) { find_room(map, found, options.room) } else { Room {} }
+  room = if comparison is some(found) {
+    find_room(map, found, options.room, requests) catch e { fail BadInput { message: e.message } }
+  } else {
+    Room {}
+  }
 
   // A section's name could hold anything.
   output = report.render(map, comparison, options.explain, room)
@@ -104,7 +115,11 @@ fn run(options: Options) -> u8 {
   }
 
   has_problems = comparison is some(found) and not found.problems.is_empty()
-  if has_problems or not map.contradictions.is_empty() { 1 } else { 0 }
+  if has_problems or not room.shortfalls.is_empty() or not map.contradictions.is_empty() {
+    1
+  } else {
+    0
+  }
 }
 
 fn main() -> u8 {

@@ -733,9 +733,10 @@ test "--room leaves a gap its least size, and counts a load image's push" with s
   expect_run(drawing, list, CommandResult { stdout: expected }, "--room")
 }
 
-test "--room needs a list of sections" with scenarios {
-  stderr = "memmap: --room needs a list of sections\n"
-  expect_run(ram_and_flash, none, CommandResult { exit_code: 2, stderr }, "--room")
+test "--room and --spare need a list of sections" with scenarios {
+  (option, value) = each(("--room", ""), ("--spare", ".bss=1K"))
+  stderr = "memmap: {option} needs a list of sections\n"
+  expect_run(ram_and_flash, none, CommandResult { exit_code: 2, stderr }, "{option} {value}")
 }
 
 test "--room gives no figures beside a contradiction" with scenarios {
@@ -749,6 +750,126 @@ test "--room gives no figures beside a contradiction" with scenarios {
       stdout: plain.stdout.replace("* deduced\n", "* deduced\n\n{note}\n"),
     }
   })
+}
+
+const firmware = `
+  .isr_vector 0x8004000 392
+  .text 0x8004190 42992
+  .data 0x20000000 128 0x800E980
+  .bss 0x20000080 20000
+  `
+
+test "requests that are met leave the report as it is" with scenarios {
+  expected = """
+    The tower at line 1 runs upward, by its addresses.
+      region                             first          last     size       used      left
+      Stack                                  ?   0x2000_7FFF*       ?
+      Heap                                   ?             ?    8 KiB
+      .bss                                   ?             ?        ?
+      .data                        0x2000_0000             ?        ?
+      .data + .bss + Heap + Stack  0x2000_0000   0x2000_7FFF*  32 KiB*  20,128 B  12,640 B
+
+    The tower at line 11 runs upward, by its addresses.
+      region          first          last     size       used     left
+      Settings  0x0800_F000*  0x0800_FFFF*   4 KiB        0 B    4 KiB
+      App       0x0800_4000*  0x0800_EFFF*  44 KiB*  43,512 B  1,544 B
+      Boot      0x0800_0000   0x0800_3FFF*  16 KiB        0 B   16 KiB
+
+    * deduced
+
+    note: the borders within .data + .bss + Heap + Stack aren't known, so it's checked as a whole
+
+    The diagram adds up, but doesn't fix the numbers marked ?.
+    The build fits.
+
+    """
+  options = "--spare .TEXT=1K --spare .bss=0x960"
+  expect_run(ram_and_flash, firmware, CommandResult { stdout: expected }, options)
+}
+
+test "requests share their room, and one that's refused limits no other" with scenarios {
+  expected = """
+    The tower at line 1 runs upward, by its addresses.
+      region                             first          last     size       used      left
+      Stack                                  ?   0x2000_7FFF*       ?
+      Heap                                   ?             ?    8 KiB
+      .bss                                   ?             ?        ?
+      .data                        0x2000_0000             ?        ?
+      .data + .bss + Heap + Stack  0x2000_0000   0x2000_7FFF*  32 KiB*  20,128 B  12,640 B
+
+    The tower at line 11 runs upward, by its addresses.
+      region          first          last     size       used     left
+      Settings  0x0800_F000*  0x0800_FFFF*   4 KiB        0 B    4 KiB
+      App       0x0800_4000*  0x0800_EFFF*  44 KiB*  43,512 B  1,544 B
+      Boot      0x0800_0000   0x0800_3FFF*  16 KiB        0 B   16 KiB
+
+    * deduced
+
+    Room to grow, one section at a time:
+      section          size  can grow  with one byte more
+      .isr_vector     392 B   1,536 B  .data (load image) at 0x0800_EF81 to 0x0800_F000 runs 1 B past the end of App
+      .text        42,992 B   1,536 B  .data (load image) at 0x0800_EF81 to 0x0800_F000 runs 1 B past the end of App
+      .data           128 B   1,536 B  .data (load image) at 0x0800_E980 to 0x0800_F000 runs 1 B past the end of App
+      .bss         20,000 B   2,400 B  .bss at 0x2000_0080 to 0x2000_5800 runs at least 1 B past the end of .bss
+
+    note: the borders within .data + .bss + Heap + Stack aren't known, so it's checked as a whole
+
+    tight: .bss can grow by only 1,376 B of the 2 KiB asked
+    tight: .text can grow by only 512 B of the 513 B asked
+
+    The diagram adds up, but doesn't fix the numbers marked ?.
+    The build has 2 problems.
+
+    """
+  options = "--room --spare .data=1K --spare .BSS=2K --spare .text=513 --spare .isr_vector=512"
+  expect_run(ram_and_flash, firmware, CommandResult { exit_code: 1, stdout: expected }, options)
+}
+
+test "a build that has a problem gets no figures and no tight lines" with scenarios {
+  expected = """
+    The tower at line 1 runs upward, by its addresses.
+      region                             first          last     size       used      left
+      Stack                                  ?   0x2000_7FFF*       ?
+      Heap                                   ?             ?    8 KiB
+      .bss                                   ?             ?        ?
+      .data                        0x2000_0000             ?        ?
+      .data + .bss + Heap + Stack  0x2000_0000   0x2000_7FFF*  32 KiB*  22,529 B  10,239 B  overrun
+
+    The tower at line 11 runs upward, by its addresses.
+      region          first          last     size       used     left
+      Settings  0x0800_F000*  0x0800_FFFF*   4 KiB        0 B    4 KiB
+      App       0x0800_4000*  0x0800_EFFF*  44 KiB*  43,512 B  1,544 B
+      Boot      0x0800_0000   0x0800_3FFF*  16 KiB        0 B   16 KiB
+
+    * deduced
+
+    note: the borders within .data + .bss + Heap + Stack aren't known, so it's checked as a whole
+    note: the room to grow isn't worked out, since the diagram or the build has a problem
+
+    overrun: .bss at 0x2000_0080 to 0x2000_5800 runs at least 1 B past the end of .bss
+
+    The diagram adds up, but doesn't fix the numbers marked ?.
+    The build has 1 problem.
+
+    """
+  options = "--room --spare .text=8K"
+  list = firmware.replace("20000080 20000", "20000080 22401")
+  expect_run(ram_and_flash, list, CommandResult { exit_code: 1, stdout: expected }, options)
+}
+
+test "a bad request is refused with no report, whether or not the build fits" with scenarios {
+  (options, message) = each(
+    ("--spare .bs=1K", "no single section is named .bs"),
+    ("--spare .bss=1 --spare .BSS=2", "--spare asks for .BSS twice"),
+    ("--spare .bss", "--spare .bss isn't NAME=SIZE, as in .bss=2K"),
+  )
+  list = each(firmware, ".bss 0 1")
+  expect_run(
+    ram_and_flash,
+    list,
+    CommandResult { exit_code: 2, stderr: "memmap: {message}\n" },
+    options,
+  )
 }
 
 const damage: List<Text> = [

@@ -5,7 +5,7 @@ import ./comparison { Comparison, Usage }
 import ./facts { Reason }
 import ./fit { Span }
 import ./memory_map { Contradiction, Known, MemoryMap, Region, Stack }
-import ./room { Figure, Room }
+import ./room { Figure, Room, Shortfall }
 
 // A cell of a table. A star follows a number that was deduced.
 fn cell(known: Known?, text: fn(i128) -> Text) -> Text {
@@ -94,6 +94,11 @@ fn figures_text(figures: [Figure]) -> Text {
     + unicode.format_table(rows, [:left, :right, :right, :left])
 }
 
+fn shortfall_line(shortfall: Shortfall) -> Text {
+  Shortfall { name, asked, possible } = shortfall
+  "tight: {name} can grow by only {size_text(possible)} of the {size_text(asked)} asked\n"
+}
+
 fn reason_line(reason: Reason) -> Text { "line {reason.row + 1}: {reason.text}" }
 
 fn contradiction_text(found: Contradiction) -> Text {
@@ -156,12 +161,12 @@ fn build_notes(comparison: Comparison) -> Text {
   text
 }
 
-fn build_verdict(comparison: Comparison, map: MemoryMap) -> Text {
-  claim result.starts_with("The build fits") == comparison.problems.is_empty()
-  claim (result == "The build fits.\n")
-    == (comparison.problems.is_empty() and map.contradictions.is_empty())
+fn build_verdict(comparison: Comparison, room: Room, map: MemoryMap) -> Text {
+  spec has_no_problem = comparison.problems.is_empty() and room.shortfalls.is_empty()
+  claim result.starts_with("The build fits") == has_no_problem
+  claim (result == "The build fits.\n") == (has_no_problem and map.contradictions.is_empty())
 
-  count = comparison.problems.size
+  count = comparison.problems.size + room.shortfalls.size
   if count > 0 {
     return "The build has {count.with_noun("problem", "problems")}.\n"
   }
@@ -181,7 +186,7 @@ pub fn render(
 ) -> Text {
   // The report ends with the verdicts.
   claim result.ends_with(
-    verdict(map) + if comparison is some(found) { build_verdict(found, map) } else { "" }
+    verdict(map) + if comparison is some(found) { build_verdict(found, room, map) } else { "" }
   )
 
   var paragraphs = List<Text>()
@@ -200,7 +205,8 @@ pub fn render(
   if comparison is some(found) {
     notes.add(build_notes(found))
     for problem in found.problems { problems.add("{problem.kind.name}: {problem.message}\n") }
-    verdicts.add(build_verdict(found, map))
+    for shortfall in room.shortfalls { problems.add(shortfall_line(shortfall)) }
+    verdicts.add(build_verdict(found, room, map))
   }
 
   if room.is_withheld {

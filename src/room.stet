@@ -3,6 +3,7 @@ import ./amounts { address_space }
 import ./comparison { Comparison, compare }
 import ./growth { Speed, find_speeds, grow }
 import ./memory_map { MemoryMap }
+import ./requests { Request }
 import ./sections { Build, Section, out_of_addresses }
 import ./stride { Survey }
 
@@ -51,14 +52,56 @@ fn find_figures(survey: Survey, given: Comparison) -> List<Figure> {
   figures
 }
 
-// `is_withheld` says that something was asked, but the diagram or the build has a problem.
-pub data Room { figures: List<Figure> = [], is_withheld: Bool = false }
+// A request for the section at `index`.
+data Wish { index: Size, size: i128 } where size >= 0
 
-pub fn find_room(map: MemoryMap, given: Comparison, wants_figures: Bool) -> Room {
-  if not wants_figures { return Room {} }
+// A request that can't be met. The name is as the list spells it.
+pub data Shortfall { name: Text, asked: i128, possible: i128 }
+
+// Takes each wish with those that were accepted before it grown in full.
+fn find_shortfalls(survey: Survey, given: Comparison, wishes: [Wish]) -> List<Shortfall> {
+  var shortfalls = List<Shortfall>(), grown = copy given
+  for wish in wishes {
+    // What follows what is settled on the list as given.
+    speeds = find_speeds(given.build.sections, wish.index, survey.map)
+    reach = find_reach(survey, grown, speeds, wish.size)
+    if reach.growth == wish.size {
+      grown = reach.grown
+    } else {
+      name = given.build.sections[wish.index].name
+      shortfalls.push(Shortfall { name, asked: wish.size, possible: reach.growth })
+    }
+  }
+
+  shortfalls
+}
+
+// `is_withheld` says that something was asked, but the diagram or the build has a problem.
+pub data Room {
+  figures: List<Figure> = [],
+  shortfalls: List<Shortfall> = [],
+  is_withheld: Bool = false,
+}
+
+pub fn find_room(
+  map: MemoryMap,
+  given: Comparison,
+  wants_figures: Bool,
+  requests: [Request],
+) -> Room {
+  if not wants_figures and requests.is_empty() { return Room {} }
+  wishes = requests.map(request => Wish {
+    index: request.find_in(given.build.sections),
+    size: request.size,
+  })
+
   if not map.contradictions.is_empty() or not given.problems.is_empty() {
     return Room { is_withheld: true }
   }
 
-  Room { figures: find_figures(Survey(map), given) }
+  survey = Survey(map)
+  Room {
+    figures: if wants_figures { find_figures(survey, given) } else { [] },
+    shortfalls: find_shortfalls(survey, given, wishes),
+  }
 }

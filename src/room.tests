@@ -1,5 +1,6 @@
 import ./diagram { read_diagram }
 import ./memory_map { deduce }
+import ./requests { read_requests }
 import ./sections { read_build }
 
 fn figures_of(drawing: Str, list: Str) -> List<Text> {
@@ -69,4 +70,24 @@ test "a section may grow to the last address of all" {
   drawing = "+-----+ 0xFFFF_FFFF_FFFF_FFFF\n| All |\n+-----+ 0x0"
   expect figures_of(drawing, "a 0 1")
     == ["18446744073709551615: a runs past the last 64-bit address"]
+}
+
+fn shortfalls_of(list: Str, requests: [Text]) -> List<Shortfall> {
+  map = deduce(read_diagram(halves), none)
+  find_room(map, compare(map, read_build(list)), false, read_requests(requests)).shortfalls
+}
+
+test "a section that has grown close to another doesn't begin to push it" {
+  expect shortfalls_of("a 0 8\nb 8 8\nc 0x50 8", ["a=60", "b=5"])
+    == [Shortfall { name: "b", asked: 5, possible: 4 }]
+}
+
+test "a request isn't met if a smaller growth would fail" {
+  expect shortfalls_of("a 0 0x10\nb 0x40 4", ["a=0xC0"])
+    == [Shortfall { name: "a", asked: 0xC0, possible: 188 }]
+}
+
+test "a request for nothing is met, and one for more than all memory is tight" {
+  expect shortfalls_of("a 0 0x100\nb 0x100 1", ["a=0", "b=0x1_0000_0000_0000G"])
+    == [Shortfall { name: "b", asked: 1 << 78, possible: 255 }]
 }
