@@ -1,7 +1,9 @@
 // Judges generated builds against generated families of towers, by the rules in NOTES.md.
 import ./comparison { compare }
 import ./diagram { read_diagram }
-import ./memory_map { deduce }
+import ./memory_map { MemoryMap, deduce }
+import ./requests { Request }
+import ./room { Shortfall, find_room }
 import ./sections { read_build }
 import ./sketches { Bounds, Family, Few, Part, Scene, Sketch }
 
@@ -233,8 +235,64 @@ fn Model.passes(self, pieces: [Piece]) -> Bool {
     and stretches.all(stretch => @usage(stretch, pieces).1 >= 0)
 }
 
-// Lists each section in turn, and keeps it if the build still passes. Sizes are multiples of
-// `unit`.
+fn Model.follows(self, later: Piece, earlier: Piece) -> Bool {
+  0 <= later.start - earlier.end < 64 and not @scene.reading_order().any(tower => {
+    @known_borders(tower)
+      .any(border => earlier.end <= @scene.towers[tower].borders[border] <= later.start)
+  })
+}
+
+// The bytes that are added to each section, by where it runs in the list as given.
+type Growths = Map<Int, Int>
+
+fn Model.grown(self, pieces: [Piece], growths: Growths) -> List<Piece> {
+  var pushes = Map<Int, Int>()
+  for piece in pieces.sorted_by(piece => piece.start) {
+    leaders = pieces.filter(other => @follows(piece, other))
+    pushes[piece.start] =
+      leaders.map(leader => pushes[leader.start] + (growths.get(leader.run) else 0)).max() else 0
+  }
+
+  pieces.map(piece => Piece {
+    name: piece.name,
+    start: piece.start + pushes[piece.start],
+    end: piece.end + pushes[piece.start] + (growths.get(piece.run) else 0),
+    run: piece.run + pushes[piece.run],
+  })
+}
+
+// Adds one byte after another to the section that runs at `run`, until the build fails.
+fn Model.can_grow(self, pieces: [Piece], run: Int, others: Growths) -> Int {
+  var growths = copy others
+  loop {
+    growths.increment(run)
+    if not @passes(@grown(pieces, growths)) { return growths[run] - 1 }
+  }
+}
+
+// Each section that has a name of its own is asked for its size again, less a byte.
+fn Model.expect_room(self, map: MemoryMap, pieces: [Piece], lines: Str) {
+  rows = pieces.filter(piece => piece.start == piece.run)
+  var requests = List<Request>(), shortfalls = List<Shortfall>(), accepted = Map<Int, Int>()
+  for Piece { name, start, end, run } in rows {
+    if rows.count(other => other.name == name) > 1 { continue }
+    (asked, possible) = (end - start - 1, @can_grow(pieces, run, accepted))
+    requests.push(Request { name, size: asked })
+    if asked <= possible {
+      accepted[run] = asked
+    } else {
+      shortfalls.push(Shortfall { name, asked, possible })
+    }
+  }
+
+  room = find_room(map, compare(map, read_build(lines)), true, requests)
+  expect room.figures.map(figure => figure.growth)
+    == rows.map(row => i128(@can_grow(pieces, row.run, Map())))
+  expect room.shortfalls == shortfalls
+}
+
+// Lists each section in turn, and keeps it if the build still passes. Then it grows those that
+// were kept. Sizes are multiples of `unit`.
 fn expect_verdicts(scene: Scene, sections: [Listed], unit: Int = 1) {
   model = Model { scene, bounds: scene.bounds() }
   map = deduce(read_diagram(scene.drawing()), scene.family.direction)
@@ -267,6 +325,8 @@ fn expect_verdicts(scene: Scene, sections: [Listed], unit: Int = 1) {
         == model.squeezers(pieces)
     }
   }
+
+  if not accepted.is_empty() { model.expect_room(map, accepted, accepted_lines) }
 }
 
 test "a build passes just when the rules allow, with views, gaps and unknown ends" (
