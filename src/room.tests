@@ -66,6 +66,32 @@ test "held sections that are pushed together take their borders along" {
     == "{0x4000_0000_0000 - 17}: .b at 0x3FFF_FFFF_FFF8 to 0x3FFF_FFFF_FFFF runs at least 1 B past the end of .b"
 }
 
+test "a pushed section has to stay able to start in its box past the known borders" {
+  drawing = `
+    0x000 +-----+           0x000 +-------------+
+          | All |                 | Low         |
+    0x200 +-----+           0x010 +-------------+
+                                  | .b max 112B |
+                                  +-------------+
+    `
+  expect figures_of(drawing, "a 0x10 8\n.b 0x18 8")[0]
+    == "103: .b at 0x0080 to 0x0087 isn't in the box named .b"
+}
+
+// The view starts at 0x80 or above, and is too small to hold both lines of .b.
+test "a section is held to a view's box once it's pushed to where the view may be" {
+  drawing = `
+    0x000 +--------------+
+          | Low min 128B |
+          +--------------+------+-------------+
+          | Middle       |      | .b max 32B  |
+          +--------------+------+-------------+
+          | High         |
+    0x200 +--------------+
+    `
+  expect figures_of(drawing, "a 0 8\n.b 8 8\n.b 0x180 0x10")[0].starts_with("119: .b at 0x0180")
+}
+
 test "a section may grow to the last address of all" {
   drawing = "+-----+ 0xFFFF_FFFF_FFFF_FFFF\n| All |\n+-----+ 0x0"
   expect figures_of(drawing, "a 0 1")
