@@ -33,6 +33,15 @@ test "a section of one byte is pushed right over a border" {
     == "240: a at 0x0000 to 0x0100 runs 1 B past the end of Low"
 }
 
+test "a section of two bytes may clear a border if it's pushed two at a time, but not the map's end" {
+  expect figures_of(halves, "a 0 1 1\nb 0x40 2")[0]
+    == "127: a (load image) at 0x0081 to 0x0101 runs 2 B past the end of Low"
+  expect figures_of(halves, "a 0 1 1\nb 0x3F 2")[0]
+    == "95: b at 0x00FF to 0x0100 runs 1 B past the end of Low"
+  expect figures_of(halves, "a 0x100 1 0x101\nb 0x140 2")[0]
+    == "95: b at 0x0200 to 0x0201 is outside the map"
+}
+
 test "a section that's pushed over a border has to stay in the box that names it" {
   expect figures_of(halves, "a 0 0x10\nlow 0x40 1")[0]
     == "191: low at 0x0100 to 0x0100 isn't in the box named Low"
@@ -96,6 +105,53 @@ test "a section may grow to the last address of all" {
   drawing = "+-----+ 0xFFFF_FFFF_FFFF_FFFF\n| All |\n+-----+ 0x0"
   expect figures_of(drawing, "a 0 1")
     == ["18446744073709551615: a runs past the last 64-bit address"]
+}
+
+const crowded = `
+  0x00 +-----------------+
+       | Low             |
+  0x28 +-----------------+
+       | .a max 6B       |
+       +-----------------+
+       | gap 2B          |
+       +-----------------+
+       | .b max 9B       |
+       +-----------------+
+       | gap max 3B      |
+  0x38 +-----------------+
+       | High            |
+  0x60 +-----------------+
+  `
+
+type Few = Int where 0 <= it <= 3
+
+// A small section, with the padding before it and perhaps before its load image.
+data Packed { name: Few, padding: Few, extra: Bool, load_padding: Few? }
+
+// Small sections clear borders and leave the gaps room, and load images push them twice as fast.
+test "a figure is what trying each byte finds, in a list that's closely packed" (
+  list: [Packed; 5],
+) {
+  map = deduce(read_diagram(crowded), none)
+  var lines = "first 0x18 1 0x19\n", end = 0x1A
+  for packed in list {
+    (start, size) = (end + 2 * packed.padding, if packed.extra { 2 } else { 1 })
+    load = if packed.load_padding is some(padding) { start + size + padding } else { start }
+    line = "{[".a", ".b", "c", "d"][packed.name]} {start} {size} {load}\n"
+    if passes(crowded, lines + line) { lines += line }
+    end = load + size
+  }
+
+  given = compare(map, read_build(lines))
+  for figure in find_figures(Survey(map), given) {
+    index = given.build.sections.find(figure.section) else panic("a figure is of a section")
+    speeds = find_speeds(given.build.sections, index, map)
+    for growth in 0..=figure.growth {
+      expect try_growth(map, given.build, speeds, growth) is :passed(_)
+    }
+
+    expect try_growth(map, given.build, speeds, figure.growth + 1) == :blocked(figure.problem)
+  }
 }
 
 fn shortfalls_of(list: Str, requests: [Text]) -> List<Shortfall> {

@@ -2,9 +2,10 @@
 //
 // A larger growth may pass where a smaller one fails, since a gap can be in the padding between two
 // sections, and a small section can be pushed right over a border. So a binary search won't do.
-// But while the sections keep their order, their boxes and their sides of each border and gap,
-// every rule only asks that one rising address stays below another.
+// But while the sections keep their order, their boxes and their sides of each gap, every rule only
+// asks that one rising address stays below another.
 import ./amounts { Amount, address_space }
+import ./areas { find_areas }
 import ./comparison { Comparison, Naming }
 import ./drift { Demands, Edge, Pin }
 import ./growth { Speed, by_address, known_borders }
@@ -14,31 +15,47 @@ import ./obstacles { find_obstacles }
 import ./sections { Section }
 import ./solver { Fact }
 
+// `ends_map` says that the byte above a known border is outside the map.
+data Border { address: Amount, ends_map: Bool }
+
 // What a map asks of any build.
 pub type Survey {
   pub readonly map: read MemoryMap,
   naming: Naming,
-  borders: List<Amount>,
+  borders: List<Border>,
   gaps: List<Ends>,
 }
 
 pub fn Survey.new(map: MemoryMap) -> Survey {
+  areas = find_areas(map)
+  borders = known_borders(map)
+    .map(address => Border { address, ends_map: not areas.any(area => area.span.has(address)) })
   gaps = find_obstacles(map.stacks)
     .filter_map(obstacle => if obstacle.part is :gap(ends) { ends } else { none })
-  Survey { map, naming: Naming(map), borders: known_borders(map), gaps }
+  Survey { map, naming: Naming(map), borders, gaps }
 }
 
 // A section or a load image, on its way up.
 data Mover { section: read Section, start: Edge, end: Edge }
 
-// The most growth with which the sections keep their order, stay below the next known border, and
-// are named by the same boxes.
+// The most growth with which a section stays in the map, and is cut by no known border. One that's
+// no larger than its rate may clear a border in a single step.
+fn Survey.growth_uncut(self, mover: Mover) -> Amount {
+  next = @borders.partition_point(border => border.address < mover.end.address)
+  for Border { address, ends_map } in @borders[next..] {
+    most = mover.end.growth_until(Edge { address })
+    if ends_map or mover.start.address + (most + 1) * mover.start.rate < address { return most }
+  }
+
+  panic("a section that has passed is in the map")
+}
+
+// The most growth with which the sections are uncut, keep their order and are named as they were.
 fn Survey.growth_in_place(self, movers: [Mover]) -> Amount {
   var most = address_space
   for at, mover in movers {
-    border = @borders[@borders.partition_point(address => address < mover.end.address)]
     last_start = @naming.last_like_start(mover.section)
-    most = min(most, mover.end.growth_until(Edge { address: border }))
+    most = min(most, @growth_uncut(mover))
     most = min(most, mover.start.growth_until(Edge { address: last_start }))
     if movers.get(at + 1) is some(next) { most = min(most, mover.end.growth_until(next.start)) }
   }
