@@ -6,15 +6,15 @@ import cli
 import io
 import printf
 import system
-import ./comparison { compare }
+import ./comparison { Comparison, compare }
 import ./diagram { read_diagram }
 import ./grid { Unreadable }
-import ./memory_map { deduce }
+import ./memory_map { MemoryMap, deduce }
 import ./readings { Direction }
 import ./report
 import ./requests { read_requests }
 import ./room { Room, find_room }
-import ./sections { read_build }
+import ./sections { Build, read_build }
 
 // Reads a memory map that's drawn as towers of boxes, deduces its missing numbers, and checks a
 // build's sections against it.
@@ -51,9 +51,17 @@ fn load<T: Owned>(file: cli.FileOrDash, parse: fn(Str) -> T fails Unreadable) ->
   }
 }
 
+// The claims tell the build as given from the grown ones by this name.
+fn compare_given(map: MemoryMap, build: Build) -> Comparison {
+  claim identical(result, compare(map, build))
+
+  compare(map, build)
+}
+
 spec fn found_nothing_wrong() -> Bool {
   (every deduce(_, _) returned map { map.contradictions.is_empty() })
-    and every compare(_, _) returned found { found.problems.is_empty() }
+    and (every compare_given(_, _) returned found { found.problems.is_empty() })
+    and every find_room(_, _, _, _) returned room { room.shortfalls.is_empty() }
 }
 
 fn run(options: Options) -> u8 {
@@ -62,22 +70,33 @@ fn run(options: Options) -> u8 {
     any read_diagram(_) returned read { identical(read, diagram) }
   }
 
-  claim before compare(map, build) {
+  claim before compare_given(map, build) {
     (any deduce(_, _) returned deduced { identical(deduced, map) })
       and any read_build(_) returned read { identical(read, build) }
   }
 
+  claim before find_room(map, given, wants_figures, requests) {
+    (any deduce(_, _) returned deduced { identical(deduced, map) })
+      and (any compare_given(_, _) returned found { identical(found, given) })
+      and wants_figures == options.room
+      and any read_requests(texts) returned read { texts == options.spare and read == requests }
+  }
+
   claim if succeeds {
-    deduce returned _ and (compare returned _) == (options.sections is not none)
+    deduce returned _
+      and (compare_given returned _) == (options.sections is not none)
+      and (find_room returned _) == (options.sections is not none)
   }
 
   // The report is of what was found.
-  claim before report.render(map, comparison, _) {
+  claim before report.render(map, comparison, _, room) {
     (every deduce(_, _) returned deduced { identical(deduced, map) })
-      and every compare(_, _) returned found { identical(some(found), comparison) }
+      and (every compare_given(_, _) returned found { identical(some(found), comparison) })
+      and every find_room(_, _, _, _) returned found { identical(found, room) }
   }
 
   // It exits with 0 only if there's no contradiction and no problem, and with 1 only if there is.
+  // So --room and --spare can't make a build pass.
   claim if succeeds {
     result == 3 or result == if found_nothing_wrong() { 0 } else { 1 }
   }
@@ -94,7 +113,7 @@ fn run(options: Options) -> u8 {
   requests = read_requests(options.spare) catch e { fail BadInput { message: e.message } }
   map = load(options.diagram, text => deduce(read_diagram(text), options.direction))
   comparison = if options.sections is some(file) {
-    some(compare(map, load(file, text => read_build(text))))
+    some(compare_given(map, load(file, text => read_build(text))))
   } else {
     none
   }
