@@ -386,6 +386,8 @@ pub fn compare(map: MemoryMap, build: Build) -> Comparison {
     are_apart(build.sections) and every section in build.sections { is_clear(section, map) }
   }
 
+  claim result.build == build
+
   spec all_areas = find_areas(map)
   spec all_places = with_open_ends(all_areas, map)
   spec all_homes = find_homes(all_places)

@@ -1,5 +1,5 @@
 // Grows a section of a build, and pushes up what follows it, as a linker would.
-import ./amounts { Amount }
+import ./amounts { Amount, address_space }
 import ./memory_map { MemoryMap }
 import ./sections { Build, Section }
 
@@ -19,6 +19,8 @@ fn follows(later: Section, earlier: Section, borders: [Amount]) -> Bool {
 
 // The indexes of some sections, in order of address.
 pub fn by_address(sections: [Section]) -> List<Size> {
+  claim every index in 0..sections.size { result.has(index) }
+
   List.filled_by(sections.size, index => Size(index)).sorted_by(index => sections[index].start)
 }
 
@@ -31,6 +33,12 @@ pub data Speed { start: Rate = 0, end: Rate = 0 }
 // The speed of each section when the one at `growing` grows. They mustn't overlap, so one that
 // follows any other also follows its neighbor.
 pub fn find_speeds(sections: [Section], growing: Size, map: MemoryMap) -> List<Speed> {
+  // That section and its load image gain a byte for each of growth, and no other changes its size.
+  claim result.size == sections.size and every index, speed in result {
+    grows = index == growing or sections[index].runs_at == sections[growing].start
+    speed.end - speed.start == if grows { 1 } else { 0 }
+  }
+
   borders = known_borders(map)
   var speeds = List.filled(sections.size, Speed {}), below: Size? = none
   for index in by_address(sections) {
@@ -52,11 +60,26 @@ pub fn find_speeds(sections: [Section], growing: Size, map: MemoryMap) -> List<S
 // The named section, or its load image, would pass the last 64-bit address.
 pub data OutOfAddresses { name: Text }
 
+// Each section has kept its name, and its ends have risen at their speeds.
+pub spec fn is_grown(after: [Section], before: [Section], speeds: [Speed], growth: Int) -> Bool {
+  after.size == before.size and before.size <= speeds.size and every index, section in after {
+    section.name == before[index].name
+      and section.start == before[index].start + growth * speeds[index].start
+      and section.end == before[index].end + growth * speeds[index].end
+  }
+}
+
 pub fn grow(build: Build, speeds: [Speed], growth: i128) -> Build {
   require growth >= 0
+  claim if succeeds { is_grown(result.sections, build.sections, speeds, growth) }
+  claim fails == any index, section in build.sections {
+    section.end + growth * (speeds.get(index)?.end else 0) > address_space
+  }
 
   var sections = List<Section>()
   for index, section in build.sections {
+    invariant is_grown(sections, build.sections[..index], speeds, growth)
+
     end = Amount.of(section.end + growth * speeds[index].end)
       else fail OutOfAddresses { name: section.name }
     sections.push(Section {
