@@ -90,25 +90,82 @@ fn find_figures(survey: Survey, given: Comparison) -> List<Figure> {
 // A request for the section at `index`.
 data Wish { index: Size, size: i128 } where size >= 0
 
-// A request that can't be met. The name is as the list spells it.
-pub data Shortfall { name: Text, asked: i128, possible: i128 }
+// How much of a wish can be met. It's accepted if that's all of it.
+data Grant { wish: Wish, speeds: List<Speed>, possible: i128 }
+
+spec fn Grant.push(self, index: Int) -> (Int, Int) {
+  speed = @speeds.get(index) else return (0, 0)
+  if @possible < @wish.size { (0, 0) } else { (@wish.size * speed.start, @wish.size * speed.end) }
+}
+
+// All the wishes that were accepted are grown in full, at once.
+spec fn has_accepted(after: Build, before: Build, grants: [Grant]) -> Bool {
+  after.sections.size == before.sections.size and every index, section in after.sections {
+    given = before.sections[index]
+    section.name == given.name
+      and section.start == given.start + grants.sum(grant => grant.push(index).0)
+      and section.end == given.end + grants.sum(grant => grant.push(index).1)
+  }
+}
+
+// Beside the wishes accepted before it, the build passes with what's possible of this one. If that
+// isn't all, it fails with one byte more.
+spec fn Grant.is_true_of(self, map: MemoryMap, given: Build, earlier: [Grant]) -> Bool {
+  0 <= @possible <= @wish.size and any build: Build {
+    has_accepted(build, given, earlier)
+      and try_growth(map, build, @speeds, @possible) is :passed(_)
+      and if @possible < @wish.size {
+        try_growth(map, build, @speeds, @possible + 1) is :blocked(_)
+      }
+  }
+}
 
 // Takes each wish with those that were accepted before it grown in full.
-fn find_shortfalls(survey: Survey, given: Comparison, wishes: [Wish]) -> List<Shortfall> {
-  var shortfalls = List<Shortfall>(), grown = copy given
-  for wish in wishes {
-    // What follows what is settled on the list as given.
-    speeds = find_speeds(given.build.sections, wish.index, survey.map)
-    reach = find_reach(survey, grown, speeds, wish.size)
-    if reach.growth == wish.size {
-      grown = reach.grown
-    } else {
-      name = given.build.sections[wish.index].name
-      shortfalls.push(Shortfall { name, asked: wish.size, possible: reach.growth })
+fn grant_in_order(survey: Survey, given: Comparison, wishes: [Wish]) -> List<Grant> {
+  claim result.size == wishes.size and every at, grant in result {
+    grant.wish == wishes[at]
+      and grant.speeds == find_speeds(given.build.sections, grant.wish.index, survey.map)
+      and grant.is_true_of(survey.map, given.build, result[..at])
+  }
+
+  claim if compare(survey.map, given.build).problems.is_empty() {
+    any build: Build {
+      has_accepted(build, given.build, result) and compare(survey.map, build).problems.is_empty()
     }
   }
 
-  shortfalls
+  var grants = List<Grant>(), grown = copy given
+  for done, wish in wishes {
+    invariant grants.size == done and every at, grant in grants {
+      grant.wish == wishes[at]
+        and grant.speeds == find_speeds(given.build.sections, grant.wish.index, survey.map)
+        and grant.is_true_of(survey.map, given.build, grants[..at])
+    }
+
+    invariant has_accepted(grown.build, given.build, grants)
+    invariant grown.build == given.build or compare(survey.map, grown.build).problems.is_empty()
+
+    // What follows what is settled on the list as given.
+    speeds = find_speeds(given.build.sections, wish.index, survey.map)
+    reach = find_reach(survey, grown, speeds, wish.size)
+    grants.push(Grant { wish, speeds, possible: reach.growth })
+    if reach.growth == wish.size { grown = reach.grown }
+  }
+
+  grants
+}
+
+// A request that can't be met. The name is as the list spells it.
+pub data Shortfall { name: Text, asked: i128, possible: i128 }
+
+fn shortfalls_in(grants: [Grant], build: Build) -> List<Shortfall> {
+  claim result.is_empty() == every grant in grants { grant.possible >= grant.wish.size }
+
+  grants.filter(grant => grant.possible < grant.wish.size).map(grant => Shortfall {
+    name: build.sections[grant.wish.index].name,
+    asked: grant.wish.size,
+    possible: grant.possible,
+  })
 }
 
 // `is_withheld` says that something was asked, but the diagram or the build has a problem.
@@ -124,6 +181,25 @@ pub fn find_room(
   wants_figures: Bool,
   requests: [Request],
 ) -> Room {
+  spec is_asked = wants_figures or not requests.is_empty()
+  spec has_passed = map.contradictions.is_empty() and given.problems.is_empty()
+  claim if succeeds { result.is_withheld == (is_asked and not has_passed) }
+  claim if succeeds {
+    rows = given.build.sections.filter(section => section.runs_at is none)
+    result.figures.map(figure => figure.section)
+        == (if wants_figures and has_passed { rows } else { [] })
+      and every figure in result.figures { figure.is_true_of(map, given.build) }
+  }
+
+  claim if succeeds and is_asked and has_passed {
+    any grant_in_order(surveyed, granted_on, asked) returned grants {
+      identical(surveyed.map, map)
+        and identical(granted_on, given)
+        and asked.map(wish => wish.size) == requests.map(request => request.size)
+        and result.shortfalls == shortfalls_in(grants, given.build)
+    }
+  }
+
   if not wants_figures and requests.is_empty() { return Room {} }
   wishes = requests.map(request => Wish {
     index: request.find_in(given.build.sections),
@@ -137,6 +213,6 @@ pub fn find_room(
   survey = Survey(map)
   Room {
     figures: if wants_figures { find_figures(survey, given) } else { [] },
-    shortfalls: find_shortfalls(survey, given, wishes),
+    shortfalls: shortfalls_in(grant_in_order(survey, given, wishes), given.build),
   }
 }
