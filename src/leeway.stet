@@ -209,11 +209,30 @@ pub fn find_extremes(point_count: Size, facts: [Fact]) -> Limits {
   limits
 }
 
+pub spec fn is_under(ceilings: [(Size, Amount)], layout: [i128]) -> Bool {
+  every ceiling in ceilings { ceiling.0 < layout.size and layout[ceiling.0] <= ceiling.1 }
+}
+
 // The highest layout in which some points are at or below some addresses. There has to be one.
 pub fn highest_under(point_count: Size, facts: [Fact], ceilings: [(Size, Amount)]) -> List<i128> {
+  claim is_layout(point_count, facts, result) and is_under(ceilings, result)
+  claim every layout: [i128] {
+    if is_layout(point_count, facts, layout) and is_under(ceilings, layout) {
+      every point in 0..point_count { layout[point] <= result[point] }
+    }
+  }
+
   ordered = in_sweep_order(facts)
   var limits = Limits(point_count, ordered)
-  for (point, address) in ceilings { limits.highest[point] = min(limits.highest[point], address) }
+  for done, (point, address) in ceilings {
+    invariant every layout: [i128] {
+      allows(limits, ordered, layout)
+        == (is_layout(point_count, facts, layout) and is_under(ceilings[..done], layout))
+    }
+
+    limits.highest[point] = min(limits.highest[point], address)
+  }
+
   if not limits.settle(ordered) { panic("some layout is under the ceilings") }
   limits.highest
 }
