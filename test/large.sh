@@ -14,6 +14,11 @@ grep -q '^  R0 .* 6 KiB  *2 KiB$' out
 grep -q '^  R1999 *0x08F9_E000\*  0x08F9_FFFF\* .* 0 B  *8 KiB$' out
 grep -q '^The build fits\.$' out
 
+# The last two sections share the 4,128 bytes that are left in their box.
+"$PROGRAM" map sections --spare s99999=4K --spare s99998=1K > out && exit 1
+grep -q '^tight: s99998 can grow by only 32 B of the 1 KiB asked$' out
+grep -q '^The build has 1 problem\.$' out
+
 # The same sections, each named by its box, where no border but the tower's two ends is known.
 awk 'BEGIN {
   print "+--------+ 0x08000000"
