@@ -93,7 +93,7 @@ pub fn Demands.most_growth(self) -> Amount {
   var most: Amount = address_space
   for done, floor in @floors {
     invariant every pin in @floors[..done] {
-      every growth in 0..most + 1 {
+      pin.point < @point_count and every growth in 0..most + 1 {
         pin.edge.after(growth) <= min(still[pin.point], slow[pin.point] + growth)
       }
     }
