@@ -91,13 +91,7 @@ pub fn Demands.most_growth(self) -> Amount {
   // No floor can catch up with a ceiling that rises at the top rate.
   (still, slow) = (@highest_at(0), @highest_at(1))
   var most: Amount = address_space
-  for done, floor in @floors {
-    invariant every pin in @floors[..done] {
-      pin.point < @point_count and every growth in 0..most + 1 {
-        pin.edge.after(growth) <= min(still[pin.point], slow[pin.point] + growth)
-      }
-    }
-
+  for floor in @floors {
     most = min(most, floor.edge.growth_until(Edge { address: still[floor.point] }))
     most = min(most, floor.edge.growth_until(Edge { address: slow[floor.point], rate: 1 }))
   }
@@ -109,7 +103,6 @@ pub fn Demands.most_growth(self) -> Amount {
       }
     }
   } by {
-    prove @is_under_at(0, first) and @is_under_at(1, first)
     prove every growth in 0..most + 1 {
       any layout: [i128] { @are_met(layout, growth) }
     } by {

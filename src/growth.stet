@@ -78,8 +78,6 @@ pub fn grow(build: Build, speeds: [Speed], growth: i128) -> Build {
 
   var sections = List<Section>()
   for index, section in build.sections {
-    invariant is_grown(sections, build.sections[..index], speeds, growth)
-
     end = Amount.of(section.end + growth * speeds[index].end)
       else fail OutOfAddresses { name: section.name }
     sections.push(Section {

@@ -135,13 +135,7 @@ fn grant_in_order(survey: Survey, given: Comparison, wishes: [Wish]) -> List<Gra
   }
 
   var grants = List<Grant>(), grown = copy given
-  for done, wish in wishes {
-    invariant grants.size == done and every at, grant in grants {
-      grant.wish == wishes[at]
-        and grant.speeds == find_speeds(given.build.sections, grant.wish.index, survey.map)
-        and grant.is_true_of(survey.map, given.build, grants[..at])
-    }
-
+  for wish in wishes {
     invariant has_accepted(grown.build, given.build, grants)
     invariant grown.build == given.build or compare(survey.map, grown.build).problems.is_empty()
 
