@@ -20,7 +20,8 @@ None.
    such a placing.
 9. Changing a blamed number by the amount given lets it hold beside the kept numbers, and no smaller
    change does. The lines that are cited give that amount.
-10. If I grow a section by its figure, or by any less, the build passes. With one byte more it fails.
+10. If I grow a section by its figure, or by any less, the build passes. With one byte more it
+    fails.
 11. The build passes with all the accepted requests grown at once, and a request is refused only if
     it can't be met beside those accepted before it.
 12. A build that fails without `--room` and `--spare` never passes with them.
@@ -110,10 +111,10 @@ None.
   list with no sections, or only empty ones, is refused.
 - A parent's room includes the gaps in its view. Regions that are checked as one share their room,
   less their gaps of known size.
-- A section's end, for what follows it, is one past its last byte. One that follows several keeps its
-  distance from the nearest, so what follows both a section and its load image is pushed by twice
-  the growth. A section that's pushed leaves its load image where it is, unless that's pushed too,
-  and the two are never merged if they meet.
+- A section's end, for what follows it, is one past its last byte. One that follows several keeps
+  its distance from the nearest, so what follows both a section and its load image is pushed by
+  twice the growth. A section that's pushed leaves its load image where it is, unless that's pushed
+  too, and the two are never merged if they meet.
 - If one byte more would take a section past the last 64-bit address, that's the problem in its row.
 - A request is cut at its last `=`. Its K, M or G may be in either case, and a SIZE of 0 is always
   met. Two names that differ only in case are the same name asked for twice.

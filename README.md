@@ -95,6 +95,35 @@ fails even if RAM has no known end. Any section fails if it crosses a known bord
 have to be able to miss all the sections at once, so sections that leave only 3 KiB for `gap min 4K`
 fail.
 
+## Room to grow
+A region's `left` may be more than a section can use, since other boxes need some of it. `--room`
+gives the true figure for each section, and `--spare NAME=SIZE` fails a build in which that section
+can't grow by SIZE. In examples/ram.txt, 12,640 B are left, but the heap and the stack need 10 KiB:
+
+    out/memmap examples/ram.txt examples/ram_sections.txt --room --spare .data=1K --spare .bss=2K
+
+adds these to the report, and exits with 1:
+
+    Room to grow, one section at a time:
+      section      size  can grow  with one byte more
+      .data       128 B   2,400 B  .bss at 0x2000_09E1 to 0x2000_5800 runs at least 1 B past the end of .bss
+      .bss     20,000 B   2,400 B  .bss at 0x2000_0080 to 0x2000_5800 runs at least 1 B past the end of .bss
+
+    tight: .bss can grow by only 1,376 B of the 2 KiB asked
+
+- **Growing** adds bytes to the end of a section and of its load image, and pushes up what follows.
+  One follows another if it starts less than 64 bytes after that one's end, in the list as given,
+  with no known border at either place or between them. It keeps its distance. A real link may
+  change its padding, so leave a little more than you need.
+- **A figure** is the most with which the build passes, and passes with every smaller growth too.
+- **Requests** are taken in order, each with those accepted before it grown in full. One that's
+  `tight` limits no other. NAME is that of exactly one row, in any case, and SIZE is a number as in
+  a list, perhaps with K, M or G. The tables always show the build as given.
+- Both options need SECTIONS. With a contradiction or any other problem, they give just a note.
+- `--room` checks the whole build again for each section. With 200 sections in 50 boxes that takes
+  from 0.05 to 1.5 s, and with 10,000 about a minute. It takes minutes if hundreds of one-byte lines
+  share a name, and are pushed through dozens of boxes that have that name too.
+
 ## What's proved, and what's tested
 The proofs start from what was read: the towers, their numbers, views and directions, and the list's
 ranges. They stop at the numbers and verdicts that are handed to the report. They say nothing about
@@ -139,10 +168,21 @@ Proved of a build:
 - The bytes used in a stretch between known borders are exactly those that some section covers, each
   counted once. The room left is its size, less those and its gaps of known size.
 
+Of growing, where which sections are pushed, and which one a request names, are only tested:
+- It's proved that with one byte more than a figure the build fails, and that the row is given its
+  first problem. A request is proved to be refused only if some growth up to its size fails, beside
+  the requests accepted before it.
+- That the build passes at each figure, and with all the accepted requests grown at once, is checked
+  on every run. That this check never stops the program is only tested.
+- That it passes with every smaller growth too is only tested, against a model that adds one byte at
+  a time. One part is proved: the unknown borders can be placed at each growth that the search
+  skips, given the limits that it takes from the held sections and the gaps.
+
 Proved of the command: once its inputs are read, it exits with 0 if there's no contradiction and no
-problem, and with 1 if there is, unless it exits with 3. The report ends with verdicts that begin
-"The diagram adds up" just when there's no contradiction, and "The build fits" just when there's no
-problem. That the report is what's printed is only tested.
+problem, and with 1 if there is, unless it exits with 3. A tight request counts as a problem, and
+neither `--room` nor `--spare` takes one away. The report ends with verdicts that begin "The diagram
+adds up" just when there's no contradiction, and "The build fits" just when there's no problem. That
+the report is what's printed is only tested.
 
 Only tested: reading the drawing and the list, including which boxes are gaps and which words mark a
 limit, an offset or a last byte. So are following a view's lines, the direction, which number a

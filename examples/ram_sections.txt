@@ -1,0 +1,2 @@
+.data 0x20000000 128
+.bss  0x20000080 20000
