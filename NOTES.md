@@ -1,7 +1,9 @@
 # Notes
 
 ## Open questions about the spec
-None.
+- What should `--by-box` show as `left` for a box that may have bytes of a section that isn't held
+  to it? The ticket's size less `used` would call those bytes free, against rule 6, so it shows `?`.
+  That's so even if the section has to be in the box, as when only the box's view names it.
 
 ## Rules that must always hold
 1. No number is invented. An address or a size is shown only if the written numbers force it, and
@@ -25,6 +27,9 @@ None.
 11. The build passes with all the accepted requests grown at once, and a request is refused only if
     it can't be met beside those accepted before it.
 12. A build that fails without `--room` and `--spare` never passes with them.
+13. `--by-box` only fills cells that are blank without it. It never changes the exit code, another
+    figure or a message.
+14. The `used` figures of the boxes never add up to more than that of their shared row.
 
 ## Other rules
 - The direction comes from the first of these that settles it: the tower's addresses, words like
@@ -119,4 +124,7 @@ None.
 - A request is cut at its last `=`. Its K, M or G may be in either case, and a SIZE of 0 is always
   met. Two names that differ only in case are the same name asked for twice.
 - A bad request is refused even if the diagram or the build has a problem.
+- With `--by-box`, a section that's held to none of the boxes of a shared row counts only in that
+  row's `used`, even if it's held to a box in a view of one. A box's `left` is `?` if such a section
+  has a byte in it under some placing of the borders that rule 7 allows.
 - The exit code is 3 if the output couldn't be written.
