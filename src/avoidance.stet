@@ -325,3 +325,41 @@ pub fn find_hits(
 
   Avoidance { hits, layout: raised.lowest }
 }
+
+// The placings of the borders that keep a build's sections clear of the obstacles.
+pub type Placings { search: Search, limits: Limits }
+
+// There has to be such a placing. The sections are in order of address.
+pub fn Placings.new(
+  limits: Limits,
+  facts: [Fact],
+  obstacles: [Obstacle],
+  sections: [Section],
+) -> Placings {
+  var search = Search(limits.lowest.size, facts, obstacles), raised = copy limits
+  for section in sections { search.accept(section) }
+  for obstacle in obstacles {
+    :gap(ends) = obstacle.part else continue
+    if not search.make_way(edit raised, ends.high, Goal { section: sections[0], count: 0 }) {
+      panic("some placing suits the sections")
+    }
+  }
+
+  Placings { search, limits: raised }
+}
+
+// Whether some placing gives a box a byte of one of these sections, which are in order of address.
+// The box mustn't be one that can be empty.
+pub fn Placings.may_share(self, box: Ends, sections: [Section]) -> Bool {
+  var raised = copy @limits
+  for section in sections {
+    if section.end <= raised.lowest[box.low] { continue }
+
+    // The box rises just far enough to reach the section, but a gap below it may push it past.
+    raised.lowest[box.high] = max(raised.lowest[box.high], section.start + 1)
+    if not @search.make_way(edit raised, box.high, Goal { section, count: 0 }) { return false }
+    if raised.lowest[box.low] < section.end { return true }
+  }
+
+  false
+}

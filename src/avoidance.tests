@@ -40,10 +40,11 @@ type Extra = Int where 0 <= it <= 2
 data Drawn { from: Point, to: Point, least: Extra, slack: Small }
 data Listed { start: Small, extra: Extra }
 
-fn small_facts(drawn: [Drawn]) -> List<Fact> {
-  within = List.filled_by(4, point => sized(0, point + 1, 0, 6))
+// The `firm` facts are kept whatever is drawn.
+fn small_facts(drawn: [Drawn], firm: [Fact] = []) -> List<Fact> {
+  within = List.filled_by(4, point => sized(0, point + 1, 0, 6)) + firm
   written = drawn.map(fact => sized(fact.from, fact.to, fact.least, fact.least + fact.slack))
-  sift(5, within + [sized(1, 2, 0, 6), sized(3, 4, 0, 6)] + written, 6).kept
+  sift(5, within + [sized(1, 2, 0, 6), sized(3, 4, 0, 6)] + written, 6 + firm.size).kept
 }
 
 fn layouts_of(facts: [Fact]) -> List<[Int; 5]> {
@@ -85,6 +86,38 @@ test "a section hits the first gap that no layout keeps from it, alone or beside
   }
 
   expect hits(facts, [gap(1, 2), gap(3, 4)], sections) == expected
+}
+
+test "a box between two gaps may share a section's bytes just when some layout gives it one" (
+  drawn: [Drawn; 3],
+  listed: [Listed; 3],
+) {
+  facts = small_facts(drawn, [sized(2, 3, 1, 6)])
+  var layouts = layouts_of(facts), sections = List<Section>()
+  for Listed { start, extra } in listed.sorted_by(one => one.start) {
+    one = section(start, start + extra + 1)
+    clear = clear_of(one, 3, clear_of(one, 1, layouts))
+    if clear.is_empty() { continue }
+    layouts = clear
+    sections.push(one)
+  }
+
+  if sections.is_empty() { return }
+  gaps = [gap(1, 2), gap(3, 4)]
+  placings = Placings(find_extremes(5, facts), facts, gaps, sections)
+  for first in 0..=sections.size {
+    expect placings.may_share(Ends { low: 2, high: 3 }, sections[first..])
+      == sections[first..].any(one => clear_of(one, 2, layouts).size < layouts.size)
+  }
+}
+
+test "a box that its gaps push past one section may still share the next" {
+  facts = [sized(0, 1, 0, 40), sized(1, 2, 1, 1), sized(2, 3, 4, 4), sized(3, 4, 1, 1)]
+  (gaps, box) = ([gap(1, 2), gap(3, 4)], Ends { low: 2, high: 3 })
+  size = each(4, 5)
+  sections = [section(10, 20), section(30, 30 + size)]
+  placings = Placings(find_extremes(5, facts), facts, gaps, sections)
+  expect placings.may_share(box, sections) == (size == 4)
 }
 
 // Four gaps whose ends are tied to each other, to within a few bytes, at huge addresses.
