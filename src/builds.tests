@@ -1,4 +1,5 @@
 // Judges generated builds against generated families of towers, by the rules in NOTES.md.
+import ./breakdown { BoxUsage, find_breakdowns }
 import ./comparison { compare }
 import ./diagram { read_diagram }
 import ./memory_map { MemoryMap, deduce }
@@ -291,6 +292,40 @@ fn Model.expect_room(self, map: MemoryMap, pieces: [Piece], lines: Str) {
   expect room.shortfalls == shortfalls
 }
 
+// Whether some placing of the borders gives a box one of a piece's bytes.
+fn Model.may_share(self, low: Int, high: Int, piece: Piece, pieces: [Piece]) -> Bool {
+  var bounds = @holding(pieces)
+  bounds.limit(high, low, -1)
+  bounds.limit(0, low, piece.end - 1)
+  bounds.limit(high, 0, -piece.start - 1)
+  can_place(@gaps(), pieces, bounds)
+}
+
+fn Model.box_usage(self, stretch: Stretch, box: Int, pieces: [Piece]) -> BoxUsage {
+  tower = @scene.towers[stretch.tower]
+  (low, high) = (tower.point(box), tower.point(box + 1))
+  held = pieces.filter(piece => {
+    @namers(stretch, piece) == [box]
+      and stretch.has(piece.start)
+      and (piece.start == piece.run or not stretch.has(piece.run))
+  })
+
+  used = i128(held.sum(piece => piece.end - piece.start))
+  is_unknown = @scene.is_gap(stretch.tower, box)
+    or pieces.any(piece => not held.has(piece) and @may_share(low, high, piece, pieces))
+  left = @bounds.distance(low, high).map(size => size - used)
+  BoxUsage { used, left: if is_unknown { none } else { left } }
+}
+
+fn Model.expect_breakdowns(self, map: MemoryMap, pieces: [Piece], lines: Str) {
+  breakdowns = find_breakdowns(map, compare(map, read_build(lines)))
+  expect breakdowns.all(found => found.boxes.sum(box => box.used) <= found.shared.used)
+  expect breakdowns.map(found => found.boxes)
+    == @stretches()
+      .filter(stretch => stretch.boxes().size > 1)
+      .map(stretch => stretch.boxes().map(box => @box_usage(stretch, box, pieces)))
+}
+
 // Lists each section in turn, and keeps it if the build still passes. Then it grows those that
 // were kept. Sizes are multiples of `unit`.
 fn expect_verdicts(scene: Scene, sections: [Listed], unit: Int = 1) {
@@ -318,6 +353,7 @@ fn expect_verdicts(scene: Scene, sections: [Listed], unit: Int = 1) {
     expect comparison.usages.map(usage => (usage.used, usage.left))
       == model.stretches().map(stretch => model.usage(stretch, pieces))
     if comparison.problems.is_empty() {
+      model.expect_breakdowns(map, pieces, lines)
       accepted = pieces
       accepted_lines = lines
     } else if comparison.problems.all(problem => problem.message.contains("has to reach a gap")) {
@@ -401,5 +437,21 @@ test "a build passes just when the rules allow, where the root's ends are unknow
     part.marked = if box == 1 { :range } else { none }
   }
 
+  expect_verdicts(scene, sections)
+}
+
+test "a box's figures are as the rules say, where sized boxes float between unsized ones" (
+  family: Family,
+  sections: [Listed; 8],
+) {
+  var scene = Scene(Family { ..family, root: Sketch { ..family.root, left_out: 0 } }, 2, 1)
+  for edit tower in scene.towers {
+    for edit part in tower.parts { part.marked = none }
+  }
+
+  edit root = scene.towers[0].parts
+  root[0] = Part { ..root[0], sized: :nothing, marked: :first_on_border }
+  root[1].sized = :exactly
+  root[3] = Part { ..root[3], sized: :nothing, marked: :next_on_border }
   expect_verdicts(scene, sections)
 }

@@ -19,12 +19,14 @@ pub data Problem { kind: Kind, message: Text, section: Section? = none }
 // `left` is negative if an area's sections can't all fit beside its gaps.
 pub data Usage { area: Area, used: i128, left: i128, is_overrun: Bool }
 
-// If there's no problem, `layout` is a placing of the borders that suits the build.
+// If there's no problem, `layout` is a placing of the borders that suits the build, and `limits`
+// are what its held sections leave to the borders.
 pub data Comparison {
   usages: List<Usage>,
   problems: List<Problem>,
   build: Build,
   layout: List<i128>,
+  limits: Limits,
 }
 
 fn describe(section: Section, digits: Int) -> Text {
@@ -244,7 +246,7 @@ fn holders_of(section: Section, areas: [Area], homes: Homes, map: MemoryMap) -> 
   holders.sorted_by(home => areas[home.area].span.end - areas[home.area].span.start)
 }
 
-// The boxes that name sections, for asking what would change if a section moved.
+// The boxes that name sections, for asking which hold one, and what would change if it moved.
 pub type Naming { places: List<Area>, homes: Homes, outliers: Map<Text, List<Outlier>> }
 
 pub fn Naming.new(map: MemoryMap) -> Naming {
@@ -254,6 +256,11 @@ pub fn Naming.new(map: MemoryMap) -> Naming {
 
 pub fn Naming.boxes_holding(self, section: Section, map: MemoryMap) -> List<Ends> {
   holders_of(section, @places, @homes, map).map(home => home.ends(@places))
+}
+
+// The box that a section is held to in one of the map's areas, by its place among the regions.
+pub fn Naming.holder_in(self, area: Size, section: Section, map: MemoryMap) -> Size? {
+  holders_of(section, @places, @homes, map).first_where(home => home.area == area)?.member
 }
 
 // A section's start can rise to this address without changing which boxes hold it or its load
@@ -500,5 +507,5 @@ pub fn compare(map: MemoryMap, build: Build) -> Comparison {
     what_fits_is_clear(section, areas, map)
   }
 
-  Comparison { usages, problems, build, layout: obstructions.layout }
+  Comparison { usages, problems, build, layout: obstructions.layout, limits: leeway.limits }
 }
