@@ -12,6 +12,11 @@ pub data Area { stack: Size, position: Size, regions: List<Region>, points: List
 
 pub fn Area.name(self) -> Text { @regions.map(region => region.name).join(" + ") }
 
+// Where one of its regions is drawn in its stack.
+pub fn Area.position_of(self, member: Size, stack: Stack) -> Int {
+  @position + if stack.course.direction == :upward { -member } else { Int(member) }
+}
+
 // Gaps of known size are no use to a build, even if it isn't known where they lie.
 pub fn Area.capacity(self) -> i128 {
   gaps = @regions.filter(region => region.is_gap).sum(region => i128(region.size?.value else 0))

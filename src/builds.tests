@@ -1,8 +1,10 @@
 // Judges generated builds against generated families of towers, by the rules in NOTES.md.
-import ./breakdown { BoxUsage, find_breakdowns }
+import ./amounts { size_text }
+import ./breakdown { find_breakdowns }
 import ./comparison { compare }
 import ./diagram { read_diagram }
 import ./memory_map { MemoryMap, deduce }
+import ./report { render }
 import ./requests { Request }
 import ./room { Shortfall, find_room }
 import ./sections { read_build }
@@ -301,7 +303,7 @@ fn Model.may_share(self, low: Int, high: Int, piece: Piece, pieces: [Piece]) -> 
   can_place(@gaps(), pieces, bounds)
 }
 
-fn Model.box_usage(self, stretch: Stretch, box: Int, pieces: [Piece]) -> BoxUsage {
+fn Model.box_cells(self, stretch: Stretch, box: Int, pieces: [Piece]) -> Text {
   tower = @scene.towers[stretch.tower]
   (low, high) = (tower.point(box), tower.point(box + 1))
   held = pieces.filter(piece => {
@@ -311,19 +313,33 @@ fn Model.box_usage(self, stretch: Stretch, box: Int, pieces: [Piece]) -> BoxUsag
   })
 
   used = i128(held.sum(piece => piece.end - piece.start))
-  is_unknown = @scene.is_gap(stretch.tower, box)
-    or pieces.any(piece => not held.has(piece) and @may_share(low, high, piece, pieces))
-  left = @bounds.distance(low, high).map(size => size - used)
-  BoxUsage { used, left: if is_unknown { none } else { left } }
+  has_other = pieces.any(piece => not held.has(piece) and @may_share(low, high, piece, pieces))
+  left = @bounds.distance(low, high).map(size => size_text(size - used)) else "?"
+  " {size_text(used)} {if has_other { "?" } else { left }}"
 }
 
+fn single_spaced(report: Str) -> List<Text> {
+  report.lines().map(line => line.words().list().join(" "))
+}
+
+// The report is as it is without --by-box, but for two more cells in the rows of some boxes.
 fn Model.expect_breakdowns(self, map: MemoryMap, pieces: [Piece], lines: Str) {
-  breakdowns = find_breakdowns(map, compare(map, read_build(lines)))
+  comparison = compare(map, read_build(lines))
+  breakdowns = find_breakdowns(map, comparison)
   expect breakdowns.all(found => found.boxes.sum(box => box.used) <= found.shared.used)
-  expect breakdowns.map(found => found.boxes)
-    == @stretches()
-      .filter(stretch => stretch.boxes().size > 1)
-      .map(stretch => stretch.boxes().map(box => @box_usage(stretch, box, pieces)))
+
+  var tables = render(map, comparison, false).split_text("\n\n").map(text => single_spaced(text))
+  for stretch in @stretches().filter(stretch => stretch.boxes().size > 1) {
+    table = @scene.reading_order().find(stretch.tower) else panic("every tower is read")
+    count = @scene.towers[stretch.tower].parts.size
+    for box in stretch.boxes().filter(box => not @scene.is_gap(stretch.tower, box)) {
+      row = if @scene.family.direction == :upward { count - 1 - box } else { box }
+      tables[table][2 + row].add(@box_cells(stretch, box, pieces))
+    }
+  }
+
+  report = render(map, comparison, false, breakdowns: breakdowns)
+  expect report.split_text("\n\n").map(text => single_spaced(text)) == tables
 }
 
 // Lists each section in turn, and keeps it if the build still passes. Then it grows those that

@@ -140,8 +140,7 @@ fn Home.ends(self, areas: [Area]) -> Ends {
 fn Home.refines(self, outer: Home, areas: [Area], map: MemoryMap) -> Bool {
   inner_area = areas[@area]
   outer_area = areas[outer.area]
-  is_upward = map.stacks[outer_area.stack].course.direction == :upward
-  box = outer_area.position + if is_upward { -outer.member } else { Int(outer.member) }
+  box = outer_area.position_of(outer.member, map.stacks[outer_area.stack])
   inner_area.stack != outer_area.stack
     and inner_area.span.start < outer_area.span.end
     and outer_area.span.start < inner_area.span.end

@@ -1,4 +1,4 @@
-// memmap DIAGRAM [SECTIONS] [--room] [--spare NAME=SIZE]...
+// memmap DIAGRAM [SECTIONS] [--by-box] [--room] [--spare NAME=SIZE]...
 //
 // Exits with 0 if all is well, 1 if it found a problem, 2 for input that it can't read, and 3 if
 // its output was lost.
@@ -6,6 +6,7 @@ import cli
 import io
 import printf
 import system
+import ./breakdown { find_breakdowns }
 import ./comparison { Comparison, compare }
 import ./diagram { read_diagram }
 import ./grid { Unreadable }
@@ -24,6 +25,7 @@ data Options {
   sections: cli.FileOrDash?,
   direction: Direction?,  // which way addresses grow, where the drawing doesn't say
   explain: Bool,          // list how each number in the drawing was read
+  by_box: Bool,           // fill in used and left for each box that shares a row
   room: Bool,             // list how far each section can grow
   spare: List<Text>,      // fail unless the section NAME can grow by SIZE, as in .bss=2K
 }
@@ -89,14 +91,14 @@ fn run(options: Options) -> u8 {
   }
 
   // The report is of what was found.
-  claim before report.render(map, comparison, _, room) {
+  claim before report.render(map, comparison, _, room, _) {
     (every deduce(_, _) returned deduced { identical(deduced, map) })
       and (every compare_given(_, _) returned found { identical(some(found), comparison) })
       and every find_room(_, _, _, _) returned found { identical(found, room) }
   }
 
   // It exits with 0 only if there's no contradiction and no problem, and with 1 only if there is.
-  // So --room and --spare can't make a build pass.
+  // So --room and --spare can't make a build pass, and --by-box has no say.
   claim if succeeds {
     result == 3 or result == if found_nothing_wrong() { 0 } else { 1 }
   }
@@ -105,8 +107,15 @@ fn run(options: Options) -> u8 {
     fail BadInput { message: "only one of DIAGRAM and SECTIONS can be standard input" }
   }
 
-  if options.sections is none and (options.room or not options.spare.is_empty()) {
-    option = if options.room { "--room" } else { "--spare" }
+  if options.sections is none and (options.room or not options.spare.is_empty() or options.by_box) {
+    option = if options.room {
+      "--room"
+    } else if options.spare.is_empty() {
+      "--by-box"
+    } else {
+      "--spare"
+    }
+
     fail BadInput { message: "{option} needs a list of sections" }
   }
 
@@ -124,8 +133,14 @@ fn run(options: Options) -> u8 {
     Room {}
   }
 
+  breakdowns = if options.by_box and comparison is some(found) {
+    find_breakdowns(map, found)
+  } else {
+    []
+  }
+
   // A section's name could hold anything.
-  output = report.render(map, comparison, options.explain, room)
+  output = report.render(map, comparison, options.explain, room, breakdowns)
     .lines()
     .map(line => "{printf.replace_control_chars(line)}\n")
     .join("")

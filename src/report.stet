@@ -1,6 +1,7 @@
 // Words the results for a terminal.
 import unicode
 import ./amounts { address_text, size_text }
+import ./breakdown { BoxUsage, Breakdown }
 import ./comparison { Comparison, Usage }
 import ./facts { Reason }
 import ./fit { Span }
@@ -48,6 +49,10 @@ fn usage_cells(usage: Usage) -> List<Text> {
   [size_text(usage.used), size_text(usage.left), if usage.is_overrun { "overrun" } else { "" }]
 }
 
+fn box_cells(box: BoxUsage) -> List<Text> {
+  [size_text(box.used), box.left.map(left => size_text(left)) else "?"]
+}
+
 // Regions with no known border between them have a row of their own, for the room that they share.
 fn shared_row(usage: Usage, digits: Int) -> List<Text> {
   Span { start, end, is_gap } = usage.area.span
@@ -62,8 +67,8 @@ fn shared_row(usage: Usage, digits: Int) -> List<Text> {
   region_cells(region, digits) + usage_cells(usage)
 }
 
-// `usages` are those of this stack, if there's a build.
-fn stack_text(stack: Stack, usages: [Usage]?, digits: Int) -> Text {
+// `usages` and `breakdowns` are those of this stack. There are no usages without a build.
+fn stack_text(stack: Stack, usages: [Usage]?, breakdowns: [Breakdown], digits: Int) -> Text {
   var titles: List<Text> = ["  region", "first ", "last ", "size "]
   if usages is not none { titles += ["used", "left"] }
   var rows = stack.regions.map(region => region_cells(region, digits))
@@ -72,6 +77,13 @@ fn stack_text(stack: Stack, usages: [Usage]?, digits: Int) -> Text {
       rows[usage.area.position].append(usage_cells(usage))
     } else {
       rows.push(shared_row(usage, digits))
+    }
+  }
+
+  for Breakdown { shared, boxes } in breakdowns {
+    for member, box in boxes {
+      if shared.area.regions[member].is_gap { continue }
+      rows[shared.area.position_of(member, stack)].append(box_cells(box))
     }
   }
 
@@ -183,6 +195,7 @@ pub fn render(
   comparison: Comparison?,
   explains: Bool,
   room: Room = Room {},
+  breakdowns: [Breakdown] = [],
 ) -> Text {
   // The report ends with the verdicts.
   claim result.ends_with(
@@ -196,7 +209,8 @@ pub fn render(
 
   for index, stack in map.stacks {
     usages = comparison.map(found => found.usages.filter(usage => usage.area.stack == index))
-    paragraphs.push(stack_text(stack, usages, map.address_digits))
+    by_box = breakdowns.filter(breakdown => breakdown.shared.area.stack == index)
+    paragraphs.push(stack_text(stack, usages, by_box, map.address_digits))
   }
 
   var notes = map.notes.map(note => "note: line {note.row + 1}: {note.message}\n").join("")
