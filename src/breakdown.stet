@@ -1,7 +1,10 @@
 // Breaks the figures of a shared row down by box.
 import ./avoidance { Placings }
 import ./comparison { Comparison, Naming, Usage }
-import ./fit { Placement }
+import ./fit {
+  Placement, Span, are_apart, count_never_falls, count_past_section, covered_count,
+  order_is_not_counted,
+}
 import ./leeway { Ends }
 import ./memory_map { MemoryMap }
 import ./obstacles { find_obstacles }
@@ -16,6 +19,12 @@ pub data Breakdown { shared: Usage, boxes: List<BoxUsage> }
 // The bytes that are held to each box of an area, and its sections that are held to none of them.
 data Tally { used: List<i128>, strays: List<Section> }
 
+spec fn none_runs_past(sections: [Section], span: Span) -> Bool {
+  every section in sections {
+    if span.has(section.start) { section.end <= span.end }
+  }
+}
+
 // `index` is that of the area.
 fn tally(
   shared: Usage,
@@ -24,16 +33,31 @@ fn tally(
   naming: Naming,
   map: MemoryMap,
 ) -> Tally {
+  spec span = shared.area.span
+  proved require are_apart(placement.sections) and none_runs_past(placement.sections, span)
+  claim result.used.size == shared.area.regions.size
+  claim result.used.sum() <= covered_count(placement.sections, span.start, span.end)
+
   var used = List.filled(shared.area.regions.size, i128(0)), strays = List<Section>()
-  for section in placement.sections {
+  spec var reached: Int = span.start
+  for done, section in placement.sections {
+    invariant span.start <= reached <= span.end
+      and used.sum() <= covered_count(placement.sections, span.start, reached)
+    invariant every later in placement.sections[done..] {
+      if span.has(later.start) { reached <= later.start }
+    }
+
     if not shared.area.span.has(section.start) { continue }
     if naming.holder_in(index, section, map) is some(member) {
+      proof count_past_section(placement.sections, done, span.start, reached, section.end)
+      spec reached = section.end
       used[member] += section.end - section.start
     } else {
       strays.push(section)
     }
   }
 
+  proof count_never_falls(placement.sections, span.start, reached, span.end)
   Tally { used, strays }
 }
 
@@ -46,8 +70,35 @@ fn room_left(shared: Usage, member: Size, found: Tally, placings: Placings) -> i
   size - found.used[member]
 }
 
+fn boxes_of(shared: Usage, found: Tally, placings: Placings) -> List<BoxUsage> {
+  claim result.map(box => box.used) == found.used
+
+  List.filled_by(found.used.size, member => BoxUsage {
+    used: found.used[member],
+    left: room_left(shared, member, found, placings),
+  })
+}
+
+// What `compare` claims of a build that has no problem.
+spec fn is_in_order(given: Comparison) -> Bool {
+  are_apart(given.build.sections) and every usage in given.usages {
+    usage.used == covered_count(given.build.sections, usage.area.span.start, usage.area.span.end)
+      and none_runs_past(given.build.sections, usage.area.span)
+  }
+}
+
 // There are none if the diagram or the build has a problem.
 pub fn find_breakdowns(map: MemoryMap, given: Comparison) -> List<Breakdown> {
+  spec has_passed = map.contradictions.is_empty() and given.problems.is_empty()
+  proved require if has_passed { is_in_order(given) }
+  claim result.map(breakdown => breakdown.shared)
+    == if has_passed { given.usages.filter(usage => usage.area.regions.size != 1) } else { [] }
+
+  // The boxes never use more than their shared row does.
+  claim every breakdown in result {
+    breakdown.boxes.sum(box => box.used) <= breakdown.shared.used
+  }
+
   if not map.contradictions.is_empty() or not given.problems.is_empty() { return [] }
   naming = Naming(map)
   placement = Placement(given.build.sections)
@@ -56,14 +107,13 @@ pub fn find_breakdowns(map: MemoryMap, given: Comparison) -> List<Breakdown> {
 
   var breakdowns = List<Breakdown>()
   for index, shared in given.usages {
-    if shared.area.regions.size == 1 { continue }
-    found = tally(shared, index, placement, naming, map)
-    boxes = List.filled_by(found.used.size, member => BoxUsage {
-      used: found.used[member],
-      left: room_left(shared, member, found, placings),
-    })
+    invariant every done in breakdowns { done.boxes.sum(box => box.used) <= done.shared.used }
 
-    breakdowns.push(Breakdown { shared, boxes })
+    if shared.area.regions.size == 1 { continue }
+    spec span = shared.area.span
+    proof order_is_not_counted(placement.sections, given.build.sections, span.start, span.end)
+    found = tally(shared, index, placement, naming, map)
+    breakdowns.push(Breakdown { shared, boxes: boxes_of(shared, found, placings) })
   }
 
   breakdowns

@@ -117,6 +117,27 @@ proof fn count_over_section(sections: [Section], index: Int, start: Int, from: I
   if from < to { count_over_section(sections, index, start, from, to - 1) }
 }
 
+pub proof fn count_never_falls(sections: [Section], start: Int, from: Int, to: Int) {
+  require from <= to
+  claim covered_count(sections, start, from) <= covered_count(sections, start, to)
+  decreases to - from
+
+  if from < to { count_never_falls(sections, start, from, to - 1) }
+}
+
+// A section that's between `from` and `to` adds at least its size to the count.
+pub proof fn count_past_section(sections: [Section], index: Int, start: Int, from: Int, to: Int) {
+  require 0 <= index < sections.size and start <= from
+  require from <= sections[index].start and sections[index].end <= to
+  claim covered_count(sections, start, to)
+    >= covered_count(sections, start, from) + sections[index].end - sections[index].start
+
+  section = sections[index]
+  count_never_falls(sections, start, from, section.start)
+  count_over_section(sections, index, start, section.start, section.end)
+  count_never_falls(sections, start, section.end, to)
+}
+
 pub proof fn order_is_not_counted(one: [Section], other: [Section], start: Int, end: Int) {
   require is_permutation(one, other)
   claim covered_count(one, start, end) == covered_count(other, start, end)
