@@ -3,8 +3,9 @@
 // Each border starts as low as it can be, and rises only as far as it must. A gap that a section
 // hits can't go below it, so it has to start after it or else be empty. No choice is ever undone.
 import ./amounts { address_space }
+import ./fit { are_ascending }
 import ./leeway { Ends, Limits, allows }
-import ./obstacles { Obstacle, misses, misses_all }
+import ./obstacles { Obstacle, misses, misses_all, shares_no_byte }
 import ./sections { Section }
 import ./solver { Fact, all_hold }
 
@@ -329,6 +330,11 @@ pub fn find_hits(
 // The placings of the borders that keep a build's sections clear of the obstacles.
 pub type Placings { search: Search, limits: Limits }
 
+pub spec fn Placings.has(self, layout: [i128]) -> Bool {
+  allows(@limits, @search.facts, layout)
+    and every section in @search.accepted { misses_all(section, @search.obstacles, layout) }
+}
+
 // There has to be such a placing. The sections are in order of address.
 pub fn Placings.new(
   limits: Limits,
@@ -336,6 +342,13 @@ pub fn Placings.new(
   obstacles: [Obstacle],
   sections: [Section],
 ) -> Placings {
+  claim every layout: [i128] {
+    if allows(limits, facts, layout)
+        and every section in sections { misses_all(section, obstacles, layout) } {
+      result.has(layout)
+    }
+  }
+
   var search = Search(limits.lowest.size, facts, obstacles), raised = copy limits
   for section in sections { search.accept(section) }
   for obstacle in obstacles {
@@ -348,11 +361,27 @@ pub fn Placings.new(
   Placings { search, limits: raised }
 }
 
-// Whether some placing gives a box a byte of one of these sections, which are in order of address.
-// The box mustn't be one that can be empty.
+// Whether some placing gives a box a byte of one of these sections. The box mustn't be one that can
+// be empty.
 pub fn Placings.may_share(self, box: Ends, sections: [Section]) -> Bool {
+  proved require are_ascending(sections)
+  claim every layout: [i128] {
+    if not result and @has(layout) {
+      every section in sections { shares_no_byte(section, box.low, box.high, layout) }
+    }
+  }
+
   var raised = copy @limits
-  for section in sections {
+  for done, section in sections {
+    // No placing is lost in which the box has a byte of some section.
+    invariant every layout: [i128] {
+      every at in 0..sections.size {
+        if @has(layout) and not shares_no_byte(sections[at], box.low, box.high, layout) {
+          at >= done and allows(raised, @search.facts, layout)
+        }
+      }
+    }
+
     if section.end <= raised.lowest[box.low] { continue }
 
     // The box rises just far enough to reach the section, but a gap below it may push it past.

@@ -2,12 +2,12 @@
 import ./avoidance { Placings }
 import ./comparison { Comparison, Naming, Usage }
 import ./fit {
-  Placement, Span, are_apart, count_never_falls, count_past_section, covered_count,
+  Placement, Span, are_apart, are_ascending, count_never_falls, count_past_section, covered_count,
   order_is_not_counted,
 }
 import ./leeway { Ends }
 import ./memory_map { MemoryMap }
-import ./obstacles { find_obstacles }
+import ./obstacles { find_obstacles, shares_no_byte }
 import ./sections { Section }
 
 // `used` counts just what's held to the box. `left` is none if it isn't known.
@@ -37,6 +37,12 @@ fn tally(
   proved require are_apart(placement.sections) and none_runs_past(placement.sections, span)
   claim result.used.size == shared.area.regions.size
   claim result.used.sum() <= covered_count(placement.sections, span.start, span.end)
+  claim are_ascending(result.strays)
+  claim every section in placement.sections {
+    if span.has(section.start) and naming.holder_in(index, section, map) is none {
+      result.strays.has(section)
+    }
+  }
 
   var used = List.filled(shared.area.regions.size, i128(0)), strays = List<Section>()
   spec var reached: Int = span.start
@@ -63,6 +69,20 @@ fn tally(
 
 // If a stray may be in a box, its size less what's held to it could be more than is free.
 fn room_left(shared: Usage, member: Size, found: Tally, placings: Placings) -> i128? {
+  proved require are_ascending(found.strays)
+  claim if result is some(left) {
+    shared.area.regions[member].size?.value == found.used[member] + left
+  }
+
+  // Room is never shown in a box that may have a byte of a stray.
+  claim every layout: [i128] {
+    if result is some(left) and found.used[member] + left > 0 and placings.has(layout) {
+      every stray in found.strays {
+        shares_no_byte(stray, shared.area.points[member], shared.area.points[member + 1], layout)
+      }
+    }
+  }
+
   region = shared.area.regions[member]
   size = try region.size?.value
   box = Ends { low: shared.area.points[member], high: shared.area.points[member + 1] }
@@ -71,7 +91,9 @@ fn room_left(shared: Usage, member: Size, found: Tally, placings: Placings) -> i
 }
 
 fn boxes_of(shared: Usage, found: Tally, placings: Placings) -> List<BoxUsage> {
+  proved require are_ascending(found.strays)
   claim result.map(box => box.used) == found.used
+  claim every member, box in result { box.left == room_left(shared, member, found, placings) }
 
   List.filled_by(found.used.size, member => BoxUsage {
     used: found.used[member],

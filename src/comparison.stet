@@ -417,6 +417,13 @@ pub fn compare(map: MemoryMap, build: Build) -> Comparison {
       and every section in build.sections { is_unobstructed(section, map.stacks, result.layout) }
   }
 
+  claim every layout: [i128] {
+    if result.problems.is_empty() {
+      allows(result.limits, map.kept, layout)
+        == holds_all(build.sections, all_places, all_homes, map, layout)
+    }
+  }
+
   areas = find_areas(map)
   spans = areas.map(area => area.span)
   placement = Placement(build.sections)

@@ -50,11 +50,15 @@ pub fn misfit(section: Section, spans: [Span]) -> Misfit? {
   if tightest is none { :outside } else { none }
 }
 
+pub spec fn are_ascending(sections: [Section]) -> Bool {
+  every i in 0..sections.size {
+    every j in 0..i { sections[j].start <= sections[i].start }
+  }
+}
+
 // Sections in order of their first bytes.
 pub type Placement { pub readonly sections: List<Section> }
-  claim every i in 0..@sections.size {
-    every j in 0..i { @sections[j].start <= @sections[i].start }
-  }
+  claim are_ascending(@sections)
 
 pub fn Placement.new(sections: [Section]) -> Placement {
   claim is_permutation(result.sections, sections)

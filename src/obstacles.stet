@@ -11,7 +11,7 @@ pub data Obstacle { name: Text, part: Part }
 
 spec fn position(layout: [i128], point: Int) -> Int { layout.get(point) else 0 }
 
-spec fn shares_no_byte(section: Section, low: Int, high: Int, layout: [i128]) -> Bool {
+pub spec fn shares_no_byte(section: Section, low: Int, high: Int, layout: [i128]) -> Bool {
   min(section.end, position(layout, high)) <= max(section.start, position(layout, low))
 }
 
