@@ -66,3 +66,22 @@ echo 'last 0x08C35000 0x300000' | cat sections - > crowding
 "$PROGRAM" adrift crowding > out && exit 1
 grep -q '^misplaced: last .* has to reach a gap, which is drawn as gap$' out
 grep -q '^The build has 1 problem\.$' out
+
+# Every other box has a size, and floats between two that have none.
+awk 'BEGIN {
+  print "+-----------+ 0x08000000"
+  for (box = 0; box < 2000; box++) {
+    printf "| .R%-4d %2s |\n", box, box % 2 ? "8K" : ""
+    printf "+-----------+%s\n", box < 1999 ? "" : " 0x08FA0000"
+  }
+}' > floating
+head -n 100000 named > held
+"$PROGRAM" floating held --by-box > out
+grep -q '^  \.R0 .* 6 KiB  *?$' out
+test "$(grep -c ' 8 KiB  *6 KiB  *2 KiB$' out)" = 781
+grep -q '^  \.R1999 .* 8 KiB  *0 B  *8 KiB$' out
+
+# Sections that no box names could be in any of those but the last.
+"$PROGRAM" floating sections --by-box > out
+test "$(grep -c ' 8 KiB  *0 B  *?$' out)" = 999
+grep -q '^  \.R1999 .* 8 KiB  *0 B  *8 KiB$' out
