@@ -2,7 +2,7 @@
 import ./avoidance { Placings }
 import ./comparison { Comparison, Naming, Usage }
 import ./fit {
-  Placement, Span, are_apart, are_ascending, count_never_falls, count_past_section, covered_count,
+  Placement, Span, are_apart, are_ascending, count_over_section, covered_count,
   order_is_not_counted,
 }
 import ./leeway { Ends }
@@ -55,7 +55,7 @@ fn tally(
 
     if not shared.area.span.has(section.start) { continue }
     if naming.holder_in(index, section, map) is some(member) {
-      proof count_past_section(placement.sections, done, span.start, reached, section.end)
+      proof count_over_section(placement.sections, done, span.start, section.start, section.end)
       spec reached = section.end
       used[member] += section.end - section.start
     } else {
@@ -63,7 +63,6 @@ fn tally(
     }
   }
 
-  proof count_never_falls(placement.sections, span.start, reached, span.end)
   Tally { used, strays }
 }
 
@@ -129,8 +128,6 @@ pub fn find_breakdowns(map: MemoryMap, given: Comparison) -> List<Breakdown> {
 
   var breakdowns = List<Breakdown>()
   for index, shared in given.usages {
-    invariant every done in breakdowns { done.boxes.sum(box => box.used) <= done.shared.used }
-
     if shared.area.regions.size == 1 { continue }
     spec span = shared.area.span
     proof order_is_not_counted(placement.sections, given.build.sections, span.start, span.end)

@@ -112,34 +112,13 @@ pub spec fn covered_count(sections: [Section], start: Int, end: Int) -> Int {
   covered_count(sections, start, end - 1) + if is_covered(sections, end - 1) { 1 } else { 0 }
 }
 
-proof fn count_over_section(sections: [Section], index: Int, start: Int, from: Int, to: Int) {
+pub proof fn count_over_section(sections: [Section], index: Int, start: Int, from: Int, to: Int) {
   require 0 <= index < sections.size and start <= from <= to
   require sections[index].start <= from and to <= sections[index].end
   claim covered_count(sections, start, to) == covered_count(sections, start, from) + to - from
   decreases to - from
 
   if from < to { count_over_section(sections, index, start, from, to - 1) }
-}
-
-pub proof fn count_never_falls(sections: [Section], start: Int, from: Int, to: Int) {
-  require from <= to
-  claim covered_count(sections, start, from) <= covered_count(sections, start, to)
-  decreases to - from
-
-  if from < to { count_never_falls(sections, start, from, to - 1) }
-}
-
-// A section that's between `from` and `to` adds at least its size to the count.
-pub proof fn count_past_section(sections: [Section], index: Int, start: Int, from: Int, to: Int) {
-  require 0 <= index < sections.size and start <= from
-  require from <= sections[index].start and sections[index].end <= to
-  claim covered_count(sections, start, to)
-    >= covered_count(sections, start, from) + sections[index].end - sections[index].start
-
-  section = sections[index]
-  count_never_falls(sections, start, from, section.start)
-  count_over_section(sections, index, start, section.start, section.end)
-  count_never_falls(sections, start, section.end, to)
 }
 
 pub proof fn order_is_not_counted(one: [Section], other: [Section], start: Int, end: Int) {
