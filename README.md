@@ -95,6 +95,28 @@ fails even if RAM has no known end. Any section fails if it crosses a known bord
 have to be able to miss all the sections at once, so sections that leave only 3 KiB for `gap min 4K`
 fail.
 
+## Used and left, box by box
+Boxes that are checked as one share a row for `used` and `left`. `--by-box` fills in their own rows
+too:
+
+    out/memmap examples/ram.txt examples/ram_sections.txt --by-box
+
+      region                             first          last     size       used      left
+      Stack                                  ?   0x2000_7FFF*       ?        0 B         ?
+      Heap                                   ?             ?    8 KiB        0 B     8 KiB
+      .bss                                   ?             ?        ?   20,000 B         ?
+      .data                        0x2000_0000             ?        ?      128 B         ?
+      .data + .bss + Heap + Stack  0x2000_0000   0x2000_7FFF*  32 KiB*  20,128 B  12,640 B
+
+- **`used`** is the total size of the sections and load images that are held to the box.
+- **`left`** is the box's size less that. It's `?` if the size isn't known, or if a section that
+  isn't held to the box may be in it. Naming that section in the box where it belongs settles this.
+- Gaps, and boxes past their tower's known borders, stay blank.
+- It needs SECTIONS, and always shows the build as given. With a contradiction, or any problem but
+  a `tight` request, it changes nothing.
+- With 100,000 sections in 2,000 boxes it takes under a second. It can take minutes if hundreds of
+  tiny boxes, each between two gaps, fit in the padding of thousands of sections that aren't held.
+
 ## Room to grow
 A region's `left` may be more than a section can use, since other boxes need some of it. `--room`
 gives the true figure for each section, and `--spare NAME=SIZE` fails a build in which that section
@@ -168,6 +190,15 @@ Proved of a build:
 - The bytes used in a stretch between known borders are exactly those that some section covers, each
   counted once. The room left is its size, less those and its gaps of known size.
 
+Of `--by-box`, where finding the sections that are held to a box, and its `used`, is only tested:
+- It's proved that the boxes' `used` figures never add up to more than their shared row's, and that
+  there are no figures beside a contradiction or a problem other than a tight request.
+- A figure under `left` is proved to be the box's size less `used`. If a section of the shared row
+  is held to none of its boxes, it's proved that a box with a figure has none of that section's
+  bytes, in any placing that the search is given. That it's given all that suit the build, and that
+  `?` is shown only where it has to be, are only tested.
+- That it only fills blank cells, and changes no other figure or message, is only tested.
+
 Of growing, where which sections are pushed, and which one a request names, are only tested:
 - It's proved that with one byte more than a figure the build fails, and that the row is given its
   first problem. A request is proved to be refused only if some growth up to its size fails, beside
@@ -180,9 +211,9 @@ Of growing, where which sections are pushed, and which one a request names, are 
 
 Proved of the command: once its inputs are read, it exits with 0 if there's no contradiction and no
 problem, and with 1 if there is, unless it exits with 3. A tight request counts as a problem, and
-neither `--room` nor `--spare` takes one away. The report ends with verdicts that begin "The diagram
-adds up" just when there's no contradiction, and "The build fits" just when there's no problem. That
-the report is what's printed is only tested.
+none of `--room`, `--spare` and `--by-box` takes one away. The report ends with verdicts that begin
+"The diagram adds up" just when there's no contradiction, and "The build fits" just when there's no
+problem. That the report is what's printed is only tested.
 
 Only tested: reading the drawing and the list, including which boxes are gaps and which words mark a
 limit, an offset or a last byte. So are following a view's lines, the direction, which number a
