@@ -147,77 +147,74 @@ adds these to the report, and exits with 1:
   share a name, and are pushed through dozens of boxes that have that name too.
 
 ## What's proved, and what's tested
-The proofs start from what was read: the towers, their numbers, views and directions, and the list's
-ranges. They stop at the numbers and verdicts that are handed to the report. They say nothing about
-a run that panics.
+The proofs cover the arithmetic between reading the inputs and printing the report. A misread
+drawing can still give a wrong answer, so check a new one with `--explain`, and see that each view
+is headed "The view of". These are only tested:
+- **Reading** the drawing, the list and the requests. That includes which numbers are used, which
+  boxes are gaps, which towers are views, and which way each tower runs.
+- **Matching:** which boxes name a section, which it's held to, which sections a growing one pushes,
+  and which one a request names.
+- **Reporting:** the printed tables, stars and messages, and which number a contradiction blames.
+- **That the program never panics.** A rule marked *checked* is verified on every run, by a check
+  that's itself proved, and the program stops if it fails. The other rules may rest on those checks.
 
-Proved of a diagram, where src/meaning.stet says what it means for one to be true:
+The rest of this section is proved, except where it says otherwise.
+
+**The diagram.** src/meaning.stet says what it means for one to be true.
 - Each address is taken for a first or a last byte by the rules above and in NOTES.md, and a last
-  byte is one below its border. That's the only use of where a number is drawn within a box, and no
-  size comes from a box's height.
-- The facts that the solver is given say just what the diagram does: boxes follow each other, a view
-  has the same bytes as its parent, and every address and size holds.
-- Every address and size in the tables is the same wherever the kept facts let the borders be. With
-  no contradiction, those are all the facts. That every such number is found is only tested.
+  byte is one below its border. No size comes from a box's height.
+- Every address and size that's worked out is forced by the numbers that were read, leaving out any
+  that a contradiction blames. That every forced number is found is only tested.
 - With no contradiction, a view's parts and gaps add up to the boxes that it enlarges, wherever
-  their sizes are all shown.
+  their sizes are all known.
+- There's no contradiction just when all that the diagram says can be true at once (*checked*).
+- Each contradiction is real, and leaves out one number that can't hold beside those that are kept.
+  No other number is left out (*checked*).
+- Changing that number by the contradiction's amount lets it hold beside the kept ones. No smaller
+  change does, as the numbers that it cites show (*checked*).
 
-Checked on every run, by checks that are themselves proved. A failed check stops the program, and
-that none fails is only tested. The proofs above rest on these.
-- There's no contradiction just when all that the diagram says can be true at once.
-- The facts behind each contradiction can't all hold. Each contradiction sets one fact aside, which
-  can't hold beside the kept ones, and no other fact is dropped.
-- Changing that fact by the contradiction's amount lets it hold beside all the kept ones. No smaller
-  change does, as the facts that it cites show. That the report gets this amount and those lines is
-  only tested.
-- Borders that are taken to move together really do.
-
-Proved of a build:
-- If it has no problem, each section is between two known borders of a tower, crosses no known
-  border, shares no byte with another, and has none in a gap whose borders are known.
-- It has no problem exactly when those tests pass, it passes the test of names, no stretch between
-  known borders has less than no room left, and one placing of the borders keeps every kept number,
-  every held section in its boxes and every section out of every gap. That the search's own placing
-  does so is checked on every run, and that this check never stops the program is only tested. The
-  test of names, which matches sections to boxes, and the choice of which are held, are only tested.
-- A section that's refused for a gap or for a tower's only known border can't miss them all, given
-  the held sections and those accepted before it. That's proved of the search. Which gap it names,
-  and what it's given when the build has other problems, is only tested.
-- Given the sections accepted before it, a held section that's refused can't start in its boxes, or
-  overruns one by at least the amount found. That the amount is the largest that's true is only
-  tested.
+**The build.**
+- If it passes, each section is between two known borders of a tower, crosses no known border, and
+  shares no byte with another.
+- If it passes, the unknown borders can be placed so that every kept number holds, every held
+  section is in its boxes and no section is in a gap (*checked*). A section that isn't held may lie
+  in any box but a gap, so it can take the room of a `Heap 8K` and still pass.
+- It fails only if it breaks one of those two rules, a region has less than no room left, or a
+  section doesn't suit the boxes that name it. The last of those is only tested.
 - Each overlap that's found is real.
-- The bytes used in a stretch between known borders are exactly those that some section covers, each
-  counted once. The room left is its size, less those and its gaps of known size.
+- A section that's refused for reaching a gap, or for crossing a tower's only known border, can't
+  miss them all, given the held sections and those accepted before it. Which gap is named, and
+  which sections are counted when the build has other problems too, is only tested.
+- A held section that's refused can't start in its boxes, or overruns one by at least the amount
+  found, given the sections accepted before it. That no larger amount is true is only tested.
+- Between two known borders, `used` is the bytes that sections cover, each counted once. `left` is
+  the size, less `used` and that tower's gaps of known size. So a `gap min 4K`, or a gap in a view
+  of the region, still counts as room.
 
-Of `--by-box`, where finding the sections that are held to a box, and its `used`, is only tested:
-- It's proved that the boxes' `used` figures never add up to more than their shared row's, and that
-  there are no figures beside a contradiction or a problem other than a tight request.
-- A figure under `left` is proved to be the box's size less `used`. If a section of the shared row
-  is held to none of its boxes, it's proved that a box with a figure has none of that section's
-  bytes, in any placing that the search is given. That it's given all that suit the build, and that
-  `?` is shown only where it has to be, are only tested.
+**`--by-box`.**
+- The boxes' `used` figures never add up to more than their shared row's. That each is right is
+  only tested.
+- A figure under `left` is the box's size less `used`.
+- There are no figures beside a contradiction, or any problem but a `tight` request.
+- A box has no figure under `left` if a section that's held to none of the row's boxes may be in it.
+  That's proved for the placings of the borders that are considered. That those are all that suit
+  the build, and that `?` is shown only where it has to be, are only tested.
 - That it only fills blank cells, and changes no other figure or message, is only tested.
 
-Of growing, where which sections are pushed, and which one a request names, are only tested:
-- It's proved that with one byte more than a figure the build fails, and that the row is given its
-  first problem. A request is proved to be refused only if some growth up to its size fails, beside
-  the requests accepted before it.
-- That the build passes at each figure, and with all the accepted requests grown at once, is checked
-  on every run. That this check never stops the program is only tested.
-- That it passes with every smaller growth too is only tested, against a model that adds one byte at
-  a time. One part is proved: the unknown borders can be placed at each growth that the search
-  skips, given the limits that it takes from the held sections and the gaps.
+**`--room` and `--spare`.**
+- The build passes at each figure, and with all the accepted requests grown at once (*checked*).
+  That it passes with every smaller growth too is only tested.
+- With one byte more than a figure the build fails, and the row has its first problem.
+- A request is refused only if some growth up to its size fails, beside those accepted before it.
 
-Proved of the command: once its inputs are read, it exits with 0 if there's no contradiction and no
-problem, and with 1 if there is, unless it exits with 3. A tight request counts as a problem, and
-none of `--room`, `--spare` and `--by-box` takes one away. The report ends with verdicts that begin
-"The diagram adds up" just when there's no contradiction, and "The build fits" just when there's no
-problem. That the report is what's printed is only tested.
+**The verdict.**
+- Unless it refuses its input (2) or can't write its report (3), the command exits with 0 if there's
+  no contradiction and no problem, and with 1 if there is. A `tight` request counts as a problem,
+  and none of `--room`, `--spare` and `--by-box` takes one away.
+- The report ends with verdicts that begin "The diagram adds up" just when there's no contradiction,
+  and "The build fits" just when there's no problem.
 
-Only tested: reading the drawing and the list, including which boxes are gaps and which words mark a
-limit, an offset or a last byte. So are following a view's lines, the direction, which number a
-contradiction blames, and the report's tables, stars and messages. Tests draw generated families of
-towers, with views on either side, views of several boxes, views of views, gaps and unknown ends.
-They compare the printed tables, and the verdicts on generated builds, with a separate model. Others
-compare the solver, the held sections and the gaps with trying every small layout.
+**The tests** draw generated families of towers, with views on either side, views of several boxes,
+views of views, gaps and unknown ends. They compare the printed tables, and the verdicts on generated
+builds, with a separate model, which grows a section one byte at a time. Others compare the
+arithmetic, the held sections and the gaps with trying every small layout.
