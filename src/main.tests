@@ -1153,6 +1153,30 @@ test "--by-box changes nothing beside a contradiction" with scenarios {
   })
 }
 
+test "a plain row beside a tool's output is refused" with scenarios {
+  drawing = "0x0801_0000 +-------+\n            | Flash |\n0x0800_0000 +-------+\n"
+  after_objdump = """
+
+    fw.elf:     file format elf32-littlearm
+
+    Sections:
+    Idx Name          Size      VMA       LMA       File off  Algn
+      0 .text         00000400  08000000  08000000  00010000  2**2
+                      CONTENTS, ALLOC, LOAD, READONLY, CODE
+    .settings 0x0800F000 0x2000
+    """
+  before_size = """
+    .settings 0x0800F000 0x2000
+    fw.elf  :
+    section   size        addr
+    .text     1024   134217728
+    Total     1024
+    """
+  (list, line) = each((after_objdump, 8), (before_size, 1))
+  stderr = "memmap: standard input:{line}: a plain row can't be mixed with a tool's output\n"
+  expect_run(drawing, list, CommandResult { exit_code: 2, stderr })
+}
+
 const damage: List<Text> = [
   " ",
   "+",
