@@ -30,6 +30,7 @@
 13. `--by-box` only fills cells that are blank without it. It never changes the exit code, another
     figure or a message.
 14. The `used` figures of the boxes never add up to more than that of their shared row.
+15. Every section that I list is checked, or the list is refused, unless it takes no memory.
 
 ## Other rules
 - The direction comes from the first of these that settles it: the tower's addresses, words like
@@ -114,6 +115,10 @@
   at once. Its overrun names the one that has to end first.
 - Sections that overlap are a problem, even if they're overlays. Empty sections are ignored, and a
   list with no sections, or only empty ones, is refused.
+- Beside a tool's output, a mistyped plain row is refused too. That's a line that isn't indented, has
+  no word that ends in a colon, and has a number as its second word or a `0x` number anywhere.
+- A table of `size -A` ends at its `Total`, or at a blank line if it has none. Any row inside it has
+  the size before the address.
 - A parent's room includes the gaps in its view. Regions that are checked as one share their room,
   less their gaps of known size.
 - A section's end, for what follows it, is one past its last byte. One that follows several keeps

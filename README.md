@@ -82,7 +82,8 @@ that it can't read. `--explain` lists how each number was read, and `--direction
 Each line has a name, a start, a size and perhaps a load address, as in examples/sections.txt. The
 output of `objdump -h` or `size -A` works too, and `-` is standard input, so a build can end with
 `objdump -h firmware.elf | memmap map.txt -`. Prefer objdump, since only it shows the copy of .data
-that's stored in flash.
+that's stored in flash. Either tool may list several files, but a plain row that's added to
+objdump's output, or outside a table of `size -A`, is refused.
 
 A box names a section if it has the same name, in any case, or lists it as in `.text + .rodata`.
 Regions with no known border between them are checked as one. If just one of them names a section

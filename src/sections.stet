@@ -33,10 +33,12 @@ fn parse_number(word: Str, row: Int) -> Amount {
     else fail unreadable_at(row, "{word} isn't a 64-bit number in decimal, or in hex with 0x")
 }
 
+fn plain_words(line: Str) -> List<Str> { line.cut('#').0.words().list() }
+
 fn read_plain(lines: [Str]) -> List<Entry> {
   var entries = List<Entry>()
   for row, line in lines {
-    words = line.cut('#').0.words().list()
+    words = plain_words(line)
     if words.is_empty() { continue }
     if words.size != 3 and words.size != 4 {
       fail unreadable_at(row, "expected a name, a start, a size and perhaps a load address")
@@ -54,6 +56,26 @@ fn read_plain(lines: [Str]) -> List<Entry> {
   entries
 }
 
+fn is_numeric(word: Str) -> Bool { word[0].is_digit() or to_number(word) is not none }
+
+// Whether a line among a tool's output is meant as a plain row, even a mistyped one.
+fn is_plain_row(line: Str) -> Bool {
+  words = plain_words(line)
+  if words.size < 2 { return false }
+  if words.size is 3 | 4 and words[1..].all(word => is_numeric(word)) { return true }
+
+  // The tools have numbers in these lines too, such as the headers that objdump -x adds.
+  is_from_tool = line[0].is_space()
+    or words.any(word => word.ends_with(":"))
+    or words is ["start", "address", _]
+    or (words.size >= 7 and is_numeric(words[0]))
+  not is_from_tool and (is_numeric(words[1]) or words.any(word => word.starts_with("0x")))
+}
+
+fn mixed_at(row: Int) -> Unreadable {
+  unreadable_at(row, "a plain row can't be mixed with a tool's output")
+}
+
 // `size -A` doesn't say which sections take no memory, so they have to be known by name.
 fn takes_no_memory(name: Str, start: Amount) -> Bool {
   is_for_tools = [
@@ -64,13 +86,28 @@ fn takes_no_memory(name: Str, start: Amount) -> Bool {
 
 fn is_size_heading(line: Str) -> Bool { line.words().list() is ["section", "size", "addr"] }
 
+fn is_total(line: Str) -> Bool { line.words().list() is ["Total", _] }
+
+// How many of the lines after a heading are its rows. They end at the total, or at a blank line if
+// that's missing.
+fn row_count(lines: [Str]) -> Size {
+  own = lines[..(lines.find_where(line => is_size_heading(line)) else lines.size)]
+  own.find_where(line => is_total(line)) else own.find_where(line => line.is_blank()) else own.size
+}
+
 fn read_size_table(lines: [Str]) -> List<Entry> {
-  var entries = List<Entry>()
+  var entries = List<Entry>(), table_end = 0
   for row, line in lines {
-    if line.is_blank() or line.trim_end().ends_with(":") or is_size_heading(line) { continue }
+    if is_size_heading(line) {
+      table_end = row + 1 + row_count(lines[row + 1..])
+      continue
+    }
+
+    is_title = line.trim_end().ends_with(":") and not is_plain_row(line)
+    if line.is_blank() or is_title or is_total(line) { continue }
+    if row >= table_end and is_plain_row(line) { fail mixed_at(row) }
     match line.words().list() {
-      ["Total", _] => {}
-      [name, size, address] => {
+      [name, size, address] if row < table_end => {
         start = parse_number(address, row)
         if takes_no_memory(name, start) { continue }
         entries.push(Entry { row, name, start, size: parse_number(size, row) })
@@ -87,6 +124,7 @@ fn is_objdump_heading(line: Str) -> Bool {
 }
 
 fn read_objdump(lines: [Str]) -> List<Entry> {
+  if lines.find_where(line => is_plain_row(line)) is some(row) { fail mixed_at(row) }
   var entries = List<Entry>()
   for row, line in lines {
     words = line.words().list()
