@@ -1177,6 +1177,40 @@ test "a plain row beside a tool's output is refused" with scenarios {
   expect_run(drawing, list, CommandResult { exit_code: 2, stderr })
 }
 
+test "a view's lines may be arrows" with scenarios {
+  drawing = `
+    0x1_0000 +-----------+ ------> +----------+
+             |           |         | App 60K  |
+             | Flash 64K |         +----------+
+             |           |         | Boot 8K  |
+    0x0_0000 +-----------+ <=====> +----------+
+    `
+  expected = """
+    The tower at line 1 runs upward, by its addresses.
+      region   first     last     size     used    left
+      Flash   0x0000   0xFFFF*  64 KiB   12 KiB  52 KiB
+
+    The view of Flash at line 1 runs upward, like the tower that it's linked to.
+      region   first     last     size    used    left
+      App     0x1000*  0xFFFF*  60 KiB   8 KiB  52 KiB
+      Boot    0x0000*  0x0FFF*   4 KiB*  4 KiB     0 B  overrun
+
+    * deduced
+
+    contradiction: line 4: Boot is 8 KiB, which is 4 KiB too large, given that
+        line 1: Flash and its view end together
+        line 2: App is 60 KiB
+        line 3: Flash is 64 KiB
+        line 5: Flash and its view start together
+    overrun: Boot at 0x0000 to 0x2FFF runs 8 KiB past the end of Boot
+
+    The diagram has 1 contradiction. The tables leave out the number that each begins with.
+    The build has 1 problem.
+
+    """
+  expect_run(drawing, "Boot 0 0x3000", CommandResult { exit_code: 1, stdout: expected })
+}
+
 const damage: List<Text> = [
   " ",
   "+",
