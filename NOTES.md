@@ -73,6 +73,10 @@
   line are refused.
 - One dash, comma or apostrophe, or one or two dots, between the words of a label is no part of a
   line.
+- An arrow leads from an address or a label if its tail is at most two blanks from it, and has no
+  head there. A view's line may pass behind such an arrow, or a sign such as `=` or `>=` beside a
+  label, but those are no line themselves. Any other arrow is as good as dashes, so just one from a
+  tower's corner to another tower is refused. `◀` and `▶` are heads too.
 - A region has at least one byte unless its size says 0. A gap may be empty. A box that a view
   enlarges alone is never a gap, and nor is one with a purpose, like "Reserved for the radio". A
   size that isn't read, as in `Reserved ~4K`, is no purpose, and a mark in a phrase, as in

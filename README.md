@@ -76,7 +76,8 @@ that it can't read. `--explain` lists how each number was read, and `--direction
   - `-0x400` is 0x400.
   - The title `Low memory map` marks the low end of a tower that it's next to.
 - **An enlarged view** stands to the left or right, with a line of `/ \ - _` from each of its ends to
-  a border of its parent. A view may have views of its own.
+  a border of its parent. A line may also be drawn with `= ═ ━`, and have any of `< > ◄ ► ← →` at
+  either end. A view may have views of its own.
 
 ## Sections
 Each line has a name, a start, a size and perhaps a load address, as in examples/sections.txt. The

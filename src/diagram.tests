@@ -427,9 +427,9 @@ const lined_views = [
   `
     +---+                  [*] +---+
     | A |                 /    | X |
-    +---+ 0x2000    [****'     |   |
+    +---+ 0x2000 [*******'     |   |
     | B |                      +---+
-    +---+ 0x1000    [****.     | Y |
+    +---+ 0x1000 [*******.     | Y |
                           \    |   |
                            \ ] +---+
     `,
@@ -460,8 +460,11 @@ test "a view's line is read as dashes, whatever its shaft and its ends" {
   (lefts, rights): (List<Str>, List<Str>) = (["<", "◄", "←"], [">", "►", "→"])
   for left in [shaft] + lefts + rights {
     for right in [shaft] + lefts + rights {
-      // With just one head, these would be arrows that lead from the 64K.
-      if text.contains("64K") and lefts.has(left) != rights.has(right) { continue }
+      // These would be arrows that lead from a number.
+      is_headed_alike =
+        (lefts.has(left) and rights.has(right)) or (left == shaft and right == shaft)
+      if text.contains("64K") and not is_headed_alike { continue }
+      if text.contains("0x") and rights.has(left) { continue }
       expect outcome(drawn_with(text, left, shaft, right)) == dashed
     }
   }

@@ -1,5 +1,6 @@
 // Follows the lines that lead from a region to an enlarged view of it.
-import ./grid { Grid, unreadable_at }
+import ./arrows { as_dashes, widest_break, with_dashed_lines }
+import ./grid { unreadable_at }
 import ./labels { Note }
 import ./margins { Margin }
 import ./tokens { Token }
@@ -23,9 +24,6 @@ table stroke_of(glyph: Char) -> Stroke? {
 
 data Cell { row: Int, column: Int }
 
-// A line may be dashed, or stop short of a tower, by this many blank columns.
-const widest_break = 2
-
 // The strokes in the margins, and the cells of the text that a line may pass behind.
 type Page { drawing: read Drawing, strokes: Map<Cell, Stroke>, text: Set<Cell> }
 
@@ -42,13 +40,14 @@ fn is_punctuation(tokens: [Token], at: Size) -> Bool {
     and after.start - tokens[last].end <= 1
 }
 
-fn Page.new(grid: Grid, drawing: Drawing, margins: [Margin]) -> Page {
+fn Page.new(drawing: Drawing, margins: [Margin]) -> Page {
   var strokes = Map<Cell, Stroke>(), text = Set<Cell>()
   for margin in margins {
-    for at, token in margin.tokens {
+    tokens = with_dashed_lines(margin.tokens)
+    for at, token in tokens {
       if token.kind is :mark
-          and not is_punctuation(margin.tokens, at)
-          and stroke_of(grid.at(margin.row, token.start)) is some(stroke) {
+          and not is_punctuation(tokens, at)
+          and stroke_of(token.text.char_list()[0]) is some(stroke) {
         strokes[Cell { row: margin.row, column: token.start }] = stroke
       } else {
         for column in token.start..token.end { text.add(Cell { row: margin.row, column }) }
@@ -143,11 +142,22 @@ fn likelihood(view: View, drawing: Drawing) -> (Bool, Int, Int, Int) {
   (is_of_part, tower.box_count(), tower.bottom() - tower.top(), tower.left)
 }
 
-pub data Views { views: List<View>, notes: List<Note> }
+// A view's lines are read as dashes, so that their heads say nothing about the numbers near them.
+fn redraw(margin: Margin, lines: Set<Cell>) -> Margin {
+  tokens = margin.tokens.flat_map(token => {
+    ends = [token.start, token.end - 1].map(column => Cell { row: margin.row, column })
+    if ends.any(cell => lines.has(cell)) { as_dashes(token) } else { [token] }
+  })
+
+  Margin { ..margin, tokens }
+}
+
+// `margins` have the views' lines redrawn.
+pub data Views { views: List<View>, notes: List<Note>, margins: List<Margin> = [] }
 
 // Any tower may be a view, so this follows the lines from the four outer corners of each.
-pub fn find_views(grid: Grid, drawing: Drawing, margins: [Margin]) -> Views {
-  page = Page(grid, drawing, margins)
+pub fn find_views(drawing: Drawing, margins: [Margin]) -> Views {
+  page = Page(drawing, margins)
   var views = List<View>(), used = Set<Cell>(), unpaired = List<(Size, Line)>()
   for index, tower in drawing.towers {
     for (column, heading) in [(tower.left, -1), (tower.right, 1)] {
@@ -180,6 +190,7 @@ pub fn find_views(grid: Grid, drawing: Drawing, margins: [Margin]) -> Views {
       likelihood(view, drawing) > likelihood(opposite, drawing)
     }),
     notes: page.stray_slants(used),
+    margins: margins.map(margin => redraw(margin, used)),
   }
 }
 

@@ -1,11 +1,11 @@
-import ./grid { Unreadable }
+import ./grid { Grid, Unreadable }
 import ./margins { find_margins }
 import ./towers { find_towers }
 
 fn found(text: Str) -> Views {
   grid = Grid(text)
   drawing = find_towers(grid)
-  find_views(grid, drawing, find_margins(grid, drawing))
+  Views { ..find_views(drawing, find_margins(grid, drawing)), margins: [] }
 }
 
 const fan = `
