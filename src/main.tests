@@ -1211,6 +1211,62 @@ test "a view's lines may be arrows" with scenarios {
   expect_run(drawing, "Boot 0 0x3000", CommandResult { exit_code: 1, stdout: expected })
 }
 
+test "a line between two touching views fixes the border that it leads to" with scenarios {
+  drawing = `
+    0x3_0000 +-------+ ----- +----------+
+             | RAM   |       | Data     |
+    0x2_0000 +-------+ ----- +----------+
+             |       |       | App      |
+             | Flash |       +----------+
+             |       |       | Boot 8K  |
+    0x1_0000 +-------+ ----- +----------+
+    `
+  expected = """
+    The tower at line 1 runs upward, by its addresses.
+      region        first          last     size     used    left
+      RAM     0x0002_0000   0x0002_FFFF*  64 KiB*     0 B  64 KiB
+      Flash   0x0001_0000   0x0001_FFFF*  64 KiB*  48 KiB  16 KiB
+
+    The view of RAM + Flash at line 1 runs upward, like the tower that it's linked to.
+      region        first          last     size     used    left
+      Data    0x0002_0000*  0x0002_FFFF*  64 KiB*     0 B  64 KiB
+      App     0x0001_2000*  0x0001_FFFF*  56 KiB*  48 KiB   8 KiB
+      Boot    0x0001_0000*  0x0001_1FFF*   8 KiB      0 B   8 KiB
+
+    * deduced
+
+    The diagram adds up.
+    The build fits.
+
+    """
+  expect_run(drawing, "App 0x12000 0xC000", CommandResult { stdout: expected })
+}
+
+test "parts that overflow the line between two touching views are a contradiction" with scenarios {
+  drawing = `
+    0x3_0000 +-------+ ----- +---------+
+             | RAM   |       | Data    |
+    0x2_0000 +-------+ ----- +---------+
+             |       |       | App 60K |
+             | Flash |       +---------+
+             |       |       | Boot 8K |
+    0x1_0000 +-------+ ----- +---------+
+    `
+  expected = """
+    contradiction: line 6: Boot is 8 KiB, which is 4 KiB too large, given that
+        line 3: a line joins the end of App to the end of Flash
+        line 3: 0x2_0000 is the first byte of RAM
+        line 4: App is 60 KiB
+        line 7: RAM + Flash and its view start together
+        line 7: 0x1_0000 is the first byte of Flash
+    """
+  with_tool(() => {
+    run = run_command("-", input: drawing)
+    expect run.exit_code == 1 and run.stdout.contains(expected)
+    expect run.stdout.contains("The view of RAM + Flash at line 1 ")
+  })
+}
+
 const damage: List<Text> = [
   " ",
   "+",
