@@ -218,3 +218,108 @@ test "a size that's changed as its contradiction says adds up, and not with a sm
     expect map_of(sized_tower(sizes)).contradictions.is_empty() == (change == found.excess)
   }
 }
+
+// Whether the border below X, in a view of A + B, is known to be the one between those.
+fn is_joined(drawing: Str) -> Bool {
+  map = map_of(drawing)
+  expect map.contradictions.is_empty()
+  view =
+    map.stacks.first_where(stack => stack.enlarges == ["A + B"]) else panic("no view was found")
+  start = view.regions.first_where(region => region.name == "X")?.start?.value
+  expect start is none or start == 0x200
+  start is not none
+}
+
+test "a line from inside a view counts only if it ends at a border on both sides" {
+  (drawing, expected) = each(
+    // It's an arrow, and leaves from the second row of a double border.
+    (
+      `
+        0x300 +---+ ----- +---+
+              | A |       | X |
+              |   |       +---+
+        0x200 +---+ ====> +---+
+              | B |       | Y |
+        0x100 +---+ ----- +---+
+        `,
+      true,
+    ),
+    // It ends on the side of a box.
+    (
+      `
+        0x300 +---+ ----- +---+
+              | A |       | X |
+              |   | ----- +---+
+        0x200 +---+ ----- | Y |
+              | B |       +---+
+              |   |       | Z |
+        0x100 +---+ ----- +---+
+        `,
+      false,
+    ),
+    // The line from the view's end passes near.
+    (
+      `
+                        +---+
+                       /| X |
+                      / +---+
+        0x300 +---+--'  | Y |
+              | A |     +---+
+        0x200 +---+     | Z |
+              | B |     |   |
+        0x100 +---+-----+---+
+        `,
+      false,
+    ),
+    // The line to another border passes near, and a label with a tick reaches toward it.
+    (
+      `
+        0x300 +---+-------------+---+
+              | A |             | W |
+              |   |             +---+
+              |   |            /| V |
+              |   |           / +---+
+              |   |          /  | X |
+              |   |         /  -+---+
+        0x200 +---+--------'    | Y |
+              | B |             |   |
+        0x100 +---+-------------+---+
+        `,
+      false,
+    ),
+    // A steep line passes the border between A and B.
+    (
+      `
+        0x300 +---+-----+---+
+              | A |     | X |
+              |   | .---+---+
+              |   | /   | Y |
+        0x200 +---+ /   +---+
+              | B | /   | Z |
+              |   |/    |   |
+              |   |     |   |
+        0x100 +---+-----+---+
+        `,
+      false,
+    ),
+  )
+  expect is_joined(drawing) == expected
+}
+
+test "lines from two borders of a parent to one of its view are a contradiction" {
+  found = map_of(`
+    +---+-----+---+
+    | A |     | X |
+    +---+---. |   |
+    | B |    \|   |
+    +---+-----+---+
+    | C |     | Y |
+    |   |     +---+
+    |   |     | Z |
+    |   |     +---+
+    |   |     | W |
+    +---+-----+---+
+    `).contradictions
+  expect found.map(one => one.excess) == [1]
+  expect found[0].set_aside.text.starts_with("a line joins")
+}

@@ -21,7 +21,15 @@ pub type Marked =
 pub data Part { extra: Few, height: Few, name: Few?, sized: Sized, marked: Marked? }
 
 // A view enlarges its parent's boxes from `first` on, and is drawn `shift` rows from them.
-pub data Sketch { parts: [Part; 4], left_out: Few, first: Few, extra: Few, shift: Shift }
+// If it `is_joined`, a line leads from each of its borders that its parent has too.
+pub data Sketch {
+  parts: [Part; 4],
+  left_out: Few,
+  first: Few,
+  extra: Few,
+  shift: Shift,
+  is_joined: Bool,
+}
 
 // Each side of the root may have a view, and that may have a view of its own.
 pub data Family {
@@ -32,8 +40,9 @@ pub data Family {
   has_labels_on_left: Bool,
 }
 
-// A view of the tower `parent`, between two of its borders.
-pub data Link { parent: Int, from: Int, to: Int }
+// A view of the tower `parent`, between two of its borders. Each of the `lines` leads from a border
+// of the parent to one of the view.
+pub data Link { parent: Int, from: Int, to: Int, lines: List<(Int, Int)> }
 
 // Boxes and borders count from the lowest address, and so do `rows` until the page is turned over.
 // `borders` are the true addresses, and `points` their numbers in a Bounds. The root is in
@@ -74,13 +83,27 @@ fn Scene.add_view(edit self, parent: Int, column: Int, sketch: Sketch) -> Bool {
   to = min(from + 1 + sketch.extra % 3, enlarged.size)
   var borders: List<Int> = [outer[from]]
   for part in sketch.parts[..3 - sketch.left_out % 3] {
-    border = borders[borders.size - 1] + (1 + part.extra % 3) * @unit
+    last = borders[borders.size - 1]
+    border = if sketch.is_joined and part.extra % 2 == 0 {
+      outer[outer.partition_point(other => other <= last)]
+    } else {
+      last + (1 + part.extra % 3) * @unit
+    }
+
     if border < outer[to] { borders.push(border) }
   }
 
   if to - from == enlarged.size and borders.size <= enlarged.size { return false }
   parts = sketch.parts[..borders.size]
-  @add(column, Link { parent, from, to }, parts, borders + [outer[to]], rows[from] + sketch.shift)
+  borders.push(outer[to])
+  var lines = List<(Int, Int)>()
+  for inner, border in borders {
+    if outer.find(border) is some(same) and (sketch.is_joined or same == from or same == to) {
+      lines.push((same, inner))
+    }
+  }
+
+  @add(column, Link { parent, from, to, lines }, parts, borders, rows[from] + sketch.shift)
   true
 }
 
@@ -108,7 +131,7 @@ pub fn Scene.new(family: Family, base: Int, unit: Int) -> Scene {
 pub fn Scene.is_gap(self, tower: Int, box: Int) -> Bool {
   @towers[tower].parts[box].name == 3
     and not @towers.any(
-      view => view.link is some(link) and link == Link { parent: tower, from: box, to: box + 1 }
+      view => view.link is some(link) and (link.parent, link.from, link.to) == (tower, box, box + 1)
     )
 }
 
@@ -190,11 +213,14 @@ pub fn Scene.drawing(self, mistaken: Int? = none) -> Text {
     link = view.link else continue
     (near, far) = if view.column > 0 { (box_width - 1, 0) } else { (0, box_width - 1) }
     rows = @towers[link.parent].rows
-    for (row, view_row) in [
-      (rows[link.from], view.rows[0]),
-      (rows[link.to], view.rows[view.parts.size]),
-    ] {
-      page.link(row, lefts[link.parent] + near, view_row, lefts[index] + far, is_upward)
+    for (outer, inner) in link.lines {
+      page.link(
+        rows[outer],
+        lefts[link.parent] + near,
+        view.rows[inner],
+        lefts[index] + far,
+        is_upward,
+      )
     }
   }
 
@@ -272,8 +298,9 @@ pub fn Scene.bounds(self, mistaken: Int? = none) -> Bounds {
 
   for index, tower in @towers {
     if tower.link is some(link) {
-      bounds.fix(@towers[link.parent].point(link.from), tower.point(0), 0)
-      bounds.fix(@towers[link.parent].point(link.to), tower.point(tower.parts.size), 0)
+      for (outer, inner) in link.lines {
+        bounds.fix(@towers[link.parent].point(outer), tower.point(inner), 0)
+      }
     }
 
     for box, part in tower.parts {
