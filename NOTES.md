@@ -31,6 +31,7 @@
     figure or a message.
 14. The `used` figures of the boxes never add up to more than that of their shared row.
 15. Every section that I list is checked, or the list is refused, unless it takes no memory.
+16. Borders that a view's lines join have one address, or I'm told.
 
 ## Other rules
 - The direction comes from the first of these that settles it: the tower's addresses, words like
@@ -77,6 +78,9 @@
   head there. A view's line may pass behind such an arrow, or a sign such as `=` or `>=` beside a
   label, but those are no line themselves. Any other arrow is as good as dashes, so just one from a
   tower's corner to another tower is refused. `◀` and `▶` are heads too.
+- A line from inside a view counts only if it has an end at a border on both sides. It may lead to
+  any border of the parent. One that ends on the side of a box, or runs into another line, doesn't
+  count. If the lines themselves can't all hold, a contradiction blames a line.
 - A region has at least one byte unless its size says 0. A gap may be empty. A box that a view
   enlarges alone is never a gap, and nor is one with a purpose, like "Reserved for the radio". A
   size that isn't read, as in `Reserved ~4K`, is no purpose, and a mark in a phrase, as in

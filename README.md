@@ -77,7 +77,8 @@ that it can't read. `--explain` lists how each number was read, and `--direction
   - The title `Low memory map` marks the low end of a tower that it's next to.
 - **An enlarged view** stands to the left or right, with a line of `/ \ - _` from each of its ends to
   a border of its parent. A line may also be drawn with `= ═ ━`, and have any of `< > ◄ ► ← →` at
-  either end. A view may have views of its own.
+  either end. A line from a border inside the view to a border of its parent makes them one address.
+  A view may have views of its own.
 
 ## Sections
 Each line has a name, a start, a size and perhaps a load address, as in examples/sections.txt. The
@@ -169,6 +170,8 @@ The rest of this section is proved, except where it says otherwise.
   that a contradiction blames. That every forced number is found is only tested.
 - With no contradiction, a view's parts and gaps add up to the boxes that it enlarges, wherever
   their sizes are all known.
+- Two borders that a line joins have one address, or there's a contradiction. Finding the lines is
+  only tested.
 - There's no contradiction just when all that the diagram says can be true at once (*checked*).
 - Each contradiction is real, and leaves out one number that can't hold beside those that are kept.
   No other number is left out (*checked*).

@@ -32,9 +32,10 @@ fn is_on_a_tower(label: Label, towers: [Tower]) -> Bool {
 }
 
 fn joins_towers(view: View, towers: [Tower]) -> Bool {
-  view.view < towers.size
+  towers.get(view.view) is some(tower)
     and towers.get(view.parent) is some(parent)
     and view.bottom <= parent.box_count()
+    and view.joins.all(join => join.inner <= tower.box_count() and join.outer <= parent.box_count())
 }
 
 pub fn read_diagram(text: Str) -> Diagram {

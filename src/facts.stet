@@ -163,6 +163,34 @@ fn Gatherer.add_view(edit self, view: View) {
   facts = view_facts(@outer_ends(view.view), @ends(view.parent, view.top, view.bottom))
   @add(facts[0], :shape, tower.borders[low].top, "{name} and its view start together")
   @add(facts[1], :shape, tower.borders[high].top, "{name} and its view end together")
+  spec with_ends = self
+  for at, join in view.joins {
+    invariant every layout: [i128] {
+      if @is_sized_for(layout) {
+        @allows(layout)
+          == (with_ends.allows(layout)
+            and every done in view.joins[..at] { @placing(layout).agrees_with_join(view, done) })
+      }
+    }
+
+    from = @points.of_border(view.parent, join.outer)
+    to = @points.of_border(view.view, join.inner)
+    inner = @describe_border(view.view, join.inner)
+    outer = @describe_border(view.parent, join.outer)
+    @add(Fact { from, to, least: 0, most: 0 }, :shape, join.row, "a line joins {inner} to {outer}")
+  }
+}
+
+// Names a border by the box that ends there, if there is one.
+fn Gatherer.describe_border(self, tower: Size, border: Size) -> Text {
+  boxes = @diagram.boxes[tower]
+  is_upward = @directions[tower] == :upward
+  (lower, higher) = if is_upward { (Int(border), border - 1) } else { (border - 1, Int(border)) }
+  if boxes.get(lower) is some(box) {
+    "the end of {box.name}"
+  } else {
+    "the start of {boxes[higher].name}"
+  }
 }
 
 // Says which byte is at a border, by the box that it's in if there is one.

@@ -1257,8 +1257,8 @@ test "parts that overflow the line between two touching views are a contradictio
         line 3: a line joins the end of App to the end of Flash
         line 3: 0x2_0000 is the first byte of RAM
         line 4: App is 60 KiB
-        line 7: RAM + Flash and its view start together
         line 7: 0x1_0000 is the first byte of Flash
+        line 7: RAM + Flash and its view start together
     """
   with_tool(() => {
     run = run_command("-", input: drawing)

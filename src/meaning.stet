@@ -4,7 +4,7 @@ import ./amounts { Amount, address_space }
 import ./diagram { Diagram }
 import ./labels { Address, Extent, Label }
 import ./readings { Direction, byte_named }
-import ./views { View }
+import ./views { Join, View }
 
 // Where a tower's top border comes in a layout.
 pub spec fn first_point(diagram: Diagram, tower: Int) -> Int {
@@ -70,9 +70,15 @@ pub spec fn Placing.is_in_order(self, tower: Int) -> Bool {
     and every box in 0..(@diagram.boxes.get(tower)?.size else 0) { @has_room_for(tower, box) }
 }
 
-// A view has just the bytes of what it enlarges.
+// The borders that a line joins have one address.
+pub spec fn Placing.agrees_with_join(self, view: View, join: Join) -> Bool {
+  @border(view.view, join.inner) == @border(view.parent, join.outer)
+}
+
+// A view has just the bytes of what it enlarges, divided where its inner lines say.
 pub spec fn Placing.agrees_with_view(self, view: View) -> Bool {
   @whole(view.view) == @between(view.parent, view.top, view.bottom)
+    and every join in view.joins { @agrees_with_join(view, join) }
 }
 
 // The addresses at the same level of a tower as this one, which is among them.

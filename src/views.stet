@@ -6,8 +6,12 @@ import ./margins { Margin }
 import ./tokens { Token }
 import ./towers { Drawing, Level }
 
+// A line from a border inside a view to a border of its parent. It leaves the view on `row`.
+pub data Join { inner: Size, outer: Size, row: Int }
+
 // The tower `view` enlarges what lies between two borders of the tower `parent`.
-pub data View { view: Size, parent: Size, top: Size, bottom: Size } where top < bottom
+pub data View { view: Size, parent: Size, top: Size, bottom: Size, joins: List<Join> = [] }
+  where top < bottom
 
 // Heights count half rows down the page, so row r has its middle at 2r and its edges at 2r - 1 and
 // 2r + 1. A stroke's heights are given from its middle, at its left end and at its right.
@@ -99,7 +103,11 @@ fn Page.continuation(self, column: Int, height: Int, stroke: Stroke?, heading: I
 data Line { tower: Size, level: Level, cells: List<Cell> }
 
 fn Page.follow(self, corner: Cell, heading: Int) -> Line? {
-  var cells = List<Cell>(), next = @continuation(corner.column, 2 * corner.row, none, heading)
+  @follow_from(try @continuation(corner.column, 2 * corner.row, none, heading), heading)
+}
+
+fn Page.follow_from(self, first: Found, heading: Int) -> Line? {
+  var cells = List<Cell>(), next: Found? = first
   while next is some(:stroke(cell)) {
     cells.push(cell)
     stroke = @strokes[cell]
@@ -116,6 +124,43 @@ fn Page.follow(self, corner: Cell, heading: Int) -> Line? {
 
   :wall(tower, level) = try next else return none
   if cells.is_empty() { none } else { Line { tower, level, cells } }
+}
+
+// The lines that begin at a tower's borders, each with its border. One that only passes near a
+// border leads somewhere else when it's followed back.
+fn Page.lines_from(self, index: Size) -> List<(Size, Line)> {
+  tower = @drawing.towers[index]
+  var lines = List<(Size, Line)>()
+  for border, rows in tower.borders {
+    for row in rows.top..=rows.bottom {
+      for (column, heading) in [(tower.left, -1), (tower.right, 1)] {
+        line = @follow(Cell { row, column }, heading) else continue
+        back = @follow_from(:stroke(line.cells[line.cells.size - 1]), -heading) else continue
+        if back.tower == index and back.level == :border(border) { lines.push((border, line)) }
+      }
+    }
+  }
+
+  lines
+}
+
+// Adds the lines between a view's inner borders and its parent's, and marks their strokes as used.
+// Several may meet at a border, so they're followed from both towers, whose `lines` these are.
+fn View.join(edit self, lines: [List<(Size, Line)>], drawing: Drawing, edit used: Set<Cell>) {
+  for (from, to) in [(@view, @parent), (@parent, @view)] {
+    for (start, line) in lines[from] {
+      :border(end) = line.level else continue
+      join = if from == @view {
+        Join { inner: start, outer: end, row: line.cells[0].row }
+      } else {
+        Join { inner: end, outer: start, row: line.cells[line.cells.size - 1].row }
+      }
+
+      if line.tower != to or not (0 < join.inner < drawing.towers[@view].box_count()) { continue }
+      @joins.push_unique(join)
+      used.extend(line.cells)
+    }
+  }
 }
 
 // Two lines enlarge what's between the borders that they end on, or else the one box that they
@@ -183,12 +228,16 @@ pub fn find_views(drawing: Drawing, margins: [Margin]) -> Views {
     }
   }
 
+  var likeliest = views.filter(view => {
+    opposite = views.first_where(other => other.view == view.parent and other.parent == view.view)
+      else return true
+    likelihood(view, drawing) > likelihood(opposite, drawing)
+  })
+
+  from_borders = List.filled_by(drawing.towers.size, index => page.lines_from(index))
+  for edit view in likeliest { view.join(from_borders, drawing, edit used) }
   Views {
-    views: views.filter(view => {
-      opposite = views.first_where(other => other.view == view.parent and other.parent == view.view)
-        else return true
-      likelihood(view, drawing) > likelihood(opposite, drawing)
-    }),
+    views: likeliest,
     notes: page.stray_slants(used),
     margins: margins.map(margin => redraw(margin, used)),
   }
