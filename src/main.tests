@@ -1267,6 +1267,68 @@ test "parts that overflow the line between two touching views are a contradictio
   })
 }
 
+test "one term of a sum isn't a border's address" with scenarios {
+  drawing = `
+    +-------+ 0x2000_8000
+    | Stack |
+    +-------+ 0x2000_8000 - STACK_SIZE
+    | Heap  |
+    +-------+ 0x2000_1000 + BSS_SIZE
+    | .bss  |
+    +-------+ 0x2000_0000
+    `
+  expected = """
+    The tower at line 1 runs upward, by its addresses.
+      region                     first          last     size    used    left
+      Stack                          ?   0x2000_7FFF*       ?
+      Heap                           ?             ?        ?
+      .bss                 0x2000_0000             ?        ?
+      .bss + Heap + Stack  0x2000_0000   0x2000_7FFF*  32 KiB*  5 KiB  27 KiB
+
+    * deduced
+
+    note: line 3: 0x2000_8000 isn't used, since it doesn't clearly belong to a border or a box
+    note: line 5: 0x2000_1000 isn't used, since it doesn't clearly belong to a border or a box
+    note: the borders within .bss + Heap + Stack aren't known, so it's checked as a whole
+
+    The diagram adds up, but doesn't fix the numbers marked ?.
+    The build fits.
+
+    """
+  expect_run(drawing, ".bss 0x20000000 0x1400", CommandResult { stdout: expected })
+}
+
+test "one term of a sum isn't a box's size" with scenarios {
+  drawing = `
+    0x0801_0000 +-----------------------+
+                | Settings 2 * 1K       |
+                +-----------------------+
+                | Log N * 4K            |
+                +-----------------------+
+                | App 64K - BOOT_SIZE   |
+                +-----------------------+
+                | Boot 16K - main image |
+    0x0800_0000 +-----------------------+
+    `
+  expected = """
+    The tower at line 1 runs upward, by its addresses.
+      region                 first          last     size
+      Settings         0x0800_F800*  0x0800_FFFF*   2 KiB
+      Log N                      ?   0x0800_F7FF*       ?
+      App BOOT_SIZE    0x0800_4000*            ?        ?
+      Boot main image  0x0800_0000   0x0800_3FFF*  16 KiB
+
+    * deduced
+
+    note: line 4: 4K isn't used, since it may not be this box's exact size
+    note: line 6: 64K isn't used, since it may not be this box's exact size
+
+    The diagram adds up, but doesn't fix the numbers marked ?.
+
+    """
+  expect_run(drawing, none, CommandResult { stdout: expected })
+}
+
 const damage: List<Text> = [
   " ",
   "+",
