@@ -303,7 +303,7 @@ test "in a box, a hex number may be such a size" {
 }
 
 test "a size is still used if nothing is stuck to it" {
-  text = each("0 - 8K", "Bank1-8K", "...8K", "8K.", "8K + guard", "0x0-0x1FFF/8K", "8K/0x0-0x1FFF")
+  text = each("0 - 8K", "Bank1-8K", "...8K", "8K.", "8K - guard", "0x0-0x1FFF/8K", "8K/0x0-0x1FFF")
   diagram = box_with(text, :inside)
   expect diagram.labels.filter(label => label.meaning is :size(_)).map(label => label.meaning)
     == [:size(Extent { box: 0, bytes: 8192, bound: :exactly })]
@@ -493,4 +493,124 @@ test "an arrow that leads from an address still gives it to a tower, though a li
     `)
   expect diagram.views.size == 1
   expect diagram.labels.map(label => label.tower) == [1, 0]
+}
+
+// The rest writes sums, in a box, beside one and on a border.
+table Operand | text: Str       | is_size: Bool | is_size_name: Bool {
+  letter      | "N"             | false         | false
+  name        | "guard"         | false         | false
+  call        | "sizeof(log)"   | false         | false
+  size_name   | "BOOT_SIZE"     | false         | true
+  length_name | "__hdr_Len"     | false         | true
+  product     | "N * ROW_SIZE"  | false         | true
+  size        | "8K"            | true          | false
+  pages       | "2 pages of 1K" | true          | false
+}
+
+type Spacing = stuck | single | double | bracketed
+
+fn sum_of(left: Str, sign: Str, right: Str, spacing: Spacing) -> Text {
+  match spacing {
+    :stuck => "{left}{sign}{right}"
+    :single => "{left} {sign} {right}"
+    :double => "{left}  {sign}  {right}"
+    :bracketed => "({left}) {sign} ({right})"
+  }
+}
+
+fn beside_border(text: Str) -> Diagram {
+  blank = " ".repeat(text.char_count())
+  read_diagram("{text} +---+\n{blank} | A |\n{blank} +---+")
+}
+
+// What's read of some text, in each place where it may stand.
+fn readings_of(text: Str) -> List<Diagram> {
+  Place.all.map(place => box_with(text, place))
+    + [read_diagram("+---+ {text}\n| A |\n+---+"), beside_border(text)]
+}
+
+test "no address or size comes from one term of a sum" {
+  (other, sign, spacing) = (each(Operand.all), each("+", "*", "-", "−"), each(Spacing.all))
+  for number in ["64K", "1.5 MiB", "0x1000", "2 x 4K", "3 pages of 2K", "0x100..0x1FF"] {
+    is_size = not number.starts_with("0x")
+    if sign == "-" and not other.is_size_name and not (other.is_size and is_size) { continue }
+    for text in [
+      sum_of(number, sign, other.text, spacing),
+      sum_of(other.text, sign, number, spacing),
+    ] {
+      for diagram in readings_of(text) {
+        expect (text, diagram.labels) == (text, [])
+
+        // A number that isn't quoted is left in a name, perhaps as part of a word.
+        is_in_name = diagram.boxes[0][0].name.contains(number.last_bytes(2))
+        expect not diagram.notes.is_empty() or is_in_name or spacing == :stuck
+      }
+    }
+  }
+}
+
+test "a term is quoted in the note for its place, and the box keeps its name" {
+  (text, name, quoted): (Str, Str, List<Str>) = each(
+    ("0x400 + N", "Log N", ["0x400"]),
+    ("FLASH_SIZE - 4K", "Log FLASH_SIZE", ["4K"]),
+    ("4K + 4K", "Log", ["4K", "4K"]),
+    ("64K - 0x400", "Log", ["64K", "0x400"]),
+    ("8K + guard", "Log guard", ["8K"]),
+    ("N+ 2 * 4K", "Log N", ["2 * 4K"]),
+    ("N* 4K", "Log N", ["4K"]),
+    ("4K (max) + N", "Log N", ["4K"]),
+    ("@ 0x100 +N", "Log N", ["0x100"]),
+    ("0x1FF (last) - PAD_LEN", "Log PAD_LEN", ["0x1FF"]),
+    ("+0x400 + N", "Log N", ["0x400"]),
+    ("0x100-0x1FF + N", "Log N", ["0x100 - 0x1FF"]),
+  )
+  diagram = box_with(text, :inside)
+  expect diagram.labels.is_empty() and diagram.boxes[0][0].name == name
+  expect messages(diagram) == quoted.map(number => inexact_note(number))
+  expect messages(box_with("N + 4K", each(Place.left, :right)))
+    == ["4K isn't used, since it doesn't clearly belong to a border or a box"]
+}
+
+test "a sum that's split over a box's lines gives no size" {
+  words = each("64K - BOOT_SIZE", "N + 64K", "64K + guard", "APP_LEN - 64K")
+    .words()
+    .map(word => Text(word))
+  split = each(1, 2)
+  diagram = box_of([words[..split].join(" "), words[split..].join(" ")])
+  expect diagram.labels.is_empty() and messages(diagram) == [inexact_note("64K")]
+}
+
+test "a sign that joins no terms leaves a number in use" {
+  for text in [
+    "16K - main image",
+    "16K - SIZE",
+    "16K - 1 of 2",
+    ".text + .rodata 16K",
+    "C++ 16K",
+    "CM0+ 16K",
+    "16K* see below",
+    "** 16K **",
+    "4 * 4K",
+    "16K +0x400",
+    "@ 0x100 - 16K",
+    "16K - 0x100-0x40FF",
+    "16K\n* vectors",
+  ] {
+    diagram = box_of(text.lines().map(line => Text(line)))
+    expect diagram.labels.any(label => label.meaning is :size(Extent { bytes: 16_384, .. }))
+    expect diagram.notes.is_empty()
+  }
+
+  for text in [
+    "0x100 - top of RAM",
+    "0x100 STACK_SIZE",
+    "0x100 --- STACK_SIZE",
+    "0x100  +0x0",
+    "SP  +4K",
+    "/* 0x100 */",
+    "0x100* at reset",
+  ] {
+    diagram = beside_border(text)
+    expect not diagram.labels.is_empty() and diagram.notes.is_empty()
+  }
 }
