@@ -32,6 +32,7 @@
 14. The `used` figures of the boxes never add up to more than that of their shared row.
 15. Every section that I list is checked, or the list is refused, unless it takes no memory.
 16. Borders that a view's lines join have one address, or I'm told.
+17. No address or size comes from just one term of a sum.
 
 ## Other rules
 - The direction comes from the first of these that settles it: the tower's addresses, words like
@@ -60,6 +61,13 @@
 - A size that may not be exact is quoted with its counts, as in `2-4 pages of 2K`, and a word such
   as `size` or `min` on its line is left out of the name too. In a box, a hex number counts as a
   size for this, as in `0x400+`. A dot is lone unless it follows another.
+- A sum may have brackets and any spacing, and may go on in the next line of a box. `×` and `−` are
+  signs too. A range, an offset or an address in a box that's a term isn't used either. For a dash,
+  a product such as `2 * BOOT_SIZE` is as good as its factors, and `—` is no minus between two sizes.
+- In `App 60K + Boot 4K` both sizes are terms, but in `.text + .rodata 64K` the size is the box's.
+- These join no terms: the plus of an offset, the plus of `CM0+`, a star that begins a line of a box,
+  and a footnote's star, as in `Boot* 64K` or `64K* see below`. In a margin, a number is also left out
+  if a plus or a dash has it right after a word or a number, or right before a number.
 - A size is beside a column of bars if no word or number is between them, and the column is at most
   two blanks away or no farther than the box's wall. A size that interrupts the column counts too.
   The column runs past each box that it or its arrowhead is level with.

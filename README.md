@@ -67,6 +67,10 @@ that it can't read. `--explain` lists how each number was read, and `--direction
   `.5K`, `8K+`, `4-8K`, `4K-8K` and `32/64K`, any size in a box that has `min` or `max` on a line
   with no size, and a size beside a column of `|` that runs past several boxes. `Slot 0 - 8K` is 8
   KiB.
+- **A term of a sum** isn't used either, and is quoted in a note. That's a number that `+`, `*` or a
+  minus joins to another term, as in `0x1000 + BSS_SIZE` or `N * 4K`. A dash is a minus only between
+  two sizes, or next to a name that ends in `_SIZE` or `_LEN`, so `Boot 16K - main image` is 16 KiB.
+  In a box, the number in `BASE + 0x400` just stays in the name.
 - **Limits.** Other prose isn't understood, and these are misread with no note. `--explain` shows
   how each number was read, and a tower's heading gives its direction.
   - `page size 2K` in a box makes the box 2 KiB, and `1 024 bytes` is 24 bytes.

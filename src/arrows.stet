@@ -1,14 +1,10 @@
 // Tells the arrows and heavy lines that may join two towers from those that are part of a label.
-import ./tokens { Side, Token }
+import ./tokens { Side, Token, blanks_between }
 
 // A line may be dashed, or stop short of a tower or a label, by this many blank columns.
 pub const widest_break = 2
 
 fn is_text(token: Token) -> Bool { token.kind is not :mark | :arrow(_) }
-
-fn blanks_between(one: Token, other: Token) -> Int {
-  max(one.start - other.end, other.start - one.end)
-}
 
 fn head_of(token: Token) -> Side? {
   if token.kind is :arrow(side) { return side }

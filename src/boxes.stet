@@ -7,6 +7,7 @@ import ./labels {
   Address, Bound, Byte, Extent, Label, Meaning, Note, address_words, marker_at, range_at, range_of,
 }
 import ./pieces { Counts, counts_for, is_of_piece, is_unfinished, phrase_around }
+import ./sums { Phrase }
 import ./tokens { Token, as_written, tokens_in }
 import ./towers { Tower }
 
@@ -29,6 +30,11 @@ fn is_gap_name(name: Str) -> Bool {
       ))
 }
 
+// A number or a range in a box. `first` and `end` count the tokens of all the box's rows.
+data Number { row: Int, text: Text, meanings: List<Meaning>, first: Size, end: Size }
+
+fn Number.is_size(self) -> Bool { @meanings is [:size(_)] }
+
 // Reads one row of a box. `words` collects the box's name, which includes any size that isn't the
 // box's own. `unread` has the columns of those words that are just about such a size.
 type Reader {
@@ -37,13 +43,23 @@ type Reader {
   above: [Token],  // The tokens of the rows before.
   words: List<Token> = [],
   unread: Set<Int> = Set(),
-  meanings: List<(Text, Meaning)> = [],
+  numbers: List<Number> = [],
   notes: List<Note> = [],
   has_size: Bool = false,  // Even one that isn't used.
   is_hatched: Bool = false,
 }
 
 fn joined(tokens: [Token]) -> Text { tokens.map(token => token.text).join(" ") }
+
+fn Reader.add_number(edit self, text: Str, meanings: [Meaning], first: Size, end: Size) {
+  @numbers.push(Number {
+    row: @row,
+    text,
+    meanings,
+    first: @above.size + first,
+    end: @above.size + end,
+  })
+}
 
 // Takes a word that introduces a number, such as "size", off the end of the name.
 fn Reader.take_word(edit self, choices: [Text]) -> Bool {
@@ -162,7 +178,7 @@ fn Reader.read_size(edit self, bytes: Amount, tokens: [Token], at: Size) -> Size
   suffix = suffix_at(tokens[at + 1..])
   bound = @take_lead(tokens, counts.first) else suffix?.bound else :exactly
   extent = Extent { box: @box, bytes: counts.total(bytes, @row), bound }
-  @meanings.push((as_written(tokens[counts.first..at + 1]), :size(extent)))
+  @add_number(as_written(tokens[counts.first..at + 1]), [:size(extent)], counts.first, at + 1)
   if suffix is some(found) and found.bound == bound { found.length } else { 0 }
 }
 
@@ -192,14 +208,15 @@ fn Reader.read_hex(edit self, value: Amount, tokens: [Token], at: Size) -> Size 
   lead = if is_offset { before[..at - 1] } else { before }
   if range is some((one, other, _)) {
     _ = @take_byte(lead)
-    for end in range_of(@box, one, other, is_offset) { @meanings.push((text, :address(end))) }
+    ends = range_of(@box, one, other, is_offset).map(end => Meaning.address(end))
+    @add_number(text, ends, at, at + extra + 1)
     return extra
   }
 
   marker = marker_at(after)
   byte = marker?.byte else @take_byte(lead)
   if byte is none and not is_offset { return @read_size(value, tokens, at) }
-  @meanings.push((text, :address(Address { value, level: :box(@box), byte, is_offset })))
+  @add_number(text, [:address(Address { value, level: :box(@box), byte, is_offset })], at, at + 1)
   marker?.length else 0
 }
 
@@ -247,9 +264,32 @@ fn looks_like_address(text: Str, row: [Token]) -> Bool {
     and not row.any(token => token.is_word(size_words) or token.kind is :size(_))
 }
 
+// The tokens of a box's rows as one line, so that a sum may go on in the next. Any hex number that
+// isn't an address is a size, and a star that begins a row is a bullet.
+fn as_one_line(rows: [List<Token>], numbers: [Number]) -> List<Token> {
+  addresses = Set.of(numbers
+    .filter(number => not number.is_size())
+    .flat_map(number => [number.first, number.end - 1]))
+  var line = List<Token>()
+  for tokens in rows {
+    shift = line.last()?.end else 0
+    for at, token in tokens {
+      is_address = addresses.has(line.size)
+      line.push(Token {
+        start: token.start + shift,
+        end: token.end + shift,
+        text: if at == 0 and token.is_mark("*") { "•" } else { token.text },
+        kind: if token.kind is :hex(bytes) and not is_address { :size(bytes) } else { token.kind },
+      })
+    }
+  }
+
+  line
+}
+
 pub fn read_box(grid: Grid, tower: Tower, tower_index: Size, box: Size) -> Contents {
   var words = List<Token>(), purpose = List<Token>(), notes = List<Note>()
-  var numbers = List<(Label, Bool)>()  // Each with whether it's a size that looks like an address.
+  var numbers = List<Number>(), rows = List<List<Token>>()
   var is_marked = tower.is_broken(grid, box), has_stray_limit = false, above = List<Token>()
   (first_row, last_row) = tower.rows_of(box)
   for row in first_row..=last_row {
@@ -264,26 +304,30 @@ pub fn read_box(grid: Grid, tower: Tower, tower_index: Size, box: Size) -> Conte
     words.extend(reader.words)
     purpose.extend(reader.words.filter(word => not reader.unread.has(word.start)))
     notes.extend(reader.notes)
-    for (text, meaning) in reader.meanings {
-      is_doubtful = meaning is :size(_) and looks_like_address(text, tokens)
-      numbers.push((Label { tower: tower_index, row, text, meaning }, is_doubtful))
-    }
-
+    numbers.extend(reader.numbers)
     above.extend(tokens)
+    rows.push(tokens)
   }
 
-  // A "min" or "max" on a line with no size may be meant for any of them.
+  line = as_one_line(rows, numbers)
+  phrase = Phrase { tokens: line, place: :in_box }
   var labels = List<Label>()
-  for (label, is_doubtful) in numbers {
-    if has_stray_limit and label.meaning is :size(_) {
-      notes.push(inexact_note(label.row, label.text))
+  for number in numbers {
+    Number { row, text, meanings, first, end } = number
+
+    // A "min" or "max" on a line with no size may be meant for any of them.
+    if (has_stray_limit and number.is_size()) or phrase.is_term(first, end) {
+      notes.push(inexact_note(row, text))
       continue
     }
 
-    labels.push(label)
-    if is_doubtful {
-      message = "{label.text} is read as a size. If it's an address, put @ before it"
-      notes.push(Note { row: label.row, message })
+    for meaning in meanings {
+      labels.push(Label { tower: tower_index, row, text, meaning })
+    }
+
+    if number.is_size() and looks_like_address(text, rows[row - first_row]) {
+      message = "{text} is read as a size. If it's an address, put @ before it"
+      notes.push(Note { row, message })
     }
   }
 

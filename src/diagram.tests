@@ -571,6 +571,13 @@ test "a term is quoted in the note for its place, and the box keeps its name" {
     == ["4K isn't used, since it doesn't clearly belong to a border or a box"]
 }
 
+test "no term is used though each has a name" {
+  (one, other) = each(("60K", "4K"), ("0x1000", "0x400"))
+  forms = ["# app", "app #", "app (#)"]
+  text = "{each(forms).replace("#", one)} + {each(forms).replace("#", other)}"
+  for diagram in readings_of(text) { expect diagram.labels.is_empty() }
+}
+
 test "a sum that's split over a box's lines gives no size" {
   words = each("64K - BOOT_SIZE", "N + 64K", "64K + guard", "APP_LEN - 64K")
     .words()
@@ -595,6 +602,8 @@ test "a sign that joins no terms leaves a number in use" {
     "@ 0x100 - 16K",
     "16K - 0x100-0x40FF",
     "16K\n* vectors",
+    "0x100-0x40FF .text + .rodata 16K",
+    "16K*\n0x100-0x40FF",
   ] {
     diagram = box_of(text.lines().map(line => Text(line)))
     expect diagram.labels.any(label => label.meaning is :size(Extent { bytes: 16_384, .. }))
@@ -609,6 +618,7 @@ test "a sign that joins no terms leaves a number in use" {
     "SP  +4K",
     "/* 0x100 */",
     "0x100* at reset",
+    "0x100 top of .data + .bss",
   ] {
     diagram = beside_border(text)
     expect not diagram.labels.is_empty() and diagram.notes.is_empty()

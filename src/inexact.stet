@@ -2,16 +2,11 @@
 import ./grid { Grid }
 import ./labels { Note, marker_at, range_at }
 import ./pieces { counts_for, ends_with_range }
-import ./tokens { Token }
+import ./tokens { Token, is_stuck }
 import ./towers { Drawing, solid_walls }
 
 pub fn inexact_note(row: Int, text: Str) -> Note {
   Note { row, message: "{text} isn't used, since it may not be this box's exact size" }
-}
-
-// Whether a token follows the one before it with no space.
-fn is_stuck(tokens: [Token], at: Int) -> Bool {
-  tokens.get(at) is some(token) and tokens.get(at - 1)?.end == token.start
 }
 
 fn is_joint(tokens: [Token], at: Int) -> Bool {

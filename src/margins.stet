@@ -5,6 +5,7 @@ import ./grid { Grid }
 import ./inexact { Column, inexact_note, start_of_counts, whole_around }
 import ./labels { Address, Byte, Extent, Label, Meaning, Note, marker_at, range_at, range_of }
 import ./pieces { counts_for, is_of_piece, names_pieces }
+import ./sums { Phrase }
 import ./tokens { Kind, Side, Token, as_written, is_converter_name, is_first_group, tokens_in }
 import ./towers { Drawing, Level }
 
@@ -96,9 +97,16 @@ fn Number.has_arrow(self, side: Side) -> Bool {
     == Kind.arrow(side)
 }
 
-// Whether it's one term of something like BASE + 0x100, whose value isn't known.
-fn Number.is_in_sum(self) -> Bool {
-  (@before.last_items(2) is [term, sign]
+// Whether it's one term of something like BASE + 0x100, whose value isn't known. In a margin, even
+// a plus that may begin an offset, or a dash that may be no minus, leaves a number in doubt.
+fn Number.is_in_sum(self, margin: Margin, level: Level) -> Bool {
+  phrase = Phrase {
+    tokens: margin.tokens,
+    place: if level is :border(_) { :on_border } else { :beside_box },
+  }
+
+  phrase.is_term(@before.size, margin.tokens.size - @after.size)
+    or (@before.last_items(2) is [term, sign]
       and sign.is_mark("+-")
       and term.kind is not :mark | :arrow(_)
       and sign.start - term.end <= 1
@@ -214,9 +222,11 @@ fn Number.inexact_part(self, margin: Margin, grid: Grid, drawing: Drawing) -> (S
 }
 
 // What a number says about its owner. It says nothing if it seems to be part of a comment.
-fn meanings_of(number: Number, owner: Owner, drawing: Drawing, row: Int) -> List<Meaning> {
+fn meanings_of(number: Number, owner: Owner, drawing: Drawing, margin: Margin) -> List<Meaning> {
   between = number.toward(owner.side)
-  if number.is_in_sum() or between.any(token => token.is_mark(`{}`)) { return [] }
+  if number.is_in_sum(margin, owner.level) or between.any(token => token.is_mark(`{}`)) {
+    return []
+  }
 
   // As in ~4K, >= 4K or 4x16K, the number isn't the whole story.
   if number.value is :size(_) and number.before.last()?.is_mark("~≈<>=≥≤x×*") == true { return [] }
@@ -243,7 +253,7 @@ fn meanings_of(number: Number, owner: Owner, drawing: Drawing, row: Int) -> List
           :address(Address { ..address, value }),
         ]
     (:box(box), :address(value))
-      if is_alone and is_end_or_middle(drawing, owner.tower, box, row) => [
+      if is_alone and is_end_or_middle(drawing, owner.tower, box, margin.row) => [
         :address(Address { ..address, value }),
       ]
     (:box(box), :range(one, other)) if is_alone =>
@@ -294,7 +304,7 @@ pub fn attach_numbers(margins: [Margin], grid: Grid, drawing: Drawing) -> Attach
       if quoted.has(number.start) { continue }
       count_before = labels.size
       for owner in owners_of(number, margin, drawing) {
-        for meaning in meanings_of(number, owner, drawing, row) {
+        for meaning in meanings_of(number, owner, drawing, margin) {
           labels.push(Label { tower: owner.tower, row, text: number.text, meaning })
         }
       }

@@ -7,7 +7,7 @@ import ./tokens { Token, parse_count }
 const plurals: List<Text> = ["pages", "sectors", "blocks", "banks"]
 const nouns: List<Text> = plurals + ["page", "sector", "block", "bank"]
 
-fn is_times(token: Token) -> Bool { token.is_mark("x×*") or token.is_word(["x"]) }
+pub fn is_times(token: Token) -> Bool { token.is_mark("x×*") or token.is_word(["x"]) }
 
 // Whether the tokens before a size end as in "pages of" or "bank x".
 pub fn names_pieces(before: [Token]) -> Bool {

@@ -22,6 +22,15 @@ pub fn Token.is_word(self, choices: [Text]) -> Bool {
   @kind is :word and choices.has(@text.lower_ascii())
 }
 
+pub fn blanks_between(one: Token, other: Token) -> Int {
+  max(one.start - other.end, other.start - one.end)
+}
+
+// Whether a token follows the one before it with no space.
+pub fn is_stuck(tokens: [Token], at: Int) -> Bool {
+  tokens.get(at) is some(token) and tokens.get(at - 1)?.end == token.start
+}
+
 // Some tokens in a row, spaced as they're written.
 pub fn as_written(tokens: [Token]) -> Text {
   var text = ""
