@@ -1329,6 +1329,29 @@ test "one term of a sum isn't a box's size" with scenarios {
   expect_run(drawing, none, CommandResult { stdout: expected })
 }
 
+test "a remark on which way a stack grows doesn't turn its tower over" with scenarios {
+  drawing = `
+                +----------+
+                | Stack 4K | grows toward lower addresses
+                +----------+
+                | .bss 28K |
+    0x2000_0000 +----------+
+    `
+  expected = """
+    The tower at line 1 runs upward, assuming that its lone address is its base.
+      region        first          last     size    used      left
+      Stack   0x2000_7000*  0x2000_7FFF*   4 KiB     0 B     4 KiB
+      .bss    0x2000_0000   0x2000_6FFF*  28 KiB   256 B  28,416 B
+
+    * deduced
+
+    The diagram adds up.
+    The build fits.
+
+    """
+  expect_run(drawing, ".bss 0x20000000 0x100", CommandResult { stdout: expected })
+}
+
 const damage: List<Text> = [
   " ",
   "+",
