@@ -85,3 +85,44 @@ test "words or towers that disagree settle nothing" {
 test "a lone address beside the bottom box is its base" {
   expect courses("+---+\n| A |\n+---+\n| B | 0x8000\n+---+") == [(:upward, :base)]
 }
+
+// A tower whose only address is in its middle, with some text on each side of one of its rows.
+fn labeled(row: Int, left: Str, right: Str) -> Text {
+  rows = ["+---+", "| A |", "+---+ 0x100", "| B |", "+---+"]
+  List
+    .filled_by(rows.size, at => {
+      if at == row { "{left.pad_start(70)} {rows[at]} {right}" } else { " ".repeat(71) + rows[at] }
+    })
+    .join("\n")
+}
+
+test "a remark on growth never decides which way a tower runs" {
+  words = "{each("lower", "Higher", "lowest")} {each("addresses", "memory")}"
+  (row, preferred) = (each(0, 1, 3, 4), each(Direction.all))
+  for lead in [
+    "grows toward",
+    "Grows towards",
+    "grow to",
+    "(growing down, into",
+    "toward",
+    "TOWARDS the",
+    "stack grows -->",
+    "grows  toward ",
+  ] {
+    remark = "{lead} {words}"
+    for drawing in [labeled(row, remark, ""), labeled(row, "", remark)] {
+      expect courses(drawing, preferred) == [(preferred, :option)]
+    }
+  }
+}
+
+test "words mark an end if a remark on growth comes after them, or is another label" {
+  (left, right) = each(
+    ("", "high addresses (stack grows toward lower addresses)"),
+    ("", "grows down  high addresses"),
+    ("grows toward      high addresses", ""),
+    ("grows", "high addresses"),
+    ("", "growth at high addresses"),
+  )
+  expect courses(labeled(1, left, right), :downward) == [(:upward, :words)]
+}
