@@ -39,6 +39,8 @@
   "high addresses" at one end, a linked tower, `--direction`, the way with fewer contradictions, the
   other towers, and a lone base address. Otherwise the diagram is refused, unless the tower has no
   address at all. A lone stack top would be misread as a base, and needs `--direction`.
+- For "grows toward lower addresses", a label ends at a tower or at two blanks. Two blanks right
+  after a word such as `grows` don't end it.
 - A view whose own addresses run the other way from its parent's is still matched low end to low end.
 - A lone address beside a box is its last byte if it ends in F, and its first if it ends in 0.
   Otherwise the nearer end of the box decides. Of two, the lower is the first byte.

@@ -55,6 +55,8 @@ that it can't read. `--explain` lists how each number was read, and `--direction
 - **First and last bytes.** On a border, an address is the first byte of the higher region, but one
   that ends in F is the last byte of the lower. Beside a box, it's that box's first or last byte.
   Write `(first)` or `(last)` after one to be sure. A box may also have a range, `0x100 - 0x1FF`.
+- **Words** such as `high addresses` at one end of a tower say which way it runs, unless they follow
+  `grow`, `grows`, `growing`, `toward` or `towards` in the same label on the same line.
 - **Sizes** go in or beside a box, as in `32K`, `1.5 MiB` or `256 bytes`. Inside a box you can also
   write `0x400`, `4 x 16K`, or limits such as `min 1K`, `8K (max)` and `min 1K max 8K`.
 - **Pages, sectors, blocks and banks.** In or beside a box, a count, one of those words (singular or

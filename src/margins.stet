@@ -6,7 +6,9 @@ import ./inexact { Column, inexact_note, start_of_counts, whole_around }
 import ./labels { Address, Byte, Extent, Label, Meaning, Note, marker_at, range_at, range_of }
 import ./pieces { counts_for, is_of_piece, names_pieces }
 import ./sums { Phrase }
-import ./tokens { Kind, Side, Token, as_written, is_converter_name, is_first_group, tokens_in }
+import ./tokens {
+  Kind, Side, Token, as_written, blanks_between, is_converter_name, is_first_group, tokens_in,
+}
 import ./towers { Drawing, Level }
 
 // The part of a row that's between two towers, or between one and the edge of the page.
@@ -335,6 +337,20 @@ pub fn attach_numbers(margins: [Margin], grid: Grid, drawing: Drawing) -> Attach
 // Words such as "high addresses" near one end of a tower.
 pub data Hint { tower: Size, is_high_at_top: Bool }
 
+const growth_words: List<Text> = ["grow", "grows", "growing", "toward", "towards"]
+
+// Whether a token follows a word such as "grows" in its label. Two blanks end a label, but not
+// right after such a word.
+fn follows_growth(tokens: [Token], at: Size) -> Bool {
+  for earlier in reverse 0..at {
+    blanks = blanks_between(tokens[earlier], tokens[earlier + 1])
+    if tokens[earlier].is_word(growth_words) and blanks <= 2 { return true }
+    if blanks > 1 { break }
+  }
+
+  false
+}
+
 pub fn find_hints(margins: [Margin], drawing: Drawing) -> List<Hint> {
   var hints = List<Hint>()
   for margin in margins {
@@ -343,6 +359,7 @@ pub fn find_hints(margins: [Margin], drawing: Drawing) -> List<Hint> {
       is_high = adjective.is_word(["high", "higher", "highest"])
       if not is_high and not adjective.is_word(["low", "lower", "lowest"]) { continue }
       if not noun.is_word(["address", "addresses", "addr", "memory"]) { continue }
+      if follows_growth(margin.tokens, at - 1) { continue }
       near =
         [margin.row, margin.row - 1, margin.row + 1].flat_map(row => copy drawing.towers_on(row))
       index = near.min_by(tower => columns_between(drawing, tower, adjective.start, noun.end))
