@@ -1352,6 +1352,44 @@ test "a remark on which way a stack grows doesn't turn its tower over" with scen
   expect_run(drawing, ".bss 0x20000000 0x100", CommandResult { stdout: expected })
 }
 
+test "a .bss in Flash fails if its box is in a view of a RAM with no known end" with scenarios {
+  drawing = `
+                +----------+ ----- +----------+
+                |          |       | .bss     |
+                | RAM      |       +----------+
+                |          |       | .data 1K |
+    0x2000_0000 +----------+ ----- +----------+
+                | reserved |
+    0x0801_0000 +----------+
+                | Flash    |
+    0x0800_0000 +----------+
+    `
+  expected = """
+    The tower at line 1 runs upward, by its addresses.
+      region          first          last          size    used      left
+      RAM       0x2000_0000             ?             ?
+      reserved  0x0801_0000   0x1FFF_FFFF*  393,152 KiB*
+      Flash     0x0800_0000   0x0800_FFFF*       64 KiB*  256 B  65,280 B
+
+    The view of RAM at line 1 runs upward, like the tower that it's linked to.
+      region        first          last    size    used   left
+      .bss    0x2000_0400*            ?       ?
+      .data   0x2000_0000*  0x2000_03FF*  1 KiB   128 B  896 B
+
+    * deduced
+
+    misplaced: .bss at 0x0800_1000 to 0x0800_10FF isn't in the box named .bss
+
+    The diagram adds up, but doesn't fix the numbers marked ?.
+    The build has 1 problem.
+
+    """
+  expect_run(drawing, ".data 0x20000000 128\n.bss 0x08001000 256", CommandResult {
+    exit_code: 1,
+    stdout: expected,
+  })
+}
+
 const damage: List<Text> = [
   " ",
   "+",
