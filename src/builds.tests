@@ -133,19 +133,41 @@ fn Model.homes(self, piece: Piece) -> List<Stretch> {
   })
 }
 
-// The root's boxes that name a piece and are past its known borders, if it has any.
-fn Model.outlying_namers(self, piece: Piece) -> List<Int> {
-  (root, known) = (@scene.towers[0], @known_borders(0))
-  (some(lowest), some(highest)) = (known.first(), known.last()) else return []
-  List
-    .filled_by(root.parts.size, box => Int(box))
-    .filter(box => (box < lowest or box >= highest) and root.name(box) == piece.name)
+// Whether a box names sections from past its tower's known borders. A root with none may be a
+// legend, and so may its views if none of them has one.
+fn Model.is_outlying(self, tower: Int, box: Int) -> Bool {
+  known = @known_borders(tower)
+  if known.is_empty() {
+    return tower != 0 and @scene.reading_order().any(other => not @known_borders(other).is_empty())
+  }
+
+  box < known[0] or box >= known[known.size - 1]
 }
 
-fn Model.can_start_in(self, box: Int, piece: Piece) -> Bool {
+fn Model.reach(self, tower: Int, box: Int) -> (i128, i128) {
+  drawn = @scene.towers[tower]
+  (@bounds.lowest(drawn.point(box)), @bounds.highest(drawn.point(box + 1)))
+}
+
+// Those boxes that name a piece, by their towers. One leaves it to a view of it that names it too.
+fn Model.outlying_namers(self, piece: Piece) -> List<(Int, Int)> {
+  var namers = List<(Int, Int)>()
+  for index, tower in @scene.towers {
+    for box in 0..tower.parts.size {
+      if tower.name(box) == piece.name and @is_outlying(index, box) { namers.push((index, box)) }
+    }
+  }
+
+  namers.filter(((tower, box)) => not namers.any(((view, part)) => {
+    (outer, inner) = (@reach(tower, box), @reach(view, part))
+    @enlarges(view, tower, box) and max(outer.0, inner.0) < min(outer.1, inner.1)
+  }))
+}
+
+fn Model.can_start_in(self, tower: Int, box: Int, piece: Piece) -> Bool {
   var bounds = copy @bounds
-  bounds.limit(0, @scene.towers[0].point(box), piece.start)
-  bounds.limit(@scene.towers[0].point(box + 1), 0, -piece.start - 1)
+  bounds.limit(0, @scene.towers[tower].point(box), piece.start)
+  bounds.limit(@scene.towers[tower].point(box + 1), 0, -piece.start - 1)
   bounds.can_hold
 }
 
@@ -157,7 +179,8 @@ fn Model.is_away_from_home(self, piece: Piece, pieces: [Piece]) -> Bool {
   }
 
   boxes = @outlying_namers(piece)
-  not boxes.is_empty() and not copies.any(one => boxes.any(box => @can_start_in(box, one)))
+  not boxes.is_empty()
+    and not copies.any(one => boxes.any(((tower, box)) => @can_start_in(tower, box, one)))
 }
 
 // Whether a piece may start in another box that names it, which isn't a view or a parent of this
@@ -451,6 +474,22 @@ test "a build passes just when the rules allow, where the root's ends are unknow
   for box, edit part in scene.towers[0].parts {
     part.name = part.name else part.height
     part.marked = if box == 1 { :range } else { none }
+  }
+
+  expect_verdicts(scene, sections)
+}
+
+test "a build passes just when the rules allow, where only views name the root's unknown ends" (
+  family: Family,
+  sections: [Listed; 8],
+) {
+  var scene = Scene(Family { ..family, root: Sketch { ..family.root, left_out: 0 } }, 2, 1)
+  for index, edit tower in scene.towers {
+    for box, edit part in tower.parts {
+      part.name = if index == 0 { none } else { (part.name else part.height) % 3 }
+      part.marked = if index == 0 and box == 1 { :range } else { none }
+      if index == 0 { part.sized = :nothing }
+    }
   }
 
   expect_verdicts(scene, sections)

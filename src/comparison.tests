@@ -356,6 +356,33 @@ test "a tower with no known border names nothing" {
   expect problems(".bss 0 4", "+-----+ 0x8000\n| RAM |\n+-----+ 0x0\n\n{legend}").is_empty()
 }
 
+test "a view of a tower with no known border names nothing" {
+  legend =
+    "+---+---+------+\n| X |   | .bss |\n|   |   +------+\n|   |   | A 4K |\n+---+---+------+"
+  expect problems(".bss 0 4", "+-----+ 0x8000\n| RAM |\n+-----+ 0x0\n\n{legend}").is_empty()
+}
+
+test "past the known borders too, a box leaves a section to a view of it" {
+  drawing = `
+    +------------+-----+----------+
+    | .data .bss |     | .bss     |
+    |            |     +----------+
+    |            |     | .data 1K |
+    +------------+-----+----------+ 0x2000
+    | Flash      |
+    +------------+ 0x0
+
+    +-----+ 0x8000
+    | RAM |
+    +-----+ 0x2000
+    `
+  expect problems(".bss 0x2400 4", drawing).is_empty()
+  expect problems(".bss 0x23FF 1", drawing)
+    == ["misplaced: .bss at 0x23FF to 0x23FF isn't in the box named .bss"]
+  expect problems(".bss 0x100 1", drawing)
+    == ["misplaced: .bss at 0x0100 to 0x0100 isn't in the box named .data .bss"]
+}
+
 test "of several sections with one name, only one has to be in a box that names it" {
   expect problems(".text 0x400 4\n.text 0x100 4").is_empty()
 }
