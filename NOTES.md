@@ -121,9 +121,10 @@
   map. They're checked as one, and an overrun marks the narrowest row that the section starts in. A
   section isn't held to one if it may start in another box that names it, other than in a parent or
   a view of that.
-- If no such box names a section, the boxes past the known borders of towers that aren't views do.
-  It or its load image has to be able to start in one of them, going by the diagram's numbers alone,
-  and it isn't held there. A tower that has no known border and isn't a view names nothing.
+- If no such box names a section, the other boxes past the known borders of towers and views do. It
+  or its load image has to be able to start in one of them, going by the diagram's numbers alone,
+  and it isn't held there. There too a box leaves a section to a view of it that names it. A tower
+  that has no known border names nothing, unless it's a view and a tower that it's linked to has one.
 - Sections and load images are held to their boxes in order of address, and then in the order they're
   listed. One that can't lie in its box is reported once, and doesn't limit those after it. Nor does
   one that has another overrun or misplaced line, and it keeps just that. An overlap doesn't count.

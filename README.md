@@ -100,9 +100,9 @@ diagram's numbers and the sections below it. So a .bss fails if it leaves no roo
 That goes for a view's boxes too, even if the view's ends are unknown. Where a section and its load
 image start between the same known borders, only the place where it runs is held. A section that's
 named only past a tower's known borders has to be able to start in such a box, so a .bss in Flash
-fails even if RAM has no known end. Any section fails if it crosses a known border. All the gaps
-have to be able to miss all the sections at once, so sections that leave only 3 KiB for `gap min 4K`
-fail.
+fails even if RAM has no known end, whether its box is in RAM's own tower or in a view. Any section
+fails if it crosses a known border. All the gaps have to be able to miss all the sections at once,
+so sections that leave only 3 KiB for `gap min 4K` fail.
 
 ## Used and left, box by box
 Boxes that are checked as one share a row for `used` and `left`. `--by-box` fills in their own rows

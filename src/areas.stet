@@ -1,8 +1,10 @@
 // Divides a map's towers at the borders whose addresses are known.
+import graph
 import ./amounts { Amount }
 import ./fit { Span }
 import ./leeway { Limits, find_extremes }
 import ./memory_map { MemoryMap, Region, Stack }
+import ./sections { Section }
 
 // The regions of a tower between two borders whose addresses are known, in ascending order. There
 // are several if the borders between them aren't known, as with a heap that grows toward a stack.
@@ -157,22 +159,52 @@ pub fn with_open_ends(areas: [Area], map: MemoryMap) -> List<Area> {
 }
 
 // A box that's past its tower's known borders, with its lowest start and its highest end.
-pub data Outlier { region: Region, start: Amount, end: Amount }
+// `position` is where it's drawn in its stack.
+pub data Outlier { stack: Size, position: Int, region: Region, start: Amount, end: Amount }
 
 pub fn Outlier.may_have(self, address: Amount) -> Bool {
   @start <= address < @end and @region.size?.value != 0
 }
 
-// Leaves out views, and any tower with no known border, which may be just a legend.
+pub fn Outlier.may_have_any(self, sections: [Section]) -> Bool {
+  sections.any(section => @may_have(section.start))
+}
+
+// Whether this box is in a view of the other, and may have some of its bytes.
+pub fn Outlier.refines(self, outer: Outlier, map: MemoryMap) -> Bool {
+  @stack != outer.stack
+    and @start < outer.end
+    and outer.start < @end
+    and map.enlarges(@stack, outer.stack, outer.position)
+}
+
+// The towers that have a known border, and after them the views that have one or are linked to a
+// tower that does. Any other may be just a legend.
+fn anchored_stacks(map: MemoryMap) -> List<Size> {
+  var families = graph.UnionFind()
+  for view in map.views { _ = families.union(view.view, view.parent) }
+  all = List.filled_by(map.stacks.size, index => Size(index))
+  known = all.filter(index => map.stacks[index].borders().any(border => border is not none))
+  anchored = Set.of(known.map(index => families.find(index)))
+  known.filter(index => map.stacks[index].enlarges.is_empty()) + all.filter(index => {
+    not map.stacks[index].enlarges.is_empty() and anchored.has(families.find(index))
+  })
+}
+
 pub fn find_outliers(map: MemoryMap) -> List<Outlier> {
   extremes = find_extremes(map.point_count, map.kept)
   var outliers = List<Outlier>()
-  for index, stack in map.stacks {
-    if not stack.enlarges.is_empty() or stack.borders().all(border => border is none) { continue }
+  for index in anchored_stacks(map) {
+    stack = map.stacks[index]
     for open in open_ends_of(stack, index, extremes) {
       for member, region in open.regions {
-        (low, high) = (open.points[member], open.points[member + 1])
-        outliers.push(Outlier { region, start: extremes.lowest[low], end: extremes.highest[high] })
+        outliers.push(Outlier {
+          stack: index,
+          position: open.position_of(member, stack),
+          region,
+          start: extremes.lowest[open.points[member]],
+          end: extremes.highest[open.points[member + 1]],
+        })
       }
     }
   }

@@ -154,6 +154,12 @@ fn innermost(boxes: [Home], areas: [Area], map: MemoryMap) -> List<Home> {
   if inner.is_empty() { copy boxes } else { inner }
 }
 
+fn innermost_outliers(boxes: [Outlier], map: MemoryMap) -> List<Outlier> {
+  in_views = boxes.filter(box => not map.stacks[box.stack].enlarges.is_empty())
+  inner = boxes.filter(box => not in_views.any(other => other.refines(box, map)))
+  if inner.is_empty() { copy boxes } else { inner }
+}
+
 fn misplaced_problem(section: Section, box: Region, digits: Int) -> Problem {
   message = "{describe(section, digits)} isn't in the box named {box.name}"
   Problem { kind: :misplaced, message, section }
@@ -181,9 +187,11 @@ fn named_problems(
   var problems = List<Problem>()
   for name, copies in sections.group_by(section => section.name.lower_ascii()) {
     boxes = homes.get(name) else {
-      if outliers.get(name) is some(namers)
-          and not copies.any(section => namers.any(box => box.may_have(section.start))) {
-        problems.push(misplaced_problem(copies[0], namers[0].region, digits))
+      namers = outliers.get(name) else continue
+      if not innermost_outliers(namers, map).any(box => box.may_have_any(copies)) {
+        missed =
+          namers.first_where(box => not box.may_have_any(copies)) else panic("one is innermost")
+        problems.push(misplaced_problem(copies[0], missed.region, digits))
       }
 
       continue
@@ -264,7 +272,7 @@ pub fn Naming.holder_in(self, area: Size, section: Section, map: MemoryMap) -> S
 
 // A section's start can rise to this address without changing which boxes hold it or its load
 // image, and without leaving the boxes that name it.
-pub fn Naming.last_like_start(self, section: Section) -> Amount {
+pub fn Naming.last_like_start(self, section: Section, map: MemoryMap) -> Amount {
   name = section.name.lower_ascii()
   change = if @homes.get(name) is some(boxes) {
     boxes
@@ -272,7 +280,10 @@ pub fn Naming.last_like_start(self, section: Section) -> Amount {
       .filter(address => address > section.start)
       .min()
   } else if @outliers.get(name) is some(boxes) {
-    boxes.filter(box => box.may_have(section.start)).map(box => box.end).max()
+    innermost_outliers(boxes, map)
+      .filter(box => box.may_have(section.start))
+      .map(box => box.end)
+      .max()
   } else {
     none
   }

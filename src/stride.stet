@@ -54,7 +54,7 @@ fn Survey.growth_uncut(self, mover: Mover) -> Amount {
 fn Survey.growth_in_place(self, movers: [Mover]) -> Amount {
   var most = address_space
   for at, mover in movers {
-    last_start = @naming.last_like_start(mover.section)
+    last_start = @naming.last_like_start(mover.section, @map)
     most = min(most, @growth_uncut(mover))
     most = min(most, mover.start.growth_until(Edge { address: last_start }))
     if movers.get(at + 1) is some(next) { most = min(most, mover.end.growth_until(next.start)) }
