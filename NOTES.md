@@ -134,8 +134,8 @@
   at once. Its overrun names the one that has to end first.
 - Sections that overlap are a problem, even if they're overlays. Empty sections are ignored, and a
   list with no sections, or only empty ones, is refused.
-- Beside a tool's output, a mistyped plain row is refused too. That's a line that isn't indented, has
-  no word that ends in a colon, and has a number as its second word or a `0x` number anywhere.
+- Beside a tool's output, a mistyped plain row is refused too. That's any line of my own with two
+  numbers after a name, or, if it isn't indented, with one there or a `0x` number anywhere.
 - A table of `size -A` ends at its `Total`, or at a blank line if it has none. Any row inside it has
   the size before the address.
 - A parent's room includes the gaps in its view. Regions that are checked as one share their room,

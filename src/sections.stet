@@ -58,18 +58,27 @@ fn read_plain(lines: [Str]) -> List<Entry> {
 
 fn is_numeric(word: Str) -> Bool { word[0].is_digit() or to_number(word) is not none }
 
+// The tools' own lines that may have numbers: titles, objdump's rows, and the headers that -x adds.
+fn is_from_tool(words: [Str]) -> Bool {
+  words is ["start", "address", _] | ["private", "flags", ..] | [_, "off", ..]
+    or (words.size >= 7 and is_numeric(words[0]))
+    or words.join(" ").contains(": file format ")
+    or [0, 1, words.size - 1].any(at => words[at].ends_with(":"))
+}
+
 // Whether a line among a tool's output is meant as a plain row, even a mistyped one.
 fn is_plain_row(line: Str) -> Bool {
   words = plain_words(line)
-  if words.size < 2 { return false }
+  [name, start, ..] = words else return false
   if words.size is 3 | 4 and words[1..].all(word => is_numeric(word)) { return true }
+  if is_from_tool(words) { return false }
 
-  // The tools have numbers in these lines too, such as the headers that objdump -x adds.
-  is_from_tool = line[0].is_space()
-    or words.any(word => word.ends_with(":"))
-    or words is ["start", "address", _]
-    or (words.size >= 7 and is_numeric(words[0]))
-  not is_from_tool and (is_numeric(words[1]) or words.any(word => word.starts_with("0x")))
+  // objdump indents other lines that have numbers, but none with two right after a name.
+  if line[0].is_space() {
+    return not is_numeric(name) and words.size > 2 and is_numeric(start) and is_numeric(words[2])
+  }
+
+  is_numeric(start) or words.any(word => word.starts_with("0x"))
 }
 
 fn mixed_at(row: Int) -> Unreadable {

@@ -99,6 +99,7 @@ const other_headers = """
   Program Header:
       LOAD off    0x00010000 vaddr 0x00000000 paddr 0x00000000 align 2**16
            filesz 0x00000020 memsz 0x00000020 flags r-x
+  EH_FRAME off    0x00010010 vaddr 0x00000010 paddr 0x00000010 align 2**2
 
   Dynamic Section:
     INIT                 0x00000000
@@ -164,6 +165,7 @@ test "a row that's added to a tool's output is never dropped, however it's writt
     ".log 256",
     ".log 0x100 8 KiB",
     "my log 0x100 0x20",
+    "  .log 0x100 0x20 // note: it's erased at reset",
   )
   for at in 0..=output.size {
     var lines = output.map(line => line.0)
