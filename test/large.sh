@@ -85,3 +85,21 @@ grep -q '^  \.R1999 .* 8 KiB  *0 B  *8 KiB$' out
 "$PROGRAM" floating sections --by-box > out
 test "$(grep -c ' 8 KiB  *0 B  *?$' out)" = 999
 grep -q '^  \.R1999 .* 8 KiB  *0 B  *8 KiB$' out
+
+# 200 arrows join a view to the borders of its parent. The sections are as objdump lists them.
+awk 'BEGIN {
+  print "0x08000000 +-----+ <====> +-----+"
+  for (box = 0; box < 200; box++) {
+    print "           | 64K |        |     |\n           |     |        +-----+"
+    print "           |     |        | 32K |\n           +-----+ -----> +-----+"
+  }
+}' > joined
+awk 'BEGIN { print "Idx Name Size VMA LMA File off Algn" }
+  { printf "%3d %s 60 %x %x 0 2**2\n    ALLOC\n", NR - 1, $1, $2, $2 }' sections > dumped
+"$PROGRAM" joined dumped > out
+test "$(grep -c ' 32 KiB\*  *24 KiB  *8 KiB$' out)" = 195
+grep -q '^The build fits\.$' out
+
+echo '.settings 0x08C7F000 0x2000' >> dumped
+"$PROGRAM" joined dumped 2> err && exit 1
+grep -q ":200002: a plain row can't be mixed with a tool's output$" err
