@@ -1,9 +1,7 @@
 # Notes
 
 ## Open questions about the spec
-- What should `--by-box` show as `left` for a box that may have bytes of a section that isn't held
-  to it? The ticket's size less `used` would call those bytes free, against rule 6, so it shows `?`.
-  That's so even if the section has to be in the box, as when only the box's view names it.
+None.
 
 ## Rules that must always hold
 1. No number is invented. An address or a size is shown only if the written numbers force it, and
@@ -41,7 +39,8 @@
   address at all. A lone stack top would be misread as a base, and needs `--direction`.
 - For "grows toward lower addresses", a label ends at a tower or at two blanks. Two blanks right
   after a word such as `grows` don't end it.
-- A view whose own addresses run the other way from its parent's is still matched low end to low end.
+- A view whose own addresses run the other way from its parent's is still matched low end to low
+  end.
 - A lone address beside a box is its last byte if it ends in F, and its first if it ends in 0.
   Otherwise the nearer end of the box decides. Of two, the lower is the first byte.
 - The arithmetic never chooses whether an address is a first byte or a last, since that would hide
@@ -65,23 +64,24 @@
   size for this, as in `0x400+`. A dot is lone unless it follows another.
 - A sum may have brackets and any spacing, and may go on in the next line of a box. `×` and `−` are
   signs too. A range, an offset or an address in a box that's a term isn't used either. For a dash,
-  a product such as `2 * BOOT_SIZE` is as good as its factors, and `—` is no minus between two sizes.
+  a product such as `2 * BOOT_SIZE` is as good as its factors, and `—` is no minus between two
+  sizes.
 - In `App 60K + Boot 4K` both sizes are terms, but in `.text + .rodata 64K` the size is the box's.
-- These join no terms: the plus of an offset, the plus of `CM0+`, a star that begins a line of a box,
-  and a footnote's star, as in `Boot* 64K` or `64K* see below`. In a margin, a number is also left out
-  if a plus or a dash has it right after a word or a number, or right before a number.
+- These join no terms: the plus of an offset, the plus of `CM0+`, a star that begins a line of a
+  box, and a footnote's star, as in `Boot* 64K` or `64K* see below`. In a margin, a number is also
+  left out if a plus or a dash has it right after a word or a number, or right before a number.
 - A size is beside a column of bars if no word or number is between them, and the column is at most
   two blanks away or no farther than the box's wall. A size that interrupts the column counts too.
   The column runs past each box that it or its arrowhead is level with.
 - Hex digits with no prefix are addresses only if no margin has a prefixed one, and one of them has
   a letter or a leading zero.
-- In `0x4000 ADC1` or `0x4000 DAC0`, the last part is a name unless it ends in F. In a margin it gets
-  a note.
+- In `0x4000 ADC1` or `0x4000 DAC0`, the last part is a name unless it ends in F. In a margin it
+  gets a note.
 - Letters alone before an `h`, as in `ABh`, have to be capitals, and before an `H` there have to be
   four, so that "each" and "EACH" are words. `FFH`, and anything with `fff`, is a number.
 - A number beside a tower that can't be attached, and a slanted line that leads nowhere, get a note
-  and don't change the exit code. A mistyped number, an open or crooked box, and a view with only one
-  line are refused.
+  and don't change the exit code. A mistyped number, an open or crooked box, and a view with only
+  one line are refused.
 - One dash, comma or apostrophe, or one or two dots, between the words of a label is no part of a
   line.
 - An arrow leads from an address or a label if its tail is at most two blanks from it, and has no
@@ -124,10 +124,12 @@
 - If no such box names a section, the other boxes past the known borders of towers and views do. It
   or its load image has to be able to start in one of them, going by the diagram's numbers alone,
   and it isn't held there. There too a box leaves a section to a view of it that names it. A tower
-  that has no known border names nothing, unless it's a view and a tower that it's linked to has one.
-- Sections and load images are held to their boxes in order of address, and then in the order they're
-  listed. One that can't lie in its box is reported once, and doesn't limit those after it. Nor does
-  one that has another overrun or misplaced line, and it keeps just that. An overlap doesn't count.
+  that has no known border names nothing, unless it's a view and a tower that it's linked to has
+  one.
+- Sections and load images are held to their boxes in order of address, and then in the order
+  they're listed. One that can't lie in its box is reported once, and doesn't limit those after it.
+  Nor does one that has another overrun or misplaced line, and it keeps just that. An overlap
+  doesn't count.
 - A section is misplaced if its first byte can't be in its box. Otherwise its overrun is measured
   from the highest end that the box can have while it holds that byte, and marks the shared row.
 - A section that's held in several towers, as in a parent and its view, is held to all those boxes
@@ -150,5 +152,6 @@
 - A bad request is refused even if the diagram or the build has a problem.
 - With `--by-box`, a section that's held to none of the boxes of a shared row counts only in that
   row's `used`, even if it's held to a box in a view of one. A box's `left` is `?` if such a section
-  has a byte in it under some placing of the borders that rule 7 allows.
+  has a byte in it under some placing of the borders that rule 7 allows. That's so even if the
+  section has to be in the box, as when only the box's view names it.
 - The exit code is 3 if the output couldn't be written.

@@ -50,8 +50,9 @@ that it can't read. `--explain` lists how each number was read, and `--direction
 ## Drawings
 - **Boxes** are drawn with `+-|` or Unicode lines. A box is a gap if it's called reserved, unused,
   unmapped, gap or hole, or has no name and has dots, hatching or broken walls.
-- **Addresses** look like `0x0800_0000`, `0x0800 0000`, `$C000` or `C000h`, and `+0x400` is an offset
-  from the start of its tower. One belongs to the nearer tower, unless an arrow points at another.
+- **Addresses** look like `0x0800_0000`, `0x0800 0000`, `$C000` or `C000h`, and `+0x400` is an
+  offset from the start of its tower. One belongs to the nearer tower, unless an arrow points at
+  another.
 - **First and last bytes.** On a border, an address is the first byte of the higher region, but one
   that ends in F is the last byte of the lower. Beside a box, it's that box's first or last byte.
   Write `(first)` or `(last)` after one to be sure. A box may also have a range, `0x100 - 0x1FF`.
@@ -63,8 +64,9 @@ that it can't read. `--explain` lists how each number was read, and `--direction
   plural), then `of`, `x` or `×` and a size, means the count times the size. So `2 pages of 2 KB` is
   4 KiB, and `2 sectors x 8K` is 16 KiB. The phrase has to be on one line, and isn't part of the
   name.
-- **What gives no size:** `pages of 2K` with no count, `N x 2K`, `2K pages`, `4K words` or `4K word`,
-  and a phrase such as `2 pages of 2K` that's split over lines. Inside a box these stay in the name.
+- **What gives no size:** `pages of 2K` with no count, `N x 2K`, `2K pages`, `4K words` or
+  `4K word`, and a phrase such as `2 pages of 2K` that's split over lines. Inside a box these stay
+  in the name.
 - **What may not be exact** isn't used. It's left out of the name, and quoted in a note. That's
   `.5K`, `8K+`, `4-8K`, `4K-8K` and `32/64K`, any size in a box that has `min` or `max` on a line
   with no size, and a size beside a column of `|` that runs past several boxes. `Slot 0 - 8K` is 8
@@ -73,18 +75,11 @@ that it can't read. `--explain` lists how each number was read, and `--direction
   minus joins to another term, as in `0x1000 + BSS_SIZE` or `N * 4K`. A dash is a minus only between
   two sizes, or next to a name that ends in `_SIZE` or `_LEN`, so `Boot 16K - main image` is 16 KiB.
   In a box, the number in `BASE + 0x400` just stays in the name.
-- **Limits.** Other prose isn't understood, and these are misread with no note. `--explain` shows
-  how each number was read, and a tower's heading gives its direction.
-  - `page size 2K` in a box makes the box 2 KiB, and `1 024 bytes` is 24 bytes.
-  - `4K` above `words`, and `8K` below `at least`, are exact sizes in bytes.
-  - `| Stack min | 2K`, with the size beside the box, is exactly 2 KiB.
-  - `0x100 ~ 0x1FF` in a box gives a size, and not a range.
-  - `-0x400` is 0x400.
-  - The title `Low memory map` marks the low end of a tower that it's next to.
-- **An enlarged view** stands to the left or right, with a line of `/ \ - _` from each of its ends to
-  a border of its parent. A line may also be drawn with `= ═ ━`, and have any of `< > ◄ ► ← →` at
+- **An enlarged view** stands to the left or right, with a line of `/ \ - _` from each of its ends
+  to a border of its parent. A line may also be drawn with `= ═ ━`, and have any of `< > ◄ ► ← →` at
   either end. A line from a border inside the view to a border of its parent makes them one address.
-  A view may have views of its own.
+  (A view with 200 such lines can take a second, and one with thousands takes minutes.) A view may
+  have views of its own.
 
 ## Sections
 Each line has a name, a start, a size and perhaps a load address, as in examples/sections.txt. The
@@ -155,12 +150,60 @@ adds these to the report, and exits with 1:
   from 0.05 to 1.5 s, and with 10,000 about a minute. It takes minutes if hundreds of one-byte lines
   share a name, and are pushed through dozens of boxes that have that name too.
 
+## Limits
+Other prose isn't understood, and all of these can mislead with no note. `--explain` shows how each
+number was read, and a tower's heading gives its direction and says whether it's a view.
+
+**Sizes**
+- `page size 2K` in a box makes the box 2 KiB, `64K bits` makes it 64 KiB, and `(fill 0xFF)` 255 B.
+- `1 024 bytes` is 24 bytes, and `2^16 bytes` is 16.
+- `4K` above `words`, and `8K` below `at least`, are exact sizes in bytes.
+- `8K (max size)`, `8K [max]`, `8K, min`, `8K or more`, `about 8K`, `4 to 8K`, and `4–8K` with an en
+  dash, are exactly 8 KiB. So is `| Stack min | 8K`, with the size beside the box.
+- `64K - header`, `64K - 256` and `64K / 2` aren't taken for sums, and are 64 KiB.
+- In a box, a range with `~`, `—`, `...` or `->` gives sizes, and not addresses.
+
+**Addresses**
+- On a border, `~0x1000`, `<= 0x1000`, `0x1000 (max)`, `-0x1000`, `0x1000 - guard` and `2 x 0x1000`
+  are all exactly 0x1000. In a box, `@ 0x1000 - 4K` is that address and a size.
+- A hex number in a remark is an address, as in `aligned to 0x200` or `offset 0x400` on a border, or
+  `size: 0x4000` to the left of a box.
+- Groups of digits are joined only after `0x` and four digits. So `0x1 FFFF` is 1, and `0800 4000`
+  and `F000:FFFF` are two addresses each. `0800 4000h` is 0x4000, with a note only on the other
+  half. But `0x1000 4096` is 0x1000_4096.
+- `Pages 1024-2047` in a box is the range from 0x1024 to 0x2047.
+- A `0` or a `#0` beside a box, such as a sector's number, is address 0.
+- A bracket's size that's level with a border is that border's address.
+- A bracket's corner, as in `--+ 0x2000_0000`, makes the address an offset.
+
+**Boxes and towers**
+- `|- - - -|` and `|_______|` are no borders, so the boxes on each side are one. So are those of
+  `| A 16K | B 16K |`.
+- `Reserved region` isn't a gap, though `Reserved area` is.
+- The title `Low memory map` marks the low end of a tower that it's next to. So does
+  `lower addresses` on the line below `grows toward`.
+- An arrow that leads from an address, as in `0x1_0000 ---->`, is no view's line. Two towers with
+  only such arrows between them are unrelated.
+
+**Sections**
+- A section that no box names can take the room of a `Heap 8K` that it's checked as one with, and
+  `--room` gives it that room too. The only hint is the note "checked as a whole".
+- A mention counts as naming. With `after .bss` in the heap's box, two boxes name .bss, and it's
+  held to neither.
+- A load image in a box that names it excuses a section that runs in the wrong one.
+- A tool's output that's cut short between two rows passes without the rest.
+- A row that's added inside a table of `size -A` is read with its size before its address.
+- `size -A` doesn't say which sections take no memory, so they're known by name. Another one, such
+  as `.note.gnu.avr.deviceinfo` at 0, can fail a good build, and a real one at 0 whose name begins
+  like `.debug` or `.stab` is left out.
+
 ## What's proved, and what's tested
 The proofs cover the arithmetic between reading the inputs and printing the report. A misread
 drawing can still give a wrong answer, so check a new one with `--explain`, and see that each view
 is headed "The view of". These are only tested:
 - **Reading** the drawing, the list and the requests. That includes which numbers are used, which
-  boxes are gaps, which towers are views, and which way each tower runs.
+  boxes are gaps, which towers are views, which borders their lines join, and which way each tower
+  runs.
 - **Matching:** which boxes name a section, which it's held to, which sections a growing one pushes,
   and which one a request names.
 - **Reporting:** the printed tables, stars and messages, and which number a contradiction blames.
@@ -176,8 +219,8 @@ The rest of this section is proved, except where it says otherwise.
   that a contradiction blames. That every forced number is found is only tested.
 - With no contradiction, a view's parts and gaps add up to the boxes that it enlarges, wherever
   their sizes are all known.
-- Two borders that a line joins have one address, or there's a contradiction. Finding the lines is
-  only tested.
+- With no contradiction, two borders that a view's line joins have one address. Finding the lines
+  is only tested.
 - There's no contradiction just when all that the diagram says can be true at once (*checked*).
 - Each contradiction is real, and leaves out one number that can't hold beside those that are kept.
   No other number is left out (*checked*).
@@ -226,6 +269,6 @@ The rest of this section is proved, except where it says otherwise.
   and "The build fits" just when there's no problem.
 
 **The tests** draw generated families of towers, with views on either side, views of several boxes,
-views of views, gaps and unknown ends. They compare the printed tables, and the verdicts on generated
-builds, with a separate model, which grows a section one byte at a time. Others compare the
-arithmetic, the held sections and the gaps with trying every small layout.
+views of views, lines to inner borders, gaps and unknown ends. They compare the printed tables, and
+the verdicts on generated builds, with a separate model, which grows a section one byte at a time.
+Others compare the arithmetic, the held sections and the gaps with trying every small layout.
