@@ -184,6 +184,8 @@ number was read, and a tower's heading gives its direction and says whether it's
   `lower addresses` on the line below `grows toward`.
 - An arrow that leads from an address, as in `0x1_0000 ---->`, is no view's line. Two towers with
   only such arrows between them are unrelated.
+- A level line from inside a view is ignored if it leads to the side of a box, or to a tower that
+  is neither its parent nor a view of it.
 
 **Sections**
 - A section that no box names can take the room of a `Heap 8K` that it's checked as one with, and
