@@ -79,7 +79,6 @@ fn Conflict.is_rising_loop(self, facts: [Fact]) -> Bool {
   start = @steps[0].from
   var point = start, rise: i128 = 0
   for index, step in @steps {
-    invariant if index == 0 { point == start and rise == 0 }
     invariant rise == total_rise(@steps[..index])
     invariant if index > 0 {
       @steps[0] == step_of(facts, @set_aside(), @steps[0].is_forward)
