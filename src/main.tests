@@ -1,11 +1,14 @@
 // These tests run the real main on a simulated machine.
 import server/scenarios { CommandResult, run_command, start_command }
 
-const board: [u8] = embed "../examples/board.txt"
-const section_list: [u8] = embed "../examples/sections.txt"
+const board_file: [u8] = embed "../examples/board.txt"
+const sections_file: [u8] = embed "../examples/sections.txt"
+const board: Text = board_file.utf8_lossy()
+const board_sections: Text = sections_file.utf8_lossy()
 
-fn with_tool(scene: fn()) {
-  scenarios.run(main, autostart: false, files: [("board", board.utf8_lossy())], scene)
+// Runs a scene on a machine that has the tool, and a drawing in a file called map.
+fn with_tool(map: Str = "", scene: fn()) {
+  scenarios.run(main, autostart: false, files: [("map", map)], scene)
 }
 
 test "prints the map with its deduced numbers" with scenarios {
@@ -28,9 +31,9 @@ test "prints the map with its deduced numbers" with scenarios {
     The diagram adds up.
 
     """
-  with_tool(() => {
-    expect run_command("board") == CommandResult { stdout: expected }
-    expect run_command("board --explain").stdout
+  with_tool(board, () => {
+    expect run_command("map") == CommandResult { stdout: expected }
+    expect run_command("map --explain").stdout
       .starts_with("line 1: 0x2001_FFFF is the last byte of SRAM\n")
   })
 }
@@ -72,8 +75,8 @@ test "a missing file, and help" with scenarios {
 }
 
 test "a reader that goes away ends the tool with 141" with scenarios {
-  with_tool(() => {
-    process = start_command("board")
+  with_tool(board, () => {
+    process = start_command("map")
     process.close_output()
     expect process.wait_for_exit(1m) == 141
   })
@@ -95,35 +98,27 @@ test "a build's overrun is reported, with the room left in each region" with sce
     The build has 1 problem.
 
     """
-  with_tool(() => {
-    run = run_command("board -", input: section_list.utf8_lossy())
+  with_tool(board, () => {
+    run = run_command("map -", input: board_sections)
     expect run.exit_code == 1 and run.stdout.ends_with(expected)
 
-    smaller = run_command("board -", input: section_list.utf8_lossy().replace("0x800 ", "0x400 "))
+    smaller = run_command("map -", input: board_sections.replace("0x800 ", "0x400 "))
     expect smaller.exit_code == 0 and smaller.stdout.ends_with("The build fits.\n")
   })
 }
 
 test "a bad list of sections is refused" with scenarios {
-  with_tool(() => {
-    expect run_command("board -", input: "")
+  with_tool(board, () => {
+    expect run_command("map -", input: "")
       == CommandResult { exit_code: 2, stderr: "memmap: standard input: it lists no sections\n" }
     expect run_command("- -", input: "").exit_code == 2
   })
 }
 
 test "a section's name can't send codes to the terminal" with scenarios {
-  with_tool(() => {
-    run = run_command("board -", input: "\u{1b}[2J 0 1")
+  with_tool(board, () => {
+    run = run_command("map -", input: "\u{1b}[2J 0 1")
     expect run.exit_code == 1 and not run.stdout.contains("\u{1b}")
-  })
-}
-
-// Runs the tool on a drawing, and on a list of sections if there is one.
-fn expect_run(drawing: Str, list: Str?, expected: CommandResult, options: Str = "") {
-  scenarios.run(main, autostart: false, files: [("map", drawing)], () => {
-    operands = if list is none { "map" } else { "map -" }
-    expect run_command("{operands} {options}", input: list else "") == expected
   })
 }
 
@@ -156,7 +151,10 @@ test "a .bss that leaves no room for the heap fails" with scenarios {
     The build has 1 problem.
 
     """
-  expect_run(fixed_heap, ".bss 0x20000000 0x7C00", CommandResult { exit_code: 1, stdout: expected })
+  with_tool(fixed_heap, () => {
+    expect run_command("map -", input: ".bss 0x20000000 0x7C00")
+      == CommandResult { exit_code: 1, stdout: expected }
+  })
 }
 
 test "a section that no box names may span boxes that are checked as one" with scenarios {
@@ -176,11 +174,10 @@ test "a section that no box names may span boxes that are checked as one" with s
     The build fits.
 
     """
-  expect_run(
-    fixed_heap,
-    ".bss 0x20000000 0x4000\n._user_heap_stack 0x20004000 0x4000",
-    CommandResult { stdout: expected },
-  )
+  list = ".bss 0x20000000 0x4000\n._user_heap_stack 0x20004000 0x4000"
+  with_tool(fixed_heap, () => {
+    expect run_command("map -", input: list) == CommandResult { stdout: expected }
+  })
 }
 
 const least_heap = `
@@ -213,8 +210,9 @@ test "a .bss may leave the heap just its least size" with scenarios {
     The build fits.
 
     """
-  expect_run(least_heap, ".data 0x20000000 0x400\n.bss 0x20000400 0x4C00", CommandResult {
-    stdout: expected,
+  list = ".data 0x20000000 0x400\n.bss 0x20000400 0x4C00"
+  with_tool(least_heap, () => {
+    expect run_command("map -", input: list) == CommandResult { stdout: expected }
   })
 }
 
@@ -238,9 +236,9 @@ test "a .bss that takes one byte of the heap fails" with scenarios {
     The build has 1 problem.
 
     """
-  expect_run(least_heap, ".data 0x20000000 0x400\n.bss 0x20000400 0x4C01", CommandResult {
-    exit_code: 1,
-    stdout: expected,
+  list = ".data 0x20000000 0x400\n.bss 0x20000400 0x4C01"
+  with_tool(least_heap, () => {
+    expect run_command("map -", input: list) == CommandResult { exit_code: 1, stdout: expected }
   })
 }
 
@@ -270,9 +268,9 @@ test "a section that leaves no room for the box below it is misplaced" with scen
     The build has 1 problem.
 
     """
-  expect_run(bss_over_data, ".bss 0x20000000 0x400\n.data 0x20001000 0x400", CommandResult {
-    exit_code: 1,
-    stdout: expected,
+  list = ".bss 0x20000000 0x400\n.data 0x20001000 0x400"
+  with_tool(bss_over_data, () => {
+    expect run_command("map -", input: list) == CommandResult { exit_code: 1, stdout: expected }
   })
 }
 
@@ -294,9 +292,9 @@ test "of two sections in the wrong order, the higher is misplaced" with scenario
     The build has 1 problem.
 
     """
-  expect_run(bss_over_data, ".data 0x20001000 0x400\n.bss 0x20000100 0x400", CommandResult {
-    exit_code: 1,
-    stdout: expected,
+  list = ".data 0x20001000 0x400\n.bss 0x20000100 0x400"
+  with_tool(bss_over_data, () => {
+    expect run_command("map -", input: list) == CommandResult { exit_code: 1, stdout: expected }
   })
 }
 
@@ -322,7 +320,9 @@ test "a count of pages or sectors is multiplied by their size" with scenarios {
     The diagram adds up.
 
     """
-  expect_run(drawing, none, CommandResult { stdout: expected })
+  with_tool(drawing, () => {
+    expect run_command("map") == CommandResult { stdout: expected }
+  })
 }
 
 test "a page's size, or a size in words, isn't the box's size" with scenarios {
@@ -347,7 +347,9 @@ test "a page's size, or a size in words, isn't the box's size" with scenarios {
     The diagram adds up, but doesn't fix the numbers marked ?.
 
     """
-  expect_run(drawing, none, CommandResult { stdout: expected })
+  with_tool(drawing, () => {
+    expect run_command("map") == CommandResult { stdout: expected }
+  })
 }
 
 test "a contradiction is out by what all the kept numbers leave" with scenarios {
@@ -378,7 +380,9 @@ test "a contradiction is out by what all the kept numbers leave" with scenarios 
     The diagram has 1 contradiction. The tables leave out the number that each begins with.
 
     """
-  expect_run(drawing, none, CommandResult { exit_code: 1, stdout: expected })
+  with_tool(drawing, () => {
+    expect run_command("map") == CommandResult { exit_code: 1, stdout: expected }
+  })
 }
 
 const least_gap = `
@@ -392,9 +396,12 @@ const least_gap = `
   `
 
 test "a list whose sections are all empty is refused" with scenarios {
-  expect_run(least_gap, ".text 0x20000000 0\n.bss 0x20000000 0", CommandResult {
-    exit_code: 2,
-    stderr: "memmap: standard input: its sections are all empty\n",
+  list = ".text 0x20000000 0\n.bss 0x20000000 0"
+  with_tool(least_gap, () => {
+    expect run_command("map -", input: list) == CommandResult {
+      exit_code: 2,
+      stderr: "memmap: standard input: its sections are all empty\n",
+    }
   })
 }
 
@@ -428,7 +435,10 @@ test "a gap is still one if a view enlarges it with its neighbors" with scenario
     The build has 1 problem.
 
     """
-  expect_run(drawing, ".log 0x0800F000 0x100", CommandResult { exit_code: 1, stdout: expected })
+  with_tool(drawing, () => {
+    expect run_command("map -", input: ".log 0x0800F000 0x100")
+      == CommandResult { exit_code: 1, stdout: expected }
+  })
 }
 
 test "a .bss in Flash fails if its box is above the last known border" with scenarios {
@@ -456,7 +466,10 @@ test "a .bss in Flash fails if its box is above the last known border" with scen
     The build has 1 problem.
 
     """
-  expect_run(drawing, ".bss 0x08000000 0x100", CommandResult { exit_code: 1, stdout: expected })
+  with_tool(drawing, () => {
+    expect run_command("map -", input: ".bss 0x08000000 0x100")
+      == CommandResult { exit_code: 1, stdout: expected }
+  })
 }
 
 test "sections that squeeze out a gap fail" with scenarios {
@@ -478,11 +491,10 @@ test "sections that squeeze out a gap fail" with scenarios {
     The build has 1 problem.
 
     """
-  expect_run(
-    least_gap,
-    ".data 0x20000000 0x2000\n.bss 0x20002000 0x4400\n.stack 0x20007000 0x1000",
-    CommandResult { exit_code: 1, stdout: expected },
-  )
+  list = ".data 0x20000000 0x2000\n.bss 0x20002000 0x4400\n.stack 0x20007000 0x1000"
+  with_tool(least_gap, () => {
+    expect run_command("map -", input: list) == CommandResult { exit_code: 1, stdout: expected }
+  })
 }
 
 test "sections may leave a gap just its least size" with scenarios {
@@ -502,11 +514,10 @@ test "sections may leave a gap just its least size" with scenarios {
     The build fits.
 
     """
-  expect_run(
-    least_gap,
-    ".data 0x20000000 0x2000\n.bss 0x20002000 0x4000\n.stack 0x20007000 0x1000",
-    CommandResult { stdout: expected },
-  )
+  list = ".data 0x20000000 0x2000\n.bss 0x20002000 0x4000\n.stack 0x20007000 0x1000"
+  with_tool(least_gap, () => {
+    expect run_command("map -", input: list) == CommandResult { stdout: expected }
+  })
 }
 
 test "part of a number isn't taken for an exact size" with scenarios {
@@ -543,7 +554,9 @@ test "part of a number isn't taken for an exact size" with scenarios {
     The diagram adds up, but doesn't fix the numbers marked ?.
 
     """
-  expect_run(drawing, none, CommandResult { stdout: expected })
+  with_tool(drawing, () => {
+    expect run_command("map") == CommandResult { stdout: expected }
+  })
 }
 
 test "a size that spans several boxes isn't that of one" with scenarios {
@@ -570,7 +583,9 @@ test "a size that spans several boxes isn't that of one" with scenarios {
     The diagram adds up, but doesn't fix the numbers marked ?.
 
     """
-  expect_run(drawing, none, CommandResult { stdout: expected })
+  with_tool(drawing, () => {
+    expect run_command("map") == CommandResult { stdout: expected }
+  })
 }
 
 const ram_and_flash = `
@@ -640,7 +655,9 @@ test "--room gives how far each section can grow" with scenarios {
     The build fits.
 
     """
-  expect_run(ram_and_flash, list, CommandResult { stdout: expected }, "--room")
+  with_tool(ram_and_flash, () => {
+    expect run_command("map - --room", input: list) == CommandResult { stdout: expected }
+  })
 }
 
 test "--room has a row for each line, and pushes just what follows closely" with scenarios {
@@ -686,7 +703,9 @@ test "--room has a row for each line, and pushes just what follows closely" with
     The build fits.
 
     """
-  expect_run(drawing, list, CommandResult { stdout: expected }, "--room")
+  with_tool(drawing, () => {
+    expect run_command("map - --room", input: list) == CommandResult { stdout: expected }
+  })
 }
 
 test "--room leaves a gap its least size, and counts a load image's push" with scenarios {
@@ -730,19 +749,23 @@ test "--room leaves a gap its least size, and counts a load image's push" with s
     The build fits.
 
     """
-  expect_run(drawing, list, CommandResult { stdout: expected }, "--room")
+  with_tool(drawing, () => {
+    expect run_command("map - --room", input: list) == CommandResult { stdout: expected }
+  })
 }
 
 test "--room, --spare and --by-box need a list of sections" with scenarios {
   (option, value) = each(("--room", ""), ("--spare", ".bss=1K"), ("--by-box", ""))
   stderr = "memmap: {option} needs a list of sections\n"
-  expect_run(ram_and_flash, none, CommandResult { exit_code: 2, stderr }, "{option} {value}")
+  with_tool(ram_and_flash, () => {
+    expect run_command("map {option} {value}") == CommandResult { exit_code: 2, stderr }
+  })
 }
 
 test "--room gives no figures beside a contradiction" with scenarios {
   drawing = "+----+ 0x0800\n| 1K |\n+----+ 0x0000"
   note = "note: the room to grow isn't worked out, since the diagram or the build has a problem"
-  scenarios.run(main, autostart: false, files: [("map", drawing)], () => {
+  with_tool(drawing, () => {
     plain = run_command("map -", input: "a 0 1")
     expect plain.exit_code == 1
     expect run_command("map - --room", input: "a 0 1") == CommandResult {
@@ -784,7 +807,9 @@ test "requests that are met leave the report as it is" with scenarios {
 
     """
   options = "--spare .TEXT=1K --spare .bss=0x960"
-  expect_run(ram_and_flash, firmware, CommandResult { stdout: expected }, options)
+  with_tool(ram_and_flash, () => {
+    expect run_command("map - {options}", input: firmware) == CommandResult { stdout: expected }
+  })
 }
 
 test "requests share their room, and one that's refused limits no other" with scenarios {
@@ -822,7 +847,10 @@ test "requests share their room, and one that's refused limits no other" with sc
 
     """
   options = "--room --spare .data=1K --spare .BSS=2K --spare .text=513 --spare .isr_vector=512"
-  expect_run(ram_and_flash, firmware, CommandResult { exit_code: 1, stdout: expected }, options)
+  with_tool(ram_and_flash, () => {
+    expect run_command("map - {options}", input: firmware)
+      == CommandResult { exit_code: 1, stdout: expected }
+  })
 }
 
 test "a build that has a problem gets no figures and no tight lines" with scenarios {
@@ -854,7 +882,10 @@ test "a build that has a problem gets no figures and no tight lines" with scenar
     """
   options = "--room --spare .text=8K"
   list = firmware.replace("20000080 20000", "20000080 22401")
-  expect_run(ram_and_flash, list, CommandResult { exit_code: 1, stdout: expected }, options)
+  with_tool(ram_and_flash, () => {
+    expect run_command("map - {options}", input: list)
+      == CommandResult { exit_code: 1, stdout: expected }
+  })
 }
 
 test "a bad request is refused with no report, whether or not the build fits" with scenarios {
@@ -864,12 +895,10 @@ test "a bad request is refused with no report, whether or not the build fits" wi
     ("--spare .bss", "--spare .bss isn't NAME=SIZE, as in .bss=2K"),
   )
   list = each(firmware, ".bss 0 1")
-  expect_run(
-    ram_and_flash,
-    list,
-    CommandResult { exit_code: 2, stderr: "memmap: {message}\n" },
-    options,
-  )
+  with_tool(ram_and_flash, () => {
+    expect run_command("map - {options}", input: list)
+      == CommandResult { exit_code: 2, stderr: "memmap: {message}\n" }
+  })
 }
 
 const named_heap = `
@@ -907,7 +936,9 @@ test "--by-box fills in used and left for each box that shares a row" with scena
     The build fits.
 
     """
-  expect_run(named_heap, list, CommandResult { stdout: expected }, "--by-box")
+  with_tool(named_heap, () => {
+    expect run_command("map - --by-box", input: list) == CommandResult { stdout: expected }
+  })
 }
 
 test "--by-box counts a load image, and every section that a box lists" with scenarios {
@@ -961,7 +992,9 @@ test "--by-box counts a load image, and every section that a box lists" with sce
     The build fits.
 
     """
-  expect_run(drawing, list, CommandResult { stdout: expected }, "--by-box")
+  with_tool(drawing, () => {
+    expect run_command("map - --by-box", input: list) == CommandResult { stdout: expected }
+  })
 }
 
 test "--by-box works in a view that runs downward, and leaves a gap blank" with scenarios {
@@ -1006,7 +1039,9 @@ test "--by-box works in a view that runs downward, and leaves a gap blank" with 
     The build fits.
 
     """
-  expect_run(drawing, list, CommandResult { stdout: expected }, "--by-box")
+  with_tool(drawing, () => {
+    expect run_command("map - --by-box", input: list) == CommandResult { stdout: expected }
+  })
 }
 
 test "--by-box takes a deduced size, and leaves boxes past the known borders blank" with scenarios {
@@ -1048,7 +1083,9 @@ test "--by-box takes a deduced size, and leaves boxes past the known borders bla
     The build fits.
 
     """
-  expect_run(drawing, list, CommandResult { stdout: expected }, "--by-box")
+  with_tool(drawing, () => {
+    expect run_command("map - --by-box", input: list) == CommandResult { stdout: expected }
+  })
 }
 
 test "--by-box shows the build as given beside --room and a tight request" with scenarios {
@@ -1082,12 +1119,11 @@ test "--by-box shows the build as given beside --room and a tight request" with 
     The build has 1 problem.
 
     """
-  expect_run(
-    named_heap,
-    list,
-    CommandResult { exit_code: 1, stdout: expected },
-    "--by-box --room --spare .data=1K --spare .bss=2K",
-  )
+  options = "--by-box --room --spare .data=1K --spare .bss=2K"
+  with_tool(named_heap, () => {
+    expect run_command("map - {options}", input: list)
+      == CommandResult { exit_code: 1, stdout: expected }
+  })
 }
 
 test "--by-box changes nothing if the build has a problem" with scenarios {
@@ -1114,7 +1150,10 @@ test "--by-box changes nothing if the build has a problem" with scenarios {
     The build has 1 problem.
 
     """
-  expect_run(named_heap, list, CommandResult { exit_code: 1, stdout: expected }, "--by-box")
+  with_tool(named_heap, () => {
+    expect run_command("map - --by-box", input: list)
+      == CommandResult { exit_code: 1, stdout: expected }
+  })
 }
 
 test "--by-box doesn't call a box's bytes free if another section may have them" with scenarios {
@@ -1141,12 +1180,14 @@ test "--by-box doesn't call a box's bytes free if another section may have them"
     The build fits.
 
     """
-  expect_run(named_heap, list, CommandResult { stdout: expected }, "--by-box")
+  with_tool(named_heap, () => {
+    expect run_command("map - --by-box", input: list) == CommandResult { stdout: expected }
+  })
 }
 
 test "--by-box changes nothing beside a contradiction" with scenarios {
   drawing = named_heap.replace(".heap 8K ", ".heap 80K")
-  scenarios.run(main, autostart: false, files: [("map", drawing)], () => {
+  with_tool(drawing, () => {
     plain = run_command("map -", input: ".data 0x20000000 128")
     expect plain.exit_code == 1 and plain.stdout.contains("The build fits the numbers")
     expect run_command("map - --by-box", input: ".data 0x20000000 128") == plain
@@ -1174,7 +1215,9 @@ test "a plain row beside a tool's output is refused" with scenarios {
     """
   (list, line) = each((after_objdump, 8), (before_size, 1))
   stderr = "memmap: standard input:{line}: a plain row can't be mixed with a tool's output\n"
-  expect_run(drawing, list, CommandResult { exit_code: 2, stderr })
+  with_tool(drawing, () => {
+    expect run_command("map -", input: list) == CommandResult { exit_code: 2, stderr }
+  })
 }
 
 test "a view's lines may be arrows" with scenarios {
@@ -1208,7 +1251,10 @@ test "a view's lines may be arrows" with scenarios {
     The build has 1 problem.
 
     """
-  expect_run(drawing, "Boot 0 0x3000", CommandResult { exit_code: 1, stdout: expected })
+  with_tool(drawing, () => {
+    expect run_command("map -", input: "Boot 0 0x3000")
+      == CommandResult { exit_code: 1, stdout: expected }
+  })
 }
 
 test "a line between two touching views fixes the border that it leads to" with scenarios {
@@ -1239,7 +1285,9 @@ test "a line between two touching views fixes the border that it leads to" with 
     The build fits.
 
     """
-  expect_run(drawing, "App 0x12000 0xC000", CommandResult { stdout: expected })
+  with_tool(drawing, () => {
+    expect run_command("map -", input: "App 0x12000 0xC000") == CommandResult { stdout: expected }
+  })
 }
 
 test "parts that overflow the line between two touching views are a contradiction" with scenarios {
@@ -1295,7 +1343,10 @@ test "one term of a sum isn't a border's address" with scenarios {
     The build fits.
 
     """
-  expect_run(drawing, ".bss 0x20000000 0x1400", CommandResult { stdout: expected })
+  with_tool(drawing, () => {
+    expect run_command("map -", input: ".bss 0x20000000 0x1400")
+      == CommandResult { stdout: expected }
+  })
 }
 
 test "one term of a sum isn't a box's size" with scenarios {
@@ -1326,7 +1377,9 @@ test "one term of a sum isn't a box's size" with scenarios {
     The diagram adds up, but doesn't fix the numbers marked ?.
 
     """
-  expect_run(drawing, none, CommandResult { stdout: expected })
+  with_tool(drawing, () => {
+    expect run_command("map") == CommandResult { stdout: expected }
+  })
 }
 
 test "a remark on which way a stack grows doesn't turn its tower over" with scenarios {
@@ -1349,7 +1402,10 @@ test "a remark on which way a stack grows doesn't turn its tower over" with scen
     The build fits.
 
     """
-  expect_run(drawing, ".bss 0x20000000 0x100", CommandResult { stdout: expected })
+  with_tool(drawing, () => {
+    expect run_command("map -", input: ".bss 0x20000000 0x100")
+      == CommandResult { stdout: expected }
+  })
 }
 
 test "a .bss in Flash fails if its box is in a view of a RAM with no known end" with scenarios {
@@ -1384,9 +1440,9 @@ test "a .bss in Flash fails if its box is in a view of a RAM with no known end" 
     The build has 1 problem.
 
     """
-  expect_run(drawing, ".data 0x20000000 128\n.bss 0x08001000 256", CommandResult {
-    exit_code: 1,
-    stdout: expected,
+  list = ".data 0x20000000 128\n.bss 0x08001000 256"
+  with_tool(drawing, () => {
+    expect run_command("map -", input: list) == CommandResult { exit_code: 1, stdout: expected }
   })
 }
 
@@ -1434,7 +1490,7 @@ test "damaged input is reported on or refused, with no panic" (
   edits: List<(u16, u8, Bool)>,
   is_list: Bool,
 ) {
-  (drawing, list) = (board.utf8_lossy(), section_list.utf8_lossy())
+  (drawing, list) = (board, board_sections)
   output = (if is_list {
     report_on(drawing, damaged(list, edits))
   } else {
