@@ -47,11 +47,34 @@ test "a missing file, and help" with scenarios {
   })
 }
 
+test "a drawing that can't be read is refused, with its file and line" with scenarios {
+  drawing = `
+    0x2000 +--------+
+           | App    |
+           +--------+
+           | Boot 4K |
+    0x0000 +--------+
+    `
+  stderr = "memmap: map:4: this box isn't closed, or its walls and corners don't line up\n"
+  with_tool(drawing, () => {
+    expect run_command("map") == CommandResult { exit_code: 2, stderr }
+  })
+}
+
 test "--room, --spare and --by-box need a list of sections" with scenarios {
   (option, value) = each(("--room", ""), ("--spare", ".bss=1K"), ("--by-box", ""))
   stderr = "memmap: {option} needs a list of sections\n"
   with_tool(board, () => {
     expect run_command("map {option} {value}") == CommandResult { exit_code: 2, stderr }
+  })
+}
+
+test "of the options that need a list of sections, the refusal names one" with scenarios {
+  (options, named) =
+    each(("--by-box --spare .bss=1K --room", "--room"), ("--by-box --spare .bss=1K", "--spare"))
+  with_tool(board, () => {
+    expect run_command("map {options}")
+      == CommandResult { exit_code: 2, stderr: "memmap: {named} needs a list of sections\n" }
   })
 }
 

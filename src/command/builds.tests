@@ -329,3 +329,38 @@ test "sections may leave a gap just its least size" with scenarios {
     expect run_command("map -", input: list) == CommandResult { stdout: expected }
   })
 }
+
+test "a section may be outside the map, start before it, or lie past its known borders"
+    with scenarios {
+  drawing = `
+    low addresses
+    +---------+
+    | Boot 4K |
+    +---------+ 2000h
+    | App 8K  |
+    +---------+
+    | Free    |
+    +---------+
+    `
+  list = ".c 0x4000 16\n.b 0xFF0 32\n.a 0x100 16"
+  expected = """
+    The tower at line 2 runs downward, by the words beside it.
+      region   first     last    size   used     left
+      Boot    0x1000*  0x1FFF*  4 KiB   16 B  4,080 B
+      App     0x2000   0x3FFF*  8 KiB    0 B    8 KiB
+      Free    0x4000*       ?       ?
+
+    * deduced
+
+    misplaced: .a at 0x0100 to 0x010F is outside the map
+    overrun: .b at 0x0FF0 to 0x100F starts 16 B before Boot
+    unchecked: .c at 0x4000 to 0x400F isn't between two borders that the diagram fixes
+
+    The diagram adds up, but doesn't fix the numbers marked ?.
+    The build has 3 problems.
+
+    """
+  with_tool(drawing, () => {
+    expect run_command("map -", input: list) == CommandResult { exit_code: 1, stdout: expected }
+  })
+}

@@ -48,3 +48,29 @@ test "a contradiction is out by what all the kept numbers leave" with scenarios 
     expect run_command("map") == CommandResult { exit_code: 1, stdout: expected }
   })
 }
+
+test "a last byte that should be a first is blamed on the size, with a hint" with scenarios {
+  drawing = `
+    +-----------+ 0x1_0000 (last)
+    | Flash 64K |
+    +-----------+ 0x0_0000
+    `
+  expected = """
+    The tower at line 1 runs upward, by its addresses.
+      region        first          last       size
+      Flash   0x0000_0000   0x0001_0000   65,537 B*
+
+    * deduced
+
+    contradiction: line 2: Flash is 64 KiB, which is 1 B too small, given that
+        line 1: 0x1_0000 is the last byte of Flash
+        line 3: 0x0_0000 is the first byte of Flash
+      A last byte may be mixed up with a first. Write (last) or (first) after an address to say which.
+
+    The diagram has 1 contradiction. The tables leave out the number that each begins with.
+
+    """
+  with_tool(drawing, () => {
+    expect run_command("map") == CommandResult { exit_code: 1, stdout: expected }
+  })
+}

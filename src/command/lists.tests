@@ -52,3 +52,42 @@ test "a section's name can't send codes to the terminal" with scenarios {
     expect run.exit_code == 1 and not run.stdout.contains("\u{1b}")
   })
 }
+
+test "size -A is read with a note, and its sections may overlap" with scenarios {
+  drawing = `
+    ┌─────────┐
+    │ ROM 16K │
+    ├─────────┤ $8000
+    │ RAM 8K  │
+    └─────────┘
+    `
+  list = `
+    fw.elf  :
+    section    size    addr
+    .text      1024   16384
+    .data       256   32768
+    .bss        256   32896
+    .comment     39       0
+    Total      1575
+    `
+  expected = """
+    The tower at line 1 runs downward, by --direction.
+      region   first     last     size    used     left
+      ROM     0x4000*  0x7FFF*  16 KiB   1 KiB   15 KiB
+      RAM     0x8000   0x9FFF*   8 KiB   384 B  7,808 B
+
+    * deduced
+
+    note: size -A has no load addresses, so load images aren't counted. objdump -h has them
+
+    overlap: .bss at 0x8080 to 0x817F shares 128 B with .data
+
+    The diagram adds up.
+    The build has 1 problem.
+
+    """
+  with_tool(drawing, () => {
+    expect run_command("map - --direction downward", input: list)
+      == CommandResult { exit_code: 1, stdout: expected }
+  })
+}

@@ -231,3 +231,39 @@ test "a remark on which way a stack grows doesn't turn its tower over" with scen
       == CommandResult { stdout: expected }
   })
 }
+
+test "--explain shows which numbers are offsets, and which are part of something larger"
+    with scenarios {
+  drawing = `
+    0x0800_8000 +------------------+
+                | App BASE + 0x400 |
+                +------------------+ 0x0800_2000 - 1
+                | Log 4-8K         |
+                +------------------+ +0x1000
+                | Boot 4K          |
+    0x0800_0000 +------------------+
+    `
+  expected = """
+    line 1: 0x0800_8000 is the first byte after App BASE 0x400
+    line 5: the offset 0x1000 is the first byte of Log
+    line 6: Boot is 4 KiB
+    line 7: 0x0800_0000 is the first byte of Boot
+
+    The tower at line 1 runs upward, by its addresses.
+      region                first          last    size
+      App BASE 0x400            ?   0x0800_7FFF*      ?
+      Log             0x0800_1000*            ?       ?
+      Boot            0x0800_0000   0x0800_0FFF*  4 KiB
+
+    * deduced
+
+    note: line 3: 0x0800_2000 isn't used, since it doesn't clearly belong to a border or a box
+    note: line 4: 4-8K isn't used, since it may not be this box's exact size
+
+    The diagram adds up, but doesn't fix the numbers marked ?.
+
+    """
+  with_tool(drawing, () => {
+    expect run_command("map --explain") == CommandResult { stdout: expected }
+  })
+}

@@ -132,3 +132,86 @@ test "a gap is still one if a view enlarges it with its neighbors" with scenario
       == CommandResult { exit_code: 1, stdout: expected }
   })
 }
+
+test "a section has to be in the innermost view that names it" with scenarios {
+  drawing = `
+    +------------+---+--------+---+-----------+ 0x1_0000
+    | .rodata 8K |   | .text  |   |           |
+    +------------+   |        |   |           |
+    | .text      |   |        |   | Flash     |
+    +------------+---+--------+   |           |
+                     | Boot   |   |           |
+                     | 16K    |   |           |
+                     +--------+---+-----------+ 0x0_0000
+    `
+  list = ".text 0xE000 256"
+  expected = """
+    The view of .text at line 1 runs upward, like the tower that it's linked to.
+      region    first     last     size    used     left
+      .rodata  0xE000*  0xFFFF*   8 KiB   256 B  7,936 B
+      .text    0x4000*  0xDFFF*  40 KiB*    0 B   40 KiB
+
+    The view of Flash at line 1 runs upward, like the tower that it's linked to.
+      region   first     last     size    used      left
+      .text   0x4000*  0xFFFF*  48 KiB*  256 B  48,896 B
+      Boot    0x0000*  0x3FFF*  16 KiB     0 B    16 KiB
+
+    The tower at line 1 runs upward, by its addresses.
+      region   first     last     size    used      left
+      Flash   0x0000   0xFFFF*  64 KiB*  256 B  65,280 B
+
+    * deduced
+
+    misplaced: .text at 0xE000 to 0xE0FF isn't in the box named .text
+
+    The diagram adds up.
+    The build has 1 problem.
+
+    """
+  with_tool(drawing, () => {
+    expect run_command("map -", input: list) == CommandResult { exit_code: 1, stdout: expected }
+  })
+}
+
+test "a box leaves a section to a view of it, past the known borders too" with scenarios {
+  drawing = `
+    +------------+-----+----------+
+    | .data .bss |     | .bss     |
+    |            |     +----------+
+    |            |     | .data 1K |
+    +------------+-----+----------+ 0x2000
+    | Flash      |
+    +------------+ 0x0000
+
+    +-----+ 0x8000
+    | RAM |
+    +-----+ 0x2000
+    `
+  list = ".data 0x2000 128\n.bss 0x2080 16"
+  expected = """
+    The tower at line 1 runs upward, since its numbers add up better that way.
+      region       first     last    size   used   left
+      .data .bss  0x2000*       ?       ?
+      Flash       0x0000   0x1FFF*  8 KiB*   0 B  8 KiB
+
+    The view of .data .bss at line 1 runs upward, since its numbers add up better that way.
+      region   first     last    size    used   left
+      .bss    0x2400*       ?       ?
+      .data   0x2000   0x23FF*  1 KiB   144 B  880 B
+
+    The tower at line 9 runs upward, by its addresses.
+      region   first     last     size    used      left
+      RAM     0x2000   0x7FFF*  24 KiB*  144 B  24,432 B
+
+    * deduced
+
+    misplaced: .bss at 0x2080 to 0x208F isn't in the box named .bss
+
+    The diagram adds up, but doesn't fix the numbers marked ?.
+    The build has 1 problem.
+
+    """
+  with_tool(drawing, () => {
+    expect run_command("map -", input: list) == CommandResult { exit_code: 1, stdout: expected }
+  })
+}
