@@ -1,15 +1,10 @@
 import ./amounts { Amount }
+import ./helpers { section, sized }
 import ./leeway { find_extremes }
 import ./solver { sift }
 
 fn gap(low: Size, high: Size) -> Obstacle {
   Obstacle { name: "gap", part: :gap(Ends { low, high }) }
-}
-
-fn section(start: Amount, end: Amount) -> Section { Section { name: "s", start, end } }
-
-fn sized(from: Size, to: Size, least: Amount, most: Amount) -> Fact {
-  Fact { from, to, least, most }
 }
 
 fn hits(facts: [Fact], gaps: [Obstacle], sections: [Section]) -> List<Size?> {

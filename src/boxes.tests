@@ -1,9 +1,9 @@
 import ./grid { Unreadable }
+import ./helpers { draw_box }
 import ./towers { find_towers }
 
 fn contents(text: Str) -> Contents {
-  rule = "+{"-".repeat(40)}+"
-  grid = Grid(([rule] + text.lines().map(line => "|{line.pad_end(40)}|") + [rule]).join("\n"))
+  grid = Grid(draw_box(text))
   read_box(grid, find_towers(grid).towers[0], 0, 0)
 }
 

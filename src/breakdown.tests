@@ -1,12 +1,9 @@
-import ./comparison { compare }
-import ./diagram { read_diagram }
-import ./memory_map { deduce }
-import ./sections { read_build }
+import ./helpers { comparison_of, map_of }
 
 // Each box of the shared rows as used/left, from the lowest.
 fn figures(drawing: Str, list: Str) -> Text {
-  map = deduce(read_diagram(drawing), none)
-  find_breakdowns(map, compare(map, read_build(list)))
+  map = map_of(drawing)
+  find_breakdowns(map, comparison_of(map, list))
     .flat_map(breakdown => breakdown.boxes)
     .map(box => "{box.used}/{box.left.map(left => left.text()) else "?"}")
     .join(" ")

@@ -1,13 +1,12 @@
-// Judges generated builds against generated families of towers, by the rules in NOTES.md.
+// Judges generated builds against generated families of towers, by the rules in README.md and
+// NOTES.md.
 import ./amounts { size_text }
 import ./breakdown { find_breakdowns }
-import ./comparison { compare }
-import ./diagram { read_diagram }
-import ./memory_map { MemoryMap, deduce }
+import ./helpers { comparison_of, map_of }
+import ./memory_map { MemoryMap }
 import ./report { render }
 import ./requests { Request }
 import ./room { Shortfall, find_room }
-import ./sections { read_build }
 import ./sketches { Bounds, Family, Few, Part, Scene, Sketch }
 
 type Choice = Int where 0 <= it <= 15
@@ -311,7 +310,7 @@ fn Model.expect_room(self, map: MemoryMap, pieces: [Piece], lines: Str) {
     }
   }
 
-  room = find_room(map, compare(map, read_build(lines)), true, requests)
+  room = find_room(map, comparison_of(map, lines), true, requests)
   expect room.figures.map(figure => figure.growth)
     == rows.map(row => i128(@can_grow(pieces, row.run, Map())))
   expect room.shortfalls == shortfalls
@@ -347,7 +346,7 @@ fn single_spaced(report: Str) -> List<Text> {
 
 // The report is as it is without --by-box, but for two more cells in the rows of some boxes.
 fn Model.expect_breakdowns(self, map: MemoryMap, pieces: [Piece], lines: Str) {
-  comparison = compare(map, read_build(lines))
+  comparison = comparison_of(map, lines)
   breakdowns = find_breakdowns(map, comparison)
   expect breakdowns.all(found => found.boxes.sum(box => box.used) <= found.shared.used)
 
@@ -369,7 +368,7 @@ fn Model.expect_breakdowns(self, map: MemoryMap, pieces: [Piece], lines: Str) {
 // were kept. Sizes are multiples of `unit`.
 fn expect_verdicts(scene: Scene, sections: [Listed], unit: Int = 1) {
   model = Model { scene, bounds: scene.bounds() }
-  map = deduce(read_diagram(scene.drawing()), scene.family.direction)
+  map = map_of(scene.drawing(), scene.family.direction)
   boxes = scene.towers.flat_map(tower => {
     List.filled_by(
       tower.parts.size,
@@ -387,7 +386,7 @@ fn expect_verdicts(scene: Scene, sections: [Listed], unit: Int = 1) {
     pieces =
       accepted + Set.of([run, load]).map(start => Piece { name, start, end: start + size, run })
 
-    comparison = compare(map, read_build(lines))
+    comparison = comparison_of(map, lines)
     expect comparison.problems.is_empty() == model.passes(pieces)
     expect comparison.usages.map(usage => (usage.used, usage.left))
       == model.stretches().map(stretch => model.usage(stretch, pieces))
@@ -404,11 +403,25 @@ fn expect_verdicts(scene: Scene, sections: [Listed], unit: Int = 1) {
   if not accepted.is_empty() { model.expect_room(map, accepted, accepted_lines) }
 }
 
+// Its boxes have just a few bytes each, so that the model can try every one.
+fn small_scene(family: Family) -> Scene { Scene(family, 2, 1) }
+
+// A small scene whose root has all four of its boxes.
+fn four_box_scene(family: Family) -> Scene {
+  small_scene(Family { ..family, root: Sketch { ..family.root, left_out: 0 } })
+}
+
+fn erase_addresses(edit scene: Scene) {
+  for edit tower in scene.towers {
+    for edit part in tower.parts { part.marked = none }
+  }
+}
+
 test "a build passes just when the rules allow, with views, gaps and unknown ends" (
   family: Family,
   sections: [Listed; 8],
 ) {
-  expect_verdicts(Scene(family, 2, 1), sections)
+  expect_verdicts(small_scene(family), sections)
 }
 
 // With every box named and every border known, a parent and its view often name the same section.
@@ -416,7 +429,7 @@ test "a build passes just when the rules allow, where views name what their pare
   family: Family,
   sections: [Listed; 8],
 ) {
-  var scene = Scene(family, 2, 1)
+  var scene = small_scene(family)
   for edit tower in scene.towers {
     for edit part in tower.parts {
       part.name = (part.name else part.height) % 2
@@ -431,10 +444,8 @@ test "a build passes just when the rules allow, where only the ends of the root 
   family: Family,
   sections: [Listed; 8],
 ) {
-  var scene = Scene(family, 2, 1)
-  for edit tower in scene.towers {
-    for edit part in tower.parts { part.marked = none }
-  }
+  var scene = small_scene(family)
+  erase_addresses(edit scene)
 
   // A lone box needs a range, since it has just one address.
   edit root = scene.towers[0].parts
@@ -447,7 +458,7 @@ test "a build passes just when the rules allow, around a gap that may be anywher
   family: Family,
   sections: [Listed; 8],
 ) {
-  var scene = Scene(Family { ..family, root: Sketch { ..family.root, left_out: 0 } }, 2, 1)
+  var scene = four_box_scene(family)
   for edit tower in scene.towers {
     for box, edit part in tower.parts {
       part = Part {
@@ -470,7 +481,7 @@ test "a build passes just when the rules allow, where the root's ends are unknow
   family: Family,
   sections: [Listed; 8],
 ) {
-  var scene = Scene(Family { ..family, root: Sketch { ..family.root, left_out: 0 } }, 2, 1)
+  var scene = four_box_scene(family)
   for box, edit part in scene.towers[0].parts {
     part.name = part.name else part.height
     part.marked = if box == 1 { :range } else { none }
@@ -483,7 +494,7 @@ test "a build passes just when the rules allow, where only views name the root's
   family: Family,
   sections: [Listed; 8],
 ) {
-  var scene = Scene(Family { ..family, root: Sketch { ..family.root, left_out: 0 } }, 2, 1)
+  var scene = four_box_scene(family)
   for index, edit tower in scene.towers {
     for box, edit part in tower.parts {
       part.name = if index == 0 { none } else { (part.name else part.height) % 3 }
@@ -499,10 +510,8 @@ test "a box's figures are as the rules say, where sized boxes float between unsi
   family: Family,
   sections: [Listed; 8],
 ) {
-  var scene = Scene(Family { ..family, root: Sketch { ..family.root, left_out: 0 } }, 2, 1)
-  for edit tower in scene.towers {
-    for edit part in tower.parts { part.marked = none }
-  }
+  var scene = four_box_scene(family)
+  erase_addresses(edit scene)
 
   edit root = scene.towers[0].parts
   root[0] = Part { ..root[0], sized: :nothing, marked: :first_on_border }

@@ -1,7 +1,5 @@
-import ./diagram { read_diagram }
-import ./memory_map { deduce }
+import ./helpers { comparison_of, map_of }
 import ./readings { Direction }
-import ./sections { read_build }
 
 const board = `
   +-----------+
@@ -23,9 +21,7 @@ const board = `
   +-----------+ 0x0100
   `
 
-fn compared(list: Str, drawing: Str = board) -> Comparison {
-  compare(deduce(read_diagram(drawing), none), read_build(list))
-}
+fn compared(list: Str, drawing: Str = board) -> Comparison { comparison_of(map_of(drawing), list) }
 
 fn problems(list: Str, drawing: Str = board) -> List<Text> {
   compared(list, drawing).problems.map(problem => "{problem.kind.name}: {problem.message}")
@@ -537,7 +533,7 @@ test "a build passes just when the borders can be placed around its sections" (
 ) {
   parts = four[left_out % 3..]
   borders = drawn_borders(parts)
-  map = deduce(read_diagram(drawing(parts, direction)), none)
+  map = map_of(drawing(parts, direction))
   var list = "", pieces = List<Piece>()
   for listed in three {
     base = borders[min(listed.name, parts.size)]
@@ -548,7 +544,7 @@ test "a build passes just when the borders can be placed around its sections" (
       pieces.push(Piece { name: listed.name, start, end: start + listed.extra + 1, run })
     }
 
-    found = compare(map, read_build(list)).problems
+    found = comparison_of(map, list).problems
     lines = found
       .map(problem => "{problem.kind.name}: {problem.message}")
       .filter(line => line.contains("runs at least") or line.contains("isn't in the box"))

@@ -1,3 +1,4 @@
+import ./helpers { Spot, box_of, log_with }
 import ./labels { Bound, Byte, Extent, Meaning }
 
 test "gathers names, gaps, numbers, hints and views" {
@@ -21,7 +22,6 @@ test "gathers names, gaps, numbers, hints and views" {
 // The rest words a size in generated ways, and puts it in or beside a box.
 type Count = Int where 1 <= it <= 2048
 type Noun = page | pages | sector | sectors | block | blocks | bank | banks
-type Place = inside | left | right
 
 table Link | text: Str {
   of       | "of"
@@ -85,26 +85,14 @@ fn Wording.extent(self) -> Extent? {
   Extent { box: 0, bytes, bound: try @prefix.bound }
 }
 
-// A box called Log, with some text in or beside it.
-fn box_with(text: Str, place: Place) -> Diagram {
-  (left, inside, right) = match place {
-    :left => (text, "", "")
-    :inside => ("", text, "")
-    :right => ("", "", text)
-  }
-
-  rule = "{" ".repeat(71)}+{"-".repeat(75)}+"
-  read_diagram("{rule}\n{left.pad_start(70)} | Log {inside.pad_end(70)}| {right}\n{rule}")
-}
-
 test "a box gets the size that its wording gives to the whole of it, or none" (
   wording: Wording,
-  place: Place,
+  spot: Spot,
 ) {
-  diagram = box_with(wording.text(), place)
+  diagram = log_with(wording.text(), spot)
 
   // Limits, and counts with no noun, are only read inside a box.
-  is_readable = place == :inside
+  is_readable = spot == :inside
     or (wording.prefix == :nothing and wording.groups().last() is not some(:times(_)))
   sizes: List<Meaning> = if is_readable and wording.extent() is some(extent) {
     [:size(extent)]
@@ -113,10 +101,10 @@ test "a box gets the size that its wording gives to the whole of it, or none" (
   }
 
   expect diagram.labels.map(label => label.meaning) == sizes
-  expect diagram.notes.is_empty() == (place == :inside or not sizes.is_empty())
+  expect diagram.notes.is_empty() == (spot == :inside or not sizes.is_empty())
 
   // A name has no marks.
-  unread = if sizes.is_empty() and place == :inside { wording.text() } else { "" }
+  unread = if sizes.is_empty() and spot == :inside { wording.text() } else { "" }
   words = "Log {unread}".replace("~", "").replace(">=", "").replace("×", "").words().list()
   expect diagram.boxes[0][0].name == words.join(" ")
 }
@@ -147,7 +135,7 @@ test "each limit goes with its own size, and isn't part of the name" {
   one = each(limit_forms(first)).replace("#", "1K")
   other = each(limit_forms(second)).replace("#", each("8K", "0x2000", "4 x 2K"))
   if other == "up to 0x2000" { return }  // That's a last byte.
-  diagram = box_with("{one}{each(" ", ", ")}{other}", :inside)
+  diagram = log_with("{one}{each(" ", ", ")}{other}", :inside)
   expect diagram.boxes[0][0].name == "Log"
   expect diagram.labels.map(label => label.meaning) == [
     :size(Extent { box: 0, bytes: 1024, bound: first }),
@@ -157,7 +145,7 @@ test "each limit goes with its own size, and isn't part of the name" {
 
 test "a limit beside a box gets a note, and is never an exact size" {
   text = each(limit_forms(each(Bound.at_least, :at_most))).replace("#", "1K")
-  diagram = box_with(text.replace(" ", each(" ", "  ")), each(Place.left, :right))
+  diagram = log_with(text.replace(" ", each(" ", "  ")), each(Spot.left, :right))
   expect diagram.labels.is_empty() and diagram.notes.size == 1
 }
 
@@ -182,7 +170,7 @@ test "words that say which byte an address is are obeyed, and aren't part of the
     "# ({ordinal})",
     "# ({ordinal} {noun})",
   )
-  diagram = box_with(text.replace("#", "0x108"), :inside)
+  diagram = log_with(text.replace("#", "0x108"), :inside)
   expect marked_bytes(diagram) == [some(byte)]
   expect diagram.boxes[0][0].name == "Log"
 }
@@ -196,14 +184,14 @@ test "first or last marks an address on a border only if it's said of a byte" {
 }
 
 test "an address is an offset just when it has a plus sign, wherever it's written" {
-  (place, sign) = (each(Place.all), each("", "+"))
+  (spot, sign) = (each(Spot.all), each("", "+"))
   (text, values): (Str, List<i128>) = each(
     ("#0x400 (first)", [0x400]),
     ("#0x400 - 0x7FF", [0x400, 0x7FF]),
     ("#0x400..#0x7FF", [0x400, 0x7FF]),
     ("@ #0x400", [0x400]),
   )
-  found = box_with(text.replace("#", sign), place).labels.map(label => {
+  found = log_with(text.replace("#", sign), spot).labels.map(label => {
     :address(address) = label.meaning else panic("expected an address")
     (i128(address.value), address.is_offset)
   })
@@ -212,7 +200,7 @@ test "an address is an offset just when it has a plus sign, wherever it's writte
 }
 
 test "a hex number that's added to something is neither an address nor a size" {
-  expect box_with("{each("", "@ ", "at ")}BASE{each("+", " + ")}0x400", each(Place.all)).labels
+  expect log_with("{each("", "@ ", "at ")}BASE{each("+", " + ")}0x400", each(Spot.all)).labels
     .is_empty()
 }
 
@@ -229,26 +217,22 @@ test "whether a box is a gap doesn't depend on how its numbers are written" (wor
     ("Reserved for the radio", false),
   ] {
     for numbers in [wording.text()] + others.map(text => Text(text)) {
-      rule = "+{"-".repeat(100)}+"
-      diagram = read_diagram("{rule}\n|{"{name} {numbers}".pad_end(100)}|\n{rule}")
-      expect diagram.boxes[0][0].is_gap == is_gap
+      expect box_of("{name} {numbers}").boxes[0][0].is_gap == is_gap
     }
   }
 }
 
 test "a phrase that's split over lines never gives the size of a piece" (wording: Wording) {
   words = Wording { ..wording, prefix: :nothing, unit: none }.text().words().list()
-  rule = "+{"-".repeat(70)}+"
   for split in 1..words.size - 1 {
-    rows = [words[..split], words[split..]].map(row => "|{row.join(" ").pad_end(70)}|")
-    expect read_diagram("{rule}\n{rows.join("\n")}\n{rule}").labels.is_empty()
+    expect box_of("{words[..split].join(" ")}\n{words[split..].join(" ")}").labels.is_empty()
   }
 }
 
 test "a size that's multiplied by something unread is no size" {
   sign = each("x", "×")
   text = each("{each("N", "0x10", "1.5")} {sign} 4K", "4K {each(sign, "*")} 8")
-  expect box_with(text, each(Place.all)).labels.all(label => label.meaning is not :size(_))
+  expect log_with(text, each(Spot.all)).labels.all(label => label.meaning is not :size(_))
 }
 
 // The rest writes sizes that may not be exact.
@@ -281,7 +265,7 @@ data Chain { has_dot: Bool, first: Term, rest: [(Joint, Term)?; 2], has_plus: Bo
 
 test "a size with a dot, a plus or another number stuck to it is just quoted in a note" (
   chain: Chain,
-  place: Place,
+  spot: Spot,
   is_bracketed: Bool,
 ) {
   rest = chain.rest.filter_map(link => link)
@@ -291,20 +275,20 @@ test "a size with a dot, a plus or another number stuck to it is just quoted in 
   for (joint, term) in rest { text.add("{joint.text}{term.text}") }
   if chain.has_plus { text.add("+") }
   if text.contains("1024-1024") { return }  // That's a range of addresses.
-  diagram = box_with(if is_bracketed { "({text})" } else { text }, place)
+  diagram = log_with(if is_bracketed { "({text})" } else { text }, spot)
   expect diagram.labels.is_empty() and diagram.boxes[0][0].name == "Log"
   expect messages(diagram) == [inexact_note(text)]
 }
 
 test "in a box, a hex number may be such a size" {
   text = each("0x400+", "0x400/0x800", "4K-0x2000", "0x400+0x100", "1K-.5K")
-  diagram = box_with(text, :inside)
+  diagram = log_with(text, :inside)
   expect diagram.labels.is_empty() and messages(diagram) == [inexact_note(text)]
 }
 
 test "a size is still used if nothing is stuck to it" {
   text = each("0 - 8K", "Bank1-8K", "...8K", "8K.", "8K - guard", "0x0-0x1FFF/8K", "8K/0x0-0x1FFF")
-  diagram = box_with(text, :inside)
+  diagram = log_with(text, :inside)
   expect diagram.labels.filter(label => label.meaning is :size(_)).map(label => label.meaning)
     == [:size(Extent { box: 0, bytes: 8192, bound: :exactly })]
   expect diagram.notes.is_empty()
@@ -317,30 +301,24 @@ test "a size on a border is read as an address, or not, whatever is stuck to it"
     == ["8K isn't used, since it doesn't clearly belong to a border or a box"]
 }
 
-// A box with some lines of text.
-fn box_of(lines: [Text]) -> Diagram {
-  rule = "+{"-".repeat(70)}+"
-  read_diagram(([rule] + lines.map(line => "|{line.pad_end(70)}|") + [rule]).join("\n"))
-}
-
 test "a gap is still one if its size isn't exact" {
   words = each("#", "min #", "# (max)", "size: #", "~#", "# words", "pages of #")
   text = words.replace("#", each("4-8K", "8K+", ".5K", "32/64K"))
-  expect box_of(["{each("Reserved", "...")} {text}"]).boxes[0][0].is_gap
+  expect box_of("{each("Reserved", "...")} {text}").boxes[0][0].is_gap
 }
 
 test "no size in a box is used if a limit's word is on a line with no size" {
   word = each("min", "Max.", "(minimum)", "max @ 0x100")
   size = each("2K", "2 KiB", "0x800", "2x1K", "2 pages of 1K")
   (limited, sized) = ("Log {word}", "{each("", "size ", "max ")}{size}")
-  diagram = box_of(each([limited, sized], [sized, "", limited]))
+  diagram = box_of(each("{limited}\n{sized}", "{sized}\n\n{limited}"))
   expect diagram.labels.all(label => label.meaning is :address(_))
   expect messages(diagram) == [inexact_note(size)]
-  expect diagram.boxes[0][0].name == box_of([limited]).boxes[0][0].name
+  expect diagram.boxes[0][0].name == box_of(limited).boxes[0][0].name
 }
 
 test "a limit's word beside any size leaves the other lines alone" {
-  diagram = box_of(["Log 2K", each("min 1K", "max 0x1000", "max ~4K", "min 1-2K")])
+  diagram = box_of("Log 2K\n{each("min 1K", "max 0x1000", "max ~4K", "min 1-2K")}")
   expect diagram.labels.first()?.meaning == :size(Extent { box: 0, bytes: 2048, bound: :exactly })
 }
 
@@ -525,7 +503,7 @@ fn beside_border(text: Str) -> Diagram {
 
 // What's read of some text, in each place where it may stand.
 fn readings_of(text: Str) -> List<Diagram> {
-  Place.all.map(place => box_with(text, place))
+  Spot.all.map(spot => log_with(text, spot))
     + [read_diagram("+---+ {text}\n| A |\n+---+"), beside_border(text)]
 }
 
@@ -564,10 +542,10 @@ test "a term is quoted in the note for its place, and the box keeps its name" {
     ("+0x400 + N", "Log N", ["0x400"]),
     ("0x100-0x1FF + N", "Log N", ["0x100 - 0x1FF"]),
   )
-  diagram = box_with(text, :inside)
+  diagram = log_with(text, :inside)
   expect diagram.labels.is_empty() and diagram.boxes[0][0].name == name
   expect messages(diagram) == quoted.map(number => inexact_note(number))
-  expect messages(box_with("N + 4K", each(Place.left, :right)))
+  expect messages(log_with("N + 4K", each(Spot.left, :right)))
     == ["4K isn't used, since it doesn't clearly belong to a border or a box"]
 }
 
@@ -583,7 +561,7 @@ test "a sum that's split over a box's lines gives no size" {
     .words()
     .map(word => Text(word))
   split = each(1, 2)
-  diagram = box_of([words[..split].join(" "), words[split..].join(" ")])
+  diagram = box_of("{words[..split].join(" ")}\n{words[split..].join(" ")}")
   expect diagram.labels.is_empty() and messages(diagram) == [inexact_note("64K")]
 }
 
@@ -605,7 +583,7 @@ test "a sign that joins no terms leaves a number in use" {
     "0x100-0x40FF .text + .rodata 16K",
     "16K*\n0x100-0x40FF",
   ] {
-    diagram = box_of(text.lines().map(line => Text(line)))
+    diagram = box_of(text)
     expect diagram.labels.any(label => label.meaning is :size(Extent { bytes: 16_384, .. }))
     expect diagram.notes.is_empty()
   }

@@ -1,8 +1,5 @@
 import ./facts { zero }
-
-fn sized(from: Size, to: Size, least: Amount, most: Amount) -> Fact {
-  Fact { from, to, least, most }
-}
+import ./helpers { sized }
 
 fn pin(point: Size, address: Amount, rate: Rate) -> Pin {
   Pin { point, edge: Edge { address, rate } }

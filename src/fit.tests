@@ -1,4 +1,5 @@
-fn section(start: Amount, end: Amount) -> Section { Section { name: "s", start, end } }
+import ./helpers { section }
+
 fn region(start: Amount, end: Amount) -> Span { Span { start, end, is_gap: false } }
 
 // A region, and a view of it with two parts and a gap.

@@ -1,5 +1,4 @@
-import ./diagram { read_diagram }
-import ./memory_map { deduce }
+import ./helpers { map_of }
 import ./sections { read_build }
 
 // The second tower has just one known border.
@@ -15,7 +14,7 @@ const towers = `
 
 fn expect_growth(before: Str, growing: Size, growth: i128, after: Str) {
   build = read_build(before)
-  speeds = find_speeds(build.sections, growing, deduce(read_diagram(towers), :downward))
+  speeds = find_speeds(build.sections, growing, map_of(towers, :downward))
   expect grow(build, speeds, growth) == read_build(after)
 }
 

@@ -1,6 +1,4 @@
-fn sized(from: Size, to: Size, least: Amount, most: Amount) -> Fact {
-  Fact { from, to, least, most }
-}
+import ./helpers { sized }
 
 // Points 1 to 4 are the borders of a tower from 0 to 32, whose middle box has 8 bytes.
 const tower = [

@@ -1,6 +1,7 @@
 // These tests run the real main on a simulated machine. Those here are about the command line and
 // damaged input, and command/ has a file for each other subject.
 import server/scenarios { CommandResult, run_command, start_command }
+import ./helpers { comparison_of, map_of }
 
 const board_file: [u8] = embed "../examples/board.txt"
 const sections_file: [u8] = embed "../examples/sections.txt"
@@ -121,8 +122,8 @@ fn damaged(text: Str, edits: [(u16, u8, Bool)]) -> Text {
 }
 
 fn report_on(drawing: Str, list: Str) -> Text {
-  map = deduce(read_diagram(drawing), none)
-  found = compare(map, read_build(list))
+  map = map_of(drawing)
+  found = comparison_of(map, list)
   report.render(map, found, true, breakdowns: find_breakdowns(map, found))
 }
 

@@ -1,6 +1,4 @@
-import ./diagram { read_diagram }
-
-fn map_of(text: Str) -> MemoryMap { deduce(read_diagram(text), none) }
+import ./helpers { map_of }
 
 // Each region's name, start and size.
 fn layout(text: Str) -> List<(Text, i128?, i128?)> {

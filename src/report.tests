@@ -1,8 +1,7 @@
-import ./diagram { read_diagram }
-import ./memory_map { deduce }
+import ./helpers { map_of }
 import ./sketches { Bounds, Family, Scene }
 
-fn report_on(drawing: Str) -> Text { render(deduce(read_diagram(drawing), none), none, false) }
+fn report_on(drawing: Str) -> Text { render(map_of(drawing), none, false) }
 
 fn has_row(drawing: Str, row: Str) -> Bool {
   report_on(drawing).lines().any(line => line.words().list().join(" ") == row)
@@ -96,16 +95,12 @@ fn doubtful_count(scene: Scene) -> Int {
   count
 }
 
-fn map_of(scene: Scene, mistaken: Int? = none) -> MemoryMap {
-  deduce(read_diagram(scene.drawing(mistaken)), scene.family.direction)
-}
-
 test "the tables of views on either side, of several boxes and of views show just what follows" (
   family: Family,
   is_round: Bool,
 ) {
   scene = Scene(family, 0x800_0000, if is_round { 256 } else { 1 })
-  map = map_of(scene)
+  map = map_of(scene.drawing(), family.direction)
   expect map.contradictions.is_empty()
   expect map.notes.size == doubtful_count(scene)
   expect_tables(render(map, none, false), scene, scene.bounds())
@@ -118,7 +113,7 @@ test "a size that's one byte out is a contradiction just when the rest of the fa
   scene = Scene(family, 0x800_0000, 256)
   points = scene.towers.flat_map(tower => List.filled_by(tower.parts.size, box => tower.point(box)))
   mistaken = points[Int(choice) % points.size]
-  (map, bounds) = (map_of(scene, mistaken), scene.bounds(mistaken))
+  (map, bounds) = (map_of(scene.drawing(mistaken), family.direction), scene.bounds(mistaken))
   output = render(map, none, false)
   expect output.contains("The diagram adds up") == bounds.can_hold
   expect output.contains("contradiction: ") == not bounds.can_hold

@@ -1,17 +1,15 @@
-import ./diagram { read_diagram }
-import ./memory_map { deduce }
+import ./helpers { comparison_of, map_of }
 import ./requests { read_requests }
-import ./sections { read_build }
 
 fn figures_of(drawing: Str, list: Str) -> List<Text> {
-  map = deduce(read_diagram(drawing), none)
-  given = compare(map, read_build(list))
+  map = map_of(drawing)
+  given = comparison_of(map, list)
   expect given.problems.is_empty()
   find_figures(Survey(map), given).map(figure => "{figure.growth}: {figure.problem}")
 }
 
 fn passes(drawing: Str, list: Str) -> Bool {
-  compare(deduce(read_diagram(drawing), none), read_build(list)).problems.is_empty()
+  comparison_of(map_of(drawing), list).problems.is_empty()
 }
 
 const halves = `
@@ -132,7 +130,7 @@ data Packed { name: Few, padding: Few, extra: Bool, load_padding: Few? }
 test "a figure is what trying each byte finds, in a list that's closely packed" (
   list: [Packed; 5],
 ) {
-  map = deduce(read_diagram(crowded), none)
+  map = map_of(crowded)
   var lines = "first 0x18 1 0x19\n", end = 0x1A
   for packed in list {
     (start, size) = (end + 2 * packed.padding, if packed.extra { 2 } else { 1 })
@@ -142,7 +140,7 @@ test "a figure is what trying each byte finds, in a list that's closely packed" 
     end = load + size
   }
 
-  given = compare(map, read_build(lines))
+  given = comparison_of(map, lines)
   for figure in find_figures(Survey(map), given) {
     index = given.build.sections.find(figure.section) else panic("a figure is of a section")
     speeds = find_speeds(given.build.sections, index, map)
@@ -155,8 +153,8 @@ test "a figure is what trying each byte finds, in a list that's closely packed" 
 }
 
 fn shortfalls_of(list: Str, requests: [Text]) -> List<Shortfall> {
-  map = deduce(read_diagram(halves), none)
-  find_room(map, compare(map, read_build(list)), false, read_requests(requests)).shortfalls
+  map = map_of(halves)
+  find_room(map, comparison_of(map, list), false, read_requests(requests)).shortfalls
 }
 
 test "a section that has grown close to another doesn't begin to push it" {
