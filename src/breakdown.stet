@@ -123,7 +123,7 @@ pub fn find_breakdowns(map: MemoryMap, given: Comparison) -> List<Breakdown> {
   if not map.contradictions.is_empty() or not given.problems.is_empty() { return [] }
   naming = Naming(map)
   placement = Placement(given.build.sections)
-  obstacles = find_obstacles(map.stacks)
+  obstacles = find_obstacles(map.towers)
   placings = Placings(given.limits, map.kept, obstacles, placement.sections)
 
   var breakdowns = List<Breakdown>()

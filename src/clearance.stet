@@ -1,44 +1,44 @@
 // Where a section may be, in terms of the numbers that the tables show. Only claims use this.
 import ./areas { Area, are_areas_of, cover }
 import ./fit { fits }
-import ./memory_map { MemoryMap, Stack }
+import ./memory_map { MemoryMap, SolvedTower }
 import ./obstacles { crosses_no_lone_border }
 import ./sections { Section }
 
 // The section is between two known borders of some tower.
 spec fn is_in_map(section: Section, map: MemoryMap) -> Bool {
-  any stack in map.stacks {
-    any low in 0..stack.regions.size {
-      any high in low + 1..stack.regions.size + 1 {
-        stack.border(low) is some(start)
+  any tower in map.towers {
+    any low in 0..tower.regions.size {
+      any high in low + 1..tower.regions.size + 1 {
+        tower.border(low) is some(start)
           and start <= section.start
-          and stack.border(high) is some(end)
+          and tower.border(high) is some(end)
           and section.end <= end
       }
     }
   }
 }
 
-spec fn crosses_no_border(section: Section, stack: Stack) -> Bool {
-  every rank in 0..stack.regions.size + 1 {
-    if stack.border(rank) is some(border) { not (section.start < border < section.end) }
+spec fn crosses_no_border(section: Section, tower: SolvedTower) -> Bool {
+  every rank in 0..tower.regions.size + 1 {
+    if tower.border(rank) is some(border) { not (section.start < border < section.end) }
   }
 }
 
 // None of its bytes is in a gap whose borders are known.
-spec fn is_in_no_gap(section: Section, stack: Stack) -> Bool {
-  every rank in 0..stack.regions.size {
-    if stack.region(rank).is_gap
-        and stack.border(rank) is some(start)
-        and stack.border(rank + 1) is some(end) {
+spec fn is_in_no_gap(section: Section, tower: SolvedTower) -> Bool {
+  every rank in 0..tower.regions.size {
+    if tower.region(rank).is_gap
+        and tower.border(rank) is some(start)
+        and tower.border(rank + 1) is some(end) {
       section.end <= start or end <= section.start
     }
   }
 }
 
 pub spec fn is_clear(section: Section, map: MemoryMap) -> Bool {
-  is_in_map(section, map) and every stack in map.stacks {
-    crosses_no_border(section, stack) and is_in_no_gap(section, stack)
+  is_in_map(section, map) and every tower in map.towers {
+    crosses_no_border(section, tower) and is_in_no_gap(section, tower)
   }
 }
 
@@ -52,16 +52,16 @@ spec fn respects(section: Section, areas: [Area]) -> Bool {
   }
 }
 
-proof fn tower_is_respected(section: Section, areas: [Area], stack: Stack) {
-  require cover(areas, stack)
+proof fn tower_is_respected(section: Section, areas: [Area], tower: SolvedTower) {
+  require cover(areas, tower)
     and respects(section, areas)
-    and crosses_no_lone_border(section, stack)
-  claim crosses_no_border(section, stack) and is_in_no_gap(section, stack)
+    and crosses_no_lone_border(section, tower)
+  claim crosses_no_border(section, tower) and is_in_no_gap(section, tower)
 
   // A known border is at one end of an area, unless it's its tower's only one.
-  prove every rank in 0..stack.regions.size + 1 {
-    every other in 0..stack.regions.size + 1 {
-      if other != rank and stack.border(other) is not none and stack.border(rank) is some(border) {
+  prove every rank in 0..tower.regions.size + 1 {
+    every other in 0..tower.regions.size + 1 {
+      if other != rank and tower.border(other) is not none and tower.border(rank) is some(border) {
         not (section.start < border < section.end)
       }
     }
@@ -69,13 +69,13 @@ proof fn tower_is_respected(section: Section, areas: [Area], stack: Stack) {
 }
 
 pub proof fn what_fits_is_clear(section: Section, areas: [Area], map: MemoryMap) {
-  require are_areas_of(areas, map.stacks) and fits(section, areas.map(area => area.span))
-  require every stack in map.stacks { crosses_no_lone_border(section, stack) }
+  require are_areas_of(areas, map.towers) and fits(section, areas.map(area => area.span))
+  require every tower in map.towers { crosses_no_lone_border(section, tower) }
   claim is_clear(section, map)
 
-  prove every stack in map.stacks {
-    crosses_no_border(section, stack) and is_in_no_gap(section, stack)
+  prove every tower in map.towers {
+    crosses_no_border(section, tower) and is_in_no_gap(section, tower)
   } by {
-    tower_is_respected(section, areas, stack)
+    tower_is_respected(section, areas, tower)
   }
 }

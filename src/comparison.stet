@@ -7,7 +7,7 @@ import ./fit {
   Misfit, Placement, Span, are_apart, covered_count, fits, misfit, order_is_not_counted,
 }
 import ./leeway { Ends, Held, Holding, Limits, allows, has_all, hold_in_order, is_layout, lies_in }
-import ./memory_map { MemoryMap, Region, Stack }
+import ./memory_map { MemoryMap, Region, SolvedTower }
 import ./obstacles { Obstacle, find_obstacles, is_unobstructed }
 import ./sections { Build, Section }
 
@@ -34,8 +34,8 @@ fn describe(section: Section, digits: Int) -> Text {
 }
 
 // Whether an address may be in a region at the end of a tower, past its last known border.
-fn is_past_known_borders(stack: Stack, address: i128) -> Bool {
-  borders = stack.borders()
+fn is_past_known_borders(tower: SolvedTower, address: i128) -> Bool {
+  borders = tower.borders()
   known = borders.filter_map(border => border)
   (borders[0] is none and known.all(border => address < border))
     or (borders[borders.size - 1] is none and known.all(border => border <= address))
@@ -53,7 +53,7 @@ fn misfit_problem(found: Misfit, section: Section, areas: [Area], map: MemoryMap
       :overrun,
       "starts {size_text(areas[index].span.start - section.start)} before {areas[index].name()}",
     )
-    :outside => if map.stacks.any(stack => is_past_known_borders(stack, section.start)) {
+    :outside => if map.towers.any(tower => is_past_known_borders(tower, section.start)) {
       (:unchecked, "isn't between two borders that the diagram fixes")
     } else {
       (:misplaced, "is outside the map")
@@ -83,15 +83,15 @@ fn find_obstructions(sections: [Section], limits: Limits, map: MemoryMap) -> Obs
   proved require allows(limits, map.kept, limits.highest)
   claim result.problems.is_empty() == any layout: [i128] {
     allows(limits, map.kept, layout)
-      and every section in sections { is_unobstructed(section, map.stacks, layout) }
+      and every section in sections { is_unobstructed(section, map.towers, layout) }
   }
 
   claim if result.problems.is_empty() {
     allows(limits, map.kept, result.layout)
-      and every section in sections { is_unobstructed(section, map.stacks, result.layout) }
+      and every section in sections { is_unobstructed(section, map.towers, result.layout) }
   }
 
-  obstacles = find_obstacles(map.stacks)
+  obstacles = find_obstacles(map.towers)
   Avoidance { hits, layout: placed } = find_hits(limits, map.kept, obstacles, sections)
   var problems = List<Problem>()
   for index, hit in hits {
@@ -140,11 +140,11 @@ fn Home.ends(self, areas: [Area]) -> Ends {
 fn Home.refines(self, outer: Home, areas: [Area], map: MemoryMap) -> Bool {
   inner_area = areas[@area]
   outer_area = areas[outer.area]
-  box = outer_area.position_of(outer.member, map.stacks[outer_area.stack])
-  inner_area.stack != outer_area.stack
+  box = outer_area.position_of(outer.member, map.towers[outer_area.tower])
+  inner_area.tower != outer_area.tower
     and inner_area.span.start < outer_area.span.end
     and outer_area.span.start < inner_area.span.end
-    and map.enlarges(inner_area.stack, outer_area.stack, box)
+    and map.enlarges(inner_area.tower, outer_area.tower, box)
 }
 
 // A box leaves a section to any view of it that names the section too. If views enlarge each other
@@ -155,7 +155,7 @@ fn innermost(boxes: [Home], areas: [Area], map: MemoryMap) -> List<Home> {
 }
 
 fn innermost_outliers(boxes: [Outlier], map: MemoryMap) -> List<Outlier> {
-  in_views = boxes.filter(box => not map.stacks[box.stack].enlarges.is_empty())
+  in_views = boxes.filter(box => not map.towers[box.tower].enlarges.is_empty())
   inner = boxes.filter(box => not in_views.any(other => other.refines(box, map)))
   if inner.is_empty() { copy boxes } else { inner }
 }
@@ -420,12 +420,12 @@ pub fn compare(map: MemoryMap, build: Build) -> Comparison {
       and named_problems(build.sections, all_places, all_homes, map).is_empty()
       and any layout: [i128] {
         holds_all(build.sections, all_places, all_homes, map, layout)
-          and every section in build.sections { is_unobstructed(section, map.stacks, layout) }
+          and every section in build.sections { is_unobstructed(section, map.towers, layout) }
       })
 
   claim if result.problems.is_empty() {
     holds_all(build.sections, all_places, all_homes, map, result.layout)
-      and every section in build.sections { is_unobstructed(section, map.stacks, result.layout) }
+      and every section in build.sections { is_unobstructed(section, map.towers, result.layout) }
   }
 
   claim every layout: [i128] {
@@ -515,7 +515,7 @@ pub fn compare(map: MemoryMap, build: Build) -> Comparison {
   prove passed
     == (has_room and any layout: [i128] {
       holds_all(build.sections, places, homes, map, layout)
-        and every section in build.sections { is_unobstructed(section, map.stacks, layout) }
+        and every section in build.sections { is_unobstructed(section, map.towers, layout) }
     })
 
   prove every section in build.sections {

@@ -8,7 +8,7 @@ const max_padding = 63
 
 // The known borders of all towers, from the lowest.
 pub fn known_borders(map: MemoryMap) -> List<Amount> {
-  map.stacks.flat_map(stack => stack.borders().filter_map(border => border)).sorted()
+  map.towers.flat_map(tower => tower.borders().filter_map(border => border)).sorted()
 }
 
 fn follows(later: Section, earlier: Section, borders: [Amount]) -> Bool {

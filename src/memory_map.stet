@@ -16,9 +16,9 @@ pub data Known { value: Amount, is_written: Bool }
 // `end` is one past the last byte, and it counts as written only if the last byte is.
 pub data Region { name: Text, is_gap: Bool, start: Known?, end: Known?, size: Known? }
 
-// A tower, with its regions in the order that they're drawn. `points` are the solver's points for
-// its borders, from the lowest address.
-pub data Stack {
+// A tower with its numbers filled in. Its regions are in the order that they're drawn, and `points`
+// are the solver's points for its borders, from the lowest address.
+pub data SolvedTower {
   row: Int,
   course: Course,
   enlarges: List<Text>,
@@ -34,25 +34,25 @@ pub data Stack {
   }
 
 // Ranks count a tower's regions and borders from the lowest address.
-pub spec fn Stack.region(self, rank: Int) -> Region {
+pub spec fn SolvedTower.region(self, rank: Int) -> Region {
   inside = max(0, min(rank, @regions.size - 1))
   @regions[if @course.direction == :upward { @regions.size - 1 - inside } else { inside }]
 }
 
-pub spec fn Stack.border(self, rank: Int) -> Amount? {
+pub spec fn SolvedTower.border(self, rank: Int) -> Amount? {
   claim if 0 <= rank < @regions.size { result == @region(rank).start?.value }
 
   if rank <= 0 { @region(0).start?.value } else { @region(rank - 1).end?.value }
 }
 
-pub fn Stack.ascending(self) -> List<Region> {
+pub fn SolvedTower.ascending(self) -> List<Region> {
   claim result.size == @regions.size and every rank, region in result { region == @region(rank) }
 
   if @course.direction == :upward { @regions.reversed() } else { @regions }
 }
 
 // The address of each border that has a known one, from the lowest.
-pub fn Stack.borders(self) -> List<Amount?> {
+pub fn SolvedTower.borders(self) -> List<Amount?> {
   claim result.size == @regions.size + 1
     and every rank, border in result { border == @border(rank) }
 
@@ -71,7 +71,7 @@ pub data Contradiction {
 }
 
 pub data MemoryMap {
-  stacks: List<Stack>,
+  towers: List<SolvedTower>,
   views: List<View>,
   contradictions: List<Contradiction>,
   notes: List<Note>,
@@ -95,10 +95,10 @@ pub fn MemoryMap.enlarges(self, view: Size, tower: Size, box: Int) -> Bool {
   false
 }
 
-fn digits_for(stacks: [Stack]) -> Int {
+fn digits_for(towers: [SolvedTower]) -> Int {
   var digits = 4
-  for stack in stacks {
-    for region in stack.regions {
+  for tower in towers {
+    for region in tower.regions {
       for address in [region.start?.value else 0, (region.end?.value else 0) - 1] {
         while address >> (4 * digits) > 0 { digits += 4 }
       }
@@ -135,8 +135,8 @@ spec fn Region.agrees_with(self, bytes: Bytes) -> Bool {
     and (if @size is some(size) { size.value == bytes.size() })
 }
 
-// A stack has a region for each box of its tower, and a point for each border.
-spec fn Stack.is_of(self, diagram: Diagram, tower: Int) -> Bool {
+// It has a region for each box of the tower that's drawn, and a point for each border.
+spec fn SolvedTower.is_of(self, diagram: Diagram, tower: Int) -> Bool {
   boxes = diagram.boxes.get(tower) else return false
   @regions.size == boxes.size
     and (every box, region in @regions {
@@ -150,11 +150,17 @@ spec fn Stack.is_of(self, diagram: Diagram, tower: Int) -> Bool {
     }
 }
 
-spec fn Stack.agrees_with(self, placing: Placing, tower: Int) -> Bool {
+spec fn SolvedTower.agrees_with(self, placing: Placing, tower: Int) -> Bool {
   every box, region in @regions { region.agrees_with(placing.box(tower, box)) }
 }
 
-fn Numbers.stack(self, diagram: Diagram, points: Points, tower: Size, course: Course) -> Stack {
+fn Numbers.solve_tower(
+  self,
+  diagram: Diagram,
+  points: Points,
+  tower: Size,
+  course: Course,
+) -> SolvedTower {
   proved require points.are_of(diagram)
   claim result.course == course and result.is_of(diagram, tower)
   claim every layout: [i128] {
@@ -182,7 +188,7 @@ fn Numbers.stack(self, diagram: Diagram, points: Points, tower: Size, course: Co
   enlarges =
     diagram.views.filter(view => view.view == tower).map(view => diagram.enlarged_name(view))
   borders = List.filled_by(regions.size + 1, border => points.of_border(tower, border))
-  Stack {
+  SolvedTower {
     row: diagram.towers[tower].top(),
     course,
     enlarges,
@@ -192,15 +198,15 @@ fn Numbers.stack(self, diagram: Diagram, points: Points, tower: Size, course: Co
 }
 
 spec fn MemoryMap.placing(self, diagram: Diagram, layout: [i128]) -> Placing {
-  Placing { diagram, directions: @stacks.map(stack => stack.course.direction), layout }
+  Placing { diagram, directions: @towers.map(solved => solved.course.direction), layout }
 }
 
 spec fn shown_total(regions: [Region]) -> Int { regions.sum(region => region.size?.value else 0) }
 
 // If all their sizes are shown, a view's parts add up to the boxes that it enlarges.
-spec fn adds_up(view: View, stacks: [Stack]) -> Bool {
-  parts = stacks.get(view.view)?.regions else return false
-  parent = stacks.get(view.parent)?.regions else return false
+spec fn adds_up(view: View, towers: [SolvedTower]) -> Bool {
+  parts = towers.get(view.view)?.regions else return false
+  parent = towers.get(view.parent)?.regions else return false
   if view.bottom > parent.size { return false }
   enlarged = parent[view.top..view.bottom]
   if (every part in parts { part.size is not none })
@@ -211,43 +217,43 @@ spec fn adds_up(view: View, stacks: [Stack]) -> Bool {
   }
 }
 
-proof fn boxes_add_up(stack: Stack, placing: Placing, tower: Int, top: Int, bottom: Int) {
-  require stack.agrees_with(placing, tower) and 0 <= top <= bottom <= stack.regions.size
-  claim if every region in stack.regions[top..bottom] { region.size is not none } {
-    shown_total(stack.regions[top..bottom]) == placing.between(tower, top, bottom).size()
+proof fn boxes_add_up(solved: SolvedTower, placing: Placing, tower: Int, top: Int, bottom: Int) {
+  require solved.agrees_with(placing, tower) and 0 <= top <= bottom <= solved.regions.size
+  claim if every region in solved.regions[top..bottom] { region.size is not none } {
+    shown_total(solved.regions[top..bottom]) == placing.between(tower, top, bottom).size()
   }
 
   decreases bottom - top
 
-  if top < bottom { boxes_add_up(stack, placing, tower, top, bottom - 1) }
+  if top < bottom { boxes_add_up(solved, placing, tower, top, bottom - 1) }
 }
 
-proof fn view_adds_up(view: View, stacks: [Stack], placing: Placing) {
+proof fn view_adds_up(view: View, towers: [SolvedTower], placing: Placing) {
   require placing.diagram.views.has(view) and placing.agrees_with_view(view)
-  require stacks.size == placing.diagram.towers.size
-  require every tower, stack in stacks {
-    stack.is_of(placing.diagram, tower) and stack.agrees_with(placing, tower)
+  require towers.size == placing.diagram.towers.size
+  require every tower, solved in towers {
+    solved.is_of(placing.diagram, tower) and solved.agrees_with(placing, tower)
   }
 
-  claim adds_up(view, stacks)
+  claim adds_up(view, towers)
 
   // Each total is the distance between the same two addresses.
-  boxes_add_up(stacks[view.view], placing, view.view, 0, stacks[view.view].regions.size)
-  boxes_add_up(stacks[view.parent], placing, view.parent, view.top, view.bottom)
+  boxes_add_up(towers[view.view], placing, view.view, 0, towers[view.view].regions.size)
+  boxes_add_up(towers[view.parent], placing, view.parent, view.top, view.bottom)
 }
 
 pub fn deduce(diagram: Diagram, preferred: Direction?) -> MemoryMap {
   claim if succeeds {
     result.point_count == point_count(diagram)
-      and result.stacks.size == diagram.towers.size
-      and every tower, stack in result.stacks { stack.is_of(diagram, tower) }
+      and result.towers.size == diagram.towers.size
+      and every tower, solved in result.towers { solved.is_of(diagram, tower) }
   }
 
   // No number is invented: each is true wherever the kept facts let the borders be.
   claim every layout: [i128] {
     if succeeds and layout.size == result.point_count and all_hold(result.kept, layout) {
-      every tower, stack in result.stacks {
-        stack.agrees_with(result.placing(diagram, layout), tower)
+      every tower, solved in result.towers {
+        solved.agrees_with(result.placing(diagram, layout), tower)
       }
     }
   }
@@ -267,7 +273,7 @@ pub fn deduce(diagram: Diagram, preferred: Direction?) -> MemoryMap {
   }
 
   claim every view in diagram.views {
-    if succeeds and result.contradictions.is_empty() { adds_up(view, result.stacks) }
+    if succeeds and result.contradictions.is_empty() { adds_up(view, result.towers) }
   }
 
   points = Points(diagram)
@@ -284,24 +290,27 @@ pub fn deduce(diagram: Diagram, preferred: Direction?) -> MemoryMap {
     }
   }
 
-  var stacks = List<Stack>()
-  for tower, course in courses { stacks.push(numbers.stack(diagram, points, tower, course)) }
-  prove stacks.map(stack => stack.course.direction) == directions
+  var towers = List<SolvedTower>()
+  for tower, course in courses {
+    towers.push(numbers.solve_tower(diagram, points, tower, course))
+  }
+
+  prove towers.map(solved => solved.course.direction) == directions
   spec placing = Placing { diagram, directions, layout: sifted.positions }
 
   // With no conflict, the solver's own positions show that the diagram can be true.
   prove if sifted.conflicts.is_empty() { placing.is_valid() }
   prove every view in diagram.views {
-    if sifted.conflicts.is_empty() { adds_up(view, stacks) }
+    if sifted.conflicts.is_empty() { adds_up(view, towers) }
   } by {
-    view_adds_up(view, stacks, placing)
+    view_adds_up(view, towers, placing)
   }
 
   MemoryMap {
-    address_digits: digits_for(stacks),
+    address_digits: digits_for(towers),
     point_count: points.count,
     kept: sifted.kept,
-    stacks,
+    towers,
     views: diagram.views,
     contradictions: sifted.conflicts
       .map(conflict => explain(conflict, evidence))

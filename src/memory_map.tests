@@ -2,8 +2,8 @@ import ./helpers { map_of }
 
 // Each region's name, start and size.
 fn layout(text: Str) -> List<(Text, i128?, i128?)> {
-  map_of(text).stacks.flat_map(stack => {
-    stack.regions.map(
+  map_of(text).towers.flat_map(tower => {
+    tower.regions.map(
       region => (
         region.name,
         region.start.map(known => i128(known.value)),
@@ -61,7 +61,7 @@ test "a last byte and the next first byte fix the same border" {
 test "two addresses in a row on a border agree, whatever their last digits" {
   border = each(0x100..0x110)
   map = map_of("+---+ 0x1FF\n| A |\n+---+ {hex(border - 1)} {hex(border)}\n| B |\n+---+ 0x0")
-  expect map.contradictions.is_empty() and map.stacks[0].regions[0].start?.value == i128(border)
+  expect map.contradictions.is_empty() and map.towers[0].regions[0].start?.value == i128(border)
 }
 
 test "a first byte that's also called a last byte is a contradiction" {
@@ -162,8 +162,8 @@ fn fixed_borders(parts: [Part]) -> List<Bool> {
   is_fixed
 }
 
-fn view_in(map: MemoryMap) -> Stack {
-  map.stacks.first_where(stack => stack.enlarges == ["ROM"]) else panic("no view was found")
+fn view_in(map: MemoryMap) -> SolvedTower {
+  map.towers.first_where(tower => tower.enlarges == ["ROM"]) else panic("no view was found")
 }
 
 test "a drawn layout is read back, whatever its boxes' heights" (
@@ -176,7 +176,7 @@ test "a drawn layout is read back, whatever its boxes' heights" (
   is_fixed = fixed_borders(parts)
   map = map_of(drawing(parts, borders[parts.size] - base, direction))
   expect map.contradictions.is_empty() and map.notes.is_empty()
-  expect map.stacks.all(stack => stack.course.direction == direction)
+  expect map.towers.all(tower => tower.course.direction == direction)
   for index, region in view_in(map).ascending() {
     (start, end) = (i128(borders[index]), i128(borders[index + 1]))
     has_size = parts[index].shows_size or (is_fixed[index] and is_fixed[index + 1])
@@ -222,7 +222,7 @@ fn is_joined(drawing: Str) -> Bool {
   map = map_of(drawing)
   expect map.contradictions.is_empty()
   view =
-    map.stacks.first_where(stack => stack.enlarges == ["A + B"]) else panic("no view was found")
+    map.towers.first_where(tower => tower.enlarges == ["A + B"]) else panic("no view was found")
   start = view.regions.first_where(region => region.name == "X")?.start?.value
   expect start is none or start == 0x200
   start is not none

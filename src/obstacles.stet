@@ -1,7 +1,7 @@
 // Finds what a section has to stay clear of, besides the stretches between known borders.
 import ./amounts { Amount }
 import ./leeway { Ends }
-import ./memory_map { Stack }
+import ./memory_map { SolvedTower }
 import ./sections { Section }
 
 // What's in the way: the known address where a region starts or ends, or a gap, which may move.
@@ -36,87 +36,87 @@ pub fn Obstacle.is_hit_by(self, section: Section, layout: [i128]) -> Bool {
   }
 }
 
-spec fn is_lone(stack: Stack, rank: Int) -> Bool {
-  every other in 0..stack.regions.size + 1 { (stack.border(other) is not none) == (other == rank) }
+spec fn is_lone(tower: SolvedTower, rank: Int) -> Bool {
+  every other in 0..tower.regions.size + 1 { (tower.border(other) is not none) == (other == rank) }
 }
 
-pub spec fn crosses_no_lone_border(section: Section, stack: Stack) -> Bool {
-  every rank in 0..stack.regions.size + 1 {
-    if is_lone(stack, rank) and stack.border(rank) is some(border) {
+pub spec fn crosses_no_lone_border(section: Section, tower: SolvedTower) -> Bool {
+  every rank in 0..tower.regions.size + 1 {
+    if is_lone(tower, rank) and tower.border(rank) is some(border) {
       not (section.start < border < section.end)
     }
   }
 }
 
 // A tower's only known border is at the end of no stretch.
-fn lone_border(stack: Stack) -> Obstacle? {
+fn lone_border(tower: SolvedTower) -> Obstacle? {
   claim every section: Section {
     every layout: [i128] {
-      crosses_no_lone_border(section, stack)
+      crosses_no_lone_border(section, tower)
         == (result is not some(found) or misses(section, found, layout))
     }
   }
 
-  borders = stack.borders()
+  borders = tower.borders()
   rank = try borders.find_where(border => border is not none)
   if borders[rank + 1..].any(border => border is not none) { return none }
   address = try borders[rank]
   (region, part) = if rank == 0 { (0, Part.start(address)) } else { (rank - 1, Part.end(address)) }
-  Obstacle { name: stack.ascending()[region].name, part }
+  Obstacle { name: tower.ascending()[region].name, part }
 }
 
-spec fn misses_region(section: Section, stack: Stack, rank: Int, layout: [i128]) -> Bool {
-  shares_no_byte(section, stack.points.get(rank) else 0, stack.points.get(rank + 1) else 0, layout)
+spec fn misses_region(section: Section, tower: SolvedTower, rank: Int, layout: [i128]) -> Bool {
+  shares_no_byte(section, tower.points.get(rank) else 0, tower.points.get(rank + 1) else 0, layout)
 }
 
 // With the borders placed like this, no gap of a tower has a byte of a section.
-pub spec fn misses_gaps(section: Section, stack: Stack, layout: [i128]) -> Bool {
-  every rank in 0..stack.regions.size {
-    if stack.region(rank).is_gap { misses_region(section, stack, rank, layout) }
+pub spec fn misses_gaps(section: Section, tower: SolvedTower, layout: [i128]) -> Bool {
+  every rank in 0..tower.regions.size {
+    if tower.region(rank).is_gap { misses_region(section, tower, rank, layout) }
   }
 }
 
-fn gaps_of(stack: Stack) -> List<Obstacle> {
+fn gaps_of(tower: SolvedTower) -> List<Obstacle> {
   claim every section: Section {
     every layout: [i128] {
-      misses_all(section, result, layout) == misses_gaps(section, stack, layout)
+      misses_all(section, result, layout) == misses_gaps(section, tower, layout)
     }
   }
 
   var gaps = List<Obstacle>()
-  for rank, region in stack.ascending() {
+  for rank, region in tower.ascending() {
     invariant every section: Section {
       every layout: [i128] {
         misses_all(section, gaps, layout) == every done in 0..rank {
-          if stack.region(done).is_gap { misses_region(section, stack, done, layout) }
+          if tower.region(done).is_gap { misses_region(section, tower, done, layout) }
         }
       }
     }
 
-    ends = Ends { low: stack.points[rank], high: stack.points[rank + 1] }
+    ends = Ends { low: tower.points[rank], high: tower.points[rank + 1] }
     if region.is_gap { gaps.push(Obstacle { name: region.name, part: :gap(ends) }) }
   }
 
   gaps
 }
 
-pub spec fn is_unobstructed(section: Section, stacks: [Stack], layout: [i128]) -> Bool {
-  every stack in stacks {
-    crosses_no_lone_border(section, stack) and misses_gaps(section, stack, layout)
+pub spec fn is_unobstructed(section: Section, towers: [SolvedTower], layout: [i128]) -> Bool {
+  every tower in towers {
+    crosses_no_lone_border(section, tower) and misses_gaps(section, tower, layout)
   }
 }
 
-pub fn find_obstacles(stacks: [Stack]) -> List<Obstacle> {
+pub fn find_obstacles(towers: [SolvedTower]) -> List<Obstacle> {
   claim every section: Section {
     every layout: [i128] {
-      misses_all(section, result, layout) == is_unobstructed(section, stacks, layout)
+      misses_all(section, result, layout) == is_unobstructed(section, towers, layout)
     }
   }
 
   var obstacles = List<Obstacle>()
-  for stack in stacks {
-    if lone_border(stack) is some(border) { obstacles.push(border) }
-    obstacles.append(gaps_of(stack))
+  for tower in towers {
+    if lone_border(tower) is some(border) { obstacles.push(border) }
+    obstacles.append(gaps_of(tower))
   }
 
   obstacles

@@ -5,7 +5,7 @@ import ./breakdown { BoxUsage, Breakdown }
 import ./comparison { Comparison, Usage }
 import ./facts { Reason }
 import ./fit { Span }
-import ./memory_map { Contradiction, Known, MemoryMap, Region, Stack }
+import ./memory_map { Contradiction, Known, MemoryMap, Region, SolvedTower }
 import ./room { Figure, Room, Shortfall }
 
 // A cell of a table. A star follows a number that was deduced.
@@ -26,14 +26,14 @@ fn region_cells(region: Region, digits: Int) -> List<Text> {
   ]
 }
 
-fn heading(stack: Stack) -> Text {
-  subject = if stack.enlarges.is_empty() {
+fn heading(tower: SolvedTower) -> Text {
+  subject = if tower.enlarges.is_empty() {
     "The tower"
   } else {
-    "The view of {stack.enlarges.join(" and ")}"
+    "The view of {tower.enlarges.join(" and ")}"
   }
 
-  "{subject} at line {stack.row + 1} runs {stack.course.direction.name}, {stack.course.basis.text}.\n"
+  "{subject} at line {tower.row + 1} runs {tower.course.direction.name}, {tower.course.basis.text}.\n"
 }
 
 fn table_of(rows: [List<Text>]) -> Text {
@@ -67,11 +67,11 @@ fn shared_row(usage: Usage, digits: Int) -> List<Text> {
   region_cells(region, digits) + usage_cells(usage)
 }
 
-// `usages` and `breakdowns` are those of this stack. There are no usages without a build.
-fn stack_text(stack: Stack, usages: [Usage]?, breakdowns: [Breakdown], digits: Int) -> Text {
+// `usages` and `breakdowns` are those of this tower. There are no usages without a build.
+fn tower_text(tower: SolvedTower, usages: [Usage]?, breakdowns: [Breakdown], digits: Int) -> Text {
   var titles: List<Text> = ["  region", "first ", "last ", "size "]
   if usages is not none { titles += ["used", "left"] }
-  var rows = stack.regions.map(region => region_cells(region, digits))
+  var rows = tower.regions.map(region => region_cells(region, digits))
   for usage in usages else [] {
     if usage.area.regions.size == 1 {
       rows[usage.area.position].append(usage_cells(usage))
@@ -83,11 +83,11 @@ fn stack_text(stack: Stack, usages: [Usage]?, breakdowns: [Breakdown], digits: I
   for Breakdown { shared, boxes } in breakdowns {
     for member, box in boxes {
       if shared.area.regions[member].is_gap { continue }
-      rows[shared.area.position_of(member, stack)].append(box_cells(box))
+      rows[shared.area.position_of(member, tower)].append(box_cells(box))
     }
   }
 
-  heading(stack) + table_of([titles] + rows)
+  heading(tower) + table_of([titles] + rows)
 }
 
 fn figures_text(figures: [Figure]) -> Text {
@@ -143,8 +143,8 @@ fn verdict(map: MemoryMap) -> Text {
     return "The diagram has {count}. The tables leave out the number that each begins with.\n"
   }
 
-  is_complete = map.stacks.all(stack => {
-    stack.regions.all(region => region.start is not none and region.end is not none)
+  is_complete = map.towers.all(tower => {
+    tower.regions.all(region => region.start is not none and region.end is not none)
   })
 
   if is_complete {
@@ -207,10 +207,10 @@ pub fn render(
     paragraphs.push(map.readings.map(reason => "{reason_line(reason)}\n").join(""))
   }
 
-  for index, stack in map.stacks {
-    usages = comparison.map(found => found.usages.filter(usage => usage.area.stack == index))
-    by_box = breakdowns.filter(breakdown => breakdown.shared.area.stack == index)
-    paragraphs.push(stack_text(stack, usages, by_box, map.address_digits))
+  for index, tower in map.towers {
+    usages = comparison.map(found => found.usages.filter(usage => usage.area.tower == index))
+    by_box = breakdowns.filter(breakdown => breakdown.shared.area.tower == index)
+    paragraphs.push(tower_text(tower, usages, by_box, map.address_digits))
   }
 
   var notes = map.notes.map(note => "note: line {note.row + 1}: {note.message}\n").join("")

@@ -30,7 +30,7 @@ pub fn Survey.new(map: MemoryMap) -> Survey {
   areas = find_areas(map)
   borders = known_borders(map)
     .map(address => Border { address, ends_map: not areas.any(area => area.span.has(address)) })
-  gaps = find_obstacles(map.stacks)
+  gaps = find_obstacles(map.towers)
     .filter_map(obstacle => if obstacle.part is :gap(ends) { ends } else { none })
   Survey { map, naming: Naming(map), borders, gaps }
 }
