@@ -7,7 +7,7 @@ import ./fit { are_ascending }
 import ./leeway { Ends, Limits, allows }
 import ./obstacles { Obstacle, misses, misses_all, shares_no_byte }
 import ./sections { Section }
-import ./solver { Fact, all_hold }
+import ./solver { Fact }
 
 // The point `to` is at least `rise` above the point `from`, unless it has reached `cap`.
 data Push { from: Size, to: Size, rise: i128, cap: i128 }
@@ -274,7 +274,7 @@ pub fn find_hits(
   proved require allows(limits, facts, limits.highest)
   claim result.hits.size == sections.size
 
-  // Nothing is hit just when one placing of the borders suits all the sections.
+  // Nothing is hit just when one layout suits all the sections.
   claim (every hit in result.hits { hit is none }) == any layout: [i128] {
     allows(limits, facts, layout)
       and every section in sections { misses_all(section, obstacles, layout) }
@@ -327,21 +327,21 @@ pub fn find_hits(
   Avoidance { hits, layout: raised.lowest }
 }
 
-// The placings of the borders that keep a build's sections clear of the obstacles.
-pub type Placings { search: Search, limits: Limits }
+// The layouts that keep a build's sections clear of the obstacles.
+pub type ClearLayouts { search: Search, limits: Limits }
 
-pub spec fn Placings.has(self, layout: [i128]) -> Bool {
+pub spec fn ClearLayouts.has(self, layout: [i128]) -> Bool {
   allows(@limits, @search.facts, layout)
     and every section in @search.accepted { misses_all(section, @search.obstacles, layout) }
 }
 
-// There has to be such a placing. The sections are in order of address.
-pub fn Placings.new(
+// There has to be such a layout. The sections are in order of address.
+pub fn ClearLayouts.new(
   limits: Limits,
   facts: [Fact],
   obstacles: [Obstacle],
   sections: [Section],
-) -> Placings {
+) -> ClearLayouts {
   claim every layout: [i128] {
     if allows(limits, facts, layout)
         and every section in sections { misses_all(section, obstacles, layout) } {
@@ -354,16 +354,16 @@ pub fn Placings.new(
   for obstacle in obstacles {
     :gap(ends) = obstacle.part else continue
     if not search.make_way(edit raised, ends.high, Goal { section: sections[0], count: 0 }) {
-      panic("some placing suits the sections")
+      panic("some layout suits the sections")
     }
   }
 
-  Placings { search, limits: raised }
+  ClearLayouts { search, limits: raised }
 }
 
-// Whether some placing gives a box a byte of one of these sections. The box mustn't be one that can
+// Whether some layout gives a box a byte of one of these sections. The box mustn't be one that can
 // be empty.
-pub fn Placings.may_share(self, box: Ends, sections: [Section]) -> Bool {
+pub fn ClearLayouts.may_share(self, box: Ends, sections: [Section]) -> Bool {
   proved require are_ascending(sections)
   claim every layout: [i128] {
     if not result and @has(layout) {
@@ -373,7 +373,7 @@ pub fn Placings.may_share(self, box: Ends, sections: [Section]) -> Bool {
 
   var raised = copy @limits
   for done, section in sections {
-    // No placing is lost in which the box has a byte of some section.
+    // No layout is lost in which the box has a byte of some section.
     invariant every layout: [i128] {
       every at in 0..sections.size {
         if @has(layout) and not shares_no_byte(sections[at], box.low, box.high, layout) {

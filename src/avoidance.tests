@@ -99,9 +99,9 @@ test "a box between two gaps may share a section's bytes just when some layout g
 
   if sections.is_empty() { return }
   gaps = [gap(1, 2), gap(3, 4)]
-  placings = Placings(find_extremes(5, facts), facts, gaps, sections)
+  found = ClearLayouts(find_extremes(5, facts), facts, gaps, sections)
   for first in 0..=sections.size {
-    expect placings.may_share(Ends { low: 2, high: 3 }, sections[first..])
+    expect found.may_share(Ends { low: 2, high: 3 }, sections[first..])
       == sections[first..].any(one => clear_of(one, 2, layouts).size < layouts.size)
   }
 }
@@ -111,13 +111,13 @@ test "a box that its gaps push past one section may still share the next" {
   (gaps, box) = ([gap(1, 2), gap(3, 4)], Ends { low: 2, high: 3 })
   size = each(4, 5)
   sections = [section(10, 20), section(30, 30 + size)]
-  placings = Placings(find_extremes(5, facts), facts, gaps, sections)
-  expect placings.may_share(box, sections) == (size == 4)
+  found = ClearLayouts(find_extremes(5, facts), facts, gaps, sections)
+  expect found.may_share(box, sections) == (size == 4)
 }
 
 // Four gaps whose ends are tied to each other, to within a few bytes, at huge addresses.
-type Border = Int where 1 <= it <= 8
-data Tie { from: Border, to: Border, units: Extra, least: Extra, slack: Extra? }
+type GapEnd = Int where 1 <= it <= 8
+data Tie { from: GapEnd, to: GapEnd, units: Extra, least: Extra, slack: Extra? }
 
 fn expect_search_to_end(ties: [Tie], listed: [Listed]) {
   unit = far / 16

@@ -224,7 +224,7 @@ fn Reader.read_row(edit self, tokens: [Token]) {
   var at = 0
   while at < tokens.size {
     token = tokens[at]
-    if is_hatching(token) and not is_punctuation(tokens, at) { @is_hatched = true }
+    if is_hatching(token) and not is_lone_mark(tokens, at) { @is_hatched = true }
     match token.kind {
       :hex(value) => at += @read_hex(value, tokens, at)
       :bare(value) if range_at(tokens[at..]) is not none => at += @read_hex(value, tokens, at)
@@ -248,7 +248,7 @@ fn is_hatching(token: Token) -> Bool {
 }
 
 // Whether a mark stands alone in a phrase, as in "size: 4K" or "~4K".
-fn is_punctuation(tokens: [Token], at: Size) -> Bool {
+fn is_lone_mark(tokens: [Token], at: Size) -> Bool {
   (mark, previous, next) = (tokens[at], tokens.get(at - 1), tokens.get(at + 1))
   if not mark.is_mark(".:~/") or previous?.text == mark.text or next?.text == mark.text {
     return false

@@ -1,8 +1,8 @@
 // Breaks the figures of a shared row down by box.
-import ./avoidance { Placings }
+import ./avoidance { ClearLayouts }
 import ./comparison { Comparison, Naming, Usage }
 import ./fit {
-  Placement, Span, are_apart, are_ascending, count_over_section, covered_count,
+  SortedSections, Span, are_apart, are_ascending, count_over_section, covered_count,
   order_is_not_counted,
 }
 import ./leeway { Ends }
@@ -29,16 +29,16 @@ spec fn none_runs_past(sections: [Section], span: Span) -> Bool {
 fn tally(
   shared: Usage,
   index: Size,
-  placement: Placement,
+  sorted: SortedSections,
   naming: Naming,
   map: MemoryMap,
 ) -> Tally {
   spec span = shared.area.span
-  proved require are_apart(placement.sections) and none_runs_past(placement.sections, span)
+  proved require are_apart(sorted.sections) and none_runs_past(sorted.sections, span)
   claim result.used.size == shared.area.regions.size
-  claim result.used.sum() <= covered_count(placement.sections, span.start, span.end)
+  claim result.used.sum() <= covered_count(sorted.sections, span.start, span.end)
   claim are_ascending(result.strays)
-  claim every section in placement.sections {
+  claim every section in sorted.sections {
     if span.has(section.start) and naming.holder_in(index, section, map) is none {
       result.strays.has(section)
     }
@@ -46,16 +46,16 @@ fn tally(
 
   var used = List.filled(shared.area.regions.size, i128(0)), strays = List<Section>()
   spec var reached: Int = span.start
-  for done, section in placement.sections {
+  for done, section in sorted.sections {
     invariant span.start <= reached <= span.end
-      and used.sum() <= covered_count(placement.sections, span.start, reached)
-    invariant every later in placement.sections[done..] {
+      and used.sum() <= covered_count(sorted.sections, span.start, reached)
+    invariant every later in sorted.sections[done..] {
       if span.has(later.start) { reached <= later.start }
     }
 
     if not shared.area.span.has(section.start) { continue }
     if naming.holder_in(index, section, map) is some(member) {
-      proof count_over_section(placement.sections, done, span.start, section.start, section.end)
+      proof count_over_section(sorted.sections, done, span.start, section.start, section.end)
       spec reached = section.end
       used[member] += section.end - section.start
     } else {
@@ -67,7 +67,7 @@ fn tally(
 }
 
 // If a stray may be in a box, its size less what's held to it could be more than is free.
-fn room_left(shared: Usage, member: Size, found: Tally, placings: Placings) -> i128? {
+fn room_left(shared: Usage, member: Size, found: Tally, layouts: ClearLayouts) -> i128? {
   proved require are_ascending(found.strays)
   claim if result is some(left) {
     shared.area.regions[member].size?.value == found.used[member] + left
@@ -75,7 +75,7 @@ fn room_left(shared: Usage, member: Size, found: Tally, placings: Placings) -> i
 
   // Room is never shown in a box that may have a byte of a stray.
   claim every layout: [i128] {
-    if result is some(left) and found.used[member] + left > 0 and placings.has(layout) {
+    if result is some(left) and found.used[member] + left > 0 and layouts.has(layout) {
       every stray in found.strays {
         shares_no_byte(stray, shared.area.points[member], shared.area.points[member + 1], layout)
       }
@@ -85,18 +85,18 @@ fn room_left(shared: Usage, member: Size, found: Tally, placings: Placings) -> i
   region = shared.area.regions[member]
   size = try region.size?.value
   box = Ends { low: shared.area.points[member], high: shared.area.points[member + 1] }
-  if region.is_gap or (size > 0 and placings.may_share(box, found.strays)) { return none }
+  if region.is_gap or (size > 0 and layouts.may_share(box, found.strays)) { return none }
   size - found.used[member]
 }
 
-fn boxes_of(shared: Usage, found: Tally, placings: Placings) -> List<BoxUsage> {
+fn boxes_of(shared: Usage, found: Tally, layouts: ClearLayouts) -> List<BoxUsage> {
   proved require are_ascending(found.strays)
   claim result.map(box => box.used) == found.used
-  claim every member, box in result { box.left == room_left(shared, member, found, placings) }
+  claim every member, box in result { box.left == room_left(shared, member, found, layouts) }
 
   List.filled_by(found.used.size, member => BoxUsage {
     used: found.used[member],
-    left: room_left(shared, member, found, placings),
+    left: room_left(shared, member, found, layouts),
   })
 }
 
@@ -122,17 +122,17 @@ pub fn find_breakdowns(map: MemoryMap, given: Comparison) -> List<Breakdown> {
 
   if not map.contradictions.is_empty() or not given.problems.is_empty() { return [] }
   naming = Naming(map)
-  placement = Placement(given.build.sections)
+  sorted = SortedSections(given.build.sections)
   obstacles = find_obstacles(map.towers)
-  placings = Placings(given.limits, map.kept, obstacles, placement.sections)
+  layouts = ClearLayouts(given.limits, map.kept, obstacles, sorted.sections)
 
   var breakdowns = List<Breakdown>()
   for index, shared in given.usages {
     if shared.area.regions.size == 1 { continue }
     spec span = shared.area.span
-    proof order_is_not_counted(placement.sections, given.build.sections, span.start, span.end)
-    found = tally(shared, index, placement, naming, map)
-    breakdowns.push(Breakdown { shared, boxes: boxes_of(shared, found, placings) })
+    proof order_is_not_counted(sorted.sections, given.build.sections, span.start, span.end)
+    found = tally(shared, index, sorted, naming, map)
+    breakdowns.push(Breakdown { shared, boxes: boxes_of(shared, found, layouts) })
   }
 
   breakdowns

@@ -316,7 +316,7 @@ fn Model.expect_room(self, map: MemoryMap, pieces: [Piece], lines: Str) {
   expect room.shortfalls == shortfalls
 }
 
-// Whether some placing of the borders gives a box one of a piece's bytes.
+// Whether some layout gives a box one of a piece's bytes.
 fn Model.may_share(self, low: Int, high: Int, piece: Piece, pieces: [Piece]) -> Bool {
   var bounds = @holding(pieces)
   bounds.limit(high, low, -1)

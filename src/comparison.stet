@@ -4,9 +4,9 @@ import ./areas { Area, Outlier, find_areas, find_outliers, with_open_ends }
 import ./avoidance { Avoidance, find_hits }
 import ./clearance { is_clear, what_fits_is_clear }
 import ./fit {
-  Misfit, Placement, Span, are_apart, covered_count, fits, misfit, order_is_not_counted,
+  Misfit, SortedSections, are_apart, covered_count, fits, misfit, order_is_not_counted,
 }
-import ./leeway { Ends, Held, Holding, Limits, allows, has_all, hold_in_order, is_layout, lies_in }
+import ./leeway { Ends, Held, Leeway, Limits, allows, has_all, hold_in_order, is_layout, lies_in }
 import ./memory_map { MemoryMap, Region, SolvedTower }
 import ./obstacles { Obstacle, find_obstacles, is_unobstructed }
 import ./sections { Build, Section }
@@ -19,7 +19,7 @@ pub data Problem { kind: Kind, message: Text, section: Section? = none }
 // `left` is negative if an area's sections can't all fit beside its gaps.
 pub data Usage { area: Area, used: i128, left: i128, is_overrun: Bool }
 
-// If there's no problem, `layout` is a placing of the borders that suits the build, and `limits`
+// If there's no problem, `layout` places the borders to suit the build, and `limits`
 // are what its held sections leave to the borders.
 pub data Comparison {
   usages: List<Usage>,
@@ -323,11 +323,11 @@ spec fn holds_all(
 
 // Each problem comes with the index of the area to mark. `limits` are what the other sections leave
 // to the borders.
-data Leeway { problems: List<(Problem, Size)>, limits: Limits }
+data Holding { problems: List<(Problem, Size)>, limits: Limits }
 
 // Finds the sections that can't lie in their boxes however the unknown borders are placed. The
 // sections are in order of address.
-fn find_leeway(sections: [Section], areas: [Area], homes: Homes, map: MemoryMap) -> Leeway {
+fn hold_sections(sections: [Section], areas: [Area], homes: Homes, map: MemoryMap) -> Holding {
   claim allows(result.limits, map.kept, result.limits.highest)
   claim result.problems.is_empty()
     == any layout: [i128] { holds_all(sections, areas, homes, map, layout) }
@@ -357,7 +357,7 @@ fn find_leeway(sections: [Section], areas: [Area], homes: Homes, map: MemoryMap)
   }
 
   var problems = List<(Problem, Size)>()
-  Holding { refusals, limits } = hold_in_order(map.point_count, map.kept, held)
+  Leeway { refusals, limits } = hold_in_order(map.point_count, map.kept, held)
   for index, refusal in refusals {
     invariant problems.is_empty() == every earlier in refusals[..index] { earlier is none }
 
@@ -378,7 +378,7 @@ fn find_leeway(sections: [Section], areas: [Area], homes: Homes, map: MemoryMap)
     }
   }
 
-  Leeway { problems, limits }
+  Holding { problems, limits }
 }
 
 fn unreported(sections: [Section], problems: [Problem]) -> List<Section> {
@@ -411,7 +411,7 @@ pub fn compare(map: MemoryMap, build: Build) -> Comparison {
   claim result.usages.size == all_areas.size
     and every index, usage in result.usages { usage.is_of(all_areas[index], build.sections) }
 
-  // A build passes just when it breaks none of the rules. The last is that one placing of the
+  // A build passes just when it breaks none of the rules. The last is that one layout of the
   // borders keeps every number, every held section in its boxes and every section out of every gap.
   claim result.problems.is_empty()
     == (are_apart(build.sections)
@@ -437,21 +437,21 @@ pub fn compare(map: MemoryMap, build: Build) -> Comparison {
 
   areas = find_areas(map)
   spans = areas.map(area => area.span)
-  placement = Placement(build.sections)
+  sorted = SortedSections(build.sections)
   digits = map.address_digits
 
   var problems = List<Problem>(), overrun = Set<Size>()
-  for done, section in placement.sections {
+  for done, section in sorted.sections {
     invariant problems.is_empty()
-      == every earlier in placement.sections[..done] { fits(earlier, spans) }
+      == every earlier in sorted.sections[..done] { fits(earlier, spans) }
 
     found = misfit(section, spans) else continue
     if found is :runs_past(index) { overrun.add(index) }
     problems.push(misfit_problem(found, section, areas, map))
   }
 
-  for (earlier, later) in placement.overlaps() {
-    (one, other) = (placement.sections[earlier], placement.sections[later])
+  for (earlier, later) in sorted.overlaps() {
+    (one, other) = (sorted.sections[earlier], sorted.sections[later])
     shared = size_text(min(one.end, other.end) - other.start)
     problems.push(Problem {
       kind: :overlap,
@@ -467,8 +467,8 @@ pub fn compare(map: MemoryMap, build: Build) -> Comparison {
     == (are_apart(build.sections)
       and (every section in build.sections { fits(section, spans) })
       and named_problems(build.sections, places, homes, map).is_empty())
-  leeway = find_leeway(unreported(placement.sections, problems), places, homes, map)
-  for (problem, area) in leeway.problems {
+  holding = hold_sections(unreported(sorted.sections, problems), places, homes, map)
+  for (problem, area) in holding.problems {
     if problem.kind == :overrun { overrun.add(area) }
     problems.push(problem)
   }
@@ -478,7 +478,7 @@ pub fn compare(map: MemoryMap, build: Build) -> Comparison {
     == (placed and any layout: [i128] { holds_all(build.sections, places, homes, map, layout) })
   prove every layout: [i128] {
     if held {
-      allows(leeway.limits, map.kept, layout)
+      allows(holding.limits, map.kept, layout)
         == holds_all(build.sections, places, homes, map, layout)
     }
   }
@@ -490,8 +490,8 @@ pub fn compare(map: MemoryMap, build: Build) -> Comparison {
     invariant problems.is_empty()
       == (held and every usage in usages { usage.left >= 0 or usage.area.span.is_gap })
 
-    proof order_is_not_counted(placement.sections, build.sections, area.span.start, area.span.end)
-    used = placement.used(area.span)
+    proof order_is_not_counted(sorted.sections, build.sections, area.span.start, area.span.end)
+    used = sorted.used(area.span)
     left = area.capacity() - used
     is_crowded = left < 0 and not area.span.is_gap
     if is_crowded {
@@ -504,11 +504,11 @@ pub fn compare(map: MemoryMap, build: Build) -> Comparison {
 
   // The sections of a crowded area can't miss its gaps, which has been said.
   crowded = usages.filter(usage => usage.left < 0 and not usage.area.span.is_gap)
-  rest = unreported(placement.sections, problems)
+  rest = unreported(sorted.sections, problems)
     .filter(section => not crowded.any(usage => usage.area.span.has(section.start)))
   spec has_room = problems.is_empty()
-  prove if has_room { rest == placement.sections }
-  obstructions = find_obstructions(rest, leeway.limits, map)
+  prove if has_room { rest == sorted.sections }
+  obstructions = find_obstructions(rest, holding.limits, map)
   problems.append(obstructions.problems)
 
   spec passed = problems.is_empty()
@@ -524,5 +524,5 @@ pub fn compare(map: MemoryMap, build: Build) -> Comparison {
     what_fits_is_clear(section, areas, map)
   }
 
-  Comparison { usages, problems, build, layout: obstructions.layout, limits: leeway.limits }
+  Comparison { usages, problems, build, layout: obstructions.layout, limits: holding.limits }
 }

@@ -21,8 +21,8 @@ pub table Basis | text: Str {
 
 pub data Course { direction: Direction, basis: Basis }
 
-// The addresses of a tower, each with its row.
-data Placed { row: Int, address: Address }
+// An address of a tower, and the row that it's written on.
+data WrittenAddress { row: Int, address: Address }
 
 fn rank(level: Level) -> Int {
   match level {
@@ -42,10 +42,10 @@ fn trend(values: [i128]) -> Direction? {
 
 // Addresses of different borders and boxes are compared first, since a box may list its start
 // before its end whichever way the tower runs.
-fn by_addresses(all: [Placed]) -> Direction? {
+fn by_addresses(all: [WrittenAddress]) -> Direction? {
   for is_offset in [false, true] {
-    placed = all.filter(item => item.address.is_offset == is_offset)
-    by_level = placed.sorted_by(item => (rank(item.address.level), item.address.value))
+    written = all.filter(item => item.address.is_offset == is_offset)
+    by_level = written.sorted_by(item => (rank(item.address.level), item.address.value))
     var lowest = by_level
     lowest.dedup_by(item => rank(item.address.level))
     if trend(lowest.map(item => i128(item.address.value))) is some(direction) { return direction }
@@ -64,8 +64,8 @@ fn only_direction(directions: [Direction]) -> Direction? {
   if directions.all(direction => direction == first) { first } else { none }
 }
 
-fn own_course(diagram: Diagram, tower: Size, placed: [Placed]) -> Course? {
-  if by_addresses(placed) is some(direction) { return Course { direction, basis: :addresses } }
+fn own_course(diagram: Diagram, tower: Size, written: [WrittenAddress]) -> Course? {
+  if by_addresses(written) is some(direction) { return Course { direction, basis: :addresses } }
   hinted = diagram.hints
     .filter(hint => hint.tower == tower)
     .map(hint => if hint.is_high_at_top { Direction.upward } else { Direction.downward })
@@ -120,20 +120,20 @@ fn as_base(address: Address, box_count: Size) -> Direction? {
 pub fn find_courses(diagram: Diagram, points: Points, preferred: Direction?) -> List<Course> {
   claim if succeeds { result.size == diagram.towers.size }
 
-  var placed = List.filled(diagram.towers.size, List<Placed>())
+  var written = List.filled(diagram.towers.size, List<WrittenAddress>())
   for label in diagram.labels {
     if label.meaning is :address(address) {
-      placed[label.tower].push(Placed { row: label.row, address })
+      written[label.tower].push(WrittenAddress { row: label.row, address })
     }
   }
 
-  var courses = List.filled_by(placed.size, tower => own_course(diagram, tower, placed[tower]))
+  var courses = List.filled_by(written.size, tower => own_course(diagram, tower, written[tower]))
   spread_along_links(diagram, edit courses)
   usual = only_direction(courses.filter_map(course => course?.direction))
   for family in families(diagram) {
     if courses[family[0]] is not none { continue }
     bases = family.flat_map(tower => {
-      placed[tower].map(item => as_base(item.address, diagram.towers[tower].box_count()))
+      written[tower].map(item => as_base(item.address, diagram.towers[tower].box_count()))
     })
 
     course = if preferred is some(direction) {

@@ -3,7 +3,7 @@ import ./amounts { Amount, address_space, size_text }
 import ./diagram { Diagram }
 import ./grid { unreadable_at }
 import ./labels { Address, Byte, Extent, Label, Note }
-import ./meaning { Placing, first_point, is_said_to_be_empty, neighbors_of, point_count }
+import ./meaning { LaidOut, first_point, is_said_to_be_empty, neighbors_of, point_count }
 import ./readings { Direction, border_position, read_address }
 import ./solver { Fact, Sifted, all_hold, sift }
 import ./towers { Level }
@@ -69,8 +69,8 @@ type Gatherer {
   evidence: Evidence = Evidence {},
 }
 
-spec fn Gatherer.placing(self, layout: [i128]) -> Placing {
-  Placing { diagram: @diagram, directions: @directions, layout }
+spec fn Gatherer.laid_out(self, layout: [i128]) -> LaidOut {
+  LaidOut { diagram: @diagram, directions: @directions, layout }
 }
 
 spec fn Gatherer.is_sized_for(self, layout: [i128]) -> Bool {
@@ -98,7 +98,7 @@ fn Gatherer.add_order(edit self, index: Size, empty_boxes: Set<(Size, Size)>) {
   proved require are_the_empty_boxes(empty_boxes, @diagram.labels)
   claim every layout: [i128] {
     if @is_sized_for(layout) {
-      @allows(layout) == ((old self).allows(layout) and @placing(layout).is_in_order(index))
+      @allows(layout) == ((old self).allows(layout) and @laid_out(layout).is_in_order(index))
     }
   }
 
@@ -118,7 +118,7 @@ fn Gatherer.add_order(edit self, index: Size, empty_boxes: Set<(Size, Size)>) {
           == (before.allows(layout) and every box in 0..tower.box_count() {
             if (if @directions[index] == :upward { tower.box_count() - 1 - box } else { box })
                 < done {
-              @placing(layout).has_room_for(index, box)
+              @laid_out(layout).has_room_for(index, box)
             }
           })
       }
@@ -153,7 +153,7 @@ fn Gatherer.add_view(edit self, view: View) {
   proved require @diagram.views.has(view)
   claim every layout: [i128] {
     if @is_sized_for(layout) {
-      @allows(layout) == ((old self).allows(layout) and @placing(layout).agrees_with_view(view))
+      @allows(layout) == ((old self).allows(layout) and @laid_out(layout).agrees_with_view(view))
     }
   }
 
@@ -169,7 +169,7 @@ fn Gatherer.add_view(edit self, view: View) {
       if @is_sized_for(layout) {
         @allows(layout)
           == (with_ends.allows(layout)
-            and every done in view.joins[..at] { @placing(layout).agrees_with_join(view, done) })
+            and every done in view.joins[..at] { @laid_out(layout).agrees_with_join(view, done) })
       }
     }
 
@@ -208,7 +208,7 @@ fn Gatherer.add_address(edit self, label: Label, address: Address, neighbors: [A
   claim every layout: [i128] {
     if succeeds and @is_sized_for(layout) {
       @allows(layout)
-        == ((old self).allows(layout) and @placing(layout).agrees_with_address(label, address))
+        == ((old self).allows(layout) and @laid_out(layout).agrees_with_address(label, address))
     }
   }
 
@@ -238,7 +238,7 @@ fn Gatherer.add_size(edit self, label: Label, extent: Extent) {
   claim every layout: [i128] {
     if @is_sized_for(layout) {
       @allows(layout)
-        == ((old self).allows(layout) and @placing(layout).agrees_with_size(label, extent))
+        == ((old self).allows(layout) and @laid_out(layout).agrees_with_size(label, extent))
     }
   }
 
@@ -313,7 +313,7 @@ pub fn gather(
   spec is_whole = points.are_of(diagram) and family is none
   claim every layout: [i128] {
     if succeeds and is_whole and layout.size == points.count {
-      all_hold(result.facts, layout) == Placing { diagram, directions, layout }.is_valid()
+      all_hold(result.facts, layout) == LaidOut { diagram, directions, layout }.is_valid()
     }
   }
 
@@ -324,7 +324,7 @@ pub fn gather(
     invariant every layout: [i128] {
       if is_whole and layout.size == points.count {
         gatherer.allows(layout)
-          == every done in 0..tower { gatherer.placing(layout).is_in_order(done) }
+          == every done in 0..tower { gatherer.laid_out(layout).is_in_order(done) }
       }
     }
 
@@ -337,7 +337,7 @@ pub fn gather(
       if is_whole and layout.size == points.count {
         gatherer.allows(layout)
           == (with_order.allows(layout) and every done in diagram.views[..at] {
-            gatherer.placing(layout).agrees_with_view(done)
+            gatherer.laid_out(layout).agrees_with_view(done)
           })
       }
     }
@@ -352,7 +352,7 @@ pub fn gather(
         gatherer.allows(layout)
           == (with_views.allows(layout) and every done in diagram.labels[..at] {
             if done.meaning is :address(address) {
-              gatherer.placing(layout).agrees_with_address(done, address)
+              gatherer.laid_out(layout).agrees_with_address(done, address)
             }
           })
       }
@@ -374,7 +374,7 @@ pub fn gather(
         gatherer.allows(layout)
           == (with_addresses.allows(layout) and every done in diagram.labels[..at] {
             if done.meaning is :size(extent) {
-              gatherer.placing(layout).agrees_with_size(done, extent)
+              gatherer.laid_out(layout).agrees_with_size(done, extent)
             }
           })
       }

@@ -2,8 +2,7 @@
 import ./amounts { Amount }
 import ./sections { Section }
 
-// What lies between two neighboring borders whose addresses are known. `end` is one past its last
-// byte.
+// A range of addresses. `end` is one past its last byte.
 pub data Span { start: Amount, end: Amount, is_gap: Bool } where start <= end
 
 pub fn Span.has(self, address: Amount) -> Bool { @start <= address < @end }
@@ -21,8 +20,9 @@ pub spec fn fits(section: Section, spans: [Span]) -> Bool {
     }
 }
 
-// The spans of all towers are given together, so those of a view lie within their parent's. Where a
-// section runs past several, this names the innermost of those that end first.
+// Each span lies between two known borders. Those of all towers are given together, so a view's lie
+// within their parent's. Where a section runs past several, this names the innermost of those that
+// end first.
 pub fn misfit(section: Section, spans: [Span]) -> Misfit? {
   claim (result is none) == fits(section, spans)
 
@@ -57,14 +57,14 @@ pub spec fn are_ascending(sections: [Section]) -> Bool {
 }
 
 // Sections in order of their first bytes.
-pub type Placement { pub readonly sections: List<Section> }
+pub type SortedSections { pub readonly sections: List<Section> }
   claim are_ascending(@sections)
 
-pub fn Placement.new(sections: [Section]) -> Placement {
+pub fn SortedSections.new(sections: [Section]) -> SortedSections {
   claim is_permutation(result.sections, sections)
   claim are_apart(result.sections) == are_apart(sections)
 
-  Placement { sections: sections.sorted_by(section => section.start) }
+  SortedSections { sections: sections.sorted_by(section => section.start) }
 }
 
 spec fn share_a_byte(one: Section, other: Section) -> Bool {
@@ -78,7 +78,7 @@ pub spec fn are_apart(sections: [Section]) -> Bool {
 }
 
 // Pairs each section that begins inside earlier ones with the one of those that reaches farthest.
-pub fn Placement.overlaps(self) -> List<(Size, Size)> {
+pub fn SortedSections.overlaps(self) -> List<(Size, Size)> {
   // Every pair really shares a byte, and if there's none, no two sections do.
   claim every pair in result {
     pair.0 < pair.1 < @sections.size and share_a_byte(@sections[pair.0], @sections[pair.1])
@@ -130,7 +130,7 @@ pub proof fn order_is_not_counted(one: [Section], other: [Section], start: Int, 
 }
 
 // How many of a span's bytes are in at least one section.
-pub fn Placement.used(self, span: Span) -> i128 {
+pub fn SortedSections.used(self, span: Span) -> i128 {
   claim result == covered_count(@sections, span.start, span.end)
   claim 0 <= result <= span.end - span.start
 

@@ -26,8 +26,8 @@ test "use and overlaps agree with counting byte by byte" (
 ) {
   sections = drawn.map(((first, extra)) => section(first, first + 1 + extra / 3))
   owners = List.filled_by(32, byte => sections.count(item => item.start <= byte < item.end))
-  placement = Placement(sections)
-  expect placement.used(region(start, start + size))
+  sorted = SortedSections(sections)
+  expect sorted.used(region(start, start + size))
     == owners[start..start + size].count(count => count > 0)
-  expect placement.overlaps().is_empty() == owners.all(count => count <= 1)
+  expect sorted.overlaps().is_empty() == owners.all(count => count <= 1)
 }

@@ -19,7 +19,7 @@ fn is_lone_dot(tokens: [Token], at: Int) -> Bool {
     and not (is_stuck(tokens, at) and tokens[at - 1].is_mark("."))
 }
 
-fn is_decimal(token: Token) -> Bool {
+fn is_unitless_number(token: Token) -> Bool {
   token.kind is :word | :bare(_) and token.text.bytes.all(c => c.is_digit() or c is '.' | ',' | '_')
 }
 
@@ -39,7 +39,7 @@ fn end_of_term(tokens: [Token], start: Size, is_in_box: Bool) -> Size? {
     if is_size and start_of_counts(tokens, at) == first { return at + 1 }
   }
 
-  if is_decimal(tokens[first]) { first + 1 } else { none }
+  if is_unitless_number(tokens[first]) { first + 1 } else { none }
 }
 
 // If the size at a token is only part of what's written, as in .5K, 8K+ or 4-8K, returns where the
@@ -50,7 +50,10 @@ pub fn whole_around(tokens: [Token], at: Size, is_in_box: Bool) -> (Size, Size)?
   loop {
     if is_lone_dot(tokens, first - 1) { first -= 1 }
     if not is_joint(tokens, first - 1) or ends_with_range(tokens[..first - 1]) { break }
-    if tokens[first - 2].kind is not :size(_) and not is_decimal(tokens[first - 2]) { break }
+    if tokens[first - 2].kind is not :size(_) and not is_unitless_number(tokens[first - 2]) {
+      break
+    }
+
     first = start_of_counts(tokens, first - 2)
   }
 

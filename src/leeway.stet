@@ -155,7 +155,6 @@ fn Limits.hold(edit self, facts: [Fact], section: Held) -> Refusal? {
   tightest = try section.boxes.find_min_by(box => trial.highest[box.high])
   excess = section.end - trial.highest[section.boxes[tightest].high]
   if excess > 0 { return :overrun(tightest, excess) }
-  spec narrowed = trial
   for box in section.boxes {
     trial.lowest[box.high] = max(trial.lowest[box.high], section.end)
   }
@@ -258,11 +257,11 @@ spec fn are_true(point_count: Int, facts: [Fact], sections: [Held], refusals: [R
 }
 
 // `limits` allow just the layouts in which the accepted sections lie in their boxes.
-pub data Holding { refusals: List<Refusal?>, limits: Limits }
+pub data Leeway { refusals: List<Refusal?>, limits: Limits }
 
 // Refuses each section that can't lie in its boxes, given the facts and the sections that were
 // accepted before it. The facts have to agree with each other.
-pub fn hold_in_order(point_count: Size, facts: [Fact], sections: [Held]) -> Holding {
+pub fn hold_in_order(point_count: Size, facts: [Fact], sections: [Held]) -> Leeway {
   claim result.refusals.size == sections.size
 
   // Nothing is refused just when the borders can be placed around all the sections at once.
@@ -295,5 +294,5 @@ pub fn hold_in_order(point_count: Size, facts: [Fact], sections: [Held]) -> Hold
   }
 
   limits.lift(ordered)
-  Holding { refusals, limits }
+  Leeway { refusals, limits }
 }

@@ -3,7 +3,7 @@ import ./amounts { Amount }
 import ./bounds { has_limit_words }
 import ./grid { Grid }
 import ./inexact { Column, inexact_note, start_of_counts, whole_around }
-import ./labels { Address, Byte, Extent, Label, Meaning, Note, marker_at, range_at, range_of }
+import ./labels { Address, Extent, Label, Meaning, Note, marker_at, range_at, range_of }
 import ./pieces { counts_for, is_of_piece, names_pieces }
 import ./sums { Phrase }
 import ./tokens {

@@ -25,15 +25,15 @@ pub spec data Bytes { start: Int, end: Int }
 
 pub spec fn Bytes.size(self) -> Int { @end - @start }
 
-// A diagram with a direction for each tower, and a place for each border.
-pub spec data Placing { diagram: Diagram, directions: [Direction], layout: [i128] }
+// A diagram with a direction for each tower, and a layout of its borders.
+pub spec data LaidOut { diagram: Diagram, directions: [Direction], layout: [i128] }
 
 // The address of the first byte above a border.
-pub spec fn Placing.border(self, tower: Int, border: Int) -> Int {
+pub spec fn LaidOut.border(self, tower: Int, border: Int) -> Int {
   address_at(@layout, first_point(@diagram, tower) + border)
 }
 
-pub spec fn Placing.between(self, tower: Int, top: Int, bottom: Int) -> Bytes {
+pub spec fn LaidOut.between(self, tower: Int, top: Int, bottom: Int) -> Bytes {
   if @directions.get(tower) == Direction.upward {
     Bytes { start: @border(tower, bottom), end: @border(tower, top) }
   } else {
@@ -41,9 +41,9 @@ pub spec fn Placing.between(self, tower: Int, top: Int, bottom: Int) -> Bytes {
   }
 }
 
-pub spec fn Placing.box(self, tower: Int, box: Int) -> Bytes { @between(tower, box, box + 1) }
+pub spec fn LaidOut.box(self, tower: Int, box: Int) -> Bytes { @between(tower, box, box + 1) }
 
-pub spec fn Placing.whole(self, tower: Int) -> Bytes {
+pub spec fn LaidOut.whole(self, tower: Int) -> Bytes {
   @between(tower, 0, (@diagram.boxes.get(tower)?.size else 0))
 }
 
@@ -57,26 +57,26 @@ pub spec fn is_said_to_be_empty(labels: [Label], tower: Int, box: Int) -> Bool {
 }
 
 // A box has a byte, unless it's a gap or its size says 0.
-pub spec fn Placing.has_room_for(self, tower: Int, box: Int) -> Bool {
+pub spec fn LaidOut.has_room_for(self, tower: Int, box: Int) -> Bool {
   may_be_empty = @diagram.boxes.get(tower)?.get(box)?.is_gap == true
     or is_said_to_be_empty(@diagram.labels, tower, box)
   (if may_be_empty { 0 } else { 1 }) <= @box(tower, box).size() <= address_space
 }
 
 // A tower's boxes follow each other within the address space.
-pub spec fn Placing.is_in_order(self, tower: Int) -> Bool {
+pub spec fn LaidOut.is_in_order(self, tower: Int) -> Bool {
   0 <= @whole(tower).start <= address_space
     and 0 <= @whole(tower).end <= address_space
     and every box in 0..(@diagram.boxes.get(tower)?.size else 0) { @has_room_for(tower, box) }
 }
 
 // The borders that a line joins have one address.
-pub spec fn Placing.agrees_with_join(self, view: View, join: Join) -> Bool {
+pub spec fn LaidOut.agrees_with_join(self, view: View, join: Join) -> Bool {
   @border(view.view, join.inner) == @border(view.parent, join.outer)
 }
 
 // A view has just the bytes of what it enlarges, divided where its inner lines say.
-pub spec fn Placing.agrees_with_view(self, view: View) -> Bool {
+pub spec fn LaidOut.agrees_with_view(self, view: View) -> Bool {
   @whole(view.view) == @between(view.parent, view.top, view.bottom)
     and every join in view.joins { @agrees_with_join(view, join) }
 }
@@ -96,7 +96,7 @@ pub spec fn neighbors_of(labels: [Label], tower: Int, address: Address) -> [Amou
 }
 
 // A last byte is one below its border, and a first byte is at it.
-pub spec fn Placing.agrees_with_address(self, label: Label, address: Address) -> Bool {
+pub spec fn LaidOut.agrees_with_address(self, label: Label, address: Address) -> Bool {
   tower = @diagram.towers.get(label.tower) else return false
   direction = @directions.get(label.tower) else return false
   neighbors = neighbors_of(@diagram.labels, label.tower, address)
@@ -109,7 +109,7 @@ pub spec fn Placing.agrees_with_address(self, label: Label, address: Address) ->
   }
 }
 
-pub spec fn Placing.agrees_with_size(self, label: Label, extent: Extent) -> Bool {
+pub spec fn LaidOut.agrees_with_size(self, label: Label, extent: Extent) -> Bool {
   size = @box(label.tower, extent.box).size()
   match extent.bound {
     :exactly => size == extent.bytes
@@ -118,8 +118,8 @@ pub spec fn Placing.agrees_with_size(self, label: Label, extent: Extent) -> Bool
   }
 }
 
-// All that the diagram says is true of this placing.
-pub spec fn Placing.is_valid(self) -> Bool {
+// All that the diagram says is true of this layout.
+pub spec fn LaidOut.is_valid(self) -> Bool {
   @layout.size == point_count(@diagram)
     and (every tower in 0..@diagram.towers.size { @is_in_order(tower) })
     and (every view in @diagram.views { @agrees_with_view(view) })

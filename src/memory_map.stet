@@ -4,7 +4,7 @@ import ./diagram { Diagram }
 import ./directions { Course, find_courses }
 import ./facts { Evidence, Points, Reason, Source, gather, zero }
 import ./labels { Note }
-import ./meaning { Bytes, Placing, first_point, point_count }
+import ./meaning { Bytes, LaidOut, first_point, point_count }
 import ./readings { Direction }
 import ./solution { Solution, solve }
 import ./solver { Conflict, Fact, all_hold }
@@ -150,8 +150,8 @@ spec fn SolvedTower.is_of(self, diagram: Diagram, tower: Int) -> Bool {
     }
 }
 
-spec fn SolvedTower.agrees_with(self, placing: Placing, tower: Int) -> Bool {
-  every box, region in @regions { region.agrees_with(placing.box(tower, box)) }
+spec fn SolvedTower.agrees_with(self, laid_out: LaidOut, tower: Int) -> Bool {
+  every box, region in @regions { region.agrees_with(laid_out.box(tower, box)) }
 }
 
 fn Numbers.solve_tower(
@@ -168,7 +168,7 @@ fn Numbers.solve_tower(
       if layout.size == points.count
           and all_hold(@solution.facts, layout)
           and directions.get(tower) == course.direction {
-        result.agrees_with(Placing { diagram, directions, layout }, tower)
+        result.agrees_with(LaidOut { diagram, directions, layout }, tower)
       }
     }
   }
@@ -197,8 +197,8 @@ fn Numbers.solve_tower(
   }
 }
 
-spec fn MemoryMap.placing(self, diagram: Diagram, layout: [i128]) -> Placing {
-  Placing { diagram, directions: @towers.map(solved => solved.course.direction), layout }
+spec fn MemoryMap.laid_out(self, diagram: Diagram, layout: [i128]) -> LaidOut {
+  LaidOut { diagram, directions: @towers.map(solved => solved.course.direction), layout }
 }
 
 spec fn shown_total(regions: [Region]) -> Int { regions.sum(region => region.size?.value else 0) }
@@ -217,29 +217,29 @@ spec fn adds_up(view: View, towers: [SolvedTower]) -> Bool {
   }
 }
 
-proof fn boxes_add_up(solved: SolvedTower, placing: Placing, tower: Int, top: Int, bottom: Int) {
-  require solved.agrees_with(placing, tower) and 0 <= top <= bottom <= solved.regions.size
+proof fn boxes_add_up(solved: SolvedTower, laid_out: LaidOut, tower: Int, top: Int, bottom: Int) {
+  require solved.agrees_with(laid_out, tower) and 0 <= top <= bottom <= solved.regions.size
   claim if every region in solved.regions[top..bottom] { region.size is not none } {
-    shown_total(solved.regions[top..bottom]) == placing.between(tower, top, bottom).size()
+    shown_total(solved.regions[top..bottom]) == laid_out.between(tower, top, bottom).size()
   }
 
   decreases bottom - top
 
-  if top < bottom { boxes_add_up(solved, placing, tower, top, bottom - 1) }
+  if top < bottom { boxes_add_up(solved, laid_out, tower, top, bottom - 1) }
 }
 
-proof fn view_adds_up(view: View, towers: [SolvedTower], placing: Placing) {
-  require placing.diagram.views.has(view) and placing.agrees_with_view(view)
-  require towers.size == placing.diagram.towers.size
+proof fn view_adds_up(view: View, towers: [SolvedTower], laid_out: LaidOut) {
+  require laid_out.diagram.views.has(view) and laid_out.agrees_with_view(view)
+  require towers.size == laid_out.diagram.towers.size
   require every tower, solved in towers {
-    solved.is_of(placing.diagram, tower) and solved.agrees_with(placing, tower)
+    solved.is_of(laid_out.diagram, tower) and solved.agrees_with(laid_out, tower)
   }
 
   claim adds_up(view, towers)
 
   // Each total is the distance between the same two addresses.
-  boxes_add_up(towers[view.view], placing, view.view, 0, towers[view.view].regions.size)
-  boxes_add_up(towers[view.parent], placing, view.parent, view.top, view.bottom)
+  boxes_add_up(towers[view.view], laid_out, view.view, 0, towers[view.view].regions.size)
+  boxes_add_up(towers[view.parent], laid_out, view.parent, view.top, view.bottom)
 }
 
 pub fn deduce(diagram: Diagram, preferred: Direction?) -> MemoryMap {
@@ -253,7 +253,7 @@ pub fn deduce(diagram: Diagram, preferred: Direction?) -> MemoryMap {
   claim every layout: [i128] {
     if succeeds and layout.size == result.point_count and all_hold(result.kept, layout) {
       every tower, solved in result.towers {
-        solved.agrees_with(result.placing(diagram, layout), tower)
+        solved.agrees_with(result.laid_out(diagram, layout), tower)
       }
     }
   }
@@ -261,7 +261,7 @@ pub fn deduce(diagram: Diagram, preferred: Direction?) -> MemoryMap {
   // With no contradiction, the kept facts are just what the diagram says.
   claim every layout: [i128] {
     if succeeds and result.contradictions.is_empty() {
-      result.placing(diagram, layout).is_valid()
+      result.laid_out(diagram, layout).is_valid()
         == (layout.size == result.point_count and all_hold(result.kept, layout))
     }
   }
@@ -269,7 +269,7 @@ pub fn deduce(diagram: Diagram, preferred: Direction?) -> MemoryMap {
   // There's no contradiction just when all that the diagram says can be true at once.
   claim if succeeds {
     result.contradictions.is_empty()
-      == any layout: [i128] { result.placing(diagram, layout).is_valid() }
+      == any layout: [i128] { result.laid_out(diagram, layout).is_valid() }
   }
 
   claim every view in diagram.views {
@@ -296,14 +296,14 @@ pub fn deduce(diagram: Diagram, preferred: Direction?) -> MemoryMap {
   }
 
   prove towers.map(solved => solved.course.direction) == directions
-  spec placing = Placing { diagram, directions, layout: sifted.positions }
+  spec laid_out = LaidOut { diagram, directions, layout: sifted.positions }
 
   // With no conflict, the solver's own positions show that the diagram can be true.
-  prove if sifted.conflicts.is_empty() { placing.is_valid() }
+  prove if sifted.conflicts.is_empty() { laid_out.is_valid() }
   prove every view in diagram.views {
     if sifted.conflicts.is_empty() { adds_up(view, towers) }
   } by {
-    view_adds_up(view, towers, placing)
+    view_adds_up(view, towers, laid_out)
   }
 
   MemoryMap {

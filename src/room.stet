@@ -93,7 +93,7 @@ data Wish { index: Size, size: i128 } where size >= 0
 // How much of a wish can be met. It's accepted if that's all of it.
 data Grant { wish: Wish, speeds: List<Speed>, possible: i128 }
 
-spec fn Grant.push(self, index: Int) -> (Int, Int) {
+spec fn Grant.rise_of(self, index: Int) -> (Int, Int) {
   speed = @speeds.get(index) else return (0, 0)
   if @possible < @wish.size { (0, 0) } else { (@wish.size * speed.start, @wish.size * speed.end) }
 }
@@ -103,8 +103,8 @@ spec fn has_accepted(after: Build, before: Build, grants: [Grant]) -> Bool {
   after.sections.size == before.sections.size and every index, section in after.sections {
     given = before.sections[index]
     section.name == given.name
-      and section.start == given.start + grants.sum(grant => grant.push(index).0)
-      and section.end == given.end + grants.sum(grant => grant.push(index).1)
+      and section.start == given.start + grants.sum(grant => grant.rise_of(index).0)
+      and section.end == given.end + grants.sum(grant => grant.rise_of(index).1)
   }
 }
 

@@ -3,49 +3,49 @@ import graph
 import ./solver { Fact, Sifted, all_hold }
 
 // In `positions`, a fact is at its limit, so `to` would have to rise if `from` did.
-data Push { from: Size, to: Size }
+data Drag { from: Size, to: Size }
 
 // How far a layout has moved a point from where `positions` has it.
 spec fn shift(layout: [i128], positions: [i128], point: Int) -> Int {
   if 0 <= point < min(layout.size, positions.size) { layout[point] - positions[point] } else { 0 }
 }
 
-spec fn all_push(pushes: [Push], layout: [i128], positions: [i128]) -> Bool {
-  every push in pushes {
-    shift(layout, positions, push.from) <= shift(layout, positions, push.to)
+spec fn all_drag(drags: [Drag], layout: [i128], positions: [i128]) -> Bool {
+  every drag in drags {
+    shift(layout, positions, drag.from) <= shift(layout, positions, drag.to)
   }
 }
 
-fn find_pushes(facts: [Fact], positions: [i128]) -> List<Push> {
+fn find_drags(facts: [Fact], positions: [i128]) -> List<Drag> {
   claim every layout: [i128] {
-    if all_hold(facts, layout) { all_push(result, layout, positions) }
+    if all_hold(facts, layout) { all_drag(result, layout, positions) }
   }
 
-  var pushes = List<Push>()
+  var drags = List<Drag>()
   for fact in facts {
     distance = positions[fact.to] - positions[fact.from]
-    if distance == fact.least { pushes.push(Push { from: fact.from, to: fact.to }) }
-    if distance == fact.most { pushes.push(Push { from: fact.to, to: fact.from }) }
+    if distance == fact.least { drags.push(Drag { from: fact.from, to: fact.to }) }
+    if distance == fact.most { drags.push(Drag { from: fact.to, to: fact.from }) }
   }
 
-  pushes
+  drags
 }
 
-// For each point, the indexes of the pushes that it's at either end of.
-fn index_by_point(pushes: [Push], point_count: Size) -> List<List<Size>> {
+// For each point, the indexes of the drags that it's at either end of.
+fn index_by_point(drags: [Drag], point_count: Size) -> List<List<Size>> {
   var touching = List.filled(point_count, List<Size>())
-  for index, push in pushes {
-    touching[push.from].push(index)
-    touching[push.to].push(index)
+  for index, drag in drags {
+    touching[drag.from].push(index)
+    touching[drag.to].push(index)
   }
 
   touching
 }
 
-// Gives each point a leader, which it shares with the points that it both pushes and is pushed by.
-fn find_leaders(pushes: [Push], point_count: Size) -> List<Size> {
-  edges = pushes.map(push => (Int(push.from), Int(push.to)))
-  network = graph.Graph.from_edges(point_count, edges) else panic("pushes are between points")
+// Gives each point a leader, which it shares with the points that it both drags and is dragged by.
+fn find_leaders(drags: [Drag], point_count: Size) -> List<Size> {
+  edges = drags.map(drag => (Int(drag.from), Int(drag.to)))
+  network = graph.Graph.from_edges(point_count, edges) else panic("drags are between points")
   components = network.strongly_connected_components()
   List.filled_by(point_count, point => Size(components.root_of(point)))
 }
@@ -62,21 +62,21 @@ spec fn keeps_up(
   if is_forward { lead >= 0 } else { lead <= 0 }
 }
 
-// Marks the points that their leader pushes, or if `is_forward` is false, that push their leader.
+// Marks the points that their leader drags, or if `is_forward` is false, that drag their leader.
 fn reached_from_leaders(
-  pushes: [Push],
+  drags: [Drag],
   leaders: [Size],
   is_forward: Bool,
   positions: [i128],
 ) -> List<Bool> {
   claim result.size == leaders.size
   claim every layout: [i128] {
-    if all_push(pushes, layout, positions) {
+    if all_drag(drags, layout, positions) {
       marked_keep_up(result, leaders, is_forward, layout, positions)
     }
   }
 
-  touching = index_by_point(pushes, leaders.size)
+  touching = index_by_point(drags, leaders.size)
   var is_reached = List.filled_by(leaders.size, point => leaders[point] == point)
   var pending = List<Size>()
   for point, leader in leaders {
@@ -84,8 +84,8 @@ fn reached_from_leaders(
   }
 
   while pending.pop() is some(index) {
-    push = pushes[index]
-    (known, next) = if is_forward { (push.from, push.to) } else { (push.to, push.from) }
+    drag = drags[index]
+    (known, next) = if is_forward { (drag.from, drag.to) } else { (drag.to, drag.from) }
     if is_reached[known] and not is_reached[next] and leaders[known] == leaders[next] {
       is_reached[next] = true
       pending.extend(touching[next])
@@ -119,17 +119,20 @@ pub type Solution { pub readonly facts: List<Fact>, positions: List<i128>, leade
     }
   }
 
-// Going by pushes also finds a distance that's only fixed because the limits around it leave no
+// Going by drags also finds a distance that's only fixed because the limits around it leave no
 // slack. The library's grouping isn't proved, so it's checked.
 pub fn solve(sifted: Sifted) -> Solution {
   claim result.facts == sifted.kept
 
   positions = sifted.positions
-  pushes = find_pushes(sifted.kept, positions)
-  leaders = find_leaders(pushes, positions.size)
-  is_pushed = reached_from_leaders(pushes, leaders, true, positions)
-  is_pushing = reached_from_leaders(pushes, leaders, false, positions)
-  if is_pushed.has(false) or is_pushing.has(false) { panic("a point can move without its leader") }
+  drags = find_drags(sifted.kept, positions)
+  leaders = find_leaders(drags, positions.size)
+  is_dragged = reached_from_leaders(drags, leaders, true, positions)
+  is_dragging = reached_from_leaders(drags, leaders, false, positions)
+  if is_dragged.has(false) or is_dragging.has(false) {
+    panic("a point can move without its leader")
+  }
+
   Solution { facts: sifted.kept, positions, leaders }
 }
 

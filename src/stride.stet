@@ -16,20 +16,23 @@ import ./sections { Section }
 import ./solver { Fact }
 
 // `ends_map` says that the byte above a known border is outside the map.
-data Border { address: Amount, ends_map: Bool }
+data KnownBorder { address: Amount, ends_map: Bool }
 
 // What a map asks of any build.
 pub type Survey {
   pub readonly map: read MemoryMap,
   naming: Naming,
-  borders: List<Border>,
+  borders: List<KnownBorder>,
   gaps: List<Ends>,
 }
 
 pub fn Survey.new(map: MemoryMap) -> Survey {
   areas = find_areas(map)
-  borders = known_borders(map)
-    .map(address => Border { address, ends_map: not areas.any(area => area.span.has(address)) })
+  borders = known_borders(map).map(address => KnownBorder {
+    address,
+    ends_map: not areas.any(area => area.span.has(address)),
+  })
+
   gaps = find_obstacles(map.towers)
     .filter_map(obstacle => if obstacle.part is :gap(ends) { ends } else { none })
   Survey { map, naming: Naming(map), borders, gaps }
@@ -42,7 +45,7 @@ data Mover { section: read Section, start: Edge, end: Edge }
 // no larger than its rate may clear a border in a single step.
 fn Survey.growth_uncut(self, mover: Mover) -> Amount {
   next = @borders.partition_point(border => border.address < mover.end.address)
-  for Border { address, ends_map } in @borders[next..] {
+  for KnownBorder { address, ends_map } in @borders[next..] {
     most = mover.end.growth_until(Edge { address })
     if ends_map or mover.start.address + (most + 1) * mover.start.rate < address { return most }
   }

@@ -59,7 +59,7 @@ fn is_hex(text: Str) -> Bool {
   not text.is_empty() and text.bytes.all(c => c.to_digit(16) is not none)
 }
 
-fn is_decimal(text: Str) -> Bool { not text.is_empty() and text.bytes.all(c => c.is_digit()) }
+fn is_all_digits(text: Str) -> Bool { not text.is_empty() and text.bytes.all(c => c.is_digit()) }
 
 // The bytes in a unit. A small b alone, as in Kb, is taken for a careless B.
 fn unit_size(unit: Str) -> i128? {
@@ -83,7 +83,7 @@ fn parse_scaled(number: Str, unit: i128) -> Amount? {
   (grouped, after_point) = number.cut('.')
   whole = grouped.replace(",", "").replace("_", "")
   fraction = after_point else "0"
-  if not is_decimal(whole) or not is_decimal(fraction) { return none }
+  if not is_all_digits(whole) or not is_all_digits(fraction) { return none }
 
   // In 1,5 KB the comma is a decimal point, so it mustn't be dropped.
   if grouped.split(',').list()[1..].any(group => group.size != 3) { fail NotAnAmount {} }

@@ -33,7 +33,7 @@ type Page { drawing: read Drawing, strokes: Map<Cell, Stroke>, text: Set<Cell> }
 
 // Whether a level stroke, or two dots, has the text of a label on both sides, as in "0x20 - end"
 // or "0x10..0x1F".
-fn is_punctuation(tokens: [Token], at: Size) -> Bool {
+fn is_inside_label(tokens: [Token], at: Size) -> Bool {
   is_dot = tokens[at].is_mark(".")
   first = if is_dot and tokens.get(at - 1)?.is_mark(".") == true { at - 1 } else { Int(at) }
   last = if is_dot and tokens.get(at + 1)?.is_mark(".") == true { at + 1 } else { Int(at) }
@@ -50,7 +50,7 @@ fn Page.new(drawing: Drawing, margins: [Margin]) -> Page {
     tokens = with_dashed_lines(margin.tokens)
     for at, token in tokens {
       if token.kind is :mark
-          and not is_punctuation(tokens, at)
+          and not is_inside_label(tokens, at)
           and stroke_of(token.text.char_list()[0]) is some(stroke) {
         strokes[Cell { row: margin.row, column: token.start }] = stroke
       } else {
