@@ -1,23 +1,24 @@
 // Divides a map's towers at the borders whose addresses are known.
-import graph
 import ./amounts { Amount }
 import ./fit { Span }
 import ./leeway { Limits, find_extremes }
 import ./memory_map { MemoryMap, Region, SolvedTower }
 import ./sections { Section }
+import ./views { families }
 
-// The regions of a tower between two borders whose addresses are known, in ascending order. There
-// are several if the borders between them aren't known, as with a heap that grows toward a stack.
-// `position` is where the lowest is drawn in its tower, and `points` are the solver's for its
-// borders.
-pub data Area { tower: Size, position: Size, regions: List<Region>, points: List<Size>, span: Span }
+// Some neighboring regions of a tower, in ascending order, with no known border between them. There
+// may be several, as with a heap that grows toward a stack. `points` are the solver's for their
+// borders. An area lies between two known borders, unless it's an open end, which is past them all.
+// Then its span has every byte that it may have.
+pub data Area {
+  tower: Size,
+  first_rank: Size,
+  regions: List<Region>,
+  points: List<Size>,
+  span: Span,
+}
 
 pub fn Area.name(self) -> Text { @regions.map(region => region.name).join(" + ") }
-
-// Where one of its regions is drawn in its tower.
-pub fn Area.position_of(self, member: Size, tower: SolvedTower) -> Int {
-  @position + if tower.course.direction == :upward { -member } else { Int(member) }
-}
 
 // Gaps of known size are no use to a build, even if it isn't known where they lie.
 pub fn Area.capacity(self) -> i128 {
@@ -25,18 +26,9 @@ pub fn Area.capacity(self) -> i128 {
   @span.end - @span.start - gaps
 }
 
-// The rank of its lowest region.
-spec fn Area.rank(self, tower: SolvedTower) -> Int {
-  if tower.course.direction == :upward {
-    tower.regions.size - 1 - @position
-  } else {
-    Int(@position)
-  }
-}
-
-// An area is all that lies between two known borders of a tower, with no known border inside it.
+// It's all that lies between two known borders of a tower, with no known border inside it.
 pub spec fn Area.is_of(self, tower: SolvedTower) -> Bool {
-  (first, last) = (@rank(tower), @rank(tower) + @regions.size)
+  (first, last) = (@first_rank, @first_rank + @regions.size)
   0 <= first < last <= tower.regions.size
     and (every member, region in @regions { region == tower.region(first + member) })
     and @points == tower.points[first..last + 1]
@@ -47,7 +39,7 @@ pub spec fn Area.is_of(self, tower: SolvedTower) -> Bool {
 }
 
 pub spec fn Area.has_rank(self, tower: SolvedTower, rank: Int) -> Bool {
-  @is_of(tower) and @rank(tower) <= rank < @rank(tower) + @regions.size
+  @is_of(tower) and @first_rank <= rank < @first_rank + @regions.size
 }
 
 // Every region that's between two known borders is in one of the areas.
@@ -81,7 +73,7 @@ fn areas_of(tower: SolvedTower, index: Size) -> List<Area> {
       members = regions[first..at + 1]
       areas.push(Area {
         tower: index,
-        position: if tower.course.direction == :upward { regions.size - 1 - first } else { first },
+        first_rank: first,
         regions: members,
         points: tower.points[first..at + 2],
         span: Span {
@@ -121,8 +113,7 @@ pub fn Area.is_open(self) -> Bool {
   @regions.first()?.start is none or @regions.last()?.end is none
 }
 
-// The regions that are past a tower's known borders. Each span has all the bytes that they may
-// have.
+// The regions that are past a tower's known borders, at its low end and at its high end.
 fn open_ends_of(tower: SolvedTower, index: Size, extremes: Limits) -> List<Area> {
   (borders, count) = (tower.borders(), tower.regions.size)
   lowest_known = borders.find_where(border => border is not none) else count
@@ -136,8 +127,7 @@ fn open_ends_of(tower: SolvedTower, index: Size, extremes: Limits) -> List<Area>
       is_gap: regions.all(region => region.is_gap),
     }
 
-    position = if tower.course.direction == :upward { count - 1 - first } else { first }
-    Area { tower: index, position, regions, points: tower.points[first..last + 1], span }
+    Area { tower: index, first_rank: first, regions, points: tower.points[first..last + 1], span }
   })
 }
 
@@ -146,7 +136,7 @@ pub fn with_open_ends(areas: [Area], map: MemoryMap) -> List<Area> {
   extremes = find_extremes(map.point_count, map.kept)
   var all = copy areas
   for index, tower in map.towers {
-    if tower.enlarges.is_empty() { continue }
+    if not tower.is_view() { continue }
     for open in open_ends_of(tower, index, extremes) {
       ends: [i128; 2] = [open.span.start, open.span.end - 1]
       if ends.all(byte => areas.any(area => area.span.start <= byte < area.span.end)) {
@@ -181,14 +171,14 @@ pub fn Outlier.refines(self, outer: Outlier, map: MemoryMap) -> Bool {
 // The towers that have a known border, and after them the views that have one or are linked to a
 // tower that does. Any other may be just a legend.
 fn anchored_towers(map: MemoryMap) -> List<Size> {
-  var families = graph.UnionFind()
-  for view in map.views { _ = families.union(view.view, view.parent) }
-  all = List.filled_by(map.towers.size, index => Size(index))
-  known = all.filter(index => map.towers[index].borders().any(border => border is not none))
-  anchored = Set.of(known.map(index => families.find(index)))
-  known.filter(index => map.towers[index].enlarges.is_empty()) + all.filter(index => {
-    not map.towers[index].enlarges.is_empty() and anchored.has(families.find(index))
-  })
+  known = List
+    .filled_by(map.towers.size, index => Size(index))
+    .filter(index => map.towers[index].borders().any(border => border is not none))
+  is_known = Set.of(known)
+  linked = families(map.towers.size, map.views)
+    .filter(family => family.any(index => is_known.has(index)))
+    .flat_map(family => family.filter(index => map.towers[index].is_view()))
+  known.filter(index => not map.towers[index].is_view()) + linked.sorted()
 }
 
 pub fn find_outliers(map: MemoryMap) -> List<Outlier> {
@@ -200,7 +190,7 @@ pub fn find_outliers(map: MemoryMap) -> List<Outlier> {
       for member, region in open.regions {
         outliers.push(Outlier {
           tower: index,
-          position: open.position_of(member, tower),
+          position: tower.position_of(open.first_rank + member),
           region,
           start: extremes.lowest[open.points[member]],
           end: extremes.highest[open.points[member + 1]],

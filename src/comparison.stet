@@ -140,7 +140,7 @@ fn Home.ends(self, areas: [Area]) -> Ends {
 fn Home.refines(self, outer: Home, areas: [Area], map: MemoryMap) -> Bool {
   inner_area = areas[@area]
   outer_area = areas[outer.area]
-  box = outer_area.position_of(outer.member, map.towers[outer_area.tower])
+  box = map.towers[outer_area.tower].position_of(outer_area.first_rank + outer.member)
   inner_area.tower != outer_area.tower
     and inner_area.span.start < outer_area.span.end
     and outer_area.span.start < inner_area.span.end
@@ -155,7 +155,7 @@ fn innermost(boxes: [Home], areas: [Area], map: MemoryMap) -> List<Home> {
 }
 
 fn innermost_outliers(boxes: [Outlier], map: MemoryMap) -> List<Outlier> {
-  in_views = boxes.filter(box => not map.towers[box.tower].enlarges.is_empty())
+  in_views = boxes.filter(box => map.towers[box.tower].is_view())
   inner = boxes.filter(box => not in_views.any(other => other.refines(box, map)))
   if inner.is_empty() { copy boxes } else { inner }
 }

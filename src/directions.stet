@@ -1,11 +1,11 @@
 // Works out which way each tower runs.
-import graph
 import ./diagram { Diagram }
 import ./facts { Points, gather }
 import ./grid { unreadable_at }
 import ./labels { Address, Byte }
 import ./readings { Direction, suggested_byte }
 import ./towers { Level }
+import ./views { families }
 
 // From the strongest to the weakest.
 pub table Basis | text: Str {
@@ -88,15 +88,6 @@ fn spread_along_links(diagram: Diagram, edit courses: List<Course?>) {
   }
 }
 
-// The sets of towers that are linked to each other.
-fn families(diagram: Diagram) -> List<List<Size>> {
-  var sets = graph.UnionFind()
-  for view in diagram.views { _ = sets.union(view.view, view.parent) }
-  var members = Map<Size, List<Size>>()
-  for tower in 0..diagram.towers.size { members.get_or_insert(sets.find(tower), []).push(tower) }
-  members.values()
-}
-
 fn by_arithmetic(diagram: Diagram, points: Points, family: [Size]) -> Direction? {
   counts = [Direction.upward, Direction.downward].map(direction => {
     gather(diagram, points, List.filled(diagram.towers.size, direction), Set.of(family))
@@ -130,7 +121,7 @@ pub fn find_courses(diagram: Diagram, points: Points, preferred: Direction?) -> 
   var courses = List.filled_by(written.size, tower => own_course(diagram, tower, written[tower]))
   spread_along_links(diagram, edit courses)
   usual = only_direction(courses.filter_map(course => course?.direction))
-  for family in families(diagram) {
+  for family in families(diagram.towers.size, diagram.views) {
     if courses[family[0]] is not none { continue }
     bases = family.flat_map(tower => {
       written[tower].map(item => as_base(item.address, diagram.towers[tower].box_count()))

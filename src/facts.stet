@@ -1,6 +1,6 @@
 // Turns a diagram into facts about the distances between its borders, each with its reason.
 import ./amounts { Amount, address_space, size_text }
-import ./diagram { Diagram }
+import ./diagram { Box, Diagram }
 import ./grid { unreadable_at }
 import ./labels { Address, Byte, Extent, Label, Note }
 import ./meaning { LaidOut, first_point, is_said_to_be_empty, neighbors_of, point_count }
@@ -181,25 +181,26 @@ fn Gatherer.add_view(edit self, view: View) {
   }
 }
 
+// The box that has a border's first byte, which starts there, or its last byte, which ends there.
+// There's none past the end of the tower.
+fn Gatherer.box_with(self, byte: Byte, tower: Size, border: Size) -> read Box? {
+  is_drawn_above = (byte == :first) == (@directions[tower] == :upward)
+  @diagram.boxes[tower].get(if is_drawn_above { border - 1 } else { Int(border) })
+}
+
 // Names a border by the box that ends there, if there is one.
 fn Gatherer.describe_border(self, tower: Size, border: Size) -> Text {
-  boxes = @diagram.boxes[tower]
-  is_upward = @directions[tower] == :upward
-  (lower, higher) = if is_upward { (Int(border), border - 1) } else { (border - 1, Int(border)) }
-  if boxes.get(lower) is some(box) {
-    "the end of {box.name}"
-  } else {
-    "the start of {boxes[higher].name}"
-  }
+  if @box_with(:last, tower, border) is some(box) { return "the end of {box.name}" }
+  box = @box_with(:first, tower, border) else panic("a border has a box beside it")
+  "the start of {box.name}"
 }
 
 // Says which byte is at a border, by the box that it's in if there is one.
 fn Gatherer.describe_byte(self, tower: Size, border: Size, byte: Byte) -> Text {
-  boxes = @diagram.boxes[tower]
-  is_above = (byte == :first) == (@directions[tower] == :upward)
-  (inside, outside) = if is_above { (border - 1, Int(border)) } else { (Int(border), border - 1) }
-  if boxes.get(inside) is some(box) { return "the {byte.name} byte of {box.name}" }
-  "the {byte.name} byte {if byte == :first { "after" } else { "before" }} {boxes[outside].name}"
+  if @box_with(byte, tower, border) is some(box) { return "the {byte.name} byte of {box.name}" }
+  (other, side) = if byte == :first { (Byte.last, "after") } else { (Byte.first, "before") }
+  box = @box_with(other, tower, border) else panic("a border has a box beside it")
+  "the {byte.name} byte {side} {box.name}"
 }
 
 fn Gatherer.add_address(edit self, label: Label, address: Address, neighbors: [Amount]) {

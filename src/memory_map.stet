@@ -33,6 +33,8 @@ pub data SolvedTower {
     }
   }
 
+pub fn SolvedTower.is_view(self) -> Bool { not @enlarges.is_empty() }
+
 // Ranks count a tower's regions and borders from the lowest address.
 pub spec fn SolvedTower.region(self, rank: Int) -> Region {
   inside = max(0, min(rank, @regions.size - 1))
@@ -43,6 +45,14 @@ pub spec fn SolvedTower.border(self, rank: Int) -> Amount? {
   claim if 0 <= rank < @regions.size { result == @region(rank).start?.value }
 
   if rank <= 0 { @region(0).start?.value } else { @region(rank - 1).end?.value }
+}
+
+// Where the region with a rank is drawn, counting from the top of the page.
+pub fn SolvedTower.position_of(self, rank: Int) -> Int {
+  claim if 0 <= rank < @regions.size { @regions.get(result) == @region(rank) }
+  claim rank == if @course.direction == :upward { @regions.size - 1 - result } else { result }
+
+  if @course.direction == :upward { @regions.size - 1 - rank } else { rank }
 }
 
 pub fn SolvedTower.ascending(self) -> List<Region> {

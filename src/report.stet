@@ -27,11 +27,7 @@ fn region_cells(region: Region, digits: Int) -> List<Text> {
 }
 
 fn heading(tower: SolvedTower) -> Text {
-  subject = if tower.enlarges.is_empty() {
-    "The tower"
-  } else {
-    "The view of {tower.enlarges.join(" and ")}"
-  }
+  subject = if tower.is_view() { "The view of {tower.enlarges.join(" and ")}" } else { "The tower" }
 
   "{subject} at line {tower.row + 1} runs {tower.course.direction.name}, {tower.course.basis.text}.\n"
 }
@@ -74,7 +70,7 @@ fn tower_text(tower: SolvedTower, usages: [Usage]?, breakdowns: [Breakdown], dig
   var rows = tower.regions.map(region => region_cells(region, digits))
   for usage in usages else [] {
     if usage.area.regions.size == 1 {
-      rows[usage.area.position].append(usage_cells(usage))
+      rows[tower.position_of(usage.area.first_rank)].append(usage_cells(usage))
     } else {
       rows.push(shared_row(usage, digits))
     }
@@ -83,7 +79,7 @@ fn tower_text(tower: SolvedTower, usages: [Usage]?, breakdowns: [Breakdown], dig
   for Breakdown { shared, boxes } in breakdowns {
     for member, box in boxes {
       if shared.area.regions[member].is_gap { continue }
-      rows[shared.area.position_of(member, tower)].append(box_cells(box))
+      rows[tower.position_of(shared.area.first_rank + member)].append(box_cells(box))
     }
   }
 

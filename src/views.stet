@@ -1,4 +1,5 @@
 // Follows the lines that lead from a region to an enlarged view of it.
+import graph
 import ./arrows { as_dashes, widest_break, with_dashed_lines }
 import ./grid { unreadable_at }
 import ./labels { Note }
@@ -12,6 +13,15 @@ pub data Join { inner: Size, outer: Size, row: Int }
 // The tower `view` enlarges what lies between two borders of the tower `parent`.
 pub data View { view: Size, parent: Size, top: Size, bottom: Size, joins: List<Join> = [] }
   where top < bottom
+
+// The sets of towers that are linked to each other. A tower with no links is a family of one.
+pub fn families(tower_count: Size, views: [View]) -> List<List<Size>> {
+  var sets = graph.UnionFind()
+  for view in views { _ = sets.union(view.view, view.parent) }
+  var members = Map<Size, List<Size>>()
+  for tower in 0..tower_count { members.get_or_insert(sets.find(tower), []).push(tower) }
+  members.values()
+}
 
 // Heights count half rows down the page, so row r has its middle at 2r and its edges at 2r - 1 and
 // 2r + 1. A stroke's heights are given from its middle, at its left end and at its right.
