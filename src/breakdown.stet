@@ -1,6 +1,6 @@
 // Breaks the figures of a shared row down by box.
 import ./avoidance { ClearLayouts }
-import ./comparison { Comparison, Naming, Usage }
+import ./comparison { Comparison, Naming }
 import ./fit {
   SortedSections, Span, are_apart, are_ascending, count_over_section, covered_count,
   order_is_not_counted,
@@ -9,6 +9,7 @@ import ./leeway { Ends }
 import ./memory_map { MemoryMap }
 import ./obstacles { find_obstacles, shares_no_byte }
 import ./sections { Section }
+import ./usage { Usage }
 
 // `used` counts just what's held to the box. `left` is none if it isn't known.
 pub data BoxUsage { used: i128, left: i128? }

@@ -1,23 +1,18 @@
 // Compares a build's sections with a memory map.
-import ./amounts { Amount, address_space, address_text, size_text }
+import ./amounts { Amount, address_space }
 import ./areas { Area, Outlier, find_areas, find_outliers, with_open_ends }
 import ./avoidance { Avoidance, find_hits }
 import ./clearance { is_clear, what_fits_is_clear }
-import ./fit {
-  Misfit, SortedSections, are_apart, covered_count, fits, misfit, order_is_not_counted,
-}
+import ./fit { SortedSections, are_apart, fits, misfit, order_is_not_counted }
 import ./leeway { Ends, Held, Leeway, Limits, allows, has_all, hold_in_order, is_layout, lies_in }
-import ./memory_map { MemoryMap, Region, SolvedTower }
-import ./obstacles { Obstacle, find_obstacles, is_unobstructed }
+import ./memory_map { MemoryMap, Region }
+import ./obstacles { find_obstacles, is_unobstructed }
+import ./problems {
+  Problem, crowding_problem, misfit_problem, misplaced_problem, obstacle_problem, overlap_problem,
+  oversize_problem, refusal_problem,
+}
 import ./sections { Build, Section }
-
-pub type Kind = overrun | overlap | misplaced | unchecked
-
-// `section` is the one section or load image that's at fault, if there is one.
-pub data Problem { kind: Kind, message: Text, section: Section? = none }
-
-// `left` is negative if an area's sections can't all fit beside its gaps.
-pub data Usage { area: Area, used: i128, left: i128, is_overrun: Bool }
+import ./usage { Usage, count_usages }
 
 // If there's no problem, `layout` places the borders to suit the build, and `limits`
 // are what its held sections leave to the borders.
@@ -27,52 +22,6 @@ pub data Comparison {
   build: Build,
   layout: List<i128>,
   limits: Limits,
-}
-
-fn describe(section: Section, digits: Int) -> Text {
-  "{section.title()} at {address_text(section.start, digits)} to {address_text(section.end - 1, digits)}"
-}
-
-// Whether an address may be in a region at the end of a tower, past its last known border.
-fn is_past_known_borders(tower: SolvedTower, address: i128) -> Bool {
-  borders = tower.borders()
-  known = borders.filter_map(border => border)
-  (borders[0] is none and known.all(border => address < border))
-    or (borders[borders.size - 1] is none and known.all(border => border <= address))
-}
-
-fn misfit_problem(found: Misfit, section: Section, areas: [Area], map: MemoryMap) -> Problem {
-  subject = describe(section, map.address_digits)
-  (kind, what): (Kind, Text) = match found {
-    :in_gap(index) => (:misplaced, "starts in a gap, which is drawn as {areas[index].name()}")
-    :runs_past(index) => (
-      :overrun,
-      "runs {size_text(section.end - areas[index].span.end)} past the end of {areas[index].name()}",
-    )
-    :starts_before(index) => (
-      :overrun,
-      "starts {size_text(areas[index].span.start - section.start)} before {areas[index].name()}",
-    )
-    :outside => if map.towers.any(tower => is_past_known_borders(tower, section.start)) {
-      (:unchecked, "isn't between two borders that the diagram fixes")
-    } else {
-      (:misplaced, "is outside the map")
-    }
-  }
-
-  Problem { kind, message: "{subject} {what}", section }
-}
-
-fn obstacle_problem(obstacle: Obstacle, section: Section, digits: Int) -> Problem {
-  (kind, what): (Kind, Text) = match obstacle.part {
-    :start(border) =>
-      (:overrun, "starts {size_text(border - section.start)} before {obstacle.name}")
-    :end(border) =>
-      (:overrun, "runs {size_text(section.end - border)} past the end of {obstacle.name}")
-    :gap(_) => (:misplaced, "has to reach a gap, which is drawn as {obstacle.name}")
-  }
-
-  Problem { kind, message: "{describe(section, digits)} {what}", section }
 }
 
 // `layout` places the borders around the sections that have none of these problems.
@@ -160,11 +109,6 @@ fn innermost_outliers(boxes: [Outlier], map: MemoryMap) -> List<Outlier> {
   if inner.is_empty() { copy boxes } else { inner }
 }
 
-fn misplaced_problem(section: Section, box: Region, digits: Int) -> Problem {
-  message = "{describe(section, digits)} isn't in the box named {box.name}"
-  Problem { kind: :misplaced, message, section }
-}
-
 fn outliers_by_name(map: MemoryMap) -> Map<Text, List<Outlier>> {
   var named = Map<Text, List<Outlier>>()
   for outlier in find_outliers(map) {
@@ -206,8 +150,7 @@ fn named_problems(
       size = region.size else continue
       excess = section.end - section.start - size.value
       if areas[home.area].regions.size > 1 and excess > 0 {
-        message = "{describe(section, digits)} is {size_text(excess)} larger than {region.name}"
-        problems.push(Problem { kind: :overrun, message, section })
+        problems.push(oversize_problem(section, region, excess, digits))
       }
     }
 
@@ -321,9 +264,8 @@ spec fn holds_all(
   }
 }
 
-// Each problem comes with the index of the area to mark. `limits` are what the other sections leave
-// to the borders.
-data Holding { problems: List<(Problem, Size)>, limits: Limits }
+// `limits` are what the sections that have none of these problems leave to the borders.
+data Holding { problems: List<Problem>, limits: Limits }
 
 // Finds the sections that can't lie in their boxes however the unknown borders are placed. The
 // sections are in order of address.
@@ -356,29 +298,44 @@ fn hold_sections(sections: [Section], areas: [Area], homes: Homes, map: MemoryMa
     named.push((section, holders))
   }
 
-  var problems = List<(Problem, Size)>()
+  var problems = List<Problem>()
   Leeway { refusals, limits } = hold_in_order(map.point_count, map.kept, held)
   for index, refusal in refusals {
     invariant problems.is_empty() == every earlier in refusals[..index] { earlier is none }
 
+    refused = refusal else continue
     (section, holders) = named[index]
-    match refusal {
-      none => {}
-      some(:misplaced(box)) => {
-        problem = misplaced_problem(section, holders[box].region(areas), map.address_digits)
-        problems.push((problem, holders[box].marked_area(section, areas)))
-      }
-      some(:overrun(box, excess)) => {
-        (subject, name) = (describe(section, map.address_digits), holders[box].region(areas).name)
-        message = "{subject} runs at least {size_text(excess)} past the end of {name}"
-        problems.push(
-          (Problem { kind: :overrun, message, section }, holders[box].marked_area(section, areas))
-        )
-      }
-    }
+    box = holders[refused.box()]
+    area = box.marked_area(section, areas)
+    problems.push(refusal_problem(refused, section, box.region(areas), area, map.address_digits))
   }
 
   Holding { problems, limits }
+}
+
+// The sections that cross a known border, start in a gap or are outside the map.
+fn find_misfits(sections: [Section], areas: [Area], map: MemoryMap) -> List<Problem> {
+  claim result.is_empty()
+    == every section in sections { fits(section, areas.map(area => area.span)) }
+
+  spans = areas.map(area => area.span)
+  var problems = List<Problem>()
+  for done, section in sections {
+    invariant problems.is_empty() == every earlier in sections[..done] { fits(earlier, spans) }
+
+    found = misfit(section, spans) else continue
+    problems.push(misfit_problem(found, section, areas, map))
+  }
+
+  problems
+}
+
+fn find_overlaps(sorted: SortedSections, digits: Int) -> List<Problem> {
+  claim result.is_empty() == are_apart(sorted.sections)
+
+  sorted.overlaps().map(((earlier, later)) => {
+    overlap_problem(sorted.sections[earlier], sorted.sections[later], digits)
+  })
 }
 
 fn unreported(sections: [Section], problems: [Problem]) -> List<Section> {
@@ -386,14 +343,6 @@ fn unreported(sections: [Section], problems: [Problem]) -> List<Section> {
 
   reported = Set.of(problems.filter_map(problem => problem.section))
   sections.filter(section => not reported.has(section))
-}
-
-// The room left is the size, less the gaps of known size, less each byte that's covered.
-spec fn Usage.is_of(self, area: Area, sections: [Section]) -> Bool {
-  gaps = area.regions.filter(region => region.is_gap).sum(gap => gap.size?.value else 0)
-  @area == area
-    and @used == covered_count(sections, area.span.start, area.span.end)
-    and @left == area.span.end - area.span.start - gaps - @used
 }
 
 pub fn compare(map: MemoryMap, build: Build) -> Comparison {
@@ -436,29 +385,10 @@ pub fn compare(map: MemoryMap, build: Build) -> Comparison {
   }
 
   areas = find_areas(map)
-  spans = areas.map(area => area.span)
+  spec spans = areas.map(area => area.span)
   sorted = SortedSections(build.sections)
-  digits = map.address_digits
-
-  var problems = List<Problem>(), overrun = Set<Size>()
-  for done, section in sorted.sections {
-    invariant problems.is_empty()
-      == every earlier in sorted.sections[..done] { fits(earlier, spans) }
-
-    found = misfit(section, spans) else continue
-    if found is :runs_past(index) { overrun.add(index) }
-    problems.push(misfit_problem(found, section, areas, map))
-  }
-
-  for (earlier, later) in sorted.overlaps() {
-    (one, other) = (sorted.sections[earlier], sorted.sections[later])
-    shared = size_text(min(one.end, other.end) - other.start)
-    problems.push(Problem {
-      kind: :overlap,
-      message: "{describe(other, digits)} shares {shared} with {one.title()}",
-    })
-  }
-
+  var problems = find_misfits(sorted.sections, areas, map)
+  problems.append(find_overlaps(sorted, map.address_digits))
   places = with_open_ends(areas, map)
   homes = find_homes(places)
   problems.append(named_problems(build.sections, places, homes, map))
@@ -468,11 +398,7 @@ pub fn compare(map: MemoryMap, build: Build) -> Comparison {
       and (every section in build.sections { fits(section, spans) })
       and named_problems(build.sections, places, homes, map).is_empty())
   holding = hold_sections(unreported(sorted.sections, problems), places, homes, map)
-  for (problem, area) in holding.problems {
-    if problem.kind == :overrun { overrun.add(area) }
-    problems.push(problem)
-  }
-
+  problems.extend(holding.problems)
   spec held = problems.is_empty()
   prove held
     == (placed and any layout: [i128] { holds_all(build.sections, places, homes, map, layout) })
@@ -483,27 +409,18 @@ pub fn compare(map: MemoryMap, build: Build) -> Comparison {
     }
   }
 
-  var usages = List<Usage>()
-  for index, area in areas {
-    invariant usages.size == index
-      and every done, usage in usages { usage.is_of(areas[done], build.sections) }
-    invariant problems.is_empty()
-      == (held and every usage in usages { usage.left >= 0 or usage.area.span.is_gap })
-
-    proof order_is_not_counted(sorted.sections, build.sections, area.span.start, area.span.end)
-    used = sorted.used(area.span)
-    left = area.capacity() - used
-    is_crowded = left < 0 and not area.span.is_gap
-    if is_crowded {
-      message = "the sections in {area.name()} need {size_text(-left)} more than its gaps leave"
-      problems.push(Problem { kind: :overrun, message })
-    }
-
-    usages.push(Usage { area, used, left, is_overrun: is_crowded or overrun.has(index) })
+  marked = Set.of(problems.filter_map(problem => problem.marked_area))
+  usages = count_usages(areas, sorted, marked)
+  prove every index, usage in usages { usage.is_of(areas[index], build.sections) } by {
+    order_is_not_counted(
+      sorted.sections, build.sections, usage.area.span.start, usage.area.span.end,
+    )
   }
 
+  crowded = usages.filter(usage => usage.is_crowded())
+  problems.append(crowded.map(usage => crowding_problem(usage.area, -usage.left)))
+
   // The sections of a crowded area can't miss its gaps, which has been said.
-  crowded = usages.filter(usage => usage.left < 0 and not usage.area.span.is_gap)
   rest = unreported(sorted.sections, problems)
     .filter(section => not crowded.any(usage => usage.area.span.has(section.start)))
   spec has_room = problems.is_empty()

@@ -12,6 +12,12 @@ pub data Held { start: Amount, end: Amount, boxes: List<Ends> } where start < en
 // `box` is an index into a section's boxes.
 pub type Refusal = misplaced(box: Size) | overrun(box: Size, excess: i128)
 
+pub fn Refusal.box(self) -> Size {
+  match self {
+    :misplaced(box) | :overrun(box, _) => box
+  }
+}
+
 pub spec fn lies_in(start: Int, end: Int, box: Ends, layout: [i128]) -> Bool {
   box.low < layout.size
     and box.high < layout.size

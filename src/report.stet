@@ -2,11 +2,12 @@
 import unicode
 import ./amounts { address_text, size_text }
 import ./breakdown { BoxUsage, Breakdown }
-import ./comparison { Comparison, Usage }
+import ./comparison { Comparison }
 import ./facts { Reason }
 import ./fit { Span }
 import ./memory_map { Contradiction, Known, MemoryMap, Region, SolvedTower }
 import ./room { Figure, Room, Shortfall }
+import ./usage { Usage }
 
 // A cell of a table. A star follows a number that was deduced.
 fn cell(known: Known?, text: fn(i128) -> Text) -> Text {
