@@ -1,9 +1,7 @@
 // Divides a map's towers at the borders whose addresses are known.
-import ./amounts { Amount }
 import ./fit { Span }
-import ./leeway { Limits, find_extremes }
+import ./leeway { Limits }
 import ./memory_map { MemoryMap, Region, SolvedTower }
-import ./sections { Section }
 import ./views { families }
 
 // Some neighboring regions of a tower, in ascending order, with no known border between them. There
@@ -108,11 +106,6 @@ pub fn find_areas(map: MemoryMap) -> List<Area> {
   areas
 }
 
-// Whether it's one of the open ends, and not between known borders.
-pub fn Area.is_open(self) -> Bool {
-  @regions.first()?.start is none or @regions.last()?.end is none
-}
-
 // The regions that are past a tower's known borders, at its low end and at its high end.
 fn open_ends_of(tower: SolvedTower, index: Size, extremes: Limits) -> List<Area> {
   (borders, count) = (tower.borders(), tower.regions.size)
@@ -131,41 +124,20 @@ fn open_ends_of(tower: SolvedTower, index: Size, extremes: Limits) -> List<Area>
   })
 }
 
-// The areas, and after them the open ends of views, where those can't reach outside the areas.
-pub fn with_open_ends(areas: [Area], map: MemoryMap) -> List<Area> {
-  extremes = find_extremes(map.point_count, map.kept)
-  var all = copy areas
+// The open ends of views, where those can't reach outside the map's areas.
+pub fn find_open_ends(map: MemoryMap, areas: [Area], extremes: Limits) -> List<Area> {
+  var inside = List<Area>()
   for index, tower in map.towers {
     if not tower.is_view() { continue }
     for open in open_ends_of(tower, index, extremes) {
       ends: [i128; 2] = [open.span.start, open.span.end - 1]
       if ends.all(byte => areas.any(area => area.span.start <= byte < area.span.end)) {
-        all.push(open)
+        inside.push(open)
       }
     }
   }
 
-  all
-}
-
-// A box that's past its tower's known borders, with its lowest start and its highest end.
-// `position` is where it's drawn in its tower.
-pub data Outlier { tower: Size, position: Int, region: Region, start: Amount, end: Amount }
-
-pub fn Outlier.may_have(self, address: Amount) -> Bool {
-  @start <= address < @end and @region.size?.value != 0
-}
-
-pub fn Outlier.may_have_any(self, sections: [Section]) -> Bool {
-  sections.any(section => @may_have(section.start))
-}
-
-// Whether this box is in a view of the other, and may have some of its bytes.
-pub fn Outlier.refines(self, outer: Outlier, map: MemoryMap) -> Bool {
-  @tower != outer.tower
-    and @start < outer.end
-    and outer.start < @end
-    and map.enlarges(@tower, outer.tower, outer.position)
+  inside
 }
 
 // The towers that have a known border, and after them the views that have one or are linked to a
@@ -181,23 +153,7 @@ fn anchored_towers(map: MemoryMap) -> List<Size> {
   known.filter(index => not map.towers[index].is_view()) + linked.sorted()
 }
 
-pub fn find_outliers(map: MemoryMap) -> List<Outlier> {
-  extremes = find_extremes(map.point_count, map.kept)
-  var outliers = List<Outlier>()
-  for index in anchored_towers(map) {
-    tower = map.towers[index]
-    for open in open_ends_of(tower, index, extremes) {
-      for member, region in open.regions {
-        outliers.push(Outlier {
-          tower: index,
-          position: tower.position_of(open.first_rank + member),
-          region,
-          start: extremes.lowest[open.points[member]],
-          end: extremes.highest[open.points[member + 1]],
-        })
-      }
-    }
-  }
-
-  outliers
+// The open ends of all those towers, wherever they may reach.
+pub fn find_outlying_ends(map: MemoryMap, extremes: Limits) -> List<Area> {
+  anchored_towers(map).flat_map(index => open_ends_of(map.towers[index], index, extremes))
 }

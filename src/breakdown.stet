@@ -1,12 +1,13 @@
 // Breaks the figures of a shared row down by box.
 import ./avoidance { ClearLayouts }
-import ./comparison { Comparison, Naming }
+import ./comparison { Comparison }
 import ./fit {
   SortedSections, Span, are_apart, are_ascending, count_over_section, covered_count,
   order_is_not_counted,
 }
 import ./leeway { Ends }
 import ./memory_map { MemoryMap }
+import ./naming { Naming }
 import ./obstacles { find_obstacles, shares_no_byte }
 import ./sections { Section }
 import ./usage { Usage }
@@ -27,20 +28,14 @@ spec fn none_runs_past(sections: [Section], span: Span) -> Bool {
 }
 
 // `index` is that of the area.
-fn tally(
-  shared: Usage,
-  index: Size,
-  sorted: SortedSections,
-  naming: Naming,
-  map: MemoryMap,
-) -> Tally {
+fn tally(shared: Usage, index: Size, sorted: SortedSections, naming: Naming) -> Tally {
   spec span = shared.area.span
   proved require are_apart(sorted.sections) and none_runs_past(sorted.sections, span)
   claim result.used.size == shared.area.regions.size
   claim result.used.sum() <= covered_count(sorted.sections, span.start, span.end)
   claim are_ascending(result.strays)
   claim every section in sorted.sections {
-    if span.has(section.start) and naming.holder_in(index, section, map) is none {
+    if span.has(section.start) and naming.holder_in(index, section) is none {
       result.strays.has(section)
     }
   }
@@ -55,7 +50,7 @@ fn tally(
     }
 
     if not shared.area.span.has(section.start) { continue }
-    if naming.holder_in(index, section, map) is some(member) {
+    if naming.holder_in(index, section) is some(member) {
       proof count_over_section(sorted.sections, done, span.start, section.start, section.end)
       spec reached = section.end
       used[member] += section.end - section.start
@@ -132,7 +127,7 @@ pub fn find_breakdowns(map: MemoryMap, given: Comparison) -> List<Breakdown> {
     if shared.area.regions.size == 1 { continue }
     spec span = shared.area.span
     proof order_is_not_counted(sorted.sections, given.build.sections, span.start, span.end)
-    found = tally(shared, index, sorted, naming, map)
+    found = tally(shared, index, sorted, naming)
     breakdowns.push(Breakdown { shared, boxes: boxes_of(shared, found, layouts) })
   }
 

@@ -5,12 +5,12 @@
 // But while the sections keep their order, their boxes and their sides of each gap, every rule only
 // asks that one rising address stays below another.
 import ./amounts { Amount, address_space }
-import ./areas { find_areas }
-import ./comparison { Comparison, Naming }
+import ./comparison { Comparison }
 import ./drift { Demands, Edge, Pin }
 import ./growth { Speed, by_address, known_borders }
 import ./leeway { Ends }
 import ./memory_map { MemoryMap }
+import ./naming { Naming }
 import ./obstacles { find_obstacles }
 import ./sections { Section }
 import ./solver { Fact }
@@ -27,15 +27,15 @@ pub type Survey {
 }
 
 pub fn Survey.new(map: MemoryMap) -> Survey {
-  areas = find_areas(map)
+  naming = Naming(map)
   borders = known_borders(map).map(address => KnownBorder {
     address,
-    ends_map: not areas.any(area => area.span.has(address)),
+    ends_map: not naming.areas.any(area => area.span.has(address)),
   })
 
   gaps = find_obstacles(map.towers)
     .filter_map(obstacle => if obstacle.part is :gap(ends) { ends } else { none })
-  Survey { map, naming: Naming(map), borders, gaps }
+  Survey { map, naming, borders, gaps }
 }
 
 // A section or a load image, on its way up.
@@ -57,7 +57,7 @@ fn Survey.growth_uncut(self, mover: Mover) -> Amount {
 fn Survey.growth_in_place(self, movers: [Mover]) -> Amount {
   var most = address_space
   for at, mover in movers {
-    last_start = @naming.last_like_start(mover.section, @map)
+    last_start = @naming.last_like_start(mover.section)
     most = min(most, @growth_uncut(mover))
     most = min(most, mover.start.growth_until(Edge { address: last_start }))
     if movers.get(at + 1) is some(next) { most = min(most, mover.end.growth_until(next.start)) }
@@ -77,7 +77,8 @@ fn Survey.demands(self, movers: [Mover], layout: [i128]) -> Demands {
   }
 
   for mover in movers {
-    for box in @naming.boxes_holding(mover.section, @map) {
+    for holder in @naming.holders_of(mover.section) {
+      box = holder.ends(@map)
       demands.ceilings.push(Pin { point: box.low, edge: mover.start })
       demands.floors.push(Pin { point: box.high, edge: mover.end })
     }
