@@ -4,8 +4,6 @@ import ./tokens { Side, Token, blanks_between }
 // A line may be dashed, or stop short of a tower or a label, by this many blank columns.
 pub const widest_break = 2
 
-fn is_text(token: Token) -> Bool { token.kind is not :mark | :arrow(_) }
-
 fn head_of(token: Token) -> Side? {
   if token.kind is :arrow(side) { return side }
   if token.is_mark("<") { :left } else if token.is_mark(">") { :right } else { none }
@@ -19,7 +17,7 @@ fn is_piece(tokens: [Token], at: Int) -> Bool {
   inside = tokens.get(if token.is_mark("<") { at + 1 } else { at - 1 })
   is_bracket = token.is_mark("<>")
     and inside is some(name)
-    and is_text(name)
+    and name.is_text()
     and blanks_between(name, token) == 0
   not is_bracket and (stands_for_dashes(token) or token.is_mark("-─┄╌"))
 }
@@ -31,7 +29,7 @@ fn tokens_beside(tokens: [Token], from: Int, side: Side) -> List<Token> {
   var beside = List<Token>(), at = from + step
   while tokens.get(at) is some(token) and blanks_between(token, tokens[at - step]) <= widest_break {
     beside.push(token)
-    if is_text(token) { break }
+    if token.is_text() { break }
     at += step
   }
 
@@ -62,7 +60,8 @@ fn sign_length(run: [Token], is_at_edge: Bool) -> Size {
 pub fn as_dashes(token: Token) -> List<Token> {
   if not stands_for_dashes(token) { return [token] }
   List.filled_by(token.end - token.start, step => {
-    Token { start: token.start + step, end: token.start + step + 1, text: "-", kind: :mark }
+    start = token.start + step
+    Token { row: token.row, start, end: start + 1, text: "-", kind: :mark }
   })
 }
 
@@ -74,7 +73,7 @@ pub fn with_dashed_lines(tokens: [Token]) -> List<Token> {
   }
 
   for at, token in tokens {
-    if not is_text(token) { continue }
+    if not token.is_text() { continue }
     for side in Side.all {
       beside = tokens_beside(tokens, at, side)
       rest = beside[(beside.find_where(other => pieces.has(other.start)) else beside.size)..]

@@ -2,12 +2,12 @@
 import ./amounts { Amount }
 import ./bounds { bound_named, least_words, most_words, suffix_at }
 import ./grid { Grid }
-import ./inexact { inexact_note, whole_around }
 import ./labels {
-  Address, Bound, Byte, Extent, Label, Meaning, Note, address_words, marker_at, range_at, range_of,
+  Address, Bound, Byte, Extent, Label, Meaning, Note, address_words, inexact_note, marker_at,
+  range_at, range_of,
 }
+import ./phrases { Phrase, Role }
 import ./pieces { Counts, counts_for, is_of_piece, is_unfinished, phrase_around }
-import ./sums { Phrase }
 import ./tokens { Token, as_written, tokens_in }
 import ./towers { Tower }
 
@@ -164,11 +164,9 @@ fn Reader.drop_size(edit self, tokens: [Token], first: Size, end: Size) -> Size 
 }
 
 // Reads a size, and returns how many of the tokens after it were read too.
-fn Reader.read_size(edit self, bytes: Amount, tokens: [Token], at: Size) -> Size {
+fn Reader.read_size(edit self, bytes: Amount, role: Role, tokens: [Token], at: Size) -> Size {
   @has_size = true
-  if whole_around(tokens, at, is_in_box: true) is some((first, end)) {
-    return end - at - 1 + @drop_size(tokens, first, end)
-  }
+  if role is :fragment(first, end) { return end - at - 1 + @drop_size(tokens, first, end) }
 
   counts = @whole_counts(tokens[..at], tokens[at + 1..]) else {
     @leave_size(tokens, at)
@@ -182,29 +180,18 @@ fn Reader.read_size(edit self, bytes: Amount, tokens: [Token], at: Size) -> Size
   if suffix is some(found) and found.bound == bound { found.length } else { 0 }
 }
 
-// What a plus sign before a number does, as in "+0x400" and "BASE + 0x400".
-type Plus = absent | offset | sum
-
-fn plus_before(before: [Token], number: Token) -> Plus {
-  sign = before.last() else return :absent
-  if not sign.is_mark("+") { return :absent }
-  has_term = before.last_items(2) is [term, _] and term.kind is not :mark and term.end == sign.start
-  if has_term or sign.end < number.start { :sum } else { :offset }
-}
-
 // Reads a range, or else one hex number, and returns how many of the tokens after it were read too.
-fn Reader.read_hex(edit self, value: Amount, tokens: [Token], at: Size) -> Size {
+fn Reader.read_hex(edit self, value: Amount, role: Role, tokens: [Token], at: Size) -> Size {
   (before, token, after) = (tokens[..at], tokens[at], tokens[at + 1..])
   range = range_at(tokens[at..])
   extra = (range?.2 else 1) - 1
   text = if range is none { token.text } else { "{token.text} - {tokens[at + extra].text}" }
-  plus = plus_before(before, token)
-  if plus == :sum {
+  if role == :in_name {
     @words.push(Token { ..token, text })
     return extra
   }
 
-  is_offset = plus == :offset
+  is_offset = role == :offset
   lead = if is_offset { before[..at - 1] } else { before }
   if range is some((one, other, _)) {
     _ = @take_byte(lead)
@@ -215,20 +202,22 @@ fn Reader.read_hex(edit self, value: Amount, tokens: [Token], at: Size) -> Size 
 
   marker = marker_at(after)
   byte = marker?.byte else @take_byte(lead)
-  if byte is none and not is_offset { return @read_size(value, tokens, at) }
+  if byte is none and not is_offset { return @read_size(value, role, tokens, at) }
   @add_number(text, [:address(Address { value, level: :box(@box), byte, is_offset })], at, at + 1)
   marker?.length else 0
 }
 
 fn Reader.read_row(edit self, tokens: [Token]) {
+  phrase = Phrase { tokens, place: :in_box }
   var at = 0
   while at < tokens.size {
     token = tokens[at]
     if is_hatching(token) and not is_lone_mark(tokens, at) { @is_hatched = true }
     match token.kind {
-      :hex(value) => at += @read_hex(value, tokens, at)
-      :bare(value) if range_at(tokens[at..]) is not none => at += @read_hex(value, tokens, at)
-      :size(bytes) => at += @read_size(bytes, tokens, at)
+      :hex(value) => at += @read_hex(value, phrase.role_at(at), tokens, at)
+      :bare(value) if range_at(tokens[at..]) is not none =>
+        at += @read_hex(value, phrase.role_at(at), tokens, at)
+      :size(bytes) => at += @read_size(bytes, phrase.role_at(at), tokens, at)
       :word | :bare(_) => if not is_decoration(token, tokens) { @words.push(token) }
       :mark | :arrow(_) => {}
     }
@@ -264,29 +253,6 @@ fn looks_like_address(text: Str, row: [Token]) -> Bool {
     and not row.any(token => token.is_word(size_words) or token.kind is :size(_))
 }
 
-// The tokens of a box's rows as one line, so that a sum may go on in the next. Any hex number that
-// isn't an address is a size, and a star that begins a row is a bullet.
-fn as_one_line(rows: [List<Token>], numbers: [Number]) -> List<Token> {
-  addresses = Set.of(numbers
-    .filter(number => not number.is_size())
-    .flat_map(number => [number.first, number.end - 1]))
-  var line = List<Token>()
-  for tokens in rows {
-    shift = line.last()?.end else 0
-    for at, token in tokens {
-      is_address = addresses.has(line.size)
-      line.push(Token {
-        start: token.start + shift,
-        end: token.end + shift,
-        text: if at == 0 and token.is_mark("*") { "•" } else { token.text },
-        kind: if token.kind is :hex(bytes) and not is_address { :size(bytes) } else { token.kind },
-      })
-    }
-  }
-
-  line
-}
-
 pub fn read_box(grid: Grid, tower: Tower, tower_index: Size, box: Size) -> Contents {
   var words = List<Token>(), purpose = List<Token>(), notes = List<Note>()
   var numbers = List<Number>(), rows = List<List<Token>>()
@@ -309,8 +275,10 @@ pub fn read_box(grid: Grid, tower: Tower, tower_index: Size, box: Size) -> Conte
     rows.push(tokens)
   }
 
-  line = as_one_line(rows, numbers)
-  phrase = Phrase { tokens: line, place: :in_box }
+  addresses = Set.of(numbers
+    .filter(number => not number.is_size())
+    .flat_map(number => [Int(number.first), number.end - 1]))
+  phrase = Phrase { tokens: above, place: :in_box, addresses }
   var labels = List<Label>()
   for number in numbers {
     Number { row, text, meanings, first, end } = number

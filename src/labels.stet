@@ -18,6 +18,10 @@ pub data Label { tower: Size, row: Int, text: Text, meaning: Meaning }
 // Something that the reader should know, but that isn't wrong.
 pub data Note { row: Int, message: Text }
 
+pub fn inexact_note(row: Int, text: Str) -> Note {
+  Note { row, message: "{text} isn't used, since it may not be this box's exact size" }
+}
+
 // Two addresses of one box are its first and last bytes, in whichever order they're written.
 pub fn range_of(box: Size, one: Amount, other: Amount, is_offset: Bool = false) -> List<Address> {
   [

@@ -1,11 +1,13 @@
 // Reads what's written beside the towers, and attaches each number to a border or a box.
 import ./amounts { Amount }
 import ./bounds { has_limit_words }
+import ./columns { Column }
 import ./grid { Grid }
-import ./inexact { Column, inexact_note, start_of_counts, whole_around }
-import ./labels { Address, Extent, Label, Meaning, Note, marker_at, range_at, range_of }
-import ./pieces { counts_for, is_of_piece, names_pieces }
-import ./sums { Phrase }
+import ./labels {
+  Address, Extent, Label, Meaning, Note, inexact_note, marker_at, range_at, range_of,
+}
+import ./phrases { Phrase }
+import ./pieces { counts_for, is_of_piece, names_pieces, start_of_counts }
 import ./tokens {
   Kind, Side, Token, as_written, blanks_between, is_converter_name, is_first_group, tokens_in,
 }
@@ -13,6 +15,11 @@ import ./towers { Drawing, Level }
 
 // The part of a row that's between two towers, or between one and the edge of the page.
 pub data Margin { row: Int, left: Size?, right: Size?, tokens: List<Token> }
+
+// What's written in it, as it's read for a box or a border.
+fn Margin.phrase_at(self, level: Level) -> Phrase {
+  Phrase { tokens: @tokens, place: if level is :border(_) { :on_border } else { :beside_box } }
+}
 
 // The margins of every row that has a tower on it or next to it.
 pub fn find_margins(grid: Grid, drawing: Drawing) -> List<Margin> {
@@ -99,27 +106,6 @@ fn Number.has_arrow(self, side: Side) -> Bool {
     == Kind.arrow(side)
 }
 
-// Whether it's one term of something like BASE + 0x100, whose value isn't known. In a margin, even
-// a plus that may begin an offset, or a dash that may be no minus, leaves a number in doubt.
-fn Number.is_in_sum(self, margin: Margin, level: Level) -> Bool {
-  phrase = Phrase {
-    tokens: margin.tokens,
-    place: if level is :border(_) { :on_border } else { :beside_box },
-  }
-
-  phrase.is_term(@before.size, margin.tokens.size - @after.size)
-    or (@before.last_items(2) is [term, sign]
-      and sign.is_mark("+-")
-      and term.kind is not :mark | :arrow(_)
-      and sign.start - term.end <= 1
-      and @start - sign.end <= 1)
-    or (@after is [sign, term, ..]
-      and sign.is_mark("+-")
-      and term.text[0].is_digit()
-      and sign.start - @end <= 1
-      and term.start - sign.end <= 1)
-}
-
 fn Number.touches_prose(self) -> Bool {
   (@before.last() is some(word) and is_prose(word) and @start - word.end <= 1)
     or (@after.first() is some(word) and is_prose(word) and word.start - @end <= 1)
@@ -202,8 +188,8 @@ fn join_counts(numbers: [Number], margin: Margin, drawing: Drawing) -> List<Numb
 // no word or other number between.
 fn Number.nearby_columns(self, owner: Owner) -> (Int, Int) {
   reach = max(owner.distance, 2) + 1
-  before = @before.last_where(token => token.kind is not :mark | :arrow(_))
-  after = @after.first_where(token => token.kind is not :mark | :arrow(_))
+  before = @before.last_where(token => token.is_text())
+  after = @after.first_where(token => token.is_text())
   (max(@start - reach, before?.end else 0), min(@end + reach, after?.start else @end + reach))
 }
 
@@ -212,7 +198,7 @@ fn Number.inexact_part(self, margin: Margin, grid: Grid, drawing: Drawing) -> (S
   if @value is not :size(_) { return none }
   owner = try owners_of(self, margin, drawing).first_where(owner => owner.level is :box(_))
   at = margin.tokens.size - @after.size - 1
-  if whole_around(margin.tokens, at, is_in_box: false) is some(whole) { return whole }
+  if margin.phrase_at(owner.level).role_at(at) is :fragment(first, end) { return (first, end) }
   (from, to) = @nearby_columns(owner)
   for column in from..to {
     if (Column { grid, drawing, column }).spans_boxes(margin.row, owner.tower) {
@@ -226,9 +212,9 @@ fn Number.inexact_part(self, margin: Margin, grid: Grid, drawing: Drawing) -> (S
 // What a number says about its owner. It says nothing if it seems to be part of a comment.
 fn meanings_of(number: Number, owner: Owner, drawing: Drawing, margin: Margin) -> List<Meaning> {
   between = number.toward(owner.side)
-  if number.is_in_sum(margin, owner.level) or between.any(token => token.is_mark(`{}`)) {
-    return []
-  }
+  phrase = margin.phrase_at(owner.level)
+  (first, end) = (number.before.size, margin.tokens.size - number.after.size)
+  if phrase.is_term(first, end) or between.any(token => token.is_mark(`{}`)) { return [] }
 
   // As in ~4K, >= 4K or 4x16K, the number isn't the whole story.
   if number.value is :size(_) and number.before.last()?.is_mark("~≈<>=≥≤x×*") == true { return [] }
@@ -237,7 +223,7 @@ fn meanings_of(number: Number, owner: Owner, drawing: Drawing, margin: Margin) -
     value: 0,
     level: owner.level,
     byte: marker_at(number.after)?.byte,
-    is_offset: number.before.last()?.is_mark("+") == true,
+    is_offset: phrase.role_at(first) == :offset,
   }
 
   match (owner.level, number.value) {
@@ -259,7 +245,7 @@ fn meanings_of(number: Number, owner: Owner, drawing: Drawing, margin: Margin) -
         :address(Address { ..address, value }),
       ]
     (:box(box), :range(one, other)) if is_alone =>
-      range_of(box, one, other, address.is_offset).map(end => Meaning.address(end))
+      range_of(box, one, other, address.is_offset).map(byte => Meaning.address(byte))
     (:box(box), :size(bytes)) if is_alone and number.is_whole() => [
       :size(Extent { box, bytes, bound: :exactly }),
     ]

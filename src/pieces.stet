@@ -65,6 +65,11 @@ pub fn counts_for(before: [Token], after: [Token]) -> Counts? {
   Counts { factors, first: rest.size }
 }
 
+// Where the counts before a number begin, as in "2 pages of 2K".
+pub fn start_of_counts(tokens: [Token], at: Size) -> Size {
+  counts_for(tokens[..at], [])?.first else at
+}
+
 // Whether tokens end in the middle of a phrase, as in "pages of" or "4 x". "Bank X" is a name.
 pub fn is_unfinished(tokens: [Token]) -> Bool {
   counts = counts_for(tokens, []) else return tokens.last()?.text != "X"

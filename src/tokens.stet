@@ -14,7 +14,10 @@ pub type Kind =
   | size(Amount)  // A number with a unit.
 
 // `start` and `end` are columns.
-pub data Token { start: Int, end: Int, text: Text, kind: Kind }
+pub data Token { row: Int, start: Int, end: Int, text: Text, kind: Kind }
+
+// Whether it's a word or a number.
+pub fn Token.is_text(self) -> Bool { @kind is not :mark | :arrow(_) }
 
 pub fn Token.is_mark(self, choices: Str) -> Bool { @kind is :mark and choices.contains(@text) }
 
@@ -28,7 +31,10 @@ pub fn blanks_between(one: Token, other: Token) -> Int {
 
 // Whether a token follows the one before it with no space.
 pub fn is_stuck(tokens: [Token], at: Int) -> Bool {
-  tokens.get(at) is some(token) and tokens.get(at - 1)?.end == token.start
+  tokens.get(at) is some(token)
+    and tokens.get(at - 1) is some(before)
+    and before.row == token.row
+    and before.end == token.start
 }
 
 // Some tokens in a row, spaced as they're written.
@@ -261,7 +267,7 @@ pub fn tokens_in(grid: Grid, row: Int, start: Size, end: Int) -> List<Token> {
     }
 
     text = text_of(scanner.cells[at..next])
-    tokens.push(Token { start: start + at, end: start + next, text, kind })
+    tokens.push(Token { row, start: start + at, end: start + next, text, kind })
     at = next
   }
 
