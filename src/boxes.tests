@@ -1,5 +1,7 @@
+import ./amounts { Amount }
 import ./grid { Unreadable }
 import ./helpers { draw_box }
+import ./labels { Bound, Extent, Meaning, range_of }
 import ./towers { find_towers }
 
 fn contents(text: Str) -> Contents {

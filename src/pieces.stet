@@ -76,21 +76,24 @@ pub fn is_unfinished(tokens: [Token]) -> Bool {
   not counts.factors.is_empty()
 }
 
-// Where the words about a size begin and end, even if they don't give that of the box.
-pub fn phrase_around(tokens: [Token], at: Size) -> (Size, Size) {
-  var first = at
-  while first > 0 and (names_pieces(tokens[..first]) or is_times(tokens[first - 1])) {
-    first -= if names_pieces(tokens[..first]) { 2 } else { 1 }
-    if final_count(tokens[..first]) is not none { first -= 1 }
+// Where the words that come before a size and are about it begin, even if they don't give that of
+// the box.
+pub fn start_of_wording(before: [Token]) -> Size {
+  var first = before.size
+  while first > 0 and (names_pieces(before[..first]) or is_times(before[first - 1])) {
+    first -= if names_pieces(before[..first]) { 2 } else { 1 }
+    if final_count(before[..first]) is not none { first -= 1 }
   }
 
-  after = tokens[at + 1..]
-  words = nouns + ["per", "each", "aligned", "word", "words"]
-  length = after.find_where(token => {
-    not token.is_word(words) and not is_times(token) and parse_count(token.text) is none
-  })
+  first
+}
 
-  (first, at + 1 + (length else after.size))
+// How many of the tokens after a size are about it, as in "2K per bank".
+pub fn trail_length(after: [Token]) -> Size {
+  words = nouns + ["per", "each", "aligned", "word", "words"]
+  after.find_where(token => {
+    not token.is_word(words) and not is_times(token) and parse_count(token.text) is none
+  }) else after.size
 }
 
 fn times(one: Amount, other: Amount) -> Amount? { Amount.of(try one.checked_mul(other)) }

@@ -48,6 +48,9 @@ pub fn as_written(tokens: [Token]) -> Text {
   text
 }
 
+// Some tokens with one space between each.
+pub fn joined(tokens: [Token]) -> Text { tokens.map(token => token.text).join(" ") }
+
 // Returns none if there's something other than digits, or the number is above 2^64.
 pub fn parse_digits(digits: Str, radix: Int) -> Amount? {
   require 2 <= radix <= 16
