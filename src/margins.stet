@@ -274,50 +274,73 @@ fn converter_notes(margin: Margin) -> List<Note> {
   notes
 }
 
-pub data Attached { labels: List<Label>, notes: List<Note> }
-
-pub fn attach_numbers(margins: [Margin], grid: Grid, drawing: Drawing) -> Attached {
-  var labels = List<Label>(), notes = List<Note>()
-  is_bare_hex = uses_bare_hex(margins)
-  for margin in margins {
-    row = margin.row
-    numbers = join_counts(numbers_in(margin.tokens, is_bare_hex), margin, drawing)
-    var quoted = Set<Int>()  // The columns of the tokens that a note has covered.
-    for (first, end) in Set.of(numbers.filter_map(one => one.inexact_part(margin, grid, drawing))) {
-      notes.push(inexact_note(row, as_written(margin.tokens[first..end])))
-      for token in margin.tokens[first..end] { quoted.add(token.start) }
-    }
-
-    for number in numbers {
-      if quoted.has(number.start) { continue }
-      count_before = labels.size
-      for owner in owners_of(number, margin, drawing) {
-        for meaning in meanings_of(number, owner, drawing, margin) {
-          labels.push(Label { tower: owner.tower, row, text: number.text, meaning })
-        }
-      }
-
-      if labels.size == count_before {
-        message = "{number.text} isn't used, since it doesn't clearly belong to a border or a box"
-        notes.push(Note { row, message })
-      }
-    }
-
-    notes.append(converter_notes(margin))
-    for token in margin.tokens {
-      if is_bare_hex or token.kind is not :bare(_) or not token.text[0].is_digit() { continue }
-      is_count =
-        numbers.any(number => number.value is :size(_) and number.start <= token.start < number.end)
-      if not is_count and not quoted.has(token.start) {
-        notes.push(Note {
-          row,
-          message: "{token.text} isn't used. If it's an address, put 0x before it",
-        })
-      }
+// Where addresses have a prefix, digits without one aren't read, unless they're a size's count.
+fn bare_digit_notes(margin: Margin, numbers: [Number], quoted: Set<Int>) -> List<Note> {
+  var notes = List<Note>()
+  for token in margin.tokens {
+    if token.kind is not :bare(_) or not token.text[0].is_digit() { continue }
+    is_count =
+      numbers.any(number => number.value is :size(_) and number.start <= token.start < number.end)
+    if not is_count and not quoted.has(token.start) {
+      message = "{token.text} isn't used. If it's an address, put 0x before it"
+      notes.push(Note { row: margin.row, message })
     }
   }
 
-  Attached { labels, notes }
+  notes
+}
+
+pub data Attached { labels: List<Label> = [], notes: List<Note> = [] }
+
+// Quotes the sizes that may not be exact, and returns the columns of the tokens that it covered.
+fn Attached.quote_inexact(
+  edit self,
+  numbers: [Number],
+  margin: Margin,
+  grid: Grid,
+  drawing: Drawing,
+) -> Set<Int> {
+  var quoted = Set<Int>()
+  for (first, end) in Set.of(numbers.filter_map(one => one.inexact_part(margin, grid, drawing))) {
+    @notes.push(inexact_note(margin.row, as_written(margin.tokens[first..end])))
+    for token in margin.tokens[first..end] { quoted.add(token.start) }
+  }
+
+  quoted
+}
+
+// Gives a number to each tower that it belongs to, or else notes that it isn't used.
+fn Attached.attach(edit self, number: Number, margin: Margin, drawing: Drawing) {
+  count_before = @labels.size
+  for owner in owners_of(number, margin, drawing) {
+    for meaning in meanings_of(number, owner, drawing, margin) {
+      @labels.push(Label { tower: owner.tower, row: margin.row, text: number.text, meaning })
+    }
+  }
+
+  if @labels.size == count_before {
+    message = "{number.text} isn't used, since it doesn't clearly belong to a border or a box"
+    @notes.push(Note { row: margin.row, message })
+  }
+}
+
+pub fn attach_numbers(margins: [Margin], grid: Grid, drawing: Drawing) -> Attached {
+  var attached = Attached {}
+  is_bare_hex = uses_bare_hex(margins)
+  for margin in margins {
+    numbers = join_counts(numbers_in(margin.tokens, is_bare_hex), margin, drawing)
+    quoted = attached.quote_inexact(numbers, margin, grid, drawing)
+    for number in numbers {
+      if not quoted.has(number.start) { attached.attach(number, margin, drawing) }
+    }
+
+    attached.notes.append(converter_notes(margin))
+    if not is_bare_hex {
+      attached.notes.append(bare_digit_notes(margin, numbers, quoted))
+    }
+  }
+
+  attached
 }
 
 // Words such as "high addresses" near one end of a tower.
