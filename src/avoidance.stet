@@ -96,18 +96,19 @@ fn Search.accept(edit self, section: Section) {
   if section.end > (@accepted.last()?.end else 0) { @accepted.push(section) }
 }
 
-// A new section, which the first `count` obstacles have to miss.
+// A new section, which the first `count` obstacles have to miss. With no goal, they only have to
+// miss the accepted sections.
 data Goal { section: read Section, count: Size }
 
-spec fn Search.is_met(self, goal: Goal, layout: [i128]) -> Bool {
+spec fn Search.is_met(self, goal: Goal?, layout: [i128]) -> Bool {
   (every section in @accepted { misses_all(section, @obstacles, layout) })
-    and every index in 0..min(goal.count, @obstacles.size) {
-      misses(goal.section, @obstacles[index], layout)
+    and if goal is some(Goal { section, count }) {
+      every index in 0..min(count, @obstacles.size) { misses(section, @obstacles[index], layout) }
     }
 }
 
 // The gap that ends at a point is empty, or starts after each section that starts below that point.
-fn Search.gap_push(self, point: Size, goal: Goal, limits: Limits) -> Push? {
+fn Search.gap_push(self, point: Size, goal: Goal?, limits: Limits) -> Push? {
   claim every layout: [i128] {
     if result is some(push) and allows(limits, @facts, layout) and @is_met(goal, layout) {
       push.is_true_of(layout)
@@ -118,7 +119,10 @@ fn Search.gap_push(self, point: Size, goal: Goal, limits: Limits) -> Push? {
   :gap(Ends { low, high }) = @obstacles[index].part else panic("only gaps are listed")
   end = limits.lowest[high]
   var cap = limits.lowest[low]
-  if index < goal.count and goal.section.start < end { cap = max(cap, goal.section.end) }
+  if goal is some(Goal { section, count }) and index < count and section.start < end {
+    cap = max(cap, section.end)
+  }
+
   below = @accepted.partition_point(section => section.start < end)
   if @accepted.get(below - 1) is some(section) and section.start < end {
     cap = max(cap, section.end)
@@ -129,7 +133,7 @@ fn Search.gap_push(self, point: Size, goal: Goal, limits: Limits) -> Push? {
 
 // Raises the points until the gap that ends at `start` is out of the way, and all that follows from
 // that is done. Returns false if one would have to pass its highest address.
-fn Search.make_way(self, edit limits: Limits, start: Size, goal: Goal) -> Bool {
+fn Search.make_way(self, edit limits: Limits, start: Size, goal: Goal?) -> Bool {
   claim every layout: [i128] {
     if allows(old limits, @facts, layout) and @is_met(goal, layout) {
       result and allows(limits, @facts, layout)
@@ -288,15 +292,8 @@ pub fn find_hits(
   doubted = sections.find_where(section => is_hit(section, obstacles, limits.highest))
     else return Avoidance { hits: List.filled(sections.size, none), layout: limits.highest }
   alone = Search(limits.lowest.size, facts, obstacles)
-  var search = copy alone, raised = copy limits
-  for section in sections[..doubted] { search.accept(section) }
-  for obstacle in obstacles {
-    :gap(ends) = obstacle.part else continue
-    if not search.make_way(edit raised, ends.high, Goal { section: sections[doubted], count: 0 }) {
-      panic("the highest layout suits these sections")
-    }
-  }
-
+  clear = ClearLayouts(limits, facts, obstacles, sections[..doubted])
+  var search = clear.search, raised = clear.limits
   var hits: List<Size?> = List.filled(doubted, none)
   for done in doubted..sections.size {
     invariant hits.size == done and are_real(hits, limits, facts, obstacles, sections)
@@ -342,6 +339,7 @@ pub fn ClearLayouts.new(
   obstacles: [Obstacle],
   sections: [Section],
 ) -> ClearLayouts {
+  claim result.search.facts == facts and result.search.obstacles == obstacles
   claim every layout: [i128] {
     if allows(limits, facts, layout)
         and every section in sections { misses_all(section, obstacles, layout) } {
@@ -353,9 +351,7 @@ pub fn ClearLayouts.new(
   for section in sections { search.accept(section) }
   for obstacle in obstacles {
     :gap(ends) = obstacle.part else continue
-    if not search.make_way(edit raised, ends.high, Goal { section: sections[0], count: 0 }) {
-      panic("some layout suits the sections")
-    }
+    if not search.make_way(edit raised, ends.high, none) { panic("some layout suits the sections") }
   }
 
   ClearLayouts { search, limits: raised }
@@ -386,7 +382,7 @@ pub fn ClearLayouts.may_share(self, box: Ends, sections: [Section]) -> Bool {
 
     // The box rises just far enough to reach the section, but a gap below it may push it past.
     raised.lowest[box.high] = max(raised.lowest[box.high], section.start + 1)
-    if not @search.make_way(edit raised, box.high, Goal { section, count: 0 }) { return false }
+    if not @search.make_way(edit raised, box.high, none) { return false }
     if raised.lowest[box.low] < section.end { return true }
   }
 
