@@ -41,8 +41,10 @@ fn joins_towers(view: View, towers: [Tower]) -> Bool {
 pub fn read_diagram(text: Str) -> Diagram {
   grid = Grid(text)
   drawing = find_towers(grid)
-  linked = find_views(drawing, find_margins(grid, drawing))
-  attached = attach_numbers(linked.margins, grid, drawing)
+  drawn_margins = find_margins(grid, drawing)
+  linked = find_views(drawing, drawn_margins)
+  margins = drawn_margins.map(margin => linked.redraw(margin))
+  attached = attach_numbers(margins, grid, drawing)
   var labels = attached.labels, notes = attached.notes + linked.notes, boxes = List<List<Box>>()
   for index, tower in drawing.towers {
     var column = List<Box>()
@@ -68,7 +70,7 @@ pub fn read_diagram(text: Str) -> Diagram {
     towers: drawing.towers,
     boxes,
     labels,
-    hints: find_hints(linked.margins, drawing),
+    hints: find_hints(margins, drawing),
     views: linked.views,
     notes,
   }

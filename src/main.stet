@@ -37,6 +37,13 @@ Options is cli.Cli {
   spare as "--spare NAME=SIZE"
 }
 
+// The first of the options given that are about a build.
+fn Options.first_needing_sections(self) -> Text? {
+  if @room { return "--room" }
+  if not @spare.is_empty() { return "--spare" }
+  if @by_box { "--by-box" } else { none }
+}
+
 type BadInput { message: Text }
 
 // Reads a file, and names it in any complaint about what it holds.
@@ -48,8 +55,8 @@ fn load<T: Owned>(file: cli.FileOrDash, parse: fn(Str) -> T fails Unreadable) ->
 
   text = bytes.utf8() else fail BadInput { message: "{name}: it isn't UTF-8 text" }
   parse(text) catch e {
-    place = if e.line is some(line) { "{name}:{line}" } else { "{name}" }
-    fail BadInput { message: "{place}: {e.message}" }
+    location = if e.line is some(line) { "{name}:{line}" } else { "{name}" }
+    fail BadInput { message: "{location}: {e.message}" }
   }
 }
 
@@ -107,15 +114,7 @@ fn run(options: Options) -> u8 {
     fail BadInput { message: "only one of DIAGRAM and SECTIONS can be standard input" }
   }
 
-  if options.sections is none and (options.room or not options.spare.is_empty() or options.by_box) {
-    option = if options.room {
-      "--room"
-    } else if options.spare.is_empty() {
-      "--by-box"
-    } else {
-      "--spare"
-    }
-
+  if options.sections is none and options.first_needing_sections() is some(option) {
     fail BadInput { message: "{option} needs a list of sections" }
   }
 

@@ -58,12 +58,26 @@ fn read_plain(lines: [Str]) -> List<Entry> {
 
 fn is_numeric(word: Str) -> Bool { word[0].is_digit() or to_number(word) is not none }
 
-// The tools' own lines that may have numbers: titles, objdump's rows, and the headers that -x adds.
-fn is_from_tool(words: [Str]) -> Bool {
+// A row of objdump's table has Idx, Name, Size, VMA, LMA, File off and Algn.
+const objdump_columns = 7
+
+fn is_objdump_row(words: [Str]) -> Bool { words.size >= objdump_columns and is_numeric(words[0]) }
+
+// As in "fw.elf: file format elf32-littlearm", "In archive lib.a:", or the "fw.elf :" of size -A.
+fn is_file_title(words: [Str]) -> Bool {
+  words.join(" ").contains(": file format ") or words.last()?.ends_with(":") == true
+}
+
+// The headers that objdump -x adds: "start address 0x1", "private flags = 0x200", "LOAD off 0x100
+// ...", and any that has a label of one or two words, as in "architecture: armv7e-m, flags 0x112".
+fn is_objdump_header(words: [Str]) -> Bool {
   words is ["start", "address", _] | ["private", "flags", ..] | [_, "off", ..]
-    or (words.size >= 7 and is_numeric(words[0]))
-    or words.join(" ").contains(": file format ")
-    or [0, 1, words.size - 1].any(at => words[at].ends_with(":"))
+    or words.first_items(2).any(word => word.ends_with(":"))
+}
+
+// The tools' own lines that may have numbers.
+fn is_from_tool(words: [Str]) -> Bool {
+  is_objdump_row(words) or is_file_title(words) or is_objdump_header(words)
 }
 
 // Whether a line among a tool's output is meant as a plain row, even a mistyped one.
@@ -142,7 +156,8 @@ fn read_objdump(lines: [Str]) -> List<Entry> {
       words else fail unreadable_at(row, "this row of objdump's table is incomplete")
 
     // The flags are on the next line, unless objdump was given -w.
-    flag_text = if words.size > 7 { words[7..].join(" ") } else { Text(lines.get(row + 1) else "") }
+    rest = words[objdump_columns..]
+    flag_text = if rest.is_empty() { Text(lines.get(row + 1) else "") } else { rest.join(" ") }
     flags = flag_text.split(',').map(flag => Text(flag.trim()))
     if flags.any(flag => flag.is_empty() or not flag[0].is_letter()) {
       fail unreadable_at(row, "the flags of {name} are missing")

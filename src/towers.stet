@@ -102,8 +102,8 @@ pub fn Drawing.tower_at(self, row: Int, column: Int) -> Size? {
 
 fn Drawing.add(edit self, tower: Tower) {
   for row in tower.top()..=tower.bottom() {
-    place = @on_row[row].count(index => @towers[index].left < tower.left)
-    @on_row[row].insert(place, @towers.size)
+    from_left = @on_row[row].count(index => @towers[index].left < tower.left)
+    @on_row[row].insert(from_left, @towers.size)
   }
 
   @towers.push(tower)

@@ -197,27 +197,26 @@ fn likelihood(view: View, drawing: Drawing) -> (Bool, Int, Int, Int) {
   (is_of_part, tower.box_count(), tower.bottom() - tower.top(), tower.left)
 }
 
-// A view's lines are read as dashes, so that their heads say nothing about the numbers near them.
-fn redraw(margin: Margin, lines: Set<Cell>) -> Margin {
-  tokens = margin.tokens.flat_map(token => {
-    ends = [token.start, token.end - 1].map(column => Cell { row: margin.row, column })
-    if ends.any(cell => lines.has(cell)) { as_dashes(token) } else { [token] }
+// Of two towers that each look like a view of the other, keeps the likelier.
+fn likeliest(views: [View], drawing: Drawing) -> List<View> {
+  views.filter(view => {
+    opposite = views.first_where(other => other.view == view.parent and other.parent == view.view)
+      else return true
+    likelihood(view, drawing) > likelihood(opposite, drawing)
   })
-
-  Margin { ..margin, tokens }
 }
 
-// `margins` have the views' lines redrawn.
-pub data Views { views: List<View>, notes: List<Note>, margins: List<Margin> = [] }
+// The views that the lines from the towers' corners make, and the strokes of those lines. Each of
+// the `unpaired` lines comes with the tower that it leaves.
+data Pairing { views: List<View>, used: Set<Cell>, unpaired: List<(Size, Line)> }
 
 // Any tower may be a view, so this follows the lines from the four outer corners of each.
-pub fn find_views(drawing: Drawing, margins: [Margin]) -> Views {
-  page = Page(drawing, margins)
+fn Page.pair_lines(self) -> Pairing {
   var views = List<View>(), used = Set<Cell>(), unpaired = List<(Size, Line)>()
-  for index, tower in drawing.towers {
+  for index, tower in @drawing.towers {
     for (column, heading) in [(tower.left, -1), (tower.right, 1)] {
       lines =
-        [tower.top(), tower.bottom()].filter_map(row => page.follow(Cell { row, column }, heading))
+        [tower.top(), tower.bottom()].filter_map(row => @follow(Cell { row, column }, heading))
       if lines is [upper, lower] and view_between(index, upper, lower) is some(view) {
         views.push(view)
         used.extend(upper.cells + lower.cells)
@@ -227,30 +226,45 @@ pub fn find_views(drawing: Drawing, margins: [Margin]) -> Views {
     }
   }
 
-  // A view's line may also begin at its parent's own corner, or pass close to another tower's.
-  for (index, line) in unpaired {
-    is_to_view = views.any(view => view.parent == index and view.view == line.tower)
-    if not is_to_view and not line.cells.all(cell => used.has(cell)) {
+  Pairing { views, used, unpaired }
+}
+
+// An unpaired line is half a view, unless it's a whole one's. That may begin at its parent's own
+// corner, or pass close to another tower's.
+fn Pairing.refuse_half_views(self) {
+  for (index, line) in @unpaired {
+    is_to_view = @views.any(view => view.parent == index and view.view == line.tower)
+    if not is_to_view and not line.cells.all(cell => @used.has(cell)) {
       fail unreadable_at(
         line.cells[0].row,
         "an enlarged view needs a line from each of its ends to a border of the same tower",
       )
     }
   }
+}
 
-  var likeliest = views.filter(view => {
-    opposite = views.first_where(other => other.view == view.parent and other.parent == view.view)
-      else return true
-    likelihood(view, drawing) > likelihood(opposite, drawing)
+// `lines` has the strokes of all the views' lines.
+pub type Views { pub readonly views: List<View>, pub readonly notes: List<Note>, lines: Set<Cell> }
+
+pub fn find_views(drawing: Drawing, margins: [Margin]) -> Views {
+  page = Page(drawing, margins)
+  pairing = page.pair_lines()
+  pairing.refuse_half_views()
+  var views = likeliest(pairing.views, drawing), lines = pairing.used
+  from_borders = List.filled_by(drawing.towers.size, index => page.lines_from(index))
+  for edit view in views { view.join(from_borders, drawing, edit lines) }
+  Views { views, notes: page.stray_slants(lines), lines }
+}
+
+// A margin with the views' lines as dashes, so that their heads say nothing about the numbers near
+// them.
+pub fn Views.redraw(self, margin: Margin) -> Margin {
+  tokens = margin.tokens.flat_map(token => {
+    ends = [token.start, token.end - 1].map(column => Cell { row: margin.row, column })
+    if ends.any(cell => @lines.has(cell)) { as_dashes(token) } else { [token] }
   })
 
-  from_borders = List.filled_by(drawing.towers.size, index => page.lines_from(index))
-  for edit view in likeliest { view.join(from_borders, drawing, edit used) }
-  Views {
-    views: likeliest,
-    notes: page.stray_slants(used),
-    margins: margins.map(margin => redraw(margin, used)),
-  }
+  Margin { ..margin, tokens }
 }
 
 // A note for each run of slanted strokes that's among the towers but isn't part of a view's lines.

@@ -2,10 +2,13 @@ import ./grid { Grid, Unreadable }
 import ./margins { find_margins }
 import ./towers { find_towers }
 
-fn found(text: Str) -> Views {
+data Seen { views: List<View>, notes: List<Note> }
+
+fn found(text: Str) -> Seen {
   grid = Grid(text)
   drawing = find_towers(grid)
-  Views { ..find_views(drawing, find_margins(grid, drawing)), margins: [] }
+  linked = find_views(drawing, find_margins(grid, drawing))
+  Seen { views: linked.views, notes: linked.notes }
 }
 
 const fan = `
@@ -22,7 +25,7 @@ const fan = `
   `
 
 test "lines fan out from a region to its view" {
-  expect found(fan) == Views { views: [View { view: 0, parent: 1, top: 1, bottom: 2 }], notes: [] }
+  expect found(fan) == Seen { views: [View { view: 0, parent: 1, top: 1, bottom: 2 }], notes: [] }
 }
 
 test "a view may be on the left" {
@@ -50,7 +53,7 @@ test "lines may be dashed or steep, and pass behind addresses" {
                      \ |   |
                       \+---+
     `
-  expect found(text) == Views { views: [View { view: 1, parent: 0, top: 1, bottom: 2 }], notes: [] }
+  expect found(text) == Seen { views: [View { view: 1, parent: 0, top: 1, bottom: 2 }], notes: [] }
 }
 
 test "two regions that share a border each have a view, and a view has one too" {
@@ -92,7 +95,7 @@ test "towers that only stand side by side aren't linked" {
     | A |              | B |
     +---+     0x00     +---+
     `
-  expect found(text) == Views { views: [], notes: [] }
+  expect found(text) == Seen { views: [], notes: [] }
 }
 
 test "half a view is refused, and lines that lead nowhere get a note" {
@@ -174,7 +177,7 @@ test "the dash in a label doesn't make one tower a view of another" {
     | Flash |               | RAM |
     +-------+ 0x0000 - base +-----+ 0x8000
     `
-  expect found(text) == Views { views: [], notes: [] }
+  expect found(text) == Seen { views: [], notes: [] }
 }
 
 test "labels neither make a line between two towers nor break one" {
@@ -188,5 +191,5 @@ test "labels neither make a line between two towers nor break one" {
   }
 
   views: List<View> = if is_linked { [View { view: 1, parent: 0, top: 0, bottom: 1 }] } else { [] }
-  expect found(rows.join("\n")) == Views { views, notes: [] }
+  expect found(rows.join("\n")) == Seen { views, notes: [] }
 }
