@@ -44,3 +44,9 @@ pub fn log_with(text: Str, spot: Spot) -> Diagram {
     :right => draw_box(" Log", right: text)
   })
 }
+
+pub fn messages(diagram: Diagram) -> List<Text> { diagram.notes.map(note => note.message) }
+
+pub fn inexact_message(text: Str) -> Text {
+  "{text} isn't used, since it may not be this box's exact size"
+}
