@@ -28,7 +28,7 @@ test "gaps that can't both be empty get past a huge section without a step for e
   expect hits(linked, gaps, [section(0, far)]) == [1]
 }
 
-// The rest draws two gaps among four points, and tries every layout of those.
+// The next tests draw two gaps among four points, and try every layout of those.
 type Point = Int where 0 <= it <= 4
 type Small = Int where 0 <= it <= 6
 type Extra = Int where 0 <= it <= 2
