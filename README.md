@@ -1,13 +1,12 @@
 # memmap
 
-Reads a memory map that's drawn as towers of boxes, deduces its missing addresses and sizes, and
-checks a build's sections against it. It reports contradictions, overruns and the room left.
+Firmware documents often show memory as a tower of boxes, drawn in plain text. memmap is a command
+that reads such a drawing, works out the addresses and sizes that it leaves out, and tells you if
+its numbers contradict each other. If you also give it the sections of a build, it tells you whether
+they fit, and how much room is left in each region.
 
-    stet release -o out/memmap
-    out/memmap examples/board.txt
-    out/memmap examples/board.txt examples/sections.txt
-
-Given this drawing, which is examples/board.txt,
+## Checking a build
+This drawing is examples/board.txt. The tower on the right is an enlarged view of the Flash box.
 
     0x2001_FFFF +--------------+
                 | SRAM 128 KiB |        +---------------+
@@ -21,7 +20,21 @@ Given this drawing, which is examples/board.txt,
                                       \ | 32K           |
                                        \+---------------+
 
-the last command prints
+This list of a build's sections is examples/sections.txt. The output of `objdump -h` would do too.
+
+    # name   start        size     load address
+    .boot    0x0800_0000  0x6000
+    .text    0x0800_8000  0x67C00
+    .data    0x2000_0000  0x800    0x0806_FC00
+    .bss     0x2000_0800  0x3800
+
+From the top of the project, build the command and run it on those two files:
+
+    stet build
+    tmp/main examples/board.txt examples/sections.txt
+
+It prints a table for each tower, with a star on each number that it worked out. Here it finds that
+the copy of .data that's stored in flash doesn't fit:
 
     The tower at line 1 runs upward, by its addresses.
       region          first          last          size      used     left
@@ -43,9 +56,50 @@ the last command prints
     The diagram adds up.
     The build has 1 problem.
 
-It exits with 0 if all is well, 1 for a contradiction or a problem with the build, and 2 for input
-that it can't read. `--explain` lists how each number was read, and `--direction upward` or
-`downward` settles a tower that could run either way.
+The command exits with 0 if all is well, and with 1 for a contradiction or a problem with the build.
+It exits with 2 for input that it can't read, and with 3 if it couldn't write its report. Leave out
+the list to check the drawing alone. To make a copy to ship, run `stet release -o out/memmap`.
+
+## What's proved, and what's only tested
+The arithmetic between reading the inputs and printing the report is proved, for all inputs:
+- Every address and size that's worked out follows from the numbers that were read. How tall a box
+  is drawn never counts.
+- The diagram is said to add up just when all its numbers can be true at once. Then the parts of a
+  view add up to what it enlarges, if their sizes are all known.
+- A build never passes with a section that's outside the map, crosses a border whose address is
+  known, shares a byte with another section, or has to be in a gap.
+- The exit code is 0 only if no contradiction and no problem was found.
+
+Some of these rest on a check that the program makes of its own answer on every run. It stops if
+that check fails.
+
+Reading the drawing and the list is only tested. So are matching sections to boxes by name, printing
+the report, and that the program never crashes. A misread drawing can therefore give a wrong answer,
+so check a new one with `--explain`, and see that each view is headed "The view of".
+[Limits](#limits) lists the known misreadings, and [The proofs in detail](#the-proofs-in-detail) has
+the full account.
+
+The rest of this page is for reference. NOTES.md has the finer rules.
+
+## Options
+    memmap DIAGRAM [SECTIONS] [OPTIONS]
+
+- `--explain` lists how each number in the drawing was read.
+- `--direction upward` or `--direction downward` settles a tower that could run either way.
+- `--by-box` shows what's used and left in each box, where several share a row.
+- `--room` lists how far each section can grow.
+- `--spare NAME=SIZE` fails the build unless that section can grow by SIZE.
+
+## Terms
+- A **border** is the line between two boxes, or at the end of a tower. It's **known** if the
+  drawing's numbers fix its address. An address or a size that they don't fix is shown as `?`, which
+  isn't an error.
+- A **region** is the memory that a box stands for, and a **gap** is one that no section may use.
+- A **view** is a tower that enlarges one or more boxes of another, which is its **parent**.
+- A contradiction **blames** one number, and leaves it out of the tables. The others are **kept**.
+- A **layout** gives an address to every border, including those that aren't known.
+- A **load image** is the stored copy of a section that runs somewhere else, as .data does.
+- A section is **held** to a box if it has to lie wholly in it. [Sections](#sections) says when.
 
 ## Drawings
 - **Boxes** are drawn with `+-|` or Unicode lines. A box is a gap if it's called reserved, unused,
@@ -89,21 +143,21 @@ that's stored in flash. Either tool may list several files, but a plain row that
 objdump's output, or outside a table of `size -A`, is refused.
 
 A box names a section if it has the same name, in any case, or lists it as in `.text + .rodata`.
-Regions with no known border between them are checked as one. If just one of them names a section
-that starts there, the section is held to that box: it has to be able to lie wholly in it, given the
-diagram's numbers and the sections below it. So a .bss fails if it leaves no room for a `Heap 8K`.
-That goes for a view's boxes too, even if the view's ends are unknown. Where a section and its load
-image start between the same known borders, only the place where it runs is held. A section that's
-named only past a tower's known borders has to be able to start in such a box, so a .bss in Flash
-fails even if RAM has no known end, whether its box is in RAM's own tower or in a view. Any section
-fails if it crosses a known border. All the gaps have to be able to miss all the sections at once,
-so sections that leave only 3 KiB for `gap min 4K` fail.
+Regions with no known border between them are checked as one, and a note says so. If just one of
+them names a section that starts there, the section is held to that box: it has to be able to lie
+wholly in it, given the diagram's numbers and the sections below it. So a .bss fails if it leaves no
+room for a `Heap 8K`. That goes for a view's boxes too, even if the view's ends are unknown. Where a
+section and its load image start between the same known borders, only the place where it runs is
+held. A section that's named only past a tower's known borders has to be able to start in such a
+box, so a .bss in Flash fails even if RAM has no known end, whether its box is in RAM's own tower or
+in a view. Any section fails if it crosses a known border. All the gaps have to be able to miss all
+the sections at once, so sections that leave only 3 KiB for `gap min 4K` fail.
 
 ## Used and left, box by box
 Boxes that are checked as one share a row for `used` and `left`. `--by-box` fills in their own rows
 too:
 
-    out/memmap examples/ram.txt examples/ram_sections.txt --by-box
+    tmp/main examples/ram.txt examples/ram_sections.txt --by-box
 
       region                             first          last     size       used      left
       Stack                                  ?   0x2000_7FFF*       ?        0 B         ?
@@ -126,7 +180,7 @@ A region's `left` may be more than a section can use, since other boxes need som
 gives the true figure for each section, and `--spare NAME=SIZE` fails a build in which that section
 can't grow by SIZE. In examples/ram.txt, 12,640 B are left, but the heap and the stack need 10 KiB:
 
-    out/memmap examples/ram.txt examples/ram_sections.txt --room --spare .data=1K --spare .bss=2K
+    tmp/main examples/ram.txt examples/ram_sections.txt --room --spare .data=1K --spare .bss=2K
 
 adds these to the report, and exits with 1:
 
@@ -161,6 +215,8 @@ number was read, and a tower's heading gives its direction and says whether it's
 - `8K (max size)`, `8K [max]`, `8K, min`, `8K or more`, `about 8K`, `4 to 8K`, and `4–8K` with an en
   dash, are exactly 8 KiB. So is `| Stack min | 8K`, with the size beside the box.
 - `64K - header`, `64K - 256` and `64K / 2` aren't taken for sums, and are 64 KiB.
+- An address that leads a line in a box, as in `0x4000: App`, is the box's size. It gets a note only
+  if it has eight digits or more. Write `App @ 0x4000` instead.
 - In a box, a range with `~`, `—`, `...` or `->` gives sizes, and not addresses.
 
 **Addresses**
@@ -199,10 +255,8 @@ number was read, and a tower's heading gives its direction and says whether it's
   as `.note.gnu.avr.deviceinfo` at 0, can fail a good build, and a real one at 0 whose name begins
   like `.debug` or `.stab` is left out.
 
-## What's proved, and what's tested
-The proofs cover the arithmetic between reading the inputs and printing the report. A misread
-drawing can still give a wrong answer, so check a new one with `--explain`, and see that each view
-is headed "The view of". These are only tested:
+## The proofs in detail
+These are only tested:
 - **Reading** the drawing, the list and the requests. That includes which numbers are used, which
   boxes are gaps, which towers are views, which borders their lines join, and which way each tower
   runs.
@@ -232,9 +286,9 @@ The rest of this section is proved, except where it says otherwise.
 **The build.**
 - If it passes, each section is between two known borders of a tower, crosses no known border, and
   shares no byte with another.
-- If it passes, the unknown borders can be placed so that every kept number holds, every held
-  section is in its boxes and no section is in a gap (*checked*). A section that isn't held may lie
-  in any box but a gap, so it can take the room of a `Heap 8K` and still pass.
+- If it passes, there's a layout in which every kept number holds, every held section is in its
+  boxes and no section is in a gap (*checked*). A section that isn't held may lie in any box but a
+  gap, so it can take the room of a `Heap 8K` and still pass.
 - It fails only if it breaks one of those two rules, a region has less than no room left, or a
   section doesn't suit the boxes that name it. The last of those is only tested.
 - Each overlap that's found is real.
@@ -253,8 +307,8 @@ The rest of this section is proved, except where it says otherwise.
 - A figure under `left` is the box's size less `used`.
 - There are no figures beside a contradiction, or any problem but a `tight` request.
 - A box has no figure under `left` if a section that's held to none of the row's boxes may be in it.
-  That's proved for the placings of the borders that are considered. That those are all that suit
-  the build, and that `?` is shown only where it has to be, are only tested.
+  That's proved for the layouts that are considered. That those are all that suit the build, and
+  that `?` is shown only where it has to be, are only tested.
 - That it only fills blank cells, and changes no other figure or message, is only tested.
 
 **`--room` and `--spare`.**
@@ -274,3 +328,19 @@ The rest of this section is proved, except where it says otherwise.
 views of views, lines to inner borders, gaps and unknown ends. They compare the printed tables, and
 the verdicts on generated builds, with a separate model, which grows a section one byte at a time.
 Others compare the arithmetic, the held sections and the gaps with trying every small layout.
+
+## Finding your way in the code
+src/main.stet runs these stages in turn. Each starts in the module in bold, which uses the others.
+
+| Stage | Modules in src/ |
+|-|-|
+| Read the drawing | **diagram** finds the `towers` and `views`, and reads the `margins` and `boxes`. `phrases` decides whether a number is part of something larger. |
+| Work out its numbers | **memory_map** finds the `directions`, states the `facts` and gives them to the `solver`. |
+| Read the build | **sections** reads the list, and `requests` reads `--spare`. |
+| Compare the two | **comparison** cuts the map into `areas`, and applies `fit`, `naming`, `holding` and `avoidance`. `usage` counts the room, and `problems` words what's wrong. |
+| Answer the options | **room** is for `--room` and `--spare`, and **breakdown** is for `--by-box`. |
+| Print | **report** words the tables and the verdicts. |
+
+A module's tests are beside it, and share src/helpers.tests. Those in src/command/ run the whole
+command, and the scripts in test/ run the built one on large inputs. Run them all with
+`stet test --scripts`, and the proofs with `stet prove`.
