@@ -12,8 +12,8 @@ import ./problems { Problem, crowding_problem, misfit_problem, obstacle_problem,
 import ./sections { Build, Section }
 import ./usage { Usage, count_usages }
 
-// If there's no problem, `layout` places the borders to suit the build, and `limits`
-// are what its held sections leave to the borders.
+// If there's no problem, `layout` places the borders to suit the build, and `limits` are what its
+// held sections leave to the borders.
 pub data Comparison {
   usages: List<Usage>,
   problems: List<Problem>,

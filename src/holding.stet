@@ -24,7 +24,7 @@ pub spec fn holds_all(sections: [Section], naming: Naming, layout: [i128]) -> Bo
 // The area whose row is marked for a section's overrun of a box. An open end has no row of its own,
 // so it's the narrowest that the section starts in.
 fn marked_area(box: Namer, section: Section, naming: Naming) -> Size {
-  if box.footing is :shared(area) { return area }
+  if box.footing == :shared { return box.area }
   naming.areas.find_min_by(
     area => (not area.span.has(section.start), area.span.end - area.span.start)
   ) else panic("an open end that holds a section is in the map")
@@ -44,7 +44,7 @@ pub fn hold_sections(sections: [Section], naming: Naming) -> Holding {
   }
 
   map = naming.map
-  var named = List<(Section, List<Namer>)>(), held = List<Held>()
+  var held = List<Held>(), indexes = List<Size>()  // The index of each held one among the sections.
   for done, section in sections {
     invariant every layout: [i128] {
       (every one in held { has_all(one, layout) }) == every earlier in sections[..done] {
@@ -56,7 +56,7 @@ pub fn hold_sections(sections: [Section], naming: Naming) -> Holding {
     if holders.is_empty() { continue }
     boxes = holders.map(box => box.ends(map))
     held.push(Held { start: section.start, end: section.end, boxes })
-    named.push((section, holders))
+    indexes.push(done)
   }
 
   var problems = List<Problem>()
@@ -65,8 +65,8 @@ pub fn hold_sections(sections: [Section], naming: Naming) -> Holding {
     invariant problems.is_empty() == every earlier in refusals[..index] { earlier is none }
 
     refused = refusal else continue
-    (section, holders) = named[index]
-    box = holders[refused.box()]
+    section = sections[indexes[index]]
+    box = naming.holders_of(section)[refused.box()]
     area = marked_area(box, section, naming)
     problems.push(refusal_problem(refused, section, box.region(map), area, map.address_digits))
   }

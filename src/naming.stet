@@ -9,14 +9,15 @@ import ./sections { Section }
 
 // How a box lies among its tower's known borders. That decides what it asks of a section.
 pub type Footing =
-  | fixed               // Both its borders are known.
-  | shared(area: Size)  // It's one of several boxes in this area of the map.
-  | open                // It's in a view's open end that can't lie outside the map.
-  | outlying            // It's in any open end, and counts only if no other kind names the section.
+  | fixed     // Both its borders are known.
+  | shared    // It's one of several boxes between two known borders.
+  | open      // It's in a view's open end that can't lie outside the map.
+  | outlying  // It's in any open end, and counts only if no other kind names the section.
 
-// A box that names a section. `span` is that of its area, except that an outlying box has its own,
-// from its lowest start to its highest end.
-pub data Namer { tower: Size, rank: Size, span: Span, footing: Footing }
+// A box that names a section. `area` is an index into the map's areas, and the open ends are
+// numbered on from those. `span` is that of its area, except that an outlying box has its own, from
+// its lowest start to its highest end.
+pub data Namer { tower: Size, rank: Size, area: Size, span: Span, footing: Footing }
 
 pub fn Namer.region(self, map: MemoryMap) -> read Region {
   map.towers[@tower].regions[map.towers[@tower].position_of(@rank)]
@@ -61,7 +62,7 @@ fn names_in(region: Region) -> Set<Text> {
 // The boxes that have each name, in the order that they were added.
 type ByName = Map<Text, List<Namer>>
 
-fn add_boxes(edit by_name: ByName, area: Area, footing: Footing, extremes: Limits) {
+fn add_boxes(edit by_name: ByName, area: Area, index: Size, footing: Footing, extremes: Limits) {
   for member, region in area.regions {
     (low, high) = (area.points[member], area.points[member + 1])
     span = if footing == :outlying {
@@ -70,7 +71,7 @@ fn add_boxes(edit by_name: ByName, area: Area, footing: Footing, extremes: Limit
       area.span
     }
 
-    box = Namer { tower: area.tower, rank: area.first_rank + member, span, footing }
+    box = Namer { tower: area.tower, rank: area.first_rank + member, area: index, span, footing }
     for name in names_in(region) { by_name.get_or_insert(name, []).push(box) }
   }
 }
@@ -90,27 +91,32 @@ pub fn Naming.new(map: MemoryMap) -> Naming {
   extremes = find_extremes(map.point_count, map.kept)
   var homes: ByName = Map(), outliers: ByName = Map()
   for index, area in areas {
-    add_boxes(
-      edit homes,
-      area,
-      if area.regions.size == 1 { :fixed } else { :shared(index) },
-      extremes,
-    )
+    footing: Footing = if area.regions.size == 1 { :fixed } else { :shared }
+    add_boxes(edit homes, area, index, footing, extremes)
   }
 
-  for end in find_open_ends(map, areas, extremes) { add_boxes(edit homes, end, :open, extremes) }
-  for end in find_outlying_ends(map, extremes) {
-    add_boxes(edit outliers, end, :outlying, extremes)
+  for at, end in find_open_ends(map, areas, extremes) {
+    add_boxes(edit homes, end, areas.size + at, :open, extremes)
+  }
+
+  for at, end in find_outlying_ends(map, extremes) {
+    add_boxes(edit outliers, end, areas.size + at, :outlying, extremes)
   }
 
   Naming { map, areas, homes, outliers }
 }
 
+// Whether a section starts between the same known borders as this box.
+fn Namer.is_around(self, section: Section) -> Bool {
+  @footing is :fixed | :shared and @span.has(section.start)
+}
+
 // A box's size may be known although its place isn't, and then no border would catch a section
-// that's larger.
+// that's larger. It has to be the only box with the name that's around the section.
 fn too_large(section: Section, homes: [Namer], map: MemoryMap) -> Problem? {
-  [box] = homes.filter(box => box.footing != :open and box.span.has(section.start)) else return none
-  if box.footing == :fixed { return none }
+  at = try homes.find_where(home => home.is_around(section))
+  box = homes[at]
+  if box.footing == :fixed or homes[at + 1..].any(home => home.is_around(section)) { return none }
   region = box.region(map)
   excess = section.end - section.start - (try region.size).value
   if excess > 0 {
@@ -150,25 +156,29 @@ pub fn Naming.problems(self, sections: [Section]) -> List<Problem> {
   problems
 }
 
-// Whether one of some other boxes is neither in a view nor in a parent of this one.
-fn Namer.has_rival(self, boxes: [Namer], map: MemoryMap) -> Bool {
-  boxes.any(other => other != self and not @refines(other, map) and not other.refines(self, map))
+// Whether a section may start in another box that names it, which isn't in a view or a parent of
+// this one.
+fn Namer.has_rival(self, section: Section, boxes: [Namer], map: MemoryMap) -> Bool {
+  boxes.any(other => {
+    other != self
+      and other.span.has(section.start)
+      and not @refines(other, map)
+      and not other.refines(self, map)
+  })
 }
 
 // The boxes with an unknown border that a section is held to, from the innermost. Each is the only
 // one of its area to name the section. A load image isn't held in the area where its section runs.
 pub fn Naming.holders_of(self, section: Section) -> List<Namer> {
-  homes = @homes.get(section.name.lower_ascii()) else return []
-  boxes = homes.filter(box => box.span.has(section.start))
+  boxes = @homes.get(section.name.lower_ascii()) else return []
   var holders = List<Namer>()
-
-  // A tower's areas don't overlap, so its boxes here are all in one.
-  for in_area in boxes.chunks_by(box => box.tower) {
+  for in_area in boxes.chunks_by(box => box.area) {
     [box] = in_area else continue
-    if section.runs_at is some(start) and box.span.has(start) { continue }
+    runs_here = section.runs_at is some(start) and box.span.has(start)
+    if not box.span.has(section.start) or runs_here { continue }
     is_held = match box.footing {
-      :shared(_) => true
-      :open => not box.has_rival(boxes, @map)
+      :shared => true
+      :open => not box.has_rival(section, boxes, @map)
       :fixed | :outlying => false
     }
 
@@ -180,7 +190,7 @@ pub fn Naming.holders_of(self, section: Section) -> List<Namer> {
 
 // The box that a section is held to in one of the map's areas, by its index among the regions.
 pub fn Naming.holder_in(self, area: Size, section: Section) -> Size? {
-  box = try @holders_of(section).first_where(box => box.footing == :shared(area))
+  box = try @holders_of(section).first_where(box => box.area == area)
   box.rank - @areas[area].first_rank
 }
 
