@@ -2,7 +2,7 @@
 import ./grid { Grid }
 import ./labels { Label, Note, inexact_note }
 import ./phrases { Phrase }
-import ./rows { BoxNumber, BoxRow, read_row, size_words }
+import ./rows { BoxNumber, BoxRow, read_row }
 import ./tokens { Token, joined, tokens_in }
 import ./towers { Tower }
 
@@ -28,28 +28,24 @@ fn is_gap(rows: [BoxRow], has_broken_walls: Bool) -> Bool {
     or (purpose.is_empty() and (has_broken_walls or rows.any(row => row.is_hatched)))
 }
 
-fn read_rows(grid: Grid, tower: Tower, box: Size) -> List<BoxRow> {
+// A box's rows, and the tokens of them all.
+data Writing { rows: List<BoxRow>, tokens: List<Token> }
+
+fn read_rows(grid: Grid, tower: Tower, box: Size) -> Writing {
   var rows = List<BoxRow>(), above = List<Token>()
   (first, last) = tower.rows_of(box)
   for row in first..=last {
-    found = read_row(tokens_in(grid, row, tower.left + 1, tower.right), above, box)
-    above.extend(found.tokens)
-    rows.push(found)
+    tokens = tokens_in(grid, row, tower.left + 1, tower.right)
+    rows.push(read_row(tokens, above, box))
+    above.append(tokens)
   }
 
-  rows
-}
-
-// A hex number alone in a box is a size, though one this long is often meant as an address.
-fn looks_like_address(text: Str, row: [Token]) -> Bool {
-  text.starts_with("0x")
-    and text.bytes[2..].count(c => c.to_digit(16) is not none) >= 8
-    and not row.any(token => token.is_word(size_words) or token.kind is :size(_))
+  Writing { rows, tokens: above }
 }
 
 // Makes labels of a box's numbers, apart from those that the whole of its text leaves in doubt.
-fn label_numbers(rows: [BoxRow], tower: Size, edit notes: List<Note>) -> List<Label> {
-  tokens = rows.flat_map(row => row.tokens)
+fn label_numbers(writing: Writing, tower: Size, edit notes: List<Note>) -> List<Label> {
+  Writing { rows, tokens } = writing
   addresses = rows.flat_map(row => row.numbers.flat_map(number => number.address_tokens()))
   phrase = Phrase { tokens, place: :in_box, addresses: Set.of(addresses) }
 
@@ -58,14 +54,14 @@ fn label_numbers(rows: [BoxRow], tower: Size, edit notes: List<Note>) -> List<La
   var labels = List<Label>()
   for found in rows {
     for number in found.numbers {
-      BoxNumber { row, text, meanings, first, end } = number
+      BoxNumber { row, text, meanings, first, end, looks_like_address } = number
       if (has_stray_limit and number.is_size()) or phrase.is_term(first, end) {
         notes.push(inexact_note(row, text))
         continue
       }
 
       for meaning in meanings { labels.push(Label { tower, row, text, meaning }) }
-      if number.is_size() and looks_like_address(text, found.tokens) {
+      if looks_like_address {
         message = "{text} is read as a size. If it's an address, put @ before it"
         notes.push(Note { row, message })
       }
@@ -76,9 +72,10 @@ fn label_numbers(rows: [BoxRow], tower: Size, edit notes: List<Note>) -> List<La
 }
 
 pub fn read_box(grid: Grid, tower: Tower, tower_index: Size, box: Size) -> Contents {
-  rows = read_rows(grid, tower, box)
+  writing = read_rows(grid, tower, box)
+  rows = writing.rows
   var notes = rows.flat_map(row => row.notes)
-  labels = label_numbers(rows, tower_index, edit notes)
+  labels = label_numbers(writing, tower_index, edit notes)
   name = joined(rows.flat_map(row => row.words))
   Contents { name, is_gap: is_gap(rows, tower.is_broken(grid, box)), labels, notes }
 }

@@ -11,10 +11,17 @@ import ./tokens { Token, as_written, joined }
 
 const first_words: List<Text> = ["base", "start", "from", "first", "origin"]
 const last_words: List<Text> = ["last", "end", "ends", "to"]
-pub const size_words: List<Text> = ["size", "length", "len"]
+const size_words: List<Text> = ["size", "length", "len"]
 
 // A number or a range in a box. `first` and `end` count the tokens of all the box's rows.
-pub data BoxNumber { row: Int, text: Text, meanings: List<Meaning>, first: Size, end: Size }
+pub data BoxNumber {
+  row: Int,
+  text: Text,
+  meanings: List<Meaning>,
+  first: Size,
+  end: Size,
+  looks_like_address: Bool,
+}
 
 pub fn BoxNumber.is_size(self) -> Bool { @meanings is [:size(_)] }
 
@@ -24,7 +31,6 @@ pub fn BoxNumber.address_tokens(self) -> List<Int> {
 }
 
 pub data BoxRow {
-  tokens: List<Token>,
   words: List<Token>,    // Its part of the name, which includes any size that isn't the box's own.
   purpose: List<Token>,  // Those words, less the ones that are just about such a size.
   numbers: List<BoxNumber>,
@@ -45,6 +51,13 @@ type Reader {
   is_hatched: Bool = false,
 }
 
+// A hex number alone in a box is a size, though one this long is often meant as an address.
+fn looks_like_address(text: Str, row: [Token]) -> Bool {
+  text.starts_with("0x")
+    and text.bytes[2..].count(c => c.to_digit(16) is not none) >= 8
+    and not row.any(token => token.is_word(size_words) or token.kind is :size(_))
+}
+
 fn Reader.add_number(edit self, text: Str, meanings: [Meaning], first: Size, end: Size) {
   @numbers.push(BoxNumber {
     row: @tokens[first].row,
@@ -52,6 +65,7 @@ fn Reader.add_number(edit self, text: Str, meanings: [Meaning], first: Size, end
     meanings,
     first: @above.size + first,
     end: @above.size + end,
+    looks_like_address: meanings is [:size(_)] and looks_like_address(text, @tokens),
   })
 }
 
@@ -230,7 +244,6 @@ pub fn read_row(tokens: [Token], above: [Token], box: Size) -> BoxRow {
   var reader = Reader { box, above, tokens }, at = 0
   while at < tokens.size { at = reader.read_at(at) }
   BoxRow {
-    tokens,
     purpose: reader.words.filter(word => not reader.unread.has(word.start)),
     words: reader.words,
     numbers: reader.numbers,
