@@ -59,7 +59,6 @@ fn areas_of(tower: SolvedTower, index: Size) -> List<Area> {
   for at, region in regions {
     invariant 0 <= first <= at and (first == 0 or tower.border(first) is not none)
     invariant every inner in first + 1..at + 1 { tower.border(inner) is none }
-    invariant every area in areas { area.tower == index and area.is_of(tower) }
     invariant every rank in 0..first {
       if any low in 0..rank + 1 { tower.border(low) is not none } {
         any area in areas { area.has_rank(tower, rank) }

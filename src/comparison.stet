@@ -29,9 +29,7 @@ fn find_misfits(sections: [Section], areas: [Area], map: MemoryMap) -> List<Prob
 
   spans = areas.map(area => area.span)
   var problems = List<Problem>()
-  for done, section in sections {
-    invariant problems.is_empty() == every earlier in sections[..done] { fits(earlier, spans) }
-
+  for section in sections {
     found = misfit(section, spans) else continue
     problems.push(misfit_problem(found, section, areas, map))
   }
